@@ -1,0 +1,104 @@
+// Ranges of amounts. Amounts are whole, so an open end is stored as the closed one next to it.
+import ./amounts { Amount, Measure, max_amount }
+
+// Includes both of its ends, so it's never empty.
+pub data Range { low: Amount, high: Amount } where low <= high
+
+pub const everything = Range { low: 0, high: max_amount }
+
+pub fn Range.has(self, amount: Int) -> Bool { @low <= amount <= @high }
+
+// One end of a range, as it was written.
+type End = including(Amount) | excluding(Amount) | unbounded
+
+spec fn is_above(amount: Int, end: End) -> Bool {
+  match end {
+    :including(low) => amount >= low
+    :excluding(low) => amount > low
+    :unbounded => true
+  }
+}
+
+spec fn is_below(amount: Int, end: End) -> Bool {
+  match end {
+    :including(high) => amount <= high
+    :excluding(high) => amount < high
+    :unbounded => true
+  }
+}
+
+// Returns none if no amount lies between the ends.
+fn between(lower: End, upper: End) -> Range? {
+  claim every amount: Amount {
+    (result is some(range) and range.low <= amount <= range.high)
+      == (is_above(amount, lower) and is_below(amount, upper))
+  }
+
+  low = match lower {
+    :including(amount) => amount
+    :excluding(amount) => try amount.checked_add(1)
+    :unbounded => 0
+  }
+
+  high = match upper {
+    :including(amount) => amount
+    :excluding(amount) => try Amount.of(amount - 1)
+    :unbounded => max_amount
+  }
+
+  if low <= high { Range { low, high } } else { none }
+}
+
+pub type EmptyRange {}
+
+// Reads a range such as "*", "2kg", "<=2kg", "1kg..2kg" or "(1kg..2kg]".
+pub fn parse(measure: Measure, text: Str) -> Range {
+  (lower, upper) = parse_ends(measure, text.trim())
+  between(lower, upper) else fail EmptyRange {}
+}
+
+fn parse_ends(measure: Measure, text: Str) -> (End, End) {
+  if means_any(text) { return (:unbounded, :unbounded) }
+  if text.strip_prefix("<=") is some(rest) { return (:unbounded, closed_end(measure, rest)) }
+  if text.strip_prefix(">=") is some(rest) { return (closed_end(measure, rest), :unbounded) }
+  if text.strip_prefix("<") is some(rest) { return (:unbounded, open_end(measure, rest)) }
+  if text.strip_prefix(">") is some(rest) { return (open_end(measure, rest), :unbounded) }
+
+  (first, some(last)) = text.cut_text("..") else {
+    exactly = closed_end(measure, text)
+    return (exactly, exactly)
+  }
+
+  lower = match first.strip_prefix("(") {
+    some(rest) => open_end(measure, rest)
+    none => closed_end(measure, first.trim_prefix("["))
+  }
+
+  upper = match last.strip_suffix(")") {
+    some(rest) => open_end(measure, rest)
+    none => closed_end(measure, last.trim_suffix("]"))
+  }
+
+  (lower, upper)
+}
+
+fn closed_end(measure: Measure, text: Str) -> End {
+  :including(amounts.parse(measure, text.trim()))
+}
+
+fn open_end(measure: Measure, text: Str) -> End { :excluding(amounts.parse(measure, text.trim())) }
+
+// The ways to write that a cell puts no condition on a parcel.
+pub fn means_any(text: Str) -> Bool {
+  text == "" or text == "*" or text.equals_no_case_ascii("any")
+}
+
+// Writes a range so that `parse` reads it back.
+pub fn format(measure: Measure, range: Range) -> Text {
+  low = amounts.format(measure, range.low)
+  high = amounts.format(measure, range.high)
+  if range == everything { return "*" }
+  if range.low == range.high { return low }
+  if range.low == 0 { return "<={high}" }
+  if range.high == max_amount { ">={low}" } else { "{low}..{high}" }
+}
