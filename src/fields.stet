@@ -1,0 +1,51 @@
+// Reads what a person typed in a cell or an option, and words what's wrong with it.
+import unicode
+import ./amounts { Amount, AmountError, Measure }
+import ./ranges { EmptyRange, Range }
+import ./zones { BadZoneName, ZoneSet }
+
+pub data BadInput { message: Text }
+
+// The label says where the text came from, such as "weight" or "--weight".
+pub fn amount(label: Str, measure: Measure, text: Str) -> Amount {
+  amounts.parse(measure, text) catch error { fail bad(label, text, error.message(measure)) }
+}
+
+pub fn range(label: Str, measure: Measure, text: Str) -> Range {
+  ranges.parse(measure, text) catch failure {
+    fail bad(label, text, match failure {
+      AmountError(:malformed) =>
+        "expected *, A, <A, <=A, >A, >=A or A..B, with amounts such as " + measure.example
+      AmountError(error) => error.message(measure)
+      EmptyRange(_) => "no whole number of {measure.step} is in that range"
+    })
+  }
+}
+
+pub fn zone(label: Str, text: Str) -> Text {
+  zones.parse_name(text) catch error { fail bad(label, text, zone_advice(error)) }
+}
+
+pub fn zone_set(label: Str, text: Str) -> ZoneSet {
+  zones.parse(text) catch error {
+    fail bad(label, text, zone_advice(error) + ", and a set is like US|CA or not US|CA")
+  }
+}
+
+// A name or an outcome, which reports print as it is.
+pub fn words(label: Str, text: Str) -> Text {
+  trimmed = unicode.trim(text)
+  if trimmed.chars.any(c => c.is_unsafe_to_print() or c is '\n' | '\t') {
+    fail BadInput { message: "{label} has a line break or a control character" }
+  }
+
+  trimmed
+}
+
+fn zone_advice(error: BadZoneName) -> Text {
+  "\"{error.name}\" can't name a zone. A name is one word of letters, digits, dashes, dots and underscores"
+}
+
+fn bad(label: Str, text: Str, reason: Str) -> BadInput {
+  BadInput { message: "{label} \"{text}\": {reason}" }
+}
