@@ -8,6 +8,15 @@ pub const everything = Range { low: 0, high: max_amount }
 
 pub fn Range.has(self, amount: Int) -> Bool { @low <= amount <= @high }
 
+pub fn Range.overlaps(self, other: Range) -> Bool { (@low <= other.high) & (other.low <= @high) }
+pub fn Range.contains(self, other: Range) -> Bool { (@low <= other.low) & (other.high <= @high) }
+
+pub fn Range.intersection(self, other: Range) -> Range {
+  require @overlaps(other)
+
+  Range { low: max(@low, other.low), high: min(@high, other.high) }
+}
+
 // One end of a range, as it was written.
 type End = including(Amount) | excluding(Amount) | unbounded
 
