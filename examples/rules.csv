@@ -1,5 +1,5 @@
 rule,weight,size,value,from,to,outcome
-valuables,*,*,>$1000,*,*,insured courier
+jewelry,<=500g,<=20cm,>$1000,*,US,insured courier
 letters,<=500g,<=35cm,*,*,US|CA,letter post
 light,<=2kg,<=1.2m,*,*,US,ground
 medium,(2kg..10kg],<=1.2m,*,*,US,ground

@@ -4,14 +4,26 @@ import io
 import system
 import ./evaluator { Parcel, Rule }
 import ./fields { BadInput }
+import ./report
 import ./table_file
 import ./wording
 
 // Checks a table of shipping rules, in which the first match wins.
 type Command =
+  | check(table: cli.FileOrDash, CheckOptions)   // report problems, with a sample parcel for each
   | route(table: cli.FileOrDash, ParcelOptions)  // show which rules match one parcel
 
 Command is cli.Cli
+
+data CheckOptions {
+  exceptions: Bool,  // also list each narrow rule that overrides a wider one
+}
+
+CheckOptions is cli.Cli
+
+fn CheckOptions.settings(self) -> report.Settings {
+  report.Settings { lists_exceptions: @exceptions }
+}
 
 data ParcelOptions {
   weight: Text,  // such as 500g or 2.5kg
@@ -66,6 +78,7 @@ fn route(rules: [Rule], parcel: Parcel, print: fn([u8]) fails io.Error) -> Bool 
 // Returns false if it found a problem.
 fn run(command: Command, print: fn([u8]) fails io.Error) -> Bool {
   match command {
+    :check(file, options) => report.check(read_table(file), options.settings(), print)
     :route(file, options) => route(read_table(file), options.parcel(), print)
   }
 }

@@ -28,6 +28,27 @@ test "route names the winner, and then the rules that lose to it" with scenarios
   })
 }
 
+const example_report: Str = embed "../examples/report.txt"
+
+test "check reports the example's problems" with scenarios {
+  with_tool(() => {
+    expect run_command("check rules.csv") == CommandResult { exit_code: 1, stdout: example_report }
+  })
+}
+
+test "an exception isn't a problem, and is listed on request" with scenarios {
+  input = "weight,outcome\n<=2kg,air\n*,ground\n"
+  with_tool(() => {
+    quiet = run_command("check -", input: input)
+    expect quiet.exit_code == 0 and quiet.stdout.ends_with("1 exception (see --exceptions)\n")
+    expect run_command("check - --exceptions", input: input).stdout.starts_with("""
+      exception: line 2 -> air beats line 3 -> ground
+        sample: --weight 1g --size 1mm --value 0.01 --from other --to other
+      2 rules:
+      """)
+  })
+}
+
 test "bad input exits with 2, and says what's wrong" with scenarios {
   with_tool(() => {
     write_file("latin1.csv", [u8(0xe9)])

@@ -1,0 +1,81 @@
+// Writes the report of the check command, a finding at a time.
+import io
+import parallel
+import ./conflicts { Loss }
+import ./coverage { Coverage }
+import ./evaluator { Rule }
+import ./regions { Point }
+import ./wording
+
+pub data Settings { lists_exceptions: Bool }
+
+type Counts { contradictions: Int = 0, exceptions: Int = 0, dead: Int = 0 }
+
+// Returns false if the table has a contradiction or a dead rule.
+pub fn check(rules: [Rule], settings: Settings, print: fn([u8]) fails io.Error) -> Bool {
+  coverage = Coverage.of(rules)
+  var counts = Counts {}
+  print_conflicts(rules, coverage, settings, edit counts, print)
+  print(summary(rules.size, counts, settings))
+  counts.contradictions == 0 and counts.dead == 0
+}
+
+// There can be a conflict for every pair, so only this many rules' conflicts are held at once.
+const batch_size = 256
+
+fn print_conflicts(
+  rules: [Rule],
+  coverage: Coverage,
+  settings: Settings,
+  edit counts: Counts,
+  print: fn([u8]) fails io.Error,
+) {
+  for first in 0..rules.size by batch_size {
+    count = min(batch_size, rules.size - first)
+    for offset, losses in parallel.filled_by(count, at => conflicts.losses(coverage, first + at)) {
+      loser = rules[first + offset]
+      for loss in losses {
+        counts.contradictions += Int(loss.kind is :contradiction)
+        counts.exceptions += Int(loss.kind is :exception)
+        if loss.kind is :contradiction or (loss.kind is :exception and settings.lists_exceptions) {
+          print(
+            "{loss.kind.name}: {wording.rule(rules[loss.winner])} beats {wording.rule(loser)}\n"
+          )
+          print(sample_line(coverage, loss.sample))
+        }
+      }
+
+      if coverage.is_dead(first + offset) {
+        counts.dead += 1
+        print(dead_rule(rules, coverage, loser, losses))
+      }
+    }
+  }
+}
+
+// The sample goes to the first of the rules that are listed.
+fn dead_rule(rules: [Rule], coverage: Coverage, dead: Rule, losses: [Loss]) -> Text {
+  first = losses.first() else panic("some rule wins a dead rule's parcels")
+  winners = losses.map(loss => wording.rule_name(rules[loss.winner])).join(", ")
+  "dead: {wording.rule(dead)} is hidden by {winners}\n" + sample_line(coverage, first.sample)
+}
+
+fn sample_line(coverage: Coverage, sample: Point) -> Text {
+  "  sample: {wording.parcel(coverage.space.parcel(sample))}\n"
+}
+
+fn summary(rule_count: Size, counts: Counts, settings: Settings) -> Text {
+  parts = [
+    counts.contradictions.with_noun("contradiction", "contradictions"),
+    counts.dead.with_noun("dead rule", "dead rules"),
+    counts.exceptions.with_noun("exception", "exceptions"),
+  ]
+
+  hint = if counts.exceptions > 0 and not settings.lists_exceptions {
+    " (see --exceptions)"
+  } else {
+    ""
+  }
+
+  "{rule_count.with_noun("rule", "rules")}: {parts.join(", ")}{hint}\n"
+}
