@@ -7,6 +7,16 @@ pub data Parcel { weight: Amount, size: Amount, value: Amount, from: Text, to: T
 
 pub data Conditions { weight: Range, size: Range, value: Range, from: ZoneSet, to: ZoneSet }
 
+pub fn any_parcel() -> Conditions {
+  Conditions {
+    weight: ranges.everything,
+    size: ranges.everything,
+    value: ranges.everything,
+    from: zones.anywhere(),
+    to: zones.anywhere(),
+  }
+}
+
 // The name may be empty. The line is where the rule starts in its file.
 pub data Rule { name: Text, line: Size, conditions: Conditions, outcome: Text }
 

@@ -2,7 +2,7 @@
 import cli
 import io
 import system
-import ./evaluator { Parcel, Rule }
+import ./evaluator { Conditions, Parcel, Rule }
 import ./fields { BadInput }
 import ./report
 import ./table_file
@@ -17,12 +17,31 @@ Command is cli.Cli
 
 data CheckOptions {
   exceptions: Bool,  // also list each narrow rule that overrides a wider one
+  weight: Text?,     // look for gaps only among these weights, such as 1g..30kg
+  size: Text?,       // and these sizes
+  value: Text?,      // and these values
+  from: Text?,       // and parcels from these zones, such as US,CA
+  to: Text?,         // and parcels to these zones
 }
 
-CheckOptions is cli.Cli
+CheckOptions is cli.Cli {
+  weight as "--weight RANGE",
+  size as "--size RANGE",
+  value as "--value RANGE",
+  from as "--from ZONES",
+  to as "--to ZONES"
+}
 
 fn CheckOptions.settings(self) -> report.Settings {
-  report.Settings { lists_exceptions: @exceptions }
+  gap_scope = Conditions {
+    weight: fields.range("--weight", :weight, @weight else "*"),
+    size: fields.range("--size", :size, @size else "*"),
+    value: fields.range("--value", :value, @value else "*"),
+    from: fields.zone_set("--from", @from else "*"),
+    to: fields.zone_set("--to", @to else "*"),
+  }
+
+  report.Settings { lists_exceptions: @exceptions, gap_scope }
 }
 
 data ParcelOptions {

@@ -49,6 +49,24 @@ test "an exception isn't a problem, and is listed on request" with scenarios {
   })
 }
 
+test "options narrow the search for gaps" with scenarios {
+  input = "weight,size,value,from,to,outcome\n<=2kg,<=1m,<=50,DE,US|CA,air\n"
+  scope = "--weight 1g..2kg --size 1mm..1m --value 0..50 --from DE"
+  with_tool(() => {
+    expect run_command("check - {scope} --to US", input: input).exit_code == 0
+
+    wider = run_command("check - {scope} --to US,MX", input: input)
+    expect wider.exit_code == 1
+    expect wider.stdout.starts_with("""
+      gap: no rule matches weight 1g..2kg, size 1mm..1000mm, value <=50.00, from DE, to MX
+        sample: --weight 1g --size 1mm --value 0.01 --from DE --to MX
+      1 rule:
+      """)
+    expect run_command("check - --size 2m..1m", input: input)
+      == refusal("--size \"2m..1m\": no whole number of millimeters is in that range")
+  })
+}
+
 test "bad input exits with 2, and says what's wrong" with scenarios {
   with_tool(() => {
     write_file("latin1.csv", [u8(0xe9)])

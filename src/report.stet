@@ -3,21 +3,27 @@ import io
 import parallel
 import ./conflicts { Loss }
 import ./coverage { Coverage }
-import ./evaluator { Rule }
-import ./regions { Point }
+import ./evaluator { Conditions, Parcel, Rule }
+import ./gaps
 import ./wording
 
-pub data Settings { lists_exceptions: Bool }
+pub data Settings { lists_exceptions: Bool, gap_scope: Conditions }
 
-type Counts { contradictions: Int = 0, exceptions: Int = 0, dead: Int = 0 }
+type Counts { contradictions: Int = 0, exceptions: Int = 0, dead: Int = 0, gaps: Int = 0 }
 
-// Returns false if the table has a contradiction or a dead rule.
+// Returns false if the table has a contradiction, a dead rule or a gap.
 pub fn check(rules: [Rule], settings: Settings, print: fn([u8]) fails io.Error) -> Bool {
   coverage = Coverage.of(rules)
   var counts = Counts {}
   print_conflicts(rules, coverage, settings, edit counts, print)
+  gaps.each_gap(rules, settings.gap_scope, gap => {
+    counts.gaps += 1
+    print("gap: no rule matches {wording.conditions(gap.conditions)}\n")
+    print(sample_line(gap.sample))
+  })
+
   print(summary(rules.size, counts, settings))
-  counts.contradictions == 0 and counts.dead == 0
+  counts.contradictions == 0 and counts.dead == 0 and counts.gaps == 0
 }
 
 // There can be a conflict for every pair, so only this many rules' conflicts are held at once.
@@ -41,7 +47,7 @@ fn print_conflicts(
           print(
             "{loss.kind.name}: {wording.rule(rules[loss.winner])} beats {wording.rule(loser)}\n"
           )
-          print(sample_line(coverage, loss.sample))
+          print(sample_line(coverage.space.parcel(loss.sample)))
         }
       }
 
@@ -57,17 +63,17 @@ fn print_conflicts(
 fn dead_rule(rules: [Rule], coverage: Coverage, dead: Rule, losses: [Loss]) -> Text {
   first = losses.first() else panic("some rule wins a dead rule's parcels")
   winners = losses.map(loss => wording.rule_name(rules[loss.winner])).join(", ")
-  "dead: {wording.rule(dead)} is hidden by {winners}\n" + sample_line(coverage, first.sample)
+  "dead: {wording.rule(dead)} is hidden by {winners}\n"
+    + sample_line(coverage.space.parcel(first.sample))
 }
 
-fn sample_line(coverage: Coverage, sample: Point) -> Text {
-  "  sample: {wording.parcel(coverage.space.parcel(sample))}\n"
-}
+fn sample_line(sample: Parcel) -> Text { "  sample: {wording.parcel(sample)}\n" }
 
 fn summary(rule_count: Size, counts: Counts, settings: Settings) -> Text {
   parts = [
     counts.contradictions.with_noun("contradiction", "contradictions"),
     counts.dead.with_noun("dead rule", "dead rules"),
+    counts.gaps.with_noun("gap", "gaps"),
     counts.exceptions.with_noun("exception", "exceptions"),
   ]
 

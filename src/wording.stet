@@ -1,6 +1,8 @@
 // How reports write rules, parcels and conditions.
 import ./amounts
-import ./evaluator { Parcel, Rule }
+import ./evaluator { Conditions, Parcel, Rule }
+import ./ranges
+import ./zones
 
 // As in `line 4 (heavy) -> freight`.
 pub fn rule(shown: Rule) -> Text { "{rule_name(shown)} -> {shown.outcome}" }
@@ -15,4 +17,18 @@ pub fn parcel(shown: Parcel) -> Text {
   size = amounts.format(:size, shown.size)
   value = amounts.format(:value, shown.value)
   "--weight {weight} --size {size} --value {value} --from {shown.from} --to {shown.to}"
+}
+
+// Each column that has a condition, with the cell that a table would have there.
+pub fn conditions(shown: Conditions) -> Text {
+  cells = [
+    ("weight", ranges.format(:weight, shown.weight)),
+    ("size", ranges.format(:size, shown.size)),
+    ("value", ranges.format(:value, shown.value)),
+    ("from", zones.format(shown.from)),
+    ("to", zones.format(shown.to)),
+  ]
+
+  limited = cells.filter(((_, cell)) => cell != "*").map(((column, cell)) => "{column} {cell}")
+  if limited.is_empty() { "any parcel" } else { limited.join(", ") }
 }
