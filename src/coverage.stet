@@ -1,6 +1,7 @@
 // What each rule really covers, once the rules above it have taken their parcels.
 import parallel
 import ./evaluator { Conditions, Rule }
+import ./joining
 import ./pairs { Index, Neighbor }
 import ./regions { Region }
 import ./space { Space }
@@ -40,6 +41,13 @@ pub fn Coverage.live_above(self, rule: Size) -> List<Neighbor> {
   var above = @index.neighbors(rule, 0, rule)
   above.retain(other => not @is_dead(other.rule))
   above
+}
+
+// Returns all the parcels that the rule wins, as disjoint pieces.
+pub fn Coverage.pieces(self, rule: Size) -> List<Region> {
+  if @is_dead(rule) { return [] }
+  holes = @live_above(rule).map(other => other.rule)
+  joining.tidy(subtraction.remainder(@regions[rule], @regions, holes))
 }
 
 // Returns some parcels that both rules match and that none of the `holes` does, if there are any.

@@ -11,6 +11,7 @@ import ./wording
 // Checks a table of shipping rules, in which the first match wins.
 type Command =
   | check(table: cli.FileOrDash, CheckOptions)   // report problems, with a sample parcel for each
+  | cover(table: cli.FileOrDash)                 // list the parcels that each rule really wins
   | route(table: cli.FileOrDash, ParcelOptions)  // show which rules match one parcel
 
 Command is cli.Cli
@@ -98,6 +99,10 @@ fn route(rules: [Rule], parcel: Parcel, print: fn([u8]) fails io.Error) -> Bool 
 fn run(command: Command, print: fn([u8]) fails io.Error) -> Bool {
   match command {
     :check(file, options) => report.check(read_table(file), options.settings(), print)
+    :cover(file) => {
+      report.cover(read_table(file), print)
+      true
+    }
     :route(file, options) => route(read_table(file), options.parcel(), print)
   }
 }

@@ -1,4 +1,4 @@
-// Writes the report of the check command, a finding at a time.
+// Writes the reports of the check and cover commands, a finding at a time.
 import io
 import parallel
 import ./conflicts { Loss }
@@ -26,9 +26,6 @@ pub fn check(rules: [Rule], settings: Settings, print: fn([u8]) fails io.Error) 
   counts.contradictions == 0 and counts.dead == 0 and counts.gaps == 0
 }
 
-// There can be a conflict for every pair, so only this many rules' conflicts are held at once.
-const batch_size = 256
-
 fn print_conflicts(
   rules: [Rule],
   coverage: Coverage,
@@ -36,27 +33,26 @@ fn print_conflicts(
   edit counts: Counts,
   print: fn([u8]) fails io.Error,
 ) {
-  for first in 0..rules.size by batch_size {
-    count = min(batch_size, rules.size - first)
-    for offset, losses in parallel.filled_by(count, at => conflicts.losses(coverage, first + at)) {
-      loser = rules[first + offset]
+  in_batches(
+    rules.size,
+    rule => conflicts.losses(coverage, rule),
+    (loser, losses) => {
       for loss in losses {
         counts.contradictions += Int(loss.kind is :contradiction)
         counts.exceptions += Int(loss.kind is :exception)
         if loss.kind is :contradiction or (loss.kind is :exception and settings.lists_exceptions) {
-          print(
-            "{loss.kind.name}: {wording.rule(rules[loss.winner])} beats {wording.rule(loser)}\n"
-          )
+          winner = wording.rule(rules[loss.winner])
+          print("{loss.kind.name}: {winner} beats {wording.rule(rules[loser])}\n")
           print(sample_line(coverage.space.parcel(loss.sample)))
         }
       }
 
-      if coverage.is_dead(first + offset) {
+      if coverage.is_dead(loser) {
         counts.dead += 1
-        print(dead_rule(rules, coverage, loser, losses))
+        print(dead_rule(rules, coverage, rules[loser], losses))
       }
-    }
-  }
+    },
+  )
 }
 
 // The sample goes to the first of the rules that are listed.
@@ -84,4 +80,31 @@ fn summary(rule_count: Size, counts: Counts, settings: Settings) -> Text {
   }
 
   "{rule_count.with_noun("rule", "rules")}: {parts.join(", ")}{hint}\n"
+}
+
+// Lists the parcels that each rule really wins.
+pub fn cover(rules: [Rule], print: fn([u8]) fails io.Error) {
+  coverage = Coverage.of(rules)
+  in_batches(
+    rules.size,
+    rule => coverage.pieces(rule),
+    (rule, pieces) => {
+      print("{wording.rule(rules[rule])}\n")
+      if pieces.is_empty() { print("  wins nothing\n") }
+      for piece in pieces {
+        print("  wins {wording.conditions(coverage.space.conditions(piece))}\n")
+      }
+    },
+  )
+}
+
+// One rule's answer can be as long as the table, so only this many are held at once.
+const batch_size = 256
+
+// Works out an answer for each rule on all cores, and passes them on in order.
+fn in_batches<T: Owned, E>(count: Size, work: pure fn(Size) -> T, visit: fn(Size, T) fails E) {
+  for first in 0..count by batch_size {
+    answers = parallel.filled_by(min(batch_size, count - first), offset => work(first + offset))
+    for offset, answer in answers { visit(first + offset, answer) }
+  }
 }
