@@ -5,7 +5,7 @@ light,<=2kg,<=1.2m,*,*,US,ground
 medium,(2kg..10kg],<=1.2m,*,*,US,ground
 canada,<=10kg,<=1.2m,*,*,CA,cross-border
 promo,1kg..5kg,<=60cm,<=$100,*,US,express
-books,(10kg..20kg],<=50cm,<=$200,*,US,freight
+books,(20kg..30kg],<=50cm,<=$200,*,US,freight
 heavy,>10.5kg,*,*,*,US|CA,freight
 bulky,*,>1.2m,*,*,US|CA,freight
 pianos,>100kg,>1m,*,*,US,freight

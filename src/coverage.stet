@@ -43,6 +43,11 @@ pub fn Coverage.live_above(self, rule: Size) -> List<Neighbor> {
   above
 }
 
+// The overlapping rules below this one, dead or not.
+pub fn Coverage.below(self, rule: Size) -> List<Neighbor> {
+  @index.neighbors(rule, rule + 1, @regions.size)
+}
+
 // Returns all the parcels that the rule wins, as disjoint pieces.
 pub fn Coverage.pieces(self, rule: Size) -> List<Region> {
   if @is_dead(rule) { return [] }

@@ -5,11 +5,18 @@ import ./conflicts { Loss }
 import ./coverage { Coverage }
 import ./evaluator { Conditions, Parcel, Rule }
 import ./gaps
+import ./removals
 import ./wording
 
 pub data Settings { lists_exceptions: Bool, gap_scope: Conditions }
 
-type Counts { contradictions: Int = 0, exceptions: Int = 0, dead: Int = 0, gaps: Int = 0 }
+type Counts {
+  contradictions: Int = 0,
+  exceptions: Int = 0,
+  dead: Int = 0,
+  gaps: Int = 0,
+  removable: Int = 0,
+}
 
 // Returns false if the table has a contradiction, a dead rule or a gap.
 pub fn check(rules: [Rule], settings: Settings, print: fn([u8]) fails io.Error) -> Bool {
@@ -21,6 +28,19 @@ pub fn check(rules: [Rule], settings: Settings, print: fn([u8]) fails io.Error) 
     print("gap: no rule matches {wording.conditions(gap.conditions)}\n")
     print(sample_line(gap.sample))
   })
+
+  is_removable = removals.find(coverage)
+  for at, rule in rules {
+    if not is_removable[at] { continue }
+    counts.removable += 1
+    reason = if coverage.is_dead(at) {
+      "it never wins"
+    } else {
+      "later rules give the same outcome"
+    }
+
+    print("removable: {wording.rule(rule)}, since {reason}\n")
+  }
 
   print(summary(rules.size, counts, settings))
   counts.contradictions == 0 and counts.dead == 0 and counts.gaps == 0
@@ -70,6 +90,7 @@ fn summary(rule_count: Size, counts: Counts, settings: Settings) -> Text {
     counts.contradictions.with_noun("contradiction", "contradictions"),
     counts.dead.with_noun("dead rule", "dead rules"),
     counts.gaps.with_noun("gap", "gaps"),
+    "{counts.removable.with_commas()} removable",
     counts.exceptions.with_noun("exception", "exceptions"),
   ]
 

@@ -68,3 +68,9 @@ pub fn parcels() -> List<Parcel> {
 
   all
 }
+
+// What the plain evaluator does with each of those parcels. No outcome is "".
+pub fn outcomes(rules: [Rule]) -> List<Text> {
+  parcels()
+    .map(parcel => if evaluator.winner(rules, parcel) is some(at) { rules[at].outcome } else { "" })
+}
