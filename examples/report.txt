@@ -17,4 +17,6 @@ gap: no rule matches to not US|CA
 removable: line 7 (promo) -> express, since it never wins
 removable: line 8 (books) -> freight, since later rules give the same outcome
 removable: line 11 (pianos) -> freight, since it never wins
-10 rules: 4 contradictions, 2 dead rules, 2 gaps, 3 removable, 2 exceptions (see --exceptions)
+merge: line 4 (light), line 5 (medium)
+  into line 4: weight <=10kg, size <=1200mm, to US -> ground
+10 rules: 4 contradictions, 2 dead rules, 2 gaps, 3 removable, 1 merge, 2 exceptions (see --exceptions)

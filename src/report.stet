@@ -5,6 +5,7 @@ import ./conflicts { Loss }
 import ./coverage { Coverage }
 import ./evaluator { Conditions, Parcel, Rule }
 import ./gaps
+import ./merges
 import ./removals
 import ./wording
 
@@ -16,6 +17,7 @@ type Counts {
   dead: Int = 0,
   gaps: Int = 0,
   removable: Int = 0,
+  merges: Int = 0,
 }
 
 // Returns false if the table has a contradiction, a dead rule or a gap.
@@ -29,19 +31,7 @@ pub fn check(rules: [Rule], settings: Settings, print: fn([u8]) fails io.Error) 
     print(sample_line(gap.sample))
   })
 
-  is_removable = removals.find(coverage)
-  for at, rule in rules {
-    if not is_removable[at] { continue }
-    counts.removable += 1
-    reason = if coverage.is_dead(at) {
-      "it never wins"
-    } else {
-      "later rules give the same outcome"
-    }
-
-    print("removable: {wording.rule(rule)}, since {reason}\n")
-  }
-
+  print_advice(rules, coverage, edit counts, print)
   print(summary(rules.size, counts, settings))
   counts.contradictions == 0 and counts.dead == 0 and counts.gaps == 0
 }
@@ -83,6 +73,34 @@ fn dead_rule(rules: [Rule], coverage: Coverage, dead: Rule, losses: [Loss]) -> T
     + sample_line(coverage.space.parcel(first.sample))
 }
 
+fn print_advice(
+  rules: [Rule],
+  coverage: Coverage,
+  edit counts: Counts,
+  print: fn([u8]) fails io.Error,
+) {
+  is_removable = removals.find(coverage)
+  for at, rule in rules {
+    if not is_removable[at] { continue }
+    counts.removable += 1
+    reason = if coverage.is_dead(at) {
+      "it never wins"
+    } else {
+      "later rules give the same outcome"
+    }
+
+    print("removable: {wording.rule(rule)}, since {reason}\n")
+  }
+
+  for merge in merges.find(coverage, is_removable) {
+    counts.merges += 1
+    first = rules[merge.members[0]]
+    members = merge.members.map(member => wording.rule_name(rules[member])).join(", ")
+    conditions = wording.conditions(coverage.space.conditions(merge.region))
+    print("merge: {members}\n  into line {first.line}: {conditions} -> {first.outcome}\n")
+  }
+}
+
 fn sample_line(sample: Parcel) -> Text { "  sample: {wording.parcel(sample)}\n" }
 
 fn summary(rule_count: Size, counts: Counts, settings: Settings) -> Text {
@@ -91,6 +109,7 @@ fn summary(rule_count: Size, counts: Counts, settings: Settings) -> Text {
     counts.dead.with_noun("dead rule", "dead rules"),
     counts.gaps.with_noun("gap", "gaps"),
     "{counts.removable.with_commas()} removable",
+    counts.merges.with_noun("merge", "merges"),
     counts.exceptions.with_noun("exception", "exceptions"),
   ]
 

@@ -53,6 +53,23 @@ pub fn draw_rules(edit rng: Rng, count: Size) -> List<Rule> {
   rules
 }
 
+// Rules of one or two weights and one zone, which often fit together and seldom hide each other.
+pub fn draw_narrow_rules(edit rng: Rng, count: Size) -> List<Rule> {
+  var rules = draw_rules(edit rng, count)
+  for edit rule in rules {
+    if rng.chance(0.15) { continue }
+    low = rng.below(3)
+    rule.conditions = Conditions {
+      ..evaluator.any_parcel(),
+      weight: Range { low, high: low + rng.below(2) },
+      size: draw_range(edit rng, 1),
+      to: :only(Set.of([zone_names[rng.below(zone_names.size)]])),
+    }
+  }
+
+  rules
+}
+
 // Any parcel at all is treated by these tables just as one of these is.
 pub fn parcels() -> List<Parcel> {
   var all = List<Parcel>()
