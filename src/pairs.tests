@@ -51,3 +51,27 @@ test "the vector code finds what a plain loop does" (seed: u64) {
     }
   }
 }
+
+test "skipping blocks of an ordered table loses no neighbor" (seed: u64) {
+  set_time_limit(120s)
+  var rng = random.new(seed)
+  count = 4200  // This needs a second block of hulls.
+  axis = rng.below(5)
+  regions = List.filled_by(count, rule => {
+    var region = draw_region(edit rng)
+    if axis < 3 {
+      region.ranges[axis] = Range { low: rule, high: rule + rng.below(100) }
+    } else {
+      region.zones[axis - 3] = BitSet.of([Size(rule / 50 + rng.below(3))])
+    }
+
+    region
+  })
+
+  index = Index.of(regions)
+  for rule in [0, 4095, 4096, count - 1, rng.below(count)] {
+    for (start, end) in [(0, rule), (rule + 1, count)] {
+      expect index.neighbors(rule, start, end) == plain_neighbors(regions, rule, start, end)
+    }
+  }
+}
