@@ -35,3 +35,14 @@ test gaps_in {
   "<9223372036854775807g,,a" => "weight 9223372036854775.807kg"
   "<=1kg,US,a\n<=1kg,CA,b"   => "weight >=1.001kg, to US|CA; to not US|CA"
 }
+
+test "one gap among hundreds of postal codes is found, and the rest are joined again" {
+  var rows = ""
+  for code in 0..300 {
+    rows.add("{if code == 217 { "<" } else { "<=" }}1kg,P{code},a\n")
+  }
+
+  rows.add(">1kg,*,b\n")
+  codes = List.filled_by(300, code => "P{code}").join("|")
+  expect gaps_in(rows) == "weight 1kg, to P217; weight <=1kg, to not {codes}"
+}

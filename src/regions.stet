@@ -66,7 +66,18 @@ pub fn Region.without(take self, hole: Region) -> List<Region> {
   pieces
 }
 
-pub fn Region.with_range(take self, axis: Int, range: Range) -> Region {
+// Cuts the region in two, with half of one column's zones in each part.
+pub fn Region.halves(self, axis: Int) -> List<Region> {
+  require @zones[axis].count() >= 2
+
+  zones = @zones[axis].list()
+  var upper = self, lower = self
+  lower.zones[axis] = BitSet.of(zones[..zones.size / 2])
+  upper.zones[axis] = BitSet.of(zones[zones.size / 2..])
+  [upper, lower]
+}
+
+fn Region.with_range(take self, axis: Int, range: Range) -> Region {
   @ranges[axis] = range
   self
 }

@@ -21,7 +21,12 @@ fn each_piece(
     }
 
     hole = rules[choose_hole(piece, rules, holes[..count])]
-    for rest in piece.without(hole) { stack.push((rest, count)) }
+    parts = match axis_to_halve(piece, hole, count) {
+      some(axis) => piece.halves(axis)
+      none => piece.without(hole)
+    }
+
+    for part in take parts { stack.push((part, count)) }
   }
 }
 
@@ -55,6 +60,19 @@ fn choose_hole(piece: Region, rules: [Region], holes: [Size]) -> Size {
   }
 
   best
+}
+
+const many = 64
+
+// With a rule for each of thousands of postal codes, taking the holes out one by one would go
+// through all the others each time. So such a piece is first cut into halves of its zones.
+fn axis_to_halve(piece: Region, hole: Region, hole_count: Size) -> Int? {
+  if hole_count < many { return none }
+  for axis, zones in piece.zones {
+    if zones.count() > many * zones.count_shared(hole.zones[axis]) { return axis }
+  }
+
+  none
 }
 
 fn shared_volume(a: Region, b: Region) -> F64 {
