@@ -1,0 +1,53 @@
+#!/bin/sh
+# Runs large tables through the built program, $PROGRAM, and checks that the faults planted in them
+# are found.
+set -eu
+
+# Runs the program, which should find a problem, and compares its last line.
+expect_summary() {
+  summary=$1
+  shift
+  code=0
+  "$PROGRAM" "$@" > out || code=$?
+  test "$code" = 1
+  test "$(tail -n 1 out)" = "$summary" || { tail out; exit 1; }
+}
+
+expect_line() {
+  grep -qxF -- "$1" out || { echo "expected: $1"; exit 1; }
+}
+
+# A rate card of 50 by 50 zones and 40 weights. One band ends a gram early and one a gram late, and
+# the last rule comes too late to win.
+awk 'BEGIN {
+  print "weight,from,to,outcome"
+  for (from = 0; from < 50; from++) for (to = 0; to < 50; to++) for (band = 0; band < 40; band++) {
+    high = band * 500 + 500
+    if (from == 7 && to == 9 && band == 3) high -= 1
+    if (from == 40 && to == 2 && band == 5) high += 1
+    printf "(%dg..%dg],Z%d,Z%d,rate-%d-%d-%d\n", band * 500, high, from, to, from, to, band
+  }
+  print "1g..1kg,Z0,Z0,rate-0-0-0"
+}' > rates.csv
+zones=$(awk 'BEGIN { for (zone = 0; zone < 50; zone++) printf "%sZ%d", zone ? "," : "", zone }')
+
+expect_summary \
+  '100,001 rules: 2 contradictions, 1 dead rule, 1 gap, 1 removable, 0 merges, 0 exceptions' \
+  check rates.csv --weight 1g..20kg --from "$zones" --to "$zones"
+expect_line 'gap: no rule matches weight 2kg, from Z7, to Z9'
+expect_line '  sample: --weight 3.001kg --size 1mm --value 0.01 --from Z40 --to Z2'
+expect_line 'dead: line 100002 -> rate-0-0-0 is hidden by line 2, line 3'
+
+"$PROGRAM" cover rates.csv > out
+expect_line '  wins weight 3.002kg..3.500kg, from Z40, to Z2'
+"$PROGRAM" route rates.csv --weight 20kg --size 1m --value 1 --from Z49 --to Z49 > out
+expect_line 'line 100001 -> rate-49-49-39'
+
+# A rule for each of 10,000 postal codes.
+awk 'BEGIN {
+  print "to,outcome"
+  for (code = 0; code < 10000; code++) printf "%05d,depot-%d\n", code, code % 5
+}' > codes.csv
+expect_summary \
+  '10,000 rules: 0 contradictions, 0 dead rules, 1 gap, 0 removable, 5 merges, 0 exceptions' \
+  check codes.csv
