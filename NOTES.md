@@ -16,3 +16,21 @@
 5. If I make a merge that's called safe, no parcel's outcome changes.
 6. I can follow all of a report's advice, or any part of it, and still no outcome changes.
 7. No contradiction, dead rule or gap goes unreported.
+
+## Other rules
+- Amounts run from 0 to 2^63 - 1. So a table that starts at 1g has a gap at 0g, unless `--weight`
+  leaves it out.
+- There are always zones that the table doesn't name. `*` and `not` match them, and a sample calls
+  one `other`, or `other2` and so on if that name is taken.
+- `check`'s options narrow only the gaps. Everything else is judged on all parcels.
+- A zone's name is one word of letters, digits, dashes, dots and underscores. It can't start with a
+  dash, or be `any` or `not`. Zones and outcomes are compared exactly, so `us` isn't `US`.
+- An unknown column, a blank outcome, an empty range, or a control character in a name or an outcome
+  is refused. Reading stops at the first mistake. Blank rows are skipped.
+- Two rules are in conflict only if the earlier one really wins a parcel that both match.
+- A sample is the smallest parcel of some piece of the problem, with 1 in place of 0 if it can.
+- A rule that could go by itself isn't called removable if that's unsafe together with another
+  removal. Of two equal rules, only the later is listed. After edits, a new check may find more.
+- Rules merge if they have one outcome and differ in one column, and merged groups can merge again.
+  A merge that would only be safe further down the table isn't offered.
+- Gaps don't overlap. Neighbors are joined, but not always into the fewest possible.
