@@ -2,7 +2,6 @@
 //
 // A range's end is replaced by its rank among its column's ends. That keeps every comparison exact,
 // and fits 32 bits however large the amounts are. Zones are bits, 32 to a word.
-import arrays
 import masks
 import ./regions { Region }
 
@@ -159,9 +158,10 @@ type Query { lows: [i32; 3], highs: [i32; 3], from: ZoneQuery, to: ZoneQuery }
 
 fn Level.query(self, rule: Size) -> Query {
   own = @blocks[rule / lanes]
+  lane = rule % lanes
   Query {
-    lows: arrays.map(own.lows, ranks => ranks[rule % lanes]),
-    highs: arrays.map(own.highs, ranks => ranks[rule % lanes]),
+    lows: [own.lows[0][lane], own.lows[1][lane], own.lows[2][lane]],
+    highs: [own.highs[0][lane], own.highs[1][lane], own.highs[2][lane]],
     from: @zones[0].query(rule),
     to: @zones[1].query(rule),
   }

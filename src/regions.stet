@@ -1,5 +1,4 @@
 // Box-shaped sets of parcels, with zones by number. This is the form that the analysis works on.
-import arrays
 import bitset { BitSet }
 import ./amounts { Amount }
 import ./ranges { Range }
@@ -131,11 +130,13 @@ pub fn Region.sample(self) -> Point {
   claim @has(result)
 
   Point {
-    amounts: arrays.map(@ranges, range => if range.low == 0 and range.high > 0 {
-      1
-    } else {
-      range.low
-    }),
-    zones: arrays.map(@zones, set => set.first_from(0) else panic("a region is never empty")),
+    amounts: [sample_amount(@ranges[0]), sample_amount(@ranges[1]), sample_amount(@ranges[2])],
+    zones: [first_zone(@zones[0]), first_zone(@zones[1])],
   }
 }
+
+fn sample_amount(range: Range) -> Amount {
+  if range.low == 0 and range.high > 0 { 1 } else { range.low }
+}
+
+fn first_zone(zones: BitSet) -> Size { zones.first_from(0) else panic("a region is never empty") }
