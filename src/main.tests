@@ -92,6 +92,11 @@ test "bad input exits with 2, and says what's wrong" with scenarios {
     expect run_command("route latin1.csv {parcel} --to US") == refusal("the table isn't UTF-8")
     expect run_command("route rules.csv --weight 0.5g --size 1m --value 1 --from A --to B")
       == refusal("--weight \"0.5g\": that isn't a whole number of grams")
+    expect run_command("route rules.csv --weight 5 --size 1m --value 1 --from A --to B")
+      == refusal("--weight \"5\": expected an amount such as 500g or 2.5kg")
+    expect run_command("check -", input: "value,outcome\n<99999999999999999,air\n").stderr
+      .contains("more than 9,223,372,036,854,775,807 cents")
+    expect run_command("route rules.csv {parcel} --to US,CA").stderr.contains("can't name a zone")
     expect run_command("route rules.csv {parcel}").exit_code == 2
   })
 }
