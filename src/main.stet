@@ -4,7 +4,7 @@ import io
 import system
 import ./evaluator { Conditions, Parcel, Rule }
 import ./fields { BadInput }
-import ./report
+import ./plain/report
 import ./table_file
 import ./wording
 

@@ -3,11 +3,11 @@ import io
 import parallel
 import ./conflicts { Loss }
 import ./coverage { Coverage }
-import ./evaluator { Conditions, Parcel, Rule }
+import ../evaluator { Conditions, Parcel, Rule }
 import ./gaps
 import ./merges
 import ./removals
-import ./wording
+import ../wording
 
 pub data Settings { lists_exceptions: Bool, gap_scope: Conditions }
 

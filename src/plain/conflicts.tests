@@ -1,6 +1,6 @@
 import random
-import ./evaluator { Parcel, Rule }
-import ./small_world
+import ../evaluator { Parcel, Rule }
+import ../small_world
 
 // Works out the loser's losses by trying every parcel.
 fn plain_losses(rules: [Rule], loser: Size, parcels: [Parcel]) -> List<(Int, Kind)> {

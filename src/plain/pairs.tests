@@ -1,6 +1,6 @@
 import bitset { BitSet }
 import random { Rng }
-import ./ranges { Range }
+import ../ranges { Range }
 
 fn plain_neighbors(regions: [Region], rule: Size, start: Size, end: Size) -> List<Neighbor> {
   var found = List<Neighbor>()

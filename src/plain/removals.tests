@@ -1,6 +1,6 @@
 import random
-import ./small_world { outcomes }
-import ./table_file
+import ../small_world { outcomes }
+import ../table_file
 
 test "deleting any of the removable rules changes no outcome" (seed: u64) {
   var rng = random.new(seed)

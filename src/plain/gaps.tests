@@ -1,8 +1,8 @@
 import random
-import ./evaluator { any_parcel }
-import ./small_world
-import ./table_file
-import ./wording
+import ../evaluator { any_parcel }
+import ../small_world
+import ../table_file
+import ../wording
 
 test "the gaps hold each unmatched parcel once, and their samples match no rule" (seed: u64) {
   var rng = random.new(seed)

@@ -1,7 +1,7 @@
 // Box-shaped sets of parcels, with zones by number. This is the form that the analysis works on.
 import bitset { BitSet }
-import ./amounts { Amount }
-import ./ranges { Range }
+import ../amounts { Amount }
+import ../ranges { Range }
 
 // The ranges are weight, size and value, and the zones are from and to. No set of zones is empty.
 pub data Region { ranges: [Range; 3], zones: [BitSet; 2] }

@@ -1,6 +1,6 @@
 // Regions are tested here, through a Space, against what the plain evaluator says of each parcel.
 import random
-import ./small_world
+import ../small_world
 
 test "regions overlap, contain and subtract as their parcels do" (seed: u64) {
   var rng = random.new(seed)

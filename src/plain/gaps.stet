@@ -1,5 +1,5 @@
 // Finds the parcels that no rule matches.
-import ./evaluator { Conditions, Parcel, Rule }
+import ../evaluator { Conditions, Parcel, Rule }
 import ./joining
 import ./space { Space }
 import ./subtraction

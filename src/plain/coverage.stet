@@ -1,6 +1,6 @@
 // What each rule really covers, once the rules above it have taken their parcels.
 import parallel
-import ./evaluator { Conditions, Rule }
+import ../evaluator { Conditions, Rule }
 import ./joining
 import ./pairs { Index, Neighbor }
 import ./regions { Region }

@@ -1,9 +1,9 @@
 import random
-import ./evaluator { Rule }
+import ../evaluator { Rule }
 import ./removals
-import ./small_world { outcomes }
-import ./table_file
-import ./wording
+import ../small_world { outcomes }
+import ../table_file
+import ../wording
 
 // Edits the table as a person who follows the advice would.
 fn edited(rules: [Rule], coverage: Coverage, deleted: [Bool], merges: [Merge]) -> List<Rule> {

@@ -1,5 +1,5 @@
 import random
-import ./small_world
+import ../small_world
 
 test "a rule is dead exactly when it wins no parcel" (seed: u64) {
   var rng = random.new(seed)

@@ -1,8 +1,8 @@
 // Numbers a table's zones, to convert between what people read and what the analysis works on.
 import bitset { BitSet }
-import ./evaluator { Conditions, Parcel }
+import ../evaluator { Conditions, Parcel }
 import ./regions { Point, Region }
-import ./zones { ZoneSet }
+import ../zones { ZoneSet }
 
 // The zones of one column. No rule can tell apart the zones that none of them names, so those share
 // the last number. Its name here is one that the column doesn't use.

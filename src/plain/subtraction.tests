@@ -1,5 +1,5 @@
 import random
-import ./small_world
+import ../small_world
 import ./space { Space }
 
 test "each parcel that no hole takes is in exactly one piece" (seed: u64) {
