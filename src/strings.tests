@@ -1,0 +1,23 @@
+test "a buffer holds what was added, whatever the sizes" (pieces: List<List<u8>>, skipped: u8) {
+  var strings = Strings.new(), buffer = Buffer.new(), expected = List<u8>()
+  for piece in pieces { strings.push(piece) }
+  expect strings.size() == pieces.size
+
+  for at, piece in pieces {
+    expect strings.at(at) == piece
+    start = min(skipped % 40, piece.size)
+    buffer.add_item(strings, at)
+    buffer.add_part(piece, start, piece.size)
+    buffer.add(piece)
+    expected.extend(concat([piece, piece[start..], piece]))
+  }
+
+  expect buffer.text() == expected
+}
+
+test "a number is written as usual" (drawn: u32) {
+  n = each(0, 1, 9, 10, 1000, 9999, 10_000, 10_001, 99_999_999, 100_000_000, Int(drawn) / 50)
+  var buffer = Buffer.new()
+  buffer.add_number(n)
+  expect buffer.text() == "{n}".bytes
+}
