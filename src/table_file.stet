@@ -4,39 +4,50 @@ import ./evaluator { Conditions, Rule }
 import ./fields { BadInput }
 
 // Any other column is refused, since a misspelled one would silently drop its conditions.
-const columns: List<Text> = ["rule", "weight", "size", "value", "from", "to", "outcome", "note"]
+pub type Column = rule | weight | size | value | from | to | outcome | note
 
 pub fn parse(text: Str) -> List<Rule> {
-  parse_rows(text) catch csv.ParseError(error) {
+  var rules = List<Rule>()
+  each_rule(text, (take rule) => rules.push(rule))
+  rules
+}
+
+pub fn each_rule(text: Str, visit: fn(take Rule)) {
+  each_row(text, visit) catch csv.ParseError(error) {
     fail BadInput { message: "line {error.line}: {error.kind.message()}" }
   }
 }
 
-fn parse_rows(text: Str) -> List<Rule> {
-  var reader = csv.named_reader(text, ',')
-  reader.rename_columns(name => name.trim().lower_ascii())
-  check_header(reader.names)
-
-  var rules = List<Rule>()
+fn each_row(text: Str, visit: fn(take Rule)) {
+  var reader = open(text)
+  _ = columns(reader)
   while reader.next() {
     if reader.row.all(cell => cell.is_blank()) { continue }
     rule = parse_rule(reader) catch BadInput(error) {
       fail BadInput { message: "line {reader.line}: {error.message}" }
     }
 
-    rules.push(rule)
+    visit(rule)
   }
-
-  rules
 }
 
-fn check_header(names: [Text]) {
-  if names.first_where(name => not columns.has(name)) is some(unknown) {
-    known = columns.join(", ")
-    fail BadInput { message: "unknown column \"{unknown}\". The columns are {known}" }
-  }
+// Returns the columns that the text's first row names, in its order.
+pub fn header(text: Str) -> List<Column> { columns(open(text)) }
 
-  if not names.has("outcome") { fail BadInput { message: "there's no outcome column" } }
+fn open(text: Str) -> csv.Reader {
+  var reader = csv.named_reader(text, ',')
+  reader.rename_columns(name => name.trim().lower_ascii())
+  reader
+}
+
+fn columns(reader: csv.Reader) -> List<Column> {
+  named = reader.names.map(name => Column.from_name(name) else {
+    known = Column.all.map(column => column.name).join(", ")
+    fail BadInput { message: "unknown column \"{name}\". The columns are {known}" }
+  })
+
+  if not named.has(:outcome) { fail BadInput { message: "there's no outcome column" } }
+  named
 }
 
 fn parse_rule(reader: csv.Reader) -> Rule {

@@ -29,19 +29,22 @@ const separators = ascii_set("|,;")
 
 // Reads a set such as "*", "US|CA" or "not US|CA".
 pub fn parse(text: Str) -> ZoneSet {
-  cell = text.trim()
-  if ranges.means_any(cell) { return anywhere() }
-  if cell.cut(' ') is (word, some(rest)) and word.equals_no_case_ascii("not") {
-    return :except(parse_names(rest))
-  }
-
-  :only(parse_names(cell))
+  var names = Set<Text>()
+  is_except = each_listed(text, name => { names.add(parse_name(name)) })
+  if is_except { :except(names) } else { :only(names) }
 }
 
-fn parse_names(text: Str) -> Set<Text> {
-  var names = Set<Text>()
-  for name in text.split_in(separators) { names.add(parse_name(name.trim())) }
-  names
+// Passes `visit` each name that a set lists, unchecked. Returns true if it's the set of all others.
+pub inline fn each_listed<E>(text: Str, visit: fn(Str) fails E) -> Bool {
+  cell = text.trim()
+  if ranges.means_any(cell) { return true }
+  (listed, is_except) = match cell.cut(' ') {
+    (word, some(rest)) if word.equals_no_case_ascii("not") => (rest, true)
+    else => (cell, false)
+  }
+
+  for name in listed.split_in(separators) { visit(name.trim()) }
+  is_except
 }
 
 // Writes a set so that `parse` reads it back.

@@ -1,0 +1,169 @@
+import random { Rng }
+import ./evaluator { Conditions, Rule }
+import ./zones { ZoneSet }
+
+fn read_all(text: [u8], stretch_size: Size, window_size: Size) -> Sheets {
+  header = read_header((at, edit into) => copy_at(text, at, edit into))
+  joined(
+    header,
+    stretches(header, text.size, stretch_size).map(
+      stretch => read_stretch(
+        header,
+        stretch,
+        window_size,
+        (at, edit into) => copy_at(text, at, edit into),
+      )
+    ),
+  )
+}
+
+fn zone_set(listed: sheet.ListedZones, number: Int) -> ZoneSet {
+  var names = Set<Text>()
+  listed.sets.bits(number / 2).each(zone => { names.add(listed.names.key_at(zone)) })
+  if number % 2 == 1 { :except(names) } else { :only(names) }
+}
+
+fn rules_of(sheets: Sheets) -> List<Rule> {
+  var rules = List<Rule>(), first_line = sheets.first_line
+  for each in sheets.all {
+    for at, row in each.rows {
+      step = each.line_steps.last_where(step => step.rule <= at) else panic("a rule has a line")
+      conditions = Conditions {
+        weight: each.ranges[0][row[0]],
+        size: each.ranges[1][row[1]],
+        value: each.ranges[2][row[2]],
+        from: zone_set(each.zones[0], row[3]),
+        to: zone_set(each.zones[1], row[4]),
+      }
+
+      line = first_line + step.line + at - step.rule
+      rules.push(Rule {
+        name: each.names.at(at).utf8_lossy(),
+        line,
+        conditions,
+        outcome: each.outcomes[row[5]],
+      })
+    }
+
+    first_line += each.line_count
+  }
+
+  rules
+}
+
+fn quick(text: [u8], stretch_size: Size, window_size: Size) -> List<Rule>? {
+  rules_of(read_all(text, stretch_size, window_size) catch _ { return none })
+}
+
+fn plain(text: [u8]) -> List<Rule>? {
+  table_file.parse(try text.utf8()) catch _ { return none }
+}
+
+const long_zones = "100|101|102|103|104|105|106|107|108|109"
+const zero_widths = "\u{200b}".repeat(12)
+
+// Cells that differ only past their 16th or 32nd byte are among these.
+fn cells_for(column: Column) -> List<Text> {
+  match column {
+    :weight => ["", "*", "<=2kg", "(1.25kg..100.25kg]", "(1.25kg..100.26kg]", " 1g .. 2 KG\n"]
+    :size => ["Any", ">1m", "[1cm..2cm)"]
+    :value => ["", "<$5", "19.99"]
+    :from | :to => [
+      "",
+      "US",
+      "not US,CA",
+      "CA; Zürich",
+      long_zones,
+      "{long_zones}0",
+      "{long_zones}|US",
+      "{long_zones},\n9",
+    ]
+    :outcome => [
+      "air",
+      " air",
+      "2\" box",
+      "a,b",
+      "the slowest and cheapest way that we have",
+      zero_widths,
+    ]
+    :rule => ["", "a", " b", "c ", "é", "\"d\"", "x".repeat(32), "x".repeat(33), "e\u{a0}"]
+    :note => [
+      "",
+      "é",
+      "one\n1kg,two\r\n",
+      "\"",
+      "a\rb",
+      "a note that's long enough to be\ncompared",
+    ]
+  }
+}
+
+fn written(edit rng: Rng, cell: Str) -> Text {
+  needs_quotes = cell.chars.any(c => c is ',' | '"' | '\r' | '\n')
+  if needs_quotes or rng.chance(0.1) { "\"{cell.replace("\"", "\"\"")}\"" } else { cell }
+}
+
+fn pick(edit rng: Rng, texts: [Text]) -> Text { texts[rng.below(texts.size)] }
+
+fn draw_text(edit rng: Rng) -> List<u8> {
+  var columns = Column.all.filter(column => column is :outcome or rng.chance(0.6))
+  rng.shuffle(edit columns)
+  line_ends: List<Text> = ["\n", "\n", "\r\n", "\n\n", "\n\r\n"]
+  blanks: List<Text> = ["", " ", "\u{a0}", "\n", zero_widths]
+
+  var text = pick(edit rng, ["", "", "\u{feff}", "\n", "\u{feff}\r\n"])
+  paddings: List<Text> = ["", "", "", " ", "\n", " ".repeat(300)]
+  text.add(
+    columns.map(column => written(edit rng, column.name + pick(edit rng, paddings))).join(",")
+  )
+
+  var row = columns.map(column => pick(edit rng, cells_for(column)))
+  for _ in 0..rng.below(10) {
+    for at, column in columns {
+      if rng.chance(0.5) { row[at] = pick(edit rng, cells_for(column)) }
+    }
+
+    cells = if rng.chance(0.15) { columns.map(_ => pick(edit rng, blanks)) } else { row }
+    text.add(pick(edit rng, line_ends))
+    text.add(cells.map(cell => written(edit rng, cell)).join(","))
+  }
+
+  if rng.chance(0.7) { text.add(pick(edit rng, line_ends)) }
+  text.into_bytes()
+}
+
+const strays: List<u8> = ['"', ',', '\r', '\n', '\t', ' ', '|', '0', 0, 0x7f, 0xe9]
+
+fn damage(edit rng: Rng, edit text: List<u8>) {
+  stray = strays[rng.below(strays.size)]
+  match rng.below(4) {
+    0 => text.truncate(rng.below(text.size))
+    1 => text.push(stray)
+    2 => { _ = text.remove(rng.below(text.size)) }
+    else => text.insert(rng.below(text.size), stray)
+  }
+}
+
+test "the quick reader accepts just what the plain one does, and finds the same rules" (seed: u64) {
+  var rng = random.new(seed)
+  for attempt in 0..6 {
+    var text = draw_text(edit rng)
+    if attempt == 0 { expect plain(text) is not none } else { damage(edit rng, edit text) }
+    expected = plain(text)
+    window_size = if rng.chance(0.5) { 1 + rng.below(50) } else { 4096 }
+    expect quick(text, text.size + 1, window_size) == expected
+
+    // It may give up if a stretch starts inside quotes, but it's never wrong.
+    found = quick(text, 1 + rng.below(200), window_size)
+    expect found == expected or (found is none and has_quoted_line_break(text))
+  }
+}
+
+fn has_quoted_line_break(text: [u8]) -> Bool {
+  text.split('\n').any(line => line.count(byte => byte == '"') % 2 == 1)
+}
+
+test "a quoted line that looks like a row isn't taken for one" {
+  text = "note,outcome\n\"a\nb,air\nc\",sea\n"
+  expect quick(text, each(1..30), 64) is none | some([Rule { line: 2, outcome: "sea", .. }])
+}
