@@ -1,6 +1,7 @@
 // Reads a stretch of a table's rows, with each distinct cell parsed once.
 //
 // This accepts just what `table_file` does, but it doesn't say what's wrong with the rest.
+import bitset { BitSet }
 import hint
 import masks
 import ./amounts { Measure }
@@ -21,8 +22,8 @@ pub type Row = [i32; 6]
 
 const row_columns: [Column; 6] = [:weight, :size, :value, :from, :to, :outcome]
 
-// Zones are numbered in the order of their first mention.
-pub data ListedZones { names: Set<Text>, sets: Store }
+// Zones are numbered in the order of their first mention. `in_rows` has the numbers that rows use.
+pub data ListedZones { names: Set<Text>, sets: Store, in_rows: BitSet }
 
 // From this rule on, there's one on each line, starting with this line.
 pub data LineStep { rule: Size, line: Size }
@@ -50,7 +51,7 @@ pub type Parser {
 }
 
 pub fn Parser.new(columns: [Column]) -> Parser {
-  listed = ListedZones { names: Set(), sets: Store.new() }
+  listed = ListedZones { names: Set(), sets: Store.new(), in_rows: BitSet.new() }
   Parser { columns, sheet: Sheet { zones: [listed, listed] }, memos: [Memo.new(); 6] }
 }
 
@@ -222,9 +223,10 @@ fn Parser.add_zones(edit self, axis: Int, text: Str) -> i32 {
     })
   })
 
-  id = listed.sets.add(@draft.bits())
+  number = listed.sets.add(@draft.bits()) * 2 + i32(is_except)
   @draft.clear()
-  id * 2 + i32(is_except)
+  listed.in_rows.add(number)
+  number
 }
 
 fn Parser.add_outcome(edit self, text: Str) -> i32 {

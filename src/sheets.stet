@@ -2,6 +2,7 @@
 //
 // The text comes from a `read_at` function, which fills a buffer from an offset and returns how
 // many bytes it got. That's less than would fit only at the end.
+import parallel
 import ./sheet { Parser, Sheet, Unreadable, padding }
 import ./table_file { Column }
 
@@ -134,8 +135,23 @@ pub fn joined(header: Header, take found: List<Found>) -> Sheets {
 }
 
 // Copies from a text that's all in memory, as a `read_at` function does.
-pub fn copy_at(text: [u8], offset: Size, edit into: [u8]) -> Int {
+fn copy_at(text: [u8], offset: Size, edit into: [u8]) -> Int {
   part = text[min(offset, text.size)..].first_items(into.size)
   into[..part.size].copy_from(part)
   part.size
+}
+
+// Reads a text that's all in memory, on all cores.
+pub fn read_text(text: [u8], stretch_size: Size, window_size: Size) -> Sheets {
+  header = read_header((offset, edit into) => copy_at(text, offset, edit into))
+  found = parallel.map(stretches(header, text.size, stretch_size), stretch => {
+    read_stretch(
+      header,
+      stretch,
+      window_size,
+      (offset, edit into) => copy_at(text, offset, edit into),
+    )
+  })
+
+  joined(header, found)
 }

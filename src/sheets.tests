@@ -2,21 +2,6 @@ import random { Rng }
 import ./evaluator { Conditions, Rule }
 import ./zones { ZoneSet }
 
-fn read_all(text: [u8], stretch_size: Size, window_size: Size) -> Sheets {
-  header = read_header((at, edit into) => copy_at(text, at, edit into))
-  joined(
-    header,
-    stretches(header, text.size, stretch_size).map(
-      stretch => read_stretch(
-        header,
-        stretch,
-        window_size,
-        (at, edit into) => copy_at(text, at, edit into),
-      )
-    ),
-  )
-}
-
 fn zone_set(listed: sheet.ListedZones, number: Int) -> ZoneSet {
   var names = Set<Text>()
   listed.sets.bits(number / 2).each(zone => { names.add(listed.names.key_at(zone)) })
@@ -52,7 +37,7 @@ fn rules_of(sheets: Sheets) -> List<Rule> {
 }
 
 fn quick(text: [u8], stretch_size: Size, window_size: Size) -> List<Rule>? {
-  rules_of(read_all(text, stretch_size, window_size) catch _ { return none })
+  rules_of(read_text(text, stretch_size, window_size) catch _ { return none })
 }
 
 fn plain(text: [u8]) -> List<Rule>? {

@@ -1,0 +1,196 @@
+// A whole table in numbers, which is the form that the analysis works on. Rules are known by their
+// positions.
+import parallel
+import ./amounts { Amount, max_amount }
+import ./evaluator { Conditions }
+import ./ranges { Range }
+import ./shapes { Shape }
+import ./sheet { Sheet }
+import ./sheets { Sheets }
+import ./strings { Strings }
+import ./zone_sets { Draft, SetId, Store }
+
+// Cuts a column's amounts wherever a range starts or stops. No rule can tell apart the amounts
+// between two cuts, so they share a rank. That keeps every comparison exact, and fits 32 bits
+// however large the amounts are.
+pub data Scale { ranks: List<Range> }
+
+fn Scale.of(sheets: [Sheet], axis: Int, also: Range) -> Scale {
+  var lows: List<Amount> = [0]
+  add_cuts(edit lows, also)
+  for each in sheets {
+    for range in each.ranges[axis] { add_cuts(edit lows, range) }
+  }
+
+  lows.sort_by_int(low => low)
+  lows.dedup()
+  Scale {
+    ranks: List.filled_by(lows.size, rank => Range {
+      low: lows[rank],
+      high: if rank + 1 < lows.size { lows[rank + 1] - 1 } else { max_amount },
+    }),
+  }
+}
+
+fn add_cuts(edit lows: List<Amount>, range: Range) {
+  lows.push(range.low)
+  if range.high < max_amount { lows.push(range.high + 1) }
+}
+
+fn Scale.rank(self, amount: Amount) -> i32 {
+  i32(@ranks.partition_point(range => range.high < amount))
+}
+
+// A range's two lanes of a shape.
+pub fn Scale.lanes(self, range: Range) -> (i32, i32) { (@rank(range.low), -@rank(range.high)) }
+
+// The zones of one column, numbered in the order of their first mention. No rule can tell apart the
+// zones that none of them names, so those share the next number.
+pub data Zones { names: Set<Text>, sets: Store }
+
+// Also returns, for each sheet, the ids of the sets that its rows' numbers stand for.
+fn Zones.of(sheets: [Sheet], axis: Int) -> (Zones, List<List<SetId>>) {
+  var names = Set<Text>(), sets = Store.new(), draft = Draft.new()
+  numbers = sheets.map(each => each.zones[axis].names.map(name => names.position(name) else {
+    names.add(name)
+    names.size - 1
+  }))
+
+  var all_ids = List<List<SetId>>()
+  for at, each in sheets {
+    listed = each.zones[axis]
+    var ids = List.filled(listed.sets.size() * 2, SetId(-1))
+    for number in listed.in_rows.iter() {
+      listed.sets.bits(number / 2).each(zone => draft.add(numbers[at][zone]))
+      if number % 2 == 1 { draft.complement(names.size + 1) }
+      ids[number] = sets.add(draft.bits())
+      draft.clear()
+    }
+
+    all_ids.push(ids)
+  }
+
+  (Zones { names, sets }, all_ids)
+}
+
+// Returns the distinct outcomes, and for each sheet, the positions of its own among those.
+fn number_outcomes(sheets: [Sheet]) -> (Strings, List<List<u32>>) {
+  var numbers = Map<Text, u32>(), names = Strings.new()
+  numbers.reserve(sheets.sum(each => each.outcomes.size))
+  ids = sheets.map(
+    each => each.outcomes.map(name => numbers.get_or_insert(name, u32(numbers.size)))
+  )
+  for name, _ in numbers { names.push(name) }
+  (names, ids)
+}
+
+// Rules on consecutive lines of one sheet. These numbers are those of the first.
+type Passage { rule: Size, line: Size, sheet: Size, row: Size }
+
+// Each rule's line and name. `by_block` has the passage of every 64th rule.
+pub type Labels { passages: List<Passage>, by_block: List<Size>, names: List<Strings> }
+
+fn Labels.of(take sheets: Sheets) -> Labels {
+  var passages = List<Passage>(), names = List<Strings>(), rule: Size = 0, line = sheets.first_line
+  for each in take sheets.all {
+    for step in each.line_steps {
+      passages.push(Passage {
+        rule: rule + step.rule,
+        line: line + step.line,
+        sheet: names.size,
+        row: step.rule,
+      })
+    }
+
+    rule += each.rows.size
+    line += each.line_count
+    names.push(take each.names)
+  }
+
+  // This one only marks the end.
+  passages.push(Passage { rule, line, sheet: names.size, row: 0 })
+
+  var at: Size = 0
+  by_block = List.filled_by(rule.ceil_div(64), block => {
+    while passages[at + 1].rule <= block * 64 { at += 1 }
+    at
+  })
+
+  Labels { passages, by_block, names }
+}
+
+// The rule's name is item `row` of `names`.
+pub data Label { line: Size, names: read Strings, row: Size }
+
+pub inline fn Labels.of_rule(self, rule: Int) -> Label {
+  var at = @by_block[rule / 64]
+  while @passages[at + 1].rule <= rule { at += 1 }
+  passage = @passages[at]
+  offset = rule - passage.rule
+  Label { line: passage.line + offset, names: @names[passage.sheet], row: passage.row + offset }
+}
+
+pub data Table {
+  shapes: List<Shape>,
+  outcomes: List<u32>,  // These are positions in `outcome_names`.
+  outcome_names: Strings,
+  labels: Labels,
+  scales: List<Scale>,  // Weight, size and value.
+  zones: List<Zones>,   // From and to.
+}
+
+// The scales can express the ranges of `scope` too.
+pub fn Table.of(take sheets: Sheets, scope: Conditions) -> Table {
+  all = sheets.all[..]
+  also = [scope.weight, scope.size, scope.value]
+  ((to, to_ids), ((from, from_ids), scales, (outcome_names, outcome_ids))) = parallel.both_complete(
+    () => Zones.of(all, 1),
+    () => (
+      Zones.of(all, 0),
+      List.filled_by(3, axis => Scale.of(all, axis, also[axis])),
+      number_outcomes(all),
+    ),
+  )
+
+  var bounds: List<Int> = [0]
+  for at, each in all { bounds.push(bounds[at] + each.rows.size) }
+
+  var shapes = List.filled(bounds[all.size], Shape { lanes: [0; 8] })
+  parallel.parts(edit shapes, bounds, (at, edit part) => {
+    fill_shapes(all[at], scales, from_ids[at], to_ids[at], edit part)
+  })
+
+  var outcomes = List.filled(shapes.size, u32(0))
+  parallel.parts(edit outcomes, bounds, (at, edit part) => {
+    for rule, row in all[at].rows { part[rule] = outcome_ids[at][row[5]] }
+  })
+
+  Table { shapes, outcomes, outcome_names, labels: Labels.of(sheets), scales, zones: [from, to] }
+}
+
+fn fill_shapes(
+  source: Sheet,
+  scales: [Scale],
+  from_ids: [SetId],
+  to_ids: [SetId],
+  edit shapes: [Shape],
+) {
+  weights = source.ranges[0].map(range => scales[0].lanes(range))
+  sizes = source.ranges[1].map(range => scales[1].lanes(range))
+  values = source.ranges[2].map(range => scales[2].lanes(range))
+  for at, row in source.rows {
+    (weight, size, value) = (weights[row[0]], sizes[row[1]], values[row[2]])
+    shapes[at] = Shape {
+      lanes: [
+        weight.0,
+        size.0,
+        value.0,
+        weight.1,
+        size.1,
+        value.1,
+        from_ids[row[3]],
+        to_ids[row[4]],
+      ],
+    }
+  }
+}
