@@ -86,3 +86,18 @@ pub inline fn Shape.with_lane(self, lane: Int, number: i32) -> Shape {
 pub inline fn Shape.with_zones(self, axis: Int, zones: SetId) -> Shape {
   @with_lane(6 + axis, zones)
 }
+
+// Visits the parts of this shape that are outside the hole's ranges, which overlap its own. They're
+// disjoint, and there are at most six.
+pub inline fn Shape.each_outside(self, hole: Shape, visit: fn(Shape)) {
+  var core = self
+  trims = hole.exceeds(self)
+  for axis in 0..3 {
+    if (trims & (u32(8) << axis)) != 0 { visit(core.with_lane(axis, hole.high(axis) + 1)) }
+    if (trims & (u32(1) << axis)) != 0 { visit(core.with_lane(3 + axis, 1 - hole.low(axis))) }
+    for k in 0..8 {
+      is_trimmed = (k == axis) | (k == 3 + axis)
+      core.lanes[k] = if is_trimmed { max(core.lanes[k], hole.lanes[k]) } else { core.lanes[k] }
+    }
+  }
+}
