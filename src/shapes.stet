@@ -48,7 +48,7 @@ pub inline fn Shape.reach(self) -> Reach {
   Reach { limits: Shape { lanes } }
 }
 
-pub type Reach { limits: Shape }
+pub type Reach { pub readonly limits: Shape }
 
 pub inline fn Reach.overlaps(self, other: Shape) -> Bool { other.exceeds(@limits) == 0 }
 
