@@ -1,11 +1,13 @@
-// The command line. Only this module reads or prints.
+// The command line. Only this module prints, and only `input` reads.
 import cli
 import io
 import system
+import ./cover
 import ./evaluator { Conditions, Parcel, Rule }
 import ./fields { BadInput }
+import ./input
 import ./plain/report
-import ./table_file
+import ./tables { Table }
 import ./wording
 
 // Checks a table of shipping rules, in which the first match wins.
@@ -71,15 +73,6 @@ fn ParcelOptions.parcel(self) -> Parcel {
   }
 }
 
-fn read_table(file: cli.FileOrDash) -> List<Rule> {
-  bytes = io.reader_or_stdin(file.path()).read_all() catch error {
-    fail BadInput { message: "{error}" }
-  }
-
-  text = bytes.utf8() else fail BadInput { message: "the table isn't UTF-8" }
-  table_file.parse(text)
-}
-
 // Returns false if no rule matches.
 fn route(rules: [Rule], parcel: Parcel, print: fn([u8]) fails io.Error) -> Bool {
   winner = evaluator.winner(rules, parcel) else {
@@ -95,15 +88,24 @@ fn route(rules: [Rule], parcel: Parcel, print: fn([u8]) fails io.Error) -> Bool 
   true
 }
 
+// `with_stdout`'s own function can't be called beside other threads. This stops as soon as output
+// is lost, as that does.
+fn print_now(text: [u8]) {
+  Stdout.write(text)
+  if Stdout.flush() is :failed(reason) and reason is not :busy {
+    fail io.Error { path: "standard output", reason }
+  }
+}
+
 // Returns false if it found a problem.
 fn run(command: Command, print: fn([u8]) fails io.Error) -> Bool {
   match command {
-    :check(file, options) => report.check(read_table(file), options.settings(), print)
+    :check(file, options) => report.check(input.read_rules(file), options.settings(), print)
     :cover(file) => {
-      report.cover(read_table(file), print)
+      cover.report(Table.of(input.read_sheets(file), evaluator.any_parcel()), print_now)
       true
     }
-    :route(file, options) => route(read_table(file), options.parcel(), print)
+    :route(file, options) => route(input.read_rules(file), options.parcel(), print)
   }
 }
 

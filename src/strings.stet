@@ -15,6 +15,8 @@ pub inline fn Buffer.text(self) -> [u8] { @bytes[..@size] }
 
 pub fn Buffer.clear(edit self) { @size = 0 }
 
+pub inline fn Buffer.drop_last(edit self, count: Size) { @size -= count }
+
 // Returns the next `count` bytes, which may hold anything, and a stride more.
 inline fn Buffer.room(edit self, count: Size) -> edit [u8] {
   if @size + count + stride > @bytes.size { @grow(count) }
@@ -47,8 +49,12 @@ fn Buffer.add_long(edit self, piece: [u8]) {
   @add(piece)
 }
 
+pub inline fn Buffer.add_from(edit self, other: Buffer, start: Size, end: Size) {
+  @add_part(other.bytes, start, end)
+}
+
 pub inline fn Buffer.add_item(edit self, strings: Strings, at: Int) {
-  @add_part(strings.buffer.bytes, strings.starts[at], strings.starts[at + 1])
+  @add_from(strings.buffer, strings.starts[at], strings.starts[at + 1])
 }
 
 // The four digits of each number below 10,000, with the first in the lowest byte.

@@ -1,0 +1,81 @@
+// Reads the table that the command line names.
+import cli
+import cores
+import io
+import ./evaluator { Rule }
+import ./fields { BadInput }
+import ./sheet { Unreadable }
+import ./sheets { Sheets }
+import ./table_file
+
+// Reads it with the plain reader.
+pub fn read_rules(name: cli.FileOrDash) -> List<Rule> {
+  bytes = io.reader_or_stdin(name.path()).read_all() catch error { fail unread(error) }
+  table_file.parse(text_of(bytes))
+}
+
+pub fn read_sheets(name: cli.FileOrDash) -> Sheets {
+  read_any(name.path()) catch io.Error(error) { fail unread(error) }
+}
+
+fn unread(error: io.Error) -> BadInput { BadInput { message: "{error}" } }
+
+fn text_of(bytes: [u8]) -> Str {
+  bytes.utf8() else fail BadInput { message: "the table isn't UTF-8" }
+}
+
+// A window fits a core's own cache, so the text is never all in memory.
+const window_size = 1 << 17
+
+fn stretch_size(text_size: Size) -> Size { max(text_size.ceil_div(16), 2 * window_size) }
+
+// Each way of reading is tried in turn, until one works. Stretches can go wrong on a good table, if
+// it has line breaks in its cells.
+fn read_any(path: Path?) -> Sheets {
+  file = open_if_regular(path) else return read_bytes(io.reader_or_stdin(path).read_all())
+  size = file.size()
+  for part_size in [stretch_size(size), size + 1] {
+    return read_file(file, size, part_size) catch Unreadable(_) { continue }
+  }
+
+  read_bytes(file.read_all())
+}
+
+// Returns none for what has to be read in order, such as a pipe.
+fn open_if_regular(path: Path?) -> io.File? {
+  named = path else return io.open_stdin()
+
+  // If it can't be looked at, reading it in order says why.
+  stat = try (io.stat(named) catch _ { none })
+  if stat.kind is :file and stat.size > 0 { io.open(named) } else { none }
+}
+
+fn read_file(file: io.File, size: Size, part_size: Size) -> Sheets {
+  header = sheets.read_header((offset, edit into) => file.read_at(offset, edit into))
+  found = cores.map(sheets.stretches(header, size, part_size), stretch => {
+    sheets.read_stretch(
+      header,
+      stretch,
+      min(window_size, size + 1),
+      (offset, edit into) => file.read_at(offset, edit into),
+    )
+  })
+
+  sheets.joined(header, found)
+}
+
+fn read_bytes(bytes: [u8]) -> Sheets {
+  for part_size in [stretch_size(bytes.size), bytes.size + 1] {
+    return sheets.read_text(
+      bytes,
+      part_size,
+      min(window_size, bytes.size + 1),
+    ) catch Unreadable(_) {
+      continue
+    }
+  }
+
+  // The plain reader says what's wrong.
+  table_file.each_rule(text_of(bytes), (take _) => {})
+  panic("the two readers accept the same tables")
+}
