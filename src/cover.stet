@@ -16,21 +16,23 @@ pub fn report<E>(source: Table, print: nonblocking fn([u8]) fails E) {
 }
 
 simd fn write_rules(edit worker: Worker, start: Size, end: Size) {
+  edit inquiry = worker.inquiry
+  edit writer = worker.writer
   for rule in start..end {
-    worker.writer.add_rule(rule)
-    worker.writer.add("\n")
-    if worker.coverage.is_dead[rule] {
-      worker.writer.add("  wins nothing\n")
+    writer.add_rule(rule)
+    writer.add("\n")
+    if inquiry.coverage.is_dead[rule] {
+      writer.add("  wins nothing\n")
       continue
     }
 
-    worker.find_live_above(rule)
-    worker.solver.find_remainder(worker.source.shapes[rule], edit worker.above)
-    worker.joiner.tidy(edit worker.solver.pieces, edit worker.solver.pools)
-    for piece in worker.solver.pieces {
-      worker.writer.add("  wins ")
-      worker.writer.add_conditions(piece, worker.solver.pools)
-      worker.writer.add("\n")
+    inquiry.find_live_above(rule)
+    inquiry.solver.find_remainder(inquiry.source.shapes[rule], edit inquiry.above)
+    worker.joiner.tidy(edit inquiry.solver.pieces, edit inquiry.solver.pools)
+    for piece in inquiry.solver.pieces {
+      writer.add("  wins ")
+      writer.add_conditions(piece, inquiry.solver.pools)
+      writer.add("\n")
     }
   }
 }

@@ -1,38 +1,14 @@
 // Writes a long report on all cores, and prints it in order as it goes.
-import ./coverage { Coverage }
+import ./coverage { Coverage, Inquiry }
 import ./joining { Joiner }
-import ./pairs { Finder }
 import ./phrases { Vocabulary, Writer }
-import ./subtraction { Solver }
 import ./tables { Table }
 
 // All that one thread needs to work on a batch.
-pub data Worker {
-  source: read Table,
-  coverage: read Coverage,
-  finder: Finder,
-  solver: Solver,
-  joiner: Joiner = Joiner.new(),
-  writer: Writer,
-  above: List<u32> = [],
-}
+pub data Worker { inquiry: Inquiry, joiner: Joiner = Joiner.new(), writer: Writer }
 
-pub fn Worker.new(source: Table, coverage: Coverage, words: Vocabulary) -> Worker {
-  Worker {
-    source,
-    coverage,
-    finder: Finder.new(source, coverage.index),
-    solver: Solver.new(source),
-    writer: Writer.new(source, words),
-  }
-}
-
-// Sets `above` to the overlapping rules above this one. Dead rules are left out, since others take
-// all that they match.
-pub inline fn Worker.find_live_above(edit self, rule: Size) {
-  @finder.above(rule, edit @solver, edit @above)
-  is_dead = @coverage.is_dead[..]
-  @above.retain(other => not is_dead[other])
+fn Worker.new(source: Table, coverage: Coverage, words: Vocabulary) -> Worker {
+  Worker { inquiry: Inquiry.new(source, coverage), writer: Writer.new(source, words) }
 }
 
 // One team writes its batches while the other's are printed.

@@ -24,11 +24,7 @@ pub fn Pool.over(given: Store) -> Pool {
   Pool { given, made: Store.new(), draft: Draft.new(), answers: [no_answer; 1 << answer_bits] }
 }
 
-pub inline fn Pool.bits(self, id: SetId) -> Bits { bits_in(@given, @made, id) }
-
-inline fn bits_in(given: Store, made: Store, id: SetId) -> Bits {
-  if id < given.size() { given.bits(id) } else { made.bits(id - given.size()) }
-}
+pub inline fn Pool.bits(self, id: SetId) -> Bits { @made.bits_after(@given, id) }
 
 pub inline fn Pool.count(self, id: SetId) -> Int {
   if id < @given.size() { @given.count(id) } else { @made.count(id - @given.size()) }
@@ -101,8 +97,8 @@ pub fn Pool.union(edit self, sets: [SetId]) -> SetId {
   @finish_draft()
 }
 
-fn Pool.draft_all(edit self, id: SetId) { @draft.add_all(bits_in(@given, @made, id)) }
-fn Pool.draft_without(edit self, id: SetId) { @draft.remove_all(bits_in(@given, @made, id)) }
+fn Pool.draft_all(edit self, id: SetId) { @draft.add_all(@made.bits_after(@given, id)) }
+fn Pool.draft_without(edit self, id: SetId) { @draft.remove_all(@made.bits_after(@given, id)) }
 
 fn Pool.finish_draft(edit self) -> SetId {
   id = @made.add_after(@given, @draft.bits())

@@ -154,6 +154,10 @@ pub simd fn Store.add_after(edit self, earlier: Store, bits: Bits) -> SetId {
   earlier.find(bits, hash) else SetId(earlier.size() + @add_hashed(bits, hash))
 }
 
+pub inline fn Store.bits_after(self, earlier: Store, id: SetId) -> Bits {
+  if id < earlier.size() { earlier.bits(id) } else { @bits(id - earlier.size()) }
+}
+
 inline fn Store.add_hashed(edit self, bits: Bits, hash: u64) -> SetId {
   if @find(bits, hash) is some(id) { return id }
 
