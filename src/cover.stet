@@ -7,11 +7,10 @@ import ./workers { Crew, Worker }
 pub fn report<E>(source: Table, print: nonblocking fn([u8]) fails E) {
   coverage = Coverage.of(source)
   words = Vocabulary.of(source.scales, source.zones)
-  var crew = Crew.new(source, coverage, words)
-  crew.print_batches(
+  Crew.new(source, coverage, words).print_batches(
     coverage.batch_starts,
     (edit worker, start, end) => write_rules(edit worker, start, end),
-    print,
+    worker => print(worker.writer.out.text()),
   )
 }
 

@@ -2,11 +2,11 @@
 import cli
 import io
 import system
+import ./check
 import ./cover
 import ./evaluator { Conditions, Parcel, Rule }
 import ./fields { BadInput }
 import ./input
-import ./plain/report
 import ./tables { Table }
 import ./wording
 
@@ -35,7 +35,7 @@ CheckOptions is cli.Cli {
   to as "--to ZONES"
 }
 
-fn CheckOptions.settings(self) -> report.Settings {
+fn CheckOptions.settings(self) -> check.Settings {
   gap_scope = Conditions {
     weight: fields.range("--weight", :weight, @weight else "*"),
     size: fields.range("--size", :size, @size else "*"),
@@ -44,7 +44,7 @@ fn CheckOptions.settings(self) -> report.Settings {
     to: fields.zone_set("--to", @to else "*"),
   }
 
-  report.Settings { lists_exceptions: @exceptions, gap_scope }
+  check.Settings { lists_exceptions: @exceptions, gap_scope }
 }
 
 data ParcelOptions {
@@ -100,7 +100,11 @@ fn print_now(text: [u8]) {
 // Returns false if it found a problem.
 fn run(command: Command, print: fn([u8]) fails io.Error) -> Bool {
   match command {
-    :check(file, options) => report.check(input.read_rules(file), options.settings(), print)
+    :check(file, options) => {
+      sheets = input.read_sheets(file)
+      settings = options.settings()
+      check.report(Table.of(sheets, settings.gap_scope), settings, print_now)
+    }
     :cover(file) => {
       cover.report(Table.of(input.read_sheets(file), evaluator.any_parcel()), print_now)
       true

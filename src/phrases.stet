@@ -71,7 +71,7 @@ pub fn Writer.new(source: Table, words: Vocabulary) -> Writer { Writer { source,
 pub inline fn Writer.add(edit self, text: Str) { @out.add(text) }
 
 // As in `line 4 (heavy)`.
-pub inline fn Writer.add_name(edit self, rule: Int) {
+inline fn Writer.add_name(edit self, rule: Int) {
   label = @source.labels.of_rule(rule)
   @add("line ")
   @out.add_number(label.line)
@@ -79,6 +79,16 @@ pub inline fn Writer.add_name(edit self, rule: Int) {
   @add(" (")
   @out.add_item(label.names, label.row)
   @add(")")
+}
+
+// There's at least one.
+pub simd fn Writer.add_names(edit self, rules: [u32]) {
+  for rule in rules {
+    @add_name(rule)
+    @add(", ")
+  }
+
+  @out.drop_last(", ".size)
 }
 
 pub inline fn Writer.add_outcome(edit self, rule: Int) {

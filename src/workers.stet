@@ -4,52 +4,59 @@ import ./joining { Joiner }
 import ./phrases { Vocabulary, Writer }
 import ./tables { Table }
 
-// All that one thread needs to work on a batch.
-pub data Worker { inquiry: Inquiry, joiner: Joiner = Joiner.new(), writer: Writer }
+// What check has found in a batch, besides its text. There's a highest place for each rule, which
+// is the highest position that it can move up to without changing an outcome.
+pub data Findings { contradictions: Int = 0, exceptions: Int = 0, highest_places: List<u32> = [] }
 
-fn Worker.new(source: Table, coverage: Coverage, words: Vocabulary) -> Worker {
-  Worker { inquiry: Inquiry.new(source, coverage), writer: Writer.new(source, words) }
+// All that one thread needs to work on a batch.
+pub data Worker {
+  inquiry: Inquiry,
+  joiner: Joiner = Joiner.new(),
+  writer: Writer,
+  findings: Findings = Findings {},
 }
 
-// One team writes its batches while the other's are printed.
-pub type Crew { teams: List<List<Worker>> }
+// What every worker reads.
+pub type Crew { source: read Table, coverage: read Coverage, words: read Vocabulary }
+
+pub fn Crew.new(source: Table, coverage: Coverage, words: Vocabulary) -> Crew {
+  Crew { source, coverage, words }
+}
+
+fn Crew.worker(self) -> Worker {
+  Worker { inquiry: Inquiry.new(@source, @coverage), writer: Writer.new(@source, @words) }
+}
 
 const max_team_size = 8
 
-pub fn Crew.new(source: Table, coverage: Coverage, words: Vocabulary) -> Crew {
-  batches = coverage.batch_starts.size - 1
-  team_size = batches.clamp(1, max_team_size)
-  team_count = if batches > team_size { 2 } else { 1 }
-  Crew {
-    teams: List.filled_by(
-      team_count,
-      _ => List.filled_by(team_size, _ => Worker.new(source, coverage, words)),
-    ),
-  }
-}
-
-// Batch b is the numbers from `starts[b]` up to the next. `write` adds its text to a worker's
-// writer.
+// Batch b is the numbers from `starts[b]` up to the next. `write` does one, and then `deliver` gets
+// its worker, in order. One team of workers writes while the other's batches are delivered.
 pub fn Crew.print_batches<E>(
-  edit self,
+  self,
   starts: [Size],
   write: pure fn(edit Worker, Size, Size),
-  print: nonblocking fn([u8]) fails E,
+  deliver: nonblocking fn(Worker) fails E,
 ) {
-  team_size = @teams[0].size
-  _ = @teams.pipeline(
-    (starts.size - 1).ceil_div(team_size),
+  batches = starts.size - 1
+  team_size = batches.clamp(1, max_team_size)
+  var teams = List.filled_by(
+    if batches > team_size { 2 } else { 1 },
+    _ => List.filled_by(team_size, _ => @worker()),
+  )
+  _ = teams.pipeline(
+    batches.ceil_div(team_size),
     (round, edit team) => {
       team.parallel_each((member, edit worker) => {
         worker.writer.out.clear()
+        worker.findings = Findings {}
         batch = round * team_size + member
-        if batch + 1 < starts.size { write(edit worker, starts[batch], starts[batch + 1]) }
+        if batch < batches { write(edit worker, starts[batch], starts[batch + 1]) }
       })
 
       true
     },
     (_, edit team) => {
-      for worker in team { print(worker.writer.out.text()) }
+      for worker in team { deliver(worker) }
     },
   )
 }

@@ -1,0 +1,89 @@
+// Finds the parcels that no rule matches.
+import ./evaluator { Conditions }
+import ./joining { Joiner }
+import ./phrases { Vocabulary, Writer }
+import ./shapes { Shape }
+import ./subtraction { Solver }
+import ./tables { Table, Zones }
+import ./zone_pool { Pool }
+import ./zone_sets { Draft, SetId, Store }
+import ./zones { ZoneSet }
+
+// Returns the table's zones with those added that only the scope names, or none if there are none.
+pub fn widened_zones(source: Table, scope: Conditions) -> List<Zones>? {
+  (from, to) = (source.zones[0], source.zones[1])
+  if from.names.has_all(listed(scope.from)) and to.names.has_all(listed(scope.to)) { return none }
+  [widened(from, listed(scope.from)), widened(to, listed(scope.to))]
+}
+
+fn listed(set: ZoneSet) -> read Set<Text> {
+  (:only(names) | :except(names)) = set
+  names
+}
+
+// Each set keeps its id. Those that had the unnamed zones have the new ones too.
+fn widened(column: Zones, more: Set<Text>) -> Zones {
+  var names = column.names, sets = Store.new(), draft = Draft.new()
+  names.add_all(more)
+  for id in 0..column.sets.size() {
+    draft.add_all(column.sets.bits(id))
+    if column.sets.bits(id).has(column.names.size) {
+      for zone in column.names.size..=names.size { draft.add(zone) }
+    }
+
+    _ = sets.add(draft.bits())
+    draft.clear()
+  }
+
+  Zones { names, sets }
+}
+
+pub type Gaps { source: read Table, zones: [Zones], solver: Solver }
+
+// The zones are the table's, widened if need be.
+pub fn Gaps.new(source: Table, zones: [Zones]) -> Gaps {
+  Gaps { source, zones, solver: Solver.over(source, zones[0].sets, zones[1].sets) }
+}
+
+// Finds disjoint gaps, which hold every unmatched parcel that meets `scope`.
+pub fn Gaps.find(edit self, scope: Conditions) {
+  weight = @source.scales[0].lanes(scope.weight)
+  size = @source.scales[1].lanes(scope.size)
+  value = @source.scales[2].lanes(scope.value)
+  from = add_set(scope.from, @zones[0], edit @solver.pools[0])
+  to = add_set(scope.to, @zones[1], edit @solver.pools[1])
+  whole = Shape { lanes: [weight.0, size.0, value.0, weight.1, size.1, value.1, from, to] }
+
+  var every_rule = List.filled_by(@source.shapes.size, rule => u32(rule)), joiner = Joiner.new()
+  @solver.find_remainder(whole, edit every_rule)
+  joiner.tidy(edit @solver.pieces, edit @solver.pools)
+}
+
+fn add_set(set: ZoneSet, column: Zones, edit pool: Pool) -> SetId {
+  var draft = Draft.new()
+  for name in listed(set) {
+    draft.add(column.names.position(name) else panic("the zones are widened"))
+  }
+
+  if set is :except(_) { draft.complement(column.names.size + 1) }
+  pool.add(draft.bits())
+}
+
+pub fn Gaps.count(self) -> Size { @solver.pieces.size }
+
+// The words have the names of this search's zones.
+pub fn Gaps.report<E>(self, words: Vocabulary, print: nonblocking fn([u8]) fails E) {
+  var writer = Writer.new(@source, words)
+  pools = @solver.pools
+  for batch in @solver.pieces.chunks(512) {
+    for gap in batch {
+      writer.add("gap: no rule matches ")
+      writer.add_conditions(gap, pools)
+      writer.add("\n")
+      writer.add_sample(gap, pools[0].lowest(gap.zones(0)), pools[1].lowest(gap.zones(1)))
+    }
+
+    print(writer.out.text())
+    writer.out.clear()
+  }
+}
