@@ -1,60 +1,115 @@
-// Finds the rules that overlap a rule, by comparing it with 64 others at a time in vector lanes.
+// Finds the rules that overlap a rule, by comparing it with many others at a time in vector lanes.
 //
-// A run is up to 64 consecutive rules with the same zones, as a rate card has. The index holds the
-// hull of each run, which is the smallest shape around it, and the hull of each 64 of those.
+// A run is up to 64 consecutive rules with the same zones, as a rate card has, and its hull is the
+// smallest shape around it. The index has 64 runs in a block, and 64 blocks in a group.
 import masks
 import parallel
 import ./shapes { Reach, Shape }
 import ./subtraction { Solver }
-import ./tables { Table }
-import ./zone_sets { Bits, each_bit }
+import ./tables { Table, Zones }
+import ./zone_sets { SetId, each_bit }
 
 const lanes = 64
 const max_run = 64
+const runs_in_group = lanes * lanes
 
-// The range lanes of n shapes, a row for each. A place with no shape overlaps nothing.
+// The range lanes of n shapes, a row for each.
 type Ranges<n> { rows: [[i32; n]; 6] }
+
+// This overlaps nothing, and adds nothing to a hull.
+const nothing = Shape { lanes: [i32.max_value(), i32.max_value(), i32.max_value(), 0, 0, 0, 0, 0] }
+
+fn Ranges.empty<n>() -> Ranges<n> {
+  var ranges = Ranges<n> { rows: [[0; n]; 6] }
+  for at in 0..n { ranges.set(at, nothing) }
+  ranges
+}
 
 inline fn Ranges.set(edit self, at: Int, shape: Shape) {
   for lane in 0..6 { @rows[lane][at] = shape.lanes[lane] }
 }
 
+// A lane and its limit have the same sign, so no difference overflows. Testing all six signs at
+// once is several times as fast as six comparisons.
 inline fn Ranges.overlaps(self, at: Int, reach: Reach) -> Bool {
   limits = reach.limits.lanes
-  (@rows[0][at] <= limits[0])
-    & (@rows[1][at] <= limits[1])
-    & (@rows[2][at] <= limits[2])
-    & (@rows[3][at] <= limits[3])
-    & (@rows[4][at] <= limits[4])
-    & (@rows[5][at] <= limits[5])
+  lows = (limits[0] -% @rows[0][at]) | (limits[1] -% @rows[1][at]) | (limits[2] -% @rows[2][at])
+  highs = (limits[3] -% @rows[3][at]) | (limits[4] -% @rows[4][at]) | (limits[5] -% @rows[5][at])
+  (lows | highs) >= 0
 }
 
-const nothing = i32.max_value()
+// A bit for each run of a group, and so a word for each block.
+type Runs = [u64; lanes]
 
-// For each zone from `first` on, the lanes that have it. Those in `broad` have most zones, and are
-// taken to have all.
-type ZoneLanes { first: Int = 0, by_zone: List<u64> = [], broad: u64 = 0 }
+// For each zone from `first` on, the runs that have it. Those in `broad` are taken to have all.
+type ZoneRuns { first: Int, by_zone: List<Runs>, broad: Runs }
 
-fn ZoneLanes.between(lowest: Int, highest: Int) -> ZoneLanes {
-  ZoneLanes { first: lowest, by_zone: List.filled(max(highest - lowest + 1, 0), u64(0)) }
+inline fn is_broad(column: Zones, set: SetId) -> Bool {
+  column.sets.count(set) > column.names.size / 2 + 1
 }
 
-// Returns the lanes that may have one of these zones.
-inline fn ZoneLanes.having(self, zones: [u32]) -> u64 {
-  var found = @broad
-  for zone in zones {
-    if 0 <= zone - @first < @by_zone.size { found |= @by_zone[zone - @first] }
+fn ZoneRuns.of(column: Zones, axis: Int, hulls: [Shape]) -> ZoneRuns {
+  var first = column.names.size, last = 0
+  for hull in hulls {
+    set = hull.zones(axis)
+    if is_broad(column, set) { continue }
+    first = min(first, column.sets.lowest(set))
+    last = max(last, column.sets.bits(set).highest() else panic("a rule has zones"))
   }
+
+  var by_zone = List.filled(max(last - first + 1, 0), [u64(0); lanes]), broad: Runs = [0; lanes]
+  var having: u64 = 0
+  for run, hull in hulls {
+    // Neighbors in a block that have the same set are entered together.
+    (set, block) = (hull.zones(axis), run / lanes)
+    having |= u64(1) << (run % lanes)
+    if (run + 1) % lanes != 0 and hulls.get(run + 1) is some(next) and next.zones(axis) == set {
+      continue
+    }
+
+    if is_broad(column, set) {
+      broad[block] |= having
+    } else {
+      column.sets.bits(set).each(zone => { by_zone[zone - first][block] |= having })
+    }
+
+    having = 0
+  }
+
+  ZoneRuns { first, by_zone, broad }
+}
+
+// Returns the runs that may have one of the set's zones.
+inline fn ZoneRuns.having(self, column: Zones, set: SetId) -> Runs {
+  if is_broad(column, set) { return [u64.max_value(); lanes] }
+  var found = @broad
+  column.sets.bits(set).each(zone => {
+    if @by_zone.get(zone - @first) is some(runs) {
+      for block in 0..lanes { found[block] |= runs[block] }
+    }
+  })
 
   found
 }
 
-type Block { ranges: Ranges<lanes>, zones: [ZoneLanes; 2] }
+// Lane b of `block_hulls` is around all the hulls in `blocks[b]`.
+type Group { blocks: List<Ranges<lanes>>, block_hulls: Ranges<lanes>, from: ZoneRuns, to: ZoneRuns }
 
-// Run r is the rules from `starts[r]` up to the next, and is in lane r of `runs`. Lane b of `hulls`
-// is around block b of `runs`. Similar rules tend to be written together, so most are ruled out
-// there.
-pub type Index { starts: List<u32>, runs: List<Block>, hulls: List<Block> }
+simd fn Group.of(source: Table, hulls: [Shape]) -> Group {
+  var blocks = List.filled(hulls.size.ceil_div(lanes), Ranges<lanes>.empty())
+  var block_hulls = Ranges<lanes>.empty()
+  for at, edit block in blocks {
+    own = hulls[at * lanes..].first_items(lanes)
+    for lane, hull in own { block.set(lane, hull) }
+    block_hulls.set(at, hull_of(own))
+  }
+
+  (from, to) = (ZoneRuns.of(source.zones[0], 0, hulls), ZoneRuns.of(source.zones[1], 1, hulls))
+  Group { blocks, block_hulls, from, to }
+}
+
+// Run r is the rules from `starts[r]` up to the next.
+pub type Index { starts: List<u32>, hulls: List<Shape>, groups: List<Group> }
 
 inline fn end_of_run(rules: [Shape], start: Size) -> Size {
   limit = min(start + max_run, rules.size)
@@ -69,139 +124,66 @@ inline fn hull_of(run: [Shape]) -> Shape {
   hull
 }
 
-pub simd fn Index.of(source: Table) -> Index {
-  var starts: List<u32> = [0], end: Size = 0
-  while end < source.shapes.size {
-    end = end_of_run(source.shapes, end)
-    starts.push(u32(end))
-  }
-
-  runs = parallel.filled_by(
-    (starts.size - 1).ceil_div(lanes),
-    block => Block.of_runs(source, starts[block * lanes..].first_items(lanes + 1)),
+pub fn Index.of(source: Table) -> Index {
+  parts = parallel.filled_by(
+    source.shapes.size.ceil_div(rules_in_part),
+    part => runs_of(source.shapes.first_items((part + 1) * rules_in_part), part * rules_in_part),
   )
 
-  hulls = parallel.filled_by(
-    runs.size.ceil_div(lanes),
-    block => Block.around(runs[block * lanes..].first_items(lanes)),
-  )
-
-  Index { starts, runs, hulls }
-}
-
-simd fn Block.of_runs(source: Table, starts: [u32]) -> Block {
-  hulls =
-    List.filled_by(starts.size - 1, run => hull_of(source.shapes[starts[run]..starts[run + 1]]))
-  var block = Block { ranges: Ranges { rows: [[nothing; lanes]; 6] }, zones: [ZoneLanes {}; 2] }
-  for lane, hull in hulls { block.ranges.set(lane, hull) }
-
-  for axis, column in source.zones {
-    var lanes_of_set = Map<i32, u64>(), broad: u64 = 0, lowest = column.names.size, highest = 0
-    for lane, hull in hulls {
-      set = hull.zones(axis)
-      if column.sets.count(set) > column.names.size / 2 + 1 {
-        broad |= u64(1) << lane
-        continue
-      }
-
-      lanes_of_set.get_or_insert(set, 0) |= u64(1) << lane
-      lowest = min(lowest, column.sets.lowest(set))
-      highest = max(highest, column.sets.bits(set).highest() else panic("a rule has zones"))
-    }
-
-    var zones = ZoneLanes { ..ZoneLanes.between(lowest, highest), broad }
-    for set, having in lanes_of_set {
-      column.sets.bits(set).each(zone => { zones.by_zone[zone - lowest] |= having })
-    }
-
-    block.zones[axis] = zones
+  var starts: List<u32> = [0], hulls = List<Shape>()
+  for (ends, own_hulls) in parts {
+    starts.extend(ends)
+    hulls.extend(own_hulls)
   }
 
-  block
+  groups = parallel.map(hulls.chunks(runs_in_group).list(), own => Group.of(source, own))
+  Index { starts, hulls, groups }
 }
 
-simd fn Block.around(blocks: [Block]) -> Block {
-  var hull = Block { ranges: Ranges { rows: [[nothing; lanes]; 6] }, zones: [ZoneLanes {}; 2] }
-  for lane, block in blocks {
-    for row in 0..6 {
-      var least = nothing
-      for number in block.ranges.rows[row] { least = min(least, number) }
-      hull.ranges.rows[row][lane] = least
-    }
+const rules_in_part = 8192
+
+// Returns the end and the hull of each run from `first` on.
+simd fn runs_of(rules: [Shape], first: Size) -> (List<u32>, List<Shape>) {
+  var ends = List<u32>(), hulls = List<Shape>(), start = first
+  while start < rules.size {
+    end = end_of_run(rules, start)
+    ends.push(u32(end))
+    hulls.push(hull_of(rules[start..end]))
+    start = end
   }
 
-  for axis in 0..2 {
-    var lowest = blocks[0].zones[axis].first, highest = 0
-    for block in blocks {
-      lowest = min(lowest, block.zones[axis].first)
-      highest = max(highest, block.zones[axis].first + block.zones[axis].by_zone.size - 1)
-    }
+  (ends, hulls)
+}
 
-    var zones = ZoneLanes.between(lowest, highest)
-    for lane, block in blocks {
-      inner = block.zones[axis]
-      zones.broad |= u64(inner.broad != 0) << lane
-      edit by_zone = zones.by_zone[inner.first - lowest..][..inner.by_zone.size]
-      for at, having in inner.by_zone { by_zone[at] |= u64(having != 0) << lane }
-    }
+// The runs of a group that may share zones with a shape that has these, and the blocks that have
+// any.
+type ZoneMatch { from: SetId = -1, to: SetId = -1, runs: Runs = [0; lanes], blocks: u64 = 0 }
 
-    hull.zones[axis] = zones
+simd fn ZoneMatch.find(edit self, source: Table, group: Group, from: SetId, to: SetId) {
+  (@from, @to) = (from, to)
+  @runs = group.from.having(source.zones[0], from)
+  if @runs.any(word => word != 0) {
+    others = group.to.having(source.zones[1], to)
+    for block in 0..lanes { @runs[block] &= others[block] }
   }
 
-  hull
+  @blocks = masks.bitmask_x64(block => @runs[block] != 0)
 }
 
-// One column's zones in a search. Looking up more than a few takes longer than it saves, unless
-// many lanes are left. So they're only listed when they're needed.
-type ZoneQuery { count: Int = 0, words: Int = 0, list: List<u32> = [] }
-
-const few_zones = 4
-
-inline fn ZoneQuery.reset(edit self, bits: Bits, count: Int) {
-  (@count, @words) = (count, bits.words.size)
-  @list.clear()
-  if count <= few_zones { bits.each(zone => @list.push(u32(zone))) }
-}
-
-// One thread's room to search in. `near` has the rules that overlap the hull of the rules in
-// `run_start..run_end`, and `near_ranges` has their ranges.
+// One thread's room to search in. It keeps each group's last match, for the next run of a card.
+// `near` has the rules that overlap the hull of those in `run_start..run_end`, and then those.
 pub type Finder {
   source: read Table,
   index: read Index,
-  queries: [ZoneQuery; 2] = [ZoneQuery {}; 2],
+  matches: List<ZoneMatch>,
   run_start: Size = 0,
   run_end: Size = 0,
   near: List<u32> = [],
   near_ranges: List<Ranges<16>> = [],
 }
 
-pub fn Finder.new(source: Table, index: Index) -> Finder { Finder { source, index } }
-
-// Returns those of the `wanted` lanes that may overlap the shape.
-inline fn Finder.lanes_near(
-  edit self,
-  block: Block,
-  wanted: u64,
-  shape: Shape,
-  reach: Reach,
-) -> u64 {
-  var found = wanted
-  for axis, query in @queries {
-    if query.count <= few_zones { found &= block.zones[axis].having(query.list) }
-  }
-
-  if found == 0 { return 0 }
-  found &= masks.bitmask_x64(k => block.ranges.overlaps(k, reach))
-  for axis, edit query in @queries {
-    if not few_zones < query.count <= found.count_ones() * (query.words + 8) { continue }
-    if query.list.is_empty() {
-      @source.zones[axis].sets.bits(shape.zones(axis)).each(zone => query.list.push(u32(zone)))
-    }
-
-    found &= block.zones[axis].having(query.list)
-  }
-
-  found
+pub fn Finder.new(source: Table, index: Index) -> Finder {
+  Finder { source, index, matches: List.filled(index.groups.size, ZoneMatch {}) }
 }
 
 // The lanes of block `at` whose numbers are in `start..end`.
@@ -225,24 +207,35 @@ pub simd fn Finder.overlapping(
 ) {
   found.clear()
   if start >= end { return }
-  for axis, edit query in @queries {
-    sets = @source.zones[axis].sets
-    query.reset(sets.bits(shape.zones(axis)), sets.count(shape.zones(axis)))
-  }
 
   (index, rules, reach) = (@index, @source.shapes[..], shape.reach())
   first_run = if start == 0 { 0 } else { index.starts.partition_point(rule => rule <= start) - 1 }
   end_run = index.starts.partition_point(rule => rule < end)
   (first_block, end_block) = (first_run / lanes, end_run.ceil_div(lanes))
 
-  for group in first_block / lanes..end_block.ceil_div(lanes) {
-    wanted = lanes_between(group, first_block, end_block)
-    each_bit(@lanes_near(index.hulls[group], wanted, shape, reach), hull => {
-      block = group * lanes + hull
-      runs = @lanes_near(index.runs[block], lanes_between(block, first_run, end_run), shape, reach)
+  for at in first_block / lanes..end_block.ceil_div(lanes) {
+    group = index.groups[at]
+    blocks = lanes_between(at, first_block, end_block)
+      & masks.bitmask_x64(k => group.block_hulls.overlaps(k, reach))
+    if blocks == 0 { continue }
+
+    edit zones = @matches[at]
+    if zones.from != shape.zones(0) or zones.to != shape.zones(1) {
+      zones.find(@source, group, shape.zones(0), shape.zones(1))
+    }
+
+    each_bit(blocks & zones.blocks, block => {
+      // A few runs are quicker to test one by one.
+      var runs = zones.runs[block] & lanes_between(at * lanes + block, first_run, end_run)
+      if runs.count_ones() > 3 {
+        ranges = group.blocks[block]
+        runs &= masks.bitmask_x64(k => ranges.overlaps(k, reach))
+      }
+
       each_bit(runs, lane => {
-        run = block * lanes + lane
-        if not solver.zones_overlap(shape, rules[index.starts[run]]) { return }
+        run = at * runs_in_group + block * lanes + lane
+        hull = index.hulls[run]
+        if not reach.overlaps(hull) or not solver.zones_overlap(shape, hull) { return }
         for rule in max(start, index.starts[run])..min(end, index.starts[run + 1]) {
           if reach.overlaps(rules[rule]) { found.push(u32(rule)) }
         }
@@ -285,7 +278,7 @@ simd fn Finder.find_near(edit self, edit solver: Solver) {
   @overlapping(hull_of(rules[@run_start..@run_end]), 0, @run_start, edit solver, edit near)
   for rule in @run_start..@run_end { near.push(u32(rule)) }
 
-  @near_ranges.grow_to(near.size.ceil_div(16), Ranges { rows: [[nothing; 16]; 6] })
+  @near_ranges.grow_to(near.size.ceil_div(16), Ranges<16> { rows: [[0; 16]; 6] })
   for at, rule in near { @near_ranges[at / 16].set(at % 16, rules[rule]) }
   @near = near
 }

@@ -51,7 +51,7 @@ test "skipping blocks of an ordered table loses no neighbor" {
   set_time_limit(120s)
   axis = each(0..5)
   var rng = random.new(axis)
-  count = 4200  // This needs a second block of hulls.
+  count = 4200  // This needs a second group.
   rules = List.filled_by(count, rule => {
     range = Range { low: rule, high: rule + rng.below(100) }
     zone = ZoneSet.only(Set.of(["Z{rule / 50 + rng.below(3)}"]))
