@@ -43,9 +43,21 @@ pub inline fn Shape.ranges_contain(self, other: Shape) -> Bool {
 
 // The most that each lane of a shape can be if its ranges overlap this one's.
 pub inline fn Shape.reach(self) -> Reach {
-  any = i32.max_value()
-  lanes = [@high(0), @high(1), @high(2), -@low(0), -@low(1), -@low(2), any, any]
-  Reach { limits: Shape { lanes } }
+  var limits = @swapped()
+  for k in 0..8 {
+    limits.lanes[k] = if k < 6 { 0 -% limits.lanes[k] } else { i32.max_value() }
+  }
+
+  Reach { limits }
+}
+
+const other_end = [3, 4, 5, 0, 1, 2, 6, 7]
+
+// The lows in the place of the highs, and the highs in theirs.
+inline fn Shape.swapped(self) -> Shape {
+  var swapped = self
+  for k in 0..8 { swapped.lanes[k] = @lanes[other_end[k]] }
+  swapped
 }
 
 pub type Reach { pub readonly limits: Shape }
@@ -87,17 +99,35 @@ pub inline fn Shape.with_zones(self, axis: Int, zones: SetId) -> Shape {
   @with_lane(6 + axis, zones)
 }
 
-// Visits the parts of this shape that are outside the hole's ranges, which overlap its own. They're
-// disjoint, and there are at most six.
-pub inline fn Shape.each_outside(self, hole: Shape, visit: fn(Shape)) {
-  var core = self
+// Visits six parts of this shape, and says whether each has any parcels. Those that do are
+// disjoint, and make up all that's outside the hole's ranges, which overlap its own.
+pub inline fn Shape.each_outside(self, hole: Shape, visit: fn(Shape, Bool)) {
   trims = hole.exceeds(self)
-  for axis in 0..3 {
-    if (trims & (u32(8) << axis)) != 0 { visit(core.with_lane(axis, hole.high(axis) + 1)) }
-    if (trims & (u32(1) << axis)) != 0 { visit(core.with_lane(3 + axis, 1 - hole.low(axis))) }
-    for k in 0..8 {
-      is_trimmed = (k == axis) | (k == 3 + axis)
-      core.lanes[k] = if is_trimmed { max(core.lanes[k], hole.lanes[k]) } else { core.lanes[k] }
+  common = @within_ranges(hole)
+  var beyond = hole.swapped()
+  for k in 0..8 { beyond.lanes[k] = 1 -% beyond.lanes[k] }
+
+  visit(@beside(common, beyond, 0, 0), (trims & 0b001_000) != 0)
+  visit(@beside(common, beyond, 0, 3), (trims & 0b000_001) != 0)
+  visit(@beside(common, beyond, 1, 1), (trims & 0b010_000) != 0)
+  visit(@beside(common, beyond, 1, 4), (trims & 0b000_010) != 0)
+  visit(@beside(common, beyond, 2, 2), (trims & 0b100_000) != 0)
+  visit(@beside(common, beyond, 2, 5), (trims & 0b000_100) != 0)
+}
+
+// This shape, with the axes before this one from `common`, and one lane from `beyond`.
+inline fn Shape.beside(self, common: Shape, beyond: Shape, axis: Int, lane: Int) -> Shape {
+  var part = self
+  for k in 0..8 {
+    is_earlier = (k < axis) | ((k >= 3) & (k < 3 + axis))
+    part.lanes[k] = if k == lane {
+      beyond.lanes[k]
+    } else if is_earlier {
+      common.lanes[k]
+    } else {
+      @lanes[k]
     }
   }
+
+  part
 }

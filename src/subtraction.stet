@@ -2,15 +2,58 @@
 //
 // Reports show how the remainder was cut up, in their samples and their lists of pieces. So this
 // makes every choice just as src/plain/subtraction does, down to the order that holes are left in.
+import hint
 import masks
+import ./markings { Marking, holds_outside, touches_inside, touches_outside }
+import ./ranges { Range }
 import ./shapes { Shape }
 import ./tables { Scale, Table }
 import ./zone_pool { Pool }
-import ./zone_sets { Store }
+import ./zone_sets { SetId, Store }
 
-// A piece that's waiting its turn. Only the first `candidates` holes can overlap it, and unless it
-// `has_new_zones`, all of those share zones with it.
-type Pending { piece: Shape, candidates: Size, has_new_zones: Bool }
+// How to tell which of a piece's candidates share zones with it.
+type Zoning =
+  | same     // They all do.
+  | changed  // Each has to be asked.
+  | inside   // Only those that the top marking has `touches_inside` for may.
+  | outside  // Just those that it has `touches_outside` for do. It's that marking's last piece.
+
+// Only the first `candidates` holes can overlap a piece.
+type Turn { candidates: u32, zoning: Zoning }
+
+// The pieces that are waiting are the first `size`, with room after them for those of one more
+// hole.
+type Stack { pieces: List<Shape> = [], turns: List<Turn> = [], size: Size = 0 }
+
+inline fn Stack.make_room(edit self) {
+  if @size + 8 > @pieces.size { @grow() }
+}
+
+fn Stack.grow(edit self) {
+  hint.no_inline()
+  @pieces.grow_by(16, Shape { lanes: [0; 8] })
+  @turns.grow_by(16, Turn { candidates: 0, zoning: :same })
+}
+
+inline fn Stack.push(edit self, piece: Shape, turn: Turn) {
+  (@pieces[@size], @turns[@size]) = (piece, turn)
+  @size += 1
+}
+
+// Pushes the parts of the shape that are outside the hole's ranges. Which of the six there are is
+// hard to predict, so each is written, and then kept or not.
+inline fn Stack.push_outside(edit self, whole: Shape, hole: Shape, turn: Turn) {
+  edit pieces = @pieces[@size..][..6]
+  var count = 0
+  whole.each_outside(hole, (part, has_parcels) => {
+    pieces[count] = part
+    count += Int(has_parcels)
+  })
+
+  edit turns = @turns[@size..][..6]
+  for k in 0..6 { turns[k] = turn }
+  @size += count
+}
 
 // One thread's room to work in. The shapes that it returns have its pools' ids for their zones, and
 // those last until its next search.
@@ -19,7 +62,9 @@ pub type Solver {
   scales: [Scale],
   pub pools: [Pool; 2],
   pub pieces: List<Shape> = [],  // What the last search found.
-  stack: List<Pending> = [],
+  stack: Stack = Stack {},
+  markings: List<Marking> = [],
+  min_marked: Size = 600,  // With fewer holes than this, a marking isn't worth making.
   max_pool_bytes: Int,
 }
 
@@ -36,8 +81,7 @@ pub fn Solver.over(source: Table, from: Store, to: Store) -> Solver {
 }
 
 pub inline fn Solver.zones_overlap(edit self, a: Shape, b: Shape) -> Bool {
-  a.has_same_zones(b)
-    or (@pools[0].overlaps(a.zones(0), b.zones(0)) and @pools[1].overlaps(a.zones(1), b.zones(1)))
+  @pools[0].overlaps(a.zones(0), b.zones(0)) and @pools[1].overlaps(a.zones(1), b.zones(1))
 }
 
 pub inline fn Solver.contains(edit self, outer: Shape, inner: Shape) -> Bool {
@@ -48,8 +92,7 @@ pub inline fn Solver.contains(edit self, outer: Shape, inner: Shape) -> Bool {
 
 // The two overlap.
 pub inline fn Solver.intersection(edit self, a: Shape, b: Shape) -> Shape {
-  (from, _) = @pools[0].split(a.zones(0), b.zones(0))
-  (to, _) = @pools[1].split(a.zones(1), b.zones(1))
+  (from, to) = (@pools[0].inside(a.zones(0), b.zones(0)), @pools[1].inside(a.zones(1), b.zones(1)))
   a.within_ranges(b).with_zones(0, from).with_zones(1, to)
 }
 
@@ -69,35 +112,52 @@ pub fn Solver.any_piece(edit self, whole: Shape, edit holes: [u32]) -> Shape? {
 // A piece's own pieces only reorder its candidates, so one list of holes serves the whole search.
 simd fn Solver.search(edit self, whole: Shape, edit holes: [u32], wants_all: Bool = true) {
   @pieces.clear()
-  @stack.clear()
-  @stack.push(Pending { piece: whole, candidates: holes.size, has_new_zones: true })
-  loop {
-    next = @stack.last() else return
-    if next.has_new_zones and @pools[0].bytes() + @pools[1].bytes() > @max_pool_bytes {
-      @drop_unused_sets()
+  @markings.clear()
+  @stack.size = 0
+  @stack.make_room()
+  @stack.push(whole, Turn { candidates: u32(holes.size), zoning: :changed })
+
+  while @stack.size > 0 {
+    turn = @stack.turns[@stack.size - 1]
+    if turn.zoning is not :same and @has_too_many_sets() { @drop_unused_sets() }
+    @stack.size -= 1
+    piece = @stack.pieces[@stack.size]
+    edit candidates = holes[..turn.candidates]
+    gathered = match turn.zoning {
+      :same => @gather(piece, false, edit candidates)
+      :changed => @gather(piece, true, edit candidates)
+      :inside => @gather_inside(piece, edit candidates)
+      :outside => @gather_outside(piece, edit candidates)
     }
 
-    Pending { piece, candidates, has_new_zones } = @stack.pop() else return
-    count = @gather(piece, has_new_zones, edit holes[..candidates]) else continue
+    count = gathered else continue
     if count == 0 {
       @pieces.push(piece)
       if wants_all { continue } else { return }
     }
 
-    hole = @choose_hole(piece, holes[..count])
-    match @axis_to_halve(piece, hole, count) {
-      some(axis) => @push_halves(piece, axis, count)
-      none => @push_without(piece, hole, count)
+    chosen = @choose_hole(piece, holes[..count])
+    hole = @rules[chosen]
+    @stack.make_room()
+    if piece.has_same_zones(hole) {
+      @stack.push_outside(piece, hole, Turn { candidates: u32(count), zoning: :same })
+    } else {
+      @push_parts(piece, hole, holes[..count])
     }
   }
 }
 
+inline fn Solver.has_too_many_sets(self) -> Bool {
+  @pools[0].bytes() + @pools[1].bytes() > @max_pool_bytes
+}
+
 fn Solver.drop_unused_sets(edit self) {
+  hint.no_inline()
   for axis, edit pool in @pools {
     pool.keep_only(renumber => {
       for edit piece in @pieces { piece = piece.with_zones(axis, renumber(piece.zones(axis))) }
-      for edit each in @stack {
-        each.piece = each.piece.with_zones(axis, renumber(each.piece.zones(axis)))
+      for edit piece in @stack.pieces[..@stack.size] {
+        piece = piece.with_zones(axis, renumber(piece.zones(axis)))
       }
     })
   }
@@ -109,7 +169,7 @@ fn Solver.drop_unused_sets(edit self) {
 
 // Moves the holes that overlap the piece to the front, and counts them. Returns none as soon as it
 // comes to one that takes all of it.
-inline fn Solver.gather(edit self, piece: Shape, has_new_zones: Bool, edit holes: [u32]) -> Size? {
+inline fn Solver.gather(edit self, piece: Shape, checks_zones: Bool, edit holes: [u32]) -> Size? {
   (rules, reach) = (@rules, piece.reach())
   var count: Size = 0
   for first in 0..holes.size by 64 {
@@ -122,7 +182,7 @@ inline fn Solver.gather(edit self, piece: Shape, has_new_zones: Bool, edit holes
       at = first + masks.first_set_bit(near)
       near = masks.clear_first_set_bit(near)
       hole = rules[holes[at]]
-      if has_new_zones and not @zones_overlap(piece, hole) { continue }
+      if checks_zones and not @zones_overlap(piece, hole) { continue }
       if @contains(hole, piece) { return none }
       holes.swap(count, at)
       count += 1
@@ -132,35 +192,100 @@ inline fn Solver.gather(edit self, piece: Shape, has_new_zones: Bool, edit holes
   count
 }
 
+// The same, for a piece that's among the zones that the top marking's hole has.
+simd fn Solver.gather_inside(edit self, piece: Shape, edit holes: [u32]) -> Size? {
+  hint.no_inline()
+  var marking = @markings.pop() else panic("a marked piece has a marking")
+  marking.refresh(@rules, holes)
+  (rules, reach) = (@rules, piece.reach())
+  var count: Size = 0, is_taken = false
+  for first in 0..holes.size by 64 {
+    var near = marking.having(touches_inside, first)
+    while near != 0 and not is_taken {
+      at = first + masks.first_set_bit(near)
+      near = masks.clear_first_set_bit(near)
+      hole = rules[holes[at]]
+      if not reach.overlaps(hole) or not @zones_overlap(piece, hole) { continue }
+      is_taken = @contains(hole, piece)
+      if is_taken { break }
+      holes.swap(count, at)
+      marking.swap(count, at)
+      count += 1
+    }
+  }
+
+  marking.expire(count)
+  @markings.push(marking)
+  if is_taken { none } else { count }
+}
+
+// The same, for the piece with all the other zones. Nearly every hole usually overlaps it.
+simd fn Solver.gather_outside(edit self, piece: Shape, edit holes: [u32]) -> Size? {
+  hint.no_inline()
+  var marking = @markings.pop() else panic("a marked piece has a marking")
+  marking.refresh(@rules, holes)
+  var count: Size = 0
+  for first in 0..holes.size by 64 {
+    var near = marking.having(touches_outside, first)
+    suspects = marking.having(holds_outside, first)
+    if near == u64.max_value() and suspects == 0 and count + 64 <= first {
+      holes.edit_split(
+        first,
+        (edit front, edit back) => swap_blocks(edit front[count..][..64], edit back[..64]),
+      )
+      count += 64
+      continue
+    }
+
+    while near != 0 {
+      lane = masks.first_set_bit(near)
+      near = masks.clear_first_set_bit(near)
+      if ((suspects >> lane) & 1) != 0 and @contains(@rules[holes[first + lane]], piece) {
+        return none
+      }
+
+      holes.swap(count, first + lane)
+      count += 1
+    }
+  }
+
+  count
+}
+
+inline fn swap_blocks(edit a: [u32], edit b: [u32]) {
+  require a.size == 64, b.size == 64
+
+  for k in 0..64 { (a[k], b[k]) = (b[k], a[k]) }
+}
+
 const holes_to_compare = 16
 
 // A large hole leaves fewer pieces, and looking only at a spread of them tends to cut a long run of
 // bands in the middle, as a quicksort would.
-inline fn Solver.choose_hole(edit self, piece: Shape, holes: [u32]) -> Shape {
-  if holes.size == 1 { return @rules[holes[0]] }
+inline fn Solver.choose_hole(edit self, piece: Shape, holes: [u32]) -> u32 {
+  if holes.size == 1 { return holes[0] }
 
+  (rules, weights, sizes, values) =
+    (@rules, @scales[0].ranks[..], @scales[1].ranks[..], @scales[2].ranks[..])
   stride = holes.size.ceil_div(holes_to_compare)
   var best = holes[0], best_volume = 0.0, at = stride / 2
   while at < holes.size {
-    volume = @shared_volume(piece, @rules[holes[at]])
+    hole = rules[holes[at]]
+    zones = @pools[0].shared(piece.zones(0), hole.zones(0))
+      * @pools[1].shared(piece.zones(1), hole.zones(1))
+    common = piece.within_ranges(hole)
+    volume =
+      F64(zones) * width(weights, common, 0) * width(sizes, common, 1) * width(values, common, 2)
     best = if volume > best_volume { holes[at] } else { best }
     best_volume = if volume > best_volume { volume } else { best_volume }
     at += stride
   }
 
-  @rules[best]
+  best
 }
 
-inline fn Solver.shared_volume(edit self, piece: Shape, hole: Shape) -> F64 {
-  var volume = F64(@pools[0].shared(piece.zones(0), hole.zones(0)))
-  volume *= F64(@pools[1].shared(piece.zones(1), hole.zones(1)))
-  common = piece.within_ranges(hole)
-  for axis in 0..3 {
-    ranks = @scales[axis].ranks[..]
-    volume *= F64(ranks[common.high(axis)].high - ranks[common.low(axis)].low) + 1.0
-  }
-
-  volume
+inline fn width(ranks: [Range], shape: Shape, axis: Int) -> F64 {
+  F64(ranks[shape.high(axis)].high - ranks[shape.low(axis)].low) + 1.0
 }
 
 const many = 64
@@ -177,24 +302,49 @@ inline fn Solver.axis_to_halve(edit self, piece: Shape, hole: Shape, hole_count:
   none
 }
 
-fn Solver.push_halves(edit self, whole: Shape, axis: Int, candidates: Size) {
-  (lower, upper) = @pools[axis].halves(whole.zones(axis))
-  for zones in [upper, lower] {
-    @stack.push(Pending { piece: whole.with_zones(axis, zones), candidates, has_new_zones: true })
+// Markings are for the few largest pieces, and each takes a byte for every hole.
+const max_markings = 4
+
+// Pushes what's left of the shape without the hole, as at most eight disjoint pieces, or else its
+// halves.
+inline fn Solver.push_parts(edit self, whole: Shape, hole: Shape, holes: [u32]) {
+  candidates = u32(holes.size)
+  if @axis_to_halve(whole, hole, holes.size) is some(axis) {
+    (lower, upper) = @pools[axis].halves(whole.zones(axis))
+    @stack.push(whole.with_zones(axis, upper), Turn { candidates, zoning: :changed })
+    @stack.push(whole.with_zones(axis, lower), Turn { candidates, zoning: :changed })
+    return
   }
+
+  var core = whole, zoning = Zoning.same
+  for axis in 0..2 {
+    (own, taken) = (whole.zones(axis), hole.zones(axis))
+    if @pools[axis].contains(taken, own) { continue }
+
+    outside = @pools[axis].outside(own, taken)
+    if zoning is :same and holes.size >= @min_marked and @mark(axis, own, taken, holes) {
+      @stack.push(core.with_zones(axis, outside), Turn { candidates, zoning: :outside })
+      zoning = :inside
+    } else {
+      if zoning is :same { zoning = :changed }
+      @stack.push(core.with_zones(axis, outside), Turn { candidates, zoning })
+    }
+
+    // It isn't worth making a set that no piece will have.
+    if axis == 1 and hole.ranges_contain(whole) { return }
+    core = core.with_zones(axis, @pools[axis].inside(own, taken))
+  }
+
+  @stack.push_outside(core, hole, Turn { candidates, zoning })
 }
 
-// Pushes what's left of the shape without the hole, as at most eight disjoint pieces.
-inline fn Solver.push_without(edit self, whole: Shape, hole: Shape, candidates: Size) {
-  var core = whole, has_new_zones = false
-  if not whole.has_same_zones(hole) {
-    for axis in 0..2 {
-      (inside, some(outside)) = @pools[axis].split(core.zones(axis), hole.zones(axis)) else continue
-      has_new_zones = true
-      @stack.push(Pending { piece: core.with_zones(axis, outside), candidates, has_new_zones })
-      core = core.with_zones(axis, inside)
-    }
-  }
-
-  core.each_outside(hole, piece => @stack.push(Pending { piece, candidates, has_new_zones }))
+// Returns false if it isn't worth doing.
+fn Solver.mark(edit self, axis: Int, own: SetId, taken: SetId, holes: [u32]) -> Bool {
+  hint.no_inline()
+  edit pool = @pools[axis]
+  if @markings.size == max_markings or pool.given_count() > 32 * holes.size { return false }
+  @markings.push(
+    Marking.of(@rules, holes, axis, pool.inside(own, taken), pool.outside(own, taken), edit pool)
+  )
+  true
 }

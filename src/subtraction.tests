@@ -25,11 +25,11 @@ fn Solver.region(self, shape: Shape) -> Region {
 fn Solver.regions(self) -> List<Region> { @pieces.map(piece => @region(piece)) }
 
 // The last rule of each table is for any parcel.
-fn compare_with_plain(text: Str, max_pool_bytes: Int) {
+fn compare_with_plain(text: Str, max_pool_bytes: Int, min_marked: Size) {
   Sample { rules, quick } = Sample.of(text + ",,,,,,any\n")
   space = Space.of(rules.map(rule => rule.conditions))
   regions = rules.map(rule => space.region(rule.conditions))
-  var solver = Solver { ..Solver.new(quick), max_pool_bytes }, joiner = Joiner.new()
+  var solver = Solver { ..Solver.new(quick), max_pool_bytes, min_marked }, joiner = Joiner.new()
 
   for rule in [rules.size / 2, rules.size - 1] {
     expected = plain.remainder(regions[rule], regions, List.filled_by(rule, hole => Size(hole)))
@@ -49,5 +49,5 @@ fn compare_with_plain(text: Str, max_pool_bytes: Int) {
 test "a remainder has the plain one's pieces, in the same order" (seed: u64) {
   set_time_limit(120s)
   var rng = random.new(seed)
-  compare_with_plain(samples.draw_table(edit rng, each(Style.all)), rng.below(2000))
+  compare_with_plain(samples.draw_table(edit rng, each(Style.all)), rng.below(2000), rng.below(20))
 }

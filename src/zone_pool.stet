@@ -3,26 +3,39 @@
 // A pool reads the table's sets, and numbers the ones that it makes after those. The same two sets
 // meet again and again down a rate card, so it remembers its recent answers.
 import hint
-import ./zone_sets { Bits, Draft, SetId, Store, golden }
+import ./zone_sets { Bits, Draft, SetId, Store }
 
-// What's known of a pair of sets. `inside` and `outside` are `unknown` until they're asked for.
-type Answer { pair: u64, shared: i32, inside: SetId, outside: SetId }
+// What's known of two sets: how many zones of `set` are in `other`, and which they are and which
+// they aren't. Those last are `unknown` until they're asked for.
+type Answer { set: SetId, other: SetId, shared: i32, inside: SetId, outside: SetId }
 
 const unknown: SetId = -1
-const no_answer = Answer { pair: u64.max_value(), shared: 0, inside: unknown, outside: unknown }
-const answer_bits = 10
+
+const no_answer = Answer {
+  set: unknown,
+  other: unknown,
+  shared: 0,
+  inside: unknown,
+  outside: unknown,
+}
+
+const answer_count = 1024
 
 pub type Pool {
   given: read Store,
   made: Store,
   draft: Draft,
-  answers: [Answer; 1 << answer_bits],
+  part_words: List<u64> = [],
+  answers: [Answer; answer_count],
   pub readonly era: Int = 0,  // When this changes, the ids of the sets that it made are void.
 }
 
 pub fn Pool.over(given: Store) -> Pool {
-  Pool { given, made: Store.new(), draft: Draft.new(), answers: [no_answer; 1 << answer_bits] }
+  Pool { given, made: Store.new(), draft: Draft.new(), answers: [no_answer; answer_count] }
 }
+
+// How many sets the table has.
+pub fn Pool.given_count(self) -> Size { @given.size() }
 
 pub inline fn Pool.bits(self, id: SetId) -> Bits { @made.bits_after(@given, id) }
 
@@ -35,19 +48,20 @@ pub inline fn Pool.lowest(self, id: SetId) -> Int {
 }
 
 // Returns where the answer about these two is, having counted their shared zones if need be.
-inline fn Pool.answer_at(edit self, a: SetId, b: SetId) -> Int {
-  pair = (u64(a) << 32) | u64(b)
-  at = Int((pair *% golden) >> (64 - answer_bits))
-  if @answers[at].pair != pair {
-    @answers[at] = Answer { ..no_answer, pair, shared: @count_shared(a, b) }
-  }
-
+inline fn Pool.answer_at(edit self, set: SetId, other: SetId) -> Int {
+  at = Int((set *% 397 +% other) & (answer_count - 1))
+  if @answers[at].set != set or @answers[at].other != other { @ask(at, set, other) }
   at
 }
 
-fn Pool.count_shared(self, a: SetId, b: SetId) -> i32 {
+fn Pool.ask(edit self, at: Int, set: SetId, other: SetId) {
   hint.no_inline()
-  i32(@bits(a).count_shared(@bits(b)))
+  @answers[at] = Answer {
+    ..no_answer,
+    set,
+    other,
+    shared: i32(@bits(set).count_shared(@bits(other))),
+  }
 }
 
 // Counts the zones that are in both sets.
@@ -62,22 +76,48 @@ pub inline fn Pool.contains(edit self, outer: SetId, inner: SetId) -> Bool {
   outer == inner or @shared(inner, outer) == @count(inner)
 }
 
-// Returns the zones of `set` that are in `cutter`, and the rest if there are any. The two overlap.
-pub inline fn Pool.split(edit self, set: SetId, cutter: SetId) -> (SetId, SetId?) {
-  if @contains(cutter, set) { return (set, none) }
-  at = @answer_at(set, cutter)
-  if @answers[at].inside == unknown { @make_parts(at, set, cutter) }
-  (@answers[at].inside, @answers[at].outside)
+// Returns the zones of `set` that are in `other`, which it overlaps.
+pub inline fn Pool.inside(edit self, set: SetId, other: SetId) -> SetId {
+  at = @answer_at(set, other)
+  if @answers[at].inside == unknown { @find_inside(at) }
+  @answers[at].inside
 }
 
-fn Pool.make_parts(edit self, at: Int, set: SetId, cutter: SetId) {
+fn Pool.find_inside(edit self, at: Int) {
   hint.no_inline()
-  @draft_all(set)
-  @draft_without(cutter)
-  @answers[at].outside = @finish_draft()
-  @draft_all(set)
-  @draft_without(@answers[at].outside)
-  @answers[at].inside = @finish_draft()
+  Answer { set, other, shared, .. } = @answers[at]
+  @answers[at].inside = if shared == @count(set) {
+    set
+  } else if shared == @count(other) {
+    other
+  } else {
+    @part(set, other, 0)
+  }
+}
+
+// Returns the zones of `set` that aren't in `other`, which doesn't contain it.
+pub inline fn Pool.outside(edit self, set: SetId, other: SetId) -> SetId {
+  at = @answer_at(set, other)
+  if @answers[at].outside == unknown { @answers[at].outside = @part(set, other, u64.max_value()) }
+  @answers[at].outside
+}
+
+// Returns the zones of `set` that are in `other`, once its bits are flipped by `flip`.
+simd fn Pool.part(edit self, set: SetId, other: SetId, flip: u64) -> SetId {
+  hint.no_inline()
+  (whole, cutter) = (@made.bits_after(@given, set), @made.bits_after(@given, other))
+  @part_words.clear()
+  for word in whole.words { @part_words.push(word & flip) }
+
+  (start, end) = (max(whole.first, cutter.first), min(whole.end(), cutter.end()))
+  if start < end {
+    edit words = @part_words[start - whole.first..end - whole.first]
+    (own, others) = (whole.between(start, end), cutter.between(start, end))
+    for at in 0..words.size { words[at] = own[at] & (others[at] ^ flip) }
+  }
+
+  first = whole.first
+  @made.add_after(@given, zone_sets.trimmed(first, @part_words))
 }
 
 // Returns the lower half of the set's zones, and the upper, which has any odd one.
@@ -88,19 +128,12 @@ pub fn Pool.halves(edit self, set: SetId) -> (SetId, SetId) {
     left -= 1
   })
 
-  (inside, outside) = @split(set, @add(lower.bits()))
-  (inside, outside else panic("half of a set isn't all of it"))
+  half = @add(lower.bits())
+  (half, @outside(set, half))
 }
 
 pub fn Pool.union(edit self, sets: [SetId]) -> SetId {
-  for set in sets { @draft_all(set) }
-  @finish_draft()
-}
-
-fn Pool.draft_all(edit self, id: SetId) { @draft.add_all(@made.bits_after(@given, id)) }
-fn Pool.draft_without(edit self, id: SetId) { @draft.remove_all(@made.bits_after(@given, id)) }
-
-fn Pool.finish_draft(edit self) -> SetId {
+  for set in sets { @draft.add_all(@made.bits_after(@given, set)) }
   id = @made.add_after(@given, @draft.bits())
   @draft.clear()
   id

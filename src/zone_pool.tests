@@ -44,9 +44,9 @@ test "a pool's answers are a plain bit set's, and equal sets have one id" (seed:
     expect pool.union([first, second]) == pool.add(draft_of(either).bits())
     if not a.has_any(b) { continue }
 
-    (inside, outside) = pool.split(first, second)
-    expect inside == pool.add(draft_of(both).bits())
-    expect outside == if rest.is_empty() { none } else { some(pool.add(draft_of(rest).bits())) }
+    expect pool.inside(first, second) == pool.add(draft_of(both).bits())
+    if b.has_all(a) { continue }
+    expect pool.outside(first, second) == pool.add(draft_of(rest).bits())
   }
 }
 

@@ -7,10 +7,12 @@ pub type SetId = i32
 // A set's bits, from word number `first` on. Neither the first word nor the last is zero.
 pub data Bits { first: Size, words: [u64] }
 
-inline fn Bits.end(self) -> Int { @first + @words.size }
+pub inline fn Bits.end(self) -> Int { @first + @words.size }
 
 // The words from number `start` up to `end`.
-inline fn Bits.between(self, start: Int, end: Int) -> [u64] { @words[start - @first..end - @first] }
+pub inline fn Bits.between(self, start: Int, end: Int) -> [u64] {
+  @words[start - @first..end - @first]
+}
 
 pub fn Bits.has(self, zone: Size) -> Bool {
   @first <= zone / 64 < @end() and ((@words[zone / 64 - @first] >> (zone % 64)) & 1) != 0
@@ -83,12 +85,6 @@ pub fn Draft.add_all(edit self, bits: Bits) {
   for at, word in bits.words { @words[bits.first + at] |= word }
 }
 
-pub fn Draft.remove_all(edit self, bits: Bits) {
-  for at in max(@start, bits.first)..min(@end, bits.end()) {
-    @words[at] &= ~bits.words[at - bits.first]
-  }
-}
-
 // Swaps the zones that are in the set for the others of the first `count`.
 pub fn Draft.complement(edit self, count: Size) {
   @reach(0, count.ceil_div(64))
@@ -103,7 +99,8 @@ pub fn Draft.clear(edit self) {
   (@start, @end) = (0, 0)
 }
 
-inline fn trimmed(first: Size, words: [u64]) -> Bits {
+// The set that has these words, from number `first` on.
+pub inline fn trimmed(first: Size, words: [u64]) -> Bits {
   var start: Size = 0, end = words.size
   while end > 0 and words[end - 1] == 0 { end -= 1 }
   while start < end and words[start] == 0 { start += 1 }
