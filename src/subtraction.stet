@@ -5,6 +5,7 @@
 import hint
 import masks
 import ./markings { Marking, holds_outside, touches_inside, touches_outside }
+import ./patches { Patch }
 import ./ranges { Range }
 import ./shapes { Shape }
 import ./tables { Scale, Table }
@@ -64,6 +65,8 @@ pub type Solver {
   pub pieces: List<Shape> = [],  // What the last search found.
   stack: Stack = Stack {},
   markings: List<Marking> = [],
+  patches: List<Patch> = [],  // One is made when it's first needed.
+  min_patched: Size = 24,
   min_marked: Size = 600,  // With fewer holes than this, a marking isn't worth making.
   max_pool_bytes: Int,
 }
@@ -136,6 +139,12 @@ simd fn Solver.search(edit self, whole: Shape, edit holes: [u32], wants_all: Boo
       if wants_all { continue } else { return }
     }
 
+    if wants_all
+        and @min_patched <= count <= patches.max_holes
+        and @patch(piece, edit holes[..count]) {
+      continue
+    }
+
     chosen = @choose_hole(piece, holes[..count])
     hole = @rules[chosen]
     @stack.make_room()
@@ -145,6 +154,13 @@ simd fn Solver.search(edit self, whole: Shape, edit holes: [u32], wants_all: Boo
       @push_parts(piece, hole, holes[..count])
     }
   }
+}
+
+// Finishes the piece as a patch, if it fits one.
+fn Solver.patch(edit self, piece: Shape, edit holes: [u32]) -> Bool {
+  hint.no_inline()
+  if @patches.is_empty() { @patches.push(Patch.new()) }
+  @patches[0].search(piece, @rules, @scales, edit holes, edit @pools, edit @pieces)
 }
 
 inline fn Solver.has_too_many_sets(self) -> Bool {
@@ -258,7 +274,7 @@ inline fn swap_blocks(edit a: [u32], edit b: [u32]) {
   for k in 0..64 { (a[k], b[k]) = (b[k], a[k]) }
 }
 
-const holes_to_compare = 16
+pub const holes_to_compare = 16
 
 // A large hole leaves fewer pieces, and looking only at a spread of them tends to cut a long run of
 // bands in the middle, as a quicksort would.
@@ -292,11 +308,15 @@ const many = 64
 
 // With a rule for each of thousands of postal codes, taking the holes out one by one would go
 // through all the others each time. So such a piece is first cut into halves of its zones.
-inline fn Solver.axis_to_halve(edit self, piece: Shape, hole: Shape, hole_count: Size) -> Int? {
+pub inline fn axis_to_halve(
+  own: [SetId; 2],
+  taken: [SetId; 2],
+  hole_count: Size,
+  edit pools: [Pool; 2],
+) -> Int? {
   if hole_count < many { return none }
-  for axis, edit pool in @pools {
-    zones = piece.zones(axis)
-    if pool.count(zones) > many * pool.shared(zones, hole.zones(axis)) { return axis }
+  for axis, edit pool in pools {
+    if pool.count(own[axis]) > many * pool.shared(own[axis], taken[axis]) { return axis }
   }
 
   none
@@ -309,7 +329,12 @@ const max_markings = 4
 // halves.
 inline fn Solver.push_parts(edit self, whole: Shape, hole: Shape, holes: [u32]) {
   candidates = u32(holes.size)
-  if @axis_to_halve(whole, hole, holes.size) is some(axis) {
+  if axis_to_halve(
+    [whole.zones(0), whole.zones(1)],
+    [hole.zones(0), hole.zones(1)],
+    holes.size,
+    edit @pools,
+  ) is some(axis) {
     (lower, upper) = @pools[axis].halves(whole.zones(axis))
     @stack.push(whole.with_zones(axis, upper), Turn { candidates, zoning: :changed })
     @stack.push(whole.with_zones(axis, lower), Turn { candidates, zoning: :changed })

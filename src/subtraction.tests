@@ -25,11 +25,12 @@ fn Solver.region(self, shape: Shape) -> Region {
 fn Solver.regions(self) -> List<Region> { @pieces.map(piece => @region(piece)) }
 
 // The last rule of each table is for any parcel.
-fn compare_with_plain(text: Str, max_pool_bytes: Int, min_marked: Size) {
+fn compare_with_plain(text: Str, max_pool_bytes: Int, min_marked: Size, min_patched: Size) {
   Sample { rules, quick } = Sample.of(text + ",,,,,,any\n")
   space = Space.of(rules.map(rule => rule.conditions))
   regions = rules.map(rule => space.region(rule.conditions))
-  var solver = Solver { ..Solver.new(quick), max_pool_bytes, min_marked }, joiner = Joiner.new()
+  var solver = Solver { ..Solver.new(quick), max_pool_bytes, min_marked, min_patched }
+  var joiner = Joiner.new()
 
   for rule in [rules.size / 2, rules.size - 1] {
     expected = plain.remainder(regions[rule], regions, List.filled_by(rule, hole => Size(hole)))
@@ -49,5 +50,10 @@ fn compare_with_plain(text: Str, max_pool_bytes: Int, min_marked: Size) {
 test "a remainder has the plain one's pieces, in the same order" (seed: u64) {
   set_time_limit(120s)
   var rng = random.new(seed)
-  compare_with_plain(samples.draw_table(edit rng, each(Style.all)), rng.below(2000), rng.below(20))
+  compare_with_plain(
+    samples.draw_table(edit rng, each(Style.all)),
+    rng.below(2000),
+    rng.below(20),
+    if rng.chance(0.5) { 1 + rng.below(30) } else { 9999 },
+  )
 }
