@@ -1,14 +1,15 @@
 // The check command, which reports conflicts, dead rules and gaps, and then gives advice.
 import parallel
-import ./conflicts { Conflicts, Footholds }
-import ./coverage { Coverage, batch_weight }
+import ./batches { Batch, in_batches }
+import ./conflicts { Conflicts, Findings, Footholds }
+import ./coverage { Coverage, Inquiry, batch_weight }
 import ./evaluator { Conditions }
 import ./gaps { Gaps }
 import ./merges { Merges }
-import ./phrases { Vocabulary }
+import ./phrases { Vocabulary, Writer }
 import ./removals
+import ./subtraction { Solver }
 import ./tables { Table }
-import ./workers { Crew, Findings, Worker }
 
 pub data Settings { lists_exceptions: Bool, gap_scope: Conditions }
 
@@ -57,14 +58,19 @@ fn print_conflicts<E>(
 
   var total = Findings {}
   total.highest_places.reserve_exact(source.shapes.size)
-  Crew.new(source, coverage, words).print_batches(
+  in_batches(
     coverage.batch_starts,
-    (edit worker, start, end) => known.write_rules(edit worker, start, end),
-    worker => {
-      print(worker.writer.out.text())
-      total.contradictions += worker.findings.contradictions
-      total.exceptions += worker.findings.exceptions
-      total.highest_places.extend(worker.findings.highest_places)
+    Findings {},
+    (start, end, take text) => {
+      var inquiry = Inquiry.new(source, coverage), writer = Writer.new(source, words, text)
+      findings = known.write_rules(start, end, edit inquiry, edit writer)
+      Batch { text: take writer.out, findings }
+    },
+    batch => {
+      print(batch.text.text())
+      total.contradictions += batch.findings.contradictions
+      total.exceptions += batch.findings.exceptions
+      total.highest_places.extend(batch.findings.highest_places)
     },
   )
 
@@ -95,41 +101,42 @@ fn print_advice<E>(source: Table, analysis: Analysis, print: nonblocking fn([u8]
     }
   }
 
-  Crew.new(source, analysis.coverage, analysis.words).print_batches(
+  in_batches(
     starts,
-    (edit worker, start, end) => {
+    (),
+    (start, end, take text) => {
+      var solver = Solver.new(source), writer = Writer.new(source, analysis.words, text)
       for advice in start..end {
         if advice < removals {
-          write_removal(edit worker, analysis.removable[advice])
+          rule = analysis.removable[advice]
+          write_removal(rule, analysis.coverage.is_dead[rule], edit writer)
         } else {
-          write_merge(edit worker, analysis.merges.members(advice - removals))
+          write_merge(source, analysis.merges.members(advice - removals), edit solver, edit writer)
         }
       }
+
+      Batch { text: take writer.out, findings: () }
     },
-    worker => print(worker.writer.out.text()),
+    batch => print(batch.text.text()),
   )
 }
 
-fn write_removal(edit worker: Worker, rule: Size) {
-  worker.writer.add("removable: ")
-  worker.writer.add_rule(rule)
-  if worker.inquiry.coverage.is_dead[rule] {
-    worker.writer.add(", since it never wins\n")
-  } else {
-    worker.writer.add(", since later rules give the same outcome\n")
-  }
+fn write_removal(rule: Size, is_dead: Bool, edit writer: Writer) {
+  writer.add("removable: ")
+  writer.add_rule(rule)
+  writer.add(
+    if is_dead { ", since it never wins\n" } else { ", since later rules give the same outcome\n" }
+  )
 }
 
-fn write_merge(edit worker: Worker, members: [u32]) {
-  source = worker.inquiry.source
-  merged = merges.merged_shape(source, members, edit worker.inquiry.solver)
-  edit writer = worker.writer
+fn write_merge(source: Table, members: [u32], edit solver: Solver, edit writer: Writer) {
+  merged = merges.merged_shape(source, members, edit solver)
   writer.add("merge: ")
   writer.add_names(members)
   writer.add("\n  into line ")
   writer.out.add_number(source.labels.of_rule(members[0]).line)
   writer.add(": ")
-  writer.add_conditions(merged, worker.inquiry.solver.pools)
+  writer.add_conditions(merged, solver.pools)
   writer.add_outcome(members[0])
   writer.add("\n")
 }

@@ -5,7 +5,6 @@ import ./merges
 import ./phrases { Writer }
 import ./shapes { Shape }
 import ./tables { Table }
-import ./workers { Worker }
 import ./zone_sets { Store }
 
 // Some of the parcels that each live rival wins. Rule r's are number `numbers[r]`, counting through
@@ -99,27 +98,45 @@ inline fn taken_parcel(
 // What's known before any conflict is reported.
 pub data Conflicts { footholds: Footholds, is_removable: [Bool], lists_exceptions: Bool }
 
-// Writes the conflicts that these rules lose, and adds to the worker's findings.
-pub simd fn Conflicts.write_rules(self, edit worker: Worker, start: Size, end: Size) {
+// There's a highest place for each rule, which is the highest position that it can move up to
+// without changing an outcome.
+pub data Findings { contradictions: Int = 0, exceptions: Int = 0, highest_places: List<u32> = [] }
+
+// Writes the conflicts that these rules lose.
+pub simd fn Conflicts.write_rules(
+  self,
+  start: Size,
+  end: Size,
+  edit inquiry: Inquiry,
+  edit writer: Writer,
+) -> Findings {
+  var findings = Findings {}
+  findings.highest_places.reserve_exact(end - start)
   for rule in start..end {
-    worker.inquiry.find_live_above(rule)
-    var highest = @write_losses(edit worker, rule)
+    inquiry.find_live_above(rule)
+    var highest = @write_losses(rule, edit inquiry, edit writer, edit findings)
 
     // The last rule that takes a parcel to another outcome is what keeps this one from moving up.
     // But that's judged without the removable rules.
-    if not @is_removable[rule] and worker.inquiry.above.any(other => @is_removable[other]) {
-      highest = merges.highest_place(edit worker.inquiry, rule, @is_removable)
+    if not @is_removable[rule] and inquiry.above.any(other => @is_removable[other]) {
+      highest = merges.highest_place(edit inquiry, rule, @is_removable)
     }
 
-    worker.findings.highest_places.push(u32(highest))
+    findings.highest_places.push(u32(highest))
   }
+
+  findings
 }
 
 // Two rules whose whole overlap goes to others aren't in conflict, since no parcel could show it.
 // Returns the position after the last winner with another outcome, or 0.
-inline fn Conflicts.write_losses(self, edit worker: Worker, loser: Size) -> Size {
-  edit inquiry = worker.inquiry
-  edit writer = worker.writer
+inline fn Conflicts.write_losses(
+  self,
+  loser: Size,
+  edit inquiry: Inquiry,
+  edit writer: Writer,
+  edit findings: Findings,
+) -> Size {
   source = inquiry.source
   (shape, is_dead) = (source.shapes[loser], inquiry.coverage.is_dead[loser])
   var after_last: Size = 0, hiders = List<u32>(), first_sample: Sample? = none
@@ -138,8 +155,8 @@ inline fn Conflicts.write_losses(self, edit worker: Worker, loser: Size) -> Size
 
         // The winner lies inside a wider rule that still wins other parcels.
         is_exception = not is_dead and inquiry.solver.contains(shape, source.shapes[winner])
-        worker.findings.exceptions += Int(is_exception)
-        worker.findings.contradictions += Int(not is_exception)
+        findings.exceptions += Int(is_exception)
+        findings.contradictions += Int(not is_exception)
         if not is_exception or @lists_exceptions {
           write_conflict(edit writer, is_exception, winner, loser, sample)
         }

@@ -1,22 +1,27 @@
 // The cover command, which lists the parcels that each rule really wins.
-import ./coverage { Coverage }
-import ./phrases { Vocabulary }
+import ./batches { Batch, in_batches }
+import ./coverage { Coverage, Inquiry }
+import ./joining { Joiner }
+import ./phrases { Vocabulary, Writer }
 import ./tables { Table }
-import ./workers { Crew, Worker }
 
 pub fn report<E>(source: Table, print: nonblocking fn([u8]) fails E) {
   coverage = Coverage.of(source)
   words = Vocabulary.of(source.scales, source.zones)
-  Crew.new(source, coverage, words).print_batches(
+  in_batches(
     coverage.batch_starts,
-    (edit worker, start, end) => write_rules(edit worker, start, end),
-    worker => print(worker.writer.out.text()),
+    (),
+    (start, end, take text) => {
+      var inquiry = Inquiry.new(source, coverage), writer = Writer.new(source, words, text)
+      write_rules(start, end, edit inquiry, edit writer)
+      Batch { text: take writer.out, findings: () }
+    },
+    batch => print(batch.text.text()),
   )
 }
 
-simd fn write_rules(edit worker: Worker, start: Size, end: Size) {
-  edit inquiry = worker.inquiry
-  edit writer = worker.writer
+simd fn write_rules(start: Size, end: Size, edit inquiry: Inquiry, edit writer: Writer) {
+  var joiner = Joiner.new()
   for rule in start..end {
     writer.add_rule(rule)
     writer.add("\n")
@@ -27,7 +32,7 @@ simd fn write_rules(edit worker: Worker, start: Size, end: Size) {
 
     inquiry.find_live_above(rule)
     inquiry.solver.find_remainder(inquiry.source.shapes[rule], edit inquiry.above)
-    worker.joiner.tidy(edit inquiry.solver.pieces, edit inquiry.solver.pools)
+    joiner.tidy(edit inquiry.solver.pieces, edit inquiry.solver.pools)
     for piece in inquiry.solver.pieces {
       writer.add("  wins ")
       writer.add_conditions(piece, inquiry.solver.pools)

@@ -62,11 +62,13 @@ type RecentSets {
 pub type Writer {
   source: read Table,
   words: read Vocabulary,
-  pub out: Buffer = Buffer.new(),
+  pub out: Buffer,
   recent: [RecentSets; 2] = [RecentSets {}; 2],
 }
 
-pub fn Writer.new(source: Table, words: Vocabulary) -> Writer { Writer { source, words } }
+pub fn Writer.new(source: Table, words: Vocabulary, take out: Buffer = Buffer.new()) -> Writer {
+  Writer { source, words, out }
+}
 
 pub inline fn Writer.add(edit self, text: Str) { @out.add(text) }
 
