@@ -1,6 +1,6 @@
 // Remembers a number for each of the texts that it has seen lately. A table's column repeats a few
 // cells many times, and this lets each be parsed once.
-import ./zone_sets { golden }
+import ./zone_sets { golden, mix }
 
 // This many bytes can be read from the start of any text, even if it's shorter.
 pub const padding = 16
@@ -37,11 +37,6 @@ inline fn key_of(source: [u8], start: Size, size: Size) -> Slot {
     tail: first.load_le64(8) & tail_mask,
     size,
   }
-}
-
-inline fn mix(a: u64, b: u64) -> u64 {
-  (x, y) = (a ^ golden, b ^ 0xd6e8_feb8_6659_fd93)
-  (x *% y) ^ x.mul_high(y)
 }
 
 fn hash_of_long(text: [u8]) -> u64 {

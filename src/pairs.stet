@@ -48,7 +48,7 @@ inline fn is_broad(column: Zones, set: SetId) -> Bool {
   column.sets.count(set) > column.names.size / 2 + 1
 }
 
-fn ZoneRuns.of(column: Zones, axis: Int, hulls: [Shape]) -> ZoneRuns {
+simd fn ZoneRuns.of(column: Zones, axis: Int, hulls: [Shape]) -> ZoneRuns {
   var first = column.names.size, last = 0
   for hull in hulls {
     set = hull.zones(axis)

@@ -49,7 +49,7 @@ pub fn Scale.lanes(self, range: Range) -> (i32, i32) { (@rank(range.low), -@rank
 pub data Zones { names: Set<Text>, sets: Store }
 
 // Also returns, for each sheet, the ids of the sets that its rows' numbers stand for.
-fn Zones.of(sheets: [Sheet], axis: Int) -> (Zones, List<List<SetId>>) {
+simd fn Zones.of(sheets: [Sheet], axis: Int) -> (Zones, List<List<SetId>>) {
   var names = Set<Text>(), sets = Store.new(), draft = Draft.new()
   numbers = sheets.map(each => each.zones[axis].names.map(name => names.position(name) else {
     names.add(name)

@@ -3,7 +3,7 @@
 // A pool reads the table's sets, and numbers the ones that it makes after those. The same two sets
 // meet again and again down a rate card, so it remembers its recent answers.
 import hint
-import ./zone_sets { Bits, Draft, SetId, Store }
+import ./zone_sets { Bits, Block, Draft, SetId, Store }
 
 // What's known of two sets: how many zones of `set` are in `other`, and which they are and which
 // they aren't. Those last are `unknown` until they're asked for.
@@ -25,7 +25,7 @@ pub type Pool {
   given: read Store,
   made: Store,
   draft: Draft,
-  part_words: List<u64> = [],
+  part_blocks: List<Block> = [],
   answers: [Answer; answer_count],
   pub readonly era: Int = 0,  // When this changes, the ids of the sets that it made are void.
 }
@@ -54,7 +54,7 @@ inline fn Pool.answer_at(edit self, set: SetId, other: SetId) -> Int {
   at
 }
 
-fn Pool.ask(edit self, at: Int, set: SetId, other: SetId) {
+simd fn Pool.ask(edit self, at: Int, set: SetId, other: SetId) {
   hint.no_inline()
   @answers[at] = Answer {
     ..no_answer,
@@ -106,18 +106,18 @@ pub inline fn Pool.outside(edit self, set: SetId, other: SetId) -> SetId {
 simd fn Pool.part(edit self, set: SetId, other: SetId, flip: u64) -> SetId {
   hint.no_inline()
   (whole, cutter) = (@made.bits_after(@given, set), @made.bits_after(@given, other))
-  @part_words.clear()
-  for word in whole.words { @part_words.push(word & flip) }
-
-  (start, end) = (max(whole.first, cutter.first), min(whole.end(), cutter.end()))
-  if start < end {
-    edit words = @part_words[start - whole.first..end - whole.first]
-    (own, others) = (whole.between(start, end), cutter.between(start, end))
-    for at in 0..words.size { words[at] = own[at] & (others[at] ^ flip) }
+  @part_blocks.grow_to(whole.blocks.size, zone_sets.empty_block)
+  for at, own in whole.blocks {
+    edit block = @part_blocks[at]
+    if cutter.blocks.get(whole.first + at - cutter.first) is some(others) {
+      for k in 0..8 { block[k] = own[k] & (others[k] ^ flip) }
+    } else {
+      for k in 0..8 { block[k] = own[k] & flip }
+    }
   }
 
-  first = whole.first
-  @made.add_after(@given, zone_sets.trimmed(first, @part_words))
+  (first, size) = (whole.first, whole.blocks.size)
+  @made.add_after(@given, zone_sets.trimmed(first, @part_blocks[..size]))
 }
 
 // Returns the lower half of the set's zones, and the upper, which has any odd one.

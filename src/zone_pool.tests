@@ -1,8 +1,8 @@
 import bitset { BitSet }
 import random { Rng }
 
-// These are on each side of the edges of words.
-const zone_numbers: [Size; 8] = [0, 1, 63, 64, 65, 127, 128, 700]
+// These are on each side of the edges of words and blocks.
+const zone_numbers: [Size; 8] = [0, 1, 63, 64, 511, 512, 1024, 2000]
 
 fn draw_set(edit rng: Rng) -> BitSet {
   BitSet.of(rng.sample(zone_numbers, 1 + rng.below(zone_numbers.size)))
@@ -53,7 +53,7 @@ test "a pool's answers are a plain bit set's, and equal sets have one id" (seed:
 test "halves and complements" (seed: u64) {
   var rng = random.new(seed)
   set = draw_set(edit rng)
-  count = each(701, 704, 705)
+  count = each(2001, 2048, 2049)
   var draft = draft_of(set)
   draft.complement(count)
   expect plain(draft.bits()) == set.complement(count)
