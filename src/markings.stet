@@ -2,7 +2,6 @@
 // all the holes, to find the few on its side. A marking does that once, with a byte for each hole.
 import hint
 import masks
-import ./shapes { Shape }
 import ./zone_pool { Pool }
 import ./zone_sets { SetId }
 
@@ -12,47 +11,40 @@ pub const holds_outside: u8 = 4
 
 // `by_set` is 0 for a set that no hole has. `marks` is in the order of the holes, except that the
 // first `stale` holes may have been reordered. It's padded with zeros to a multiple of 64.
-pub type Marking { axis: Int, by_set: List<u8>, marks: List<u8>, stale: Size = 0 }
+pub type Marking { pub readonly axis: Int, by_set: List<u8>, marks: List<u8>, stale: Size = 0 }
 
-// Each hole has a zone of `inside` or of `outside`, in this column.
-pub fn Marking.of(
-  rules: [Shape],
+// `sets` has each rule's set in this column. Each hole has a zone of `inside` or of `outside`.
+pub simd fn Marking.of(
+  sets: [u32],
   holes: [u32],
   axis: Int,
   inside: SetId,
   outside: SetId,
-  edit pool: Pool,
+  pool: Pool,
 ) -> Marking {
-  require 0 <= axis < 2
-
   var by_set = List.filled(pool.given_count(), u8(0))
   var marks = List.filled(holes.size.round_up(64), u8(0))
-  var at = mark_known(rules, holes, axis, by_set, edit marks, 0)
+  var at = mark_known(sets, holes, by_set, edit marks, 0)
   while at < holes.size {
-    set = rules[holes[at]].zones(axis)
-    if pool.overlaps(inside, set) { by_set[set] |= touches_inside }
-    if pool.overlaps(outside, set) { by_set[set] |= touches_outside }
-    if pool.contains(set, outside) { by_set[set] |= holds_outside }
-    at = mark_known(rules, holes, axis, by_set, edit marks, at)
+    set = SetId(sets[holes[at]])
+    count = pool.bits(set).count_shared(pool.bits(outside))
+    touches = pool.bits(set).count_shared(pool.bits(inside)) > 0
+    by_set[set] = u8(touches) * touches_inside
+      + u8(count > 0) * touches_outside
+      + u8(count == pool.count(outside)) * holds_outside
+    at = mark_known(sets, holes, by_set, edit marks, at)
   }
 
   Marking { axis, by_set, marks }
 }
 
 // Marks the holes from `start` on, and returns the first whose set has no mark yet.
-fn mark_known(
-  rules: [Shape],
-  holes: [u32],
-  axis: Int,
-  by_set: [u8],
-  edit marks: [u8],
-  start: Size,
-) -> Size {
-  require 0 <= axis < 2, holes.size <= marks.size
+fn mark_known(sets: [u32], holes: [u32], by_set: [u8], edit marks: [u8], start: Size) -> Size {
+  require holes.size <= marks.size
 
   hint.no_inline()
   for at in start..holes.size {
-    mark = by_set[rules[holes[at]].zones(axis)]
+    mark = by_set[sets[holes[at]]]
     if mark == 0 { return at }
     marks[at] = mark
   }
@@ -63,11 +55,12 @@ fn mark_known(
 // Notes that the first `count` holes are going to be reordered.
 pub fn Marking.expire(edit self, count: Size) { @stale = count }
 
-pub fn Marking.refresh(edit self, rules: [Shape], holes: [u32]) {
-  _ = mark_known(rules, holes[..@stale], @axis, @by_set, edit @marks, 0)
+pub fn Marking.refresh(edit self, sets: [u32], holes: [u32]) {
+  _ = mark_known(sets, holes[..@stale], @by_set, edit @marks, 0)
 }
 
-pub inline fn Marking.swap(edit self, a: Int, b: Int) { @marks.swap(a, b) }
+// Gives a hole's mark to the position that it has been moved to.
+pub inline fn Marking.move(edit self, from: Int, to: Int) { @marks[to] = @marks[from] }
 
 // A bit for each of the 64 holes from `first` on that has this mark.
 pub inline fn Marking.having(self, mark: u8, first: Size) -> u64 {

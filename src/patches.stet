@@ -9,10 +9,11 @@ import ./shapes { Shape }
 import ./subtraction { axis_to_halve, holes_to_compare }
 import ./tables { Scale }
 import ./zone_pool { Pool }
-import ./zone_sets { SetId }
+import ./zone_sets { SetId, each_bit }
 
 pub const max_holes = 1024
 const max_ranks = 256
+const max_cuts = 1 << 16
 
 // A key has six fields of eight bits, each with a spare bit above it. From the lowest, they are the
 // low and then 255 less the high of value, size and weight. So in each, a smaller number makes a
@@ -45,7 +46,7 @@ inline fn reach_of(key: Key) -> Key {
 }
 
 // One axis's ranks. Rank r starts at the table's rank `cuts[r]`.
-type Axis { cuts: [i32; max_ranks + 1], lows: [Int; max_ranks], highs: [Int; max_ranks] }
+type Axis { cuts: [i32; max_ranks], lows: [Int; max_ranks], highs: [Int; max_ranks] }
 
 // A piece's zones, and how many pairs of a from and a to they make.
 type Route { from: SetId, to: SetId, pairs: Int }
@@ -57,7 +58,10 @@ pub type Patch {
   to: [SetId; max_holes],
   shared: [Int; max_holes],  // How many of the current piece's pairs of zones it has.
   axes: [Axis; 3],
-  rank_of_cut: List<u16> = [],  // This is all zeros, except while an axis is being ranked.
+  origins: SetId = 0,  // Where the whole piece is from.
+  // Each hole's ends as places in `fields`, and then the piece's.
+  places: [[u16; 8]; max_holes + 1],
+  fields: List<u8>,  // For each cut in the piece, whether a hole has it, and then its rank.
   found: List<Shape> = [],
 }
 
@@ -68,7 +72,9 @@ pub fn Patch.new() -> Patch {
     from: [0; max_holes],
     to: [0; max_holes],
     shared: [0; max_holes],
-    axes: [Axis { cuts: [0; max_ranks + 1], lows: [0; max_ranks], highs: [0; max_ranks] }; 3],
+    places: [[0; 8]; max_holes + 1],
+    fields: List.filled(max_cuts, u8(0)),
+    axes: [Axis { cuts: [0; max_ranks], lows: [0; max_ranks], highs: [0; max_ranks] }; 3],
   }
 }
 
@@ -86,20 +92,15 @@ pub simd fn Patch.search(
   require 0 < holes.size <= max_holes
 
   hint.no_inline()
-  for number in 0..holes.size { @keys[number] = u64(number) << (6 * field_bits) }
-  var whole: Key = 0
-  for axis in 0..3 {
-    count = @rank(axis, piece, rules, holes, scales[axis]) else return false
-    whole |= u64(max_ranks - count) << (shift_of(axis) + field_bits)
-  }
-
+  whole = @make_keys(piece, rules, scales, holes) else return false
   route = route_of(piece.zones(0), piece.zones(1), pools)
   for number, rule in holes {
     (@rules[number], @from[number], @to[number]) =
       (rule, rules[rule].zones(0), rules[rule].zones(1))
-    @count_shared(number, route, edit pools)
   }
 
+  @origins = route.from
+  @count_shared(holes.size, route, edit pools)
   @split(whole, route, holes.size, edit pools)
   for at, edit hole in holes { hole = @rules[number_of(@keys[at])] }
   pieces.extend(@found)
@@ -107,58 +108,96 @@ pub simd fn Patch.search(
   true
 }
 
-// Ranks the holes' ends, as far as they're inside the piece, and puts them in their keys. Returns
-// how many ranks there are, or none if that's too many.
-inline fn Patch.rank(
+// Makes the holes' keys, and returns the piece's, or none if they have too many ends.
+inline fn Patch.make_keys(
   edit self,
-  axis: Int,
   piece: Shape,
   rules: [Shape],
+  scales: [Scale],
   holes: [u32],
-  scale: Scale,
-) -> Int? {
-  (start, end) = (piece.low(axis), piece.high(axis) + 1)
-  @rank_of_cut.grow_to(scale.ranks.size + 1, 0)
-  edit rank_of = @rank_of_cut[..]
-  var cuts = [i32(0); max_ranks + 3], count = 2
-  (cuts[0], cuts[1], rank_of[start], rank_of[end]) = (start, end, 1, 1)
-  for rule in holes {
-    if count > max_ranks + 1 { break }
-    for cut in [max(rules[rule].low(axis), start), min(rules[rule].high(axis) + 1, end)] {
-      cuts[count] = cut
-      count += Int(rank_of[cut] == 0)
-      rank_of[cut] = 1
-    }
+) -> Key? {
+  // The axes' cuts are laid end to end, and each end of a hole becomes the place of its cut.
+  var bases = [0; 4], offsets = [i32(0); 8]
+  for axis in 0..3 {
+    bases[axis + 1] = bases[axis] + (Int(piece.high(axis) - piece.low(axis)) + 2).round_up(64)
+    offsets[axis] = i32(bases[axis]) - piece.low(axis)
+    offsets[3 + axis] = offsets[axis] + 1
   }
 
-  fits = count <= max_ranks + 1
-  if fits {
-    cuts[..count].sort()
-    edit ranked = @axes[axis]
-    for rank, cut in cuts[..count] { (rank_of[cut], ranked.cuts[rank]) = (u16(rank), cut) }
-    for rank in 0..count - 1 {
-      ranked.lows[rank] = scale.ranks[cuts[rank]].low
-      ranked.highs[rank] = scale.ranks[cuts[rank + 1] - 1].high
-    }
-
-    for number, rule in holes {
-      low = u64(rank_of[max(rules[rule].low(axis), start)])
-      below_top = max_ranks - u64(rank_of[min(rules[rule].high(axis) + 1, end)])
-      @keys[number] |= (low | (below_top << field_bits)) << shift_of(axis)
-    }
+  if bases[3] > max_cuts { return none }
+  @fields[..bases[3]].fill(0)
+  @note_cuts(max_holes, piece, offsets)
+  for number, rule in holes {
+    @note_cuts(number, piece.within_ranges(rules[rule]), offsets)
   }
 
-  for cut in cuts[..count] { rank_of[cut] = 0 }
-  if fits { count - 1 } else { none }
+  for axis in 0..3 {
+    if not @rank(axis, bases[axis], bases[axis + 1], piece.low(axis), scales[axis]) { return none }
+  }
+
+  for number in 0..holes.size {
+    @keys[number] = @key_of(number) | (u64(number) << (6 * field_bits))
+  }
+
+  @key_of(max_holes)
+}
+
+inline fn Patch.note_cuts(edit self, number: Int, shape: Shape, offsets: [i32; 8]) {
+  edit places = @places[number]
+  for k in 0..8 {
+    places[k] = u16.wrap(offsets[k] +% if k < 3 { shape.lanes[k] } else { 0 -% shape.lanes[k] })
+  }
+
+  for k in 0..6 { @fields[places[k]] = 1 }
+}
+
+// Ranks the cuts in `fields[start..end]`, whose first is the table's rank `first`. Returns false if
+// there are too many.
+inline fn Patch.rank(edit self, axis: Int, start: Int, end: Int, first: i32, scale: Scale) -> Bool {
+  edit ranked = @axes[axis]
+  var count = 0
+  for block in start..end by 64 {
+    edit own = @fields[block..][..64]
+    cuts = masks.bitmask_x64(k => own[k] != 0)
+    if count + cuts.count_ones() > max_ranks { return false }
+    each_bit(cuts, k => {
+      (own[k], ranked.cuts[count]) = (u8(count), first + i32(block - start + k))
+      count += 1
+    })
+  }
+
+  for rank in 0..count - 1 {
+    ranked.lows[rank] = scale.ranks[ranked.cuts[rank]].low
+    ranked.highs[rank] = scale.ranks[ranked.cuts[rank + 1] - 1].high
+  }
+
+  true
+}
+
+inline fn Patch.key_of(self, number: Int) -> Key {
+  var key: Key = 0
+  for axis in 0..3 {
+    low = u64(@fields[@places[number][axis]])
+    below_top = 256 - u64(@fields[@places[number][3 + axis]])
+    key |= (low | (below_top << field_bits)) << shift_of(axis)
+  }
+
+  key
 }
 
 fn route_of(from: SetId, to: SetId, pools: [Pool; 2]) -> Route {
   Route { from, to, pairs: pools[0].count(from) * pools[1].count(to) }
 }
 
-inline fn Patch.count_shared(edit self, number: Int, route: Route, edit pools: [Pool; 2]) {
-  @shared[number] =
-    pools[0].shared(route.from, @from[number]) * pools[1].shared(route.to, @to[number])
+// Counts them for the first `count` holes.
+simd fn Patch.count_shared(edit self, count: Int, route: Route, edit pools: [Pool; 2]) {
+  // Every hole overlaps the piece that this is part of.
+  has_one_origin = pools[0].count(route.from) == 1 and route.from == @origins
+  for key in @keys[..count] {
+    number = number_of(key)
+    origins = if has_one_origin { 1 } else { pools[0].shared(route.from, @from[number]) }
+    @shared[number] = origins * pools[1].shared(route.to, @to[number])
+  }
 }
 
 // Subtracts the first `count` holes, which all overlap the piece. Each call has fewer holes than
@@ -322,7 +361,7 @@ fn Patch.split_zones(
   var counted = route
   for (part, part_route) in parts {
     if part_route != counted {
-      for at in 0..count { @count_shared(number_of(@keys[at]), part_route, edit pools) }
+      @count_shared(count, part_route, edit pools)
       counted = part_route
     }
 

@@ -11,6 +11,18 @@ pub inline fn Shape.low(self, axis: Int) -> i32 { @lanes[axis] }
 pub inline fn Shape.high(self, axis: Int) -> i32 { -@lanes[3 + axis] }
 pub inline fn Shape.zones(self, axis: Int) -> SetId { @lanes[6 + axis] }
 
+// An ordinary copy is made in two halves, which stalls the next load of the whole. These make it in
+// one.
+pub inline fn Shape.store(edit self, other: Shape) {
+  for k in 0..8 { @lanes[k] = other.lanes[k] }
+}
+
+pub inline fn Shape.loaded(self) -> Shape {
+  var shape = Shape { lanes: [0; 8] }
+  shape.store(self)
+  shape
+}
+
 // A bit for each lane in which this has the larger number.
 pub inline fn Shape.exceeds(self, other: Shape) -> u32 {
   var found: u32 = 0

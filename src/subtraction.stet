@@ -10,7 +10,7 @@ import ./ranges { Range }
 import ./shapes { Shape }
 import ./tables { Scale, Table }
 import ./zone_pool { Pool }
-import ./zone_sets { SetId, Store }
+import ./zone_sets { SetId, Store, each_bit }
 
 // How to tell which of a piece's candidates share zones with it.
 type Zoning =
@@ -37,7 +37,8 @@ fn Stack.grow(edit self) {
 }
 
 inline fn Stack.push(edit self, piece: Shape, turn: Turn) {
-  (@pieces[@size], @turns[@size]) = (piece, turn)
+  @pieces[@size].store(piece)
+  @turns[@size] = turn
   @size += 1
 }
 
@@ -47,7 +48,7 @@ inline fn Stack.push_outside(edit self, whole: Shape, hole: Shape, turn: Turn) {
   edit pieces = @pieces[@size..][..6]
   var count = 0
   whole.each_outside(hole, (part, has_parcels) => {
-    pieces[count] = part
+    pieces[count].store(part)
     count += Int(has_parcels)
   })
 
@@ -65,7 +66,8 @@ pub type Solver {
   pub pieces: List<Shape> = [],  // What the last search found.
   stack: Stack = Stack {},
   markings: List<Marking> = [],
-  patches: List<Patch> = [],  // One is made when it's first needed.
+  rule_sets: [List<u32>; 2] = [[], []],  // A column's sets, once a marking has needed them.
+  patches: List<Patch> = [],             // One is made when it's first needed.
   min_patched: Size = 24,
   min_marked: Size = 600,  // With fewer holes than this, a marking isn't worth making.
   max_pool_bytes: Int,
@@ -124,7 +126,7 @@ simd fn Solver.search(edit self, whole: Shape, edit holes: [u32], wants_all: Boo
     turn = @stack.turns[@stack.size - 1]
     if turn.zoning is not :same and @has_too_many_sets() { @drop_unused_sets() }
     @stack.size -= 1
-    piece = @stack.pieces[@stack.size]
+    piece = @stack.pieces[@stack.size].loaded()
     edit candidates = holes[..turn.candidates]
     gathered = match turn.zoning {
       :same => @gather(piece, false, edit candidates)
@@ -211,23 +213,32 @@ inline fn Solver.gather(edit self, piece: Shape, checks_zones: Bool, edit holes:
 // The same, for a piece that's among the zones that the top marking's hole has.
 simd fn Solver.gather_inside(edit self, piece: Shape, edit holes: [u32]) -> Size? {
   hint.no_inline()
-  var marking = @markings.pop() else panic("a marked piece has a marking")
-  marking.refresh(@rules, holes)
+  var marking = @take_marking(holes)
+
+  // The marks have settled their own column. If that's the second, the first wasn't cut.
+  checks_zones = marking.axis == 0
   (rules, reach) = (@rules, piece.reach())
   var count: Size = 0, is_taken = false
   for first in 0..holes.size by 64 {
     var near = marking.having(touches_inside, first)
-    while near != 0 and not is_taken {
-      at = first + masks.first_set_bit(near)
-      near = masks.clear_first_set_bit(near)
+    if near == 0 { continue }
+
+    block = holes[first..].first_items(64)
+    var in_range: u64 = 0
+    each_bit(near, k => { in_range |= u64(reach.overlaps(rules[block[k]])) <<% k })
+    while in_range != 0 {
+      at = first + masks.first_set_bit(in_range)
+      in_range = masks.clear_first_set_bit(in_range)
       hole = rules[holes[at]]
-      if not reach.overlaps(hole) or not @zones_overlap(piece, hole) { continue }
+      if checks_zones and not @pools[1].overlaps(piece.zones(1), hole.zones(1)) { continue }
       is_taken = @contains(hole, piece)
       if is_taken { break }
       holes.swap(count, at)
-      marking.swap(count, at)
+      marking.move(count, at)
       count += 1
     }
+
+    if is_taken { break }
   }
 
   marking.expire(count)
@@ -235,11 +246,16 @@ simd fn Solver.gather_inside(edit self, piece: Shape, edit holes: [u32]) -> Size
   if is_taken { none } else { count }
 }
 
+fn Solver.take_marking(edit self, holes: [u32]) -> Marking {
+  var marking = @markings.pop() else panic("a marked piece has a marking")
+  marking.refresh(@rule_sets[marking.axis], holes)
+  marking
+}
+
 // The same, for the piece with all the other zones. Nearly every hole usually overlaps it.
 simd fn Solver.gather_outside(edit self, piece: Shape, edit holes: [u32]) -> Size? {
   hint.no_inline()
-  var marking = @markings.pop() else panic("a marked piece has a marking")
-  marking.refresh(@rules, holes)
+  marking = @take_marking(holes)
   var count: Size = 0
   for first in 0..holes.size by 64 {
     var near = marking.having(touches_outside, first)
@@ -368,8 +384,12 @@ fn Solver.mark(edit self, axis: Int, own: SetId, taken: SetId, holes: [u32]) -> 
   hint.no_inline()
   edit pool = @pools[axis]
   if @markings.size == max_markings or pool.given_count() > 32 * holes.size { return false }
-  @markings.push(
-    Marking.of(@rules, holes, axis, pool.inside(own, taken), pool.outside(own, taken), edit pool)
-  )
+  if @rule_sets[axis].is_empty() {
+    if @rules.size > 64 * holes.size { return false }
+    @rule_sets[axis] = @rules.map(rule => u32(rule.zones(axis)))
+  }
+
+  (inside, outside) = (pool.inside(own, taken), pool.outside(own, taken))
+  @markings.push(Marking.of(@rule_sets[axis], holes, axis, inside, outside, pool))
   true
 }
