@@ -1,6 +1,6 @@
 // Finds and reports the earlier rules that take a rule's parcels.
 import parallel
-import ./coverage { Coverage, Inquiry, part_size }
+import ./coverage { Coverage, Inquiry, part_bits }
 import ./merges
 import ./phrases { Writer }
 import ./shapes { Shape }
@@ -19,18 +19,16 @@ pub fn Footholds.of(source: Table, coverage: Coverage) -> Footholds {
   var numbers = List.filled(source.shapes.size, u32(0))
   for number, rule in rivals { numbers[rule] = u32(number) }
 
-  part_bits = (part_size(rivals.size) - 1).bit_width()
-  parts = parallel.map(
-    rivals.chunks(1 << part_bits).list(),
-    part => FootholdPart.of(source, coverage, part),
-  )
-  Footholds { numbers, parts, part_bits }
+  bits = part_bits(rivals.size)
+  parts =
+    parallel.map(rivals.chunks(1 << bits).list(), part => FootholdPart.of(source, coverage, part))
+  Footholds { numbers, parts, part_bits: bits }
 }
 
 fn FootholdPart.of(source: Table, coverage: Coverage, rules: [Size]) -> FootholdPart {
   var inquiry = Inquiry.new(source, coverage), part = FootholdPart {}
   for rule in rules {
-    inquiry.find_all_above(rule)
+    inquiry.find_above(rule, _ => true)
     var piece = inquiry.solver.any_piece(source.shapes[rule], edit inquiry.above)
       else panic("the rule is live")
     for axis, pool in inquiry.solver.pools {

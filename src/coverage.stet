@@ -1,5 +1,6 @@
 // A first look at every rule, which finds the dead ones, and notes which need a closer look.
 import bitset { BitSet }
+import hint
 import parallel
 import ./pairs { Finder, Index }
 import ./shapes { Shape }
@@ -12,68 +13,92 @@ pub type Coverage {
   pub readonly rivals: BitSet,            // Each overlaps a later rule that disagrees, or is dead.
   pub readonly echoed: BitSet,            // Each overlaps a later rule that has its outcome.
   pub readonly batch_starts: List<Size>,  // The last is the number of rules.
+  overlaps: List<Overlaps>,               // One for each part.
+  part_bits: Int,
 }
+
+// The overlapping rules above each rule of a part, so that they needn't be searched for again.
+// Those for its rule r are `above[starts[r]..starts[r + 1]]`. If every rule overlapped every other,
+// these would outgrow any memory, so they stop at the rule that would take them past an average.
+type Overlaps { starts: List<u32> = [0], above: List<u32> = [] }
+
+const overlaps_per_rule = 8
 
 // One rule's part of a report can be as long as the table. So the rules are reported in batches,
 // each with about this many rules and overlaps.
 pub const batch_weight = 2048
 
-// How many of a job's rules go in each part, so that there are enough for all cores, and none is
-// too small to be worth a thread.
-pub fn part_size(count: Size) -> Size { max(count.ceil_div(64), 128) }
-
-fn part_bounds(count: Size) -> List<Int> {
-  size = part_size(count)
-  List.filled_by(count.ceil_div(size) + 1, part => min(part * size, count))
-}
+// A job for all cores is cut into parts of 2^part_bits rules. So there are enough to go round, and
+// none is too small to be worth a thread.
+pub fn part_bits(count: Size) -> Int { max(count / 100, 64).bit_width() }
 
 pub fn Coverage.of(source: Table) -> Coverage {
   index = Index.of(source)
-  bounds = part_bounds(source.shapes.size)
-  var is_dead = List.filled(source.shapes.size, false)
+  count = source.shapes.size
+  bits = part_bits(count)
+  bounds = List.filled_by(count.ceil_div(1 << bits) + 1, part => min(part << bits, count))
+  var is_dead = List.filled(count, false)
   surveys = parallel.map_parts(
     edit is_dead,
     bounds,
     (part, edit own) => survey(source, index, bounds[part], edit own),
   )
 
-  var batch_starts: List<Size> = [0], rivals = BitSet.new(), echoed = BitSet.new()
-  for each in surveys {
+  var batch_starts: List<Size> = [0]
+  var rivals = BitSet.new()
+  var echoed = BitSet.new()
+  var overlaps = List<Overlaps>()
+  for each in take surveys {
     batch_starts.extend(each.batch_ends)
-    rivals.add_all(each.rivals)
-    echoed.add_all(each.echoed)
+    for rule in each.rivals { rivals.add(rule) }
+    for rule in each.echoed { echoed.add(rule) }
+    overlaps.push(take each.overlaps)
   }
 
-  Coverage { index, is_dead, rivals, echoed, batch_starts }
+  Coverage { index, is_dead, rivals, echoed, batch_starts, overlaps, part_bits: bits }
 }
 
 type Survey {
   batch_ends: List<Size> = [],
-  rivals: BitSet = BitSet.new(),
-  echoed: BitSet = BitSet.new(),
+  rivals: List<Size> = [],
+  echoed: List<Size> = [],
+  overlaps: Overlaps = Overlaps {},
 }
 
 simd fn survey(source: Table, index: Index, first: Size, edit is_dead: [Bool]) -> Survey {
   var finder = Finder.new(source, index), solver = Solver.new(source), above = List<u32>()
-  var found = Survey {}, weight = 0
-  for rule in first..first + is_dead.size {
+  var found = Survey {}, weight = 0, room = overlaps_per_rule * is_dead.size
+  end = first + is_dead.size
+  var rivals = List.filled(end / 64 + 1, u64(0)), echoed = List.filled(end / 64 + 1, u64(0))
+  found.overlaps.starts.reserve_exact(is_dead.size)
+  for rule in first..end {
     finder.above(rule, edit solver, edit above)
-    is_dead[rule - first] = not leaves_a_zone(source, rule, above, edit solver)
-      and solver.any_piece(source.shapes[rule], edit above) is none
+    room -= above.size
+    if room >= 0 {
+      for other in above { found.overlaps.above.push(other) }
+      found.overlaps.starts.push(u32(found.overlaps.above.size))
+    }
 
+    is_hidden = not leaves_a_zone(source, rule, above, edit solver)
+      and solver.any_piece(source.shapes[rule], edit above) is none
+    is_dead[rule - first] = is_hidden
+
+    outcome = source.outcomes[rule]
     for other in above {
-      agrees = source.outcomes[other] == source.outcomes[rule]
-      if agrees { found.echoed.add(other) }
-      if not agrees or is_dead[rule - first] { found.rivals.add(other) }
+      (agrees, bit) = (source.outcomes[other] == outcome, u64(1) << (other % 64))
+      if agrees and (echoed[other / 64] & bit) == 0 { echoed[other / 64] |= bit }
+      if (is_hidden or not agrees) and (rivals[other / 64] & bit) == 0 { rivals[other / 64] |= bit }
     }
 
     weight += 1 + above.size
-    if weight >= batch_weight or rule == first + is_dead.size - 1 {
+    if weight >= batch_weight or rule == end - 1 {
       found.batch_ends.push(rule + 1)
       weight = 0
     }
   }
 
+  (found.rivals, found.echoed) = (BitSet.of_words(rivals).list(), BitSet.of_words(echoed).list())
+  found.overlaps.above.shrink_to_fit()
   found
 }
 
@@ -109,17 +134,31 @@ pub fn Inquiry.new(source: Table, coverage: Coverage) -> Inquiry {
   }
 }
 
-// Sets `above` to the overlapping rules above this one. Dead rules are left out, since others take
-// all that they match. It's meant for going down the table.
-pub inline fn Inquiry.find_live_above(edit self, rule: Size) {
-  @finder.above(rule, edit @solver, edit @above)
-  is_dead = @coverage.is_dead[..]
-  @above.retain(other => not is_dead[other])
+// Sets `above` to the overlapping rules above this one that `keeps` is true for, in order.
+pub inline fn Inquiry.find_above(edit self, rule: Size, keeps: fn(u32) -> Bool) {
+  part = @coverage.overlaps[rule >> @coverage.part_bits]
+  at = rule & ((1 << @coverage.part_bits) - 1)
+  if at + 1 >= part.starts.size {
+    @search_above(rule)
+    @above.retain(keeps)
+    return
+  }
+
+  @above.clear()
+  for other in part.above[part.starts[at]..part.starts[at + 1]] {
+    if keeps(other) { @above.push(other) }
+  }
 }
 
-// Sets `above` to all the overlapping rules above this one. It's meant for a rule here and there.
-pub fn Inquiry.find_all_above(edit self, rule: Size) {
-  @finder.overlapping(@source.shapes[rule], 0, rule, edit @solver, edit @above)
+simd fn Inquiry.search_above(edit self, rule: Size) {
+  hint.no_inline()
+  @finder.above(rule, edit @solver, edit @above)
+}
+
+// Dead rules are left out, since others take all that they match.
+pub inline fn Inquiry.find_live_above(edit self, rule: Size) {
+  is_dead = @coverage.is_dead[..]
+  @find_above(rule, other => not is_dead[other])
 }
 
 // Returns some parcels that both rules match and that none of the first `count` in `above` does, if

@@ -4,7 +4,7 @@
 // effect the others move up, which is safe unless one passes a rule that takes some of its parcels
 // to another outcome. That's judged as if the removable rules were gone, so it holds either way.
 import parallel
-import ./coverage { Inquiry, part_size }
+import ./coverage { Inquiry, part_bits }
 import ./joining { Joiner, Part }
 import ./shapes { Shape }
 import ./subtraction { Solver }
@@ -66,7 +66,7 @@ fn staying_by_outcome(source: Table, is_removable: [Bool]) -> (List<u32>, List<I
   for rule, outcome in source.outcomes { next[outcome] += u32(not is_removable[rule]) }
 
   var bounds: List<Int> = [0], total: u32 = 0
-  size = part_size(source.outcomes.size)
+  size = 1 << part_bits(source.outcomes.size)
   for edit count in next {
     if total - bounds[bounds.size - 1] >= size { bounds.push(total) }
     (count, total) = (total, total + count)

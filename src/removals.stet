@@ -5,7 +5,7 @@
 // stays matches it, and every matching rule down to that one has that outcome. Then any of them can
 // be deleted, in any combination.
 import parallel
-import ./coverage { Coverage, Inquiry, part_size }
+import ./coverage { Coverage, Inquiry, part_bits }
 import ./tables { Table }
 
 // Says for each rule whether it's removable. Every dead rule is.
@@ -13,7 +13,7 @@ pub fn find(source: Table, coverage: Coverage) -> List<Bool> {
   suspects = coverage.echoed.list().filter(rule => not coverage.is_dead[rule])
 
   // Each removal can only rule out others, so most rules can be ruled out first, on all cores.
-  candidates = parallel.map(suspects.chunks(part_size(suspects.size)).list(), part => {
+  candidates = parallel.map(suspects.chunks(1 << part_bits(suspects.size)).list(), part => {
     var inquiry = Inquiry.new(source, coverage)
     part.filter(rule => is_backed_up(edit inquiry, rule, coverage.is_dead))
   })
@@ -29,14 +29,13 @@ pub fn find(source: Table, coverage: Coverage) -> List<Bool> {
 // Says whether every parcel that the rule wins would fall to a rule that stays, and meet no other
 // outcome on the way. Even a dead rule is in the way, since it comes alive if this one goes.
 simd fn is_backed_up(edit inquiry: Inquiry, rule: Size, is_removable: [Bool]) -> Bool {
-  (source, is_dead) = (inquiry.source, inquiry.coverage.is_dead[..])
+  source = inquiry.source
   shape = source.shapes[rule]
   var below = List<u32>()
   inquiry.finder.overlapping(shape, rule + 1, source.shapes.size, edit inquiry.solver, edit below)
 
   // From here on, `above` has the rules that settle some of its parcels.
-  inquiry.find_all_above(rule)
-  inquiry.above.retain(other => not is_dead[other])
+  inquiry.find_live_above(rule)
   for other in below {
     if source.outcomes[other] != source.outcomes[rule] {
       if inquiry.shared_piece(rule, other, inquiry.above.size) is not none { return false }
