@@ -1,9 +1,11 @@
 // Finds and reports the earlier rules that take a rule's parcels.
+import hint
 import parallel
 import ./coverage { Coverage, Inquiry, part_bits }
 import ./merges
 import ./phrases { Writer }
 import ./shapes { Shape }
+import ./strings { Buffer, Span }
 import ./tables { Table }
 import ./zone_sets { Store }
 
@@ -43,48 +45,69 @@ fn FootholdPart.of(source: Table, coverage: Coverage, rules: [Size]) -> Foothold
   part
 }
 
-// The smallest parcel in a shape's ranges and these two zones.
-type Sample { ranges: Shape, from: Int, to: Int }
+// A winner meets the same zones on row after row of a rate card, so this much is worked out once.
+// `foothold` has those zones in place of its own, and `from` and `to` are the first that are in
+// both. The texts are the winner's, and the end of a sample's line.
+type Meeting { foothold: Shape, winner: Int, zones: (Int, Int)?, title: Span, route: Span }
 
-// Returns a parcel that's in the winner's foothold and that the loser matches, if there is one.
-inline fn Footholds.sample(self, source: Table, winner: Size, loser: Shape) -> Sample? {
-  number = Int(@numbers[winner])
-  part = @parts[number >> @part_bits]
-  foothold = part.shapes[number & ((1 << @part_bits) - 1)]
-  if not loser.reach().overlaps(foothold) { return none }
+const no_meeting = Meeting {
+  foothold: Shape { lanes: [0; 8] },
+  winner: -1,
+  zones: none,
+  title: Span {},
+  route: Span {},
+}
 
-  Sample {
-    ranges: foothold.within_ranges(loser),
-    from: try first_shared(source, part, 0, foothold, loser),
-    to: try first_shared(source, part, 1, foothold, loser),
+// A batch's recent meetings, by their winners' low bits, and the texts that it repeats.
+type Meetings { recent: [Meeting; 256] = [no_meeting; 256], texts: Buffer = Buffer.new() }
+
+simd fn Meetings.add(
+  edit self,
+  source: Table,
+  footholds: Footholds,
+  winner: Size,
+  loser: Shape,
+  edit writer: Writer,
+) {
+  hint.no_inline()
+  number = Int(footholds.numbers[winner])
+  part = footholds.parts[number >> footholds.part_bits]
+  foothold = part.shapes[number & ((1 << footholds.part_bits) - 1)]
+  from = part.first_shared(source, 0, foothold, loser)
+  to = part.first_shared(source, 1, foothold, loser)
+
+  edit meeting = @recent[winner % 256]
+  meeting.foothold.store(foothold.with_zones(0, loser.zones(0)).with_zones(1, loser.zones(1)))
+  (meeting.winner, meeting.zones) = (winner, none)
+  start = writer.out.size
+  writer.add_rule(winner)
+  writer.add(" beats ")
+  meeting.title = writer.out.move_to(start, edit @texts)
+  if (from, to) is (some(origin), some(destination)) {
+    meeting.zones = (origin, destination)
+    writer.add_sample_zones(origin, destination)
+    meeting.route = writer.out.move_to(start, edit @texts)
   }
 }
 
-inline fn first_shared(
+inline fn FootholdPart.first_shared(
+  self,
   source: Table,
-  part: FootholdPart,
   axis: Int,
   foothold: Shape,
   loser: Shape,
 ) -> Int? {
   given = source.zones[axis].sets
-  part.sets[axis].bits_after(given, foothold.zones(axis))
-    .first_shared(given.bits(loser.zones(axis)))
+  @sets[axis].bits_after(given, foothold.zones(axis)).first_shared(given.bits(loser.zones(axis)))
 }
 
-// Returns a parcel of the loser's that `inquiry.above[at]` really wins, if there is one.
-inline fn taken_parcel(
-  edit inquiry: Inquiry,
-  footholds: Footholds,
-  at: Size,
-  loser: Size,
-) -> Sample? {
-  winner = inquiry.above[at]
-  if footholds.sample(inquiry.source, winner, inquiry.source.shapes[loser]) is some(sample) {
-    return sample
-  }
+// The smallest parcel in a shape's ranges and these two zones.
+type Sample { ranges: Shape, from: Int, to: Int }
 
-  piece = try inquiry.shared_piece(winner, loser, at)
+// Returns a parcel of the loser's that `inquiry.above[at]` really wins, if there is one.
+simd fn find_sample(edit inquiry: Inquiry, at: Size, loser: Size) -> Sample? {
+  hint.no_inline()
+  piece = try inquiry.shared_piece(inquiry.above[at], loser, at)
   pools = inquiry.solver.pools
   Sample {
     ranges: piece,
@@ -108,11 +131,11 @@ pub simd fn Conflicts.write_rules(
   edit inquiry: Inquiry,
   edit writer: Writer,
 ) -> Findings {
-  var findings = Findings {}
+  var findings = Findings {}, meetings = Meetings {}
   findings.highest_places.reserve_exact(end - start)
   for rule in start..end {
     inquiry.find_live_above(rule)
-    var highest = @write_losses(rule, edit inquiry, edit writer, edit findings)
+    var highest = @write_losses(rule, edit inquiry, edit writer, edit meetings, edit findings)
 
     // The last rule that takes a parcel to another outcome is what keeps this one from moving up.
     // But that's judged without the removable rules.
@@ -133,63 +156,81 @@ inline fn Conflicts.write_losses(
   loser: Size,
   edit inquiry: Inquiry,
   edit writer: Writer,
+  edit meetings: Meetings,
   edit findings: Findings,
 ) -> Size {
   source = inquiry.source
-  (shape, is_dead) = (source.shapes[loser], inquiry.coverage.is_dead[loser])
-  var after_last: Size = 0, hiders = List<u32>(), first_sample: Sample? = none
+  (shape, is_dead) = (source.shapes[loser].loaded(), inquiry.coverage.is_dead[loser])
+  (reach, outcome) = (shape.reach(), source.outcomes[loser])
+  var after_last: Size = 0, title = Span {}, hiders = List<u32>(), first_sample: Sample? = none
   for at in 0..inquiry.above.size {
     winner = inquiry.above[at]
-    agrees = source.outcomes[winner] == source.outcomes[loser]
-    if (is_dead or not agrees)
-        and taken_parcel(edit inquiry, @footholds, at, loser) is some(sample) {
-      if is_dead {
-        hiders.push(winner)
-        first_sample = first_sample else sample
-      }
+    agrees = source.outcomes[winner] == outcome
+    if agrees and not is_dead { continue }
 
-      if not agrees {
-        after_last = winner + 1
-
-        // The winner lies inside a wider rule that still wins other parcels.
-        is_exception = not is_dead and inquiry.solver.contains(shape, source.shapes[winner])
-        findings.exceptions += Int(is_exception)
-        findings.contradictions += Int(not is_exception)
-        if not is_exception or @lists_exceptions {
-          write_conflict(edit writer, is_exception, winner, loser, sample)
-        }
-      }
+    // A rule that's around a dead one leaves nothing for the rules below it to take.
+    if is_dead and at > 0 and inquiry.solver.contains(source.shapes[inquiry.above[at - 1]], shape) {
+      break
     }
 
-    // It leaves nothing for the rules below it to take.
-    if is_dead and inquiry.solver.contains(source.shapes[winner], shape) { break }
+    if meetings.recent[winner % 256].winner != winner
+        or not meetings.recent[winner % 256].foothold.has_same_zones(shape) {
+      meetings.add(source, @footholds, winner, shape, edit writer)
+    }
+
+    meeting = meetings.recent[winner % 256]
+    is_at_foothold = meeting.zones is not none and reach.overlaps(meeting.foothold)
+    sample = match meeting.zones {
+      some((from, to)) if is_at_foothold => Sample {
+        ranges: meeting.foothold.within_ranges(shape),
+        from,
+        to,
+      }
+      else => find_sample(edit inquiry, at, loser) else continue
+    }
+
+    if is_dead {
+      hiders.push(winner)
+      first_sample = first_sample else sample
+    }
+
+    if agrees { continue }
+    after_last = winner + 1
+
+    // The winner lies inside a wider rule that still wins other parcels.
+    if not is_dead and inquiry.solver.contains(shape, source.shapes[winner]) {
+      findings.exceptions += 1
+      if not @lists_exceptions { continue }
+      writer.add("exception: ")
+    } else {
+      findings.contradictions += 1
+      writer.add("contradiction: ")
+    }
+
+    writer.out.add_span(meetings.texts, meeting.title)
+    if title.end == 0 {
+      start = writer.out.size
+      writer.add_rule(loser)
+      writer.add("\n")
+      title = Span { start, end: writer.out.size }
+    } else {
+      writer.out.repeat(title)
+    }
+
+    writer.add_sample_amounts(sample.ranges)
+    if is_at_foothold {
+      writer.out.add_span(meetings.texts, meeting.route)
+    } else {
+      writer.add_sample_zones(sample.from, sample.to)
+    }
   }
 
   if is_dead {
-    write_dead(
-      edit writer,
-      loser,
-      hiders,
-      first_sample else panic("some rule wins a dead rule's parcels"),
-    )
+    sample = first_sample else panic("some rule wins a dead rule's parcels")
+    write_dead(edit writer, loser, hiders, sample)
   }
 
   after_last
-}
-
-inline fn write_conflict(
-  edit writer: Writer,
-  is_exception: Bool,
-  winner: Size,
-  loser: Size,
-  sample: Sample,
-) {
-  if is_exception { writer.add("exception: ") } else { writer.add("contradiction: ") }
-  writer.add_rule(winner)
-  writer.add(" beats ")
-  writer.add_rule(loser)
-  writer.add("\n")
-  writer.add_sample(sample.ranges, sample.from, sample.to)
 }
 
 // The sample goes to the first of the rules that are listed.

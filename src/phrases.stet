@@ -1,24 +1,29 @@
 // Writes a numbered table's rules and shapes for a report, in the same words as `wording`.
 import hint
-import ./amounts { Measure, max_amount }
+import ./amounts { Amount, Measure, max_amount }
 import ./shapes { Shape }
-import ./strings { Buffer, Strings }
+import ./strings { Buffer, Short, Span, Strings }
 import ./tables { Scale, Table, Zones }
 import ./zone_pool { Pool }
 import ./zone_sets { Draft, SetId }
 
 // The lowest and highest amount of each rank. `lows` has one more item, which is the amount 1.
-type Amounts { lows: Strings, highs: Strings }
+type Amounts { lows: List<Short>, highs: List<Short> }
 
 fn Amounts.of(measure: Measure, scale: Scale) -> Amounts {
-  var lows = Strings.new(), highs = Strings.new()
-  for range in scale.ranks {
-    lows.push(amounts.format(measure, range.low))
-    highs.push(amounts.format(measure, range.high))
+  count = scale.ranks.size
+  Amounts {
+    lows: List.filled_by(
+      count + 1,
+      rank => short_amount(measure, if rank < count { scale.ranks[rank].low } else { 1 }),
+    ),
+    highs: scale.ranks.map(range => short_amount(measure, range.high)),
   }
+}
 
-  lows.push(amounts.format(measure, 1))
-  Amounts { lows, highs }
+// The longest has 19 digits, a point and "kg".
+fn short_amount(measure: Measure, amount: Amount) -> Short {
+  Short.of(amounts.format(measure, amount))
 }
 
 // The last is a name for the zones that the column doesn't mention.
@@ -36,19 +41,23 @@ fn zone_names(named: Set<Text>) -> Strings {
 }
 
 // The words that reports repeat, written out once.
-pub type Vocabulary { amounts: List<Amounts>, zones: List<Strings> }
+pub type Vocabulary { amounts: [Amounts; 3], zones: [Strings; 2] }
 
 pub fn Vocabulary.of(scales: [Scale], zones: [Zones]) -> Vocabulary {
   Vocabulary {
-    amounts: List.filled_by(3, axis => Amounts.of(Measure.all[axis], scales[axis])),
-    zones: zones.map(column => zone_names(column.names)),
+    amounts: [
+      Amounts.of(:weight, scales[0]),
+      Amounts.of(:size, scales[1]),
+      Amounts.of(:value, scales[2]),
+    ],
+    zones: [zone_names(zones[0].names), zone_names(zones[1].names)],
   }
 }
 
 // Where a set's condition is in its column's `texts`.
-type Written { set: SetId, start: Size, end: Size }
+type Written { set: SetId, text: Span }
 
-const nothing_written = [Written { set: -1, start: 0, end: 0 }; 256]
+const nothing_written = [Written { set: -1, text: Span {} }; 256]
 const max_text_bytes = 1 << 15
 
 // The conditions on one column's zones that were written lately, in this `era` of their pool.
@@ -122,17 +131,17 @@ inline fn Writer.add_range(edit self, column: Str, axis: Int, shape: Shape) {
 
   @add(column)
   if low == high {
-    @out.add_item(texts.lows, shape.low(axis))
+    @out.add_short(texts.lows[shape.low(axis)])
   } else if low == 0 {
     @add("<=")
-    @out.add_item(texts.highs, shape.high(axis))
+    @out.add_short(texts.highs[shape.high(axis)])
   } else if high == max_amount {
     @add(">=")
-    @out.add_item(texts.lows, shape.low(axis))
+    @out.add_short(texts.lows[shape.low(axis)])
   } else {
-    @out.add_item(texts.lows, shape.low(axis))
+    @out.add_short(texts.lows[shape.low(axis)])
     @add("..")
-    @out.add_item(texts.highs, shape.high(axis))
+    @out.add_short(texts.highs[shape.high(axis)])
   }
 
   @add(", ")
@@ -144,8 +153,7 @@ inline fn Writer.add_zones(edit self, column: Str, axis: Int, set: SetId, pool: 
     recent.write(column, set, pool, @words.zones[axis])
   }
 
-  written = recent.written[set & 255]
-  @out.add_from(recent.texts, written.start, written.end)
+  @out.add_span(recent.texts, recent.written[set & 255].text)
 }
 
 simd fn RecentSets.write(edit self, column: Str, set: SetId, pool: Pool, names: Strings) {
@@ -169,7 +177,7 @@ simd fn RecentSets.write(edit self, column: Str, set: SetId, pool: Pool, names: 
     @list(others.bits(), names)
   }
 
-  @written[set & 255] = Written { set, start, end: @texts.size }
+  @written[set & 255] = Written { set, text: Span { start, end: @texts.size } }
 }
 
 inline fn RecentSets.list(edit self, zones: zone_sets.Bits, names: Strings) {
@@ -184,12 +192,20 @@ inline fn RecentSets.list(edit self, zones: zone_sets.Bits, names: Strings) {
 
 // The line for a shape's smallest parcel, which is in these two zones.
 pub simd fn Writer.add_sample(edit self, shape: Shape, from: Int, to: Int) {
+  @add_sample_amounts(shape)
+  @add_sample_zones(from, to)
+}
+
+pub inline fn Writer.add_sample_amounts(edit self, shape: Shape) {
   @add("  sample: --weight ")
   @add_sample_amount(0, shape)
   @add(" --size ")
   @add_sample_amount(1, shape)
   @add(" --value ")
   @add_sample_amount(2, shape)
+}
+
+pub simd fn Writer.add_sample_zones(edit self, from: Int, to: Int) {
   @add(" --from ")
   @out.add_item(@words.zones[0], from)
   @add(" --to ")
@@ -201,5 +217,5 @@ pub simd fn Writer.add_sample(edit self, shape: Shape, from: Int, to: Int) {
 inline fn Writer.add_sample_amount(edit self, axis: Int, shape: Shape) {
   ranks = @source.scales[axis].ranks[..]
   takes_one = (shape.low(axis) == 0) & (ranks[shape.high(axis)].high > 0)
-  @out.add_item(@words.amounts[axis].lows, if takes_one { ranks.size } else { shape.low(axis) })
+  @out.add_short(@words.amounts[axis].lows[if takes_one { ranks.size } else { shape.low(axis) }])
 }

@@ -2,9 +2,9 @@
 
 import hint
 
-// A short piece is copied this many bytes at a time, whatever its size. That needs no call and no
-// branch, and the next piece overwrites the excess.
-const stride = 32
+// A short piece is copied as a fixed number of bytes, up to this, whatever its size. That needs no
+// call and no branch, and the next piece overwrites the excess.
+const stride = 64
 
 // Only the first `size` bytes are text. At least a stride of spare ones follows.
 pub type Buffer { bytes: List<u8>, pub readonly size: Size = 0 }
@@ -17,44 +17,96 @@ pub fn Buffer.clear(edit self) { @size = 0 }
 
 pub inline fn Buffer.drop_last(edit self, count: Size) { @size -= count }
 
-// Returns the next `count` bytes, which may hold anything, and a stride more.
-inline fn Buffer.room(edit self, count: Size) -> edit [u8] {
-  if @size + count + stride > @bytes.size { @grow(count) }
-  @bytes[@size..][..count + stride]
-}
-
-fn Buffer.grow(edit self, count: Size) {
-  hint.no_inline()
-  @bytes.grow_to(@size + count + stride + min(@size, 16_384), 0)
-}
-
 pub inline fn Buffer.add(edit self, piece: [u8]) {
-  @room(piece.size)[..piece.size].copy_from(piece)
-  @size += piece.size
-}
-
-// Adds `source[start..end]`. It's quickest if that's short, and `source` goes on for a stride.
-pub inline fn Buffer.add_part(edit self, source: [u8], start: Size, end: Size) {
-  if end - start > stride or start + stride > source.size {
-    @add_long(source[start..end])
+  at = @size
+  if at + piece.size + stride > @bytes.size {
+    @add_long(piece)
     return
   }
 
-  @room(stride)[..stride].copy_from(source[start..][..stride])
-  @size += end - start
+  @bytes[at..at + piece.size].copy_from(piece)
+  @size = at + piece.size
 }
 
 fn Buffer.add_long(edit self, piece: [u8]) {
   hint.no_inline()
-  @add(piece)
+  start = @make_room(piece.size)
+  @bytes[start..@size].copy_from(piece)
 }
 
-pub inline fn Buffer.add_from(edit self, other: Buffer, start: Size, end: Size) {
-  @add_part(other.bytes, start, end)
+// Adds bytes for the caller to fill in, and returns where they start.
+inline fn Buffer.make_room(edit self, count: Size) -> Size {
+  @size += count
+  if @size + 2 * stride > @bytes.size { @bytes.grow_to(@size + 2 * stride + min(@size, 16_384), 0) }
+  @size - count
+}
+
+// Adds `source[start..end]`. It's quickest if that's at most `width` bytes, and `source` goes on
+// that far.
+pub inline fn Buffer.add_part(edit self, source: [u8], start: Size, end: Size, width: Size = 32) {
+  require width <= stride
+
+  (at, size) = (@size, end - start)
+  if 0 <= size <= width and start + width <= source.size and at + 2 * stride <= @bytes.size {
+    @bytes[at..at + width].copy_from(source[start..start + width])
+    @size = at + size
+  } else {
+    @add_long(source[start..end])
+  }
+}
+
+// Where some text is in a buffer.
+pub data Span { start: Size = 0, end: Size = 0 }
+
+pub inline fn Buffer.add_span(edit self, other: Buffer, span: Span) {
+  @add_part(other.bytes, span.start, span.end, stride)
+}
+
+// Adds some of its own text again.
+pub inline fn Buffer.repeat(edit self, span: Span) {
+  (at, size) = (@size, span.end - span.start)
+  if 0 <= size <= stride and span.start + stride <= at and at + 2 * stride <= @bytes.size {
+    @bytes.copy32(span.start, at)
+    @bytes.copy32(span.start + 32, at + 32)
+    @size = at + size
+  } else {
+    @repeat_long(span)
+  }
+}
+
+fn Buffer.repeat_long(edit self, span: Span) {
+  hint.no_inline()
+  start = @make_room(span.end - span.start)
+  @bytes.copy_items(span.start, start, span.end - span.start)
+}
+
+// Moves the text from `start` on to the end of another buffer.
+pub inline fn Buffer.move_to(edit self, start: Size, edit other: Buffer) -> Span {
+  before = other.size
+  other.add_part(@bytes, start, @size, stride)
+  @size = start
+  Span { start: before, end: other.size }
 }
 
 pub inline fn Buffer.add_item(edit self, strings: Strings, at: Int) {
-  @add_from(strings.buffer, strings.starts[at], strings.starts[at + 1])
+  @add_part(strings.buffer.bytes, strings.starts[at], strings.starts[at + 1])
+}
+
+// A text with a size limit, which takes the least work to add.
+pub type Short { bytes: [u8; max_short], size: u8 }
+
+pub const max_short = 23
+
+pub fn Short.of(text: [u8]) -> Short {
+  require text.size <= max_short
+
+  var short = Short { bytes: [0; max_short], size: u8(text.size) }
+  short.bytes[..text.size].copy_from(text)
+  short
+}
+
+pub inline fn Buffer.add_short(edit self, short: Short) {
+  @add_part(short.bytes, 0, short.size, max_short)
 }
 
 // The four digits of each number below 10,000, with the first in the lowest byte.
@@ -68,8 +120,7 @@ pub inline fn Buffer.add_number(edit self, n: Size) {
 
   digits = u64(four_digits[n / 10_000]) | (u64(four_digits[n % 10_000]) << 32)
   leading_zeros = (digits & 0x0f0f_0f0f_0f0f_0f0f).trailing_zeros() / 8
-  @room(8).store_le64(0, digits >> (8 * leading_zeros))
-  @size += 8 - leading_zeros
+  @add_part((digits >> (8 * leading_zeros)).le_bytes(), 0, 8 - leading_zeros, 8)
 }
 
 // A list of strings in one block of memory. Each ends where the next starts.

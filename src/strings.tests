@@ -21,3 +21,19 @@ test "a number is written as usual" (drawn: u32) {
   buffer.add_number(n)
   expect buffer.text() == "{n}".bytes
 }
+
+test "spans can be moved and repeated" (pieces: List<List<u8>>) {
+  var buffer = Buffer.new(), kept = Buffer.new(), expected = List<u8>(), spans = List<Span>()
+  for piece in pieces {
+    start = buffer.size
+    buffer.add(piece.repeat(3))
+    moved = buffer.move_to(start, edit kept)
+    buffer.add_span(kept, moved)
+    buffer.add_short(Short.of(piece.first_items(max_short)))
+    spans.push(Span { start, end: buffer.size })
+    expected.extend(concat([piece.repeat(3), piece.first_items(max_short)]))
+  }
+
+  for span in spans { buffer.repeat(span) }
+  expect buffer.text() == expected.repeat(2)
+}

@@ -135,19 +135,18 @@ pub data Table {
   outcomes: List<u32>,  // These are positions in `outcome_names`.
   outcome_names: Strings,
   labels: Labels,
-  scales: List<Scale>,  // Weight, size and value.
-  zones: List<Zones>,   // From and to.
+  scales: [Scale; 3],  // Weight, size and value.
+  zones: [Zones; 2],   // From and to.
 }
 
 // The scales can express the ranges of `scope` too.
 pub fn Table.of(take sheets: Sheets, scope: Conditions) -> Table {
   all = sheets.all[..]
-  also = [scope.weight, scope.size, scope.value]
   ((to, to_ids), ((from, from_ids), scales, (outcome_names, outcome_ids))) = parallel.both_complete(
     () => Zones.of(all, 1),
     () => (
       Zones.of(all, 0),
-      List.filled_by(3, axis => Scale.of(all, axis, also[axis])),
+      [Scale.of(all, 0, scope.weight), Scale.of(all, 1, scope.size), Scale.of(all, 2, scope.value)],
       number_outcomes(all),
     ),
   )
