@@ -1,4 +1,5 @@
 // Joins shapes that differ in just one column, and so make up a larger shape between them.
+import hint
 import ./shapes { Shape }
 import ./zone_pool { Pool }
 import ./zone_sets { SetId, golden }
@@ -178,9 +179,42 @@ inline fn Joiner.close_line(edit self) {
   @open.clear()
 }
 
-// Leaves the same parcels in fewer pieces, in order of their zones and then their amounts.
-pub simd fn Joiner.tidy(edit self, edit pieces: List<Shape>, edit pools: [Pool; 2]) {
+// Most rules win so few pieces that it's quickest to compare every two.
+const few_pieces = 16
+
+// Leaves the same parcels in fewer pieces, in order of their zones and then their amounts. The
+// pieces are disjoint.
+pub inline fn Joiner.tidy(edit self, edit pieces: List<Shape>, edit pools: [Pool; 2]) {
   if pieces.size < 2 { return }
+  if pieces.size > few_pieces or may_fit_together(pieces) { @join_pieces(edit pieces, edit pools) }
+  if pieces.size > few_pieces {
+    sort_many(edit pieces, pools)
+  } else {
+    sort_few(edit pieces, pools)
+  }
+}
+
+inline fn may_fit_together(pieces: [Shape]) -> Bool {
+  for at in 1..pieces.size {
+    piece = pieces[at].loaded()
+    for other in pieces[..at] {
+      differences = piece.differences(other)
+      differing = (differences | ((differences >> 3) & 7)) & 0b1100_0111
+      if (differing & (differing -% 1)) != 0 { continue }
+      axis = differing.trailing_zeros()
+      if axis >= range_columns
+          or piece.low(axis) == other.high(axis) + 1
+          or other.low(axis) == piece.high(axis) + 1 {
+        return true
+      }
+    }
+  }
+
+  false
+}
+
+fn Joiner.join_pieces(edit self, edit pieces: List<Shape>, edit pools: [Pool; 2]) {
+  hint.no_inline()
   @parts.clear()
   for shape in pieces { @parts.push(Part { shape }) }
   @join_all(edit pools)
@@ -188,8 +222,40 @@ pub simd fn Joiner.tidy(edit self, edit pieces: List<Shape>, edit pools: [Pool; 
 
   pieces.clear()
   for part in @parts { pieces.push(part.shape) }
-  pieces.sort_by(piece => {
-    (from, to) = (pools[0].lowest(piece.zones(0)), pools[1].lowest(piece.zones(1)))
-    (from, to, piece.low(0), piece.low(1), piece.low(2))
-  })
+}
+
+// A piece's smallest parcel. No two disjoint pieces have the same.
+type Corner = (u64, u64, u32)
+
+inline fn corner(piece: Shape, pools: [Pool; 2]) -> Corner {
+  zones = (u64(pools[0].lowest(piece.zones(0))) << 32) | u64(pools[1].lowest(piece.zones(1)))
+  (zones, (u64(piece.low(0)) << 32) | u64(piece.low(1)), u32(piece.low(2)))
+}
+
+fn sort_many(edit pieces: [Shape], pools: [Pool; 2]) {
+  hint.no_inline()
+  pieces.sort_by(piece => corner(piece, pools))
+}
+
+// Each piece's place is the number of corners before its own, which takes no branch to count.
+inline fn sort_few(edit pieces: [Shape], pools: [Pool; 2]) {
+  require pieces.size <= few_pieces
+
+  var corners = [(u64(0), u64(0), u32(0)); few_pieces]
+  var unsorted = [Shape { lanes: [0; 8] }; few_pieces]
+  for at, piece in pieces {
+    corners[at] = corner(piece, pools)
+    unsorted[at].store(piece)
+  }
+
+  for at in 0..pieces.size {
+    own = corners[at]
+    var place = 0
+    for other in corners[..pieces.size] {
+      is_lower = (other.1 < own.1) | ((other.1 == own.1) & (other.2 < own.2))
+      place += Int((other.0 < own.0) | ((other.0 == own.0) & is_lower))
+    }
+
+    pieces[place].store(unsorted[at])
+  }
 }

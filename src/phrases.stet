@@ -2,10 +2,10 @@
 import hint
 import ./amounts { Amount, Measure, max_amount }
 import ./shapes { Shape }
-import ./strings { Buffer, Short, Span, Strings }
+import ./strings { Buffer, Short, Span, Strings, Tiny }
 import ./tables { Scale, Table, Zones }
 import ./zone_pool { Pool }
-import ./zone_sets { Draft, SetId }
+import ./zone_sets { Bits, Draft, SetId }
 
 // The lowest and highest amount of each rank. `lows` has one more item, which is the amount 1.
 type Amounts { lows: List<Short>, highs: List<Short> }
@@ -26,22 +26,26 @@ fn short_amount(measure: Measure, amount: Amount) -> Short {
   Short.of(amounts.format(measure, amount))
 }
 
-// The last is a name for the zones that the column doesn't mention.
-fn zone_names(named: Set<Text>) -> Strings {
+// The last is a name for the zones that the column doesn't mention. If they're all short, as postal
+// codes are, `listed` has each with a bar after it.
+type ZoneNames { all: Strings, listed: List<Tiny> }
+
+fn ZoneNames.of(named: Set<Text>) -> ZoneNames {
   var unnamed = "other", attempt = 1
   while named.has(unnamed) {
     attempt += 1
     unnamed = "other{attempt}"
   }
 
-  var names = Strings.new()
-  for name in named { names.push(name) }
-  names.push(unnamed)
-  names
+  var all = Strings.new()
+  for name in named { all.push(name) }
+  all.push(unnamed)
+  listed = named.filter_map(name => Tiny.of("{name}|"))
+  ZoneNames { all, listed: if listed.size == named.size { listed } else { [] } }
 }
 
 // The words that reports repeat, written out once.
-pub type Vocabulary { amounts: [Amounts; 3], zones: [Strings; 2] }
+pub type Vocabulary { amounts: [Amounts; 3], zones: [ZoneNames; 2] }
 
 pub fn Vocabulary.of(scales: [Scale], zones: [Zones]) -> Vocabulary {
   Vocabulary {
@@ -50,21 +54,21 @@ pub fn Vocabulary.of(scales: [Scale], zones: [Zones]) -> Vocabulary {
       Amounts.of(:size, scales[1]),
       Amounts.of(:value, scales[2]),
     ],
-    zones: [zone_names(zones[0].names), zone_names(zones[1].names)],
+    zones: [ZoneNames.of(zones[0].names), ZoneNames.of(zones[1].names)],
   }
 }
 
-// Where a set's condition is in its column's `texts`.
-type Written { set: SetId, text: Span }
+// Where the text is for a column's condition. The key is a range's two lanes, or a set's id and 0.
+type Cell { key: (i32, i32), text: Span }
 
-const nothing_written = [Written { set: -1, text: Span {} }; 256]
-const max_text_bytes = 1 << 15
+const no_cells = [[Cell { key: (-1, -1), text: Span {} }; 256]; 5]
+const max_text_bytes = 1 << 16
 
-// The conditions on one column's zones that were written lately, in this `era` of their pool.
-type RecentSets {
-  written: [Written; 256] = nothing_written,
+// The conditions that were written lately, for each column, in these eras of the pools.
+type RecentCells {
+  cells: [[Cell; 256]; 5] = no_cells,
   texts: Buffer = Buffer.new(),
-  era: Int = 0,
+  eras: (Int, Int) = (0, 0),
 }
 
 // One thread's part of a report.
@@ -72,7 +76,7 @@ pub type Writer {
   source: read Table,
   words: read Vocabulary,
   pub out: Buffer,
-  recent: [RecentSets; 2] = [RecentSets {}; 2],
+  recent: RecentCells = RecentCells {},
 }
 
 pub fn Writer.new(source: Table, words: Vocabulary, take out: Buffer = Buffer.new()) -> Writer {
@@ -114,14 +118,54 @@ pub simd fn Writer.add_rule(edit self, rule: Int) {
 }
 
 // Each column that has a condition, with the cell that a table would have there.
-pub simd fn Writer.add_conditions(edit self, shape: Shape, pools: [Pool; 2]) {
+pub inline fn Writer.add_conditions(edit self, shape: Shape, pools: [Pool; 2]) {
+  eras = (pools[0].era, pools[1].era)
+  if @recent.eras != eras or @recent.texts.size > max_text_bytes { @recent.forget(eras) }
+
   start = @out.size
-  @add_range("weight ", 0, shape)
-  @add_range("size ", 1, shape)
-  @add_range("value ", 2, shape)
-  @add_zones("from ", 0, shape.zones(0), pools[0])
-  @add_zones("to ", 1, shape.zones(1), pools[1])
+  @add_cell(0, (shape.lanes[0], shape.lanes[3]), shape, pools)
+  @add_cell(1, (shape.lanes[1], shape.lanes[4]), shape, pools)
+  @add_cell(2, (shape.lanes[2], shape.lanes[5]), shape, pools)
+  @add_cell(3, (shape.zones(0), 0), shape, pools)
+  @add_cell(4, (shape.zones(1), 0), shape, pools)
   if @out.size == start { @add("any parcel") } else { @out.drop_last(", ".size) }
+}
+
+fn RecentCells.forget(edit self, eras: (Int, Int)) {
+  hint.no_inline()
+  (@cells, @eras) = (no_cells, eras)
+  @texts.clear()
+}
+
+inline fn Writer.add_cell(edit self, column: Int, key: (i32, i32), shape: Shape, pools: [Pool; 2]) {
+  at = Int((key.0 +% key.1 *% 23) & 255)
+  if @recent.cells[column][at].key != key {
+    text = @write_cell(column, shape, pools)
+    @recent.cells[column][at] = Cell { key, text }
+  }
+
+  @out.add_span(@recent.texts, @recent.cells[column][at].text)
+}
+
+const headings: List<Text> = ["weight ", "size ", "value ", "from ", "to "]
+
+// It ends with a comma and a space, unless there's no condition, and then it's empty.
+simd fn Writer.write_cell(edit self, column: Int, shape: Shape, pools: [Pool; 2]) -> Span {
+  hint.no_inline()
+  start = @out.size
+  if column < 3 {
+    @add_range(headings[column], column, shape)
+  } else {
+    words = @words
+    @add_zones(
+      headings[column],
+      words.zones[column - 3],
+      shape.zones(column - 3),
+      pools[column - 3],
+    )
+  }
+
+  @out.move_to(start, edit @recent.texts)
 }
 
 inline fn Writer.add_range(edit self, column: Str, axis: Int, shape: Shape) {
@@ -147,47 +191,36 @@ inline fn Writer.add_range(edit self, column: Str, axis: Int, shape: Shape) {
   @add(", ")
 }
 
-inline fn Writer.add_zones(edit self, column: Str, axis: Int, set: SetId, pool: Pool) {
-  edit recent = @recent[axis]
-  if recent.written[set & 255].set != set or recent.era != pool.era {
-    recent.write(column, set, pool, @words.zones[axis])
-  }
+inline fn Writer.add_zones(edit self, column: Str, names: ZoneNames, set: SetId, pool: Pool) {
+  (bits, count, all) = (pool.bits(set), pool.count(set), names.all.size())
+  if count == all { return }
 
-  @out.add_span(recent.texts, recent.written[set & 255].text)
-}
-
-simd fn RecentSets.write(edit self, column: Str, set: SetId, pool: Pool, names: Strings) {
-  hint.no_inline()
-  if @era != pool.era or @texts.size > max_text_bytes {
-    (@written, @era) = (nothing_written, pool.era)
-    @texts.clear()
-  }
-
-  start = @texts.size
-  bits = pool.bits(set)
-  if not bits.has(names.size() - 1) {
-    @texts.add(column)
-    @list(bits, names)
-  } else if pool.count(set) < names.size() {
+  @add(column)
+  if bits.has(all - 1) {
     var others = Draft.new()
     others.add_all(bits)
-    others.complement(names.size())
-    @texts.add(column)
-    @texts.add("not ")
-    @list(others.bits(), names)
+    others.complement(all)
+    @add("not ")
+    @add_listed(names, others.bits(), all - count)
+  } else {
+    @add_listed(names, bits, count)
   }
 
-  @written[set & 255] = Written { set, text: Span { start, end: @texts.size } }
+  @out.drop_last("|".size)
+  @add(", ")
 }
 
-inline fn RecentSets.list(edit self, zones: zone_sets.Bits, names: Strings) {
-  zones.each(zone => {
-    @texts.add_item(names, zone)
-    @texts.add("|")
-  })
+inline fn Writer.add_listed(edit self, names: ZoneNames, zones: Bits, count: Size) {
+  listed = names.listed[..]
+  if not listed.is_empty() {
+    @out.add_tinies(count, add => zones.each(zone => add(listed[zone])))
+    return
+  }
 
-  @texts.drop_last("|".size)
-  @texts.add(", ")
+  zones.each(zone => {
+    @out.add_item(names.all, zone)
+    @add("|")
+  })
 }
 
 // The line for a shape's smallest parcel, which is in these two zones.
@@ -207,9 +240,9 @@ pub inline fn Writer.add_sample_amounts(edit self, shape: Shape) {
 
 pub simd fn Writer.add_sample_zones(edit self, from: Int, to: Int) {
   @add(" --from ")
-  @out.add_item(@words.zones[0], from)
+  @out.add_item(@words.zones[0].all, from)
   @add(" --to ")
-  @out.add_item(@words.zones[1], to)
+  @out.add_item(@words.zones[1].all, to)
   @add("\n")
 }
 

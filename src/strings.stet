@@ -109,6 +109,27 @@ pub inline fn Buffer.add_short(edit self, short: Short) {
   @add_part(short.bytes, 0, short.size, max_short)
 }
 
+// A text of up to seven bytes, with its size in the eighth.
+pub type Tiny { bits: u64 }
+
+pub fn Tiny.of(text: [u8]) -> Tiny? {
+  if text.size > 7 { return none }
+  Tiny { bits: text.load_le64_padded() | (u64(text.size) << 56) }
+}
+
+// Adds the texts that `fill` passes on, of which there are at most `count`.
+pub inline fn Buffer.add_tinies(edit self, count: Size, fill: fn(fn(Tiny))) {
+  start = @make_room(8 * count)
+  edit room = @bytes[start..]
+  var at = 0
+  fill(tiny => {
+    room.store_le64(at, tiny.bits)
+    at += Int(tiny.bits >> 56)
+  })
+
+  @size = start + at
+}
+
 // The four digits of each number below 10,000, with the first in the lowest byte.
 const four_digits: List<u32> = List.filled_by(10_000, n => n.zero_pad(4).bytes.load_le32(0))
 

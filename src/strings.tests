@@ -37,3 +37,12 @@ test "spans can be moved and repeated" (pieces: List<List<u8>>) {
   for span in spans { buffer.repeat(span) }
   expect buffer.text() == expected.repeat(2)
 }
+
+test "texts of up to seven bytes are tiny" (pieces: List<List<u8>>) {
+  var buffer = Buffer.new()
+  buffer.add_tinies(pieces.size, add => {
+    for tiny in pieces.filter_map(piece => Tiny.of(piece)) { add(tiny) }
+  })
+
+  expect buffer.text() == pieces.filter(piece => piece.size <= 7).flatten()
+}

@@ -62,6 +62,8 @@ inline fn Stack.push_outside(edit self, whole: Shape, hole: Shape, turn: Turn) {
 pub type Solver {
   rules: [Shape],
   scales: [Scale],
+  ranks: [[Range]; 3],  // The scales' own.
+  shared: [Int; holes_to_compare] = [0; holes_to_compare],
   pub pools: [Pool; 2],
   pub pieces: List<Shape> = [],  // What the last search found.
   stack: Stack = Stack {},
@@ -82,7 +84,13 @@ pub fn Solver.new(source: Table) -> Solver {
 // The stores have the table's sets, under the same ids.
 pub fn Solver.over(source: Table, from: Store, to: Store) -> Solver {
   pools = [Pool.over(from), Pool.over(to)]
-  Solver { rules: source.shapes, scales: source.scales, pools, max_pool_bytes: usual_pool_bytes }
+  Solver {
+    rules: source.shapes,
+    scales: source.scales,
+    ranks: [source.scales[0].ranks[..], source.scales[1].ranks[..], source.scales[2].ranks[..]],
+    pools,
+    max_pool_bytes: usual_pool_bytes,
+  }
 }
 
 pub inline fn Solver.zones_overlap(edit self, a: Shape, b: Shape) -> Bool {
@@ -128,6 +136,12 @@ simd fn Solver.search(edit self, whole: Shape, edit holes: [u32], wants_all: Boo
     @stack.size -= 1
     piece = @stack.pieces[@stack.size].loaded()
     edit candidates = holes[..turn.candidates]
+    if candidates.size <= holes_to_compare and turn.zoning is :same | :changed {
+      if @subtract_one_of_few(piece, edit candidates) { continue }
+      @pieces.push(piece)
+      if wants_all { continue } else { return }
+    }
+
     gathered = match turn.zoning {
       :same => @gather(piece, false, edit candidates)
       :changed => @gather(piece, true, edit candidates)
@@ -148,14 +162,51 @@ simd fn Solver.search(edit self, whole: Shape, edit holes: [u32], wants_all: Boo
     }
 
     chosen = @choose_hole(piece, holes[..count])
-    hole = @rules[chosen]
-    @stack.make_room()
-    if piece.has_same_zones(hole) {
-      @stack.push_outside(piece, hole, Turn { candidates: u32(count), zoning: :same })
-    } else {
-      @push_parts(piece, hole, holes[..count])
+    @push_without(piece, @rules[chosen].loaded(), holes[..count])
+  }
+}
+
+inline fn Solver.push_without(edit self, piece: Shape, hole: Shape, holes: [u32]) {
+  @stack.make_room()
+  if piece.has_same_zones(hole) {
+    @stack.push_outside(piece, hole, Turn { candidates: u32(holes.size), zoning: :same })
+  } else {
+    @push_parts(piece, hole, holes)
+  }
+}
+
+// Does a piece's whole turn, when it has so few candidates that every hole is compared. Then each
+// one's zones are only looked up once. Returns false if none overlaps the piece.
+inline fn Solver.subtract_one_of_few(edit self, piece: Shape, edit holes: [u32]) -> Bool {
+  require holes.size <= holes_to_compare
+
+  (rules, reach, from, to) = (@rules, piece.reach(), piece.zones(0), piece.zones(1))
+  var count: Size = 0
+  for at in 0..holes.size {
+    hole = rules[holes[at]]
+    shared = @pools[0].shared(from, hole.zones(0)) * @pools[1].shared(to, hole.zones(1))
+    if not (reach.overlaps(hole) & (shared > 0)) { continue }
+    if hole.ranges_contain(piece) and shared == @pools[0].count(from) * @pools[1].count(to) {
+      return true
+    }
+
+    holes.swap(count, at)
+    @shared[count] = shared
+    count += 1
+  }
+
+  if count == 0 { return false }
+  var best = holes[0], best_volume = 0.0
+  if count > 1 {
+    for at in 0..count {
+      volume = @volume(@shared[at], piece.within_ranges(rules[holes[at]]))
+      best = if volume > best_volume { holes[at] } else { best }
+      best_volume = if volume > best_volume { volume } else { best_volume }
     }
   }
+
+  @push_without(piece, rules[best].loaded(), holes[..count])
+  true
 }
 
 // Finishes the piece as a patch, if it fits one.
@@ -297,23 +348,23 @@ pub const holes_to_compare = 16
 inline fn Solver.choose_hole(edit self, piece: Shape, holes: [u32]) -> u32 {
   if holes.size == 1 { return holes[0] }
 
-  (rules, weights, sizes, values) =
-    (@rules, @scales[0].ranks[..], @scales[1].ranks[..], @scales[2].ranks[..])
   stride = holes.size.ceil_div(holes_to_compare)
-  var best = holes[0], best_volume = 0.0, at = stride / 2
-  while at < holes.size {
-    hole = rules[holes[at]]
-    zones = @pools[0].shared(piece.zones(0), hole.zones(0))
+  var best = holes[0], best_volume = 0.0
+  for at in stride / 2..holes.size by stride {
+    hole = @rules[holes[at]].loaded()
+    shared = @pools[0].shared(piece.zones(0), hole.zones(0))
       * @pools[1].shared(piece.zones(1), hole.zones(1))
-    common = piece.within_ranges(hole)
-    volume =
-      F64(zones) * width(weights, common, 0) * width(sizes, common, 1) * width(values, common, 2)
+    volume = @volume(shared, piece.within_ranges(hole))
     best = if volume > best_volume { holes[at] } else { best }
     best_volume = if volume > best_volume { volume } else { best_volume }
-    at += stride
   }
 
   best
+}
+
+// The number of parcels in a shape's ranges and this many pairs of zones.
+inline fn Solver.volume(self, pairs: Int, shape: Shape) -> F64 {
+  F64(pairs) * width(@ranks[0], shape, 0) * width(@ranks[1], shape, 1) * width(@ranks[2], shape, 2)
 }
 
 inline fn width(ranks: [Range], shape: Shape, axis: Int) -> F64 {
