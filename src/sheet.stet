@@ -40,7 +40,7 @@ pub data Sheet {
 }
 
 // This many bytes can be read after the last row.
-pub const padding = 32
+pub const padding = 64
 
 pub type Parser {
   columns: List<Column>,
@@ -72,7 +72,7 @@ pub simd fn Parser.add_rows(edit self, bytes: [u8], start: Size, stop: Size, end
       continue
     }
 
-    var repeated: u32 = 0, line_breaks = 0
+    var repeated: u32 = 0, line_breaks = 0, stops = Stops.from(bytes, at)
     for position, column in @columns {
       above = cells[Int(column)]
       cell_start = at
@@ -83,7 +83,7 @@ pub simd fn Parser.add_rows(edit self, bytes: [u8], start: Size, stop: Size, end
         at = end_of_quoted(bytes[..end], at) else return row_start
         line_breaks += bytes[cell_start..at].count(byte => byte == '\n')
       } else {
-        at = end_of_unquoted(bytes, at)
+        at = stops.next(bytes, at)
       }
 
       cells[Int(column)] = Cell { start: cell_start, end: at }
@@ -107,16 +107,26 @@ inline fn repeats(bytes: [u8], above: Cell, at: Size) -> Bool {
   size > 32 and at + size <= bytes.size and bytes[at..][..size] == bytes[above.start..][..size]
 }
 
-inline fn end_of_unquoted(bytes: [u8], start: Size) -> Size {
-  var at = start
-  loop {
-    block = bytes[at..][..32]
-    ends = masks.bitmask_x32(
-      k => (block[k] == ',') | (block[k] == '\n') | (block[k] == '\r') | (block[k] == '"')
-    )
-    if ends != 0 { return at + ends.trailing_zeros() }
-    at += 32
-  }
+// A bit for each of the 64 bytes from `start` on that would end a cell without quotes. Most of a
+// row's cells are found by one look.
+type Stops { start: Size, bits: u64 }
+
+inline fn Stops.from(bytes: [u8], start: Size) -> Stops {
+  block = bytes[start..][..64]
+  bits = masks.bitmask_x64(
+    k => (block[k] == ',') | (block[k] == '\n') | (block[k] == '\r') | (block[k] == '"')
+  )
+
+  Stops { start, bits }
+}
+
+// Returns the first stop from `at` on.
+inline fn Stops.next(edit self, bytes: [u8], at: Size) -> Size {
+  offset = at - @start
+  if 0 <= offset < 64 and (@bits >> offset) != 0 { return at + (@bits >> offset).trailing_zeros() }
+  self = Stops.from(bytes, at)
+  while @bits == 0 { self = Stops.from(bytes, @start + 64) }
+  @start + @bits.trailing_zeros()
 }
 
 inline fn end_of_quoted(bytes: [u8], start: Size) -> Size? {
