@@ -1,4 +1,5 @@
 // Finds and reports the earlier rules that take a rule's parcels.
+import bitset { BitSet }
 import hint
 import parallel
 import ./coverage { Coverage, Inquiry, part_bits }
@@ -9,22 +10,28 @@ import ./strings { Buffer, Span }
 import ./tables { Table }
 import ./zone_sets { Store }
 
-// Some of the parcels that each live rival wins. Rule r's are number `numbers[r]`, counting through
-// the parts.
-pub type Footholds { numbers: List<u32>, parts: List<FootholdPart>, part_bits: Int }
+// Some of the parcels that each live rival wins, in order, counting through the parts. `rivals` has
+// a bit for each of those rules, and `counts` has how many are in the words before each.
+pub type Footholds {
+  rivals: List<u64>,
+  counts: List<Int>,
+  parts: List<FootholdPart>,
+  part_bits: Int,
+}
 
 // The shapes' sets are the table's, or those of `sets`, which follow.
 type FootholdPart { shapes: List<Shape> = [], sets: [Store; 2] = [Store.new(); 2] }
 
 pub fn Footholds.of(source: Table, coverage: Coverage) -> Footholds {
   rivals = coverage.rivals.list().filter(rule => not coverage.is_dead[rule])
-  var numbers = List.filled(source.shapes.size, u32(0))
-  for number, rule in rivals { numbers[rule] = u32(number) }
+  words = copy BitSet.of(rivals).key()
+  var counts: List<Int> = [0]
+  for at, word in words { counts.push(counts[at] + word.count_ones()) }
 
   bits = part_bits(rivals.size)
   parts =
     parallel.map(rivals.chunks(1 << bits).list(), part => FootholdPart.of(source, coverage, part))
-  Footholds { numbers, parts, part_bits: bits }
+  Footholds { rivals: words, counts, parts, part_bits: bits }
 }
 
 fn FootholdPart.of(source: Table, coverage: Coverage, rules: [Size]) -> FootholdPart {
@@ -70,7 +77,8 @@ simd fn Meetings.add(
   edit writer: Writer,
 ) {
   hint.no_inline()
-  number = Int(footholds.numbers[winner])
+  earlier = footholds.rivals[winner / 64] & ((u64(1) << (winner % 64)) - 1)
+  number = footholds.counts[winner / 64] + earlier.count_ones()
   part = footholds.parts[number >> footholds.part_bits]
   foothold = part.shapes[number & ((1 << footholds.part_bits) - 1)]
   from = part.first_shared(source, 0, foothold, loser)

@@ -87,6 +87,8 @@ fn Window.advance<E>(edit self, used: Size, read_at: fn(Size, edit [u8]) -> Int 
   @whole = (@bytes[..@size].find_last('\n') else -1) + 1
 }
 
+const max_windows_ahead = 64
+
 // This guesses that a stretch's first line starts a row, which is wrong if it's inside a quoted
 // cell. Then either this fails or `joined` does.
 pub fn read_stretch<E>(
@@ -113,6 +115,14 @@ pub fn read_stretch<E>(
     at = parser.add_rows(window.bytes, at, stop, window.whole)
     if window.offset + at >= stretch.stop or (window.is_last and at == window.size) { break }
     if window.is_last { fail Unreadable {} }  // A quote isn't closed.
+    if window.offset < stretch.start and at > 0 {
+      // The first window shows about how much room the rest need. Growing to it would touch twice
+      // that.
+      windows = min((stretch.stop - stretch.start) / at + 2, max_windows_ahead)
+      parser.sheet.rows.reserve_exact(parser.sheet.rows.size * windows)
+      parser.sheet.names.reserve_times(windows)
+    }
+
     window.advance(at, read_at)
     at = 0
   }

@@ -6,6 +6,9 @@ import hint
 // call and no branch, and the next piece overwrites the excess.
 const stride = 64
 
+// The most that a buffer fills with zeros before it's needed.
+const max_spare = 16_384
+
 // Only the first `size` bytes are text. At least a stride of spare ones follows.
 pub type Buffer { bytes: List<u8>, pub readonly size: Size = 0 }
 
@@ -37,7 +40,10 @@ fn Buffer.add_long(edit self, piece: [u8]) {
 // Adds bytes for the caller to fill in, and returns where they start.
 inline fn Buffer.make_room(edit self, count: Size) -> Size {
   @size += count
-  if @size + 2 * stride > @bytes.size { @bytes.grow_to(@size + 2 * stride + min(@size, 16_384), 0) }
+  if @size + 2 * stride > @bytes.size {
+    @bytes.grow_to(@size + 2 * stride + min(@size, max_spare), 0)
+  }
+
   @size - count
 }
 
@@ -152,6 +158,12 @@ pub fn Strings.new() -> Strings { Strings { buffer: Buffer.new() } }
 pub inline fn Strings.size(self) -> Size { @starts.size - 1 }
 
 pub inline fn Strings.at(self, at: Int) -> [u8] { @buffer.bytes[@starts[at]..@starts[at + 1]] }
+
+// Makes room for it to grow this many times as large.
+pub fn Strings.reserve_times(edit self, factor: Size) {
+  @starts.reserve_exact(@starts.size * factor)
+  @buffer.bytes.reserve_exact(@buffer.size * factor + max_spare)
+}
 
 pub fn Strings.push(edit self, text: [u8]) { @push_part(text, 0, text.size) }
 

@@ -7,7 +7,7 @@ import masks
 import ./markings { Marking, holds_outside, touches_inside, touches_outside }
 import ./patches { Patch }
 import ./ranges { Range }
-import ./shapes { Shape }
+import ./shapes { Reach, Shape }
 import ./tables { Scale, Table }
 import ./zone_pool { Pool }
 import ./zone_sets { SetId, Store, each_bit }
@@ -242,11 +242,7 @@ inline fn Solver.gather(edit self, piece: Shape, checks_zones: Bool, edit holes:
   (rules, reach) = (@rules, piece.reach())
   var count: Size = 0
   for first in 0..holes.size by 64 {
-    var near: u64 = 0
-    for hole in reverse holes[first..].first_items(64) {
-      near = (near <<% 1) | u64(reach.overlaps(rules[hole]))
-    }
-
+    var near = within_reach(rules, holes[first..].first_items(64), reach)
     while near != 0 {
       at = first + masks.first_set_bit(near)
       near = masks.clear_first_set_bit(near)
@@ -261,7 +257,14 @@ inline fn Solver.gather(edit self, piece: Shape, checks_zones: Bool, edit holes:
   count
 }
 
-// The same, for a piece that's among the zones that the top marking's hole has.
+// A bit for each of up to 64 holes whose ranges are within reach.
+inline fn within_reach(rules: [Shape], holes: [u32], reach: Reach) -> u64 {
+  var found: u64 = 0
+  for hole in reverse holes { found = (found <<% 1) | u64(reach.overlaps(rules[hole])) }
+  found
+}
+
+// The same as `gather`, for a piece that's among the zones that the top marking's hole has.
 simd fn Solver.gather_inside(edit self, piece: Shape, edit holes: [u32]) -> Size? {
   hint.no_inline()
   var marking = @take_marking(holes)
@@ -276,7 +279,12 @@ simd fn Solver.gather_inside(edit self, piece: Shape, edit holes: [u32]) -> Size
 
     block = holes[first..].first_items(64)
     var in_range: u64 = 0
-    each_bit(near, k => { in_range |= u64(reach.overlaps(rules[block[k]])) <<% k })
+    if near.count_ones() > 24 {
+      in_range = near & within_reach(rules, block, reach)
+    } else {
+      each_bit(near, k => { in_range |= u64(reach.overlaps(rules[block[k]])) <<% k })
+    }
+
     while in_range != 0 {
       at = first + masks.first_set_bit(in_range)
       in_range = masks.clear_first_set_bit(in_range)
