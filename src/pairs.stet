@@ -244,12 +244,14 @@ pub simd fn Finder.overlapping(
   }
 }
 
-// Sets `found` to the rules above this one that overlap it, in order. It's meant for going down the
-// table, since it searches the index once for a whole run.
+// Sets `found` to the rules above this one that overlap it, in order. While it's asked about one
+// rule after another, it searches the index once for a whole run.
 pub inline fn Finder.above(edit self, rule: Size, edit solver: Solver, edit found: List<u32>) {
   shape = @source.shapes[rule]
   if not @run_start <= rule < @run_end {
-    (@run_start, @run_end) = (rule, end_of_run(@source.shapes, rule))
+    is_going_down = rule == @run_end
+    (@run_start, @run_end) =
+      (rule, if is_going_down { end_of_run(@source.shapes, rule) } else { rule + 1 })
     if @run_end > rule + 1 { @find_near(edit solver) }
   }
 
