@@ -11,7 +11,7 @@ pub type Coverage {
   pub readonly index: Index,
   pub readonly is_dead: List<Bool>,       // A dead rule wins no parcel.
   pub readonly rivals: BitSet,            // Each overlaps a later rule that disagrees, or is dead.
-  pub readonly echoed: BitSet,            // Each overlaps a later rule that has its outcome.
+  pub readonly echoed: BitSet,            // Each overlaps a later, live rule that has its outcome.
   pub readonly batch_starts: List<Size>,  // The last is the number of rules.
   overlaps: List<Overlaps>,               // One for each part.
   part_bits: Int,
@@ -85,9 +85,9 @@ simd fn survey(source: Table, index: Index, first: Size, edit is_dead: [Bool]) -
 
     outcome = source.outcomes[rule]
     for other in above {
-      (agrees, bit) = (source.outcomes[other] == outcome, u64(1) << (other % 64))
-      if agrees and (echoed[other / 64] & bit) == 0 { echoed[other / 64] |= bit }
-      if (is_hidden or not agrees) and (rivals[other / 64] & bit) == 0 { rivals[other / 64] |= bit }
+      is_echo = not is_hidden and source.outcomes[other] == outcome
+      edit word = if is_echo { echoed[other / 64] } else { rivals[other / 64] }
+      if ((word >> (other % 64)) & 1) == 0 { word |= u64(1) << (other % 64) }
     }
 
     weight += 1 + above.size
