@@ -200,7 +200,7 @@ inline fn may_fit_together(pieces: [Shape]) -> Bool {
     for other in pieces[..at] {
       differences = piece.differences(other)
       differing = (differences | ((differences >> 3) & 7)) & 0b1100_0111
-      if (differing & (differing -% 1)) != 0 { continue }
+      if differing.count_ones() > 1 { continue }
       axis = differing.trailing_zeros()
       if axis >= range_columns
           or piece.low(axis) == other.high(axis) + 1

@@ -29,13 +29,17 @@ inline fn Ranges.set(edit self, at: Int, shape: Shape) {
   for lane in 0..6 { @rows[lane][at] = shape.lanes[lane] }
 }
 
-// A lane and its limit have the same sign, so no difference overflows. Testing all six signs at
-// once is several times as fast as six comparisons.
+// One test of all six is several times as fast as six comparisons.
 inline fn Ranges.overlaps(self, at: Int, reach: Reach) -> Bool {
   limits = reach.limits.lanes
-  lows = (limits[0] -% @rows[0][at]) | (limits[1] -% @rows[1][at]) | (limits[2] -% @rows[2][at])
-  highs = (limits[3] -% @rows[3][at]) | (limits[4] -% @rows[4][at]) | (limits[5] -% @rows[5][at])
-  (lows | highs) >= 0
+  lows = @excess(0, at, limits[0]) | @excess(1, at, limits[1]) | @excess(2, at, limits[2])
+  highs = @excess(3, at, limits[3]) | @excess(4, at, limits[4]) | @excess(5, at, limits[5])
+  (lows | highs) == 0
+}
+
+// This is 0 just when the lane is at most its limit.
+inline fn Ranges.excess(self, lane: Int, at: Int, limit: i32) -> i32 {
+  max(@rows[lane][at], limit) ^ limit
 }
 
 // A bit for each run of a group, and so a word for each block.

@@ -31,18 +31,19 @@ inline fn low_of(key: Key, axis: Int) -> Int { Int((key >> shift_of(axis)) & 255
 inline fn high_of(key: Key, axis: Int) -> Int { Int((~key >> (shift_of(axis) + field_bits)) & 255) }
 inline fn number_of(key: Key) -> Int { Int(key >> (6 * field_bits)) }
 
-// Has the spare bit of each field in which `key` is at most `limit`.
+// Has the spare bit of each field in which `key` is at most `limit`. Only a hole's number, in
+// the bits above those, can wrap.
 inline fn at_most(key: Key, limit: Key) -> u64 { ((limit | spares) -% key) & spares }
 
 inline fn intersection(piece: Key, hole: Key) -> Key {
   keeps = at_most(hole, piece)
-  kept_fields = keeps -% (keeps >> 8)
+  kept_fields = keeps - (keeps >> 8)
   ((piece & kept_fields) | (hole & ~kept_fields)) & fields
 }
 
 // The most that each field of a key can be if it overlaps this one.
 inline fn reach_of(key: Key) -> Key {
-  (((key & low_fields) <<% field_bits) | ((key >> field_bits) & low_fields)) ^ fields
+  (((key & low_fields) << field_bits) | ((key >> field_bits) & low_fields)) ^ fields
 }
 
 // One axis's ranks. Rank r starts at the table's rank `cuts[r]`.
@@ -145,7 +146,8 @@ inline fn Patch.make_keys(
 inline fn Patch.note_cuts(edit self, number: Int, shape: Shape, offsets: [i32; 8]) {
   edit places = @places[number]
   for k in 0..8 {
-    places[k] = u16.wrap(offsets[k] +% if k < 3 { shape.lanes[k] } else { 0 -% shape.lanes[k] })
+    places[k] =
+      u16(offsets[k] + if k < 3 { shape.lanes[k] } else if k < 6 { -shape.lanes[k] } else { 0 })
   }
 
   for k in 0..6 { @fields[places[k]] = 1 }
@@ -221,7 +223,7 @@ simd fn Patch.split(edit self, piece: Key, route: Route, count: Int, edit pools:
 // pops them.
 inline fn each_outside(piece: Key, hole: Key, visit: fn(Key)) {
   common = intersection(piece, hole)
-  beyond = reach_of(hole) +% ones
+  beyond = reach_of(hole) + ones
   var trims = ~at_most(hole, piece) & spares
   while trims != 0 {
     (later_axes, other_end) = part_masks[masks.first_set_bit(trims) / 8]
@@ -291,7 +293,7 @@ inline fn Patch.gather(
       hole = @keys[at]
       shared = @shared[number_of(hole)]
       if checks_zones and shared == 0 { continue }
-      if ((at_most(hole, piece) ^ spares) | u64.wrap(shared ^ pairs)) == 0 { return none }
+      if (at_most(hole, piece) == spares) & (shared == pairs) { return none }
       @keys[at] = @keys[count]
       @keys[count] = hole
       count += 1
@@ -313,7 +315,7 @@ inline fn Patch.near(self, reach: Key, first: Int, count: Int) -> u64 {
       found |= if at_most(keys[k], reach) == spares { u32(1) << k } else { 0 }
     }
 
-    near |= u64(found) <<% group
+    near |= u64(found) << group
   }
 
   near & (u64.max_value() >> (64 - count))

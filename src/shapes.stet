@@ -57,7 +57,7 @@ pub inline fn Shape.ranges_contain(self, other: Shape) -> Bool {
 pub inline fn Shape.reach(self) -> Reach {
   var limits = @swapped()
   for k in 0..8 {
-    limits.lanes[k] = if k < 6 { 0 -% limits.lanes[k] } else { i32.max_value() }
+    limits.lanes[k] = if k < 6 { -limits.lanes[k] } else { i32.max_value() }
   }
 
   Reach { limits }
@@ -117,7 +117,7 @@ pub inline fn Shape.each_outside(self, hole: Shape, visit: fn(Shape, Bool)) {
   trims = hole.exceeds(self)
   common = @within_ranges(hole)
   var beyond = hole.swapped()
-  for k in 0..8 { beyond.lanes[k] = 1 -% beyond.lanes[k] }
+  for k in 0..8 { beyond.lanes[k] = 1 - beyond.lanes[k] }
 
   visit(@beside(common, beyond, 0, 0), (trims & 0b001_000) != 0)
   visit(@beside(common, beyond, 0, 3), (trims & 0b000_001) != 0)

@@ -260,7 +260,7 @@ inline fn Solver.gather(edit self, piece: Shape, checks_zones: Bool, edit holes:
 // A bit for each of up to 64 holes whose ranges are within reach.
 inline fn within_reach(rules: [Shape], holes: [u32], reach: Reach) -> u64 {
   var found: u64 = 0
-  for hole in reverse holes { found = (found <<% 1) | u64(reach.overlaps(rules[hole])) }
+  for hole in reverse holes { found = (found << 1) | u64(reach.overlaps(rules[hole])) }
   found
 }
 
@@ -282,7 +282,7 @@ simd fn Solver.gather_inside(edit self, piece: Shape, edit holes: [u32]) -> Size
     if near.count_ones() > 24 {
       in_range = near & within_reach(rules, block, reach)
     } else {
-      each_bit(near, k => { in_range |= u64(reach.overlaps(rules[block[k]])) <<% k })
+      each_bit(near, k => { in_range |= u64(reach.overlaps(rules[block[k]])) << k })
     }
 
     while in_range != 0 {
