@@ -28,3 +28,10 @@ test "check prints what the plain version does" (seed: u64) {
 
   compare_with_plain(text, Settings { lists_exceptions: rng.chance(0.5), gap_scope })
 }
+
+test "check prints what the plain version does on large tables" {
+  set_time_limit(120s)
+  for text in samples.large_tables() {
+    compare_with_plain(text, Settings { lists_exceptions: true, gap_scope: evaluator.any_parcel() })
+  }
+}

@@ -2,12 +2,21 @@ import random
 import ./plain/report as plain
 import ./samples { Sample, Style }
 
-test "cover prints what the plain version does" (seed: u64) {
-  set_time_limit(120s)
-  var rng = random.new(seed)
-  sample = Sample.of(samples.draw_table(edit rng, each(Style.all)))
+fn compare_with_plain(text: Str) {
+  sample = Sample.of(text)
   var expected = List<u8>(), printed = List<u8>()
   plain.cover(sample.rules, bytes => expected.extend(bytes))
   report(sample.quick, bytes => printed.extend(bytes))
   expect printed.utf8() == expected.utf8()
+}
+
+test "cover prints what the plain version does" (seed: u64) {
+  set_time_limit(120s)
+  var rng = random.new(seed)
+  compare_with_plain(samples.draw_table(edit rng, each(Style.all)))
+}
+
+test "cover prints what the plain version does on large tables" {
+  set_time_limit(120s)
+  for text in samples.large_tables() { compare_with_plain(text) }
 }

@@ -101,6 +101,21 @@ test "bad input exits with 2, and says what's wrong" with scenarios {
   })
 }
 
+test "check and cover refuse a bad file with the plain reader's words" with scenarios {
+  with_tool(() => {
+    write_file("latin1.csv", [u8(0xe9)])
+    write_file("empty.csv", "")
+    write_file("bad.csv", "weight,outcome\n1kg,air\n\n0.5g,sea\n")
+    for command in ["check", "cover"] {
+      expect run_command("{command} x") == refusal("\"x\": no such file or folder")
+      for name in ["latin1.csv", "empty.csv", "bad.csv"] {
+        result = run_command("{command} {name}")
+        expect result.exit_code == 2 and result == run_command("route {name} {parcel} --to US")
+      }
+    }
+  })
+}
+
 test "a reader that goes away ends the tool with 141" with scenarios {
   with_tool(() => {
     process = start_command("route rules.csv {parcel} --to US")

@@ -52,9 +52,19 @@ pub fn draw_table(edit rng: Rng, style: Style) -> Text {
     :small => small_world.draw_rules(edit rng, rng.below(40))
     :narrow => small_world.draw_narrow_rules(edit rng, rng.below(40))
     :wide => List.filled_by(rng.below(25), _ => with_outcome(edit rng, draw_wide(edit rng)))
-    :cards => draw_cards(edit rng)
+    :cards => draw_cards(edit rng, 2, 18, 20)
     :codes => draw_codes(edit rng)
   })
+}
+
+// These are past the sizes at which the quick analysis changes its ways. Each has more batches than
+// a team, more holes than a patch and more ends than a patch can rank. In the second, the rules
+// also overlap too many others for those to be kept.
+pub fn large_tables() -> List<Text> {
+  var rng = random.new(1)
+  cards = draw_cards(edit rng, 3, 300, 400)
+  crowd = draw_crowd(edit rng, 1200)
+  [csv_of(cards), csv_of(crowd)]
 }
 
 fn with_outcome(edit rng: Rng, conditions: Conditions) -> Rule {
@@ -93,13 +103,13 @@ pub fn draw_wide(edit rng: Rng) -> Conditions {
   }
 }
 
-fn draw_cards(edit rng: Rng) -> List<Rule> {
+fn draw_cards(edit rng: Rng, depots: Int, min_bands: Int, specials: Int) -> List<Rule> {
   var rules = List<Rule>()
-  for depot in 0..2 {
+  for depot in 0..depots {
     var dealt = List.filled_by(70, number => zone_name(number))
     rng.shuffle(edit dealt)
     for destinations in dealt.chunks(35) {
-      for band in 0..18 + rng.below(20) {
+      for band in 0..min_bands + rng.below(20) {
         slip = if rng.chance(0.1) { rng.below(3) - 1 } else { 0 }
         for class, size in [Range { low: 0, high: 600 }, Range { low: 601, high: max_amount }] {
           conditions = Conditions {
@@ -116,13 +126,13 @@ fn draw_cards(edit rng: Rng) -> List<Rule> {
     }
   }
 
-  for _ in 0..20 {
-    low = rng.below(300)
+  for _ in 0..specials {
+    low = rng.below(10 * min_bands + 120)
     special = Conditions {
       ..any_parcel(),
       weight: Range { low, high: low + rng.below(40) },
       value: draw_range(edit rng),
-      from: :only(draw_zones(edit rng, 2, 2)),
+      from: :only(draw_zones(edit rng, 2, depots)),
       to: :only(draw_zones(edit rng, 8, 70)),
     }
 
@@ -154,4 +164,19 @@ fn draw_codes(edit rng: Rng) -> List<Rule> {
 
   rules.push(with_outcome(edit rng, Conditions { ..any_parcel(), size: draw_range(edit rng) }))
   rules
+}
+
+// Rules that cross at random.
+fn draw_crowd(edit rng: Rng, count: Int) -> List<Rule> {
+  List.filled_by(count, _ => {
+    (weight, size) = (rng.below(5000), rng.below(1000))
+    conditions = Conditions {
+      ..any_parcel(),
+      weight: Range { low: weight, high: weight + rng.below(800) },
+      size: Range { low: size, high: size + rng.below(400) },
+      to: :only(draw_zones(edit rng, 3, 4)),
+    }
+
+    with_outcome(edit rng, conditions)
+  })
 }

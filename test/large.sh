@@ -51,3 +51,31 @@ awk 'BEGIN {
 expect_summary \
   '10,000 rules: 0 contradictions, 0 dead rules, 1 gap, 0 removable, 5 merges, 0 exceptions' \
   check codes.csv
+
+# Notes with line breaks in them, which look like rules to a reader that starts in the middle.
+awk 'BEGIN {
+  print "weight,outcome,note"
+  for (band = 0; band < 20000; band++) {
+    printf "%dg,rate-%d,\"was\n0g,air,\n1g,sea,\n2g,rail,\n3g,road,\"\n", band, band
+  }
+}' > notes.csv
+expect_summary \
+  '20,000 rules: 0 contradictions, 0 dead rules, 1 gap, 0 removable, 0 merges, 0 exceptions' \
+  check notes.csv
+expect_line 'gap: no rule matches weight >=20kg'
+"$PROGRAM" cover notes.csv > out
+expect_line 'line 99997 -> rate-19999'
+
+expect_refusal() {
+  code=0
+  "$PROGRAM" check "$1" > out 2> err || code=$?
+  test "$code" = 2
+  test ! -s out
+  test "$(cat err)" = "shipcheck: $2" || { cat err; exit 1; }
+}
+
+# Of two mistakes that different cores come to, the first is named. Bad UTF-8 comes before either.
+sed -e '60000s/^[^,]*/0.5g/' -e '90000s/^[^,]*/5/' rates.csv > bad.csv
+expect_refusal bad.csv "line 60000: weight \"0.5g\": that isn't a whole number of grams"
+printf '1g,Z0,Z0,caf\351\n' >> bad.csv
+expect_refusal bad.csv "the table isn't UTF-8"
