@@ -1,6 +1,5 @@
 // Finds and reports the earlier rules that take a rule's parcels.
 import bitset { BitSet }
-import hint
 import parallel
 import ./coverage { Coverage, Inquiry, part_bits }
 import ./merges
@@ -76,7 +75,6 @@ simd fn Meetings.add(
   loser: Shape,
   edit writer: Writer,
 ) {
-  hint.no_inline()
   earlier = footholds.rivals[winner / 64] & ((u64(1) << (winner % 64)) - 1)
   number = footholds.counts[winner / 64] + earlier.count_ones()
   part = footholds.parts[number >> footholds.part_bits]
@@ -114,7 +112,6 @@ type Sample { ranges: Shape, from: Int, to: Int }
 
 // Returns a parcel of the loser's that `inquiry.above[at]` really wins, if there is one.
 simd fn find_sample(edit inquiry: Inquiry, at: Size, loser: Size) -> Sample? {
-  hint.no_inline()
   piece = try inquiry.shared_piece(inquiry.above[at], loser, at)
   pools = inquiry.solver.pools
   Sample {

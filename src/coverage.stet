@@ -1,6 +1,5 @@
 // A first look at every rule, which finds the dead ones, and notes which need a closer look.
 import bitset { BitSet }
-import hint
 import parallel
 import ./pairs { Finder, Index }
 import ./shapes { Shape }
@@ -151,7 +150,6 @@ pub inline fn Inquiry.find_above(edit self, rule: Size, keeps: fn(u32) -> Bool) 
 }
 
 simd fn Inquiry.search_above(edit self, rule: Size) {
-  hint.no_inline()
   @finder.above(rule, edit @solver, edit @above)
 }
 

@@ -1,5 +1,4 @@
 // Joins shapes that differ in just one column, and so make up a larger shape between them.
-import hint
 import ./shapes { Shape }
 import ./zone_pool { Pool }
 import ./zone_sets { SetId, golden }
@@ -214,7 +213,6 @@ inline fn may_fit_together(pieces: [Shape]) -> Bool {
 }
 
 fn Joiner.join_pieces(edit self, edit pieces: List<Shape>, edit pools: [Pool; 2]) {
-  hint.no_inline()
   @parts.clear()
   for shape in pieces { @parts.push(Part { shape }) }
   @join_all(edit pools)
@@ -233,7 +231,6 @@ inline fn corner(piece: Shape, pools: [Pool; 2]) -> Corner {
 }
 
 fn sort_many(edit pieces: [Shape], pools: [Pool; 2]) {
-  hint.no_inline()
   pieces.sort_by(piece => corner(piece, pools))
 }
 

@@ -1,6 +1,5 @@
 // When a piece with many holes is cut between two sets of zones, each of its parts would go through
 // all the holes, to find the few on its side. A marking does that once, with a byte for each hole.
-import hint
 import masks
 import ./zone_pool { Pool }
 import ./zone_sets { SetId }
@@ -42,7 +41,6 @@ pub simd fn Marking.of(
 fn mark_known(sets: [u32], holes: [u32], by_set: [u8], edit marks: [u8], start: Size) -> Size {
   require holes.size <= marks.size
 
-  hint.no_inline()
   for at in start..holes.size {
     mark = by_set[sets[holes[at]]]
     if mark == 0 { return at }

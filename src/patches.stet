@@ -3,7 +3,6 @@
 //
 // So few holes have few distinct ends, and those are ranked again. Then a shape's ranges fit one
 // word, a *key*, and one subtraction compares all six ends of two keys.
-import hint
 import masks
 import ./shapes { Shape }
 import ./subtraction { axis_to_halve, holes_to_compare }
@@ -92,7 +91,6 @@ pub simd fn Patch.search(
 ) -> Bool {
   require 0 < holes.size <= max_holes
 
-  hint.no_inline()
   whole = @make_keys(piece, rules, scales, holes) else return false
   route = route_of(piece.zones(0), piece.zones(1), pools)
   for number, rule in holes {
@@ -330,7 +328,6 @@ fn Patch.split_zones(
   count: Int,
   edit pools: [Pool; 2],
 ) {
-  hint.no_inline()
   own = [route.from, route.to]
   taken = [@from[number_of(hole)], @to[number_of(hole)]]
   var parts = List<(Key, Route)>()
@@ -375,7 +372,6 @@ fn Patch.split_zones(
 }
 
 fn Patch.keep(edit self, piece: Key, route: Route) {
-  hint.no_inline()
   var shape = Shape { lanes: [0, 0, 0, 0, 0, 0, route.from, route.to] }
   for axis, ranked in @axes {
     shape.lanes[axis] = ranked.cuts[low_of(piece, axis)]

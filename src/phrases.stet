@@ -1,5 +1,4 @@
 // Writes a numbered table's rules and shapes for a report, in the same words as `wording`.
-import hint
 import ./amounts { Amount, Measure, max_amount }
 import ./shapes { Shape }
 import ./strings { Buffer, Short, Span, Strings, Tiny }
@@ -132,7 +131,6 @@ pub inline fn Writer.add_conditions(edit self, shape: Shape, pools: [Pool; 2]) {
 }
 
 fn RecentCells.forget(edit self, eras: (Int, Int)) {
-  hint.no_inline()
   (@cells, @eras) = (no_cells, eras)
   @texts.clear()
 }
@@ -151,7 +149,6 @@ const headings: List<Text> = ["weight ", "size ", "value ", "from ", "to "]
 
 // It ends with a comma and a space, unless there's no condition, and then it's empty.
 simd fn Writer.write_cell(edit self, column: Int, shape: Shape, pools: [Pool; 2]) -> Span {
-  hint.no_inline()
   start = @out.size
   if column < 3 {
     @add_range(headings[column], column, shape)

@@ -2,7 +2,6 @@
 //
 // This accepts just what `table_file` does, but it doesn't say what's wrong with the rest.
 import bitset { BitSet }
-import hint
 import masks
 import ./amounts { Measure }
 import ./fields
@@ -189,7 +188,6 @@ inline fn is_plain_name(bytes: [u8], cell: Cell) -> Bool {
 }
 
 fn checked_name(bytes: [u8], cell: Cell) -> Text {
-  hint.no_inline()
   fields.words("", text_of(bytes, cell)) catch fields.BadInput(_) { fail Unreadable {} }
 }
 
@@ -201,7 +199,6 @@ fn text_of(bytes: [u8], cell: Cell) -> Text {
 
 // Returns the number for item k of a `Row`, or none if the whole row is blank.
 fn Parser.parse_cell(edit self, k: Int, bytes: [u8], cells: [Cell; 8]) -> i32? {
-  hint.no_inline()
   column = row_columns[k]
   cell = cells[Int(column)]
   text = text_of(bytes, cell)

@@ -1,7 +1,5 @@
 // Text for reports, put together from many short pieces.
 
-import hint
-
 // A short piece is copied as a fixed number of bytes, up to this, whatever its size. That needs no
 // call and no branch, and the next piece overwrites the excess.
 const stride = 64
@@ -32,7 +30,6 @@ pub inline fn Buffer.add(edit self, piece: [u8]) {
 }
 
 fn Buffer.add_long(edit self, piece: [u8]) {
-  hint.no_inline()
   start = @make_room(piece.size)
   @bytes[start..@size].copy_from(piece)
 }
@@ -81,7 +78,6 @@ pub inline fn Buffer.repeat(edit self, span: Span) {
 }
 
 fn Buffer.repeat_long(edit self, span: Span) {
-  hint.no_inline()
   start = @make_room(span.end - span.start)
   @bytes.copy_items(span.start, start, span.end - span.start)
 }

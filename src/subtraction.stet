@@ -2,7 +2,6 @@
 //
 // Reports show how the remainder was cut up, in their samples and their lists of pieces. So this
 // makes every choice just as src/plain/subtraction does, down to the order that holes are left in.
-import hint
 import masks
 import ./markings { Marking, holds_outside, touches_inside, touches_outside }
 import ./patches { Patch }
@@ -31,7 +30,6 @@ inline fn Stack.make_room(edit self) {
 }
 
 fn Stack.grow(edit self) {
-  hint.no_inline()
   @pieces.grow_by(16, Shape { lanes: [0; 8] })
   @turns.grow_by(16, Turn { candidates: 0, zoning: :same })
 }
@@ -211,7 +209,6 @@ inline fn Solver.subtract_one_of_few(edit self, piece: Shape, edit holes: [u32])
 
 // Finishes the piece as a patch, if it fits one.
 fn Solver.patch(edit self, piece: Shape, edit holes: [u32]) -> Bool {
-  hint.no_inline()
   if @patches.is_empty() { @patches.push(Patch.new()) }
   @patches[0].search(piece, @rules, @scales, edit holes, edit @pools, edit @pieces)
 }
@@ -221,7 +218,6 @@ inline fn Solver.has_too_many_sets(self) -> Bool {
 }
 
 fn Solver.drop_unused_sets(edit self) {
-  hint.no_inline()
   for axis, edit pool in @pools {
     pool.keep_only(renumber => {
       for edit piece in @pieces { piece = piece.with_zones(axis, renumber(piece.zones(axis))) }
@@ -266,7 +262,6 @@ inline fn within_reach(rules: [Shape], holes: [u32], reach: Reach) -> u64 {
 
 // The same as `gather`, for a piece that's among the zones that the top marking's hole has.
 simd fn Solver.gather_inside(edit self, piece: Shape, edit holes: [u32]) -> Size? {
-  hint.no_inline()
   var marking = @take_marking(holes)
 
   // The marks have settled their own column. If that's the second, the first wasn't cut.
@@ -313,7 +308,6 @@ fn Solver.take_marking(edit self, holes: [u32]) -> Marking {
 
 // The same, for the piece with all the other zones. Nearly every hole usually overlaps it.
 simd fn Solver.gather_outside(edit self, piece: Shape, edit holes: [u32]) -> Size? {
-  hint.no_inline()
   marking = @take_marking(holes)
   var count: Size = 0
   for first in 0..holes.size by 64 {
@@ -440,7 +434,6 @@ inline fn Solver.push_parts(edit self, whole: Shape, hole: Shape, holes: [u32]) 
 
 // Returns false if it isn't worth doing.
 fn Solver.mark(edit self, axis: Int, own: SetId, taken: SetId, holes: [u32]) -> Bool {
-  hint.no_inline()
   edit pool = @pools[axis]
   if @markings.size == max_markings or pool.given_count() > 32 * holes.size { return false }
   if @rule_sets[axis].is_empty() {

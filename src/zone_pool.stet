@@ -2,7 +2,6 @@
 //
 // A pool reads the table's sets, and numbers the ones that it makes after those. The same two sets
 // meet again and again down a rate card, so it remembers its recent answers.
-import hint
 import ./zone_sets { Bits, Block, Draft, SetId, Store }
 
 // What's known of two sets: how many zones of `set` are in `other`, and which they are and which
@@ -55,7 +54,6 @@ inline fn Pool.answer_at(edit self, set: SetId, other: SetId) -> Int {
 }
 
 simd fn Pool.ask(edit self, at: Int, set: SetId, other: SetId) {
-  hint.no_inline()
   @answers[at] = Answer {
     ..no_answer,
     set,
@@ -84,7 +82,6 @@ pub inline fn Pool.inside(edit self, set: SetId, other: SetId) -> SetId {
 }
 
 fn Pool.find_inside(edit self, at: Int) {
-  hint.no_inline()
   Answer { set, other, shared, .. } = @answers[at]
   @answers[at].inside = if shared == @count(set) {
     set
@@ -104,7 +101,6 @@ pub inline fn Pool.outside(edit self, set: SetId, other: SetId) -> SetId {
 
 // Returns the zones of `set` that are in `other`, once its bits are flipped by `flip`.
 simd fn Pool.part(edit self, set: SetId, other: SetId, flip: u64) -> SetId {
-  hint.no_inline()
   (whole, cutter) = (@made.bits_after(@given, set), @made.bits_after(@given, other))
   @part_blocks.grow_to(whole.blocks.size, zone_sets.empty_block)
   for at, own in whole.blocks {
