@@ -306,7 +306,8 @@ fn Solver.take_marking(edit self, holes: [u32]) -> Marking {
   marking
 }
 
-// The same, for the piece with all the other zones. Nearly every hole usually overlaps it.
+// The same as `gather`, for the piece with all the zones that the top marking's hole lacks. Nearly
+// every hole usually overlaps it.
 simd fn Solver.gather_outside(edit self, piece: Shape, edit holes: [u32]) -> Size? {
   marking = @take_marking(holes)
   var count: Size = 0
