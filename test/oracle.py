@@ -1,0 +1,238 @@
+"""Checks all that `check` and `cover` print about a table, for every parcel that there is.
+
+It shares nothing with the program or with its plain version, and doesn't care how a box was cut up.
+Parcels that no rule can tell apart make a cell of a grid. The grid has a layer for each kind of
+weight, and a layer's cells are the bits of one number.
+"""
+import os
+import re
+import subprocess
+from bisect import bisect_right
+from collections import Counter, defaultdict, namedtuple
+from decimal import Decimal
+from functools import cache
+
+TOP = 2**63 - 1
+UNITS = {"weight": {"g": 1, "kg": 1000}, "size": {"mm": 1}, "value": {"": 100}}
+
+# A range is (low, high). A set of zones is (names, is_all_the_others).
+Box = namedtuple("Box", "weight size value origin to", defaults=[(0, TOP)] * 3 + [((), True)] * 2)
+COLUMNS = ["weight", "size", "value", "from", "to"]
+
+
+def only(*names):
+    return names, False
+
+
+def cells_of(box):
+    weight, size, value, *zones = box
+    return [
+        "%dg..%dg" % weight,
+        "%dmm..%dmm" % size,
+        "%d.%02d..%d.%02d" % (*divmod(value[0], 100), *divmod(value[1], 100)),
+        *("not " * others + "|".join(names) if names else "*" for names, others in zones),
+    ]
+
+
+def read_amount(column, text):
+    number, unit = re.fullmatch(r"([\d.]+)([a-z]*)", text).groups()
+    amount = Decimal(number) * UNITS[column][unit]
+    assert amount == int(amount), text
+    return int(amount)
+
+
+@cache
+def read_cell(column, text):
+    if column not in UNITS:
+        return tuple(text.removeprefix("not ").split("|")), text.startswith("not ")
+    ends = [read_amount(column, end) for end in text.lstrip("<>=").split("..")]
+    return 0 if text.startswith("<=") else ends[0], TOP if text.startswith(">=") else ends[-1]
+
+
+def read_box(cells):
+    read = {COLUMNS.index(column): read_cell(column, text) for column, text in cells}
+    return Box(*(read.get(at, anything) for at, anything in enumerate(Box())))
+
+
+def read_conditions(text):
+    return read_box([] if text == "any parcel" else [c.split(" ", 1) for c in text.split(", ")])
+
+
+class Grid:
+    def __init__(self, boxes):
+        self.cuts = [
+            sorted({0} | {cut for box in boxes for cut in (box[k][0], box[k][1] + 1) if cut <= TOP})
+            for k in range(3)
+        ]
+        names = [sorted({name for box in boxes for name in box[k][0]}) for k in (3, 4)]
+        self.zones = [{name: at for at, name in enumerate(column)} for column in names]
+        self.counts = [len(cuts) for cuts in self.cuts[1:]] + [len(z) + 1 for z in self.zones]
+        self.cells = cache(self.cells)
+
+    def ranks(self, axis, ends, is_sample):
+        """Only a sample may stop inside a cell. So a range that's a gram out is caught here."""
+        cuts = self.cuts[axis]
+        first, end = bisect_right(cuts, ends[0]) - 1, bisect_right(cuts, ends[1])
+        last_amount = cuts[end] - 1 if end < len(cuts) else TOP
+        assert first < end and (is_sample or (cuts[first], last_amount) == ends), ends
+        return range(first, end)
+
+    def numbers(self, axis, zones, is_sample):
+        names, others = zones
+        known = self.zones[axis]
+        listed = {known.get(name, len(known)) if is_sample else known[name] for name in names}
+        return set(range(len(known) + 1)) - listed if others else listed
+
+    def cells(self, size, value, origin, to, is_sample):
+        kinds = [self.ranks(1, size, is_sample), self.ranks(2, value, is_sample)]
+        kinds += [self.numbers(0, origin, is_sample), self.numbers(1, to, is_sample)]
+        bits, stride = 1, 1
+        for chosen, count in zip(kinds, self.counts):
+            bits, stride = sum(bits << kind * stride for kind in chosen), stride * count
+        assert bits
+        return bits
+
+    def place(self, box, is_sample=False):
+        """Returns the layers that the box is in, and its cells in each."""
+        return self.ranks(0, box.weight, is_sample), self.cells(*box[1:], is_sample)
+
+    def spread(self, box):
+        layers, cells = self.place(box)
+        return dict.fromkeys(layers, cells)
+
+    def first_matches(self, boxes):
+        """Returns the cells that each box wins, by layer."""
+        taken, won = defaultdict(int), []
+        for box in boxes:
+            layers, cells = self.place(box)
+            won.append({layer: new for layer in layers if (new := cells & ~taken[layer])})
+            for layer in won[-1]:
+                taken[layer] |= cells
+        return won
+
+    def outcomes(self, rules):
+        found = defaultdict(int)
+        for (_, outcome), won in zip(rules, self.first_matches(box for box, _ in rules)):
+            for layer, cells in won.items():
+                found[layer, outcome] |= cells
+        return found
+
+    def disjoint_union(self, boxes):
+        union = defaultdict(int)
+        for box in boxes:
+            layers, cells = self.place(box)
+            for layer in layers:
+                assert not union[layer] & cells, f"{box} overlaps another piece"
+                union[layer] |= cells
+        return union
+
+    def has_sample(self, parcels, line):
+        options = re.fullmatch(r"sample:" + "".join(rf" --{c} (\S+)" for c in COLUMNS), line)
+        [layer], cell = self.place(read_box(zip(COLUMNS, options.groups())), is_sample=True)
+        return parcels.get(layer, 0) & cell != 0
+
+
+def run(rules, *args):
+    lines = [[*COLUMNS, "outcome"]] + [[*cells_of(box), outcome] for box, outcome in rules]
+    text = "".join(",".join(line) + "\n" for line in lines)
+    done = subprocess.run([os.environ["PROGRAM"], *args], input=text, capture_output=True, text=True)
+    assert done.stderr == "", done.stderr
+    return done.returncode, done.stdout
+
+
+def rules_named(text):
+    return [int(line) - 2 for line in re.findall(r"line (\d+)", text)]
+
+
+def check_cover(grid, rules, won):
+    code, report = run(rules, "cover", "-")
+    entries = re.findall(r"^(line .*)\n((?:  .*\n)+)", report, re.M)
+    assert code == 0 and "".join(f"{title}\n{body}" for title, body in entries) == report
+    assert len(entries) == len(rules)
+    for rule, (title, body) in enumerate(entries):
+        assert title == f"line {rule + 2} -> {rules[rule][1]}"
+        pieces = [] if body == "  wins nothing\n" else re.findall(r"  wins (.*)", body)
+        assert grid.disjoint_union(map(read_conditions, pieces)) == won[rule], title
+
+
+def expected_conflicts(grid, rules, won):
+    """Returns the kind and the rules of each finding, with the later rule last."""
+    expected, winners = [], defaultdict(list)
+    for loser, (box, outcome) in enumerate(rules):
+        layers, cells = grid.place(box)
+        takers = sorted({rule for layer in layers for rule, its in winners[layer] if its & cells})
+        for winner in takers:
+            its_layers, its_cells = grid.place(rules[winner][0])
+            is_inside = its_layers[0] in layers and its_layers[-1] in layers and not its_cells & ~cells
+            if rules[winner][1] != outcome:
+                expected.append(("exception" if is_inside and won[loser] else "contradiction", winner, loser))
+        if not won[loser]:
+            expected.append(("dead", *takers, loser))
+        for layer, its in won[loser].items():
+            winners[layer].append((loser, its))
+    return expected
+
+
+def check_conflicts(grid, rules, won, findings):
+    reported, matched = [], cache(lambda rule: grid.spread(rules[rule][0]))
+    for kind, text, sample in findings:
+        if kind not in ("contradiction", "exception", "dead"):
+            continue
+        named = rules_named(text)
+        named = named[1:] + named[:1] if kind == "dead" else named
+        assert grid.has_sample(won[named[0]], sample), text
+        assert grid.has_sample(matched(named[-1]), sample), text
+        reported.append((kind, *named))
+    assert reported == expected_conflicts(grid, rules, won)
+
+
+def check_gaps(grid, unmatched, findings):
+    gaps = [(read_conditions(text.removeprefix("no rule matches ")), sample)
+            for kind, text, sample in findings if kind == "gap"]
+    assert grid.disjoint_union(box for box, _ in gaps) == unmatched
+    for box, sample in gaps:
+        assert grid.has_sample(grid.spread(box), sample), sample
+
+
+def check_advice(grid, rules, findings, rng):
+    edits = []  # Each maps a rule to what takes its place, which may be nothing.
+    for kind, text, detail in findings:
+        named = rules_named(text)
+        if kind == "removable":
+            edits.append({named[0]: None})
+        elif kind == "merge":
+            line, conditions, outcome = re.fullmatch(r"into line (\d+): (.*) -> (.*)", detail).groups()
+            assert int(line) - 2 in named and len(named) > 1
+            edits.append({**dict.fromkeys(named), int(line) - 2: (read_conditions(conditions), outcome)})
+    assert max(Counter(rule for edit in edits for rule in edit).values(), default=1) == 1
+
+    choices = [edits, [e for e in edits if len(e) == 1], [e for e in edits if len(e) > 1]]
+    choices += [[edit for edit in edits if rng.random() < 0.5] for _ in range(2)]
+    choices += [[edit] for edit in edits if len(rules) <= 50]
+    before = grid.outcomes(rules)
+    for chosen in filter(None, choices):
+        changed = {rule: new for edit in chosen for rule, new in edit.items()}
+        edited = [new for at, rule in enumerate(rules) if (new := changed.get(at, rule))]
+        assert grid.outcomes(edited) == before, chosen
+
+
+def audit(rules, rng, scope=Box()):
+    """Takes a (box, outcome) for each rule. Returns how many findings of each kind there were."""
+    boxes = [box for box, _ in rules] + [scope]
+    grid = Grid(boxes)
+    *won, unmatched = grid.first_matches(boxes)
+    check_cover(grid, rules, won)
+
+    options = [f"--{column}={cell}" for column, cell in zip(COLUMNS, cells_of(scope))]
+    code, report = run(rules, "check", "-", "--exceptions", *options)
+    findings = re.findall(r"^([a-z]+): (.*)(?:\n  (.*))?", report, re.M)
+    check_conflicts(grid, rules, won, findings)
+    check_gaps(grid, unmatched, findings)
+    check_advice(grid, rules, findings, rng)
+
+    counts = Counter(kind for kind, _, _ in findings)
+    kinds = ["contradiction", "dead", "gap", "removable", "merge", "exception"]
+    summary = re.findall(r"\d+", report.splitlines()[-1].replace(",", ""))
+    assert list(map(int, summary)) == [len(rules)] + [counts[kind] for kind in kinds]
+    assert code == any(counts[kind] for kind in kinds[:3])
+    return counts
