@@ -1,5 +1,5 @@
 // Ranges of amounts. Amounts are whole, so an open end is stored as the closed one next to it.
-import ./amounts { Amount, Measure, max_amount }
+import ./amounts { Amount, Measure, excess, max_amount }
 
 // Includes both of its ends, so it's never empty.
 pub data Range { low: Amount, high: Amount } where low <= high
@@ -60,13 +60,49 @@ fn between(lower: End, upper: End) -> Range? {
 
 pub type EmptyRange {}
 
+// What a cell means, with its ends as the exact decimals that are written.
+spec fn allows(measure: Measure, cell: [u8], amount: Int) -> Bool {
+  if cell == "" or cell == "*" or cell.equals_no_case_ascii("any") { return true }
+  if cell.strip_prefix("<=") is some(end) { return excess(measure, end.trim(), amount) <= 0 }
+  if cell.strip_prefix(">=") is some(end) { return excess(measure, end.trim(), amount) >= 0 }
+  if cell.strip_prefix("<") is some(end) { return excess(measure, end.trim(), amount) < 0 }
+  if cell.strip_prefix(">") is some(end) { return excess(measure, end.trim(), amount) > 0 }
+  (first, some(last)) = cell.cut_bytes("..") else return excess(measure, cell.trim(), amount) == 0
+
+  is_above_first = match first.strip_prefix("(") {
+    some(end) => excess(measure, end.trim(), amount) > 0
+    none => excess(measure, (first.strip_prefix("[") else first).trim(), amount) >= 0
+  }
+
+  is_above_first and match last.strip_suffix(")") {
+    some(end) => excess(measure, end.trim(), amount) < 0
+    none => excess(measure, (last.strip_suffix("]") else last).trim(), amount) <= 0
+  }
+}
+
 // Reads a range such as "*", "2kg", "<=2kg", "1kg..2kg" or "(1kg..2kg]".
 pub fn parse(measure: Measure, text: Str) -> Range {
+  claim if succeeds {
+    every amount: Amount {
+      (result.low <= amount <= result.high) == allows(measure, text.trim(), amount)
+    }
+  }
+
+  claim if fails EmptyRange(_) {
+    every amount: Amount { not allows(measure, text.trim(), amount) }
+  }
+
   (lower, upper) = parse_ends(measure, text.trim())
   between(lower, upper) else fail EmptyRange {}
 }
 
 fn parse_ends(measure: Measure, text: Str) -> (End, End) {
+  claim if succeeds {
+    every amount: Amount {
+      (is_above(amount, result.0) and is_below(amount, result.1)) == allows(measure, text, amount)
+    }
+  }
+
   if means_any(text) { return (:unbounded, :unbounded) }
   if text.strip_prefix("<=") is some(rest) { return (:unbounded, closed_end(measure, rest)) }
   if text.strip_prefix(">=") is some(rest) { return (closed_end(measure, rest), :unbounded) }
@@ -91,11 +127,19 @@ fn parse_ends(measure: Measure, text: Str) -> (End, End) {
   (lower, upper)
 }
 
-fn closed_end(measure: Measure, text: Str) -> End {
-  :including(amounts.parse(measure, text.trim()))
-}
+fn closed_end(measure: Measure, text: Str) -> End { :including(parse_end(measure, text)) }
+fn open_end(measure: Measure, text: Str) -> End { :excluding(parse_end(measure, text)) }
 
-fn open_end(measure: Measure, text: Str) -> End { :excluding(amounts.parse(measure, text.trim())) }
+fn parse_end(measure: Measure, text: Str) -> Amount {
+  claim if succeeds {
+    every amount: Amount {
+      (amount < result) == (excess(measure, text.trim(), amount) < 0)
+        and (amount > result) == (excess(measure, text.trim(), amount) > 0)
+    }
+  }
+
+  amounts.parse(measure, text.trim())
+}
 
 // The ways to write that a cell puts no condition on a parcel.
 pub fn means_any(text: Str) -> Bool {
