@@ -5,7 +5,7 @@ import ./amounts { Amount, max_amount }
 import ./evaluator { Conditions }
 import ./ranges { Range }
 import ./shapes { Shape }
-import ./sheet { Sheet }
+import ./sheet { Row, Sheet }
 import ./sheets { Sheets }
 import ./strings { Strings }
 import ./zone_sets { Draft, SetId, Store }
@@ -13,15 +13,77 @@ import ./zone_sets { Draft, SetId, Store }
 // Cuts a column's amounts wherever a range starts or stops. No rule can tell apart the amounts
 // between two cuts, so they share a rank. That keeps every comparison exact, and fits 32 bits
 // however large the amounts are.
-pub data Scale { ranks: List<Range> }
-
-fn Scale.of(sheets: [Sheet], axis: Int, also: Range) -> Scale {
-  var lows: List<Amount> = [0]
-  add_cuts(edit lows, also)
-  for each in sheets {
-    for range in each.ranges[axis] { add_cuts(edit lows, range) }
+pub type Scale { pub readonly ranks: List<Range> }
+  // Each amount has just one rank, and the ranks are in order.
+  claim @ranks.size > 0 and @ranks[0].low == 0 and @ranks[@ranks.size - 1].high == max_amount
+  claim every rank in 1..@ranks.size { @ranks[rank].low == @ranks[rank - 1].high + 1 }
+  claim every later in 0..@ranks.size {
+    every rank in 0..later { @ranks[rank].high < @ranks[later].low }
   }
 
+// The range starts and stops where ranks do.
+pub spec fn Scale.fits(self, range: Range) -> Bool {
+  (any own in @ranks { own.low == range.low }) and (any own in @ranks { own.high == range.high })
+}
+
+// The ranks from `low` to `high` make up just this range.
+pub spec fn Scale.spans(self, low: Int, high: Int, range: Range) -> Bool {
+  0 <= low <= high < @ranks.size
+    and @ranks[low].low == range.low
+    and @ranks[high].high == range.high
+}
+
+// So comparing ranks is the same as comparing amounts.
+pub proof fn ranks_are_exact(scale: Scale, low: Int, high: Int, range: Range) {
+  require scale.spans(low, high, range)
+  claim every rank, own in scale.ranks {
+    every amount in own.low..=own.high {
+      (range.low <= amount <= range.high) == (low <= rank <= high)
+    }
+  }
+}
+
+spec fn has_cuts(lows: [Amount], range: Range) -> Bool {
+  lows.has(range.low) and (range.high == max_amount or lows.has(range.high + 1))
+}
+
+fn Scale.of(sheets: [Sheet], axis: Int, also: Range) -> Scale {
+  require 0 <= axis < 3
+  claim result.fits(also)
+  claim every each in sheets {
+    every range in each.ranges[axis] { result.fits(range) }
+  }
+
+  var lows: List<Amount> = [0]
+  add_cuts(edit lows, also)
+  for at, each in sheets {
+    invariant lows.has(0) and has_cuts(lows, also)
+    invariant every done in sheets[..at] {
+      every range in done.ranges[axis] { has_cuts(lows, range) }
+    }
+
+    for k, range in each.ranges[axis] {
+      invariant lows.has(0) and has_cuts(lows, also)
+      invariant every done in sheets[..at] {
+        every other in done.ranges[axis] { has_cuts(lows, other) }
+      }
+
+      invariant every done in each.ranges[axis][..k] { has_cuts(lows, done) }
+
+      add_cuts(edit lows, range)
+    }
+  }
+
+  Scale.cut_at(lows)
+}
+
+fn Scale.cut_at(take cuts: List<Amount>) -> Scale {
+  proved require cuts.has(0)
+  claim every range: Range {
+    if has_cuts(cuts, range) { result.fits(range) }
+  }
+
+  var lows = cuts
   lows.sort_by_int(low => low)
   lows.dedup()
   Scale {
@@ -33,16 +95,25 @@ fn Scale.of(sheets: [Sheet], axis: Int, also: Range) -> Scale {
 }
 
 fn add_cuts(edit lows: List<Amount>, range: Range) {
+  claim has_cuts(lows, range)
+  claim every low in old lows { lows.has(low) }
+
   lows.push(range.low)
   if range.high < max_amount { lows.push(range.high + 1) }
 }
 
 fn Scale.rank(self, amount: Amount) -> i32 {
+  claim 0 <= result < @ranks.size and @ranks[result].low <= amount <= @ranks[result].high
+
   i32(@ranks.partition_point(range => range.high < amount))
 }
 
 // A range's two lanes of a shape.
-pub fn Scale.lanes(self, range: Range) -> (i32, i32) { (@rank(range.low), -@rank(range.high)) }
+pub fn Scale.lanes(self, range: Range) -> (i32, i32) {
+  claim if @fits(range) { @spans(result.0, -result.1, range) }
+
+  (@rank(range.low), -@rank(range.high))
+}
 
 // The zones of one column, numbered in the order of their first mention. No rule can tell apart the
 // zones that none of them names, so those share the next number.
@@ -139,8 +210,33 @@ pub data Table {
   zones: [Zones; 2],   // From and to.
 }
 
+// The shape's ranks make up just the ranges that were read for this row.
+spec fn has_ranges_of(shape: Shape, scales: [Scale], source: Sheet, row: Row) -> Bool {
+  scales.size == 3 and every axis in 0..3 {
+    source.ranges[axis].get(row[axis]) is some(range)
+      and scales[axis].spans(shape.lanes[axis], -shape.lanes[3 + axis], range)
+  }
+}
+
+spec fn rows_before(sheets: [Sheet], at: Int) -> Int {
+  require 0 <= at <= sheets.size
+
+  sheets[..at].sum(each => each.rows.size)
+}
+
 // The scales can express the ranges of `scope` too.
 pub fn Table.of(take sheets: Sheets, scope: Conditions) -> Table {
+  claim result.scales[0].fits(scope.weight),
+    result.scales[1].fits(scope.size),
+    result.scales[2].fits(scope.value)
+  claim result.shapes.size == rows_before(sheets.all, sheets.all.size)
+  claim every at, each in sheets.all {
+    every k, row in each.rows {
+      result.shapes.get(rows_before(sheets.all, at) + k) is some(shape)
+        and has_ranges_of(shape, result.scales, each, row)
+    }
+  }
+
   all = sheets.all[..]
   ((to, to_ids), ((from, from_ids), scales, (outcome_names, outcome_ids))) = parallel.both_complete(
     () => Zones.of(all, 1),
@@ -152,10 +248,25 @@ pub fn Table.of(take sheets: Sheets, scope: Conditions) -> Table {
   )
 
   var bounds: List<Int> = [0]
-  for at, each in all { bounds.push(bounds[at] + each.rows.size) }
+  for at, each in all {
+    invariant bounds.size == at + 1
+    invariant every k in 0..at + 1 { bounds[k] == rows_before(all, k) }
+    invariant every k in 0..at { bounds[k + 1] == bounds[k] + all[k].rows.size }
+    invariant every k in 0..at + 1 {
+      every j in 0..k + 1 { 0 <= bounds[j] <= bounds[k] }
+    }
+
+    bounds.push(bounds[at] + each.rows.size)
+  }
 
   var shapes = List.filled(bounds[all.size], Shape { lanes: [0; 8] })
   parallel.parts(edit shapes, bounds, (at, edit part) => {
+    invariant every done in 0..at {
+      every k, row in all[done].rows {
+        has_ranges_of(shapes[bounds[done] + k], scales, all[done], row)
+      }
+    }
+
     fill_shapes(all[at], scales, from_ids[at], to_ids[at], edit part)
   })
 
@@ -174,6 +285,14 @@ fn fill_shapes(
   to_ids: [SetId],
   edit shapes: [Shape],
 ) {
+  proved require scales.size == 3 and every axis in 0..3 {
+    every range in source.ranges[axis] { scales[axis].fits(range) }
+  }
+
+  claim every at, row in source.rows {
+    shapes.get(at) is some(shape) and has_ranges_of(shape, scales, source, row)
+  }
+
   weights = source.ranges[0].map(range => scales[0].lanes(range))
   sizes = source.ranges[1].map(range => scales[1].lanes(range))
   values = source.ranges[2].map(range => scales[2].lanes(range))
