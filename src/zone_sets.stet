@@ -1,6 +1,7 @@
 // Sets of numbered zones. A large table repeats a few sets many times, so each is stored once and
 // known by its id. Two sets of one store are equal exactly when their ids are.
 import masks
+import ./members { Members, counts_decide, none_shared, shared_below, word_has, word_shared }
 
 pub type SetId = i32
 
@@ -10,9 +11,15 @@ pub type Block = [u64; 8]
 const block_zones = 512
 pub const empty_block: Block = [0; 8]
 
-inline fn is_empty(block: Block) -> Bool { nonzero_words(block) == 0 }
+inline fn is_empty(block: Block) -> Bool {
+  claim result == (block == empty_block)
+
+  nonzero_words(block) == 0
+}
 
 inline fn nonzero_words(block: Block) -> u64 {
+  claim result < 256 and every k in 0..8 { has_bit(result, k) == (block[k] != 0) }
+
   var found: u32 = 0
   for k in 0..8 {
     found |= if block[k] != 0 { u32(1) << k } else { 0 }
@@ -26,7 +33,11 @@ pub data Bits { first: Size, blocks: [Block] }
 
 pub inline fn Bits.end(self) -> Int { @first + @blocks.size }
 
+pub spec fn Bits.members(self) -> Members { Members { first: @first, blocks: @blocks } }
+
 pub fn Bits.has(self, zone: Size) -> Bool {
+  claim result == @members().has(zone)
+
   @blocks.get(zone / block_zones - @first) is some(block)
     and ((block[zone / 64 % 8] >> (zone % 64)) & 1) != 0
 }
@@ -57,15 +68,24 @@ pub inline fn each_bit(mask: u64, visit: fn(Int)) {
 
 // Returns the lowest zone that's in both sets.
 pub inline fn Bits.first_shared(self, other: Bits) -> Int? {
+  claim if result is some(zone) { @members().has(zone) and other.members().has(zone) }
+  claim (result is none) == not @members().overlaps(other.members())
+
   for at in max(@first, other.first)..min(@end(), other.end()) {
+    invariant every zone in 0..512 * at { not (@members().has(zone) and other.members().has(zone)) }
+
     (own, others) = (@blocks[at - @first], other.blocks[at - other.first])
     var words: u32 = 0
     for k in 0..8 {
       words |= if (own[k] & others[k]) != 0 { u32(1) << k } else { 0 }
     }
 
+    prove words < 256 and every k in 0..8 { has_bit(words, k) == ((own[k] & others[k]) != 0) }
     if words == 0 { continue }
     word = words.trailing_zeros()
+    prove word < 8 and (own[word] & others[word]) != 0
+    proof word_has(@members(), at, word, (own[word] & others[word]).trailing_zeros())
+    proof word_has(other.members(), at, word, (own[word] & others[word]).trailing_zeros())
     return at * block_zones + word * 64 + (own[word] & others[word]).trailing_zeros()
   }
 
@@ -73,21 +93,44 @@ pub inline fn Bits.first_shared(self, other: Bits) -> Int? {
 }
 
 pub inline fn Bits.count_shared(self, other: Bits) -> Int {
+  claim result == @members().shared(other.members())
+
+  spec (a, b) = (@members(), other.members())
+  spec (start, end) = (max(@first, other.first), min(@end(), other.end()))
+  proof none_shared(a, b, 0, 512 * start)
   var count = 0
   for at in max(@first, other.first)..min(@end(), other.end()) {
+    invariant count == shared_below(a, b, 512 * at)
+
     (own, others) = (@blocks[at - @first], other.blocks[at - other.first])
     var in_block = 0
-    for k in 0..8 { in_block += (own[k] & others[k]).count_ones() }
+    for k in 0..8 {
+      invariant count + in_block == shared_below(a, b, 512 * at + 64 * k)
+
+      proof word_shared(a, b, at, k)
+      in_block += (own[k] & others[k]).count_ones()
+    }
+
     count += in_block
+  }
+
+  proof if start < end {
+    none_shared(a, b, 512 * end, a.limit())
+  } else {
+    none_shared(a, b, 0, a.limit())
   }
 
   count
 }
 
 inline fn Bits.equals(self, other: Bits) -> Bool {
+  claim result == (@members() == other.members())
+
   if @first != other.first or @blocks.size != other.blocks.size { return false }
   var differences: u64 = 0
   for at, block in @blocks {
+    invariant (differences == 0) == every done in 0..at { @blocks[done] == other.blocks[done] }
+
     for k in 0..8 { differences |= block[k] ^ other.blocks[at][k] }
   }
 
@@ -115,16 +158,30 @@ pub const golden: u64 = 0x9e37_79b9_7f4a_7c15
 
 // A set that's being put together. Only the blocks from `start` up to `end` can have zones.
 pub type Draft { blocks: List<Block> = [], start: Size = 0, end: Size = 0 }
+  claim @start <= @end <= @blocks.size
+  claim every at in 0..@blocks.size { @start <= at < @end or @blocks[at] == empty_block }
 
-pub fn Draft.new() -> Draft { Draft {} }
+pub spec fn Draft.has(self, zone: Int) -> Bool { Members { first: 0, blocks: @blocks }.has(zone) }
+
+pub fn Draft.new() -> Draft {
+  claim every zone: Int { not result.has(zone) }
+
+  Draft {}
+}
 
 inline fn Draft.reach(edit self, start: Size, end: Size) {
+  proved require start <= end
+  claim @start <= start and end <= @end
+  claim every zone: Int { @has(zone) == (old self).has(zone) }
+
   if end > @blocks.size { @blocks.grow_to(end, empty_block) }
   @start = if @end == 0 { start } else { min(@start, start) }
   @end = max(@end, end)
 }
 
 pub inline fn Draft.add(edit self, zone: Size) {
+  claim every other: Int { @has(other) == ((old self).has(other) or other == zone) }
+
   @reach(zone / block_zones, zone / block_zones + 1)
   @blocks[zone / block_zones][zone / 64 % 8] |= u64(1) << (zone % 64)
 }
@@ -145,7 +202,11 @@ pub fn Draft.complement(edit self, count: Size) {
   }
 }
 
-pub inline fn Draft.bits(self) -> Bits { trimmed(@start, @blocks[@start..@end]) }
+pub inline fn Draft.bits(self) -> Bits {
+  claim every zone: Int { result.members().has(zone) == @has(zone) }
+
+  trimmed(@start, @blocks[@start..@end])
+}
 
 pub fn Draft.clear(edit self) {
   @blocks[@start..@end].fill(empty_block)
@@ -154,9 +215,23 @@ pub fn Draft.clear(edit self) {
 
 // The set that has these blocks, from number `first` on.
 pub inline fn trimmed(first: Size, blocks: [Block]) -> Bits {
+  claim every zone: Int {
+    result.members().has(zone) == Members { first, blocks }.has(zone)
+  }
+
   var start: Size = 0, end = blocks.size
-  while end > 0 and is_empty(blocks[end - 1]) { end -= 1 }
-  while start < end and is_empty(blocks[start]) { start += 1 }
+  while end > 0 and is_empty(blocks[end - 1]) {
+    invariant every at in end..blocks.size { blocks[at] == empty_block }
+
+    end -= 1
+  }
+
+  while start < end and is_empty(blocks[start]) {
+    invariant every at in 0..start { blocks[at] == empty_block }
+
+    start += 1
+  }
+
   Bits { first: if end == 0 { 0 } else { first + start }, blocks: blocks[start..end] }
 }
 
@@ -168,27 +243,58 @@ pub type Store {
   entries: List<Entry> = [],
   blocks: List<Block> = [],
   slots: List<SetId> = [vacant],
+  pub readonly sets: ProofOnly<List<Members>> = proof_only([]),  // By id.
+}
+  claim @sets.size == @entries.size
+  claim every id in 0..@entries.size { describes(@entries[id], @blocks, @sets[id]) }
+
+spec fn describes(entry: Entry, blocks: [Block], set: Members) -> Bool {
+  entry.at + entry.size <= blocks.size
+    and set.first == entry.first
+    and set.blocks == blocks[entry.at..entry.at + entry.size]
+    and entry.count == set.count()
+    and (entry.count == 0 or set.has(entry.lowest))
 }
 
 const vacant: SetId = -1
 
-pub fn Store.new() -> Store { Store {} }
+pub fn Store.new() -> Store {
+  claim result.sets.size == 0
+
+  Store {}
+}
 
 // The ids run from 0 up to this.
-pub inline fn Store.size(self) -> Size { @entries.size }
+pub inline fn Store.size(self) -> Size {
+  claim result == @sets.size
+
+  @entries.size
+}
 
 pub inline fn Store.bits(self, id: Int) -> Bits {
+  claim 0 <= id < @sets.size and result.members() == @sets[id]
+
   entry = @entries[id]
   Bits { first: entry.first, blocks: @blocks[entry.at..][..entry.size] }
 }
 
-pub inline fn Store.count(self, id: Int) -> Int { @entries[id].count }
+pub inline fn Store.count(self, id: Int) -> Int {
+  claim 0 <= id < @sets.size and result == @sets[id].count()
 
-pub inline fn Store.lowest(self, id: Int) -> Int { @entries[id].lowest }
+  @entries[id].count
+}
+
+pub inline fn Store.lowest(self, id: Int) -> Int {
+  claim 0 <= id < @sets.size and (@sets[id].count() == 0 or @sets[id].has(result))
+
+  @entries[id].lowest
+}
 
 inline fn Store.slot_of(self, hash: u64) -> Int { Int(hash >> 32) & (@slots.size - 1) }
 
 inline fn Store.find(self, bits: Bits, hash: u64) -> SetId? {
+  claim if result is some(id) { 0 <= id < @sets.size and @sets[id] == bits.members() }
+
   var slot = @slot_of(hash)
   while @slots[slot] != vacant {
     id = @slots[slot]
@@ -200,19 +306,29 @@ inline fn Store.find(self, bits: Bits, hash: u64) -> SetId? {
 }
 
 // Returns the set's id, and stores it if it's new.
-pub simd fn Store.add(edit self, bits: Bits) -> SetId { @add_hashed(bits, bits.hash()) }
+pub simd fn Store.add(edit self, bits: Bits) -> SetId {
+  claim (old @sets).is_prefix_of(@sets) and @sets.get(result) == bits.members()
+
+  @add_hashed(bits, bits.hash())
+}
 
 // The same, for a store whose ids go on from those of an earlier one, which may have the set.
 pub simd fn Store.add_after(edit self, earlier: Store, bits: Bits) -> SetId {
+  claim (old @sets).is_prefix_of(@sets) and (earlier.sets + @sets).get(result) == bits.members()
+
   hash = bits.hash()
   earlier.find(bits, hash) else SetId(earlier.size() + @add_hashed(bits, hash))
 }
 
 pub inline fn Store.bits_after(self, earlier: Store, id: SetId) -> Bits {
+  claim (earlier.sets + @sets).get(id) == result.members()
+
   if id < earlier.size() { earlier.bits(id) } else { @bits(id - earlier.size()) }
 }
 
 inline fn Store.add_hashed(edit self, bits: Bits, hash: u64) -> SetId {
+  claim (old @sets).is_prefix_of(@sets) and @sets.get(result) == bits.members()
+
   if @find(bits, hash) is some(id) { return id }
 
   id = SetId(@entries.size)
@@ -226,6 +342,8 @@ inline fn Store.add_hashed(edit self, bits: Bits, hash: u64) -> SetId {
   })
 
   @blocks.extend(bits.blocks)
+  @sets = proof_only(@sets + [bits.members()])
+  proof counts_decide(bits.members(), bits.members())
   if @entries.size * 2 <= @slots.size { @place(id) } else { @grow() }
   id
 }

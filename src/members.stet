@@ -1,0 +1,131 @@
+// What a stored set of zones means, for proofs. None of this is compiled.
+
+// Zone 512 * b + 64 * w + k is bit k of word w of block b. The blocks start at number `first`.
+pub spec data Members { first: Int, blocks: List<[u64; 8]> }
+
+pub spec fn Members.word(self, block: Int, word: Int) -> u64 {
+  if 0 <= block - @first < @blocks.size and 0 <= word < 8 {
+    @blocks[block - @first][word]
+  } else {
+    0
+  }
+}
+
+pub spec fn Members.has(self, zone: Int) -> Bool {
+  opaque
+
+  claim if result { 0 <= zone and 512 * @first <= zone < @limit() }
+
+  zone >= 0 and has_bit(@word(zone / 512, zone / 64 % 8), zone % 64)
+}
+
+// Every member is below this.
+pub spec fn Members.limit(self) -> Int { 512 * (@first + @blocks.size) }
+
+pub spec fn Members.overlaps(self, other: Members) -> Bool {
+  any zone in 0..@limit() { @has(zone) and other.has(zone) }
+}
+
+pub spec fn Members.contains(self, other: Members) -> Bool {
+  every zone in 0..other.limit() {
+    if other.has(zone) { @has(zone) }
+  }
+}
+
+pub spec fn shared_below(a: Members, b: Members, limit: Int) -> Int {
+  decreases limit
+  claim result >= 0
+
+  if limit <= 0 {
+    0
+  } else {
+    shared_below(a, b, limit - 1) + Int(a.has(limit - 1) and b.has(limit - 1))
+  }
+}
+
+// How many zones are in both.
+pub spec fn Members.shared(self, other: Members) -> Int {
+  opaque
+
+  claim result >= 0
+
+  shared_below(self, other, @limit())
+}
+
+pub spec fn Members.count(self) -> Int { @shared(self) }
+
+// The code only counts zones. This is what the counts say about the sets.
+pub proof fn counts_decide(a: Members, b: Members) {
+  claim a.shared(b) == b.shared(a)
+  claim a.shared(b) <= a.count()
+  claim (a.shared(b) > 0) == a.overlaps(b)
+  claim (a.shared(b) == a.count()) == b.contains(a)
+
+  counts_below(a, b, a.limit())
+  none_shared(a, b, min(a.limit(), b.limit()), max(a.limit(), b.limit()))
+  none_shared(b, a, min(a.limit(), b.limit()), max(a.limit(), b.limit()))
+}
+
+proof fn counts_below(a: Members, b: Members, limit: Int) {
+  decreases limit
+  claim shared_below(a, b, limit) == shared_below(b, a, limit)
+  claim shared_below(a, b, limit) <= shared_below(a, a, limit)
+  claim (shared_below(a, b, limit) > 0) == any zone in 0..limit { a.has(zone) and b.has(zone) }
+  claim (shared_below(a, b, limit) == shared_below(a, a, limit)) == every zone in 0..limit {
+    if a.has(zone) { b.has(zone) }
+  }
+
+  if limit > 0 { counts_below(a, b, limit - 1) }
+}
+
+pub proof fn none_shared(a: Members, b: Members, start: Int, end: Int) {
+  require start <= end, every zone in start..end { not (a.has(zone) and b.has(zone)) }
+  decreases end - start
+  claim shared_below(a, b, end) == shared_below(a, b, start)
+
+  if start < end { none_shared(a, b, start, end - 1) }
+}
+
+pub proof fn word_has(set: Members, block: Int, word: Int, bit: Int) {
+  require 0 <= block, 0 <= word < 8, 0 <= bit < 64
+  claim set.has(512 * block + 64 * word + bit) == has_bit(set.word(block, word), bit)
+}
+
+pub proof fn word_shared(a: Members, b: Members, block: Int, word: Int) {
+  require 0 <= block, 0 <= word < 8
+  claim shared_below(a, b, 512 * block + 64 * word + 64)
+    == shared_below(a, b, 512 * block + 64 * word)
+      + (a.word(block, word) & b.word(block, word)).count_ones()
+
+  bits_shared(a, b, block, word, 64)
+}
+
+proof fn bits_shared(a: Members, b: Members, block: Int, word: Int, count: Int) {
+  require 0 <= block, 0 <= word < 8, 0 <= count <= 64
+  decreases count
+  claim shared_below(a, b, 512 * block + 64 * word + count)
+    == shared_below(a, b, 512 * block + 64 * word)
+      + ones_below(a.word(block, word) & b.word(block, word), count)
+
+  if count > 0 {
+    bits_shared(a, b, block, word, count - 1)
+    word_has(a, block, word, count - 1)
+    word_has(b, block, word, count - 1)
+    one_more_bit(a.word(block, word) & b.word(block, word), count - 1)
+  }
+}
+
+spec fn ones_below(word: u64, count: Int) -> Int {
+  if count <= 0 {
+    0
+  } else if count >= 64 {
+    word.count_ones()
+  } else {
+    (word & ((u64(1) <<% count) -% 1)).count_ones()
+  }
+}
+
+proof fn one_more_bit(word: u64, bit: Int) {
+  require 0 <= bit < 64
+  claim ones_below(word, bit + 1) == ones_below(word, bit) + Int(has_bit(word, bit))
+}
