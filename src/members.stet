@@ -22,13 +22,24 @@ pub spec fn Members.has(self, zone: Int) -> Bool {
 // Every member is below this.
 pub spec fn Members.limit(self) -> Int { 512 * (@first + @blocks.size) }
 
+pub spec fn Members.is_empty(self) -> Bool {
+  every zone: Int { not @has(zone) }
+}
+
 pub spec fn Members.overlaps(self, other: Members) -> Bool {
-  any zone in 0..@limit() { @has(zone) and other.has(zone) }
+  any zone: Int { @has(zone) and other.has(zone) }
 }
 
 pub spec fn Members.contains(self, other: Members) -> Bool {
-  every zone in 0..other.limit() {
+  every zone: Int {
     if other.has(zone) { @has(zone) }
+  }
+}
+
+// These are just the zones of `set` that are in `other`, or just those that aren't.
+pub spec fn Members.is_part(self, set: Members, other: Members, is_inside: Bool) -> Bool {
+  every zone: Int {
+    @has(zone) == (set.has(zone) and other.has(zone) == is_inside)
   }
 }
 
@@ -56,6 +67,7 @@ pub spec fn Members.count(self) -> Int { @shared(self) }
 
 // The code only counts zones. This is what the counts say about the sets.
 pub proof fn counts_decide(a: Members, b: Members) {
+  require a.limit() <= Int.max_value()
   claim a.shared(b) == b.shared(a)
   claim a.shared(b) <= a.count()
   claim (a.shared(b) > 0) == a.overlaps(b)

@@ -187,11 +187,85 @@ pub inline fn Draft.add(edit self, zone: Size) {
 }
 
 pub fn Draft.add_all(edit self, bits: Bits) {
+  claim every zone: Int {
+    @has(zone) == ((old self).has(zone) or bits.members().has(zone))
+  }
+
   @reach(bits.first, bits.end())
+  spec before = @blocks
   for at, block in bits.blocks {
+    invariant @blocks.size == before.size
+    invariant every b in 0..@blocks.size {
+      bits.first <= b < bits.first + at or @blocks[b] == before[b]
+    }
+
+    invariant every b in bits.first..bits.first + at {
+      every k in 0..8 {
+        @blocks[b][k] == before[b][k] | bits.blocks[b - bits.first][k]
+      }
+    }
+
     edit own = @blocks[bits.first + at]
     for k in 0..8 { own[k] |= block[k] }
   }
+}
+
+// The set's lowest zones, of which it has more than `count`.
+pub fn Draft.of_lowest(bits: Bits, count: Size) -> Draft {
+  spec set = bits.members()
+  claim every zone: Int {
+    if result.has(zone) { set.has(zone) }
+  }
+
+  claim if 0 < count < set.count() {
+    any zone in 0..set.limit() { result.has(zone) }
+  }
+
+  claim if count < set.count() {
+    any zone in 0..set.limit() { set.has(zone) and not result.has(zone) }
+  }
+
+  var draft = Draft.new(), left = count
+  proof none_shared(set, set, 0, 512 * bits.first)
+  for word in 8 * bits.first..8 * bits.end() {
+    invariant every zone: Int { draft.has(zone) == (set.has(zone) and zone < 64 * word) }
+    invariant count - left == shared_below(set, set, 64 * word)
+    invariant left == count or any zone in 0..set.limit() { draft.has(zone) }
+
+    var rest = bits.blocks[word / 8 - bits.first][word % 8]
+    spec var from = 0
+    while rest != 0 {
+      invariant 0 <= from <= 64
+      invariant every k in 0..64 { has_bit(rest, k) == (k >= from and set.has(64 * word + k)) }
+      invariant every zone: Int {
+        draft.has(zone) == (set.has(zone) and zone < 64 * word + from)
+      }
+
+      invariant count - left == shared_below(set, set, 64 * word + from)
+      invariant left == count or any zone in 0..set.limit() { draft.has(zone) }
+
+      next = 64 * word + masks.first_set_bit(rest)
+      prove set.has(next) and not draft.has(next)
+      if left == 0 { return draft }
+      prove every zone in 64 * word + from..next {
+        not has_bit(rest, zone - 64 * word) and not set.has(zone)
+      }
+
+      proof none_shared(set, set, 64 * word + from, next)
+      draft.add(next)
+      prove draft.has(next)
+      spec from = next - 64 * word + 1
+      (left, rest) = (left - 1, masks.clear_first_set_bit(rest))
+    }
+
+    prove every zone in 64 * word + from..64 * word + 64 {
+      not has_bit(rest, zone - 64 * word) and not set.has(zone)
+    }
+
+    proof none_shared(set, set, 64 * word + from, 64 * word + 64)
+  }
+
+  draft
 }
 
 // Swaps the zones that are in the set for the others of the first `count`.
@@ -209,6 +283,8 @@ pub inline fn Draft.bits(self) -> Bits {
 }
 
 pub fn Draft.clear(edit self) {
+  claim every zone: Int { not @has(zone) }
+
   @blocks[@start..@end].fill(empty_block)
   (@start, @end) = (0, 0)
 }
@@ -246,6 +322,7 @@ pub type Store {
   pub readonly sets: ProofOnly<List<Members>> = proof_only([]),  // By id.
 }
   claim @sets.size == @entries.size
+  claim every id in 0..@sets.size { @sets[id].limit() <= Int.max_value() }
   claim every id in 0..@entries.size { describes(@entries[id], @blocks, @sets[id]) }
 
 spec fn describes(entry: Entry, blocks: [Block], set: Members) -> Bool {
