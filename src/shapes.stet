@@ -3,6 +3,7 @@
 // Lanes 0 to 2 are the ranks of the lowest weight, size and value, and lanes 3 to 5 are those of
 // the highest, negated. So in all six, a smaller number makes a larger box. Lanes 6 and 7 are the
 // ids of its sets of zones, from and to. The comparisons here leave those out.
+import ./parcels { Extent, Parcels, Ranks, Sets, set_at }
 import ./zone_sets { SetId }
 
 pub data Shape { lanes: [i32; 8] }
@@ -11,13 +12,42 @@ pub inline fn Shape.low(self, axis: Int) -> i32 { @lanes[axis] }
 pub inline fn Shape.high(self, axis: Int) -> i32 { -@lanes[3 + axis] }
 pub inline fn Shape.zones(self, axis: Int) -> SetId { @lanes[6 + axis] }
 
+pub spec fn Shape.extent(self) -> Extent {
+  Extent {
+    weight: Ranks { low: @lanes[0], high: -@lanes[3] },
+    size: Ranks { low: @lanes[1], high: -@lanes[4] },
+    value: Ranks { low: @lanes[2], high: -@lanes[5] },
+  }
+}
+
+pub spec fn Shape.parcels(self, sets: Sets) -> Parcels {
+  Parcels { extent: @extent(), from: set_at(sets.from, @lanes[6]), to: set_at(sets.to, @lanes[7]) }
+}
+
+pub spec fn Shape.is_known(self, sets: Sets) -> Bool {
+  0 <= @lanes[6] < sets.from.size and 0 <= @lanes[7] < sets.to.size
+}
+
+// Its ids are those of sets, and it has some parcels.
+pub spec fn Shape.is_proper(self, sets: Sets) -> Bool {
+  @is_known(sets) and @parcels(sets).is_proper()
+}
+
+pub spec fn Shape.has_zones_of(self, other: Shape) -> Bool {
+  @lanes[6] == other.lanes[6] and @lanes[7] == other.lanes[7]
+}
+
 // An ordinary copy is made in two halves, which stalls the next load of the whole. These make it in
 // one.
 pub inline fn Shape.store(edit self, other: Shape) {
+  claim self == other
+
   for k in 0..8 { @lanes[k] = other.lanes[k] }
 }
 
 pub inline fn Shape.loaded(self) -> Shape {
+  claim result == self
+
   var shape = Shape { lanes: [0; 8] }
   shape.store(self)
   shape
@@ -25,6 +55,8 @@ pub inline fn Shape.loaded(self) -> Shape {
 
 // A bit for each lane in which this has the larger number.
 pub inline fn Shape.exceeds(self, other: Shape) -> u32 {
+  claim result < 256 and every k in 0..8 { has_bit(result, k) == (@lanes[k] > other.lanes[k]) }
+
   var found: u32 = 0
   for k in 0..8 {
     found |= if @lanes[k] > other.lanes[k] { u32(1) << k } else { 0 }
@@ -34,6 +66,8 @@ pub inline fn Shape.exceeds(self, other: Shape) -> u32 {
 }
 
 pub inline fn Shape.differences(self, other: Shape) -> u32 {
+  claim result < 256 and every k in 0..8 { has_bit(result, k) == (@lanes[k] != other.lanes[k]) }
+
   var found: u32 = 0
   for k in 0..8 {
     found |= if @lanes[k] != other.lanes[k] { u32(1) << k } else { 0 }
@@ -46,15 +80,21 @@ pub const range_lanes: u32 = 0b0011_1111
 pub const zone_lanes: u32 = 0b1100_0000
 
 pub inline fn Shape.has_same_zones(self, other: Shape) -> Bool {
+  claim result == @has_zones_of(other)
+
   (@differences(other) & zone_lanes) == 0
 }
 
 pub inline fn Shape.ranges_contain(self, other: Shape) -> Bool {
+  claim result == @extent().contains(other.extent())
+
   (@exceeds(other) & range_lanes) == 0
 }
 
 // The most that each lane of a shape can be if its ranges overlap this one's.
 pub inline fn Shape.reach(self) -> Reach {
+  claim result.extent() == @extent()
+
   var limits = @swapped()
   for k in 0..8 {
     limits.lanes[k] = if k < 6 { -limits.lanes[k] } else { i32.max_value() }
@@ -73,11 +113,27 @@ inline fn Shape.swapped(self) -> Shape {
 }
 
 pub type Reach { pub readonly limits: Shape }
+  claim @limits.lanes[6] == i32.max_value() and @limits.lanes[7] == i32.max_value()
 
-pub inline fn Reach.overlaps(self, other: Shape) -> Bool { other.exceeds(@limits) == 0 }
+// The ranges that it was made from.
+pub spec fn Reach.extent(self) -> Extent {
+  Extent {
+    weight: Ranks { low: -@limits.lanes[3], high: @limits.lanes[0] },
+    size: Ranks { low: -@limits.lanes[4], high: @limits.lanes[1] },
+    value: Ranks { low: -@limits.lanes[5], high: @limits.lanes[2] },
+  }
+}
+
+pub inline fn Reach.overlaps(self, other: Shape) -> Bool {
+  claim result == @extent().overlaps(other.extent())
+
+  other.exceeds(@limits) == 0
+}
 
 // The part of this shape that's in the other's ranges, which overlap its own.
 pub inline fn Shape.within_ranges(self, other: Shape) -> Shape {
+  claim result.has_zones_of(self) and result.extent() == @extent().within(other.extent())
+
   var common = self
   for k in 0..8 {
     common.lanes[k] = if k < 6 { max(@lanes[k], other.lanes[k]) } else { @lanes[k] }
@@ -88,6 +144,8 @@ pub inline fn Shape.within_ranges(self, other: Shape) -> Shape {
 
 // This shape, with its ranges widened to take in the other's.
 pub inline fn Shape.around_ranges(self, other: Shape) -> Shape {
+  claim result.has_zones_of(self) and result.extent() == @extent().around(other.extent())
+
   var hull = self
   for k in 0..8 {
     hull.lanes[k] = if k < 6 { min(@lanes[k], other.lanes[k]) } else { @lanes[k] }
@@ -98,6 +156,10 @@ pub inline fn Shape.around_ranges(self, other: Shape) -> Shape {
 
 // Setting one lane in memory would stall the next load of all eight, so this blends them.
 pub inline fn Shape.with_lane(self, lane: Int, number: i32) -> Shape {
+  claim every k in 0..8 {
+    result.lanes[k] == if k == lane { number } else { @lanes[k] }
+  }
+
   var changed = self
   chosen = i32(lane)
   for k in 0..8 {

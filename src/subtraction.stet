@@ -4,11 +4,12 @@
 // makes every choice just as src/plain/subtraction does, down to the order that holes are left in.
 import masks
 import ./markings { Marking, holds_outside, touches_inside, touches_outside }
+import ./parcels { Parcels, Point, Sets, columns_decide, holders }
 import ./patches { Patch }
 import ./ranges { Range }
 import ./shapes { Reach, Shape }
 import ./tables { Scale, Table }
-import ./zone_pool { Pool }
+import ./zone_pool { Pool, given_to, have_grown, sets_of }
 import ./zone_sets { SetId, Store, each_bit }
 
 // How to tell which of a piece's candidates share zones with it.
@@ -91,11 +92,25 @@ pub fn Solver.over(source: Table, from: Store, to: Store) -> Solver {
   }
 }
 
+pub spec fn Solver.sets(self) -> Sets { sets_of(@pools) }
+
 pub inline fn Solver.zones_overlap(edit self, a: Shape, b: Shape) -> Bool {
+  spec sets = (old self).sets()
+  claim have_grown(@pools, old @pools) and @sets() == sets
+  claim if a.is_known(sets) and b.is_known(sets) {
+    result == a.parcels(sets).shares_zones(b.parcels(sets))
+  }
+
   @pools[0].overlaps(a.zones(0), b.zones(0)) and @pools[1].overlaps(a.zones(1), b.zones(1))
 }
 
 pub inline fn Solver.contains(edit self, outer: Shape, inner: Shape) -> Bool {
+  spec sets = (old self).sets()
+  claim have_grown(@pools, old @pools) and @sets() == sets
+  claim if outer.is_known(sets) and inner.is_known(sets) {
+    result == outer.parcels(sets).contains(inner.parcels(sets))
+  }
+
   outer.ranges_contain(inner)
     and @pools[1].contains(outer.zones(1), inner.zones(1))
     and @pools[0].contains(outer.zones(0), inner.zones(0))
@@ -103,6 +118,19 @@ pub inline fn Solver.contains(edit self, outer: Shape, inner: Shape) -> Bool {
 
 // The two overlap.
 pub inline fn Solver.intersection(edit self, a: Shape, b: Shape) -> Shape {
+  spec sets = (old self).sets()
+  claim have_grown(@pools, old @pools)
+  claim if a.is_known(sets) and b.is_known(sets) {
+    every point: Point {
+      result.parcels(@sets()).has(point)
+        == (a.parcels(sets).has(point) and b.parcels(sets).has(point))
+    }
+  }
+
+  claim if a.is_proper(sets) and b.is_proper(sets) and a.parcels(sets).overlaps(b.parcels(sets)) {
+    result.is_proper(@sets())
+  }
+
   (from, to) = (@pools[0].inside(a.zones(0), b.zones(0)), @pools[1].inside(a.zones(1), b.zones(1)))
   a.within_ranges(b).with_zones(0, from).with_zones(1, to)
 }

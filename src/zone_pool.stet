@@ -3,6 +3,7 @@
 // A pool reads the table's sets, and numbers the ones that it makes after those. The same two sets
 // meet again and again down a rate card, so it remembers its recent answers.
 import ./members { Members, counts_decide }
+import ./parcels { Sets }
 import ./zone_sets { Bits, Block, Draft, SetId, Store }
 
 // What's known of two sets: how many zones of `set` are in `other`, and which they are and which
@@ -60,6 +61,23 @@ pub spec fn Pool.extends(self, earlier: Pool) -> Bool {
   @era == earlier.era
     and @given.sets == earlier.given.sets
     and earlier.made.sets.is_prefix_of(@made.sets)
+}
+
+pub spec fn sets_of(pools: [Pool; 2]) -> Sets {
+  Sets { from: pools[0].sets(), to: pools[1].sets() }
+}
+
+pub spec fn given_to(pools: [Pool; 2]) -> Sets {
+  Sets { from: pools[0].given_sets(), to: pools[1].given_sets() }
+}
+
+// They may have made more sets, but every id still means what it did.
+pub spec fn have_grown(pools: [Pool; 2], earlier: [Pool; 2]) -> Bool {
+  claim if result {
+    sets_of(pools).extends(sets_of(earlier)) and given_to(pools) == given_to(earlier)
+  }
+
+  pools[0].extends(earlier[0]) and pools[1].extends(earlier[1])
 }
 
 pub fn Pool.over(given: Store) -> Pool {

@@ -1,0 +1,140 @@
+// What a shape means, for proofs: a box of parcels.
+import ./members { Members }
+
+// One parcel: the ranks of its weight, size and value, and the numbers of its from and to.
+pub data Point { ranks: [Int; 3], zones: [Int; 2] }
+
+// The ranks from `low` to `high`.
+pub spec data Ranks { low: Int, high: Int }
+
+pub spec fn Ranks.has(self, rank: Int) -> Bool { @low <= rank <= @high }
+pub spec fn Ranks.overlaps(self, other: Ranks) -> Bool { @low <= other.high and other.low <= @high }
+pub spec fn Ranks.contains(self, other: Ranks) -> Bool { @low <= other.low and other.high <= @high }
+
+pub spec fn Ranks.within(self, other: Ranks) -> Ranks {
+  Ranks { low: max(@low, other.low), high: min(@high, other.high) }
+}
+
+pub spec fn Ranks.around(self, other: Ranks) -> Ranks {
+  Ranks { low: min(@low, other.low), high: max(@high, other.high) }
+}
+
+pub spec data Extent { weight: Ranks, size: Ranks, value: Ranks }
+
+pub spec fn Extent.along(self, axis: Int) -> Ranks {
+  if axis == 0 { @weight } else if axis == 1 { @size } else { @value }
+}
+
+pub spec fn Extent.has(self, point: Point) -> Bool {
+  @weight.has(point.ranks[0]) and @size.has(point.ranks[1]) and @value.has(point.ranks[2])
+}
+
+pub spec fn Extent.overlaps(self, other: Extent) -> Bool {
+  @weight.overlaps(other.weight) and @size.overlaps(other.size) and @value.overlaps(other.value)
+}
+
+pub spec fn Extent.contains(self, other: Extent) -> Bool {
+  @weight.contains(other.weight) and @size.contains(other.size) and @value.contains(other.value)
+}
+
+pub spec fn Extent.within(self, other: Extent) -> Extent {
+  Extent {
+    weight: @weight.within(other.weight),
+    size: @size.within(other.size),
+    value: @value.within(other.value),
+  }
+}
+
+pub spec fn Extent.around(self, other: Extent) -> Extent {
+  Extent {
+    weight: @weight.around(other.weight),
+    size: @size.around(other.size),
+    value: @value.around(other.value),
+  }
+}
+
+// No range is empty, and every rank fits a lane.
+pub spec fn Extent.is_proper(self) -> Bool {
+  0 <= @weight.low <= @weight.high <= i32.max_value()
+    and 0 <= @size.low <= @size.high <= i32.max_value()
+    and 0 <= @value.low <= @value.high <= i32.max_value()
+}
+
+pub spec data Parcels { extent: Extent, from: Members, to: Members }
+
+pub spec fn Parcels.zones(self, axis: Int) -> Members {
+  if axis == 0 { @from } else { @to }
+}
+
+pub spec fn Parcels.has(self, point: Point) -> Bool {
+  @extent.has(point) and @from.has(point.zones[0]) and @to.has(point.zones[1])
+}
+
+pub spec fn Parcels.is_proper(self) -> Bool {
+  @extent.is_proper() and not @from.is_empty() and not @to.is_empty()
+}
+
+pub spec fn Parcels.shares_zones(self, other: Parcels) -> Bool {
+  @from.overlaps(other.from) and @to.overlaps(other.to)
+}
+
+pub spec fn Parcels.overlaps(self, other: Parcels) -> Bool {
+  @extent.overlaps(other.extent) and @shares_zones(other)
+}
+
+pub spec fn Parcels.contains(self, other: Parcels) -> Bool {
+  @extent.contains(other.extent) and @from.contains(other.from) and @to.contains(other.to)
+}
+
+// Comparing column by column says just what the parcels themselves do.
+pub proof fn columns_decide(a: Parcels, b: Parcels) {
+  require a.is_proper(), b.is_proper()
+  claim a.overlaps(b) == any point: Point { a.has(point) and b.has(point) }
+  claim a.contains(b) == every point: Point {
+    if b.has(point) { a.has(point) }
+  }
+
+  (x, y) = (a.extent, b.extent)
+  lows = [
+    max(x.weight.low, y.weight.low),
+    max(x.size.low, y.size.low),
+    max(x.value.low, y.value.low),
+  ]
+  prove every from: Int {
+    every to: Int {
+      if x.overlaps(y) and a.from.has(from) and b.from.has(from) and a.to.has(to) and b.to.has(to) {
+        a.has(Point { ranks: lows, zones: [from, to] })
+          and b.has(Point { ranks: lows, zones: [from, to] })
+      }
+    }
+  }
+
+  prove every from: Int {
+    every to: Int {
+      if b.from.has(from) and b.to.has(to) {
+        b.has(Point { ranks: [y.weight.low, y.size.low, y.value.low], zones: [from, to] })
+          and b.has(Point { ranks: [y.weight.high, y.size.high, y.value.high], zones: [from, to] })
+      }
+    }
+  }
+}
+
+// Each id's set of zones, in the two columns.
+pub spec data Sets { from: List<Members>, to: List<Members> }
+
+pub spec fn Sets.column(self, axis: Int) -> [Members] {
+  if axis == 0 { @from } else { @to }
+}
+
+pub spec fn set_at(column: [Members], id: Int) -> Members {
+  if 0 <= id < column.size { column[id] } else { Members { first: 0, blocks: [] } }
+}
+
+pub spec fn Sets.extends(self, earlier: Sets) -> Bool {
+  earlier.from.is_prefix_of(@from) and earlier.to.is_prefix_of(@to)
+}
+
+// How many of the pieces have this parcel.
+pub spec fn holders(pieces: [Parcels], point: Point) -> Int {
+  pieces.count(piece => piece.has(point))
+}
