@@ -66,9 +66,11 @@ pub spec fn Parcels.zones(self, axis: Int) -> Members {
   if axis == 0 { @from } else { @to }
 }
 
-pub spec fn Parcels.has(self, point: Point) -> Bool {
-  @extent.has(point) and @from.has(point.zones[0]) and @to.has(point.zones[1])
+pub spec fn Parcels.has_zones(self, point: Point) -> Bool {
+  @from.has(point.zones[0]) and @to.has(point.zones[1])
 }
+
+pub spec fn Parcels.has(self, point: Point) -> Bool { @extent.has(point) and @has_zones(point) }
 
 pub spec fn Parcels.is_proper(self) -> Bool {
   @extent.is_proper() and not @from.is_empty() and not @to.is_empty()
@@ -137,4 +139,16 @@ pub spec fn Sets.extends(self, earlier: Sets) -> Bool {
 // How many of the pieces have this parcel.
 pub spec fn holders(pieces: [Parcels], point: Point) -> Int {
   pieces.count(piece => piece.has(point))
+}
+
+// Each parcel of `whole` that the hole lacks is in just one of the parts, and no other is in any.
+pub spec fn is_without(parts: [Parcels], whole: Parcels, hole: Parcels) -> Bool {
+  every point: Point {
+    holders(parts, point) == Int(whole.has(point) and not hole.has(point))
+  }
+}
+
+// Each parcel of `whole` is in just one of the parts, and no other is in any.
+pub spec fn is_partition(parts: [Parcels], whole: Parcels) -> Bool {
+  every point: Point { holders(parts, point) == Int(whole.has(point)) }
 }

@@ -3,7 +3,7 @@
 // Lanes 0 to 2 are the ranks of the lowest weight, size and value, and lanes 3 to 5 are those of
 // the highest, negated. So in all six, a smaller number makes a larger box. Lanes 6 and 7 are the
 // ids of its sets of zones, from and to. The comparisons here leave those out.
-import ./parcels { Extent, Parcels, Ranks, Sets, set_at }
+import ./parcels { Extent, Parcels, Point, Ranks, Sets, holders, is_without, set_at }
 import ./zone_sets { SetId }
 
 pub data Shape { lanes: [i32; 8] }
@@ -35,6 +35,51 @@ pub spec fn Shape.is_proper(self, sets: Sets) -> Bool {
 
 pub spec fn Shape.has_zones_of(self, other: Shape) -> Bool {
   @lanes[6] == other.lanes[6] and @lanes[7] == other.lanes[7]
+}
+
+pub spec fn parcels_of(shapes: [Shape], sets: Sets) -> [Parcels] {
+  shapes.map(shape => shape.parcels(sets))
+}
+
+// More sets don't change what these shapes mean.
+pub proof fn parcels_stay(shapes: [Shape], earlier: Sets, sets: Sets) {
+  require sets.extends(earlier), every shape in shapes { shape.is_proper(earlier) }
+  claim parcels_of(shapes, sets) == parcels_of(shapes, earlier)
+  claim every shape in shapes { shape.is_proper(sets) }
+}
+
+// How many of the shapes have the parcel in their ranges.
+pub spec fn in_ranges(shapes: [Shape], point: Point) -> Int {
+  shapes.count(shape => shape.extent().has(point))
+}
+
+// The parts have the whole's zones, and are just what's outside the hole's ranges.
+pub spec fn are_outside(parts: [Shape], whole: Shape, hole: Shape) -> Bool {
+  opaque
+  (every part in parts { part.has_zones_of(whole) and part.extent().is_proper() })
+    and every point: Point {
+      in_ranges(parts, point) == Int(whole.extent().has(point) and not hole.extent().has(point))
+    }
+}
+
+// If the hole has all of those zones, they're all that's left without it.
+pub proof fn outside_is_left(
+  parts: [Shape],
+  whole: Shape,
+  hole: Shape,
+  sets: Sets,
+  taken: Parcels,
+) {
+  require are_outside(parts, whole, hole), whole.is_proper(sets), taken.extent == hole.extent()
+  require taken.from.contains(whole.parcels(sets).from), taken.to.contains(whole.parcels(sets).to)
+  claim every part in parts { part.is_proper(sets) }
+  claim is_without(parcels_of(parts, sets), whole.parcels(sets), taken)
+
+  unfold are_outside(parts, whole, hole)
+  prove every point: Point {
+    holders(parcels_of(parts, sets), point)
+      == if whole.parcels(sets).has_zones(point) { in_ranges(parts, point) } else { 0 }
+  }
 }
 
 // An ordinary copy is made in two halves, which stalls the next load of the whole. These make it in

@@ -4,10 +4,11 @@
 // makes every choice just as src/plain/subtraction does, down to the order that holes are left in.
 import masks
 import ./markings { Marking, holds_outside, touches_inside, touches_outside }
-import ./parcels { Parcels, Point, Sets, columns_decide, holders }
+import ./members { counts_decide }
+import ./parcels { Point, Sets, holders, is_partition, is_without }
 import ./patches { Patch }
 import ./ranges { Range }
-import ./shapes { Reach, Shape }
+import ./shapes { Reach, Shape, are_outside, outside_is_left, parcels_of, parcels_stay }
 import ./tables { Scale, Table }
 import ./zone_pool { Pool, given_to, have_grown, sets_of }
 import ./zone_sets { SetId, Store, each_bit }
@@ -25,8 +26,23 @@ type Turn { candidates: u32, zoning: Zoning }
 // The pieces that are waiting are the first `size`, with room after them for those of one more
 // hole.
 type Stack { pieces: List<Shape> = [], turns: List<Turn> = [], size: Size = 0 }
+  claim @size <= @pieces.size and @turns.size == @pieces.size
+
+spec fn Stack.waiting(self) -> [Shape] { @pieces[..@size] }
+spec fn Stack.waiting_turns(self) -> [Turn] { @turns[..@size] }
+
+// The pieces that have been pushed.
+spec fn Stack.since(self, earlier: Stack) -> [Shape] { @pieces[min(earlier.size, @size)..@size] }
+
+spec fn Stack.extends(self, earlier: Stack) -> Bool {
+  earlier.size <= @size
+    and earlier.waiting().is_prefix_of(@waiting())
+    and earlier.waiting_turns().is_prefix_of(@waiting_turns())
+}
 
 inline fn Stack.make_room(edit self) {
+  claim @size == old @size and @extends(old self)
+
   if @size + 8 > @pieces.size { @grow() }
 }
 
@@ -36,6 +52,9 @@ fn Stack.grow(edit self) {
 }
 
 inline fn Stack.push(edit self, piece: Shape, turn: Turn) {
+  claim @size == old @size + 1 and @extends(old self)
+  claim @pieces[old @size] == piece and identical(@turns[old @size], turn)
+
   @pieces[@size].store(piece)
   @turns[@size] = turn
   @size += 1
@@ -44,11 +63,22 @@ inline fn Stack.push(edit self, piece: Shape, turn: Turn) {
 // Pushes the parts of the shape that are outside the hole's ranges. Which of the six there are is
 // hard to predict, so each is written, and then kept or not.
 inline fn Stack.push_outside(edit self, whole: Shape, hole: Shape, turn: Turn) {
+  claim @extends(old self) and every at in old @size..@size { identical(@turns[at], turn) }
+  claim every part in @since(old self) { part.has_zones_of(whole) }
+  claim if whole.extent().is_proper()
+      and hole.extent().is_proper()
+      and whole.extent().overlaps(hole.extent()) {
+    are_outside(@since(old self), whole, hole)
+  }
+
   edit pieces = @pieces[@size..][..6]
   var count = 0
+  spec var kept = List<Shape>()
   whole.each_outside(hole, (part, has_parcels) => {
     pieces[count].store(part)
     count += Int(has_parcels)
+    spec kept += if has_parcels { [part] } else { [] }
+    prove pieces[..count] == kept
   })
 
   edit turns = @turns[@size..][..6]
@@ -412,8 +442,23 @@ pub inline fn axis_to_halve(
   hole_count: Size,
   edit pools: [Pool; 2],
 ) -> Int? {
+  spec sets = sets_of(old pools)
+  claim have_grown(pools, old pools) and sets_of(pools) == sets
+  claim if result is some(axis) { 0 <= axis < 2 and hole_count >= many }
+  claim if result is some(axis)
+      and 0 <= axis < 2
+      and (old pools)[axis].knows(own[axis])
+      and (old pools)[axis].knows(taken[axis]) {
+    sets.column(axis)[own[axis]].count() >= 2
+      or not sets.column(axis)[own[axis]].overlaps(sets.column(axis)[taken[axis]])
+  }
+
   if hole_count < many { return none }
   for axis, edit pool in pools {
+    proof if pool.knows(own[axis]) and pool.knows(taken[axis]) {
+      counts_decide(pool.sets()[own[axis]], pool.sets()[taken[axis]])
+    }
+
     if pool.count(own[axis]) > many * pool.shared(own[axis], taken[axis]) { return axis }
   }
 
@@ -426,6 +471,18 @@ const max_markings = 4
 // Pushes what's left of the shape without the hole, as at most eight disjoint pieces, or else its
 // halves.
 inline fn Solver.push_parts(edit self, whole: Shape, hole: Shape, holes: [u32]) {
+  spec sets = (old self).sets()
+  spec from = whole.parcels(sets)
+  spec without = hole.parcels(sets)
+  claim have_grown(@pools, old @pools) and @stack.extends(old @stack)
+  spec is_fair = whole.is_proper(sets) and hole.is_proper(sets) and from.overlaps(without)
+  claim if is_fair {
+    parts = @stack.since(old @stack)
+    (every part in parts { part.is_proper(@sets()) })
+      and (is_without(parcels_of(parts, @sets()), from, without)
+        or (holes.size >= many and is_partition(parcels_of(parts, @sets()), from)))
+  }
+
   candidates = u32(holes.size)
   if axis_to_halve(
     [whole.zones(0), whole.zones(1)],
@@ -436,11 +493,41 @@ inline fn Solver.push_parts(edit self, whole: Shape, hole: Shape, holes: [u32]) 
     (lower, upper) = @pools[axis].halves(whole.zones(axis))
     @stack.push(whole.with_zones(axis, upper), Turn { candidates, zoning: :changed })
     @stack.push(whole.with_zones(axis, lower), Turn { candidates, zoning: :changed })
+    spec halves = [@stack.pieces[@stack.size - 2], @stack.pieces[@stack.size - 1]]
+    prove @stack.since(old @stack) == halves
+    prove parcels_of(halves, @sets()) == [halves[0].parcels(@sets()), halves[1].parcels(@sets())]
+    prove if is_fair {
+      every point: Point {
+        Int(halves[0].parcels(@sets()).has(point)) + Int(halves[1].parcels(@sets()).has(point))
+          == Int(from.has(point))
+      }
+    }
+
+    prove if is_fair { is_partition(parcels_of(halves, @sets()), from) }
     return
   }
 
   var core = whole, zoning = Zoning.same
   for axis in 0..2 {
+    invariant have_grown(@pools, old @pools) and @stack.extends(old @stack)
+    invariant core.extent() == whole.extent()
+      and every k in axis..2 { core.lanes[6 + k] == whole.lanes[6 + k] }
+    invariant if is_fair {
+      core.is_proper(@sets())
+        and (every k in 0..axis { without.zones(k).contains(core.parcels(@sets()).zones(k)) })
+        and every part in @stack.since(old @stack) { part.is_proper(@sets()) }
+    }
+
+    invariant if is_fair {
+      every point: Point {
+        holders(parcels_of(@stack.since(old @stack), @sets()), point)
+            + Int(core.parcels(@sets()).has(point) and not without.has(point))
+          == Int(from.has(point) and not without.has(point))
+      }
+    }
+
+    spec (earlier, earlier_sets, earlier_core) =
+      (@stack.since(old @stack), @sets(), core.parcels(@sets()))
     (own, taken) = (whole.zones(axis), hole.zones(axis))
     if @pools[axis].contains(taken, own) { continue }
 
@@ -453,16 +540,86 @@ inline fn Solver.push_parts(edit self, whole: Shape, hole: Shape, holes: [u32]) 
       @stack.push(core.with_zones(axis, outside), Turn { candidates, zoning })
     }
 
+    spec trimmed = @stack.pieces[@stack.size - 1]
+    spec trimming = trimmed.parcels(@sets())
+    prove @stack.since(old @stack) == earlier + [trimmed]
+    prove @sets().extends(earlier_sets)
+    prove if is_fair {
+      trimming.zones(axis).is_part(from.zones(axis), without.zones(axis), false)
+    }
+
+    prove if is_fair { trimmed.is_proper(@sets()) }
+    prove if is_fair {
+      every point: Point {
+        trimming.has(point)
+          == (earlier_core.has(point) and not without.zones(axis).has(point.zones[axis]))
+      }
+    }
+
+    proof if is_fair { parcels_stay(earlier, earlier_sets, @sets()) }
+    prove if is_fair {
+      parcels_of(earlier + [trimmed], @sets()) == parcels_of(earlier, earlier_sets) + [trimming]
+    }
+
+    spec later_sets = @sets()
+
     // It isn't worth making a set that no piece will have.
-    if axis == 1 and hole.ranges_contain(whole) { return }
+    if axis == 1 and hole.ranges_contain(whole) {
+      prove if is_fair {
+        without.from.contains(earlier_core.from) and without.extent.contains(earlier_core.extent)
+      }
+
+      prove if is_fair {
+        every point: Point {
+          trimming.has(point) == (earlier_core.has(point) and not without.has(point))
+        }
+      }
+
+      prove if is_fair {
+        is_without(parcels_of(earlier, earlier_sets) + [trimming], from, without)
+      }
+
+      return
+    }
+
     core = core.with_zones(axis, @pools[axis].inside(own, taken))
+    proof if is_fair { parcels_stay(earlier + [trimmed], later_sets, @sets()) }
+    prove if is_fair {
+      core.parcels(@sets()).zones(axis).is_part(from.zones(axis), without.zones(axis), true)
+    }
+
+    prove if is_fair {
+      every point: Point {
+        core.parcels(@sets()).has(point)
+          == (earlier_core.has(point) and without.zones(axis).has(point.zones[axis]))
+      }
+    }
   }
 
+  spec before = @stack
   @stack.push_outside(core, hole, Turn { candidates, zoning })
+  prove if is_fair {
+    without.from.contains(core.parcels(@sets()).from)
+      and without.to.contains(core.parcels(@sets()).to)
+  }
+
+  proof if is_fair {
+    outside_is_left(@stack.since(before), core, hole, @sets(), without)
+  }
+
+  spec last_parts = parcels_of(@stack.since(before), @sets())
+  prove @stack.since(old @stack) == before.since(old @stack) + @stack.since(before)
+  prove parcels_of(@stack.since(old @stack), @sets())
+    == parcels_of(before.since(old @stack), @sets()) + last_parts
+  prove if is_fair {
+    is_without(parcels_of(@stack.since(old @stack), @sets()), from, without)
+  }
 }
 
 // Returns false if it isn't worth doing.
 fn Solver.mark(edit self, axis: Int, own: SetId, taken: SetId, holes: [u32]) -> Bool {
+  claim have_grown(@pools, old @pools)
+
   edit pool = @pools[axis]
   if @markings.size == max_markings or pool.given_count() > 32 * holes.size { return false }
   if @rule_sets[axis].is_empty() {
