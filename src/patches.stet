@@ -4,6 +4,9 @@
 // So few holes have few distinct ends, and those are ranked again. Then a shape's ranges fit one
 // word, a *key*, and one subtraction compares all six ends of two keys.
 import masks
+import ./keys {
+  Key, Outside, field_bits, high_of, intersection, low_of, number_of, reach_of, shift_of,
+}
 import ./shapes { Shape }
 import ./subtraction { axis_to_halve, holes_to_compare }
 import ./tables { Scale }
@@ -13,37 +16,6 @@ import ./zone_sets { SetId, each_bit }
 pub const max_holes = 1024
 const max_ranks = 256
 const max_cuts = 1 << 16
-
-// A key has six fields of eight bits, each with a spare bit above it. From the lowest, they are the
-// low and then 255 less the high of value, size and weight. So in each, a smaller number makes a
-// larger box. A hole's key has its number in the top ten bits.
-type Key = u64
-
-const field_bits = 9
-const ones: u64 = 0b000000001_000000001_000000001_000000001_000000001_000000001
-const low_fields: u64 = 0b000000000_011111111_000000000_011111111_000000000_011111111
-const fields = ones * 255
-const spares = ones * 256
-
-inline fn shift_of(axis: Int) -> Int { (2 - axis) * 2 * field_bits }
-inline fn low_of(key: Key, axis: Int) -> Int { Int((key >> shift_of(axis)) & 255) }
-inline fn high_of(key: Key, axis: Int) -> Int { Int((~key >> (shift_of(axis) + field_bits)) & 255) }
-inline fn number_of(key: Key) -> Int { Int(key >> (6 * field_bits)) }
-
-// Has the spare bit of each field in which `key` is at most `limit`. Only a hole's number, in
-// the bits above those, can wrap.
-inline fn at_most(key: Key, limit: Key) -> u64 { ((limit | spares) -% key) & spares }
-
-inline fn intersection(piece: Key, hole: Key) -> Key {
-  keeps = at_most(hole, piece)
-  kept_fields = keeps - (keeps >> 8)
-  ((piece & kept_fields) | (hole & ~kept_fields)) & fields
-}
-
-// The most that each field of a key can be if it overlaps this one.
-inline fn reach_of(key: Key) -> Key {
-  (((key & low_fields) << field_bits) | ((key >> field_bits) & low_fields)) ^ fields
-}
 
 // One axis's ranks. Rank r starts at the table's rank `cuts[r]`.
 type Axis { cuts: [i32; max_ranks], lows: [Int; max_ranks], highs: [Int; max_ranks] }
@@ -211,41 +183,11 @@ simd fn Patch.split(edit self, piece: Key, route: Route, count: Int, edit pools:
     return
   }
 
-  each_outside(piece, hole, part => {
-    left = @gather(part, route.pairs, count, checks_zones: false) else return
+  var outside = Outside.of(piece, hole)
+  while outside.next() is some(part) {
+    left = @gather(part, route.pairs, count, checks_zones: false) else continue
     if left == 0 { @keep(part, route) } else { @split(part, route, left, edit pools) }
-  })
-}
-
-// Visits the parts of the piece that are outside the hole's ranges, in the order that `subtraction`
-// pops them.
-inline fn each_outside(piece: Key, hole: Key, visit: fn(Key)) {
-  common = intersection(piece, hole)
-  beyond = reach_of(hole) + ones
-  var trims = ~at_most(hole, piece) & spares
-  while trims != 0 {
-    (later_axes, other_end) = part_masks[masks.first_set_bit(trims) / 8]
-    visit((common & ~later_axes) | (piece & later_axes & ~other_end) | (beyond & other_end))
-    trims = masks.clear_first_set_bit(trims)
   }
-}
-
-// Field f's spare bit is in byte f + 1. For the part that it trims off, these are the fields of its
-// own axis and the later ones, and the field for the other end of its axis.
-const part_masks: [(u64, u64); 9] = [
-  (0, 0),
-  part_masks_of(0),
-  part_masks_of(1),
-  part_masks_of(2),
-  part_masks_of(3),
-  part_masks_of(4),
-  part_masks_of(5),
-  (0, 0),
-  (0, 0),
-]
-
-fn part_masks_of(field: Int) -> (u64, u64) {
-  ((u64(1) << ((field / 2 + 1) * 2 * field_bits)) - 1, u64(255) << ((field ^ 1) * field_bits))
 }
 
 inline fn Patch.choose_hole(self, piece: Key, count: Int) -> Key {
@@ -291,7 +233,7 @@ inline fn Patch.gather(
       hole = @keys[at]
       shared = @shared[number_of(hole)]
       if checks_zones and shared == 0 { continue }
-      if (at_most(hole, piece) == spares) & (shared == pairs) { return none }
+      if keys.contains(hole, piece) & (shared == pairs) { return none }
       @keys[at] = @keys[count]
       @keys[count] = hole
       count += 1
@@ -304,15 +246,23 @@ inline fn Patch.gather(
 // A bit for each of `count` holes from `first` on whose ranges are within reach.
 inline fn Patch.near(self, reach: Key, first: Int, count: Int) -> u64 {
   require 0 < count <= 64, 0 <= first, first + count <= max_holes
+  claim every k in 0..64 {
+    has_bit(result, k) == (k < count and keys.contains(@keys[first + k], reach))
+  }
 
   var near: u64 = 0
   for group in 0..count by 8 {
-    keys = @keys[first + group..][..8]
-    var found: u32 = 0
-    for k in 0..8 {
-      found |= if at_most(keys[k], reach) == spares { u32(1) << k } else { 0 }
+    invariant every k in 0..64 {
+      has_bit(near, k) == (k < group and keys.contains(@keys[first + k], reach))
     }
 
+    own = @keys[first + group..][..8]
+    var found: u32 = 0
+    for k in 0..8 {
+      found |= if keys.contains(own[k], reach) { u32(1) << k } else { 0 }
+    }
+
+    prove found < 256 and every k in 0..8 { has_bit(found, k) == keys.contains(own[k], reach) }
     near |= u64(found) << group
   }
 
@@ -344,7 +294,8 @@ fn Patch.split_zones(
   } else {
     (from, to) = (pools[0].inside(own[0], taken[0]), pools[1].inside(own[1], taken[1]))
     core = route_of(from, to, pools)
-    each_outside(piece, hole, part => parts.push((part, core)))
+    var outside = Outside.of(piece, hole)
+    while outside.next() is some(part) { parts.push((part, core)) }
     if to != own[1] {
       others = pools[1].outside(own[1], taken[1])
       parts.push((piece, route_of(from, others, pools)))
