@@ -4,6 +4,8 @@
 // smallest shape around it. The index has 64 runs in a block, and 64 blocks in a group.
 import masks
 import parallel
+import ./members { Members }
+import ./parcels { Extent, Ranks, Sets, set_at }
 import ./shapes { Reach, Shape }
 import ./subtraction { Solver }
 import ./tables { Table, Zones }
@@ -16,6 +18,16 @@ const runs_in_group = lanes * lanes
 // The range lanes of n shapes, a row for each.
 type Ranges<n> { rows: [[i32; n]; 6] }
 
+spec fn Ranges.extent(self, at: Int) -> Extent {
+  require 0 <= at < n
+
+  Extent {
+    weight: Ranks { low: @rows[0][at], high: -@rows[3][at] },
+    size: Ranks { low: @rows[1][at], high: -@rows[4][at] },
+    value: Ranks { low: @rows[2][at], high: -@rows[5][at] },
+  }
+}
+
 // This overlaps nothing, and adds nothing to a hull.
 const nothing = Shape { lanes: [i32.max_value(), i32.max_value(), i32.max_value(), 0, 0, 0, 0, 0] }
 
@@ -26,19 +38,32 @@ fn Ranges.empty<n>() -> Ranges<n> {
 }
 
 inline fn Ranges.set(edit self, at: Int, shape: Shape) {
+  require 0 <= at < n
+  claim every k in 0..n {
+    @extent(k) == if k == at { shape.extent() } else { (old self).extent(k) }
+  }
+
   for lane in 0..6 { @rows[lane][at] = shape.lanes[lane] }
 }
 
 // One test of all six is several times as fast as six comparisons.
 inline fn Ranges.overlaps(self, at: Int, reach: Reach) -> Bool {
+  require 0 <= at < n
+  claim result == reach.extent().overlaps(@extent(at))
+
   limits = reach.limits.lanes
   lows = @excess(0, at, limits[0]) | @excess(1, at, limits[1]) | @excess(2, at, limits[2])
   highs = @excess(3, at, limits[3]) | @excess(4, at, limits[4]) | @excess(5, at, limits[5])
+  prove (lows == 0)
+    == (@rows[0][at] <= limits[0] and @rows[1][at] <= limits[1] and @rows[2][at] <= limits[2])
+  prove (highs == 0)
+    == (@rows[3][at] <= limits[3] and @rows[4][at] <= limits[4] and @rows[5][at] <= limits[5])
   (lows | highs) == 0
 }
 
-// This is 0 just when the lane is at most its limit.
 inline fn Ranges.excess(self, lane: Int, at: Int, limit: i32) -> i32 {
+  claim 0 <= lane < 6 and 0 <= at < n and (result == 0) == (@rows[lane][at] <= limit)
+
   max(@rows[lane][at], limit) ^ limit
 }
 
@@ -48,11 +73,67 @@ type Runs = [u64; lanes]
 // For each zone from `first` on, the runs that have it. Those in `broad` are taken to have all.
 type ZoneRuns { first: Int, by_zone: List<Runs>, broad: Runs }
 
+spec fn has_run(runs: Runs, run: Int) -> Bool {
+  0 <= run < runs_in_group and has_bit(runs[run / 64], run % 64)
+}
+
+spec fn ZoneRuns.lists(self, zone: Int, run: Int) -> Bool {
+  has_run(@broad, run) or (@by_zone.get(zone - @first) is some(runs) and has_run(runs, run))
+}
+
+spec fn ZoneRuns.covers(self, set: Members, run: Int) -> Bool {
+  every zone: Int {
+    if set.has(zone) { @lists(zone, run) }
+  }
+}
+
+// Enters these runs of a block under each of a set's zones.
+inline fn ZoneRuns.add(edit self, column: Zones, set: SetId, block: Int, runs: u64) {
+  require 0 <= block < lanes
+  claim every zone: Int {
+    every run in 0..runs_in_group {
+      if (old self).lists(zone, run) { @lists(zone, run) }
+    }
+  }
+
+  claim every k in 0..lanes {
+    if has_bit(runs, k) { @covers(set_at(column.sets.sets, set), block * lanes + k) }
+  }
+
+  if is_broad(column, set) {
+    @broad[block] |= runs
+    return
+  }
+
+  var zones = column.sets.bits(set).walk()
+  while zones.next() is some(zone) {
+    invariant every other: Int {
+      every run in 0..runs_in_group {
+        if (old self).lists(other, run) { @lists(other, run) }
+      }
+    }
+
+    invariant every other: Int {
+      every k in 0..lanes {
+        if has_bit(runs, k) and set_at(column.sets.sets, set).has(other) {
+          zones.has(other) or @lists(other, block * lanes + k)
+        }
+      }
+    }
+
+    @by_zone[zone - @first][block] |= runs
+  }
+}
+
 inline fn is_broad(column: Zones, set: SetId) -> Bool {
   column.sets.count(set) > column.names.size / 2 + 1
 }
 
 simd fn ZoneRuns.of(column: Zones, axis: Int, hulls: [Shape]) -> ZoneRuns {
+  require 0 <= axis < 2
+  spec sets = column.sets.sets
+  claim every run, hull in hulls { result.covers(set_at(sets, hull.zones(axis)), run) }
+
   var first = column.names.size, last = 0
   for hull in hulls {
     set = hull.zones(axis)
@@ -61,9 +142,17 @@ simd fn ZoneRuns.of(column: Zones, axis: Int, hulls: [Shape]) -> ZoneRuns {
     last = max(last, column.sets.bits(set).highest() else panic("a rule has zones"))
   }
 
-  var by_zone = List.filled(max(last - first + 1, 0), [u64(0); lanes]), broad: Runs = [0; lanes]
-  var having: u64 = 0
+  by_zone = List.filled(max(last - first + 1, 0), [u64(0); lanes])
+  var found = ZoneRuns { first, by_zone, broad: [0; lanes] }, having: u64 = 0
   for run, hull in hulls {
+    invariant every done in 0..run {
+      found.covers(set_at(sets, hulls[done].zones(axis)), done)
+        or (run < hulls.size
+          and done / lanes == run / lanes
+          and has_bit(having, done % lanes)
+          and hulls[done].zones(axis) == hulls[run].zones(axis))
+    }
+
     // Neighbors in a block that have the same set are entered together.
     (set, block) = (hull.zones(axis), run / lanes)
     having |= u64(1) << (run % lanes)
@@ -71,27 +160,47 @@ simd fn ZoneRuns.of(column: Zones, axis: Int, hulls: [Shape]) -> ZoneRuns {
       continue
     }
 
-    if is_broad(column, set) {
-      broad[block] |= having
-    } else {
-      column.sets.bits(set).each(zone => { by_zone[zone - first][block] |= having })
-    }
-
+    found.add(column, set, block, having)
     having = 0
   }
 
-  ZoneRuns { first, by_zone, broad }
+  found
+}
+
+inline fn either(a: Runs, b: Runs) -> Runs {
+  claim every run in 0..runs_in_group {
+    has_run(result, run) == (has_run(a, run) or has_run(b, run))
+  }
+
+  var found = a
+  for block in 0..lanes { found[block] |= b[block] }
+  found
 }
 
 // Returns the runs that may have one of the set's zones.
 inline fn ZoneRuns.having(self, column: Zones, set: SetId) -> Runs {
-  if is_broad(column, set) { return [u64.max_value(); lanes] }
-  var found = @broad
-  column.sets.bits(set).each(zone => {
-    if @by_zone.get(zone - @first) is some(runs) {
-      for block in 0..lanes { found[block] |= runs[block] }
+  spec wanted = set_at(column.sets.sets, set)
+  claim every zone: Int {
+    every run in 0..runs_in_group {
+      if wanted.has(zone) and @lists(zone, run) { has_run(result, run) }
     }
-  })
+  }
+
+  if is_broad(column, set) { return [u64.max_value(); lanes] }
+  var found = @broad, zones = column.sets.bits(set).walk()
+  while zones.next() is some(zone) {
+    invariant every run in 0..runs_in_group {
+      if has_run(@broad, run) { has_run(found, run) }
+    }
+
+    invariant every other: Int {
+      every run in 0..runs_in_group {
+        if wanted.has(other) and @lists(other, run) { zones.has(other) or has_run(found, run) }
+      }
+    }
+
+    if @by_zone.get(zone - @first) is some(runs) { found = either(found, runs) }
+  }
 
   found
 }
@@ -99,12 +208,35 @@ inline fn ZoneRuns.having(self, column: Zones, set: SetId) -> Runs {
 // Lane b of `block_hulls` is around all the hulls in `blocks[b]`.
 type Group { blocks: List<Ranges<lanes>>, block_hulls: Ranges<lanes>, from: ZoneRuns, to: ZoneRuns }
 
+spec fn Group.has(self, run: Int, hull: Shape, sets: Sets) -> Bool {
+  0 <= run < runs_in_group
+    and run / lanes < @blocks.size
+    and @blocks[run / lanes].extent(run % lanes) == hull.extent()
+    and @block_hulls.extent(run / lanes).contains(hull.extent())
+    and @from.covers(hull.parcels(sets).from, run)
+    and @to.covers(hull.parcels(sets).to, run)
+}
+
 simd fn Group.of(source: Table, hulls: [Shape]) -> Group {
+  require hulls.size <= runs_in_group
+  claim every run, hull in hulls { result.has(run, hull, source.sets()) }
+
   var blocks = List.filled(hulls.size.ceil_div(lanes), Ranges<lanes>.empty())
   var block_hulls = Ranges<lanes>.empty()
-  for at, edit block in blocks {
+  for at in 0..blocks.size {
+    invariant every run in 0..min(at * lanes, hulls.size) {
+      blocks[run / lanes].extent(run % lanes) == hulls[run].extent()
+        and block_hulls.extent(run / lanes).contains(hulls[run].extent())
+    }
+
     own = hulls[at * lanes..].first_items(lanes)
-    for lane, hull in own { block.set(lane, hull) }
+    edit block = blocks[at]
+    for lane, hull in own {
+      invariant every k in 0..lane { block.extent(k) == own[k].extent() }
+
+      block.set(lane, hull)
+    }
+
     block_hulls.set(at, hull_of(own))
   }
 
@@ -115,7 +247,34 @@ simd fn Group.of(source: Table, hulls: [Shape]) -> Group {
 // Run r is the rules from `starts[r]` up to the next.
 pub type Index { starts: List<u32>, hulls: List<Shape>, groups: List<Group> }
 
+spec fn is_hull(hull: Shape, rules: [Shape], start: Int, end: Int) -> Bool {
+  0 <= start < end <= rules.size and every rule in start..end {
+    hull.has_zones_of(rules[rule]) and hull.extent().contains(rules[rule].extent())
+  }
+}
+
+// The runs are the rules from `starts[0]` up to `end`.
+spec fn are_runs(starts: [u32], hulls: [Shape], rules: [Shape], end: Int) -> Bool {
+  starts.size == hulls.size + 1
+    and starts[hulls.size] == end
+    and every run in 0..hulls.size { is_hull(hulls[run], rules, starts[run], starts[run + 1]) }
+}
+
+pub spec fn Index.is_of(self, source: Table) -> Bool {
+  opaque
+  are_runs(@starts, @hulls, source.shapes, source.shapes.size)
+    and @starts[0] == 0
+    and @groups.size == @hulls.size.ceil_div(runs_in_group)
+    and every run, hull in @hulls {
+      @groups[run / runs_in_group].has(run % runs_in_group, hull, source.sets())
+    }
+}
+
 inline fn end_of_run(rules: [Shape], start: Size) -> Size {
+  require start < rules.size
+  claim start < result <= rules.size
+    and every rule in start..result { rules[rule].has_zones_of(rules[start]) }
+
   limit = min(start + max_run, rules.size)
   var end = start + 1
   while end < limit and rules[end].has_same_zones(rules[start]) { end += 1 }
@@ -123,40 +282,66 @@ inline fn end_of_run(rules: [Shape], start: Size) -> Size {
 }
 
 inline fn hull_of(run: [Shape]) -> Shape {
+  claim run.size > 0 and result.has_zones_of(run[0])
+  claim every shape in run { result.extent().contains(shape.extent()) }
+
   var hull = run[0]
-  for shape in run { hull = hull.around_ranges(shape) }
+  for at, shape in run {
+    invariant hull.has_zones_of(run[0])
+      and every done in run[..at] { hull.extent().contains(done.extent()) }
+
+    hull = hull.around_ranges(shape)
+  }
+
   hull
 }
 
 pub fn Index.of(source: Table) -> Index {
+  claim result.is_of(source)
+
+  rules = source.shapes[..]
   parts = parallel.filled_by(
-    source.shapes.size.ceil_div(rules_in_part),
-    part => runs_of(source.shapes.first_items((part + 1) * rules_in_part), part * rules_in_part),
+    rules.size.ceil_div(rules_in_part),
+    part => runs_of(rules, part * rules_in_part),
   )
 
   var starts: List<u32> = [0], hulls = List<Shape>()
-  for (ends, own_hulls) in parts {
-    starts.extend(ends)
+  for part, (own_starts, own_hulls) in parts {
+    invariant are_runs(starts, hulls, rules, min(part * rules_in_part, rules.size))
+      and starts[0] == 0
+
+    starts.extend(own_starts[1..])
     hulls.extend(own_hulls)
   }
 
-  groups = parallel.map(hulls.chunks(runs_in_group).list(), own => Group.of(source, own))
+  groups = parallel.filled_by(
+    hulls.size.ceil_div(runs_in_group),
+    at => Group.of(source, hulls[at * runs_in_group..].first_items(runs_in_group)),
+  )
+
   Index { starts, hulls, groups }
 }
 
 const rules_in_part = 8192
 
-// Returns the end and the hull of each run from `first` on.
+// Returns the starts and the hulls of a part's runs. The last start is the part's end.
 simd fn runs_of(rules: [Shape], first: Size) -> (List<u32>, List<Shape>) {
-  var ends = List<u32>(), hulls = List<Shape>(), start = first
-  while start < rules.size {
-    end = end_of_run(rules, start)
-    ends.push(u32(end))
+  require first <= rules.size
+  claim are_runs(result.0, result.1, rules, min(first + rules_in_part, rules.size))
+    and result.0[0] == first
+
+  own = rules.first_items(first + rules_in_part)
+  var starts: List<u32> = [u32(first)], hulls = List<Shape>(), start = first
+  while start < own.size {
+    invariant start <= own.size and are_runs(starts, hulls, rules, start) and starts[0] == first
+
+    end = end_of_run(own, start)
+    starts.push(u32(end))
     hulls.push(hull_of(rules[start..end]))
     start = end
   }
 
-  (ends, hulls)
+  (starts, hulls)
 }
 
 // The runs of a group that may share zones with a shape that has these, and the blocks that have

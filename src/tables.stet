@@ -3,8 +3,10 @@
 import parallel
 import ./amounts { Amount, max_amount }
 import ./evaluator { Conditions }
+import ./members { counts_decide }
+import ./parcels { Parcels, Sets }
 import ./ranges { Range }
-import ./shapes { Shape }
+import ./shapes { Shape, parcels_of }
 import ./sheet { Row, Sheet }
 import ./sheets { Sheets }
 import ./strings { Strings }
@@ -119,6 +121,15 @@ pub fn Scale.lanes(self, range: Range) -> (i32, i32) {
 // zones that none of them names, so those share the next number.
 pub data Zones { names: Set<Text>, sets: Store }
 
+// The reader is only tested, so what the proofs need of it is checked here.
+pub inline fn check_set(sets: Store, id: SetId) -> SetId {
+  claim result == id and 0 <= id < sets.sets.size and not sets.sets[id].is_empty()
+
+  if sets.count(id) == 0 { panic("no set of zones is empty") }
+  proof counts_decide(sets.sets[id], sets.sets[id])
+  id
+}
+
 // Also returns, for each sheet, the ids of the sets that its rows' numbers stand for.
 simd fn Zones.of(sheets: [Sheet], axis: Int) -> (Zones, List<List<SetId>>) {
   var names = Set<Text>(), sets = Store.new(), draft = Draft.new()
@@ -201,14 +212,25 @@ pub inline fn Labels.of_rule(self, rule: Int) -> Label {
   Label { line: passage.line + offset, names: @names[passage.sheet], row: passage.row + offset }
 }
 
-pub data Table {
-  shapes: List<Shape>,
-  outcomes: List<u32>,  // These are positions in `outcome_names`.
-  outcome_names: Strings,
-  labels: Labels,
-  scales: [Scale; 3],  // Weight, size and value.
-  zones: [Zones; 2],   // From and to.
+pub type Table {
+  pub readonly shapes: List<Shape>,
+  pub readonly outcomes: List<u32>,  // These are positions in `outcome_names`.
+  pub readonly outcome_names: Strings,
+  pub readonly labels: Labels,
+  pub readonly scales: [Scale; 3],  // Weight, size and value.
+  pub readonly zones: [Zones; 2],   // From and to.
 }
+  claim @outcomes.size == @shapes.size
+  claim every shape in @shapes { shape.is_proper(sets_in(@zones)) }
+
+pub spec fn sets_in(zones: [Zones; 2]) -> Sets {
+  Sets { from: zones[0].sets.sets, to: zones[1].sets.sets }
+}
+
+pub spec fn Table.sets(self) -> Sets { sets_in(@zones) }
+
+// The parcels that each rule matches.
+pub spec fn Table.rules(self) -> [Parcels] { parcels_of(@shapes, @sets()) }
 
 // The shape's ranks make up just the ranges that were read for this row.
 spec fn has_ranges_of(shape: Shape, scales: [Scale], source: Sheet, row: Row) -> Bool {
@@ -247,6 +269,7 @@ pub fn Table.of(take sheets: Sheets, scope: Conditions) -> Table {
     ),
   )
 
+  zones = [from, to]
   var bounds: List<Int> = [0]
   for at, each in all {
     invariant bounds.size == at + 1
@@ -261,13 +284,14 @@ pub fn Table.of(take sheets: Sheets, scope: Conditions) -> Table {
 
   var shapes = List.filled(bounds[all.size], Shape { lanes: [0; 8] })
   parallel.parts(edit shapes, bounds, (at, edit part) => {
+    invariant every rule in 0..bounds[at] { shapes[rule].is_proper(sets_in(zones)) }
     invariant every done in 0..at {
       every k, row in all[done].rows {
         has_ranges_of(shapes[bounds[done] + k], scales, all[done], row)
       }
     }
 
-    fill_shapes(all[at], scales, from_ids[at], to_ids[at], edit part)
+    fill_shapes(all[at], scales, zones, from_ids[at], to_ids[at], edit part)
   })
 
   var outcomes = List.filled(shapes.size, u32(0))
@@ -275,12 +299,13 @@ pub fn Table.of(take sheets: Sheets, scope: Conditions) -> Table {
     for rule, row in all[at].rows { part[rule] = outcome_ids[at][row[5]] }
   })
 
-  Table { shapes, outcomes, outcome_names, labels: Labels.of(sheets), scales, zones: [from, to] }
+  Table { shapes, outcomes, outcome_names, labels: Labels.of(sheets), scales, zones }
 }
 
 fn fill_shapes(
   source: Sheet,
   scales: [Scale],
+  zones: [Zones; 2],
   from_ids: [SetId],
   to_ids: [SetId],
   edit shapes: [Shape],
@@ -289,6 +314,8 @@ fn fill_shapes(
     every range in source.ranges[axis] { scales[axis].fits(range) }
   }
 
+  claim source.rows.size <= shapes.size
+    and every at in 0..source.rows.size { shapes[at].is_proper(sets_in(zones)) }
   claim every at, row in source.rows {
     shapes.get(at) is some(shape) and has_ranges_of(shape, scales, source, row)
   }
@@ -306,8 +333,8 @@ fn fill_shapes(
         weight.1,
         size.1,
         value.1,
-        from_ids[row[3]],
-        to_ids[row[4]],
+        check_set(zones[0].sets, from_ids[row[3]]),
+        check_set(zones[1].sets, to_ids[row[4]]),
       ],
     }
   }

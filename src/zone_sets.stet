@@ -58,6 +58,57 @@ pub inline fn Bits.each(self, visit: fn(Int)) {
   }
 }
 
+// Goes through a set's zones, for a loop whose proof has to know that it misses none. `rest` has
+// what's left of the word before `next_word`.
+pub type Walk { bits: Bits, next_word: Int, rest: u64 = 0 }
+  claim 8 * @bits.first <= @next_word <= 8 * (@bits.first + @bits.blocks.size)
+  claim every k in 0..64 {
+    if has_bit(@rest, k) { @bits.members().has(64 * (@next_word - 1) + k) }
+  }
+
+// The zone is still to come.
+pub spec fn Walk.has(self, zone: Int) -> Bool {
+  opaque
+  @bits.members().has(zone)
+    and (zone >= 64 * @next_word or has_bit(@rest, zone - 64 * (@next_word - 1)))
+}
+
+pub inline fn Bits.walk(self) -> Walk {
+  claim every zone: Int { result.has(zone) == @members().has(zone) }
+
+  Walk { bits: self, next_word: 8 * @first }
+}
+
+pub inline fn Walk.next(edit self) -> Int? {
+  claim every zone: Int { @has(zone) == ((old self).has(zone) and result != zone) }
+  claim if result is some(zone) {
+    (old self).has(zone)
+  } else {
+    every zone: Int { not @has(zone) }
+  }
+
+  while @rest == 0 {
+    invariant 8 * @bits.first <= @next_word <= 8 * (@bits.first + @bits.blocks.size)
+    invariant every k in 0..64 {
+      if has_bit(@rest, k) { @bits.members().has(64 * (@next_word - 1) + k) }
+    }
+
+    invariant every zone: Int { @has(zone) == (old self).has(zone) }
+
+    if @next_word == 8 * @bits.end() { return none }
+    @rest = @bits.blocks[@next_word / 8 - @bits.first][@next_word % 8]
+    prove every k in 0..64 {
+      has_bit(@rest, k) == @bits.members().has(64 * @next_word + k)
+    }
+
+    @next_word += 1
+  }
+
+  zone = 64 * (@next_word - 1) + masks.first_set_bit(@rest)
+  @rest = masks.clear_first_set_bit(@rest)
+  zone
+}
+
 pub inline fn each_bit(mask: u64, visit: fn(Int)) {
   var left = mask
   while left != 0 {
