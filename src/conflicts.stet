@@ -22,6 +22,8 @@ pub type Footholds {
 type FootholdPart { shapes: List<Shape> = [], sets: [Store; 2] = [Store.new(); 2] }
 
 pub fn Footholds.of(source: Table, coverage: Coverage) -> Footholds {
+  proved require coverage.is_of(source)
+
   rivals = coverage.rivals.list().filter(rule => not coverage.is_dead[rule])
   words = copy BitSet.of(rivals).key()
   var counts: List<Int> = [0]
@@ -34,11 +36,12 @@ pub fn Footholds.of(source: Table, coverage: Coverage) -> Footholds {
 }
 
 fn FootholdPart.of(source: Table, coverage: Coverage, rules: [Size]) -> FootholdPart {
+  proved require coverage.is_of(source)
+
   var inquiry = Inquiry.new(source, coverage), part = FootholdPart {}
   for rule in rules {
-    inquiry.find_above(rule, _ => true)
-    var piece = inquiry.solver.any_piece(source.shapes[rule], edit inquiry.above)
-      else panic("the rule is live")
+    inquiry.find_above(rule)
+    var piece = inquiry.piece_left(rule) else panic("the rule is live")
     for axis, pool in inquiry.solver.pools {
       given = source.zones[axis].sets
       if piece.zones(axis) < given.size() { continue }
@@ -174,9 +177,7 @@ inline fn Conflicts.write_losses(
     if agrees and not is_dead { continue }
 
     // A rule that's around a dead one leaves nothing for the rules below it to take.
-    if is_dead and at > 0 and inquiry.solver.contains(source.shapes[inquiry.above[at - 1]], shape) {
-      break
-    }
+    if is_dead and at > 0 and inquiry.contains(inquiry.above[at - 1], loser) { break }
 
     if meetings.recent[winner % 256].winner != winner
         or not meetings.recent[winner % 256].foothold.has_same_zones(shape) {
@@ -203,7 +204,7 @@ inline fn Conflicts.write_losses(
     after_last = winner + 1
 
     // The winner lies inside a wider rule that still wins other parcels.
-    if not is_dead and inquiry.solver.contains(shape, source.shapes[winner]) {
+    if not is_dead and inquiry.contains(loser, winner) {
       findings.exceptions += 1
       if not @lists_exceptions { continue }
       writer.add("exception: ")

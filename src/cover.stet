@@ -30,9 +30,7 @@ simd fn write_rules(start: Size, end: Size, edit inquiry: Inquiry, edit writer: 
       continue
     }
 
-    inquiry.find_live_above(rule)
-    inquiry.solver.find_remainder(inquiry.source.shapes[rule], edit inquiry.above)
-    joiner.tidy(edit inquiry.solver.pieces, edit inquiry.solver.pools)
+    inquiry.find_winnings(rule, edit joiner)
     for piece in inquiry.solver.pieces {
       writer.add("  wins ")
       writer.add_conditions(piece, inquiry.solver.pools)

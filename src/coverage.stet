@@ -1,7 +1,9 @@
 // A first look at every rule, which finds the dead ones, and notes which need a closer look.
 import bitset { BitSet }
 import parallel
+import ./joining { Joiner }
 import ./pairs { Finder, Index }
+import ./parcels { Parcels, are_overlapping, is_in_order, lists }
 import ./shapes { Shape }
 import ./subtraction { Solver }
 import ./tables { Table }
@@ -17,9 +19,40 @@ pub type Coverage {
 }
 
 // The overlapping rules above each rule of a part, so that they needn't be searched for again.
-// Those for its rule r are `above[starts[r]..starts[r + 1]]`. If every rule overlapped every other,
-// these would outgrow any memory, so they stop at the rule that would take them past an average.
-type Overlaps { starts: List<u32> = [0], above: List<u32> = [] }
+// Those for rule `first + r` are `above[starts[r]..starts[r + 1]]`. If every rule overlapped every
+// other, these would outgrow any memory, so they stop at the rule that would take them past an
+// average.
+type Overlaps { first: Size, starts: List<u32> = [0], above: List<u32> = [] }
+
+spec fn Overlaps.is_right(self, rules: [Parcels]) -> Bool {
+  every at in 0..@starts.size - 1 {
+    @first + at < rules.size
+      and @starts[at] <= @starts[at + 1] <= @above.size
+      and are_overlapping(
+        @above[@starts[at]..@starts[at + 1]],
+        rules,
+        rules[@first + at],
+        0,
+        @first + at,
+      )
+  }
+}
+
+pub spec fn Coverage.is_of(self, source: Table) -> Bool {
+  @index.is_of(source)
+    and @is_dead.size == source.shapes.size
+    and every part in @overlaps { part.is_right(source.rules()) }
+}
+
+inline fn Overlaps.add(edit self, found: [u32]) {
+  claim @first == old @first and @above == old @above + found
+  claim @starts.size == old @starts.size + 1
+    and (old @starts).is_prefix_of(@starts)
+    and @starts[old @starts.size] == @above.size
+
+  @above.extend(found)
+  @starts.push(u32(@above.size))
+}
 
 const overlaps_per_rule = 8
 
@@ -32,6 +65,8 @@ pub const batch_weight = 2048
 pub fn part_bits(count: Size) -> Int { max(count / 100, 64).bit_width() }
 
 pub fn Coverage.of(source: Table) -> Coverage {
+  claim result.is_of(source)
+
   index = Index.of(source)
   count = source.shapes.size
   bits = part_bits(count)
@@ -47,7 +82,10 @@ pub fn Coverage.of(source: Table) -> Coverage {
   var rivals = BitSet.new()
   var echoed = BitSet.new()
   var overlaps = List<Overlaps>()
+  prove every each in surveys { each.overlaps.is_right(source.rules()) }
   for each in take surveys {
+    invariant every part in overlaps { part.is_right(source.rules()) }
+
     batch_starts.extend(each.batch_ends)
     for rule in each.rivals { rivals.add(rule) }
     for rule in each.echoed { echoed.add(rule) }
@@ -61,22 +99,30 @@ type Survey {
   batch_ends: List<Size> = [],
   rivals: List<Size> = [],
   echoed: List<Size> = [],
-  overlaps: Overlaps = Overlaps {},
+  overlaps: Overlaps,
 }
 
 simd fn survey(source: Table, index: Index, first: Size, edit is_dead: [Bool]) -> Survey {
+  proved require index.is_of(source)
+  claim result.overlaps.is_right(source.rules())
+
   var finder = Finder.new(source, index), solver = Solver.new(source), above = List<u32>()
-  var found = Survey {}, weight = 0, room = overlaps_per_rule * is_dead.size
+  var found = Survey { overlaps: Overlaps { first } }
+  var weight = 0
+  var room = overlaps_per_rule * is_dead.size
   end = first + is_dead.size
   var rivals = List.filled(end / 64 + 1, u64(0)), echoed = List.filled(end / 64 + 1, u64(0))
   found.overlaps.starts.reserve_exact(is_dead.size)
   for rule in first..end {
+    invariant solver.is_over(source) and identical(finder.source, source)
+    invariant found.overlaps.first == first and found.overlaps.is_right(source.rules())
+    invariant room < 0
+      or (found.overlaps.starts.size == rule - first + 1
+        and found.overlaps.starts[rule - first] == found.overlaps.above.size)
+
     finder.above(rule, edit solver, edit above)
     room -= above.size
-    if room >= 0 {
-      for other in above { found.overlaps.above.push(other) }
-      found.overlaps.starts.push(u32(found.overlaps.above.size))
-    }
+    if room >= 0 { found.overlaps.add(above) }
 
     is_hidden = not leaves_a_zone(source, rule, above, edit solver)
       and solver.any_piece(source.shapes[rule], edit above) is none
@@ -115,16 +161,20 @@ inline fn leaves_a_zone(source: Table, rule: Size, above: [u32], edit solver: So
 }
 
 // One thread's room to ask what rules really win.
-pub data Inquiry {
-  source: read Table,
-  coverage: read Coverage,
+pub type Inquiry {
+  pub readonly source: read Table,
+  pub readonly coverage: read Coverage,
+  pub readonly solver: Solver,
+  pub above: List<u32> = [],
   finder: Finder,
-  solver: Solver,
-  above: List<u32> = [],
   holes: List<u32> = [],
 }
+  claim @coverage.is_of(@source) and @solver.is_over(@source) and identical(@finder.source, @source)
 
 pub fn Inquiry.new(source: Table, coverage: Coverage) -> Inquiry {
+  proved require coverage.is_of(source)
+  claim identical(result.source, source) and identical(result.coverage, coverage)
+
   Inquiry {
     source,
     coverage,
@@ -133,30 +183,88 @@ pub fn Inquiry.new(source: Table, coverage: Coverage) -> Inquiry {
   }
 }
 
-// Sets `above` to the overlapping rules above this one that `keeps` is true for, in order.
-pub inline fn Inquiry.find_above(edit self, rule: Size, keeps: fn(u32) -> Bool) {
-  part = @coverage.overlaps[rule >> @coverage.part_bits]
-  at = rule & ((1 << @coverage.part_bits) - 1)
-  if at + 1 >= part.starts.size {
-    @search_above(rule)
-    @above.retain(keeps)
-    return
-  }
+// Sets `above` to the overlapping rules above this one, in order.
+pub inline fn Inquiry.find_above(edit self, rule: Size) {
+  claim rule < @source.shapes.size
+    and are_overlapping(@above, @source.rules(), @source.rules()[rule], 0, rule)
 
-  @above.clear()
-  for other in part.above[part.starts[at]..part.starts[at + 1]] {
-    if keeps(other) { @above.push(other) }
+  match @coverage.kept_above(rule) {
+    some(kept) => {
+      @above.clear()
+      @above.extend(kept)
+    }
+    none => @search_above(rule)
   }
 }
 
+inline fn Coverage.kept_above(self, rule: Size) -> [u32]? {
+  part = @overlaps[rule >> @part_bits]
+  at = rule - part.first
+  if at + 1 >= part.starts.size { return none }
+  part.above[part.starts[at]..part.starts[at + 1]]
+}
+
 simd fn Inquiry.search_above(edit self, rule: Size) {
+  claim rule < @source.shapes.size
+    and are_overlapping(@above, @source.rules(), @source.rules()[rule], 0, rule)
+
   @finder.above(rule, edit @solver, edit @above)
+}
+
+// `found` has just the live rules above this one that overlap it, in order.
+pub spec fn are_live_above(found: [u32], rules: [Parcels], is_dead: [Bool], rule: Int) -> Bool {
+  0 <= rule < rules.size
+    and is_dead.size == rules.size
+    and is_in_order(found)
+    and (every other in found {
+      other < rule and not is_dead[other] and rules[other].overlaps(rules[rule])
+    })
+    and every other in 0..rule {
+      is_dead[other] or not rules[other].overlaps(rules[rule]) or lists(found, other)
+    }
 }
 
 // Dead rules are left out, since others take all that they match.
 pub inline fn Inquiry.find_live_above(edit self, rule: Size) {
+  claim are_live_above(@above, @source.rules(), @coverage.is_dead, rule)
+
   is_dead = @coverage.is_dead[..]
-  @find_above(rule, other => not is_dead[other])
+  @find_above(rule)
+  @above.retain(other => not is_dead[other])
+}
+
+// Sets `below` to the overlapping rules below this one, dead or not, in order.
+pub inline fn Inquiry.find_below(edit self, rule: Size, edit below: List<u32>) {
+  claim rule < @source.shapes.size
+    and are_overlapping(
+      below,
+      @source.rules(),
+      @source.rules()[rule],
+      rule + 1,
+      @source.shapes.size,
+    )
+
+  @finder.overlapping(@source.shapes[rule], rule + 1, @source.shapes.size, edit @solver, edit below)
+}
+
+// Says whether one rule matches all that another does.
+pub inline fn Inquiry.contains(edit self, outer: Size, inner: Size) -> Bool {
+  claim max(outer, inner) < @source.shapes.size
+    and result == @source.rules()[outer].contains(@source.rules()[inner])
+
+  @solver.contains(@source.shapes[outer], @source.shapes[inner])
+}
+
+// Returns some parcels of the rule's that none in `above` matches, if there are any.
+pub inline fn Inquiry.piece_left(edit self, rule: Size) -> Shape? {
+  @solver.any_piece(@source.shapes[rule], edit @above)
+}
+
+// Sets the solver's pieces to all that the rule wins.
+pub inline fn Inquiry.find_winnings(edit self, rule: Size, edit joiner: Joiner) {
+  @find_live_above(rule)
+  @solver.find_remainder(@source.shapes[rule], edit @above)
+  joiner.tidy(edit @solver.pieces, edit @solver.pools)
 }
 
 // Returns some parcels that both rules match and that none of the first `count` in `above` does, if

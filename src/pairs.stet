@@ -5,11 +5,11 @@
 import masks
 import parallel
 import ./members { Members }
-import ./parcels { Extent, Ranks, Sets, set_at }
-import ./shapes { Reach, Shape }
+import ./parcels { Extent, Parcels, Ranks, Sets, are_overlapping, is_in_order, lists, set_at }
+import ./shapes { Reach, Shape, parcels_of }
 import ./subtraction { Solver }
 import ./tables { Table, Zones }
-import ./zone_sets { SetId, each_bit }
+import ./zone_sets { SetId }
 
 const lanes = 64
 const max_run = 64
@@ -174,6 +174,16 @@ inline fn either(a: Runs, b: Runs) -> Runs {
 
   var found = a
   for block in 0..lanes { found[block] |= b[block] }
+  found
+}
+
+inline fn both(a: Runs, b: Runs) -> Runs {
+  claim every run in 0..runs_in_group {
+    has_run(result, run) == (has_run(a, run) and has_run(b, run))
+  }
+
+  var found = a
+  for block in 0..lanes { found[block] &= b[block] }
   found
 }
 
@@ -348,13 +358,27 @@ simd fn runs_of(rules: [Shape], first: Size) -> (List<u32>, List<Shape>) {
 // any.
 type ZoneMatch { from: SetId = -1, to: SetId = -1, runs: Runs = [0; lanes], blocks: u64 = 0 }
 
-simd fn ZoneMatch.find(edit self, source: Table, group: Group, from: SetId, to: SetId) {
+spec fn ZoneMatch.has(self, run: Int) -> Bool {
+  has_run(@runs, run) and has_bit(@blocks, run / lanes)
+}
+
+spec fn ZoneMatch.is_right(self, index: Index, at: Int, sets: Sets) -> Bool {
+  every run in max(at * runs_in_group, 0)..min((at + 1) * runs_in_group, index.hulls.size) {
+    hull = index.hulls[run].parcels(sets)
+    if hull.from.overlaps(set_at(sets.from, @from)) and hull.to.overlaps(set_at(sets.to, @to)) {
+      @has(run - at * runs_in_group)
+    }
+  }
+}
+
+simd fn ZoneMatch.find(edit self, source: Table, index: Index, at: Size, from: SetId, to: SetId) {
+  proved require index.is_of(source)
+  claim @from == from and @to == to and @is_right(index, at, source.sets())
+
+  group = index.groups[at]
   (@from, @to) = (from, to)
   @runs = group.from.having(source.zones[0], from)
-  if @runs.any(word => word != 0) {
-    others = group.to.having(source.zones[1], to)
-    for block in 0..lanes { @runs[block] &= others[block] }
-  }
+  if @runs.any(word => word != 0) { @runs = both(@runs, group.to.having(source.zones[1], to)) }
 
   @blocks = masks.bitmask_x64(block => @runs[block] != 0)
 }
@@ -362,7 +386,7 @@ simd fn ZoneMatch.find(edit self, source: Table, group: Group, from: SetId, to: 
 // One thread's room to search in. It keeps each group's last match, for the next run of a card.
 // `near` has the rules that overlap the hull of those in `run_start..run_end`, and then those.
 pub type Finder {
-  source: read Table,
+  pub readonly source: read Table,
   index: read Index,
   matches: List<ZoneMatch>,
   run_start: Size = 0,
@@ -370,18 +394,93 @@ pub type Finder {
   near: List<u32> = [],
   near_ranges: List<Ranges<16>> = [],
 }
+  claim @index.is_of(@source) and @matches.size == @index.groups.size
+  claim every at, zones in @matches { zones.is_right(@index, at, @source.sets()) }
+  claim @run_end <= @run_start + 1 or are_near(@near, @near_ranges, @source, @run_start, @run_end)
 
 pub fn Finder.new(source: Table, index: Index) -> Finder {
+  proved require index.is_of(source)
+  claim identical(result.source, source)
+
   Finder { source, index, matches: List.filled(index.groups.size, ZoneMatch {}) }
 }
 
 // The lanes of block `at` whose numbers are in `start..end`.
 inline fn lanes_between(at: Int, start: Int, end: Int) -> u64 {
+  claim every k in 0..lanes { has_bit(result, k) == (start <= at * lanes + k < end) }
+
   lanes_below(end - at * lanes) & ~lanes_below(start - at * lanes)
 }
 
 inline fn lanes_below(limit: Int) -> u64 {
+  claim every k in 0..lanes { has_bit(result, k) == (k < limit) }
+
   if limit <= 0 { 0 } else if limit >= lanes { u64.max_value() } else { (u64(1) << limit) - 1 }
+}
+
+// One search of the index, for proofs.
+spec data Search {
+  starts: List<u32>,
+  hulls: List<Shape>,
+  shapes: List<Shape>,
+  sets: Sets,
+  wanted: Parcels,
+  start: Int,
+  end: Int,
+}
+
+spec fn Search.is_sound(self) -> Bool {
+  are_runs(@starts, @hulls, @shapes, @shapes.size) and @starts[0] == 0 and @start >= 0
+}
+
+// The run may have a rule that's wanted.
+spec fn Search.hits(self, run: Int) -> Bool {
+  0 <= run < min(@hulls.size, @starts.size - 1)
+    and @starts[run] < @end
+    and @start < @starts[run + 1]
+    and @hulls[run].parcels(@sets).overlaps(@wanted)
+}
+
+// All that's wanted has been found in the runs before this one.
+spec fn Search.has_reached(self, found: [u32], run: Int) -> Bool {
+  opaque
+  limit = @starts.get(run) else @shapes.size
+  are_overlapping(found, parcels_of(@shapes, @sets), @wanted, @start, min(limit, @end))
+}
+
+proof fn pass_over(search: Search, found: [u32], first: Int, end: Int) {
+  require search.is_sound(), 0 <= first <= end, search.has_reached(found, first)
+  require every run in first..end { not search.hits(run) }
+  decreases end - first
+  claim search.has_reached(found, end)
+
+  if first < end {
+    pass_over(search, found, first, end - 1)
+    unfold search.has_reached(found, end - 1)
+    unfold search.has_reached(found, end)
+  }
+}
+
+proof fn starts_rise(starts: [u32], count: Int) {
+  require 0 <= count <= starts.size, every run in 1..starts.size { starts[run - 1] < starts[run] }
+  decreases count
+  claim every later in 0..count {
+    every run in 0..later { starts[run] < starts[later] }
+  }
+
+  if count > 0 { starts_rise(starts, count - 1) }
+}
+
+spec fn Index.search(self, source: Table, shape: Shape, start: Int, end: Int) -> Search {
+  Search {
+    starts: @starts,
+    hulls: @hulls,
+    shapes: source.shapes,
+    sets: source.sets(),
+    wanted: shape.parcels(source.sets()),
+    start,
+    end,
+  }
 }
 
 // Sets `found` to the rules in `start..end` that overlap the shape, in order. Its zones are a
@@ -394,54 +493,180 @@ pub simd fn Finder.overlapping(
   edit solver: Solver,
   edit found: List<u32>,
 ) {
+  proved require solver.is_over(@source), shape.is_known(@source.sets())
+  claim solver.is_over(@source)
+  claim are_overlapping(found, @source.rules(), shape.parcels(@source.sets()), start, end)
+
   found.clear()
   if start >= end { return }
 
-  (index, rules, reach) = (@index, @source.shapes[..], shape.reach())
+  (index, reach) = (@index, shape.reach())
   first_run = if start == 0 { 0 } else { index.starts.partition_point(rule => rule <= start) - 1 }
   end_run = index.starts.partition_point(rule => rule < end)
   (first_block, end_block) = (first_run / lanes, end_run.ceil_div(lanes))
 
+  spec search = index.search(@source, shape, start, end)
+  proof unfold index.is_of(@source)
+  proof starts_rise(index.starts, index.starts.size)
+  prove search.is_sound() and first_run >= 0 and end_run >= first_run
+  prove every run in 0..index.hulls.size {
+    if search.hits(run) { first_run <= run < end_run }
+  }
+
+  proof pass_over(search, found, 0, first_block / lanes * runs_in_group)
   for at in first_block / lanes..end_block.ceil_div(lanes) {
+    invariant solver.is_over(@source) and search.has_reached(found, at * runs_in_group)
+    invariant @matches.size == index.groups.size
+    invariant every k, zones in @matches { zones.is_right(index, k, @source.sets()) }
+
     group = index.groups[at]
-    blocks = lanes_between(at, first_block, end_block)
+    var blocks = lanes_between(at, first_block, end_block)
       & masks.bitmask_x64(k => group.block_hulls.overlaps(k, reach))
-    if blocks == 0 { continue }
+    spec first = at * runs_in_group
+    prove every run in first..first + runs_in_group {
+      if search.hits(run) { has_bit(blocks, (run - first) / lanes) }
+    }
+
+    if blocks == 0 {
+      proof pass_over(search, found, first, first + runs_in_group)
+      continue
+    }
 
     edit zones = @matches[at]
     if zones.from != shape.zones(0) or zones.to != shape.zones(1) {
-      zones.find(@source, group, shape.zones(0), shape.zones(1))
+      zones.find(@source, index, at, shape.zones(0), shape.zones(1))
     }
 
-    each_bit(blocks & zones.blocks, block => {
+    prove every run in first..first + runs_in_group {
+      if search.hits(run) { zones.has(run - first) }
+    }
+
+    blocks &= zones.blocks
+    spec var done = 0
+    while blocks != 0 {
+      invariant 0 <= done <= lanes and every k in 0..done { not has_bit(blocks, k) }
+      invariant solver.is_over(@source) and search.has_reached(found, first + done * lanes)
+      invariant every run in first + done * lanes..first + runs_in_group {
+        if search.hits(run) { has_bit(blocks, (run - first) / lanes) }
+      }
+
+      block = masks.first_set_bit(blocks)
+      proof pass_over(search, found, first + done * lanes, first + block * lanes)
+      blocks = masks.clear_first_set_bit(blocks)
+      spec done = block + 1
+
       // A few runs are quicker to test one by one.
       var runs = zones.runs[block] & lanes_between(at * lanes + block, first_run, end_run)
+      prove every k in 0..lanes {
+        if search.hits(first + block * lanes + k) { has_bit(runs, k) }
+      }
+
       if runs.count_ones() > 3 {
         ranges = group.blocks[block]
+        prove every k in 0..lanes {
+          if search.hits(first + block * lanes + k) { reach.extent().overlaps(ranges.extent(k)) }
+        }
+
         runs &= masks.bitmask_x64(k => ranges.overlaps(k, reach))
       }
 
-      each_bit(runs, lane => {
-        run = at * runs_in_group + block * lanes + lane
-        hull = index.hulls[run]
-        if not reach.overlaps(hull) or not solver.zones_overlap(shape, hull) { return }
-        for rule in max(start, index.starts[run])..min(end, index.starts[run + 1]) {
-          if reach.overlaps(rules[rule]) { found.push(u32(rule)) }
-        }
-      })
-    })
+      index.add_runs(
+        @source,
+        at * runs_in_group + block * lanes,
+        runs,
+        shape,
+        reach,
+        start,
+        end,
+        edit solver,
+        edit found,
+      )
+    }
+
+    proof pass_over(search, found, first + done * lanes, first + runs_in_group)
   }
+
+  spec searched = end_block.ceil_div(lanes) * runs_in_group
+  proof pass_over(search, found, searched, max(searched, index.hulls.size))
+  proof unfold search.has_reached(found, max(searched, index.hulls.size))
+}
+
+// Adds what's wanted from the block that starts at run `first`. Only those in `runs` can have any.
+inline fn Index.add_runs(
+  self,
+  source: Table,
+  first: Size,
+  runs: u64,
+  shape: Shape,
+  reach: Reach,
+  start: Size,
+  end: Size,
+  edit solver: Solver,
+  edit found: List<u32>,
+) {
+  spec search = @search(source, shape, start, end)
+  proved require solver.is_over(source),
+    shape.is_known(source.sets()),
+    reach.extent() == shape.extent()
+  proved require search.is_sound(), search.has_reached(found, first)
+  proved require every k in 0..lanes {
+    if search.hits(first + k) { has_bit(runs, k) }
+  }
+
+  claim solver.is_over(source) and search.has_reached(found, first + lanes)
+
+  var left = runs
+  spec var next = Int(first)
+  while left != 0 {
+    invariant first <= next <= first + lanes and every k in 0..next - first { not has_bit(left, k) }
+    invariant solver.is_over(source) and search.has_reached(found, next)
+    invariant every run in next..first + lanes {
+      if search.hits(run) { has_bit(left, run - first) }
+    }
+
+    run = first + masks.first_set_bit(left)
+    proof pass_over(search, found, next, run)
+    left = masks.clear_first_set_bit(left)
+    spec next = run + 1
+
+    hull = @hulls[run]
+    prove hull.has_zones_of(source.shapes[@starts[run]]) and hull.is_known(source.sets())
+    prove hull.parcels(solver.sets()) == hull.parcels(source.sets())
+      and shape.parcels(solver.sets()) == search.wanted
+    if not reach.overlaps(hull) or not solver.zones_overlap(shape, hull) {
+      proof pass_over(search, found, run, run + 1)
+      continue
+    }
+
+    proof unfold search.has_reached(found, run)
+    prove every rule in @starts[run]..@starts[run + 1] {
+      source.rules()[rule].shares_zones(search.wanted)
+    }
+
+    for rule in max(start, @starts[run])..min(end, @starts[run + 1]) {
+      invariant are_overlapping(found, source.rules(), search.wanted, start, min(rule, end))
+
+      if reach.overlaps(source.shapes[rule]) { found.push(u32(rule)) }
+    }
+
+    proof unfold search.has_reached(found, run + 1)
+  }
+
+  proof pass_over(search, found, next, first + lanes)
 }
 
 // Sets `found` to the rules above this one that overlap it, in order. While it's asked about one
 // rule after another, it searches the index once for a whole run.
 pub inline fn Finder.above(edit self, rule: Size, edit solver: Solver, edit found: List<u32>) {
+  proved require solver.is_over(@source)
+  claim solver.is_over(@source) and rule < @source.shapes.size
+  claim are_overlapping(found, @source.rules(), @source.rules()[rule], 0, rule)
+
   shape = @source.shapes[rule]
   if not @run_start <= rule < @run_end {
-    is_going_down = rule == @run_end
-    (@run_start, @run_end) =
-      (rule, if is_going_down { end_of_run(@source.shapes, rule) } else { rule + 1 })
-    if @run_end > rule + 1 { @find_near(edit solver) }
+    end = if rule == @run_end { end_of_run(@source.shapes, rule) } else { rule + 1 }
+    (@run_start, @run_end) = (rule, rule + 1)
+    if end > rule + 1 { @find_near(end, edit solver) }
   }
 
   if @run_end == @run_start + 1 {
@@ -453,23 +678,135 @@ pub inline fn Finder.above(edit self, rule: Size, edit solver: Solver, edit foun
   count = @near.size - (@run_end - rule)
   reach = shape.reach()
   found.clear()
+  spec (rules, near) = (@source.rules(), @near)
+  proof unfold are_near(@near, @near_ranges, @source, @run_start, @run_end)
+  prove 0 <= count < near.size and near[count] == rule
+  prove every at in 0..count {
+    near[at] < rule
+      and rules[near[at]].overlaps(rules[rule])
+        == reach.extent().overlaps(@near_ranges[at / 16].extent(at % 16))
+  }
+
   for group in 0..count.ceil_div(16) {
+    invariant are_picked(found, near, min(group * 16, count), rules, rules[rule])
+
     ranges = @near_ranges[group]
-    overlapping = masks.bitmask_x16(k => ranges.overlaps(k, reach))
-    each_bit(
-      u64(overlapping) & lanes_below(count - group * 16),
-      k => found.push(@near[group * 16 + k]),
-    )
+    var left =
+      u64(masks.bitmask_x16(k => ranges.overlaps(k, reach))) & lanes_below(count - group * 16)
+    spec var next = group * 16
+    while left != 0 {
+      invariant group * 16 <= next <= min(group * 16 + 16, count)
+        and are_picked(found, near, next, rules, rules[rule])
+      invariant every k in 0..64 {
+        has_bit(left, k)
+          == (next <= group * 16 + k < min(group * 16 + 16, count)
+            and rules[near[group * 16 + k]].overlaps(rules[rule]))
+      }
+
+      at = group * 16 + masks.first_set_bit(left)
+      prove every k in next..at {
+        not has_bit(left, k - group * 16) and not rules[near[k]].overlaps(rules[rule])
+      }
+
+      found.push(@near[at])
+      left = masks.clear_first_set_bit(left)
+      spec next = at + 1
+    }
+
+    prove every k in next..min(group * 16 + 16, count) {
+      not has_bit(left, k - group * 16) and not rules[near[k]].overlaps(rules[rule])
+    }
+  }
+
+  prove every other in 0..rule {
+    if rules[other].overlaps(rules[rule]) {
+      any at in 0..count { near[at] == other }
+    }
   }
 }
 
-simd fn Finder.find_near(edit self, edit solver: Solver) {
-  rules = @source.shapes[..]
-  var near = @near.take()
-  @overlapping(hull_of(rules[@run_start..@run_end]), 0, @run_start, edit solver, edit near)
-  for rule in @run_start..@run_end { near.push(u32(rule)) }
+// `found` has those of the first `count` in `near` that overlap these parcels, in order.
+spec fn are_picked(
+  found: [u32],
+  near: [u32],
+  count: Int,
+  rules: [Parcels],
+  wanted: Parcels,
+) -> Bool {
+  0 <= count < near.size
+    and is_in_order(found)
+    and (every rule in found {
+      rule < near[count] and rule < rules.size and rules[rule].overlaps(wanted)
+    })
+    and every at in 0..count {
+      if near[at] < rules.size and rules[near[at]].overlaps(wanted) { lists(found, near[at]) }
+    }
+}
 
+spec fn are_near(near: [u32], ranges: [Ranges<16>], source: Table, start: Int, end: Int) -> Bool {
+  opaque
+  rules = source.rules()
+  0 <= start < end <= rules.size
+    and end - start <= near.size <= 16 * ranges.size
+    and is_in_order(near)
+    and (every rule in start..end {
+      near[near.size - (end - rule)] == rule
+        and source.shapes[rule].has_zones_of(source.shapes[start])
+    })
+    and (every at, rule in near {
+      rule < end
+        and rules[rule].shares_zones(rules[start])
+        and ranges[at / 16].extent(at % 16) == rules[rule].extent
+    })
+    and every rule in start..end {
+      every other in 0..rule {
+        if rules[other].overlaps(rules[rule]) { lists(near, other) }
+      }
+    }
+}
+
+// Makes the rules from `run_start` up to `end` the run.
+simd fn Finder.find_near(edit self, end: Size, edit solver: Solver) {
+  proved require solver.is_over(@source), @run_start + 1 == @run_end < end <= @source.shapes.size
+  proved require every rule in @run_start..end {
+    @source.shapes[rule].has_zones_of(@source.shapes[@run_start])
+  }
+
+  claim solver.is_over(@source) and @run_start == old @run_start and @run_end == end
+
+  (rules, start) = (@source.shapes[..], @run_start)
+  var near = @near.take()
+  hull = hull_of(rules[start..end])
+  @overlapping(hull, 0, start, edit solver, edit near)
+  spec (above, parcels) = (near, @source.rules())
+  for rule in start..end {
+    invariant near.size == above.size + rule - start and near[..above.size] == above
+    invariant every done in start..rule { near[above.size + done - start] == done }
+
+    near.push(u32(rule))
+  }
+
+  prove every at in above.size..near.size { near[at] == start + at - above.size }
   @near_ranges.grow_to(near.size.ceil_div(16), Ranges<16> { rows: [[0; 16]; 6] })
-  for at, rule in near { @near_ranges[at / 16].set(at % 16, rules[rule]) }
-  @near = near
+  for at, rule in near {
+    invariant near.size <= 16 * @near_ranges.size
+    invariant every done in 0..at {
+      @near_ranges[done / 16].extent(done % 16) == rules[near[done]].extent()
+    }
+
+    @near_ranges[at / 16].set(at % 16, rules[rule])
+  }
+
+  prove is_in_order(near)
+  prove every rule in near { rule < end and parcels[rule].shares_zones(parcels[start]) }
+  prove every rule in start..end { hull.extent().contains(rules[rule].extent()) }
+  prove every rule in start..end {
+    every other in 0..start {
+      if parcels[other].overlaps(parcels[rule]) { lists(above, other) }
+    }
+  }
+
+  prove every other in start..end { lists(near, other) }
+  prove are_near(near, @near_ranges, @source, start, end)
+  (@near, @run_end) = (near, end)
 }

@@ -152,3 +152,30 @@ pub spec fn is_without(parts: [Parcels], whole: Parcels, hole: Parcels) -> Bool 
 pub spec fn is_partition(parts: [Parcels], whole: Parcels) -> Bool {
   every point: Point { holders(parts, point) == Int(whole.has(point)) }
 }
+
+pub spec fn lists(positions: [u32], rule: Int) -> Bool {
+  any listed in positions { listed == rule }
+}
+
+pub spec fn is_in_order(positions: [u32]) -> Bool {
+  every later in 0..positions.size {
+    every at in 0..later { positions[at] < positions[later] }
+  }
+}
+
+// `found` has just the rules in `start..end` that overlap these parcels, in order.
+pub spec fn are_overlapping(
+  found: [u32],
+  rules: [Parcels],
+  wanted: Parcels,
+  start: Int,
+  end: Int,
+) -> Bool {
+  is_in_order(found)
+    and (every rule in found {
+      start <= rule < min(end, rules.size) and rules[rule].overlaps(wanted)
+    })
+    and every rule in max(start, 0)..min(end, rules.size) {
+      if rules[rule].overlaps(wanted) { lists(found, rule) }
+    }
+}

@@ -10,6 +10,8 @@ import ./tables { Table }
 
 // Says for each rule whether it's removable. Every dead rule is.
 pub fn find(source: Table, coverage: Coverage) -> List<Bool> {
+  proved require coverage.is_of(source)
+
   suspects = coverage.echoed.list().filter(rule => not coverage.is_dead[rule])
 
   // Each removal can only rule out others, so most rules can be ruled out first, on all cores.
@@ -30,9 +32,8 @@ pub fn find(source: Table, coverage: Coverage) -> List<Bool> {
 // outcome on the way. Even a dead rule is in the way, since it comes alive if this one goes.
 simd fn is_backed_up(edit inquiry: Inquiry, rule: Size, is_removable: [Bool]) -> Bool {
   source = inquiry.source
-  shape = source.shapes[rule]
   var below = List<u32>()
-  inquiry.finder.overlapping(shape, rule + 1, source.shapes.size, edit inquiry.solver, edit below)
+  inquiry.find_below(rule, edit below)
 
   // From here on, `above` has the rules that settle some of its parcels.
   inquiry.find_live_above(rule)
@@ -40,10 +41,10 @@ simd fn is_backed_up(edit inquiry: Inquiry, rule: Size, is_removable: [Bool]) ->
     if source.outcomes[other] != source.outcomes[rule] {
       if inquiry.shared_piece(rule, other, inquiry.above.size) is not none { return false }
     } else if not is_removable[other] {
-      if inquiry.solver.contains(source.shapes[other], shape) { return true }
+      if inquiry.contains(other, rule) { return true }
       inquiry.above.push(other)
     }
   }
 
-  inquiry.solver.any_piece(shape, edit inquiry.above) is none
+  inquiry.piece_left(rule) is none
 }

@@ -106,7 +106,14 @@ pub type Solver {
 
 const usual_pool_bytes = 1 << 16
 
+// It subtracts the table's rules, and its pools start with the table's sets.
+pub spec fn Solver.is_over(self, source: Table) -> Bool {
+  @rules == source.shapes and given_to(@pools) == source.sets()
+}
+
 pub fn Solver.new(source: Table) -> Solver {
+  claim result.is_over(source)
+
   Solver.over(source, source.zones[0].sets, source.zones[1].sets)
 }
 

@@ -68,6 +68,8 @@ pub spec fn sets_of(pools: [Pool; 2]) -> Sets {
 }
 
 pub spec fn given_to(pools: [Pool; 2]) -> Sets {
+  claim sets_of(pools).extends(result)
+
   Sets { from: pools[0].given_sets(), to: pools[1].given_sets() }
 }
 
