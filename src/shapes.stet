@@ -41,6 +41,10 @@ pub spec fn parcels_of(shapes: [Shape], sets: Sets) -> [Parcels] {
   shapes.map(shape => shape.parcels(sets))
 }
 
+pub spec fn are_proper(shapes: [Shape], sets: Sets) -> Bool {
+  every shape in shapes { shape.is_proper(sets) }
+}
+
 // More sets don't change what these shapes mean.
 pub proof fn parcels_stay(shapes: [Shape], earlier: Sets, sets: Sets) {
   require sets.extends(earlier), every shape in shapes { shape.is_proper(earlier) }

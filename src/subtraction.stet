@@ -4,11 +4,11 @@
 // makes every choice just as src/plain/subtraction does, down to the order that holes are left in.
 import masks
 import ./markings { Marking, holds_outside, touches_inside, touches_outside }
-import ./members { counts_decide }
-import ./parcels { Point, Sets, holders, is_partition, is_without }
+import ./members { Members, counts_decide }
+import ./parcels { Point, Sets, holders, is_partition, is_without, set_at }
 import ./patches { Patch }
 import ./ranges { Range }
-import ./shapes { Reach, Shape, are_outside, outside_is_left, parcels_of, parcels_stay }
+import ./shapes { Reach, Shape, are_outside, are_proper, outside_is_left, parcels_of, parcels_stay }
 import ./tables { Scale, Table }
 import ./zone_pool { Pool, given_to, have_grown, sets_of }
 import ./zone_sets { SetId, Store, each_bit }
@@ -282,19 +282,71 @@ inline fn Solver.has_too_many_sets(self) -> Bool {
   @pools[0].bytes() + @pools[1].bytes() > @max_pool_bytes
 }
 
+// The pieces that have been found, and those that are waiting, keep their parcels.
 fn Solver.drop_unused_sets(edit self) {
-  for axis, edit pool in @pools {
-    pool.keep_only(renumber => {
-      for edit piece in @pieces { piece = piece.with_zones(axis, renumber(piece.zones(axis))) }
-      for edit piece in @stack.pieces[..@stack.size] {
-        piece = piece.with_zones(axis, renumber(piece.zones(axis)))
-      }
-    })
+  spec sets = (old self).sets()
+  proved require are_proper(@pieces, sets), are_proper(@stack.waiting(), sets)
+  claim given_to(@pools) == given_to(old @pools)
+    and @stack.waiting_turns() == (old @stack).waiting_turns()
+  claim are_proper(@pieces, @sets())
+    and parcels_of(@pieces, @sets()) == parcels_of(old @pieces, sets)
+  claim are_proper(@stack.waiting(), @sets())
+    and parcels_of(@stack.waiting(), @sets()) == parcels_of((old @stack).waiting(), sets)
+
+  keep_zones(0, edit @pools[0], edit @pieces, edit @stack.pieces[..@stack.size])
+  keep_zones(1, edit @pools[1], edit @pieces, edit @stack.pieces[..@stack.size])
+  prove every at, piece in @pieces {
+    piece.is_known(@sets()) and piece.parcels(@sets()) == (old @pieces)[at].parcels(sets)
+  }
+
+  prove every at in 0..@stack.size {
+    @stack.pieces[at].is_known(@sets())
+      and @stack.pieces[at].parcels(@sets()) == (old @stack.pieces)[at].parcels(sets)
   }
 
   // The longer this took, the longer until it's done again.
   kept = @pools[0].bytes() + @pools[1].bytes() + (@pieces.size + @stack.size) * 32
   @max_pool_bytes = usual_pool_bytes + 2 * kept
+}
+
+// Has one column's pool drop the sets that none of these shapes has.
+fn keep_zones(axis: Int, edit pool: Pool, edit found: [Shape], edit waiting: [Shape]) {
+  require 0 <= axis < 2
+  proved require every shape in found { pool.knows(shape.lanes[6 + axis]) }
+  proved require every shape in waiting { pool.knows(shape.lanes[6 + axis]) }
+  claim pool.given_sets() == (old pool).given_sets()
+  claim are_renumbered(found, pool.sets(), old found, (old pool).sets(), axis)
+  claim are_renumbered(waiting, pool.sets(), old waiting, (old pool).sets(), axis)
+
+  var ids = found.map(shape => shape.zones(axis)) + waiting.map(shape => shape.zones(axis))
+  pool.keep_only(edit ids)
+  set_zones(axis, ids[..found.size], edit found)
+  set_zones(axis, ids[found.size..], edit waiting)
+}
+
+fn set_zones(axis: Int, ids: [SetId], edit shapes: [Shape]) {
+  require 0 <= axis < 2, ids.size == shapes.size
+  claim every at, shape in shapes {
+    every k in 0..8 {
+      shape.lanes[k] == if k == 6 + axis { ids[at] } else { (old shapes)[at].lanes[k] }
+    }
+  }
+
+  for at, edit shape in shapes { shape.lanes[6 + axis] = ids[at] }
+}
+
+spec fn are_renumbered(
+  shapes: [Shape],
+  sets: [Members],
+  earlier: [Shape],
+  earlier_sets: [Members],
+  axis: Int,
+) -> Bool {
+  0 <= axis < 2 and shapes.size == earlier.size and every at, shape in shapes {
+    shape.extent() == earlier[at].extent()
+      and shape.lanes[7 - axis] == earlier[at].lanes[7 - axis]
+      and sets.get(shape.lanes[6 + axis]) == set_at(earlier_sets, earlier[at].lanes[6 + axis])
+  }
 }
 
 // Moves the holes that overlap the piece to the front, and counts them. Returns none as soon as it

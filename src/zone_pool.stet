@@ -287,11 +287,20 @@ pub fn Pool.add(edit self, bits: Bits) -> SetId {
 // Roughly how many bytes the sets that it has made take.
 pub inline fn Pool.bytes(self) -> Int { @made.bytes() }
 
-// Drops the sets that it has made, except those that `keep` passes to the function that it's given.
-// That returns a set's new id.
-pub fn Pool.keep_only(edit self, keep: fn(fn(SetId) -> SetId)) {
+// Drops the sets that it has made, except these, which may get new ids.
+pub fn Pool.keep_only(edit self, edit ids: [SetId]) {
+  spec sets = (old self).sets()
+  proved require every id in ids { @knows(id) }
+  claim every at, id in ids { @knows(id) and @sets()[id] == sets[(old ids)[at]] }
+
   var kept = Store.new()
-  keep(id => if id < @given.size() { id } else { kept.add_after(@given, @bits(id)) })
+  for at in 0..ids.size {
+    invariant every k in at..ids.size { ids[k] == (old ids)[k] }
+    invariant every k in 0..at { (@given.sets + kept.sets).get(ids[k]) == sets[(old ids)[k]] }
+
+    if ids[at] >= @given.size() { ids[at] = kept.add_after(@given, @bits(ids[at])) }
+  }
+
   @made = kept
   @answers.fill(no_answer)
   @era += 1

@@ -73,10 +73,7 @@ test "a set that's kept has the same zones under its new id" {
   _ = pool.shared(pool.add(draft_of(BitSet.of([9])).bits()), given)
 
   var ids = [given, pool.add(draft_of(BitSet.of([2, 3, 99])).bits())]
-  pool.keep_only(renumber => {
-    for edit id in ids { id = renumber(id) }
-  })
-
+  pool.keep_only(edit ids)
   expect ids == [0, 1] and plain(pool.bits(ids[1])).list() == [2, 3, 99]
   expect pool.shared(ids[1], given) == 2
 }
