@@ -7,13 +7,13 @@ import ./parcels { Extent, Point, Ranks }
 // larger box. A hole's key has its number in the top ten bits.
 pub type Key = u64
 
-pub const field_bits = 9
+const field_bits = 9
 const ones: u64 = 0b000000001_000000001_000000001_000000001_000000001_000000001
 const low_fields: u64 = 0b000000000_011111111_000000000_011111111_000000000_011111111
 const fields = ones * 255
 const spares = ones * 256
 
-pub inline fn shift_of(axis: Int) -> Int { (2 - axis) * 2 * field_bits }
+inline fn shift_of(axis: Int) -> Int { (2 - axis) * 2 * field_bits }
 
 pub inline fn low_of(key: Key, axis: Int) -> Int {
   require 0 <= axis < 3
@@ -30,6 +30,23 @@ pub inline fn high_of(key: Key, axis: Int) -> Int {
 }
 
 pub inline fn number_of(key: Key) -> Int { Int(key >> (6 * field_bits)) }
+
+// The key whose ranges start at the first three of these ranks, and stop before the others.
+pub inline fn of_cuts(cuts: [u8; 6], number: Int) -> Key {
+  require 0 <= number < 1024
+  proved require cuts[3] > 0, cuts[4] > 0, cuts[5] > 0
+  claim is_key(result) and number_of(result) == number
+  claim every axis in 0..3 {
+    extent_of(result).along(axis) == Ranks { low: cuts[axis], high: cuts[3 + axis] - 1 }
+  }
+
+  var key = u64(number) << (6 * field_bits)
+  for axis in 0..3 {
+    key |= (u64(cuts[axis]) | ((256 - u64(cuts[3 + axis])) << field_bits)) << shift_of(axis)
+  }
+
+  key
+}
 
 pub spec fn field(key: Key, number: Int) -> Int {
   require 0 <= number < 6

@@ -1,5 +1,5 @@
 // What a shape means, for proofs: a box of parcels.
-import ./members { Members }
+import ./members { Members, counts_decide }
 
 // One parcel: the ranks of its weight, size and value, and the numbers of its from and to.
 pub data Point { ranks: [Int; 3], zones: [Int; 2] }
@@ -178,4 +178,76 @@ pub spec fn are_overlapping(
     and every rule in max(start, 0)..min(end, rules.size) {
       if rules[rule].overlaps(wanted) { lists(found, rule) }
     }
+}
+
+// How many pairs of a from and a to are in both.
+pub spec fn Parcels.shared_pairs(self, other: Parcels) -> Int {
+  @from.shared(other.from) * @to.shared(other.to)
+}
+
+// The code compares only these products. This is what they say about the zones.
+pub proof fn pairs_decide(piece: Parcels, hole: Parcels) {
+  require piece.is_proper(), max(piece.from.limit(), piece.to.limit()) <= Int.max_value()
+  claim piece.shared_pairs(hole) >= 0 and (piece.shared_pairs(hole) > 0) == piece.shares_zones(hole)
+  claim (piece.shared_pairs(hole) == piece.shared_pairs(piece))
+    == (hole.from.contains(piece.from) and hole.to.contains(piece.to))
+
+  counts_decide(piece.from, hole.from)
+  counts_decide(piece.to, hole.to)
+  counts_decide(piece.from, piece.from)
+  counts_decide(piece.to, piece.to)
+}
+
+// Only the first `count` items may have changed places.
+pub spec fn is_reordered<T: Exact>(items: [T], earlier: [T], count: Int) -> Bool {
+  items.size == earlier.size
+    and 0 <= count <= items.size
+    and (every at in count..items.size { identical(items[at], earlier[at]) })
+    and (every at in 0..count {
+      any k in 0..count { identical(items[at], earlier[k]) }
+    })
+    and every at in 0..count {
+      any k in 0..count { identical(earlier[at], items[k]) }
+    }
+}
+
+// One of these rules matches the parcel.
+pub spec fn is_taken(rules: [Parcels], holes: [u32], point: Point) -> Bool {
+  any hole in holes { hole < rules.size and rules[hole].has(point) }
+}
+
+// Each parcel of `whole` that no hole takes is in just one of the pieces, and no other is in any.
+pub spec fn is_remainder(
+  pieces: [Parcels],
+  whole: Parcels,
+  rules: [Parcels],
+  holes: [u32],
+) -> Bool {
+  every point: Point {
+    holders(pieces, point) == Int(whole.has(point) and not is_taken(rules, holes, point))
+  }
+}
+
+pub proof fn swap_reorders<T: Exact>(items: [T], earlier: [T], first: Int, last: Int) {
+  spec swapped = items.with_item_at(last, items[first]).with_item_at(first, items[last])
+
+  require is_reordered(items, earlier, last), 0 <= first <= last < items.size
+
+  claim is_reordered(swapped, earlier, last + 1)
+
+  prove is_reordered(swapped, items, last + 1)
+  reordered_twice(items, items, earlier, 0, last)
+  prove is_reordered(items, earlier, last + 1)
+  reordered_twice(swapped, items, earlier, last + 1, last + 1)
+}
+
+pub proof fn reordered_twice<T: Exact>(
+  items: [T],
+  between: [T],
+  earlier: [T],
+  fewer: Int,
+  count: Int,
+) {
+  require is_reordered(between, earlier, count), is_reordered(items, between, fewer), fewer <= count
+  claim is_reordered(items, earlier, count)
 }

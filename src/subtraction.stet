@@ -491,7 +491,7 @@ inline fn width(ranks: [Range], shape: Shape, axis: Int) -> F64 {
   F64(ranks[shape.high(axis)].high - ranks[shape.low(axis)].low) + 1.0
 }
 
-const many = 64
+pub const many = 64
 
 // With a rule for each of thousands of postal codes, taking the holes out one by one would go
 // through all the others each time. So such a piece is first cut into halves of its zones.

@@ -53,7 +53,12 @@ spec fn Answer.is_right(self, sets: [Members]) -> Bool {
 }
 
 // Each id's set. The table's come first.
-pub spec fn Pool.sets(self) -> [Members] { @given.sets + @made.sets }
+pub spec fn Pool.sets(self) -> [Members] {
+  claim every set in result { set.limit() <= Int.max_value() }
+
+  @given.sets + @made.sets
+}
+
 pub spec fn Pool.given_sets(self) -> [Members] { @given.sets }
 pub spec fn Pool.knows(self, id: Int) -> Bool { 0 <= id < @sets().size }
 
