@@ -3,7 +3,7 @@ import bitset { BitSet }
 import parallel
 import ./joining { Joiner }
 import ./pairs { Finder, Index }
-import ./parcels { Parcels, are_overlapping, is_in_order, lists }
+import ./parcels { Parcels, Point, are_overlapping, is_in_order, is_reordered, is_taken, lists }
 import ./shapes { Shape }
 import ./subtraction { Solver }
 import ./tables { Table }
@@ -257,6 +257,23 @@ pub inline fn Inquiry.contains(edit self, outer: Size, inner: Size) -> Bool {
 
 // Returns some parcels of the rule's that none in `above` matches, if there are any.
 pub inline fn Inquiry.piece_left(edit self, rule: Size) -> Shape? {
+  spec rules = (old @source).rules()
+  proved require every other in @above { other < rules.size }
+  claim rule < rules.size and is_reordered(@above, old @above, @above.size)
+  claim if result is some(piece) {
+    piece.is_proper(@solver.sets()) and every point: Point {
+      if piece.parcels(@solver.sets()).has(point) {
+        rules[rule].has(point) and not is_taken(rules, old @above, point)
+      }
+    }
+  }
+
+  claim if result is none {
+    every point: Point {
+      if rules[rule].has(point) { is_taken(rules, old @above, point) }
+    }
+  }
+
   @solver.any_piece(@source.shapes[rule], edit @above)
 }
 
@@ -270,6 +287,23 @@ pub inline fn Inquiry.find_winnings(edit self, rule: Size, edit joiner: Joiner) 
 // Returns some parcels that both rules match and that none of the first `count` in `above` does, if
 // there are any.
 pub simd fn Inquiry.shared_piece(edit self, a: Size, b: Size, count: Size) -> Shape? {
+  spec rules = (old @source).rules()
+  proved require a < rules.size, b < rules.size, rules[a].overlaps(rules[b])
+  proved require count <= @above.size, every other in @above { other < rules.size }
+  claim if result is some(piece) {
+    piece.is_proper(@solver.sets()) and every point: Point {
+      if piece.parcels(@solver.sets()).has(point) {
+        rules[a].has(point) and rules[b].has(point) and not is_taken(rules, @above[..count], point)
+      }
+    }
+  }
+
+  claim if result is none {
+    every point: Point {
+      if rules[a].has(point) and rules[b].has(point) { is_taken(rules, @above[..count], point) }
+    }
+  }
+
   @holes.clear()
   @holes.extend(@above[..count])
   both = @solver.intersection(@source.shapes[a], @source.shapes[b])

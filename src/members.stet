@@ -43,6 +43,10 @@ pub spec fn Members.is_part(self, set: Members, other: Members, is_inside: Bool)
   }
 }
 
+pub spec fn Members.is_same(self, other: Members) -> Bool {
+  every zone: Int { @has(zone) == other.has(zone) }
+}
+
 pub spec fn shared_below(a: Members, b: Members, limit: Int) -> Int {
   decreases limit
   claim result >= 0

@@ -88,6 +88,19 @@ pub spec fn Parcels.contains(self, other: Parcels) -> Bool {
   @extent.contains(other.extent) and @from.contains(other.from) and @to.contains(other.to)
 }
 
+// These are the parcels of `whole` that are in the hole's zones of one column, or that aren't.
+pub spec fn Parcels.is_cut_from(
+  self,
+  whole: Parcels,
+  hole: Parcels,
+  axis: Int,
+  is_inside: Bool,
+) -> Bool {
+  @extent == whole.extent
+    and @zones(1 - axis) == whole.zones(1 - axis)
+    and @zones(axis).is_part(whole.zones(axis), hole.zones(axis), is_inside)
+}
+
 // Comparing column by column says just what the parcels themselves do.
 pub proof fn columns_decide(a: Parcels, b: Parcels) {
   require a.is_proper(), b.is_proper()
