@@ -1,9 +1,11 @@
 // A first look at every rule, which finds the dead ones, and notes which need a closer look.
 import bitset { BitSet }
 import parallel
+import ./first_match { are_dead, are_live_above, overlaps_are_enough, wins, wins_nothing }
 import ./joining { Joiner }
+import ./members { too_few_leave_one }
 import ./pairs { Finder, Index }
-import ./parcels { Parcels, Point, are_overlapping, is_in_order, is_reordered, is_taken, lists }
+import ./parcels { Parcels, Point, are_overlapping, has_a_parcel, is_reordered, is_taken }
 import ./shapes { Shape }
 import ./subtraction { Solver }
 import ./tables { Table }
@@ -40,7 +42,7 @@ spec fn Overlaps.is_right(self, rules: [Parcels]) -> Bool {
 
 pub spec fn Coverage.is_of(self, source: Table) -> Bool {
   @index.is_of(source)
-    and @is_dead.size == source.shapes.size
+    and are_dead(@is_dead, source.rules())
     and every part in @overlaps { part.is_right(source.rules()) }
 }
 
@@ -72,11 +74,12 @@ pub fn Coverage.of(source: Table) -> Coverage {
   bits = part_bits(count)
   bounds = List.filled_by(count.ceil_div(1 << bits) + 1, part => min(part << bits, count))
   var is_dead = List.filled(count, false)
-  surveys = parallel.map_parts(
-    edit is_dead,
-    bounds,
-    (part, edit own) => survey(source, index, bounds[part], edit own),
-  )
+  prove bounds[0] == 0 and bounds[bounds.size - 1] == count
+  surveys = parallel.map_parts(edit is_dead, bounds, (part, edit own) => {
+    invariant every rule in 0..bounds[part] { is_dead[rule] == wins_nothing(source.rules(), rule) }
+
+    survey(source, index, bounds[part], edit own)
+  })
 
   var batch_starts: List<Size> = [0]
   var rivals = BitSet.new()
@@ -105,6 +108,7 @@ type Survey {
 simd fn survey(source: Table, index: Index, first: Size, edit is_dead: [Bool]) -> Survey {
   proved require index.is_of(source)
   claim result.overlaps.is_right(source.rules())
+  claim every at in 0..is_dead.size { is_dead[at] == wins_nothing(source.rules(), first + at) }
 
   var finder = Finder.new(source, index), solver = Solver.new(source), above = List<u32>()
   var found = Survey { overlaps: Overlaps { first } }
@@ -115,6 +119,10 @@ simd fn survey(source: Table, index: Index, first: Size, edit is_dead: [Bool]) -
   found.overlaps.starts.reserve_exact(is_dead.size)
   for rule in first..end {
     invariant solver.is_over(source) and identical(finder.source, source)
+    invariant every at in 0..rule - first {
+      is_dead[at] == wins_nothing(source.rules(), first + at)
+    }
+
     invariant found.overlaps.first == first and found.overlaps.is_right(source.rules())
     invariant room < 0
       or (found.overlaps.starts.size == rule - first + 1
@@ -124,8 +132,7 @@ simd fn survey(source: Table, index: Index, first: Size, edit is_dead: [Bool]) -
     room -= above.size
     if room >= 0 { found.overlaps.add(above) }
 
-    is_hidden = not leaves_a_zone(source, rule, above, edit solver)
-      and solver.any_piece(source.shapes[rule], edit above) is none
+    is_hidden = is_covered(source, rule, edit above, edit solver)
     is_dead[rule - first] = is_hidden
 
     outcome = source.outcomes[rule]
@@ -147,14 +154,62 @@ simd fn survey(source: Table, index: Index, first: Size, edit is_dead: [Bool]) -
   found
 }
 
+// Says whether the rules above take all of this one's parcels. It changes their order.
+inline fn is_covered(source: Table, rule: Size, edit above: [u32], edit solver: Solver) -> Bool {
+  spec rules = source.rules()
+  proved require solver.is_over(source),
+    rule < rules.size,
+    are_overlapping(above, rules, rules[rule], 0, rule)
+  claim solver.is_over(source) and result == wins_nothing(rules, rule)
+
+  proof overlaps_are_enough(above, rules, rule)
+  if leaves_a_zone(source, rule, above, edit solver) { return false }
+  prove source.shapes[rule].is_proper(solver.sets())
+    and source.shapes[rule].parcels(solver.sets()) == rules[rule]
+  piece = solver.any_piece(source.shapes[rule], edit above) else return true
+  proof has_a_parcel(piece.parcels(solver.sets()))
+  prove every point: Point {
+    if piece.parcels(solver.sets()).has(point) { wins(rules, rule, point) }
+  }
+
+  false
+}
+
 // Says whether the rules above have too few of its destinations, between them, to hide a rule.
 inline fn leaves_a_zone(source: Table, rule: Size, above: [u32], edit solver: Solver) -> Bool {
+  spec rules = source.rules()
+  proved require solver.is_over(source),
+    rule < rules.size,
+    every other in above { other < rules.size }
+  claim solver.is_over(source)
+  claim if result {
+    any point: Point { rules[rule].has(point) and not is_taken(rules, above, point) }
+  }
+
+  proof has_a_parcel(rules[rule])
   if above.is_empty() { return true }
+  spec (own, others) = (rules[rule], above.map(other => rules[other].to))
   zones = source.shapes[rule].zones(1)
   var left = solver.pools[1].count(zones)
-  for other in above {
+  for at, other in above {
+    invariant solver.is_over(source) and left == own.to.count() - own.to.shared_with_all(others, at)
+    invariant at == 0 or left > 0
+
+    prove source.shapes[other].is_known(source.sets())
+      and solver.sets().to[zones] == own.to
+      and solver.sets().to[source.shapes[other].zones(1)] == others[at]
     left -= solver.pools[1].shared(zones, source.shapes[other].zones(1))
     if left <= 0 { return false }
+  }
+
+  proof too_few_leave_one(own.to, others)
+  prove every point: Point {
+    every zone: Int {
+      if own.has(point) and own.to.has(zone) and (every other in others { not other.has(zone) }) {
+        moved = Point { ..point, zones: [point.zones[0], zone] }
+        own.has(moved) and not is_taken(rules, above, moved)
+      }
+    }
   }
 
   true
@@ -209,19 +264,6 @@ simd fn Inquiry.search_above(edit self, rule: Size) {
     and are_overlapping(@above, @source.rules(), @source.rules()[rule], 0, rule)
 
   @finder.above(rule, edit @solver, edit @above)
-}
-
-// `found` has just the live rules above this one that overlap it, in order.
-pub spec fn are_live_above(found: [u32], rules: [Parcels], is_dead: [Bool], rule: Int) -> Bool {
-  0 <= rule < rules.size
-    and is_dead.size == rules.size
-    and is_in_order(found)
-    and (every other in found {
-      other < rule and not is_dead[other] and rules[other].overlaps(rules[rule])
-    })
-    and every other in 0..rule {
-      is_dead[other] or not rules[other].overlaps(rules[rule]) or lists(found, other)
-    }
 }
 
 // Dead rules are left out, since others take all that they match.

@@ -145,3 +145,47 @@ proof fn one_more_bit(word: u64, bit: Int) {
   require 0 <= bit < 64
   claim ones_below(word, bit + 1) == ones_below(word, bit) + Int(has_bit(word, bit))
 }
+
+spec fn total_shared(set: Members, others: [Members], count: Int, limit: Int) -> Int {
+  decreases count
+
+  if not 0 < count <= others.size { return 0 }
+  total_shared(set, others, count - 1, limit) + shared_below(set, others[count - 1], limit)
+}
+
+// What the first `count` of the others share with the set, added up.
+pub spec fn Members.shared_with_all(self, others: [Members], count: Int) -> Int {
+  total_shared(self, others, count, @limit())
+}
+
+// Sets that have too few of its zones between them leave one out.
+pub proof fn too_few_leave_one(set: Members, others: [Members]) {
+  require set.limit() <= Int.max_value(), set.shared_with_all(others, others.size) < set.count()
+  claim any zone: Int {
+    set.has(zone) and every other in others { not other.has(zone) }
+  }
+
+  leave_one_below(set, others, set.limit())
+}
+
+proof fn leave_one_below(set: Members, others: [Members], limit: Int) {
+  decreases limit
+  claim shared_below(set, set, limit) <= total_shared(set, others, others.size, limit)
+    or any zone in 0..limit {
+      set.has(zone) and every other in others { not other.has(zone) }
+    }
+
+  if limit > 0 { leave_one_below(set, others, limit - 1) }
+  total_grows(set, others, others.size, limit)
+}
+
+proof fn total_grows(set: Members, others: [Members], count: Int, limit: Int) {
+  require 0 <= count <= others.size
+  decreases count
+  claim total_shared(set, others, count, limit) >= 0
+  claim total_shared(set, others, count, limit)
+    >= total_shared(set, others, count, limit - 1)
+      + Int(set.has(limit - 1) and any at in 0..count { others[at].has(limit - 1) })
+
+  if count > 0 { total_grows(set, others, count - 1, limit) }
+}

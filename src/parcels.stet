@@ -134,6 +134,13 @@ pub proof fn columns_decide(a: Parcels, b: Parcels) {
   }
 }
 
+pub proof fn has_a_parcel(parcels: Parcels) {
+  require parcels.is_proper()
+  claim any point: Point { parcels.has(point) }
+
+  columns_decide(parcels, parcels)
+}
+
 // Each id's set of zones, in the two columns.
 pub spec data Sets { from: List<Members>, to: List<Members> }
 
