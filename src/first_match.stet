@@ -90,3 +90,22 @@ pub proof fn live_are_enough(
     }
   }
 }
+
+// The outcome that a parcel gets from the rules in `start..`, leaving out those that are deleted.
+pub spec fn outcome_from(
+  rules: [Parcels],
+  outcomes: [u32],
+  deleted: [Bool],
+  start: Int,
+  point: Point,
+) -> u32? {
+  decreases rules.size - start
+
+  if not 0 <= start < rules.size { return none }
+  if rules[start].has(point) and deleted.get(start) != true { return outcomes.get(start) }
+  outcome_from(rules, outcomes, deleted, start + 1, point)
+}
+
+pub spec fn is_among(chosen: [Bool], allowed: [Bool]) -> Bool {
+  every rule, is_chosen in chosen { not is_chosen or allowed.get(rule) == true }
+}
