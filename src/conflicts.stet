@@ -1,21 +1,80 @@
 // Finds and reports the earlier rules that take a rule's parcels.
-import bitset { BitSet }
+part proofs/conflicts
+
 import parallel
 import ./coverage { Coverage, Inquiry, part_bits }
+import ./first_match {
+  are_dead, are_live_above, can_pass, can_rise, is_among, live_are_enough, overlaps_are_enough,
+  shows_loss, takes_from, winner_among, wins, wins_nothing,
+}
 import ./merges
+import ./parcels { Parcels, Point, Sets, lists }
 import ./phrases { Writer }
 import ./shapes { Shape }
 import ./strings { Buffer, Span }
 import ./tables { Table }
-import ./zone_sets { Store }
+import ./zone_pool { Pool, given_to, sets_of }
+import ./zone_sets { SetId, Store }
 
-// Some of the parcels that each live rival wins, in order, counting through the parts. `rivals` has
-// a bit for each of those rules, and `counts` has how many are in the words before each.
-pub type Footholds {
-  rivals: List<u64>,
-  counts: List<Int>,
-  parts: List<FootholdPart>,
-  part_bits: Int,
+// Numbers some rules in order. `words` has a bit for each, and `counts` has how many are in the
+// words before each.
+type Numbering { words: List<u64>, counts: List<Int> }
+
+fn Numbering.of(rules: [Size], rule_count: Size) -> Numbering {
+  proved require every later in 0..rules.size {
+    every at in 0..later { rules[at] < rules[later] }
+  }
+
+  claim result.numbers(rules, rules.size)
+
+  size = rule_count.ceil_div(64)
+  var found = Numbering { words: List.filled(size, u64(0)), counts: List.filled(size, 0) }
+  for at, rule in rules {
+    invariant found.numbers(rules, at)
+    invariant every word in 0..size {
+      found.words[word] == 0 or (at > 0 and word <= rules[at - 1] / 64)
+    }
+
+    invariant at == 0
+      or (rules[at - 1] / 64 < size
+        and found.words[rules[at - 1] / 64] != 0
+        and found.counts[rules[at - 1] / 64] + found.words[rules[at - 1] / 64].count_ones() == at)
+
+    spec before = found
+    prove every bit in rule % 64..64 { not before.has(rule / 64 * 64 + bit) }
+    if found.words[rule / 64] == 0 { found.counts[rule / 64] = at }
+    proof highest_bit(found.words[rule / 64], rule % 64)
+    found.words[rule / 64] |= u64(1) << (rule % 64)
+    prove found.number(rule) == at
+    prove every other in 0..64 * size { other == rule or found.has(other) == before.has(other) }
+    prove every other in 0..64 * size {
+      if before.has(other) { other < rule and found.number(other) == before.number(other) }
+    }
+  }
+
+  found
+}
+
+inline fn Numbering.of_rule(self, rule: Size) -> Int {
+  claim @has(rule) and result == @number(rule)
+
+  word = @words[rule / 64]
+  if ((word >> (rule % 64)) & 1) == 0 { panic("a rule that takes a parcel is a live rival") }
+  @counts[rule / 64] + (word & ((u64(1) << (rule % 64)) - 1)).count_ones()
+}
+
+// Some of the parcels that each live rival wins, in order, counting through the parts.
+pub type Footholds { rivals: Numbering, parts: List<FootholdPart>, part_bits: Int }
+
+pub spec fn Footholds.is_of(self, source: Table) -> Bool {
+  opaque
+  0 <= @part_bits < 62 and every rule in 0..64 * @rivals.words.size {
+    number = @rivals.number(rule)
+    not @rivals.has(rule)
+      or (number >= 0
+        and @parts.get(number / (1 << @part_bits)) is some(part)
+        and part.holds(source, number % (1 << @part_bits), rule))
+  }
 }
 
 // The shapes' sets are the table's, or those of `sets`, which follow.
@@ -23,35 +82,60 @@ type FootholdPart { shapes: List<Shape> = [], sets: [Store; 2] = [Store.new(); 2
 
 pub fn Footholds.of(source: Table, coverage: Coverage) -> Footholds {
   proved require coverage.is_of(source)
+  claim result.is_of(source)
 
   rivals = coverage.rivals.list().filter(rule => not coverage.is_dead[rule])
-  words = copy BitSet.of(rivals).key()
-  var counts: List<Int> = [0]
-  for at, word in words { counts.push(counts[at] + word.count_ones()) }
-
   bits = part_bits(rivals.size)
-  parts =
-    parallel.map(rivals.chunks(1 << bits).list(), part => FootholdPart.of(source, coverage, part))
-  Footholds { rivals: words, counts, parts, part_bits: bits }
+  size = 1 << bits
+  parts = parallel.filled_by(
+    rivals.size.ceil_div(size),
+    part => FootholdPart.of(source, coverage, rivals[part * size..].first_items(size)),
+  )
+
+  prove every number, rule in rivals {
+    number / size < parts.size and parts[number / size].holds(source, number % size, rule)
+  }
+
+  Footholds { rivals: Numbering.of(rivals, source.shapes.size), parts, part_bits: bits }
 }
 
 fn FootholdPart.of(source: Table, coverage: Coverage, rules: [Size]) -> FootholdPart {
   proved require coverage.is_of(source)
+  claim every at, rule in rules { result.holds(source, at, rule) }
 
   var inquiry = Inquiry.new(source, coverage), part = FootholdPart {}
-  for rule in rules {
-    inquiry.find_above(rule)
-    var piece = inquiry.piece_left(rule) else panic("the rule is live")
-    for axis, pool in inquiry.solver.pools {
-      given = source.zones[axis].sets
-      if piece.zones(axis) < given.size() { continue }
-      piece = piece.with_zones(axis, part.sets[axis].add_after(given, pool.bits(piece.zones(axis))))
-    }
+  for at, rule in rules {
+    invariant identical(inquiry.source, source) and part.shapes.size == at
+    invariant every done in 0..at { part.holds(source, done, rules[done]) }
 
-    part.shapes.push(piece)
+    inquiry.find_above(rule)
+    proof overlaps_are_enough(inquiry.above, source.rules(), rule)
+    piece = inquiry.piece_left(rule) else panic("the rule is live")
+    part.add(source, piece, inquiry.solver.pools)
   }
 
   part
+}
+
+inline fn FootholdPart.add(edit self, source: Table, piece: Shape, pools: [Pool; 2]) {
+  proved require given_to(pools) == source.sets(), piece.is_known(sets_of(pools))
+  claim @shapes.size == old @shapes.size + 1
+    and (old @shapes).is_prefix_of(@shapes)
+    and @all_sets(source).extends((old self).all_sets(source))
+  claim @shapes[old @shapes.size].is_known(@all_sets(source))
+    and @shapes[old @shapes.size].parcels(@all_sets(source)) == piece.parcels(sets_of(pools))
+
+  from = keep_set(source.zones[0].sets, edit @sets[0], pools[0], piece.zones(0))
+  to = keep_set(source.zones[1].sets, edit @sets[1], pools[1], piece.zones(1))
+  @shapes.push(piece.with_zones(0, from).with_zones(1, to))
+}
+
+inline fn keep_set(given: Store, edit kept: Store, pool: Pool, id: SetId) -> SetId {
+  proved require pool.given_sets() == given.sets, pool.knows(id)
+  claim (old kept).sets.is_prefix_of(kept.sets)
+    and (given.sets + kept.sets).get(result) == pool.sets()[id]
+
+  if id < given.size() { id } else { kept.add_after(given, pool.bits(id)) }
 }
 
 // A winner meets the same zones on row after row of a rate card, so this much is worked out once.
@@ -78,10 +162,17 @@ simd fn Meetings.add(
   loser: Shape,
   edit writer: Writer,
 ) {
-  earlier = footholds.rivals[winner / 64] & ((u64(1) << (winner % 64)) - 1)
-  number = footholds.counts[winner / 64] + earlier.count_ones()
+  proved require footholds.is_of(source), @are_right(source)
+  claim @are_right(source)
+    and @recent[winner % 256].winner == winner
+    and @recent[winner % 256].foothold.has_zones_of(loser)
+
+  proof unfold footholds.is_of(source)
+  number = footholds.rivals.of_rule(winner)
   part = footholds.parts[number >> footholds.part_bits]
   foothold = part.shapes[number & ((1 << footholds.part_bits) - 1)]
+  prove part.holds(source, number % (1 << footholds.part_bits), winner)
+    and foothold == part.shapes[number % (1 << footholds.part_bits)]
   from = part.first_shared(source, 0, foothold, loser)
   to = part.first_shared(source, 1, foothold, loser)
 
@@ -106,6 +197,12 @@ inline fn FootholdPart.first_shared(
   foothold: Shape,
   loser: Shape,
 ) -> Int? {
+  require 0 <= axis < 2
+  claim if result is some(zone) {
+    foothold.parcels(@all_sets(source)).zones(axis).has(zone)
+      and loser.parcels(source.sets()).zones(axis).has(zone)
+  }
+
   given = source.zones[axis].sets
   @sets[axis].bits_after(given, foothold.zones(axis)).first_shared(given.bits(loser.zones(axis)))
 }
@@ -113,8 +210,26 @@ inline fn FootholdPart.first_shared(
 // The smallest parcel in a shape's ranges and these two zones.
 type Sample { ranges: Shape, from: Int, to: Int }
 
+// Whichever parcel is picked from its ranges, the winner gets it, and the loser matches it.
+spec fn Sample.shows(self, rules: [Parcels], winner: Int, loser: Int) -> Bool {
+  @ranges.extent().is_proper() and every point: Point {
+    if @ranges.extent().has(point) and point.zones == [@from, @to] {
+      shows_loss(rules, winner, loser, point)
+    }
+  }
+}
+
 // Returns a parcel of the loser's that `inquiry.above[at]` really wins, if there is one.
 simd fn find_sample(edit inquiry: Inquiry, at: Size, loser: Size) -> Sample? {
+  spec rules = (old inquiry.source).rules()
+  proved require are_live_above(inquiry.above, rules, inquiry.coverage.is_dead, loser),
+    at < inquiry.above.size
+  claim match result {
+    some(sample) => sample.shows(rules, inquiry.above[at], loser)
+    none => not takes_from(rules, inquiry.above[at], loser)
+  }
+
+  proof live_are_enough(inquiry.above, rules, inquiry.coverage.is_dead, loser, at)
   piece = try inquiry.shared_piece(inquiry.above[at], loser, at)
   pools = inquiry.solver.pools
   Sample {
@@ -139,14 +254,54 @@ pub simd fn Conflicts.write_rules(
   edit inquiry: Inquiry,
   edit writer: Writer,
 ) -> Findings {
+  spec source = old inquiry.source
+  proved require @footholds.is_of(inquiry.source), start <= end
+  proved require is_among(inquiry.coverage.is_dead, @is_removable),
+    @is_removable.size == inquiry.source.shapes.size
+
+  // Every conflict is counted, and nothing else is.
+  claim result.contradictions
+    == range_list(start, end).sum(rule => count_losses(source, rule, rule, false))
+  claim result.exceptions
+    == range_list(start, end).sum(rule => count_losses(source, rule, rule, true))
+  claim result.highest_places.size == end - start and every rule in start..end {
+    @is_removable.get(rule) == true
+      or can_rise(
+        source.rules(),
+        source.outcomes,
+        @is_removable,
+        rule,
+        result.highest_places[rule - start],
+      )
+  }
+
   var findings = Findings {}, meetings = Meetings {}
   findings.highest_places.reserve_exact(end - start)
   for rule in start..end {
+    invariant meetings.are_right(source)
+    invariant findings.contradictions
+      == range_list(start, rule).sum(done => count_losses(source, done, done, false))
+    invariant findings.exceptions
+      == range_list(start, rule).sum(done => count_losses(source, done, done, true))
+    invariant findings.highest_places.size == rule - start and every done in start..rule {
+      @is_removable.get(done) == true
+        or can_rise(
+          source.rules(),
+          source.outcomes,
+          @is_removable,
+          done,
+          findings.highest_places[done - start],
+        )
+    }
+
     inquiry.find_live_above(rule)
     var highest = @write_losses(rule, edit inquiry, edit writer, edit meetings, edit findings)
 
     // The last rule that takes a parcel to another outcome is what keeps this one from moving up.
     // But that's judged without the removable rules.
+    proof rises_past_agreement(
+      source, inquiry.above, inquiry.coverage.is_dead, @is_removable, rule, highest,
+    )
     if not @is_removable[rule] and inquiry.above.any(other => @is_removable[other]) {
       highest = merges.highest_place(edit inquiry, rule, @is_removable)
     }
@@ -167,17 +322,51 @@ inline fn Conflicts.write_losses(
   edit meetings: Meetings,
   edit findings: Findings,
 ) -> Size {
+  spec table = old inquiry.source
+  spec rules = table.rules()
+  proved require @footholds.is_of(inquiry.source), meetings.are_right(inquiry.source)
+  proved require are_live_above(inquiry.above, rules, inquiry.coverage.is_dead, loser)
+  claim meetings.are_right(table)
+    and every other in result..loser { not is_conflict(table, other, loser) }
+  claim findings.contradictions
+    == old findings.contradictions + count_losses(table, loser, loser, false)
+  claim findings.exceptions == old findings.exceptions + count_losses(table, loser, loser, true)
+
   source = inquiry.source
   (shape, is_dead) = (source.shapes[loser].loaded(), inquiry.coverage.is_dead[loser])
   (reach, outcome) = (shape.reach(), source.outcomes[loser])
   var after_last: Size = 0, title = Span {}, hiders = List<u32>(), first_sample: Sample? = none
+  spec above = inquiry.above
+  spec var next = 0
   for at in 0..inquiry.above.size {
-    winner = inquiry.above[at]
-    agrees = source.outcomes[winner] == outcome
-    if agrees and not is_dead { continue }
+    invariant next == if at == 0 { 0 } else { above[at - 1] + 1 }
+    invariant meetings.are_right(table)
+      and every other in after_last..next { not is_conflict(table, other, loser) }
+    invariant findings.contradictions
+      == old findings.contradictions + count_losses(table, loser, next, false)
+    invariant findings.exceptions
+      == old findings.exceptions + count_losses(table, loser, next, true)
+    invariant not is_dead or are_hiders(hiders, rules, loser, next)
+    invariant match first_sample {
+      some(sample) => hiders.size > 0 and sample.shows(rules, hiders[0], loser)
+      none => hiders.is_empty()
+    }
 
     // A rule that's around a dead one leaves nothing for the rules below it to take.
-    if is_dead and at > 0 and inquiry.contains(inquiry.above[at - 1], loser) { break }
+    if is_dead and at > 0 and inquiry.contains(inquiry.above[at - 1], loser) {
+      prove every other in next..loser { not takes_from(rules, other, loser) }
+      break
+    }
+
+    winner = inquiry.above[at]
+    prove every other in next..winner {
+      not lists(above, other) and not takes_from(rules, other, loser)
+    }
+
+    proof no_losses(table, loser, next, winner)
+    spec next = winner + 1
+    agrees = source.outcomes[winner] == outcome
+    if agrees and not is_dead { continue }
 
     if meetings.recent[winner % 256].winner != winner
         or not meetings.recent[winner % 256].foothold.has_same_zones(shape) {
@@ -185,6 +374,9 @@ inline fn Conflicts.write_losses(
     }
 
     meeting = meetings.recent[winner % 256]
+    prove meeting.is_right(table)
+      and meeting.winner == winner
+      and meeting.foothold.has_zones_of(shape)
     is_at_foothold = meeting.zones is not none and reach.overlaps(meeting.foothold)
     sample = match meeting.zones {
       some((from, to)) if is_at_foothold => Sample {
@@ -195,6 +387,8 @@ inline fn Conflicts.write_losses(
       else => find_sample(edit inquiry, at, loser) else continue
     }
 
+    prove sample.shows(rules, winner, loser)
+    proof sample_is_witness(sample, rules, winner, loser)
     if is_dead {
       hiders.push(winner)
       first_sample = first_sample else sample
@@ -223,24 +417,59 @@ inline fn Conflicts.write_losses(
       writer.out.repeat(title)
     }
 
-    writer.add_sample_amounts(sample.ranges)
-    if is_at_foothold {
-      writer.out.add_span(meetings.texts, meeting.route)
-    } else {
-      writer.add_sample_zones(sample.from, sample.to)
-    }
+    meetings.write_sample(
+      sample,
+      meeting,
+      is_at_foothold,
+      edit writer,
+      proof_only(rules),
+      proof_only(loser),
+    )
   }
 
+  prove every other in next..loser { not takes_from(rules, other, loser) }
+  proof no_losses(table, loser, next, loser)
   if is_dead {
     sample = first_sample else panic("some rule wins a dead rule's parcels")
-    write_dead(edit writer, loser, hiders, sample)
+    write_dead(edit writer, loser, hiders, sample, proof_only(rules))
   }
 
   after_last
 }
 
+// Only a sample that shows its conflict can be written. If it's at the foothold, the meeting has
+// the text for its zones.
+inline fn Meetings.write_sample(
+  self,
+  sample: Sample,
+  meeting: Meeting,
+  is_at_foothold: Bool,
+  edit writer: Writer,
+  rules: ProofOnly<List<Parcels>>,
+  loser: ProofOnly<Int>,
+) {
+  proved require sample.shows(rules, meeting.winner, loser)
+  proved require not is_at_foothold or meeting.zones == (sample.from, sample.to)
+
+  writer.add_sample_amounts(sample.ranges)
+  if is_at_foothold {
+    writer.out.add_span(@texts, meeting.route)
+  } else {
+    writer.add_sample_zones(sample.from, sample.to)
+  }
+}
+
 // The sample goes to the first of the rules that are listed.
-fn write_dead(edit writer: Writer, dead: Size, hiders: [u32], sample: Sample) {
+fn write_dead(
+  edit writer: Writer,
+  dead: Size,
+  hiders: [u32],
+  sample: Sample,
+  rules: ProofOnly<List<Parcels>>,
+) {
+  proved require wins_nothing(rules, dead), are_hiders(hiders, rules, dead, dead)
+  proved require hiders.size > 0, sample.shows(rules, hiders[0], dead)
+
   writer.add("dead: ")
   writer.add_rule(dead)
   writer.add(" is hidden by ")

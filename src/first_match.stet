@@ -109,3 +109,46 @@ pub spec fn outcome_from(
 pub spec fn is_among(chosen: [Bool], allowed: [Bool]) -> Bool {
   every rule, is_chosen in chosen { not is_chosen or allowed.get(rule) == true }
 }
+
+// The parcel goes to the winner, though the loser matches it too.
+pub spec fn shows_loss(rules: [Parcels], winner: Int, loser: Int, point: Point) -> Bool {
+  wins(rules, winner, point) and matches(rules, loser, point)
+}
+
+pub spec fn takes_from(rules: [Parcels], winner: Int, loser: Int) -> Bool {
+  any point: Point { shows_loss(rules, winner, loser, point) }
+}
+
+// A rule that stays is above this one and matches the parcel.
+pub spec fn is_kept_from(rules: [Parcels], is_removable: [Bool], rule: Int, point: Point) -> Bool {
+  any other in 0..rule {
+    matches(rules, other, point) and is_removable.get(other) == false
+  }
+}
+
+// Without the removable rules, the other one gives none of this rule's parcels another outcome.
+pub spec fn can_pass(
+  rules: [Parcels],
+  outcomes: [u32],
+  is_removable: [Bool],
+  rule: Int,
+  other: Int,
+) -> Bool {
+  every point: Point {
+    if matches(rules, rule, point)
+        and matches(rules, other, point)
+        and is_removable.get(other) == false {
+      outcomes.get(other) == outcomes.get(rule) or is_kept_from(rules, is_removable, other, point)
+    }
+  }
+}
+
+pub spec fn can_rise(
+  rules: [Parcels],
+  outcomes: [u32],
+  is_removable: [Bool],
+  rule: Int,
+  place: Int,
+) -> Bool {
+  every other in place..rule { can_pass(rules, outcomes, is_removable, rule, other) }
+}

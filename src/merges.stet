@@ -5,7 +5,9 @@
 // to another outcome. That's judged as if the removable rules were gone, so it holds either way.
 import parallel
 import ./coverage { Inquiry, part_bits }
+import ./first_match { are_live_above, can_pass, can_rise, is_among, is_kept_from }
 import ./joining { Joiner, Part }
+import ./parcels { Point, is_taken, lists }
 import ./shapes { Shape }
 import ./subtraction { Solver }
 import ./tables { Table }
@@ -13,12 +15,31 @@ import ./tables { Table }
 // Returns the highest position that the rule can move up to without changing an outcome. It starts
 // with the live rules above it in `inquiry.above`.
 pub fn highest_place(edit inquiry: Inquiry, rule: Size, is_removable: [Bool]) -> Size {
+  spec rules = (old inquiry.source).rules()
+  proved require are_live_above(inquiry.above, rules, inquiry.coverage.is_dead, rule)
+  proved require is_among(inquiry.coverage.is_dead, is_removable), is_removable.size == rules.size
+  claim can_rise(rules, inquiry.source.outcomes, is_removable, rule, result)
+
   outcomes = inquiry.source.outcomes[..]
   inquiry.above.retain(other => not is_removable[other])
+  spec above = inquiry.above
+  prove are_live_above(above, rules, is_removable, rule)
   for at in reverse 0..inquiry.above.size {
+    invariant every other in above[at..] { can_pass(rules, outcomes, is_removable, rule, other) }
+
     other = inquiry.above[at]
     if outcomes[other] == outcomes[rule] { continue }
-    if inquiry.shared_piece(other, rule, at) is not none { return other + 1 }
+    if inquiry.shared_piece(other, rule, at) is not none {
+      prove every later in other + 1..rule {
+        not lists(above, later) or lists(above[at + 1..], later)
+      }
+
+      return other + 1
+    }
+
+    prove every point: Point {
+      if is_taken(rules, above[..at], point) { is_kept_from(rules, is_removable, other, point) }
+    }
   }
 
   0
