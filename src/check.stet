@@ -1,8 +1,8 @@
 // The check command, which reports conflicts, dead rules and gaps, and then gives advice.
 import parallel
 import ./batches { Batch, in_batches }
-import ./conflicts { Conflicts, Findings, Footholds }
-import ./coverage { Coverage, Inquiry, batch_weight }
+import ./conflicts { Conflicts, Findings }
+import ./coverage { Coverage, batch_weight }
 import ./evaluator { Conditions }
 import ./gaps { Gaps }
 import ./merges { Merges }
@@ -53,8 +53,7 @@ fn print_conflicts<E>(
   coverage = Coverage.of(source)
   words = Vocabulary.of(source.scales, source.zones)
   is_removable = removals.find(source, coverage)
-  footholds = Footholds.of(source, coverage)
-  known = Conflicts { footholds, is_removable, lists_exceptions: settings.lists_exceptions }
+  known = Conflicts.new(source, coverage, is_removable, settings.lists_exceptions)
 
   var total = Findings {}
   total.highest_places.reserve_exact(source.shapes.size)
@@ -62,8 +61,8 @@ fn print_conflicts<E>(
     coverage.batch_starts,
     Findings {},
     (start, end, take text) => {
-      var inquiry = Inquiry.new(source, coverage), writer = Writer.new(source, words, text)
-      findings = known.write_rules(start, end, edit inquiry, edit writer)
+      var writer = Writer.new(source, words, text)
+      findings = known.write_rules(start, end, edit writer)
       Batch { text: take writer.out, findings }
     },
     batch => {

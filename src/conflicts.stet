@@ -64,9 +64,9 @@ inline fn Numbering.of_rule(self, rule: Size) -> Int {
 }
 
 // Some of the parcels that each live rival wins, in order, counting through the parts.
-pub type Footholds { rivals: Numbering, parts: List<FootholdPart>, part_bits: Int }
+type Footholds { rivals: Numbering, parts: List<FootholdPart>, part_bits: Int }
 
-pub spec fn Footholds.is_of(self, source: Table) -> Bool {
+spec fn Footholds.is_of(self, source: Table) -> Bool {
   opaque
   0 <= @part_bits < 62 and every rule in 0..64 * @rivals.words.size {
     number = @rivals.number(rule)
@@ -80,7 +80,7 @@ pub spec fn Footholds.is_of(self, source: Table) -> Bool {
 // The shapes' sets are the table's, or those of `sets`, which follow.
 type FootholdPart { shapes: List<Shape> = [], sets: [Store; 2] = [Store.new(); 2] }
 
-pub fn Footholds.of(source: Table, coverage: Coverage) -> Footholds {
+fn Footholds.of(source: Table, coverage: Coverage) -> Footholds {
   proved require coverage.is_of(source)
   claim result.is_of(source)
 
@@ -240,24 +240,37 @@ simd fn find_sample(edit inquiry: Inquiry, at: Size, loser: Size) -> Sample? {
 }
 
 // What's known before any conflict is reported.
-pub data Conflicts { footholds: Footholds, is_removable: [Bool], lists_exceptions: Bool }
+pub type Conflicts {
+  pub readonly source: read Table,
+  coverage: read Coverage,
+  footholds: Footholds,
+  pub readonly is_removable: [Bool],
+  lists_exceptions: Bool,
+}
+  claim @coverage.is_of(@source) and @footholds.is_of(@source)
+  claim is_among(@coverage.is_dead, @is_removable) and @is_removable.size == @source.shapes.size
+
+pub fn Conflicts.new(
+  source: Table,
+  coverage: Coverage,
+  is_removable: [Bool],
+  lists_exceptions: Bool,
+) -> Conflicts {
+  proved require coverage.is_of(source)
+  proved require is_among(coverage.is_dead, is_removable), is_removable.size == source.shapes.size
+
+  footholds = Footholds.of(source, coverage)
+  Conflicts { source, coverage, footholds, is_removable, lists_exceptions }
+}
 
 // There's a highest place for each rule, which is the highest position that it can move up to
 // without changing an outcome.
 pub data Findings { contradictions: Int = 0, exceptions: Int = 0, highest_places: List<u32> = [] }
 
 // Writes the conflicts that these rules lose.
-pub simd fn Conflicts.write_rules(
-  self,
-  start: Size,
-  end: Size,
-  edit inquiry: Inquiry,
-  edit writer: Writer,
-) -> Findings {
-  spec source = old inquiry.source
-  proved require @footholds.is_of(inquiry.source), start <= end
-  proved require is_among(inquiry.coverage.is_dead, @is_removable),
-    @is_removable.size == inquiry.source.shapes.size
+pub simd fn Conflicts.write_rules(self, start: Size, end: Size, edit writer: Writer) -> Findings {
+  spec source = @source
+  require start <= end
 
   // Every conflict is counted, and nothing else is.
   claim result.contradictions
@@ -275,9 +288,10 @@ pub simd fn Conflicts.write_rules(
       )
   }
 
-  var findings = Findings {}, meetings = Meetings {}
+  var inquiry = Inquiry.new(@source, @coverage), findings = Findings {}, meetings = Meetings {}
   findings.highest_places.reserve_exact(end - start)
   for rule in start..end {
+    invariant identical(inquiry.source, source) and identical(inquiry.coverage, @coverage)
     invariant meetings.are_right(source)
     invariant findings.contradictions
       == range_list(start, rule).sum(done => count_losses(source, done, done, false))
@@ -322,6 +336,7 @@ inline fn Conflicts.write_losses(
   edit meetings: Meetings,
   edit findings: Findings,
 ) -> Size {
+  from constants
   spec table = old inquiry.source
   spec rules = table.rules()
   proved require @footholds.is_of(inquiry.source), meetings.are_right(inquiry.source)

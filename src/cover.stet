@@ -8,11 +8,12 @@ import ./tables { Table }
 pub fn report<E>(source: Table, print: nonblocking fn([u8]) fails E) {
   coverage = Coverage.of(source)
   words = Vocabulary.of(source.scales, source.zones)
+  unused = Inquiry.new(source, coverage)
   in_batches(
     coverage.batch_starts,
     (),
     (start, end, take text) => {
-      var inquiry = Inquiry.new(source, coverage), writer = Writer.new(source, words, text)
+      var inquiry = copy unused, writer = Writer.new(source, words, text)
       write_rules(start, end, edit inquiry, edit writer)
       Batch { text: take writer.out, findings: () }
     },

@@ -1,10 +1,11 @@
 // Finds the parcels that no rule matches.
 import ./evaluator { Conditions }
 import ./joining { Joiner }
+import ./members { counts_decide }
 import ./phrases { Vocabulary, Writer }
 import ./shapes { Shape }
 import ./subtraction { Solver }
-import ./tables { Table, Zones }
+import ./tables { Table, Zones, check_set }
 import ./zone_pool { Pool }
 import ./zone_sets { Draft, SetId, Store }
 import ./zones { ZoneSet }
@@ -39,10 +40,25 @@ fn widened(column: Zones, more: Set<Text>) -> Zones {
 }
 
 pub type Gaps { source: read Table, zones: [Zones], solver: Solver }
+  claim @solver.rules == @source.shapes and @solver.is_sound()
 
 // The zones are the table's, widened if need be.
 pub fn Gaps.new(source: Table, zones: [Zones]) -> Gaps {
+  check_sets(zones[0].sets, source.zones[0].sets)
+  check_sets(zones[1].sets, source.zones[1].sets)
   Gaps { source, zones, solver: Solver.over(source, zones[0].sets, zones[1].sets) }
+}
+
+// Widening is only tested, so what the proofs need of it is checked here.
+fn check_sets(sets: Store, original: Store) {
+  claim original.sets.size <= sets.sets.size
+  claim every id in 0..original.sets.size { not sets.sets[id].is_empty() }
+
+  for id in 0..original.size() {
+    invariant id <= sets.sets.size and every done in 0..id { not sets.sets[done].is_empty() }
+
+    _ = check_set(sets, SetId(id))
+  }
 }
 
 // Finds disjoint gaps, which hold every unmatched parcel that meets `scope`.
@@ -60,13 +76,18 @@ pub fn Gaps.find(edit self, scope: Conditions) {
 }
 
 fn add_set(set: ZoneSet, column: Zones, edit pool: Pool) -> SetId {
+  claim pool.extends(old pool) and pool.knows(result) and not pool.sets()[result].is_empty()
+
   var draft = Draft.new()
   for name in listed(set) {
     draft.add(column.names.position(name) else panic("the zones are widened"))
   }
 
   if set is :except(_) { draft.complement(column.names.size + 1) }
-  pool.add(draft.bits())
+  id = pool.add(draft.bits())
+  if pool.count(id) == 0 { panic("no set of zones is empty") }
+  proof counts_decide(pool.sets()[id], pool.sets()[id])
+  id
 }
 
 pub fn Gaps.count(self) -> Size { @solver.pieces.size }

@@ -112,6 +112,7 @@ fn Scale.rank(self, amount: Amount) -> i32 {
 
 // A range's two lanes of a shape.
 pub fn Scale.lanes(self, range: Range) -> (i32, i32) {
+  claim 0 <= result.0 <= -result.1
   claim if @fits(range) { @spans(result.0, -result.1, range) }
 
   (@rank(range.low), -@rank(range.high))
