@@ -154,9 +154,17 @@ proof fn digits_bound(digits: [u8]) {
   claim (value_of_digits(digits, 10) == 0) == every c in digits { c == '0' }
 }
 
+// It can be one end of a range without being taken for any other part.
+pub spec fn is_word(text: [u8]) -> Bool {
+  text.size > 0 and '0' <= text[0] <= '9' and every at, c in text {
+    '0' <= c <= '9' or 'a' <= c <= 'z' or (c == '.' and at + 1 < text.size and text[at + 1] != '.')
+  }
+}
+
 // Writes an amount so that `parse` reads it back. It has no $, which a shell would expand.
 pub fn format(measure: Measure, amount: Amount) -> Text {
   claim spells(measure, result, amount)
+  claim is_word(result)
 
   match measure {
     :weight if amount < 1000 => "{amount}g"

@@ -6,7 +6,7 @@ import ./coverage { Coverage, batch_weight }
 import ./evaluator { Conditions }
 import ./gaps { Gaps }
 import ./merges { Merges }
-import ./phrases { Vocabulary, Writer }
+import ./phrases { Phrasebook, Vocabulary, Writer }
 import ./removals
 import ./subtraction { Solver }
 import ./tables { Table }
@@ -35,7 +35,7 @@ pub fn report<E>(source: Table, settings: Settings, print: nonblocking fn([u8]) 
   )
 
   match widened {
-    some(zones) => found.report(Vocabulary.of(source.scales, zones), print)
+    some(zones) => found.report(Vocabulary.of(source, zones), print)
     none => found.report(analysis.words, print)
   }
 
@@ -50,10 +50,13 @@ fn print_conflicts<E>(
   settings: Settings,
   print: nonblocking fn([u8]) fails E,
 ) -> Analysis {
+  claim if succeeds { result.words.is_for(source) }
+
   coverage = Coverage.of(source)
-  words = Vocabulary.of(source.scales, source.zones)
+  words = Vocabulary.of(source, source.zones)
   is_removable = removals.find(source, coverage)
-  known = Conflicts.new(source, coverage, is_removable, settings.lists_exceptions)
+  known =
+    Conflicts.new(Phrasebook.new(source, words), coverage, is_removable, settings.lists_exceptions)
 
   var total = Findings {}
   total.highest_places.reserve_exact(source.shapes.size)
@@ -61,7 +64,7 @@ fn print_conflicts<E>(
     coverage.batch_starts,
     Findings {},
     (start, end, take text) => {
-      var writer = Writer.new(source, words, text)
+      var writer = Writer.new(known.book, text)
       findings = known.write_rules(start, end, edit writer)
       Batch { text: take writer.out, findings }
     },
@@ -90,6 +93,8 @@ fn print_conflicts<E>(
 
 // The pieces of advice are numbered, with the removals first.
 fn print_advice<E>(source: Table, analysis: Analysis, print: nonblocking fn([u8]) fails E) {
+  proved require analysis.words.is_for(source)
+
   removals = analysis.removable.size
   var starts: List<Size> = [0], weight = 0
   for advice in 0..removals + analysis.merges.size() {
@@ -100,11 +105,12 @@ fn print_advice<E>(source: Table, analysis: Analysis, print: nonblocking fn([u8]
     }
   }
 
+  book = Phrasebook.new(source, analysis.words)
   in_batches(
     starts,
     (),
     (start, end, take text) => {
-      var solver = Solver.new(source), writer = Writer.new(source, analysis.words, text)
+      var solver = Solver.new(source), writer = Writer.new(book, text)
       for advice in start..end {
         if advice < removals {
           rule = analysis.removable[advice]

@@ -9,7 +9,7 @@ import ./first_match {
 }
 import ./merges
 import ./parcels { Parcels, Point, Sets, lists }
-import ./phrases { Writer }
+import ./phrases { Phrasebook, Writer }
 import ./shapes { Shape }
 import ./strings { Buffer, Span }
 import ./tables { Table }
@@ -162,7 +162,8 @@ simd fn Meetings.add(
   loser: Shape,
   edit writer: Writer,
 ) {
-  proved require footholds.is_of(source), @are_right(source)
+  proved require footholds.is_of(source), @are_right(source), @have_routes(writer.book)
+  claim @have_routes(writer.book)
   claim @are_right(source)
     and @recent[winner % 256].winner == winner
     and @recent[winner % 256].foothold.has_zones_of(loser)
@@ -241,26 +242,28 @@ simd fn find_sample(edit inquiry: Inquiry, at: Size, loser: Size) -> Sample? {
 
 // What's known before any conflict is reported.
 pub type Conflicts {
-  pub readonly source: read Table,
+  pub readonly book: Phrasebook,
   coverage: read Coverage,
   footholds: Footholds,
   pub readonly is_removable: [Bool],
   lists_exceptions: Bool,
 }
-  claim @coverage.is_of(@source) and @footholds.is_of(@source)
-  claim is_among(@coverage.is_dead, @is_removable) and @is_removable.size == @source.shapes.size
+  claim @coverage.is_of(@book.source) and @footholds.is_of(@book.source)
+  claim is_among(@coverage.is_dead, @is_removable)
+    and @is_removable.size == @book.source.shapes.size
 
 pub fn Conflicts.new(
-  source: Table,
+  book: Phrasebook,
   coverage: Coverage,
   is_removable: [Bool],
   lists_exceptions: Bool,
 ) -> Conflicts {
-  proved require coverage.is_of(source)
-  proved require is_among(coverage.is_dead, is_removable), is_removable.size == source.shapes.size
+  proved require coverage.is_of(book.source)
+  proved require is_among(coverage.is_dead, is_removable),
+    is_removable.size == book.source.shapes.size
 
-  footholds = Footholds.of(source, coverage)
-  Conflicts { source, coverage, footholds, is_removable, lists_exceptions }
+  footholds = Footholds.of(book.source, coverage)
+  Conflicts { book, coverage, footholds, is_removable, lists_exceptions }
 }
 
 // There's a highest place for each rule, which is the highest position that it can move up to
@@ -269,8 +272,9 @@ pub data Findings { contradictions: Int = 0, exceptions: Int = 0, highest_places
 
 // Writes the conflicts that these rules lose.
 pub simd fn Conflicts.write_rules(self, start: Size, end: Size, edit writer: Writer) -> Findings {
-  spec source = @source
+  spec source = @book.source
   require start <= end
+  proved require identical(writer.book, @book)
 
   // Every conflict is counted, and nothing else is.
   claim result.contradictions
@@ -288,11 +292,11 @@ pub simd fn Conflicts.write_rules(self, start: Size, end: Size, edit writer: Wri
       )
   }
 
-  var inquiry = Inquiry.new(@source, @coverage), findings = Findings {}, meetings = Meetings {}
+  var inquiry = Inquiry.new(@book.source, @coverage), findings = Findings {}, meetings = Meetings {}
   findings.highest_places.reserve_exact(end - start)
   for rule in start..end {
     invariant identical(inquiry.source, source) and identical(inquiry.coverage, @coverage)
-    invariant meetings.are_right(source)
+    invariant meetings.are_right(source) and meetings.have_routes(@book)
     invariant findings.contradictions
       == range_list(start, rule).sum(done => count_losses(source, done, done, false))
     invariant findings.exceptions
@@ -341,6 +345,8 @@ inline fn Conflicts.write_losses(
   spec rules = table.rules()
   proved require @footholds.is_of(inquiry.source), meetings.are_right(inquiry.source)
   proved require are_live_above(inquiry.above, rules, inquiry.coverage.is_dead, loser)
+  proved require identical(writer.book.source, inquiry.source), meetings.have_routes(writer.book)
+  claim meetings.have_routes(writer.book)
   claim meetings.are_right(table)
     and every other in result..loser { not is_conflict(table, other, loser) }
   claim findings.contradictions
@@ -355,6 +361,7 @@ inline fn Conflicts.write_losses(
   spec var next = 0
   for at in 0..inquiry.above.size {
     invariant next == if at == 0 { 0 } else { above[at - 1] + 1 }
+    invariant meetings.have_routes(writer.book)
     invariant meetings.are_right(table)
       and every other in after_last..next { not is_conflict(table, other, loser) }
     invariant findings.contradictions
@@ -432,21 +439,14 @@ inline fn Conflicts.write_losses(
       writer.out.repeat(title)
     }
 
-    meetings.write_sample(
-      sample,
-      meeting,
-      is_at_foothold,
-      edit writer,
-      proof_only(rules),
-      proof_only(loser),
-    )
+    meetings.write_sample(sample, meeting, is_at_foothold, edit writer, proof_only(loser))
   }
 
   prove every other in next..loser { not takes_from(rules, other, loser) }
   proof no_losses(table, loser, next, loser)
   if is_dead {
     sample = first_sample else panic("some rule wins a dead rule's parcels")
-    write_dead(edit writer, loser, hiders, sample, proof_only(rules))
+    write_dead(edit writer, loser, hiders, sample)
   }
 
   after_last
@@ -460,11 +460,15 @@ inline fn Meetings.write_sample(
   meeting: Meeting,
   is_at_foothold: Bool,
   edit writer: Writer,
-  rules: ProofOnly<List<Parcels>>,
   loser: ProofOnly<Int>,
 ) {
-  proved require sample.shows(rules, meeting.winner, loser)
-  proved require not is_at_foothold or meeting.zones == (sample.from, sample.to)
+  proved require sample.shows(writer.book.source.rules(), meeting.winner, loser)
+  proved require @has_route(meeting, writer.book),
+    not is_at_foothold or meeting.zones == (sample.from, sample.to)
+  claim writer.has_added(
+    old writer,
+    writer.book.sample_amounts(sample.ranges) + writer.book.sample_zones(sample.from, sample.to),
+  )
 
   writer.add_sample_amounts(sample.ranges)
   if is_at_foothold {
@@ -475,13 +479,8 @@ inline fn Meetings.write_sample(
 }
 
 // The sample goes to the first of the rules that are listed.
-fn write_dead(
-  edit writer: Writer,
-  dead: Size,
-  hiders: [u32],
-  sample: Sample,
-  rules: ProofOnly<List<Parcels>>,
-) {
+fn write_dead(edit writer: Writer, dead: Size, hiders: [u32], sample: Sample) {
+  spec rules = (old writer.book).source.rules()
   proved require wins_nothing(rules, dead), are_hiders(hiders, rules, dead, dead)
   proved require hiders.size > 0, sample.shows(rules, hiders[0], dead)
 

@@ -2,18 +2,19 @@
 import ./batches { Batch, in_batches }
 import ./coverage { Coverage, Inquiry }
 import ./joining { Joiner }
-import ./phrases { Vocabulary, Writer }
+import ./phrases { Phrasebook, Vocabulary, Writer }
 import ./tables { Table }
 
 pub fn report<E>(source: Table, print: nonblocking fn([u8]) fails E) {
   coverage = Coverage.of(source)
-  words = Vocabulary.of(source.scales, source.zones)
+  words = Vocabulary.of(source, source.zones)
+  book = Phrasebook.new(source, words)
   unused = Inquiry.new(source, coverage)
   in_batches(
     coverage.batch_starts,
     (),
     (start, end, take text) => {
-      var inquiry = copy unused, writer = Writer.new(source, words, text)
+      var inquiry = copy unused, writer = Writer.new(book, text)
       write_rules(start, end, edit inquiry, edit writer)
       Batch { text: take writer.out, findings: () }
     },

@@ -2,7 +2,7 @@
 import ./evaluator { Conditions }
 import ./joining { Joiner }
 import ./members { counts_decide }
-import ./phrases { Vocabulary, Writer }
+import ./phrases { Phrasebook, Vocabulary, Writer }
 import ./shapes { Shape }
 import ./subtraction { Solver }
 import ./tables { Table, Zones, check_set }
@@ -39,11 +39,13 @@ fn widened(column: Zones, more: Set<Text>) -> Zones {
   Zones { names, sets }
 }
 
-pub type Gaps { source: read Table, zones: [Zones], solver: Solver }
+pub type Gaps { pub readonly source: read Table, zones: [Zones], solver: Solver }
   claim @solver.rules == @source.shapes and @solver.is_sound()
 
 // The zones are the table's, widened if need be.
 pub fn Gaps.new(source: Table, zones: [Zones]) -> Gaps {
+  claim identical(result.source, source)
+
   check_sets(zones[0].sets, source.zones[0].sets)
   check_sets(zones[1].sets, source.zones[1].sets)
   Gaps { source, zones, solver: Solver.over(source, zones[0].sets, zones[1].sets) }
@@ -94,7 +96,9 @@ pub fn Gaps.count(self) -> Size { @solver.pieces.size }
 
 // The words have the names of this search's zones.
 pub fn Gaps.report<E>(self, words: Vocabulary, print: nonblocking fn([u8]) fails E) {
-  var writer = Writer.new(@source, words)
+  proved require words.is_for(@source)
+
+  var writer = Writer.new(Phrasebook.new(@source, words))
   pools = @solver.pools
   for batch in @solver.pieces.chunks(512) {
     for gap in batch {

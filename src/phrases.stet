@@ -1,5 +1,6 @@
 // Writes a numbered table's rules and shapes for a report, in the same words as `wording`.
-import ./amounts { Amount, Measure, max_amount }
+import ./amounts { Amount, Measure, is_word, max_amount, spells }
+import ./ranges { Range, forms_mean, means }
 import ./shapes { Shape }
 import ./strings { Buffer, Short, Span, Strings, Tiny }
 import ./tables { Scale, Table, Zones }
@@ -9,7 +10,22 @@ import ./zone_sets { Bits, Draft, SetId }
 // The lowest and highest amount of each rank. `lows` has one more item, which is the amount 1.
 type Amounts { lows: List<Short>, highs: List<Short> }
 
+spec fn Amounts.are_for(self, measure: Measure, scale: Scale) -> Bool {
+  count = scale.ranks.size
+  @lows.size == count + 1
+    and @highs.size == count
+    and spells(measure, @lows[count].text(), 1)
+    and every rank, range in scale.ranks {
+      spells(measure, @lows[rank].text(), range.low)
+        and spells(measure, @highs[rank].text(), range.high)
+        and is_word(@lows[rank].text())
+        and is_word(@highs[rank].text())
+    }
+}
+
 fn Amounts.of(measure: Measure, scale: Scale) -> Amounts {
+  claim result.are_for(measure, scale)
+
   count = scale.ranks.size
   Amounts {
     lows: List.filled_by(
@@ -22,6 +38,8 @@ fn Amounts.of(measure: Measure, scale: Scale) -> Amounts {
 
 // The longest has 19 digits, a point and "kg".
 fn short_amount(measure: Measure, amount: Amount) -> Short {
+  claim spells(measure, result.text(), amount) and is_word(result.text())
+
   Short.of(amounts.format(measure, amount))
 }
 
@@ -46,7 +64,17 @@ fn ZoneNames.of(named: Set<Text>) -> ZoneNames {
 // The words that reports repeat, written out once.
 pub type Vocabulary { amounts: [Amounts; 3], zones: [ZoneNames; 2] }
 
-pub fn Vocabulary.of(scales: [Scale], zones: [Zones]) -> Vocabulary {
+pub spec fn Vocabulary.is_for(self, source: Table) -> Bool {
+  every axis in 0..3 {
+    @amounts[axis].are_for(measure_of(axis), source.scales[axis])
+  }
+}
+
+// The zones are the table's, widened if need be.
+pub fn Vocabulary.of(source: Table, zones: [Zones]) -> Vocabulary {
+  claim result.is_for(source)
+
+  scales = source.scales[..]
   Vocabulary {
     amounts: [
       Amounts.of(:weight, scales[0]),
@@ -70,23 +98,40 @@ type RecentCells {
   eras: (Int, Int) = (0, 0),
 }
 
+// A table with its own words, which all of a report's writers share.
+pub type Phrasebook { pub readonly source: read Table, words: read Vocabulary }
+  claim @words.is_for(@source)
+
+pub fn Phrasebook.new(source: Table, words: Vocabulary) -> Phrasebook {
+  proved require words.is_for(source)
+  claim identical(result.source, source)
+
+  Phrasebook { source, words }
+}
+
 // One thread's part of a report.
 pub type Writer {
-  source: read Table,
-  words: read Vocabulary,
+  pub readonly book: Phrasebook,
   pub out: Buffer,
   recent: RecentCells = RecentCells {},
 }
 
-pub fn Writer.new(source: Table, words: Vocabulary, take out: Buffer = Buffer.new()) -> Writer {
-  Writer { source, words, out }
+pub fn Writer.new(book: Phrasebook, take out: Buffer = Buffer.new()) -> Writer {
+  claim identical(result.book, book)
+
+  Writer { book, out }
+}
+
+// The text has been added, and that's all.
+pub spec fn Writer.has_added(self, earlier: Writer, text: [u8]) -> Bool {
+  @out.text() == earlier.out.text() + text
 }
 
 pub inline fn Writer.add(edit self, text: Str) { @out.add(text) }
 
 // As in `line 4 (heavy)`.
 inline fn Writer.add_name(edit self, rule: Int) {
-  label = @source.labels.of_rule(rule)
+  label = @book.source.labels.of_rule(rule)
   @add("line ")
   @out.add_number(label.line)
   if label.names.at(label.row).is_empty() { return }
@@ -107,7 +152,7 @@ pub simd fn Writer.add_names(edit self, rules: [u32]) {
 
 pub inline fn Writer.add_outcome(edit self, rule: Int) {
   @add(" -> ")
-  @out.add_item(@source.outcome_names, @source.outcomes[rule])
+  @out.add_item(@book.source.outcome_names, @book.source.outcomes[rule])
 }
 
 // As in `line 4 (heavy) -> freight`.
@@ -153,7 +198,7 @@ simd fn Writer.write_cell(edit self, column: Int, shape: Shape, pools: [Pool; 2]
   if column < 3 {
     @add_range(headings[column], column, shape)
   } else {
-    words = @words
+    words = @book.words
     @add_zones(
       headings[column],
       words.zones[column - 3],
@@ -165,10 +210,34 @@ simd fn Writer.write_cell(edit self, column: Int, shape: Shape, pools: [Pool; 2]
   @out.move_to(start, edit @recent.texts)
 }
 
+// It writes a cell that means just the amounts of the shape's ranks, unless those are all there
+// are.
 inline fn Writer.add_range(edit self, column: Str, axis: Int, shape: Shape) {
-  (ranks, texts) = (@source.scales[axis].ranks[..], @words.amounts[axis])
+  spec own = shape.extent().along(axis)
+  require 0 <= axis < 3
+  claim every range: Range {
+    if @book.source.scales[axis].spans(own.low, own.high, range) {
+      if range == ranges.everything {
+        @has_added(old self, [])
+      } else {
+        any cell: List<u8> {
+          @has_added(old self, column.bytes + cell + ", ".bytes)
+            and means(measure_of(axis), cell, range)
+        }
+      }
+    }
+  }
+
+  (ranks, texts) = (@book.source.scales[axis].ranks[..], @book.words.amounts[axis])
   (low, high) = (ranks[shape.low(axis)].low, ranks[shape.high(axis)].high)
   if low == 0 and high == max_amount { return }
+
+  proof if low <= high {
+    forms_mean(measure_of(axis), texts.lows[own.low].text(), texts.highs[own.high].text(), Range {
+      low,
+      high,
+    })
+  }
 
   @add(column)
   if low == high {
@@ -220,13 +289,60 @@ inline fn Writer.add_listed(edit self, names: ZoneNames, zones: Bits, count: Siz
   })
 }
 
+pub spec fn measure_of(axis: Int) -> Measure {
+  if axis == 0 { :weight } else if axis == 1 { :size } else { :value }
+}
+
+// The text for one of a sample's amounts. It spells an amount whose rank is one of the shape's.
+spec fn Phrasebook.sample_amount(self, axis: Int, shape: Shape) -> [u8] {
+  spec ranks = shape.extent().along(axis)
+
+  require 0 <= axis < 3
+
+  claim if 0 <= ranks.low <= ranks.high < @source.scales[axis].ranks.size {
+    any amount in @source.scales[axis].ranks[ranks.low].low..=@source.scales[axis].ranks[ranks.high].high {
+      spells(measure_of(axis), result, amount)
+    }
+  }
+
+  all = @source.scales[axis].ranks
+  own = shape.extent().along(axis)
+  takes_one = own.low == 0 and all.get(own.high) is some(last) and last.high > 0
+  if @words.amounts[axis].lows.get(if takes_one { all.size } else { own.low }) is some(short) {
+    short.text()
+  } else {
+    []
+  }
+}
+
+pub spec fn Phrasebook.sample_amounts(self, shape: Shape) -> [u8] {
+  "  sample: --weight ".bytes
+    + @sample_amount(0, shape)
+    + " --size ".bytes
+    + @sample_amount(1, shape)
+    + " --value ".bytes
+    + @sample_amount(2, shape)
+}
+
+pub spec fn Phrasebook.sample_zones(self, from: Int, to: Int) -> [u8] {
+  " --from ".bytes
+    + @words.zones[0].all.item(from)
+    + " --to ".bytes
+    + @words.zones[1].all.item(to)
+    + "\n".bytes
+}
+
 // The line for a shape's smallest parcel, which is in these two zones.
 pub simd fn Writer.add_sample(edit self, shape: Shape, from: Int, to: Int) {
+  claim @has_added(old self, @book.sample_amounts(shape) + @book.sample_zones(from, to))
+
   @add_sample_amounts(shape)
   @add_sample_zones(from, to)
 }
 
 pub inline fn Writer.add_sample_amounts(edit self, shape: Shape) {
+  claim @has_added(old self, @book.sample_amounts(shape))
+
   @add("  sample: --weight ")
   @add_sample_amount(0, shape)
   @add(" --size ")
@@ -236,16 +352,24 @@ pub inline fn Writer.add_sample_amounts(edit self, shape: Shape) {
 }
 
 pub simd fn Writer.add_sample_zones(edit self, from: Int, to: Int) {
+  claim @has_added(old self, @book.sample_zones(from, to))
+
   @add(" --from ")
-  @out.add_item(@words.zones[0].all, from)
+  @out.add_item(@book.words.zones[0].all, from)
   @add(" --to ")
-  @out.add_item(@words.zones[1].all, to)
+  @out.add_item(@book.words.zones[1].all, to)
   @add("\n")
 }
 
 // It isn't zero if there's a choice, since nobody ships those.
 inline fn Writer.add_sample_amount(edit self, axis: Int, shape: Shape) {
-  ranks = @source.scales[axis].ranks[..]
+  require 0 <= axis < 3
+  claim shape.extent().along(axis).high < @book.source.scales[axis].ranks.size
+  claim @has_added(old self, @book.sample_amount(axis, shape))
+
+  ranks = @book.source.scales[axis].ranks[..]
   takes_one = (shape.low(axis) == 0) & (ranks[shape.high(axis)].high > 0)
-  @out.add_short(@words.amounts[axis].lows[if takes_one { ranks.size } else { shape.low(axis) }])
+  @out.add_short(
+    @book.words.amounts[axis].lows[if takes_one { ranks.size } else { shape.low(axis) }]
+  )
 }

@@ -1,5 +1,5 @@
 // Ranges of amounts. Amounts are whole, so an open end is stored as the closed one next to it.
-import ./amounts { Amount, Measure, excess, max_amount }
+import ./amounts { Amount, Measure, excess, is_word, max_amount, spells }
 
 // Includes both of its ends, so it's never empty.
 pub data Range { low: Amount, high: Amount } where low <= high
@@ -77,6 +77,51 @@ spec fn allows(measure: Measure, cell: [u8], amount: Int) -> Bool {
   is_above_first and match last.strip_suffix(")") {
     some(end) => excess(measure, end.trim(), amount) < 0
     none => excess(measure, (last.strip_suffix("]") else last).trim(), amount) <= 0
+  }
+}
+
+// The cell allows just the amounts of the range.
+pub spec fn means(measure: Measure, cell: [u8], range: Range) -> Bool {
+  opaque
+  every amount: Amount {
+    allows(measure, cell, amount) == (range.low <= amount <= range.high)
+  }
+}
+
+// Each way that a report writes a range is read as just that range.
+pub proof fn forms_mean(measure: Measure, low: [u8], high: [u8], range: Range) {
+  require is_word(low),
+    is_word(high),
+    spells(measure, low, range.low),
+    spells(measure, high, range.high)
+  require max(low.size, high.size) < 100
+  claim if range.low == range.high { means(measure, low, range) }
+  claim if range.low == 0 { means(measure, "<=".bytes + high, range) }
+  claim if range.high == max_amount { means(measure, ">=".bytes + low, range) }
+  claim means(measure, low + "..".bytes + high, range)
+
+  word_is_exact(measure, low, range.low)
+  word_is_exact(measure, high, range.high)
+  prove low.cut_bytes("..").1 is none
+  both = low + "..".bytes + high
+  prove appears_at(both, "..", low.size)
+  prove every at in 0..low.size { not appears_at(both, "..", at) }
+  prove both.find_bytes("..") == low.size
+  prove (low + "..".bytes + high).cut_bytes("..") is (first, some(last))
+    and first == low
+    and last == high
+  unfold means(measure, low, range)
+  unfold means(measure, "<=".bytes + high, range)
+  unfold means(measure, ">=".bytes + low, range)
+  unfold means(measure, low + "..".bytes + high, range)
+}
+
+proof fn word_is_exact(measure: Measure, word: [u8], spelled: Int) {
+  require is_word(word), spells(measure, word, spelled)
+  claim word.trim() == word
+  claim every amount: Amount {
+    (excess(measure, word, amount) < 0) == (amount < spelled)
+      and (excess(measure, word, amount) > 0) == (amount > spelled)
   }
 }
 

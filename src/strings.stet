@@ -9,6 +9,7 @@ const max_spare = 16_384
 
 // Only the first `size` bytes are text. At least a stride of spare ones follows.
 pub type Buffer { bytes: List<u8>, pub readonly size: Size = 0 }
+  claim @size <= @bytes.size
 
 pub fn Buffer.new() -> Buffer { Buffer { bytes: List.filled(stride, u8(0)) } }
 
@@ -19,6 +20,8 @@ pub fn Buffer.clear(edit self) { @size = 0 }
 pub inline fn Buffer.drop_last(edit self, count: Size) { @size -= count }
 
 pub inline fn Buffer.add(edit self, piece: [u8]) {
+  claim @text() == (old self).text() + piece
+
   at = @size
   if at + piece.size + stride > @bytes.size {
     @add_long(piece)
@@ -30,12 +33,17 @@ pub inline fn Buffer.add(edit self, piece: [u8]) {
 }
 
 fn Buffer.add_long(edit self, piece: [u8]) {
+  claim @text() == (old self).text() + piece
+
   start = @make_room(piece.size)
   @bytes[start..@size].copy_from(piece)
 }
 
 // Adds bytes for the caller to fill in, and returns where they start.
 inline fn Buffer.make_room(edit self, count: Size) -> Size {
+  claim result == old @size and @size == old @size + count
+  claim (old self).text().is_prefix_of(@text())
+
   @size += count
   if @size + 2 * stride > @bytes.size {
     @bytes.grow_to(@size + 2 * stride + min(@size, max_spare), 0)
@@ -48,6 +56,7 @@ inline fn Buffer.make_room(edit self, count: Size) -> Size {
 // that far.
 pub inline fn Buffer.add_part(edit self, source: [u8], start: Size, end: Size, width: Size = 32) {
   require width <= stride
+  claim start <= end <= source.size and @text() == (old self).text() + source[start..end]
 
   (at, size) = (@size, end - start)
   if 0 <= size <= width and start + width <= source.size and at + 2 * stride <= @bytes.size {
@@ -61,7 +70,15 @@ pub inline fn Buffer.add_part(edit self, source: [u8], start: Size, end: Size, w
 // Where some text is in a buffer.
 pub data Span { start: Size = 0, end: Size = 0 }
 
+pub spec fn Buffer.holds(self, span: Span) -> Bool { span.start <= span.end <= @size }
+
+pub spec fn Buffer.text_at(self, span: Span) -> [u8] {
+  if @holds(span) { @text()[span.start..span.end] } else { [] }
+}
+
 pub inline fn Buffer.add_span(edit self, other: Buffer, span: Span) {
+  claim if other.holds(span) { @text() == (old self).text() + other.text_at(span) }
+
   @add_part(other.bytes, span.start, span.end, stride)
 }
 
@@ -84,6 +101,10 @@ fn Buffer.repeat_long(edit self, span: Span) {
 
 // Moves the text from `start` on to the end of another buffer.
 pub inline fn Buffer.move_to(edit self, start: Size, edit other: Buffer) -> Span {
+  claim start <= old @size and @text() == (old self).text()[..start]
+  claim other.text() == (old other).text() + (old self).text()[start..]
+  claim result.start == old other.size and result.end == other.size
+
   before = other.size
   other.add_part(@bytes, start, @size, stride)
   @size = start
@@ -91,16 +112,21 @@ pub inline fn Buffer.move_to(edit self, start: Size, edit other: Buffer) -> Span
 }
 
 pub inline fn Buffer.add_item(edit self, strings: Strings, at: Int) {
+  claim @text() == (old self).text() + strings.item(at)
+
   @add_part(strings.buffer.bytes, strings.starts[at], strings.starts[at + 1])
 }
 
 // A text with a size limit, which takes the least work to add.
 pub type Short { bytes: [u8; max_short], size: u8 }
 
+pub spec fn Short.text(self) -> [u8] { @bytes[..min(@size, max_short)] }
+
 pub const max_short = 23
 
 pub fn Short.of(text: [u8]) -> Short {
   require text.size <= max_short
+  claim result.text() == text
 
   var short = Short { bytes: [0; max_short], size: u8(text.size) }
   short.bytes[..text.size].copy_from(text)
@@ -108,6 +134,8 @@ pub fn Short.of(text: [u8]) -> Short {
 }
 
 pub inline fn Buffer.add_short(edit self, short: Short) {
+  claim @text() == (old self).text() + short.text()
+
   @add_part(short.bytes, 0, short.size, max_short)
 }
 
@@ -129,7 +157,7 @@ pub inline fn Buffer.add_tinies(edit self, count: Size, fill: fn(fn(Tiny))) {
     at += Int(tiny.bits >> 56)
   })
 
-  @size = start + at
+  @drop_last(8 * count - at)
 }
 
 // The four digits of each number below 10,000, with the first in the lowest byte.
@@ -154,6 +182,15 @@ pub fn Strings.new() -> Strings { Strings { buffer: Buffer.new() } }
 pub inline fn Strings.size(self) -> Size { @starts.size - 1 }
 
 pub inline fn Strings.at(self, at: Int) -> [u8] { @buffer.bytes[@starts[at]..@starts[at + 1]] }
+
+// What `at` returns, or nothing where that would panic.
+pub spec fn Strings.item(self, at: Int) -> [u8] {
+  if 0 <= at < @starts.size - 1 and @starts[at] <= @starts[at + 1] <= @buffer.bytes.size {
+    @buffer.bytes[@starts[at]..@starts[at + 1]]
+  } else {
+    []
+  }
+}
 
 // Makes room for it to grow this many times as large.
 pub fn Strings.reserve_times(edit self, factor: Size) {

@@ -147,3 +147,15 @@ proof fn rises_past_agreement(
     prove every other in place..rule { can_pass(rules, source.outcomes, is_removable, rule, other) }
   }
 }
+
+spec fn Meetings.has_route(self, meeting: Meeting, book: Phrasebook) -> Bool {
+  if meeting.zones is some((from, to)) {
+    @texts.holds(meeting.route) and @texts.text_at(meeting.route) == book.sample_zones(from, to)
+  } else {
+    true
+  }
+}
+
+spec fn Meetings.have_routes(self, book: Phrasebook) -> Bool {
+  every at in 0..256 { @has_route(@recent[at], book) }
+}
