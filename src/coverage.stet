@@ -1,11 +1,13 @@
 // A first look at every rule, which finds the dead ones, and notes which need a closer look.
 import bitset { BitSet }
 import parallel
-import ./first_match { are_dead, are_live_above, overlaps_are_enough, wins, wins_nothing }
+import ./first_match {
+  are_dead, are_live_above, live_are_enough, overlaps_are_enough, wins, wins_nothing,
+}
 import ./joining { Joiner }
 import ./members { too_few_leave_one }
 import ./pairs { Finder, Index }
-import ./parcels { Parcels, Point, are_overlapping, has_a_parcel, is_reordered, is_taken }
+import ./parcels { Parcels, Point, are_overlapping, has_a_parcel, holders, is_reordered, is_taken }
 import ./shapes { Shape }
 import ./subtraction { Solver }
 import ./tables { Table }
@@ -321,7 +323,14 @@ pub inline fn Inquiry.piece_left(edit self, rule: Size) -> Shape? {
 
 // Sets the solver's pieces to all that the rule wins.
 pub inline fn Inquiry.find_winnings(edit self, rule: Size, edit joiner: Joiner) {
+  spec rules = (old @source).rules()
+  claim every point: Point {
+    holders(@solver.found(), point) == Int(wins(rules, rule, point))
+  }
+
   @find_live_above(rule)
+  proof live_are_enough(@above, rules, @coverage.is_dead, rule, @above.size)
+  prove @above[..@above.size] == @above
   @solver.find_remainder(@source.shapes[rule], edit @above)
   joiner.tidy(edit @solver.pieces, edit @solver.pools)
 }

@@ -1,9 +1,11 @@
 // Finds the parcels that no rule matches.
 import ./evaluator { Conditions }
+import ./first_match { is_matched }
 import ./joining { Joiner }
 import ./members { counts_decide }
+import ./parcels { Parcels, Point, Sets, holders, is_taken }
 import ./phrases { Phrasebook, Vocabulary, Writer }
-import ./shapes { Shape }
+import ./shapes { Shape, are_proper, parcels_of }
 import ./subtraction { Solver }
 import ./tables { Table, Zones, check_set }
 import ./zone_pool { Pool }
@@ -42,9 +44,14 @@ fn widened(column: Zones, more: Set<Text>) -> Zones {
 pub type Gaps { pub readonly source: read Table, zones: [Zones], solver: Solver }
   claim @solver.rules == @source.shapes and @solver.is_sound()
 
+// The parcels that each rule matches, among these zones.
+pub spec fn Gaps.rules(self) -> [Parcels] { @solver.table() }
+
 // The zones are the table's, widened if need be.
 pub fn Gaps.new(source: Table, zones: [Zones]) -> Gaps {
   claim identical(result.source, source)
+  claim result.rules()
+    == parcels_of(source.shapes, Sets { from: zones[0].sets.sets, to: zones[1].sets.sets })
 
   check_sets(zones[0].sets, source.zones[0].sets)
   check_sets(zones[1].sets, source.zones[1].sets)
@@ -65,14 +72,41 @@ fn check_sets(sets: Store, original: Store) {
 
 // Finds disjoint gaps, which hold every unmatched parcel that meets `scope`.
 pub fn Gaps.find(edit self, scope: Conditions) {
+  whole = @shape_of(scope)
+  @find_within(whole)
+}
+
+fn Gaps.shape_of(edit self, scope: Conditions) -> Shape {
+  claim result.is_proper(@solver.sets())
+  claim every axis, range in [scope.weight, scope.size, scope.value] {
+    if @source.scales[axis].fits(range) {
+      @source.scales[axis].spans(result.lanes[axis], -result.lanes[3 + axis], range)
+    }
+  }
+
   weight = @source.scales[0].lanes(scope.weight)
   size = @source.scales[1].lanes(scope.size)
   value = @source.scales[2].lanes(scope.value)
   from = add_set(scope.from, @zones[0], edit @solver.pools[0])
   to = add_set(scope.to, @zones[1], edit @solver.pools[1])
-  whole = Shape { lanes: [weight.0, size.0, value.0, weight.1, size.1, value.1, from, to] }
+  Shape { lanes: [weight.0, size.0, value.0, weight.1, size.1, value.1, from, to] }
+}
+
+fn Gaps.find_within(edit self, whole: Shape) {
+  spec rules = (old self).rules()
+  spec asked = whole.parcels((old @solver).sets())
+  proved require whole.is_proper(@solver.sets())
+  claim are_proper(@solver.pieces, @solver.sets())
+  claim every point: Point {
+    holders(@solver.found(), point)
+      == Int(asked.has(point) and not is_matched(rules, rules.size, point))
+  }
 
   var every_rule = List.filled_by(@source.shapes.size, rule => u32(rule)), joiner = Joiner.new()
+  prove every point: Point {
+    is_taken(rules, every_rule, point) == is_matched(rules, rules.size, point)
+  }
+
   @solver.find_remainder(whole, edit every_rule)
   joiner.tidy(edit @solver.pieces, edit @solver.pools)
 }

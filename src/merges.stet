@@ -6,7 +6,7 @@
 import parallel
 import ./coverage { Inquiry, part_bits }
 import ./first_match { are_live_above, can_pass, can_rise, is_among, is_kept_from }
-import ./joining { Joiner, Part }
+import ./joining { Joiner, Part, are_unjoined }
 import ./parcels { Point, is_taken, lists }
 import ./shapes { Shape }
 import ./subtraction { Solver }
@@ -62,6 +62,8 @@ pub fn find(source: Table, is_removable: [Bool], highest_places: [u32]) -> Merge
   found = parallel.map_parts(edit rules, bounds, (part, edit own) => {
     var joiner = Joiner.new(), solver = Solver.new(source), spans = List<Span>(), start: Size = 0
     while start < own.size {
+      invariant solver.is_over(source)
+
       outcome = source.outcomes[own[start]]
       end = start + own[start..].partition_point(rule => source.outcomes[rule] == outcome)
       if end - start > 1 {
@@ -112,9 +114,13 @@ simd fn join(
   edit joiner: Joiner,
   edit solver: Solver,
 ) {
+  proved require solver.is_over(source)
+  claim solver.is_over(source)
+
   joiner.parts.clear()
-  joiner.joins.clear()
   for at, rule in rules {
+    invariant joiner.parts.size == at and are_unjoined(joiner.parts, solver.sets())
+
     place = highest_places[rule]
     highest = if place <= rules[0] {
       0

@@ -110,6 +110,7 @@ pub inline fn Pool.count(self, id: SetId) -> Int {
 
 pub inline fn Pool.lowest(self, id: SetId) -> Int {
   claim @knows(id) and (@sets()[id].is_empty() or @sets()[id].has(result))
+  claim 0 <= result <= u32.max_value()
 
   proof if @knows(id) { counts_decide(@sets()[id], @sets()[id]) }
   if id < @given.size() { @given.lowest(id) } else { @made.lowest(id - @given.size()) }
