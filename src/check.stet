@@ -112,6 +112,8 @@ fn print_advice<E>(source: Table, analysis: Analysis, print: nonblocking fn([u8]
     (start, end, take text) => {
       var solver = Solver.new(source), writer = Writer.new(book, text)
       for advice in start..end {
+        invariant solver.is_over(source)
+
         if advice < removals {
           rule = analysis.removable[advice]
           write_removal(rule, analysis.coverage.is_dead[rule], edit writer)
@@ -135,6 +137,9 @@ fn write_removal(rule: Size, is_dead: Bool, edit writer: Writer) {
 }
 
 fn write_merge(source: Table, members: [u32], edit solver: Solver, edit writer: Writer) {
+  proved require solver.is_over(source)
+  claim solver.is_over(source)
+
   merged = merges.merged_shape(source, members, edit solver)
   writer.add("merge: ")
   writer.add_names(members)

@@ -67,7 +67,7 @@ proof fn one_more_can_go(rules: [Parcels], outcomes: [u32], is_removable: [Bool]
 }
 
 // If the rules in `start..=last` that match the parcel agree, and the last is there, they decide.
-proof fn decided_by(
+pub proof fn decided_by(
   rules: [Parcels],
   outcomes: [u32],
   deleted: [Bool],
@@ -86,7 +86,13 @@ proof fn decided_by(
   if start < last { decided_by(rules, outcomes, deleted, start + 1, last, point) }
 }
 
-proof fn undecided(rules: [Parcels], outcomes: [u32], deleted: [Bool], start: Int, point: Point) {
+pub proof fn undecided(
+  rules: [Parcels],
+  outcomes: [u32],
+  deleted: [Bool],
+  start: Int,
+  point: Point,
+) {
   require 0 <= start, not is_matched(rules, rules.size, point)
   decreases rules.size - start
   claim outcome_from(rules, outcomes, deleted, start, point) is none
