@@ -152,3 +152,20 @@ test "a quoted line that looks like a row isn't taken for one" {
   text = "note,outcome\n\"a\nb,air\nc\",sea\n"
   expect quick(text, each(1..30), 64) is none | some([Rule { line: 2, outcome: "sea", .. }])
 }
+
+test "a stretch that starts inside quotes is refused, even if it reads as whole rows" {
+  text = "note,outcome\n\"a\nb,air\nc\",sea\n"
+  header = read_header((offset, edit into) => copy_at(text, offset, edit into))
+  found = [header.end, header.end + "\"a\n".size].map(
+    start => read_stretch(
+      header,
+      Stretch { start, stop: start + 1 },
+      64,
+      (offset, edit into) => copy_at(text, offset, edit into),
+    )
+  )
+
+  expect found.map(part => part.sheet.outcomes.size) == [1, 1]
+  _ = joined(header, found) catch _ { return }
+  expect false
+}
