@@ -122,22 +122,17 @@ fn shifted(whole: Str, fraction: Str, places: Int) -> Amount {
   spec (kept, dropped) = (padded.bytes[..places], padded.bytes[places..])
   spec zeros = repeated_byte('0', places - fraction.size)
   prove fraction.char_count() == fraction.size
-  prove padded == fraction + zeros and padded == kept + dropped
   proof {
     digits_join(fraction, zeros)
     digits_bound(zeros)
     digits_join(kept, dropped)
-    digits_join(whole, kept)
     digits_bound(dropped)
     power_of_sum(10, places, dropped.size)
   }
 
   spec amount = value_of_digits(whole + kept, 10)
   prove exact.under > 0
-  prove exact.over == amount * exact.under + value_of_digits(dropped, 10) * 10.power(places) by {
-    cases places
-    cases fraction.size <= places
-  }
+  prove exact.over == amount * exact.under + value_of_digits(dropped, 10) * 10.power(places)
 
   if padded.bytes[places..].any(digit => digit != '0') { fail AmountError.not_whole }
   "{whole}{padded[..places]}".parse_digits(10) else fail AmountError.too_large

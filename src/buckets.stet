@@ -125,13 +125,7 @@ proof fn copies_are_dealt<T: Exact>(dealt: [T], items: [T], keys: [Int], item: T
       == copies_below(items, keys, item, key, items.size)
 
   copies_add_up(items, keys, item, max(key - 1, 0), items.size)
-  if key > 0 {
-    copies_are_dealt(dealt, items, keys, item, key - 1)
-    prove identical(
-      dealt[..keys_below(keys, key)],
-      dealt[..keys_below(keys, key - 1)] + bucket(items, keys, key - 1, items.size),
-    )
-  }
+  if key > 0 { copies_are_dealt(dealt, items, keys, item, key - 1) }
 }
 
 pub proof fn none_is_lost<T: Exact>(dealt: [T], items: [T], keys: [Int], key_count: Int) {
@@ -171,7 +165,5 @@ pub proof fn scattered<T: Exact>(moved: [T], items: [T], places: [Int]) {
       items[..last],
       places[..last].map(place => place - Int(place > gap)),
     )
-    prove identical(moved, moved[..gap] + [items[last]] + moved[gap + 1..])
-    prove identical(items, items[..last] + [items[last]])
   }
 }

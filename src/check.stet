@@ -112,8 +112,6 @@ fn print_advice<E>(source: Table, analysis: Analysis, print: nonblocking fn([u8]
     (start, end, take text) => {
       var solver = Solver.new(source), writer = Writer.new(book, text)
       for advice in start..end {
-        invariant solver.is_over(source)
-
         if advice < removals {
           rule = analysis.removable[advice]
           write_removal(rule, analysis.coverage.is_dead[rule], edit writer)

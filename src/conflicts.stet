@@ -4,8 +4,8 @@ part proofs/conflicts
 import parallel
 import ./coverage { Coverage, Inquiry, part_bits }
 import ./first_match {
-  are_dead, are_live_above, can_pass, can_rise, is_among, live_are_enough, overlaps_are_enough,
-  shows_loss, takes_from, winner_among, wins, wins_nothing,
+  are_dead, are_live_above, can_rise, is_among, live_are_enough, overlaps_are_enough, shows_loss,
+  takes_from, winner_among, wins, wins_nothing,
 }
 import ./merges
 import ./parcels { Parcels, Point, Sets, lists }
@@ -30,6 +30,7 @@ fn Numbering.of(rules: [Size], rule_count: Size) -> Numbering {
   size = rule_count.ceil_div(64)
   var found = Numbering { words: List.filled(size, u64(0)), counts: List.filled(size, 0) }
   for at, rule in rules {
+    // The rules so far have their numbers, and no later one has a bit.
     invariant found.numbers(rules, at)
     invariant every word in 0..size {
       found.words[word] == 0 or (at > 0 and word <= rules[at - 1] / 64)
@@ -409,6 +410,7 @@ inline fn Conflicts.write_losses(
       else => find_sample(edit inquiry, at, loser) else continue
     }
 
+    // Wherever the sample came from, the winner gets it and the loser matches it.
     prove sample.shows(rules, winner, loser)
     proof sample_is_witness(sample, rules, winner, loser)
     if is_dead {

@@ -76,10 +76,7 @@ pub fn Coverage.of(source: Table) -> Coverage {
   bits = part_bits(count)
   bounds = List.filled_by(count.ceil_div(1 << bits) + 1, part => min(part << bits, count))
   var is_dead = List.filled(count, false)
-  prove bounds[0] == 0 and bounds[bounds.size - 1] == count
   surveys = parallel.map_parts(edit is_dead, bounds, (part, edit own) => {
-    invariant every rule in 0..bounds[part] { is_dead[rule] == wins_nothing(source.rules(), rule) }
-
     survey(source, index, bounds[part], edit own)
   })
 
@@ -89,8 +86,6 @@ pub fn Coverage.of(source: Table) -> Coverage {
   var overlaps = List<Overlaps>()
   prove every each in surveys { each.overlaps.is_right(source.rules()) }
   for each in take surveys {
-    invariant every part in overlaps { part.is_right(source.rules()) }
-
     batch_starts.extend(each.batch_ends)
     for rule in each.rivals { rivals.add(rule) }
     for rule in each.echoed { echoed.add(rule) }
@@ -120,12 +115,6 @@ simd fn survey(source: Table, index: Index, first: Size, edit is_dead: [Bool]) -
   var rivals = List.filled(end / 64 + 1, u64(0)), echoed = List.filled(end / 64 + 1, u64(0))
   found.overlaps.starts.reserve_exact(is_dead.size)
   for rule in first..end {
-    invariant solver.is_over(source) and identical(finder.source, source)
-    invariant every at in 0..rule - first {
-      is_dead[at] == wins_nothing(source.rules(), first + at)
-    }
-
-    invariant found.overlaps.first == first and found.overlaps.is_right(source.rules())
     invariant room < 0
       or (found.overlaps.starts.size == rule - first + 1
         and found.overlaps.starts[rule - first] == found.overlaps.above.size)
@@ -170,9 +159,6 @@ inline fn is_covered(source: Table, rule: Size, edit above: [u32], edit solver: 
     and source.shapes[rule].parcels(solver.sets()) == rules[rule]
   piece = solver.any_piece(source.shapes[rule], edit above) else return true
   proof has_a_parcel(piece.parcels(solver.sets()))
-  prove every point: Point {
-    if piece.parcels(solver.sets()).has(point) { wins(rules, rule, point) }
-  }
 
   false
 }
@@ -197,9 +183,6 @@ inline fn leaves_a_zone(source: Table, rule: Size, above: [u32], edit solver: So
     invariant solver.is_over(source) and left == own.to.count() - own.to.shared_with_all(others, at)
     invariant at == 0 or left > 0
 
-    prove source.shapes[other].is_known(source.sets())
-      and solver.sets().to[zones] == own.to
-      and solver.sets().to[source.shapes[other].zones(1)] == others[at]
     left -= solver.pools[1].shared(zones, source.shapes[other].zones(1))
     if left <= 0 { return false }
   }

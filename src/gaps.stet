@@ -2,7 +2,6 @@
 import ./evaluator { Conditions }
 import ./first_match { is_matched }
 import ./joining { Joiner }
-import ./members { counts_decide }
 import ./parcels { Parcels, Point, Sets, holders, is_taken }
 import ./phrases { Phrasebook, Vocabulary, Writer }
 import ./shapes { Shape, are_proper, parcels_of }
@@ -63,11 +62,7 @@ fn check_sets(sets: Store, original: Store) {
   claim original.sets.size <= sets.sets.size
   claim every id in 0..original.sets.size { not sets.sets[id].is_empty() }
 
-  for id in 0..original.size() {
-    invariant id <= sets.sets.size and every done in 0..id { not sets.sets[done].is_empty() }
-
-    _ = check_set(sets, SetId(id))
-  }
+  for id in 0..original.size() { _ = check_set(sets, SetId(id)) }
 }
 
 // Finds disjoint gaps, which hold every unmatched parcel that meets `scope`.
@@ -122,7 +117,6 @@ fn add_set(set: ZoneSet, column: Zones, edit pool: Pool) -> SetId {
   if set is :except(_) { draft.complement(column.names.size + 1) }
   id = pool.add(draft.bits())
   if pool.count(id) == 0 { panic("no set of zones is empty") }
-  proof counts_decide(pool.sets()[id], pool.sets()[id])
   id
 }
 

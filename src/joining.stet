@@ -2,11 +2,10 @@
 part proofs/joining
 
 import ./buckets {
-  all_dealt, are_dealt, buckets_adjoin, deal_one, has_buckets, keys_at, keys_below, none_is_lost,
-  scattered,
+  all_dealt, are_dealt, buckets_adjoin, deal_one, keys_at, keys_below, none_is_lost, scattered,
 }
 import ./parcels { Parcels, Point, Sets, holders, set_at }
-import ./shapes { Shape, are_proper, parcels_of, parcels_stay }
+import ./shapes { Shape, are_proper, parcels_of }
 import ./zone_pool { Pool, have_grown, sets_of }
 import ./zone_sets { SetId, golden }
 
@@ -55,7 +54,7 @@ pub simd fn Joiner.join_all(edit self, edit pools: [Pool; 2]) {
   proof joining_begins(@parts, sets_of(pools))
   var column = 0, quiet_passes = 0
   while quiet_passes < columns and @parts.size > 1 {
-    invariant 0 <= column < columns and @open.is_empty() and have_grown(pools, old pools)
+    // After each pass, every part is still just the origins that it owns.
     invariant are_joined(@parts, @origins, @joins, sets_of(pools))
 
     before = @parts.size
@@ -79,9 +78,7 @@ inline fn Joiner.find_lines(edit self, column: Int) {
   claim @has_lines(column, @parts.size)
 
   ignored = lanes_of_column[column]
-  prove every lane in 0..8 { has_bit(ignored, lane) == is_lane_of(column, lane) } by {
-    cases column
-  }
+  prove every lane in 0..8 { has_bit(ignored, lane) == is_lane_of(column, lane) }
 
   var factors = multipliers
   for k in 0..8 {
@@ -111,7 +108,6 @@ inline fn Joiner.find_lines(edit self, column: Int) {
       @line_of_part.push(u32(@line_ends.size))
       @line_ends.push(1)
     } else {
-      prove are_in_line(@parts[@slots[slot]].shape, part.shape, column)
       line = @line_of_part[@slots[slot]]
       @line_of_part.push(line)
       @line_ends[line] += 1
@@ -205,7 +201,6 @@ inline fn Joiner.join_ranges(
 
   prove is_permutation(@by_line[start..end], (old @by_line)[start..end])
   prove @by_line[start..count] == @by_line[start..end] + (old @by_line)[end..count]
-  prove (old @by_line)[start..count] == (old @by_line)[start..end] + (old @by_line)[end..count]
   prove every at in start..end {
     are_in_line(@by_line[at].shape, (old @by_line)[start].shape, axis)
   }
@@ -244,7 +239,6 @@ inline fn Joiner.join_ranges(
       spec before = @open
       @open[other].shape = @open[other].shape.around_ranges(part.shape)
       proof ranges_join(@open[other].shape, before[other].shape, part.shape, axis, sets)
-      proof same_firsts(@open, before)
     }
   }
 
@@ -350,7 +344,6 @@ inline fn Joiner.place(
   }
 
   spec waiting = @by_line[next..count]
-  prove waiting == [part] + @by_line[next + 1..count] and waiting[1..] == @by_line[next + 1..count]
   at = @open.find_last_where(other => other.may_join(part)) else {
     @open.push(part)
     return none
@@ -494,7 +487,6 @@ inline fn sort_few(edit pieces: [Shape], pools: [Pool; 2]) {
       place += Int((other.0 < own.0) | ((other.0 == own.0) & is_lower))
     }
 
-    prove place == places[at]
     pieces[place].store(unsorted[at])
   }
 

@@ -178,6 +178,8 @@ inline fn part_beyond(piece: Key, hole: Key, bit: Int) -> Key {
 
   spec trimmer = bit / 9
   prove bit == 8 or bit == 17 or bit == 26 or bit == 35 or bit == 44 or bit == 53
+
+  // Taken a field at a time, the shifts are constants, which keeps this proof and `blend`'s quick.
   prove if is_key(piece) and is_key(hole) { field(hole, trimmer) > field(piece, trimmer) } by {
     cases trimmer
   }

@@ -84,10 +84,8 @@ pub simd fn Marking.of(
   var marks = List.filled(holes.size.round_up(64), u8(0))
   var at = mark_known(sets, holes, by_set, edit marks, 0)
   while at < holes.size {
-    invariant at <= holes.size <= marks.size and by_set.size == cut.sets.size
     invariant every id, mark in by_set { mark == 0 or cut.gives(mark, id) }
     invariant every k in 0..at { is_marked(sets, holes, by_set, marks, k) }
-    invariant every k in holes.size..marks.size { marks[k] == 0 }
     invariant at == holes.size or (sets.get(holes[at]) is some(id) and by_set.get(id) == 0)
 
     set = SetId(sets[holes[at]])
@@ -125,14 +123,6 @@ fn mark_known(sets: [u32], holes: [u32], by_set: [u8], edit marks: [u8], start: 
   }
 
   for at in start..holes.size {
-    invariant every k in 0..marks.size {
-      if start <= k < at {
-        is_marked(sets, holes, by_set, marks, k)
-      } else {
-        marks[k] == (old marks)[k]
-      }
-    }
-
     mark = by_set[sets[holes[at]]]
     if mark == 0 { return at }
     marks[at] = mark

@@ -76,22 +76,6 @@ pub proof fn counts_decide(a: Members, b: Members) {
   claim a.shared(b) <= a.count()
   claim (a.shared(b) > 0) == a.overlaps(b)
   claim (a.shared(b) == a.count()) == b.contains(a)
-
-  counts_below(a, b, a.limit())
-  none_shared(a, b, min(a.limit(), b.limit()), max(a.limit(), b.limit()))
-  none_shared(b, a, min(a.limit(), b.limit()), max(a.limit(), b.limit()))
-}
-
-proof fn counts_below(a: Members, b: Members, limit: Int) {
-  decreases limit
-  claim shared_below(a, b, limit) == shared_below(b, a, limit)
-  claim shared_below(a, b, limit) <= shared_below(a, a, limit)
-  claim (shared_below(a, b, limit) > 0) == any zone in 0..limit { a.has(zone) and b.has(zone) }
-  claim (shared_below(a, b, limit) == shared_below(a, a, limit)) == every zone in 0..limit {
-    if a.has(zone) { b.has(zone) }
-  }
-
-  if limit > 0 { counts_below(a, b, limit - 1) }
 }
 
 pub proof fn none_shared(a: Members, b: Members, start: Int, end: Int) {

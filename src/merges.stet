@@ -17,7 +17,7 @@ import ./joining {
   Join, Joiner, Origin, Part, are_joins, are_unjoined, each_has_a_part, owner, owners_follow_joins,
 }
 import ./parcels { Parcels, Point, Sets, columns_decide, is_in_order, is_taken, lists }
-import ./removals { are_backed_up, decided_by, keeper, undecided }
+import ./removals { are_backed_up, decided_by, keeper }
 import ./shapes { Shape }
 import ./subtraction { Solver }
 import ./tables { Table }
@@ -39,13 +39,7 @@ pub fn highest_place(edit inquiry: Inquiry, rule: Size, is_removable: [Bool]) ->
 
     other = inquiry.above[at]
     if outcomes[other] == outcomes[rule] { continue }
-    if inquiry.shared_piece(other, rule, at) is not none {
-      prove every later in other + 1..rule {
-        not lists(above, later) or lists(above[at + 1..], later)
-      }
-
-      return other + 1
-    }
+    if inquiry.shared_piece(other, rule, at) is not none { return other + 1 }
 
     prove every point: Point {
       if is_taken(rules, above[..at], point) { is_kept_from(rules, is_removable, other, point) }
@@ -136,12 +130,9 @@ fn Merges.among(
 
   var joiner = Joiner.new(), solver = Solver.new(source), found = Merges {}, start: Size = 0
   while start < rules.size {
-    invariant solver.is_over(source) and found.are_safe(source, is_removable, highest_places)
-
     outcome = source.outcomes[rules[start]]
     end = start + rules[start..].partition_point(rule => source.outcomes[rule] == outcome)
     if end - start > 1 {
-      prove every at in start..end { source.outcomes[rules[at]] == outcome }
       join(
         source,
         proof_only(is_removable),
@@ -165,7 +156,6 @@ fn staying_by_outcome(source: Table, is_removable: [Bool]) -> (List<u32>, List<I
   claim are_by_outcome(source, is_removable, result.0)
 
   spec keys = outcome_keys(source, is_removable)
-  proof buckets_adjoin(keys)
   var next = List.filled(source.outcome_names.size(), u32(0))
   for rule, outcome in source.outcomes {
     invariant every key, count in next { count == keys_at(keys[..rule], key) }
@@ -173,7 +163,6 @@ fn staying_by_outcome(source: Table, is_removable: [Bool]) -> (List<u32>, List<I
     next[outcome] += u32(not is_removable[rule])
   }
 
-  prove keys[..keys.size] == keys and keys_below(keys, 0) == 0
   var bounds: List<Int> = [0], total: u32 = 0
   size = 1 << part_bits(source.outcomes.size)
   for key, edit count in next {
@@ -201,7 +190,6 @@ fn staying_by_outcome(source: Table, is_removable: [Bool]) -> (List<u32>, List<I
 
   proof all_dealt(rules, next, all, keys)
   proof sorted_by_outcome(source, is_removable, rules, all, next.size)
-  prove rules[..total] == rules
   (rules, bounds)
 }
 

@@ -108,12 +108,6 @@ inline fn ZoneRuns.add(edit self, column: Zones, set: SetId, block: Int, runs: u
   var zones = column.sets.bits(set).walk()
   while zones.next() is some(zone) {
     invariant every other: Int {
-      every run in 0..runs_in_group {
-        if (old self).lists(other, run) { @lists(other, run) }
-      }
-    }
-
-    invariant every other: Int {
       every k in 0..lanes {
         if has_bit(runs, k) and set_at(column.sets.sets, set).has(other) {
           zones.has(other) or @lists(other, block * lanes + k)
@@ -296,12 +290,7 @@ inline fn hull_of(run: [Shape]) -> Shape {
   claim every shape in run { result.extent().contains(shape.extent()) }
 
   var hull = run[0]
-  for at, shape in run {
-    invariant hull.has_zones_of(run[0])
-      and every done in run[..at] { hull.extent().contains(done.extent()) }
-
-    hull = hull.around_ranges(shape)
-  }
+  for shape in run { hull = hull.around_ranges(shape) }
 
   hull
 }
@@ -343,8 +332,6 @@ simd fn runs_of(rules: [Shape], first: Size) -> (List<u32>, List<Shape>) {
   own = rules.first_items(first + rules_in_part)
   var starts: List<u32> = [u32(first)], hulls = List<Shape>(), start = first
   while start < own.size {
-    invariant start <= own.size and are_runs(starts, hulls, rules, start) and starts[0] == first
-
     end = end_of_run(own, start)
     starts.push(u32(end))
     hulls.push(hull_of(rules[start..end]))
@@ -454,11 +441,7 @@ proof fn pass_over(search: Search, found: [u32], first: Int, end: Int) {
   decreases end - first
   claim search.has_reached(found, end)
 
-  if first < end {
-    pass_over(search, found, first, end - 1)
-    unfold search.has_reached(found, end - 1)
-    unfold search.has_reached(found, end)
-  }
+  if first < end { pass_over(search, found, first, end - 1) }
 }
 
 proof fn starts_rise(starts: [u32], count: Int) {
@@ -515,9 +498,8 @@ pub simd fn Finder.overlapping(
 
   proof pass_over(search, found, 0, first_block / lanes * runs_in_group)
   for at in first_block / lanes..end_block.ceil_div(lanes) {
-    invariant solver.is_over(@source) and search.has_reached(found, at * runs_in_group)
-    invariant @matches.size == index.groups.size
-    invariant every k, zones in @matches { zones.is_right(index, k, @source.sets()) }
+    // `found` has just the overlapping rules of the groups before this one.
+    invariant search.has_reached(found, at * runs_in_group)
 
     group = index.groups[at]
     var blocks = lanes_between(at, first_block, end_block)
@@ -585,10 +567,6 @@ pub simd fn Finder.overlapping(
 
     proof pass_over(search, found, first + done * lanes, first + runs_in_group)
   }
-
-  spec searched = end_block.ceil_div(lanes) * runs_in_group
-  proof pass_over(search, found, searched, max(searched, index.hulls.size))
-  proof unfold search.has_reached(found, max(searched, index.hulls.size))
 }
 
 // Adds what's wanted from the block that starts at run `first`. Only those in `runs` can have any.
@@ -618,7 +596,6 @@ inline fn Index.add_runs(
   var left = runs
   spec var next = Int(first)
   while left != 0 {
-    invariant first <= next <= first + lanes and every k in 0..next - first { not has_bit(left, k) }
     invariant solver.is_over(source) and search.has_reached(found, next)
     invariant every run in next..first + lanes {
       if search.hits(run) { has_bit(left, run - first) }
@@ -638,7 +615,6 @@ inline fn Index.add_runs(
       continue
     }
 
-    proof unfold search.has_reached(found, run)
     prove every rule in @starts[run]..@starts[run + 1] {
       source.rules()[rule].shares_zones(search.wanted)
     }
@@ -648,8 +624,6 @@ inline fn Index.add_runs(
 
       if reach.overlaps(source.shapes[rule]) { found.push(u32(rule)) }
     }
-
-    proof unfold search.has_reached(found, run + 1)
   }
 
   proof pass_over(search, found, next, first + lanes)
@@ -704,23 +678,10 @@ pub inline fn Finder.above(edit self, rule: Size, edit solver: Solver, edit foun
       }
 
       at = group * 16 + masks.first_set_bit(left)
-      prove every k in next..at {
-        not has_bit(left, k - group * 16) and not rules[near[k]].overlaps(rules[rule])
-      }
 
       found.push(@near[at])
       left = masks.clear_first_set_bit(left)
       spec next = at + 1
-    }
-
-    prove every k in next..min(group * 16 + 16, count) {
-      not has_bit(left, k - group * 16) and not rules[near[k]].overlaps(rules[rule])
-    }
-  }
-
-  prove every other in 0..rule {
-    if rules[other].overlaps(rules[rule]) {
-      any at in 0..count { near[at] == other }
     }
   }
 }
@@ -781,7 +742,6 @@ simd fn Finder.find_near(edit self, end: Size, edit solver: Solver) {
   spec (above, parcels) = (near, @source.rules())
   for rule in start..end {
     invariant near.size == above.size + rule - start and near[..above.size] == above
-    invariant every done in start..rule { near[above.size + done - start] == done }
 
     near.push(u32(rule))
   }
@@ -799,7 +759,6 @@ simd fn Finder.find_near(edit self, end: Size, edit solver: Solver) {
 
   prove is_in_order(near)
   prove every rule in near { rule < end and parcels[rule].shares_zones(parcels[start]) }
-  prove every rule in start..end { hull.extent().contains(rules[rule].extent()) }
   prove every rule in start..end {
     every other in 0..start {
       if parcels[other].overlaps(parcels[rule]) { lists(above, other) }

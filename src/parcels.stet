@@ -214,8 +214,6 @@ pub proof fn pairs_decide(piece: Parcels, hole: Parcels) {
 
   counts_decide(piece.from, hole.from)
   counts_decide(piece.to, hole.to)
-  counts_decide(piece.from, piece.from)
-  counts_decide(piece.to, piece.to)
 }
 
 // Only the first `count` items may have changed places.
@@ -246,19 +244,6 @@ pub spec fn is_remainder(
   every point: Point {
     holders(pieces, point) == Int(whole.has(point) and not is_taken(rules, holes, point))
   }
-}
-
-pub proof fn swap_reorders<T: Exact>(items: [T], earlier: [T], first: Int, last: Int) {
-  spec swapped = items.with_item_at(last, items[first]).with_item_at(first, items[last])
-
-  require is_reordered(items, earlier, last), 0 <= first <= last < items.size
-
-  claim is_reordered(swapped, earlier, last + 1)
-
-  prove is_reordered(swapped, items, last + 1)
-  reordered_twice(items, items, earlier, 0, last)
-  prove is_reordered(items, earlier, last + 1)
-  reordered_twice(swapped, items, earlier, last + 1, last + 1)
 }
 
 pub proof fn reordered_twice<T: Exact>(

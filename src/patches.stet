@@ -10,7 +10,7 @@ import ./keys { Key, Outside, extent_of, high_of, intersection, low_of, number_o
 import ./members { Members, counts_decide }
 import ./parcels {
   Extent, Parcels, Point, Ranks, Sets, holders, is_partition, is_remainder, is_reordered, is_taken,
-  is_without, pairs_decide, reordered_twice, set_at, swap_reorders,
+  is_without, pairs_decide, reordered_twice, set_at,
 }
 import ./shapes { Shape, are_proper, parcels_of }
 import ./subtraction { axis_to_halve, holes_to_compare, many }
@@ -267,10 +267,6 @@ inline fn Patch.rank(edit self, axis: Int, start: Int, end: Int, first: i32, sca
   edit ranked = @axes[axis]
   var count = 0
   for block in start / 64..end / 64 {
-    invariant @fields.size == noted.size
-      and every at, field in noted { start <= at < 64 * block or @fields[at] == field }
-    invariant are_ranked(ranked.cuts, count, @fields, noted, start, 64 * block, first)
-
     own = @fields[64 * block..][..64]
     var cuts = masks.bitmask_x64(k => own[k] != 0)
     spec var next = 64 * block
@@ -280,21 +276,14 @@ inline fn Patch.rank(edit self, axis: Int, start: Int, end: Int, first: i32, sca
         has_bit(cuts, k) == (64 * block + k >= next and noted[64 * block + k] != 0)
       }
 
-      invariant @fields.size == noted.size
-        and every at, field in noted { start <= at < next or @fields[at] == field }
       invariant are_ranked(ranked.cuts, count, @fields, noted, start, next, first)
 
       if count == max_ranks { return false }
       place = 64 * block + masks.first_set_bit(cuts)
-      prove every at in next..place { not has_bit(cuts, at - 64 * block) and noted[at] == 0 }
       (@fields[place], ranked.cuts[count]) = (u8(count), first + i32(place - start))
       count += 1
       cuts = masks.clear_first_set_bit(cuts)
       spec next = place + 1
-    }
-
-    prove every at in next..64 * block + 64 {
-      not has_bit(cuts, at - 64 * block) and noted[at] == 0
     }
   }
 
@@ -342,16 +331,11 @@ simd fn Patch.count_shared(edit self, count: Int, route: Route, edit pools: [Poo
     invariant have_grown(pools, old pools)
       and sets_of(pools) == sets
       and @has_counted(at, route, sets)
-    invariant every number in 0..max_holes {
-      has_number(@keys[..count], number) or @shared[number] == (old @shared)[number]
-    }
 
     number = number_of(key)
     proof counts_decide(sets.from[route.from], @plan.hole(key).from)
     origins = if has_one_origin { 1 } else { pools[0].shared(route.from, @from[number]) }
-    prove origins == sets.from[route.from].shared(@plan.hole(key).from)
     @shared[number] = origins * pools[1].shared(route.to, @to[number])
-    prove @shared[number] == route.shared_with(@plan.hole(key), sets)
   }
 }
 
@@ -379,7 +363,6 @@ simd fn Patch.split(edit self, piece: Key, route: Route, count: Int, edit pools:
 
   var outside = Outside.of(piece, hole)
   while outside.next() is some(part) {
-    invariant outside.piece == piece and outside.hole == hole
     invariant @is_ready(pools) and have_grown(pools, old pools) and @has_reordered(old self, count)
     invariant every point: Point {
       holders(@left, point)
@@ -441,8 +424,6 @@ inline fn Patch.choose_hole(self, piece: Key, count: Int) -> Key {
   stride = (count + holes_to_compare - 1) / holes_to_compare
   var best = @keys[0], best_volume = 0.0, at = stride / 2
   while at < count {
-    invariant at >= 0 and @keys[..count].has(best)
-
     hole = @keys[at]
     common = intersection(piece, hole)
     volume =
@@ -501,9 +482,6 @@ inline fn Patch.gather(
       }
 
       at = first + masks.first_set_bit(near)
-      prove every k in next..at {
-        not has_bit(near, k - first) and not @plan.hole((old @keys)[k]).overlaps(whole)
-      }
 
       proof sorted_past(@plan, @keys, old @keys, whole, count, next, at)
       near = masks.clear_first_set_bit(near)
@@ -523,12 +501,6 @@ inline fn Patch.gather(
       @keys[count] = hole
       count += 1
     }
-
-    prove every k in next..end {
-      not has_bit(near, k - first) and not @plan.hole((old @keys)[k]).overlaps(whole)
-    }
-
-    proof sorted_past(@plan, @keys, old @keys, whole, count, next, end)
   }
 
   count
@@ -733,8 +705,6 @@ inline fn add_part(edit parts: List<(Key, Route)>, part: Key, route: Route, sets
   }
 
   parts.push((part, route))
-  prove parcels_of_parts(parts, sets)
-    == parcels_of_parts(old parts, sets) + [route.parcels(part, sets)]
 }
 
 inline fn Patch.keep(edit self, piece: Key, route: Route, pools: [Pool; 2]) {

@@ -9,9 +9,7 @@ part proofs/removals
 import bitset { BitSet }
 import parallel
 import ./coverage { Coverage, Inquiry, part_bits }
-import ./first_match {
-  is_among, is_matched, live_are_enough, matches, outcome_from, winner_among, wins,
-}
+import ./first_match { is_among, is_matched, matches, outcome_from, winner_among, wins }
 import ./parcels { Parcels, Point, is_taken, lists }
 import ./tables { Table }
 
@@ -45,9 +43,7 @@ pub fn find(source: Table, coverage: Coverage) -> List<Bool> {
   var is_removable = coverage.is_dead, inquiry = Inquiry.new(source, coverage)
   in_order = BitSet.of(candidates.flatten()).list()
   for at, rule in reverse in_order {
-    invariant identical(inquiry.source, source)
-      and is_among(coverage.is_dead, is_removable)
-      and is_removable.size == rules.size
+    // Going upward, no live rule above this one is removable yet, so none relies on it.
     invariant are_backed_up(rules, source.outcomes, is_removable)
     invariant every other, can_go in is_removable {
       not can_go or coverage.is_dead[other] or (at < in_order.size and other >= in_order[at])
@@ -77,10 +73,7 @@ simd fn is_backed_up(edit inquiry: Inquiry, rule: Size, is_removable: [Bool]) ->
 
   // From here on, `above` has the rules that settle some of its parcels.
   inquiry.find_live_above(rule)
-  proof live_are_enough(inquiry.above, rules, inquiry.coverage.is_dead, rule, inquiry.above.size)
-  prove inquiry.above[..inquiry.above.size] == inquiry.above
   for at, other in below {
-    invariant every settler in inquiry.above { settler < rules.size }
     invariant every point: Point {
       if wins(rules, rule, point) {
         if is_taken(rules, inquiry.above, point) {
@@ -102,7 +95,6 @@ simd fn is_backed_up(edit inquiry: Inquiry, rule: Size, is_removable: [Bool]) ->
       }
     }
 
-    prove inquiry.above[..inquiry.above.size] == inquiry.above
     if source.outcomes[other] != source.outcomes[rule] {
       if inquiry.shared_piece(rule, other, inquiry.above.size) is not none { return false }
     } else if not is_removable[other] {
@@ -115,12 +107,7 @@ simd fn is_backed_up(edit inquiry: Inquiry, rule: Size, is_removable: [Bool]) ->
       }
 
       if inquiry.contains(other, rule) { return true }
-      spec before = inquiry.above
       inquiry.above.push(other)
-      prove every point: Point {
-        is_taken(rules, inquiry.above, point)
-          == (is_taken(rules, before, point) or rules[other].has(point))
-      }
     }
   }
 

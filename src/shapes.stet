@@ -79,7 +79,6 @@ pub proof fn outside_is_left(
   claim every part in parts { part.is_proper(sets) }
   claim is_without(parcels_of(parts, sets), whole.parcels(sets), taken)
 
-  unfold are_outside(parts, whole, hole)
   prove every point: Point {
     holders(parcels_of(parts, sets), point)
       == if whole.parcels(sets).has_zones(point) { in_ranges(parts, point) } else { 0 }

@@ -9,7 +9,7 @@ import ./markings { Marking, holds_outside, touches_inside, touches_outside }
 import ./members { Members, counts_decide }
 import ./parcels {
   Parcels, Point, Sets, columns_decide, holders, is_partition, is_remainder, is_reordered, is_taken,
-  is_without, pairs_decide, reordered_twice, set_at, swap_reorders,
+  is_without, pairs_decide, reordered_twice, set_at,
 }
 import ./patches { Patch }
 import ./ranges { Range }
@@ -248,8 +248,6 @@ simd fn Solver.search(edit self, whole: Shape, edit holes: [u32], wants_all: Boo
   @stack.size = 0
   @stack.make_room()
   @stack.push(whole, Turn { candidates: u32(holes.size), zoning: :changed })
-  prove @waiting() == [asked] and @found() == []
-  proof work_begins(@work(holes), table)
 
   while @stack.size > 0 and (wants_all or @pieces.is_empty()) {
     invariant @is_searching(holes) and is_reordered(holes, old holes, holes.size)
@@ -261,14 +259,12 @@ simd fn Solver.search(edit self, whole: Shape, edit holes: [u32], wants_all: Boo
       }
     }
 
-    spec before = holes
     proof same_takings(table, holes, old holes)
     if @stack.turns[@stack.size - 1].zoning is not :same and @has_too_many_sets() {
       @drop_unused_sets()
     }
 
     @take_turn(edit holes, wants_all)
-    proof reordered_twice(holes, before, old holes, holes.size, holes.size)
   }
 }
 
@@ -287,7 +283,6 @@ inline fn Solver.take_turn(edit self, edit holes: [u32], wants_all: Bool) {
   piece = @stack.pieces[@stack.size].loaded()
   spec own = piece.parcels(@sets())
   prove work.pieces == @waiting() + [own] and work.turns == @stack.waiting_turns() + [turn]
-  proof top_is_ready(work, table)
   spec popped = self
 
   is_few = turn.candidates <= holes_to_compare and turn.zoning is :same | :changed
@@ -296,7 +291,6 @@ inline fn Solver.take_turn(edit self, edit holes: [u32], wants_all: Bool) {
     reordered_within(holes, old holes, turn.candidates)
   }
 
-  proof reordered_twice(holes, old holes, old holes, turn.candidates, holes.size)
   proof same_takings(table, holes, old holes)
   proof top_is_done(work, @work(holes), table, gathered else 0)
   count = gathered else {
@@ -307,10 +301,7 @@ inline fn Solver.take_turn(edit self, edit holes: [u32], wants_all: Bool) {
     return
   }
 
-  prove every at, hole in holes { table[hole].overlaps(own) == (at < count) }
-  spec sorted = holes
   @subtract(piece, edit holes, count, is_few, wants_all)
-  proof reordered_twice(holes, sorted, old holes, holes.size, holes.size)
 }
 
 // Just the first `count` holes overlap the piece.
@@ -486,8 +477,6 @@ inline fn Solver.choose_of_few(self, piece: Shape, holes: [u32]) -> u32 {
   var best = holes[0], best_volume = 0.0
   if holes.size == 1 { return best }
   for at, hole in holes {
-    invariant holes.has(best)
-
     volume = @volume(@shared[at], piece.within_ranges(@rules[hole]))
     best = if volume > best_volume { hole } else { best }
     best_volume = if volume > best_volume { volume } else { best_volume }
@@ -523,7 +512,6 @@ fn Solver.patch(edit self, piece: Shape, edit holes: [u32]) -> Bool {
   proof parcels_stay(old @pieces, sets, @sets())
   proof parcels_stay(@stack.waiting(), sets, @sets())
   prove @pieces == old @pieces + @pieces[old @pieces.size..]
-  prove @found() == (old self).found() + parcels_of(@pieces[old @pieces.size..], @sets())
   fits
 }
 
@@ -921,17 +909,7 @@ inline fn swap_all(edit a: [u32], edit b: [u32]) {
   require a.size == 64, b.size == 64
   claim a == old b and b == old a
 
-  for k in 0..64 {
-    invariant every at in 0..64 {
-      if at < k {
-        a[at] == (old b)[at] and b[at] == (old a)[at]
-      } else {
-        a[at] == (old a)[at] and b[at] == (old b)[at]
-      }
-    }
-
-    (a[k], b[k]) = (b[k], a[k])
-  }
+  for k in 0..64 { (a[k], b[k]) = (b[k], a[k]) }
 }
 
 pub const holes_to_compare = 16
@@ -946,8 +924,6 @@ inline fn Solver.choose_hole(edit self, piece: Shape, holes: [u32]) -> u32 {
   stride = holes.size.ceil_div(holes_to_compare)
   var best = holes[0], best_volume = 0.0
   for at in stride / 2..holes.size by stride {
-    invariant holes.has(best)
-
     hole = @rules[holes[at]].loaded()
     shared = @pools[0].shared(piece.zones(0), hole.zones(0))
       * @pools[1].shared(piece.zones(1), hole.zones(1))

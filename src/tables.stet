@@ -3,7 +3,6 @@
 import parallel
 import ./amounts { Amount, max_amount }
 import ./evaluator { Conditions }
-import ./members { counts_decide }
 import ./parcels { Parcels, Sets }
 import ./ranges { Range }
 import ./shapes { Shape, parcels_of }
@@ -65,11 +64,6 @@ fn Scale.of(sheets: [Sheet], axis: Int, also: Range) -> Scale {
     }
 
     for k, range in each.ranges[axis] {
-      invariant lows.has(0) and has_cuts(lows, also)
-      invariant every done in sheets[..at] {
-        every other in done.ranges[axis] { has_cuts(lows, other) }
-      }
-
       invariant every done in each.ranges[axis][..k] { has_cuts(lows, done) }
 
       add_cuts(edit lows, range)
@@ -127,7 +121,6 @@ pub inline fn check_set(sets: Store, id: SetId) -> SetId {
   claim result == id and 0 <= id < sets.sets.size and not sets.sets[id].is_empty()
 
   if sets.count(id) == 0 { panic("no set of zones is empty") }
-  proof counts_decide(sets.sets[id], sets.sets[id])
   id
 }
 

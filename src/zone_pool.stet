@@ -112,7 +112,6 @@ pub inline fn Pool.lowest(self, id: SetId) -> Int {
   claim @knows(id) and (@sets()[id].is_empty() or @sets()[id].has(result))
   claim 0 <= result <= u32.max_value()
 
-  proof if @knows(id) { counts_decide(@sets()[id], @sets()[id]) }
   if id < @given.size() { @given.lowest(id) } else { @made.lowest(id - @given.size()) }
 }
 
@@ -221,7 +220,6 @@ simd fn Pool.part(edit self, set: SetId, other: SetId, flip: u64) -> SetId {
   (whole, cutter) = (@made.bits_after(@given, set), @made.bits_after(@given, other))
   @part_blocks.grow_to(whole.blocks.size, zone_sets.empty_block)
   for at, own in whole.blocks {
-    invariant @part_blocks.size >= whole.blocks.size
     invariant every done in 0..at {
       every k in 0..8 {
         @part_blocks[done][k]
@@ -271,7 +269,6 @@ pub fn Pool.union(edit self, sets: [SetId]) -> SetId {
 
   spec known = @sets()
   for at, set in sets {
-    invariant every done in sets[..at] { 0 <= done < known.size }
     invariant every zone: Int {
       @draft.has(zone) == any done in sets[..at] { known[done].has(zone) }
     }
@@ -302,7 +299,6 @@ pub fn Pool.keep_only(edit self, edit ids: [SetId]) {
 
   var kept = Store.new()
   for at in 0..ids.size {
-    invariant every k in at..ids.size { ids[k] == (old ids)[k] }
     invariant every k in 0..at { (@given.sets + kept.sets).get(ids[k]) == sets[(old ids)[k]] }
 
     if ids[at] >= @given.size() { ids[at] = kept.add_after(@given, @bits(ids[at])) }

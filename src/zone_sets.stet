@@ -1,7 +1,7 @@
 // Sets of numbered zones. A large table repeats a few sets many times, so each is stored once and
 // known by its id. Two sets of one store are equal exactly when their ids are.
 import masks
-import ./members { Members, counts_decide, none_shared, shared_below, word_has, word_shared }
+import ./members { Members, none_shared, shared_below, word_shared }
 
 pub type SetId = i32
 
@@ -88,18 +88,8 @@ pub inline fn Walk.next(edit self) -> Int? {
   }
 
   while @rest == 0 {
-    invariant 8 * @bits.first <= @next_word <= 8 * (@bits.first + @bits.blocks.size)
-    invariant every k in 0..64 {
-      if has_bit(@rest, k) { @bits.members().has(64 * (@next_word - 1) + k) }
-    }
-
-    invariant every zone: Int { @has(zone) == (old self).has(zone) }
-
     if @next_word == 8 * @bits.end() { return none }
     @rest = @bits.blocks[@next_word / 8 - @bits.first][@next_word % 8]
-    prove every k in 0..64 {
-      has_bit(@rest, k) == @bits.members().has(64 * @next_word + k)
-    }
 
     @next_word += 1
   }
@@ -134,9 +124,6 @@ pub inline fn Bits.first_shared(self, other: Bits) -> Int? {
     prove words < 256 and every k in 0..8 { has_bit(words, k) == ((own[k] & others[k]) != 0) }
     if words == 0 { continue }
     word = words.trailing_zeros()
-    prove word < 8 and (own[word] & others[word]) != 0
-    proof word_has(@members(), at, word, (own[word] & others[word]).trailing_zeros())
-    proof word_has(other.members(), at, word, (own[word] & others[word]).trailing_zeros())
     return at * block_zones + word * 64 + (own[word] & others[word]).trailing_zeros()
   }
 
@@ -147,8 +134,6 @@ pub inline fn Bits.count_shared(self, other: Bits) -> Int {
   claim result == @members().shared(other.members())
 
   spec (a, b) = (@members(), other.members())
-  spec (start, end) = (max(@first, other.first), min(@end(), other.end()))
-  proof none_shared(a, b, 0, 512 * start)
   var count = 0
   for at in max(@first, other.first)..min(@end(), other.end()) {
     invariant count == shared_below(a, b, 512 * at)
@@ -163,12 +148,6 @@ pub inline fn Bits.count_shared(self, other: Bits) -> Int {
     }
 
     count += in_block
-  }
-
-  proof if start < end {
-    none_shared(a, b, 512 * end, a.limit())
-  } else {
-    none_shared(a, b, 0, a.limit())
   }
 
   count
@@ -245,7 +224,6 @@ pub fn Draft.add_all(edit self, bits: Bits) {
   @reach(bits.first, bits.end())
   spec before = @blocks
   for at, block in bits.blocks {
-    invariant @blocks.size == before.size
     invariant every b in 0..@blocks.size {
       bits.first <= b < bits.first + at or @blocks[b] == before[b]
     }
@@ -279,9 +257,7 @@ pub fn Draft.of_lowest(bits: Bits, count: Size) -> Draft {
   var draft = Draft.new(), left = count
   proof none_shared(set, set, 0, 512 * bits.first)
   for word in 8 * bits.first..8 * bits.end() {
-    invariant every zone: Int { draft.has(zone) == (set.has(zone) and zone < 64 * word) }
     invariant count - left == shared_below(set, set, 64 * word)
-    invariant left == count or any zone in 0..set.limit() { draft.has(zone) }
 
     var rest = bits.blocks[word / 8 - bits.first][word % 8]
     spec var from = 0
@@ -296,21 +272,12 @@ pub fn Draft.of_lowest(bits: Bits, count: Size) -> Draft {
       invariant left == count or any zone in 0..set.limit() { draft.has(zone) }
 
       next = 64 * word + masks.first_set_bit(rest)
-      prove set.has(next) and not draft.has(next)
       if left == 0 { return draft }
-      prove every zone in 64 * word + from..next {
-        not has_bit(rest, zone - 64 * word) and not set.has(zone)
-      }
 
       proof none_shared(set, set, 64 * word + from, next)
       draft.add(next)
-      prove draft.has(next)
       spec from = next - 64 * word + 1
       (left, rest) = (left - 1, masks.clear_first_set_bit(rest))
-    }
-
-    prove every zone in 64 * word + from..64 * word + 64 {
-      not has_bit(rest, zone - 64 * word) and not set.has(zone)
     }
 
     proof none_shared(set, set, 64 * word + from, 64 * word + 64)
@@ -471,7 +438,6 @@ inline fn Store.add_hashed(edit self, bits: Bits, hash: u64) -> SetId {
 
   @blocks.extend(bits.blocks)
   @sets = proof_only(@sets + [bits.members()])
-  proof counts_decide(bits.members(), bits.members())
   if @entries.size * 2 <= @slots.size { @place(id) } else { @grow() }
   id
 }

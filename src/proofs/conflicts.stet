@@ -143,8 +143,6 @@ proof fn rises_past_agreement(
         }
       }
     }
-
-    prove every other in place..rule { can_pass(rules, source.outcomes, is_removable, rule, other) }
   }
 }
 

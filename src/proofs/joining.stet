@@ -111,12 +111,6 @@ pub spec fn are_unjoined(parts: [Part], sets: Sets) -> Bool {
 proof fn joining_begins(parts: [Part], sets: Sets) {
   require are_unjoined(parts, sets)
   claim are_joined(parts, origins_of(parts, sets), [], sets)
-
-  prove every first: Int { with_first(parts, first) == Int(0 <= first < parts.size) } by {
-    prove every count in 0..=parts.size {
-      with_first(parts[..count], first) == Int(0 <= first < count)
-    }
-  }
 }
 
 spec fn Part.joined_to(self, other: Part) -> Part {
@@ -154,13 +148,7 @@ proof fn one_more_join(
 
   (a, b) = (open[at].first, waiting[0].first)
   owners_follow_joins(joins, origins.size)
-  prove more[..more.size - 1] == joins
-  prove every origin: Int {
-    owner(more, origin)
-      == if owner(joins, origin) == max(a, b) { min(a, b) } else { owner(joins, origin) }
-  }
 
-  prove waiting == [waiting[0]] + waiting[1..] and open == open[..at] + [open[at]] + open[at + 1..]
   prove with_first(open, a) >= 1 and with_first(waiting, b) >= 1
   prove a != b and owner(joins, a) == a and owner(joins, b) == b
   prove every first in [a, b] {
@@ -199,12 +187,6 @@ proof fn joining_with_more_sets(
 ) {
   require are_joining(done, open, waiting, origins, joins, earlier), sets.extends(earlier)
   claim are_joining(done, open, waiting, origins, joins, sets)
-
-  prove every shape: Shape {
-    if shape.is_proper(earlier) {
-      shape.is_proper(sets) and shape.parcels(sets) == shape.parcels(earlier)
-    }
-  }
 }
 
 // Lines
@@ -426,28 +408,12 @@ spec fn lower_corners(corners: [Corner], own: Corner) -> Int {
   corners.count(other => comes_before(other, own))
 }
 
-proof fn lower_has_fewer(corners: [Corner], a: Corner, b: Corner) {
-  require comes_before(a, b)
-  decreases corners.size
-  claim lower_corners(corners, a) + corners.count_of(a) <= lower_corners(corners, b)
-
-  if corners.size > 0 { lower_has_fewer(corners[..corners.size - 1], a, b) }
-}
-
 proof fn places_differ(corners: [Corner], pieces: [Parcels]) {
   require are_disjoint(pieces), corners.size == pieces.size
   require every at, corner in corners { is_corner(corner, pieces[at]) }
   claim every later in 0..corners.size {
     every at in 0..later {
       lower_corners(corners, corners[at]) != lower_corners(corners, corners[later])
-    }
-  } by {
-    one_holder(pieces, point_at(corners[at]))
-    prove corners[at] != corners[later]
-    if comes_before(corners[at], corners[later]) {
-      lower_has_fewer(corners, corners[at], corners[later])
-    } else {
-      lower_has_fewer(corners, corners[later], corners[at])
     }
   }
 }
@@ -456,9 +422,4 @@ proof fn order_is_ignored(pieces: [Shape], earlier: [Shape], sets: Sets) {
   require is_permutation(pieces, earlier), are_proper(earlier, sets)
   claim are_proper(pieces, sets)
     and have_same_parcels(parcels_of(pieces, sets), parcels_of(earlier, sets))
-
-  prove every point: Point {
-    pieces.count(piece => piece.parcels(sets).has(point))
-      == earlier.count(piece => piece.parcels(sets).has(point))
-  }
 }

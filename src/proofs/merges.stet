@@ -147,7 +147,6 @@ proof fn merging_is_safe(
     == outcome_from(rules, source.outcomes, [], 0, point)
 
   if not is_matched(rules, rules.size, point) {
-    undecided(rules, source.outcomes, [], 0, point)
     decided_after(source, deleted, made, 0, rules.size, none, point)
     return
   }
@@ -160,10 +159,6 @@ proof fn merging_is_safe(
     every rule in members {
       if members[0] <= kept and matches(rules, rule, point) { source.outcomes.get(rule) == outcome }
     }
-  } by {
-    prove rule >= kept
-    prove rule == kept or can_rise(rules, source.outcomes, is_removable, rule, highest_places[rule])
-    prove rule == kept or can_pass(rules, source.outcomes, is_removable, rule, kept)
   }
 
   prove every rule in 0..=kept {
@@ -228,10 +223,7 @@ proof fn sorted_by_outcome(
   claim are_by_outcome(source, is_removable, sorted)
     and every rule in sorted { source.outcomes[rule] < outcomes }
 
-  if outcomes == 0 {
-    prove keys_below(keys, 0) == 0
-    return
-  }
+  if outcomes == 0 { return }
 
   sorted_by_outcome(source, is_removable, rules, all, outcomes - 1)
   bucket_is_in_order(all, keys, outcomes - 1, all.size)
@@ -241,8 +233,6 @@ proof fn sorted_by_outcome(
       and is_removable.get(rule) == false
       and source.outcomes[rule] == outcomes - 1
   }
-
-  prove sorted == rules[..keys_below(keys, outcomes - 1)] + own
 }
 
 // Grouping

@@ -124,8 +124,6 @@ spec fn Plan.local(self, point: Point) -> Point {
 proof fn expands_exactly(plan: Plan, own: Parcels, point: Point) {
   require are_ordered(plan.cuts), plan.fits(own.extent)
   claim plan.expanded(own).has(point) == own.has(plan.local(point))
-
-  unfold plan.local(point)
 }
 
 proof fn inside_stays_inside(plan: Plan, outer: Extent, inner: Extent) {
@@ -168,20 +166,12 @@ proof fn remainder_expands(
     expands_exactly(plan, own, point)
     prove every each in left {
       plan.expanded(each).has(point) == each.has(plan.local(point))
-    } by {
-      expands_exactly(plan, each, point)
     }
 
     prove holders(left.map(each => plan.expanded(each)), point) == holders(left, plan.local(point))
     prove every number in 0..holes.size {
       plan.hole(start[number]).has(plan.local(point))
         == (whole.extent.has(point) and table[holes[number]].has(point))
-    } by {
-      expands_exactly(plan, plan.hole(start[number]), point)
-    }
-
-    prove if whole.has(point) {
-      plan.takes(start, plan.local(point)) == is_taken(table, holes, point)
     }
   }
 }
@@ -356,6 +346,4 @@ proof fn sorted_one_more(
     count + 1,
     at + 1,
   )
-
-  swap_reorders(holes, earlier, count, at)
 }

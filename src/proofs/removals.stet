@@ -86,13 +86,7 @@ pub proof fn decided_by(
   if start < last { decided_by(rules, outcomes, deleted, start + 1, last, point) }
 }
 
-pub proof fn undecided(
-  rules: [Parcels],
-  outcomes: [u32],
-  deleted: [Bool],
-  start: Int,
-  point: Point,
-) {
+proof fn undecided(rules: [Parcels], outcomes: [u32], deleted: [Bool], start: Int, point: Point) {
   require 0 <= start, not is_matched(rules, rules.size, point)
   decreases rules.size - start
   claim outcome_from(rules, outcomes, deleted, start, point) is none
@@ -144,6 +138,7 @@ proof fn deleting_is_safe(
     outcome_from(rules, outcomes, deleted, 0, point) == outcome_from(rules, outcomes, [], 0, point)
   }
 
+  // Either no rule matches the parcel, or its keeper's outcome decides it in both tables.
   if not is_matched(rules, rules.size, point) {
     undecided(rules, outcomes, deleted, 0, point)
     undecided(rules, outcomes, [], 0, point)

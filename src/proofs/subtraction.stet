@@ -84,8 +84,6 @@ proof fn sorted_one_more(
     count + 1,
     at + 1,
   )
-
-  swap_reorders(holes, earlier, count, at)
 }
 
 spec fn swapped_with(at: Int, low: Int, high: Int) -> Int {
@@ -120,10 +118,6 @@ proof fn sorted_block_more(
   claim has_sorted(holes, earlier, table, piece, count + 64, first + 64)
 
   prove every at in 0..first + 64 { before[at] == holes[swapped_with(at, count, first)] }
-  prove is_reordered(holes, before, first + 64)
-  prove is_reordered(before, earlier, first + 64)
-
-  reordered_twice(holes, before, earlier, first + 64, first + 64)
 }
 
 proof fn reordered_within(holes: [u32], earlier: [u32], count: Int) {
@@ -335,9 +329,6 @@ proof fn pushed_one(solver: Solver, between: Solver, earlier: Solver, part: Shap
     and solver.pushed(earlier) == between.pushed(earlier) + [part.parcels(solver.sets())]
   claim solver.stack.turns_since(earlier.stack) == between.stack.turns_since(earlier.stack) + [turn]
 
-  prove solver.stack.since(between.stack) == [part]
-    and solver.stack.turns_since(between.stack) == [turn]
-
   pushed_more(solver, between, earlier)
 }
 
@@ -359,7 +350,6 @@ proof fn queued_more(
   claim solver.has_queued(earlier, whole, holes)
 
   pushed_more(solver, between, earlier)
-  prove every each in solver.stack.turns_since(between.stack) { each == turn }
 }
 
 proof fn part_is_inside(parts: [Parcels], whole: Parcels, hole: Parcels, hole_count: Int, at: Int) {
@@ -368,10 +358,6 @@ proof fn part_is_inside(parts: [Parcels], whole: Parcels, hole: Parcels, hole_co
     parts[at].is_proper(),
     whole.is_proper()
   claim whole.contains(parts[at])
-
-  prove every point: Point {
-    if parts[at].has(point) { holders(parts, point) > 0 and whole.has(point) }
-  }
 
   columns_decide(whole, parts[at])
 }
@@ -499,58 +485,12 @@ spec fn Work.has_room(self, count: Int) -> Bool {
     and every marking in @markings { count <= marking.stale }
 }
 
-proof fn work_begins(work: Work, table: [Parcels]) {
-  require work.pieces.size == 1,
-    work.turns.size == 1,
-    work.markings.size == 0,
-    every hole in work.holes { hole < table.size }
-  require work.turns[0].candidates == work.holes.size, work.turns[0].zoning is :changed
-  claim work.is_sound(table)
-
-  unfold work.is_sound(table)
-  unfold level(work.turns, 1) 2
-}
-
-proof fn top_is_ready(work: Work, table: [Parcels]) {
-  spec top = work.turns.size - 1
-
-  require work.is_sound(table), work.turns.size > 0
-
-  claim work.pieces.size == work.turns.size and work.turns[top].candidates <= work.holes.size
-  claim is_prepared(
-    work.pieces[top],
-    work.turns[top].zoning,
-    work.markings,
-    work.holes[..work.turns[top].candidates],
-    table,
-  )
-  claim every at in work.turns[top].candidates..work.holes.size {
-    not table[work.holes[at]].overlaps(work.pieces[top])
-  }
-
-  unfold work.is_sound(table)
-  prove work.suits(top, table)
-}
-
-proof fn still_follows(marking: Marking, holes: [u32], earlier: [u32], count: Int) {
-  require marking.follows(earlier), is_reordered(holes, earlier, count), count <= marking.stale
-  claim marking.follows(holes)
-}
-
 proof fn reordering_is_safe(work: Work, table: [Parcels], holes: [u32], count: Int) {
   spec next = Work { ..work, holes }
 
   require work.is_sound(table), work.has_room(count), is_reordered(holes, work.holes, count)
 
   claim next.is_sound(table)
-
-  unfold work.is_sound(table)
-  unfold next.is_sound(table)
-  prove every marking in work.markings { marking.follows(holes) } by {
-    still_follows(marking, holes, work.holes, count)
-  }
-
-  prove every at in 0..work.turns.size { next.suits(at, table) } by { prove work.suits(at, table) }
 }
 
 // The top piece has been popped, and has gathered `count` holes.
@@ -571,34 +511,8 @@ proof fn top_is_done(work: Work, next: Work, table: [Parcels], count: Int) {
 
   claim next.is_sound(table) and next.has_room(count)
 
-  turn = work.turns[top]
-  unfold work.is_sound(table)
-  unfold next.is_sound(table)
   levels_stay(next.turns, work.turns, top)
   levels_rise(work.turns, top)
-  prove work.suits(top, table) and work.is_nested(top)
-  prove next.markings.size == level(next.turns, top)
-  lower = work.markings.size - Int(turn.zoning.is_marked())
-  prove every k in 0..lower {
-    next.markings[k] == work.markings[k] and turn.candidates <= work.markings[k].stale
-  }
-
-  prove every k in 0..lower { next.markings[k].follows(next.holes) } by {
-    still_follows(next.markings[k], next.holes, work.holes, turn.candidates)
-  }
-
-  prove every k, marking in next.markings {
-    marking.is_like(work.markings[k]) and marking.follows(next.holes)
-  }
-
-  prove every at in 0..top { next.suits(at, table) } by {
-    prove work.suits(at, table) and level(next.turns, at + 1) <= next.markings.size
-  }
-
-  prove every at in 0..top { next.is_nested(at) } by {
-    prove work.is_nested(at)
-      and level(next.turns, at + 1) - Int(next.turns[at].zoning.is_marked()) <= lower
-  }
 }
 
 proof fn levels_go_on(turns: [Turn], added: [Turn], count: Int) {
@@ -609,7 +523,6 @@ proof fn levels_go_on(turns: [Turn], added: [Turn], count: Int) {
       == level(turns, turns.size) + Int(added[0].zoning is :outside)
   }
 
-  levels_stay(turns, turns + added, turns.size)
   if count > 0 { levels_go_on(turns, added, count - 1) }
 }
 
@@ -647,27 +560,8 @@ proof fn parts_can_wait(
   size = work.turns.size
   unfold work.is_sound(table)
   unfold next.is_sound(table)
-  levels_stay(work.turns, next.turns, size)
   levels_rise(work.turns, size)
   levels_go_on(work.turns, turns, turns.size)
-  prove every at in size..next.turns.size {
-    level(next.turns, at + 1) == markings.size and next.turns[at] == turns[at - size]
-  }
 
-  prove markings.size == level(next.turns, next.turns.size)
   prove every k, marking in work.markings { markings[k] == marking }
-  prove every marking in markings { is_for(marking, table) and marking.follows(work.holes) }
-  prove every at in 0..size { next.suits(at, table) } by {
-    prove work.suits(at, table) and level(next.turns, at + 1) <= work.markings.size
-  }
-
-  prove every at in 0..size { next.is_nested(at) } by {
-    prove work.is_nested(at) and level(next.turns, at + 1) <= work.markings.size
-  }
-
-  prove every at in size..next.turns.size { next.suits(at, table) } by {
-    prove next.pieces[at] == parts[at - size]
-  }
-
-  prove every at in size..next.turns.size { next.is_nested(at) }
 }
