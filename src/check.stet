@@ -4,6 +4,7 @@ import ./batches { Batch, in_batches }
 import ./conflicts { Conflicts, Findings }
 import ./coverage { Coverage, batch_weight }
 import ./evaluator { Conditions }
+import ./first_match { wins_nothing }
 import ./gaps { Gaps }
 import ./merges { Merges }
 import ./phrases { Phrasebook, Vocabulary, Writer }
@@ -26,6 +27,10 @@ type Analysis {
 // Returns false if the table has a contradiction, a dead rule or a gap. The table's scales have to
 // be made for the settings' scope.
 pub fn report<E>(source: Table, settings: Settings, print: nonblocking fn([u8]) fails E) -> Bool {
+  claim if succeeds and result {
+    every rule in 0..source.shapes.size { not wins_nothing(source.rules(), rule) }
+  }
+
   // The search for gaps can't be divided, so it has a core to itself while the rest is done.
   widened = gaps.widened_zones(source, settings.gap_scope)
   var found = Gaps.new(source, if widened is some(zones) { zones[..] } else { source.zones[..] })
@@ -50,7 +55,9 @@ fn print_conflicts<E>(
   settings: Settings,
   print: nonblocking fn([u8]) fails E,
 ) -> Analysis {
-  claim if succeeds { result.words.is_for(source) }
+  claim if succeeds {
+    result.words.is_for(source) and result.coverage.is_of(source)
+  }
 
   coverage = Coverage.of(source)
   words = Vocabulary.of(source, source.zones)

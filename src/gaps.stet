@@ -42,6 +42,18 @@ fn widened(column: Zones, more: Set<Text>) -> Zones {
 
 pub type Gaps { pub readonly source: read Table, zones: [Zones], solver: Solver }
   claim @solver.rules == @source.shapes and @solver.is_sound()
+  claim has_only_gaps(@solver)
+
+spec fn has_only_gaps(solver: Solver) -> Bool {
+  opaque
+  every gap in solver.pieces {
+    gap.is_proper(solver.sets()) and every point: Point {
+      if gap.parcels(solver.sets()).has(point) {
+        not is_matched(solver.table(), solver.rules.size, point)
+      }
+    }
+  }
+}
 
 // The parcels that each rule matches, among these zones.
 pub spec fn Gaps.rules(self) -> [Parcels] { @solver.table() }
@@ -104,6 +116,13 @@ fn Gaps.find_within(edit self, whole: Shape) {
 
   @solver.find_remainder(whole, edit every_rule)
   joiner.tidy(edit @solver.pieces, edit @solver.pools)
+  prove every at, gap in @solver.pieces {
+    every point: Point {
+      if gap.parcels(@solver.sets()).has(point) {
+        @solver.found()[at].has(point) and holders(@solver.found(), point) > 0
+      }
+    }
+  }
 }
 
 fn add_set(set: ZoneSet, column: Zones, edit pool: Pool) -> SetId {
@@ -122,21 +141,40 @@ fn add_set(set: ZoneSet, column: Zones, edit pool: Pool) -> SetId {
 
 pub fn Gaps.count(self) -> Size { @solver.pieces.size }
 
+const gaps_in_batch = 512
+
 // The words have the names of this search's zones.
 pub fn Gaps.report<E>(self, words: Vocabulary, print: nonblocking fn([u8]) fails E) {
   proved require words.is_for(@source)
 
   var writer = Writer.new(Phrasebook.new(@source, words))
-  pools = @solver.pools
-  for batch in @solver.pieces.chunks(512) {
-    for gap in batch {
-      writer.add("gap: no rule matches ")
-      writer.add_conditions(gap, pools)
-      writer.add("\n")
-      writer.add_sample(gap, pools[0].lowest(gap.zones(0)), pools[1].lowest(gap.zones(1)))
-    }
-
+  for start in 0..@count() by gaps_in_batch {
+    @write_gaps(start, min(start + gaps_in_batch, @count()), edit writer)
     print(writer.out.text())
     writer.out.clear()
   }
+}
+
+fn Gaps.write_gaps(self, start: Size, end: Size, edit writer: Writer) {
+  claim identical(writer.book, old writer.book)
+
+  proof unfold has_only_gaps(@solver)
+  pools = @solver.pools
+  for gap in @solver.pieces[start..end] {
+    writer.add("gap: no rule matches ")
+    writer.add_conditions(gap, pools)
+    writer.add("\n")
+    @write_sample(gap, pools[0].lowest(gap.zones(0)), pools[1].lowest(gap.zones(1)), edit writer)
+  }
+}
+
+// Only a sample that no rule matches can be written.
+inline fn Gaps.write_sample(self, ranges: Shape, from: Int, to: Int, edit writer: Writer) {
+  proved require ranges.extent().is_proper() and every point: Point {
+    if ranges.extent().has(point) and point.zones == [from, to] {
+      not is_matched(@rules(), @rules().size, point)
+    }
+  }
+
+  writer.add_sample(ranges, from, to)
 }

@@ -134,6 +134,7 @@ pub fn Solver.new(source: Table) -> Solver {
 
 // The stores have the table's sets, under the same ids.
 pub fn Solver.over(source: Table, from: Store, to: Store) -> Solver {
+  claim result.pieces.is_empty()
   claim result.rules == source.shapes
     and given_to(result.pools) == Sets { from: from.sets, to: to.sets }
 
