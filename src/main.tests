@@ -67,6 +67,15 @@ test "options narrow the search for gaps" with scenarios {
   })
 }
 
+test "an option that's given twice is refused, and not half obeyed" with scenarios {
+  with_tool(() => {
+    expect run_command("check - --to US --to CA", input: "to,outcome\nCA,air\n")
+      == refusal("--to was given twice (see --help)")
+    expect run_command("route rules.csv {parcel} --to US --weight 50kg")
+      == refusal("--weight was given twice (see --help)")
+  })
+}
+
 test "cover lists what's left of each rule" with scenarios {
   input = "weight,to,outcome\n1kg..2kg,US,air\n<=5kg,US|CA,ground\n2kg,CA,sea\n"
   expected = """
