@@ -23,6 +23,7 @@
 - There are always zones that the table doesn't name. `*` and `not` match them, and a sample calls
   one `other`, or `other2` and so on if that name is taken.
 - `check`'s options narrow only the gaps. Everything else is judged on all parcels.
+- An option that's given twice is refused. Several zones go in one, as in `--to US,CA`.
 - A zone's name is one word of letters, digits, dashes, dots and underscores. It can't start with a
   dash, or be `any` or `not`. Zones and outcomes are compared exactly, so `us` isn't `US`.
 - An unknown column, a blank outcome, an empty range, or a control character in a name or an outcome

@@ -114,7 +114,10 @@ fn run(command: Command, print: fn([u8]) fails io.Error) -> Bool {
 }
 
 fn main() -> u8 {
-  command = cli.read<Command>("shipcheck") catch error { return cli.report(error) }
+  command = cli.read<Command>("shipcheck", reject_repeats: true) catch error {
+    return cli.report(error)
+  }
+
   var is_fine = true
   io.with_stdout(print => { is_fine = run(command, print) }) catch failure {
     return match failure {
