@@ -1,4 +1,5 @@
 // These tests run the real main on a simulated machine.
+import sim
 import server/scenarios { CommandResult, run_command, start_command, write_file }
 
 const example: [u8] = embed "../examples/rules.csv"
@@ -130,5 +131,23 @@ test "a reader that goes away ends the tool with 141" with scenarios {
     process = start_command("route rules.csv {parcel} --to US")
     process.close_output()
     expect process.wait_for_exit(1m) == 141
+  })
+}
+
+// The columns are swapped, so that the old header would give the new rows another meaning.
+test "a table that's saved while it's being read isn't mixed with the old one" with scenarios {
+  versions: List<Text> = ["from,to,outcome\nDE,US,air\n", "to,from,outcome\nCA,DE,sea\nUS,DE,air\n"]
+  with_tool(() => {
+    write_file("saved.csv", versions[0])
+    operation = each(1..=20)
+    (result, saved) = sim.pause_at_file_operation(
+      operation,
+      1m,
+      () => run_command("cover saved.csv"),
+      _ => write_file("saved.csv", versions[1]),
+    )
+
+    if operation == 20 { expect saved is none }  // So no operation was left out.
+    expect versions.map(text => run_command("cover -", input: text)).has(result)
   })
 }
