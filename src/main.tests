@@ -134,20 +134,34 @@ test "a reader that goes away ends the tool with 141" with scenarios {
   })
 }
 
-// The columns are swapped, so that the old header would give the new rows another meaning.
-test "a table that's saved while it's being read isn't mixed with the old one" with scenarios {
-  versions: List<Text> = ["from,to,outcome\nDE,US,air\n", "to,from,outcome\nCA,DE,sea\nUS,DE,air\n"]
-  with_tool(() => {
-    write_file("saved.csv", versions[0])
-    operation = each(1..=20)
-    (result, saved) = sim.pause_at_file_operation(
-      operation,
-      1m,
-      () => run_command("cover saved.csv"),
-      _ => write_file("saved.csv", versions[1]),
-    )
+const unsaved = "from,to,outcome\nDE,US,air\nDE,MX,sea\n"
 
-    if operation == 20 { expect saved is none }  // So no operation was left out.
-    expect versions.map(text => run_command("cover -", input: text)).has(result)
+// What an editor might save over it: the same columns in another order, fewer rows, more rows with
+// another name for one that's there, and nothing.
+const saves: List<Text> = [
+  "to,from,outcome\nCA,DE,rail\nUS,DE,air\n",
+  "to,outcome\nUS,sea\n",
+  "from,to,outcome\nDE,US,road freight\nDE,MX,sea\nDE,CA,sea\n",
+  "",
+]
+
+test "a table that's saved while it's being read is taken as it was, or as it is" with scenarios {
+  command = each("check", "cover", "route --weight 1g --size 1m --value 1 --from DE --to US")
+  saved = saves[each(0..saves.size)]
+  with_tool(() => {
+    whole = [run_command("{command} -", input: unsaved), run_command("{command} -", input: saved)]
+    last = 12
+    for operation in 1..=last {
+      write_file("edited.csv", unsaved)
+      (result, save) = sim.pause_at_file_operation(
+        operation,
+        1m,
+        () => run_command("{command} edited.csv"),
+        _ => write_file("edited.csv", saved),
+      )
+
+      expect whole.has(result)
+      if operation == last { expect save is none }  // So no operation was left out.
+    }
   })
 }
