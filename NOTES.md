@@ -28,6 +28,8 @@
   dash, or be `any` or `not`. Zones and outcomes are compared exactly, so `us` isn't `US`.
 - An unknown column, a blank outcome, an empty range, or a control character in a name or an outcome
   is refused. Reading stops at the first mistake. Blank rows are skipped.
+- A file that's saved while it's being read is read again. A save is noticed by the file's size and
+  time, so a file that its writer has only half written is taken as it stands.
 - Two rules are in conflict only if the earlier one really wins a parcel that both match.
 - A sample is the smallest parcel of some piece of the problem, with 1 in place of 0 if it can.
 - A rule that could go by itself isn't called removable if that's unsafe together with another

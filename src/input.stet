@@ -10,8 +10,13 @@ import ./table_file
 
 // Reads it with the plain reader.
 pub fn read_rules(name: cli.FileOrDash) -> List<Rule> {
-  bytes = io.reader_or_stdin(name.path()).read_all() catch error { fail unread(error) }
+  bytes = read_whole(name.path()) catch error { fail unread(error) }
   table_file.parse(text_of(bytes))
+}
+
+fn read_whole(path: Path?) -> List<u8> {
+  file = open_if_regular(path) else return io.reader_or_stdin(path).read_all()
+  file.read_all()
 }
 
 pub fn read_sheets(name: cli.FileOrDash) -> Sheets {
@@ -30,12 +35,19 @@ const window_size = 1 << 17
 fn stretch_size(text_size: Size) -> Size { max(text_size.ceil_div(16), 2 * window_size) }
 
 // Each way of reading is tried in turn, until one works. Stretches can go wrong on a good table, if
-// it has line breaks in its cells.
+// it has line breaks in its cells, or if it's saved meanwhile. `read_all` starts again after a
+// save.
 fn read_any(path: Path?) -> Sheets {
   file = open_if_regular(path) else return read_bytes(io.reader_or_stdin(path).read_all())
   size = file.size()
   for part_size in [stretch_size(size), size + 1] {
-    return read_file(file, size, part_size) catch Unreadable(_) { continue }
+    return file.fail_if_changed(() => read_file(file, size, part_size)) catch failure {
+      match failure {
+        Unreadable(_) => continue
+        io.Error { reason: :changed, .. } => break
+        io.Error(error) => fail error
+      }
+    }
   }
 
   read_bytes(file.read_all())
