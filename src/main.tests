@@ -95,6 +95,13 @@ test "cover lists what's left of each rule" with scenarios {
   })
 }
 
+test "a blank row is skipped, however many cells it has, and even above the header" with scenarios {
+  with_tool(() => {
+    expect run_command("cover -", input: ",\nto,outcome\nUS,air\n  \n,,\nCA,sea\n")
+      == CommandResult { stdout: "line 3 -> air\n  wins to US\nline 6 -> sea\n  wins to CA\n" }
+  })
+}
+
 test "bad input exits with 2, and says what's wrong" with scenarios {
   with_tool(() => {
     write_file("latin1.csv", [u8(0xe9)])
