@@ -90,13 +90,27 @@ fn written(edit rng: Rng, cell: Str) -> Text {
 
 fn pick(edit rng: Rng, texts: [Text]) -> Text { texts[rng.below(texts.size)] }
 
+fn draw_blanks(edit rng: Rng, count: Size) -> List<Text> {
+  blanks: List<Text> = ["", " ", "\u{a0}", "\n", zero_widths]
+  List.filled_by(count, _ => pick(edit rng, blanks))
+}
+
+fn line_of(edit rng: Rng, cells: [Text]) -> Text {
+  cells.map(cell => written(edit rng, cell)).join(",")
+}
+
+// The table is always a good one.
 fn draw_text(edit rng: Rng) -> List<u8> {
   var columns = Column.all.filter(column => column is :outcome or rng.chance(0.6))
   rng.shuffle(edit columns)
   line_ends: List<Text> = ["\n", "\n", "\r\n", "\n\n", "\n\r\n"]
-  blanks: List<Text> = ["", " ", "\u{a0}", "\n", zero_widths]
 
   var text = pick(edit rng, ["", "", "\u{feff}", "\n", "\u{feff}\r\n"])
+  while rng.chance(0.2) {
+    blanks = draw_blanks(edit rng, 1 + rng.below(9))
+    text.add(line_of(edit rng, blanks) + pick(edit rng, line_ends))
+  }
+
   paddings: List<Text> = ["", "", "", " ", "\n", " ".repeat(300)]
   text.add(
     columns.map(column => written(edit rng, column.name + pick(edit rng, paddings))).join(",")
@@ -108,9 +122,10 @@ fn draw_text(edit rng: Rng) -> List<u8> {
       if rng.chance(0.5) { row[at] = pick(edit rng, cells_for(column)) }
     }
 
-    cells = if rng.chance(0.15) { columns.map(_ => pick(edit rng, blanks)) } else { row }
+    width = if rng.chance(0.5) { columns.size } else { 1 + rng.below(9) }
+    cells = if rng.chance(0.25) { draw_blanks(edit rng, width) } else { row }
     text.add(pick(edit rng, line_ends))
-    text.add(cells.map(cell => written(edit rng, cell)).join(","))
+    text.add(line_of(edit rng, cells))
   }
 
   if rng.chance(0.7) { text.add(pick(edit rng, line_ends)) }
