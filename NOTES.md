@@ -27,7 +27,7 @@
 - A zone's name is one word of letters, digits, dashes, dots and underscores. It can't start with a
   dash, or be `any` or `not`. Zones and outcomes are compared exactly, so `us` isn't `US`.
 - An unknown column, a blank outcome, an empty range, or a control character in a name or an outcome
-  is refused. Reading stops at the first mistake. Blank rows are skipped.
+  is refused. Reading stops at the first mistake. Blank rows are skipped, even above the header.
 - A file that's saved while it's being read is read again. A save is noticed by the file's size and
   time, so a file that its writer has only half written is taken as it stands.
 - Two rules are in conflict only if the earlier one really wins a parcel that both match.

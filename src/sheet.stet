@@ -71,7 +71,7 @@ pub simd fn Parser.add_rows(edit self, bytes: [u8], start: Size, stop: Size, end
       continue
     }
 
-    var repeated: u32 = 0, line_breaks = 0, stops = Stops.from(bytes, at)
+    var repeated: u32 = 0, line_breaks = 0, fits = true, stops = Stops.from(bytes, at)
     for position, column in @columns {
       above = cells[Int(column)]
       cell_start = at
@@ -88,8 +88,16 @@ pub simd fn Parser.add_rows(edit self, bytes: [u8], start: Size, stop: Size, end
       cells[Int(column)] = Cell { start: cell_start, end: at }
       is_last = position == @columns.size - 1
       if is_last and bytes[at] == '\r' { at += 1 }
-      if bytes[at] != if is_last { '\n' } else { ',' } { fail Unreadable {} }
+      fits = bytes[at] == if is_last { '\n' } else { ',' }
+      if not fits { break }
       at += 1
+    }
+
+    if not fits {
+      at = end_of_row(bytes[..end], row_start) else return row_start
+      @skip_blank(bytes[row_start..at])
+      follows_rule = false
+      continue
     }
 
     is_rule = @add_rule(bytes, cells, repeated, edit row)
@@ -98,6 +106,24 @@ pub simd fn Parser.add_rows(edit self, bytes: [u8], start: Size, stop: Size, end
   }
 
   at
+}
+
+// Returns where the next row starts. Line breaks inside quotes don't count.
+pub fn end_of_row(bytes: [u8], start: Size) -> Size? {
+  var is_quoted = false
+  for at in start..bytes.size {
+    if bytes[at] == '"' { is_quoted = not is_quoted }
+    if bytes[at] == '\n' and not is_quoted { return at + 1 }
+  }
+
+  none
+}
+
+// A row that doesn't fit the header has to be blank.
+fn Parser.skip_blank(edit self, row: [u8]) {
+  text = row.utf8() else fail Unreadable {}
+  if not table_file.has_only_blank_rows(text) { fail Unreadable {} }
+  @sheet.line_count += text.count("\n")
 }
 
 // A rate card repeats a long list of zones on each row. That's quicker to compare than to scan.

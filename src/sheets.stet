@@ -3,7 +3,7 @@
 // The text comes from a `read_at` function, which fills a buffer from an offset and returns how
 // many bytes it got. That's less than would fit only at the end.
 import parallel
-import ./sheet { Parser, Sheet, Unreadable, padding }
+import ./sheet { Parser, Sheet, Unreadable, end_of_row, padding }
 import ./table_file { Column }
 
 // `end` is the offset of the first row after the header, and `next_line` is its line.
@@ -13,7 +13,7 @@ pub fn read_header<E>(read_at: fn(Size, edit [u8]) -> Int fails E) -> Header {
   var bytes = List.filled(256, u8(0))
   loop {
     size = read_at(0, edit bytes)
-    end = end_of_first_row(bytes[..size])
+    end = end_of_header(bytes[..size])
       else if size < bytes.size {
         size
       } else {
@@ -27,17 +27,12 @@ pub fn read_header<E>(read_at: fn(Size, edit [u8]) -> Int fails E) -> Header {
   }
 }
 
-const line_ends = ascii_set("\r\n")
-
-// Blank lines don't count, and nor do line breaks inside quotes.
-fn end_of_first_row(bytes: [u8]) -> Size? {
-  var is_quoted = false
-  for at in bytes.skip(if bytes.starts_with("\u{feff}") { 3 } else { 0 }, line_ends)..bytes.size {
-    if bytes[at] == '"' { is_quoted = not is_quoted }
-    if bytes[at] == '\n' and not is_quoted { return at + 1 }
-  }
-
-  none
+// A header has letters, and the blank rows above it have none.
+fn end_of_header(bytes: [u8]) -> Size? {
+  first_letter = try bytes.find_where(byte => byte.is_letter())
+  var end: Size = 0
+  while end <= first_letter { end = try end_of_row(bytes, end) }
+  end
 }
 
 // The rows that start at an offset in `start..stop`.

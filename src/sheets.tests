@@ -91,7 +91,7 @@ fn written(edit rng: Rng, cell: Str) -> Text {
 fn pick(edit rng: Rng, texts: [Text]) -> Text { texts[rng.below(texts.size)] }
 
 fn draw_blanks(edit rng: Rng, count: Size) -> List<Text> {
-  blanks: List<Text> = ["", " ", "\u{a0}", "\n", zero_widths]
+  blanks: List<Text> = ["", " ", "\u{a0}", "\u{feff}", "\n", zero_widths]
   List.filled_by(count, _ => pick(edit rng, blanks))
 }
 

@@ -19,11 +19,14 @@ pub fn each_rule(text: Str, visit: fn(take Rule)) {
 }
 
 fn each_row(text: Str, visit: fn(take Rule)) {
-  var reader = open(text)
-  _ = columns(reader)
-  while reader.next() {
-    if reader.row.all(cell => cell.is_blank()) { continue }
-    rule = parse_rule(reader) catch BadInput(error) {
+  var reader = csv.reader(text, ',')
+  columns = read_columns(edit reader)
+  while next_row(edit reader) {
+    if reader.row.size != columns.size {
+      fail csv.ParseError { line: reader.line, kind: :wrong_cell_count }
+    }
+
+    rule = parse_rule(columns, reader) catch BadInput(error) {
       fail BadInput { message: "line {reader.line}: {error.message}" }
     }
 
@@ -31,39 +34,70 @@ fn each_row(text: Str, visit: fn(take Rule)) {
   }
 }
 
-// Returns the columns that the text's first row names, in its order.
-pub fn header(text: Str) -> List<Column> { columns(open(text)) }
-
-fn open(text: Str) -> csv.Reader {
-  var reader = csv.named_reader(text, ',')
-  reader.rename_columns(name => name.trim().lower_ascii())
-  reader
-}
-
-fn columns(reader: csv.Reader) -> List<Column> {
-  named = reader.names.map(name => Column.from_name(name) else {
-    known = Column.all.map(column => column.name).join(", ")
-    fail BadInput { message: "unknown column \"{name}\". The columns are {known}" }
-  })
-
-  if not named.has(:outcome) { fail BadInput { message: "there's no outcome column" } }
-  named
-}
-
-fn parse_rule(reader: csv.Reader) -> Rule {
-  conditions = Conditions {
-    weight: fields.range("weight", :weight, cell(reader, "weight")),
-    size: fields.range("size", :size, cell(reader, "size")),
-    value: fields.range("value", :value, cell(reader, "value")),
-    from: fields.zone_set("from", cell(reader, "from")),
-    to: fields.zone_set("to", cell(reader, "to")),
+// Skips blank rows, of any width. Returns false if there's no other.
+fn next_row(edit reader: csv.Reader) -> Bool {
+  while reader.next() {
+    if reader.row.any(cell => not cell.is_blank()) { return true }
   }
 
-  outcome = fields.words("the outcome", cell(reader, "outcome"))
+  false
+}
+
+pub fn has_only_blank_rows(text: Str) -> Bool {
+  // The line break keeps the text's start from being taken for a byte-order mark.
+  rows = "\n" + text
+  var reader = csv.reader(rows, ',')
+  has_more = next_row(edit reader) catch _ { return false }
+  not has_more
+}
+
+// Returns the columns that the text's header names, in its order.
+pub fn header(text: Str) -> List<Column> {
+  var reader = csv.reader(text, ',')
+  read_columns(edit reader)
+}
+
+fn read_columns(edit reader: csv.Reader) -> List<Column> {
+  var columns = List<Column>()
+  if next_row(edit reader) {
+    for heading in reader.row {
+      column = column_named(heading.trim().lower_ascii())
+      if columns.has(column) {
+        fail csv.ParseError { line: reader.line, kind: :duplicate_column }
+      }
+
+      columns.push(column)
+    }
+  }
+
+  if not columns.has(:outcome) { fail BadInput { message: "there's no outcome column" } }
+  columns
+}
+
+fn column_named(name: Str) -> Column {
+  Column.from_name(name) else {
+    known = Column.all.map(column => column.name).join(", ")
+    fail BadInput { message: "unknown column \"{name}\". The columns are {known}" }
+  }
+}
+
+fn parse_rule(columns: [Column], reader: csv.Reader) -> Rule {
+  row = reader.row[..]
+  conditions = Conditions {
+    weight: fields.range("weight", :weight, cell(columns, row, :weight)),
+    size: fields.range("size", :size, cell(columns, row, :size)),
+    value: fields.range("value", :value, cell(columns, row, :value)),
+    from: fields.zone_set("from", cell(columns, row, :from)),
+    to: fields.zone_set("to", cell(columns, row, :to)),
+  }
+
+  outcome = fields.words("the outcome", cell(columns, row, :outcome))
   if outcome.is_empty() { fail BadInput { message: "the outcome is blank" } }
-  name = fields.words("the rule's name", cell(reader, "rule"))
+  name = fields.words("the rule's name", cell(columns, row, :rule))
   Rule { name, line: reader.line, conditions, outcome }
 }
 
 // A column that's left out is the same as a blank one.
-fn cell(reader: csv.Reader, column: Str) -> Str { reader.get(column) else "" }
+fn cell(columns: [Column], row: [Text], column: Column) -> Str {
+  if columns.find(column) is some(at) { row[at] } else { "" }
+}
