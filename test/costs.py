@@ -41,12 +41,40 @@ def check_time(name, header, rows, summary):
     assert seconds <= budget, name
 
 
-def up_to_grid(bands):
-    return (f"<={weight}kg,<={size}cm,rate-{weight}-{size}" for weight, size in bands)
-
-
+# The same grid of "up to" bands, in any order that leaves each rule something to win.
 GRID = [(weight, size) for weight in range(1, 71) for size in range(1, 71)]
-GRID_SUMMARY = ("4,900 rules: 0 contradictions, 0 dead rules, 2 gaps, 0 removable, 0 merges, "
-                "6,170,325 exceptions")
+ORDERS = {"rows": None, "columns": lambda band: band[::-1], "price": sum}
+for order, key in ORDERS.items():
+    check_time(
+        f"a grid by {order}", "weight,size,outcome",
+        (f"<={weight}kg,<={size}cm,rate-{weight}-{size}" for weight, size in sorted(GRID, key=key)),
+        "4,900 rules: 0 contradictions, 0 dead rules, 2 gaps, 0 removable, 0 merges, 6,170,325 exceptions")
 
-check_time("a grid of weights and sizes", "weight,size,outcome", up_to_grid(GRID), GRID_SUMMARY)
+# Bands for each postal code, and then for everywhere else.
+BANDS = [(code, band) for code in range(10_000) for band in range(1, 11)]
+for order, key in {"code": None, "band": lambda rule: rule[::-1]}.items():
+    rules = sorted(BANDS, key=key) + [("*", band) for band in range(1, 11)]
+    check_time(
+        f"codes and defaults by {order}", "weight,to,outcome",
+        (f"<={band}kg,{code},rate-{code}-{band}" for code, band in rules),
+        "100,010 rules: 0 contradictions, 0 dead rules, 1 gap, 0 removable, 0 merges, 1,000,045 exceptions")
+
+
+def for_each_code(row):
+    return [row.format(code) for code in range(100_000)]
+
+
+# One wide rule meets every code: in the search for samples, for removals and for merges.
+check_time(
+    "codes that are cut in two", "weight,to,outcome",
+    ["2kg..3kg,*,promo", *for_each_code("<=5kg,{0},depot-{0}"), "<=1kg,*,light", ">4kg,*,heavy"],
+    "100,003 rules: 300,000 contradictions, 0 dead rules, 2 gaps, 0 removable, 0 merges, 0 exceptions")
+check_time(
+    "a removable rule over dead codes", "weight,to,outcome",
+    [*for_each_code("<=1kg,{0},new-{0}"), "<=2kg,*,post", *for_each_code("<=1kg,{0},old-{0}"), "*,*,post"],
+    "200,002 rules: 100,000 contradictions, 100,000 dead rules, 0 gaps, 100,001 removable, 0 merges")
+check_time(
+    "a rule that passes every heavy code", "weight,to,outcome",
+    ["<=1kg,local,post", *for_each_code("<=1kg,{0},light-{0}"), *for_each_code("<=2kg,{0},heavy-{0}"),
+     "<=1kg,*,post"],
+    "200,002 rules: 0 contradictions, 0 dead rules, 2 gaps, 1 removable, 0 merges, 200,000 exceptions")
