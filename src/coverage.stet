@@ -7,7 +7,10 @@ import ./first_match {
 import ./joining { Joiner }
 import ./members { too_few_leave_one }
 import ./pairs { Finder, Index }
-import ./parcels { Parcels, Point, are_overlapping, has_a_parcel, holders, is_reordered, is_taken }
+import ./parcels {
+  Parcels, Point, are_overlapping, has_a_parcel, holders, is_in_order, is_reordered, is_taken,
+  lists,
+}
 import ./shapes { Shape }
 import ./subtraction { Solver }
 import ./tables { Table }
@@ -18,6 +21,7 @@ pub type Coverage {
   pub readonly rivals: BitSet,            // Each overlaps a later rule that disagrees, or is dead.
   pub readonly echoed: BitSet,            // Each overlaps a later, live rule that has its outcome.
   pub readonly batch_starts: List<Size>,  // The last is the number of rules.
+  above_counts: List<u32>,                // How many rules above each one overlap it.
   overlaps: List<Overlaps>,               // One for each part.
   part_bits: Int,
 }
@@ -83,22 +87,24 @@ pub fn Coverage.of(source: Table) -> Coverage {
   var batch_starts: List<Size> = [0]
   var rivals = BitSet.new()
   var echoed = BitSet.new()
-  var overlaps = List<Overlaps>()
+  var above_counts = List<u32>(), overlaps = List<Overlaps>()
   prove every each in surveys { each.overlaps.is_right(source.rules()) }
   for each in take surveys {
     batch_starts.extend(each.batch_ends)
     for rule in each.rivals { rivals.add(rule) }
     for rule in each.echoed { echoed.add(rule) }
+    above_counts.extend(each.above_counts)
     overlaps.push(take each.overlaps)
   }
 
-  Coverage { index, is_dead, rivals, echoed, batch_starts, overlaps, part_bits: bits }
+  Coverage { index, is_dead, rivals, echoed, batch_starts, above_counts, overlaps, part_bits: bits }
 }
 
 type Survey {
   batch_ends: List<Size> = [],
   rivals: List<Size> = [],
   echoed: List<Size> = [],
+  above_counts: List<u32> = [],
   overlaps: Overlaps,
 }
 
@@ -114,12 +120,14 @@ simd fn survey(source: Table, index: Index, first: Size, edit is_dead: [Bool]) -
   end = first + is_dead.size
   var rivals = List.filled(end / 64 + 1, u64(0)), echoed = List.filled(end / 64 + 1, u64(0))
   found.overlaps.starts.reserve_exact(is_dead.size)
+  found.above_counts.reserve_exact(is_dead.size)
   for rule in first..end {
     invariant room < 0
       or (found.overlaps.starts.size == rule - first + 1
         and found.overlaps.starts[rule - first] == found.overlaps.above.size)
 
     finder.above(rule, edit solver, edit above)
+    found.above_counts.push(u32(above.size))
     room -= above.size
     if room >= 0 { found.overlaps.add(above) }
 
@@ -319,11 +327,17 @@ pub inline fn Inquiry.find_winnings(edit self, rule: Size, edit joiner: Joiner) 
 }
 
 // Returns some parcels that both rules match and that none of the first `count` in `above` does, if
-// there are any.
+// there are any. Those are all above the first rule.
+//
+// This is asked about each of the rules that a wide one overlaps, so going through all the others
+// each time would be too slow.
 pub simd fn Inquiry.shared_piece(edit self, a: Size, b: Size, count: Size) -> Shape? {
   spec rules = (old @source).rules()
   proved require a < rules.size, b < rules.size, rules[a].overlaps(rules[b])
-  proved require count <= @above.size, every other in @above { other < rules.size }
+  proved require count <= @above.size,
+    is_in_order(@above),
+    every other in @above { other < rules.size }
+  proved require every other in @above[..count] { other < a }
   claim if result is some(piece) {
     piece.is_proper(@solver.sets()) and every point: Point {
       if piece.parcels(@solver.sets()).has(point) {
@@ -338,8 +352,74 @@ pub simd fn Inquiry.shared_piece(edit self, a: Size, b: Size, count: Size) -> Sh
     }
   }
 
-  @holes.clear()
-  @holes.extend(@above[..count])
+  if count > search_cost + 8 * Int(@coverage.above_counts[a]) {
+    @find_holes_in(a, count)
+  } else if @is_overlap_hidden(a, b, count) {
+    return none
+  } else {
+    @holes.clear()
+    @holes.extend(@above[..count])
+  }
+
   both = @solver.intersection(@source.shapes[a], @source.shapes[b])
   @solver.any_piece(both, edit @holes)
+}
+
+// Says whether one of the first `count` in `above` has all of rule a that's in the ranges of b.
+// Where bands are written as "up to", it's usually the last. This makes no set of zones, since only
+// a search would drop it again.
+inline fn Inquiry.is_overlap_hidden(edit self, a: Size, b: Size, count: Size) -> Bool {
+  spec rules = (old @source).rules()
+  proved require a < rules.size, b < rules.size, rules[a].overlaps(rules[b])
+  proved require count <= @above.size, every other in @above { other < rules.size }
+  claim every point: Point {
+    if result and rules[a].has(point) and rules[b].has(point) {
+      is_taken(rules, @above[..count], point)
+    }
+  }
+
+  part = @source.shapes[a].within_ranges(@source.shapes[b])
+  for other in reverse @above[..count] {
+    if @solver.contains(@source.shapes[other], part) { return true }
+  }
+
+  false
+}
+
+// Searching the index takes about as long as going through this many rules.
+const search_cost = 256
+
+// Sets `holes` to those of the first `count` in `above` that overlap the rule, in order.
+fn Inquiry.find_holes_in(edit self, rule: Size, count: Size) {
+  spec rules = (old @source).rules()
+  proved require rule < rules.size, count <= @above.size, is_in_order(@above)
+  proved require every other in @above[..count] { other < rule }
+  claim every hole in @holes { hole < rules.size }
+  claim every point: Point {
+    if rules[rule].has(point) {
+      is_taken(rules, @holes, point) == is_taken(rules, @above[..count], point)
+    }
+  }
+
+  match @coverage.kept_above(rule) {
+    some(kept) => {
+      @holes.clear()
+      @holes.extend(kept)
+    }
+    none => @finder.above(rule, edit @solver, edit @holes)
+  }
+
+  above = @above[..count]
+  spec overlapping = @holes
+  prove are_overlapping(overlapping, rules, rules[rule], 0, rule)
+  @holes.retain(hole => is_listed(above, hole))
+  prove every other in above {
+    if rules[other].overlaps(rules[rule]) { lists(overlapping, other) and lists(@holes, other) }
+  }
+}
+
+fn is_listed(rules: [u32], rule: u32) -> Bool {
+  claim if is_in_order(rules) { result == lists(rules, rule) }
+
+  rules.get(rules.partition_point(other => other < rule)) == rule
 }

@@ -96,7 +96,7 @@ simd fn is_backed_up(edit inquiry: Inquiry, rule: Size, is_removable: [Bool]) ->
     }
 
     if source.outcomes[other] != source.outcomes[rule] {
-      if inquiry.shared_piece(rule, other, inquiry.above.size) is not none { return false }
+      if inquiry.shared_piece(other, rule, inquiry.above.size) is not none { return false }
     } else if not is_removable[other] {
       prove every point: Point {
         if wins(rules, rule, point)

@@ -66,6 +66,17 @@ def postal_codes(column):
     return rules
 
 
+def codes_and_defaults(rng):
+    """Wide rules that each meet far more rules than any one code's do. [search_cost]"""
+    def band():
+        return rng.choice([(0, rng.randrange(12)), span(rng, 12, 4)])
+
+    boxes = [Box(weight=band(), size=span(rng, 2, 2), to=only(f"P{rng.randrange(500)}")) for _ in range(2500)]
+    for _ in range(12):
+        boxes.insert(rng.choice([len(boxes), rng.randrange(len(boxes))]), Box(weight=band(), size=span(rng, 2, 2)))
+    return [(box, service(rng)) for box in boxes] + [(Box(), service(rng))]
+
+
 def rate_cards(rng):
     """Long runs of the same zones, under special rules and over catch-alls.
     [max_run, rules_in_part, part_bits, min_marked, max_markings, window_size, max_slots]"""
@@ -109,6 +120,7 @@ TABLES = {
     "many sets": many_sets,
     "codes from": postal_codes("origin"),
     "codes to": postal_codes("to"),
+    "codes and defaults": codes_and_defaults,
     "rate cards": rate_cards,
     "nested zones": nested_zones,
     "a shuffled card": shuffled_card,
