@@ -1,6 +1,7 @@
 #!/usr/bin/env python3
 """Holds the built program's time and memory to a budget, on large tables of ordinary kinds."""
 import os
+import random
 import subprocess
 from collections import namedtuple
 
@@ -78,3 +79,22 @@ check_time(
     ["<=1kg,local,post", *for_each_code("<=1kg,{0},light-{0}"), *for_each_code("<=2kg,{0},heavy-{0}"),
      "<=1kg,*,post"],
     "200,002 rules: 0 contradictions, 0 dead rules, 2 gaps, 1 removable, 0 merges, 200,000 exceptions")
+
+
+def check_memory(name, header, rows):
+    """Memory may grow with the rules, but not with the rules times the zones."""
+    budget = 100 + write_table(header, rows) / 1000
+    megabytes = cost_of("check").megabytes
+    print(f"{name}: {megabytes:.0f} MB of {budget:.0f} MB", flush=True)
+    assert megabytes <= budget, name
+
+
+def draws(count, among):
+    """It keeps no list, since a child's peak memory starts at its parent's."""
+    rng = random.Random(1)
+    return (rng.randrange(among) for _ in range(count))
+
+
+check_memory(
+    "bands for 40,000 codes, in no order", "weight,to,outcome",
+    (f"({n % 25}kg..{n % 25 + 1}kg],{n // 25},rate-{n % 25}" for n in draws(300_000, 40_000 * 25)))
