@@ -1,5 +1,6 @@
 #!/usr/bin/env python3
 """Holds the built program's time and memory to a budget, on large tables of ordinary kinds."""
+import itertools
 import os
 import random
 import subprocess
@@ -95,6 +96,14 @@ def draws(count, among):
     return (rng.randrange(among) for _ in range(count))
 
 
+REGIONS = ["|".join(map(str, range(first, first + 100))) for first in range(0, 40_000, 100)]
+
 check_memory(
     "bands for 40,000 codes, in no order", "weight,to,outcome",
     (f"({n % 25}kg..{n % 25 + 1}kg],{n // 25},rate-{n % 25}" for n in draws(300_000, 40_000 * 25)))
+check_memory(
+    "routes between 40,000 codes", "from,to,outcome",
+    itertools.chain((f"{n // 40_000},{n % 40_000},direct" for n in draws(100_000, 40_000**2)), ["*,*,hub"]))
+check_memory(
+    "400 regions of 100 codes, band by band", "weight,to,outcome",
+    (f"{band}g,{region},rate-{band}" for band in range(250) for region in REGIONS))
