@@ -2,6 +2,7 @@
 //
 // A run is up to 64 consecutive rules with the same zones, as a rate card has, and its hull is the
 // smallest shape around it. The index has 64 runs in a block, and 64 blocks in a group.
+import bitset { BitSet }
 import masks
 import parallel
 import ./members { Members }
@@ -70,15 +71,24 @@ inline fn Ranges.excess(self, lane: Int, at: Int, limit: i32) -> i32 {
 // A bit for each run of a group, and so a word for each block.
 type Runs = [u64; lanes]
 
-// For each zone from `first` on, the runs that have it. Those in `broad` are taken to have all.
-type ZoneRuns { first: Int, by_zone: List<Runs>, broad: Runs }
+// Every group can have zones from all over the table, and a row for each would outgrow the rules.
+// So the zones past these share rows with lower ones, which only makes for more runs to try.
+const max_rows = 1024
+
+// The runs that may have each zone, if it's among those `present`. Those in `broad` are taken to
+// have all.
+type ZoneRuns { present: BitSet, by_zone: List<Runs>, broad: Runs }
+
+inline fn ZoneRuns.of_zone(self, zone: Int) -> read Runs? {
+  if @present.has(zone) { @by_zone.get(zone % max_rows) } else { none }
+}
 
 spec fn has_run(runs: Runs, run: Int) -> Bool {
   0 <= run < runs_in_group and has_bit(runs[run / 64], run % 64)
 }
 
 spec fn ZoneRuns.lists(self, zone: Int, run: Int) -> Bool {
-  has_run(@broad, run) or (@by_zone.get(zone - @first) is some(runs) and has_run(runs, run))
+  has_run(@broad, run) or (@of_zone(zone) is some(runs) and has_run(runs, run))
 }
 
 spec fn ZoneRuns.covers(self, set: Members, run: Int) -> Bool {
@@ -115,7 +125,8 @@ inline fn ZoneRuns.add(edit self, column: Zones, set: SetId, block: Int, runs: u
       }
     }
 
-    @by_zone[zone - @first][block] |= runs
+    @present.add(zone)
+    @by_zone[zone % max_rows][block] |= runs
   }
 }
 
@@ -128,16 +139,8 @@ simd fn ZoneRuns.of(column: Zones, axis: Int, hulls: [Shape]) -> ZoneRuns {
   spec sets = column.sets.sets
   claim every run, hull in hulls { result.covers(set_at(sets, hull.zones(axis)), run) }
 
-  var first = column.names.size, last = 0
-  for hull in hulls {
-    set = hull.zones(axis)
-    if is_broad(column, set) { continue }
-    first = min(first, column.sets.lowest(set))
-    last = max(last, column.sets.bits(set).highest() else panic("a rule has zones"))
-  }
-
-  by_zone = List.filled(max(last - first + 1, 0), [u64(0); lanes])
-  var found = ZoneRuns { first, by_zone, broad: [0; lanes] }, having: u64 = 0
+  by_zone = List.filled(min(column.names.size + 1, max_rows), [u64(0); lanes])
+  var found = ZoneRuns { present: BitSet.new(), by_zone, broad: [0; lanes] }, having: u64 = 0
   for run, hull in hulls {
     invariant every done in 0..run {
       found.covers(set_at(sets, hulls[done].zones(axis)), done)
@@ -203,7 +206,7 @@ inline fn ZoneRuns.having(self, column: Zones, set: SetId) -> Runs {
       }
     }
 
-    if @by_zone.get(zone - @first) is some(runs) { found = either(found, runs) }
+    if @of_zone(zone) is some(runs) { found = either(found, runs) }
   }
 
   found

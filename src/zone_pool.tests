@@ -31,7 +31,6 @@ test "a pool's answers are a plain bit set's, and equal sets have one id" (seed:
     second = pool.add(draft_of(b).bits())
     expect (first == second) == (a == b)
     expect pool.count(first) == a.count() and pool.lowest(first) == a.first_from(0)
-    expect pool.bits(first).highest() == a.last()
     expect zone_numbers.all(zone => pool.bits(first).has(zone) == a.has(zone))
     expect pool.shared(first, second) == a.count_shared(b)
     expect pool.contains(first, second) == a.has_all(b)

@@ -42,12 +42,6 @@ pub fn Bits.has(self, zone: Size) -> Bool {
     and ((block[zone / 64 % 8] >> (zone % 64)) & 1) != 0
 }
 
-pub inline fn Bits.highest(self) -> Int? {
-  block = try @blocks.last()
-  word = nonzero_words(block).bit_width() - 1
-  (@end() - 1) * block_zones + word * 64 + block[word].bit_width() - 1
-}
-
 // Visits the zones in order.
 pub inline fn Bits.each(self, visit: fn(Int)) {
   for at, block in @blocks {
