@@ -24,9 +24,9 @@ type Analysis {
   merges: Merges,
 }
 
-// Returns false if the table has a contradiction, a dead rule or a gap. The table's scales have to
-// be made for the settings' scope.
+// Returns false if the table has a contradiction, a dead rule or a gap.
 pub fn report<E>(source: Table, settings: Settings, print: nonblocking fn([u8]) fails E) -> Bool {
+  proved require source.can_express(settings.gap_scope)
   claim if succeeds and result {
     every rule in 0..source.shapes.size { not wins_nothing(source.rules(), rule) }
   }

@@ -2,7 +2,7 @@
 import ./evaluator { Conditions }
 import ./first_match { is_matched }
 import ./joining { Joiner }
-import ./parcels { Parcels, Point, Sets, holders, is_taken }
+import ./parcels { Extent, Parcels, Point, Sets, holders, is_taken }
 import ./phrases { Phrasebook, Vocabulary, Writer }
 import ./shapes { Shape, are_proper, parcels_of }
 import ./subtraction { Solver }
@@ -77,19 +77,32 @@ fn check_sets(sets: Store, original: Store) {
   for id in 0..original.size() { _ = check_set(sets, SetId(id)) }
 }
 
+// The ranks make up just the scope's three ranges.
+spec fn has_ranges(extent: Extent, source: Table, scope: Conditions) -> Bool {
+  source.scales[0].spans(extent.weight.low, extent.weight.high, scope.weight)
+    and source.scales[1].spans(extent.size.low, extent.size.high, scope.size)
+    and source.scales[2].spans(extent.value.low, extent.value.high, scope.value)
+}
+
 // Finds disjoint gaps, which hold every unmatched parcel that meets `scope`.
 pub fn Gaps.find(edit self, scope: Conditions) {
+  spec rules = (old self).rules()
+  proved require @source.can_express(scope)
+  claim any asked: Parcels {
+    asked.is_proper() and has_ranges(asked.extent, @source, scope) and every point: Point {
+      holders(@solver.found(), point)
+        == Int(asked.has(point) and not is_matched(rules, rules.size, point))
+    }
+  }
+
   whole = @shape_of(scope)
   @find_within(whole)
 }
 
 fn Gaps.shape_of(edit self, scope: Conditions) -> Shape {
-  claim result.is_proper(@solver.sets())
-  claim every axis, range in [scope.weight, scope.size, scope.value] {
-    if @source.scales[axis].fits(range) {
-      @source.scales[axis].spans(result.lanes[axis], -result.lanes[3 + axis], range)
-    }
-  }
+  proved require @source.can_express(scope)
+  claim result.is_proper(@solver.sets()) and has_ranges(result.extent(), @source, scope)
+  claim @rules() == (old self).rules()
 
   weight = @source.scales[0].lanes(scope.weight)
   size = @source.scales[1].lanes(scope.size)

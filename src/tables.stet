@@ -240,11 +240,13 @@ spec fn rows_before(sheets: [Sheet], at: Int) -> Int {
   sheets[..at].sum(each => each.rows.size)
 }
 
-// The scales can express the ranges of `scope` too.
+// Each of the scope's ranges starts and stops where ranks do.
+pub spec fn Table.can_express(self, scope: Conditions) -> Bool {
+  @scales[0].fits(scope.weight) and @scales[1].fits(scope.size) and @scales[2].fits(scope.value)
+}
+
 pub fn Table.of(take sheets: Sheets, scope: Conditions) -> Table {
-  claim result.scales[0].fits(scope.weight),
-    result.scales[1].fits(scope.size),
-    result.scales[2].fits(scope.value)
+  claim result.can_express(scope)
   claim result.shapes.size == rows_before(sheets.all, sheets.all.size)
   claim every at, each in sheets.all {
     every k, row in each.rows {
