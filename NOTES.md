@@ -7,6 +7,11 @@
 - **Which "sets of zones"?** A rule has two: where the parcel comes from, and where it goes.
 - **Is every overlap a contradiction?** A narrow rule above a wider one is how a first-match table
   says "except". That's called an exception here, and isn't counted as a problem.
+- **May a zone's name have combining marks?** They're refused, which rules out many names in Hindi
+  or Thai, such as `दिल्ली`. If they were allowed, names would have to be normalized, or two ways of
+  typing `Zürich` would silently be two zones.
+- **Should an outcome's invisible characters count?** They do, so `air` with a zero-width space in it
+  contradicts `air`, and the report seems to say that air beats air. They could be refused or dropped.
 
 ## Rules that must always hold
 1. The first rule that matches a parcel decides its outcome.
