@@ -172,3 +172,37 @@ test "a table that's saved while it's being read is taken as it was, or as it is
     }
   })
 }
+
+// Each command has to refuse the table with this message, from a file and from standard input.
+fn expect_refused(text: Str, message: Str) {
+  write_file("refused.csv", text)
+  for command in ["check", "cover", "route {parcel} --to US"] {
+    expect run_command("{command} refused.csv") == refusal(message)
+    expect run_command("{command} -", input: text) == refusal(message)
+  }
+}
+
+const second_header = "this row is a second header, and a table can only have one"
+
+test "two exports that were joined are refused at the second header" with scenarios {
+  with_tool(() => {
+    expect_refused(
+      "from,to,outcome\nA,US,air\nto,from,outcome\nCA,A,sea\n",
+      "line 3: {second_header}",
+    )
+
+    expect_refused(
+      "note,to,outcome\nx,US,air\n\n\u{feff}Note, From ,OUTCOME\ny,CA,sea\n",
+      "line 4: {second_header}",
+    )
+  })
+}
+
+test "a zone or a service may have a column's name" with scenarios {
+  with_tool(() => {
+    write_file("names.csv", "from,to,outcome\nfrom,to,air\nA,to,outcome\n")
+    expect run_command("cover names.csv") == CommandResult {
+      stdout: "line 2 -> air\n  wins from from, to to\nline 3 -> outcome\n  wins from A, to to\n",
+    }
+  })
+}
