@@ -1,5 +1,6 @@
 import random { Rng }
 import ./evaluator { Conditions, Rule }
+import ./fields
 import ./zones { ZoneSet }
 
 fn zone_set(listed: sheet.ListedZones, number: Int) -> ZoneSet {
@@ -183,4 +184,49 @@ test "a stretch that starts inside quotes is refused, even if it reads as whole 
   expect found.map(part => part.sheet.outcomes.size) == [1, 1]
   _ = joined(header, found) catch _ { return }
   expect false
+}
+
+// Ways to write a cell that a header would read as this name.
+fn spellings(name: Str) -> List<Text> { [name, name.upper_ascii(), " {name}  ", "{name}\t"] }
+
+// None of these is a column's name, and each is fine in a rule.
+const near_names: List<Text> = ["US", "t", "too", "outcomes", "to.from"]
+
+// Returns a row, and whether it's a header. Its words are few, so most have been seen in a rule.
+fn draw_row(edit rng: Rng, columns: [Column]) -> (Text, Bool) {
+  words = columns.map(_ => match rng.below(4) {
+    0 => "outcome"
+    1 => pick(edit rng, near_names)
+    else => Column.all[rng.below(Column.all.size)].name
+  })
+
+  cells = words.map(word => pick(edit rng, spellings(word)))
+  line = line_of(edit rng, cells)
+  is_header = words.has("outcome") and not words.any(word => near_names.has(word))
+  can_have_mark = not line.starts_with("\"") and (is_header or columns[0] is :rule | :note)
+  (if can_have_mark and rng.chance(0.3) { "\u{feff}{line}" } else { line }, is_header)
+}
+
+// There are no range columns here, since those would refuse any name.
+test "a row is refused if it's a header, and is otherwise a rule" (seed: u64) {
+  var rng = random.new(seed)
+  optional: List<Column> = [:rule, :from, :to, :note]
+  var columns = optional.filter(_ => rng.chance(0.6))
+  columns.insert(rng.below(columns.size + 1), :outcome)
+
+  var text = columns.map(column => column.name).join(",") + "\n", rule_count = 0
+  for _ in 0..30 {
+    (row, is_header) = draw_row(edit rng, columns)
+    longer = text + row + pick(edit rng, ["\n", "\r\n"])
+    found = quick(longer, 1 + rng.below(200), 1 + rng.below(100))
+    if is_header {
+      expect found is none
+      expect table_file.parse(longer) fails fields.BadInput {
+        message: "line {rule_count + 2}: this row is a second header, and a table can only have one",
+      }
+    } else {
+      (text, rule_count) = (longer, rule_count + 1)
+      expect found?.size == rule_count and found == plain(text)
+    }
+  }
 }
