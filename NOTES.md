@@ -21,6 +21,7 @@
 5. If I make a merge that's called safe, no parcel's outcome changes.
 6. I can follow all of a report's advice, or any part of it, and still no outcome changes.
 7. No contradiction, dead rule or gap goes unreported.
+8. A header is never taken for a rule, wherever it is in the file.
 
 ## Other rules
 - Amounts run from 0 to 2^63 - 1. So a table that starts at 1g has a gap at 0g, unless `--weight`

@@ -181,6 +181,10 @@ inline fn Parser.add_rule(
     }
   }
 
+  if table_file.is_header(@columns.size, at => inside_quotes(bytes, cells[Int(@columns[at])])) {
+    fail Unreadable {}
+  }
+
   name = cells[Int(Column.rule)]
   if is_plain_name(bytes, name) {
     @sheet.names.push_part(bytes, name.start, name.end)
@@ -215,6 +219,12 @@ inline fn is_plain_name(bytes: [u8], cell: Cell) -> Bool {
 
 fn checked_name(bytes: [u8], cell: Cell) -> Text {
   fields.words("", text_of(bytes, cell)) catch fields.BadInput(_) { fail Unreadable {} }
+}
+
+// Any quotes within the cell stay doubled.
+inline fn inside_quotes(bytes: [u8], cell: Cell) -> [u8] {
+  written = bytes[cell.start..cell.end]
+  if written.starts_with("\"") { written[1..written.size - 1] } else { written }
 }
 
 fn text_of(bytes: [u8], cell: Cell) -> Text {

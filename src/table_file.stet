@@ -22,6 +22,12 @@ fn each_row(text: Str, visit: fn(take Rule)) {
   var reader = csv.reader(text, ',')
   columns = read_columns(edit reader)
   while next_row(edit reader) {
+    if is_header(reader.row.size, at => reader.row[at].bytes) {
+      fail BadInput {
+        message: "line {reader.line}: this row is a second header, and a table can only have one",
+      }
+    }
+
     if reader.row.size != columns.size {
       fail csv.ParseError { line: reader.line, kind: :wrong_cell_count }
     }
@@ -61,7 +67,7 @@ fn read_columns(edit reader: csv.Reader) -> List<Column> {
   var columns = List<Column>()
   if next_row(edit reader) {
     for heading in reader.row {
-      column = column_named(heading.trim().lower_ascii())
+      column = column_named(heading) else fail unknown_column(heading)
       if columns.has(column) {
         fail csv.ParseError { line: reader.line, kind: :duplicate_column }
       }
@@ -74,11 +80,28 @@ fn read_columns(edit reader: csv.Reader) -> List<Column> {
   columns
 }
 
-fn column_named(name: Str) -> Column {
-  Column.from_name(name) else {
-    known = Column.all.map(column => column.name).join(", ")
-    fail BadInput { message: "unknown column \"{name}\". The columns are {known}" }
+inline fn column_named(heading: [u8]) -> Column? {
+  name = heading.trim()
+  Column.all.first_where(column => name.equals_no_case_ascii(column.name))
+}
+
+fn unknown_column(heading: Str) -> BadInput {
+  name = heading.trim().lower_ascii()
+  known = Column.all.map(column => column.name).join(", ")
+  BadInput { message: "unknown column \"{name}\". The columns are {known}" }
+}
+
+// Joining two files leaves the second one's header in the middle, along with any byte-order mark.
+pub inline fn is_header(width: Size, cell_at: fn(Int) -> [u8]) -> Bool {
+  var has_outcome = false
+  for at in 0..width {
+    text = cell_at(at)
+    heading = if at == 0 { text.strip_prefix("\u{feff}") else text } else { text }
+    column = column_named(heading) else return false
+    if column is :outcome { has_outcome = true }
   }
+
+  has_outcome
 }
 
 fn parse_rule(columns: [Column], reader: csv.Reader) -> Rule {

@@ -40,3 +40,9 @@ expect complaint("size,outcome\n5,air\n").starts_with("line 2: size \"5\": expec
 expect complaint("to,outcome\nUS CA,air\n").contains("\"US CA\" can't name a zone")
 expect complaint("to,outcome\nUS\n").starts_with("line 2: ")
 expect complaint("to,To,outcome\n").starts_with("line 1: ")
+
+expect complaint("weight,outcome\n1kg,air\nweight,outcome\n").starts_with("line 3: this row is a")
+expect complaint("to,outcome\nUS,air\nfrom,to,outcome\n").starts_with("line 3: this row is a")
+expect complaint("note,outcome\n\u{feff}\"note\",\"outcome\"\n").starts_with("line 2: ")
+expect complaint("to,outcome,note\nto,outcome,\n") == "accepted"
+expect complaint("outcome,note\noutcome,\u{feff}note\n") == "accepted"
