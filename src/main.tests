@@ -206,3 +206,48 @@ test "a zone or a service may have a column's name" with scenarios {
     }
   })
 }
+
+fn hidden(line: Int, character: Str) -> Text {
+  "line {line}: the outcome has {character}, which can't be seen or passes for a plain space"
+}
+
+test "an outcome with a character that can't be seen is refused" with scenarios {
+  with_tool(() => {
+    expect_refused("weight,outcome\n<=2kg,air\n>=1kg,air\u{200b}\n", hidden(3, "U+200B"))
+    expect_refused(
+      "weight,outcome\n<=2kg,next day\n>=1kg,next\u{a0}da\u{ad}y\n",
+      hidden(3, "U+00A0"),
+    )
+
+    expect_refused("to,outcome\nUS,\u{200b}\n", hidden(2, "U+200B"))
+    expect_refused("to,outcome\nUS,air\nCA,\u{feff}\nto,outcome\n", hidden(3, "U+FEFF"))
+  })
+}
+
+test "a name, a note and the white space around an outcome may have them" with scenarios {
+  with_tool(() => {
+    write_file(
+      "names.csv",
+      "rule,weight,outcome,note\nlight,<=2kg,air,a\u{200b}b\nnext\u{a0}up,>=1kg,\u{a0}air\u{a0},\n",
+    )
+
+    expected = """
+      merge: line 2 (light), line 3 (next\u{a0}up)
+        into line 2: any parcel -> air
+      2 rules: 0 contradictions, 0 dead rules, 0 gaps, 0 removable, 1 merge, 0 exceptions
+
+      """
+    expect run_command("check names.csv") == CommandResult { stdout: expected }
+  })
+}
+
+test "an outcome may have a joiner, or a space that's plainly wider" with scenarios {
+  persian = "\u{67e}\u{6cc}\u{634}\u{200c}\u{62a}\u{627}\u{632}"
+  japanese = "宅配\u{3000}便"
+  with_tool(() => {
+    write_file("scripts.csv", "to,outcome\nIR,{persian}\nJP,{japanese}\n")
+    expect run_command("cover scripts.csv") == CommandResult {
+      stdout: "line 2 -> {persian}\n  wins to IR\nline 3 -> {japanese}\n  wins to JP\n",
+    }
+  })
+}
