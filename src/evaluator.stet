@@ -1,5 +1,6 @@
 // What a table means. The analysis shares none of this code, so its samples can be checked here.
 import ./amounts { Amount }
+import ./outcomes { Outcome }
 import ./ranges { Range }
 import ./zones { ZoneSet }
 
@@ -18,7 +19,7 @@ pub fn any_parcel() -> Conditions {
 }
 
 // The name may be empty. The line is where the rule starts in its file.
-pub data Rule { name: Text, line: Size, conditions: Conditions, outcome: Text }
+pub data Rule { name: Text, line: Size, conditions: Conditions, outcome: Outcome }
 
 pub fn Conditions.matches(self, parcel: Parcel) -> Bool {
   @weight.has(parcel.weight)

@@ -6,6 +6,7 @@ import masks
 import ./amounts { Measure }
 import ./fields
 import ./memo { Memo }
+import ./outcomes { Outcome }
 import ./ranges { Range }
 import ./strings { Strings }
 import ./table_file { Column }
@@ -35,7 +36,7 @@ pub data Sheet {
   line_count: Size = 0,
   ranges: [List<Range>; 3] = [[], [], []],
   zones: [ListedZones; 2],
-  outcomes: List<Text> = [],
+  outcomes: List<Outcome> = [],
 }
 
 // This many bytes can be read after the last row.

@@ -46,3 +46,21 @@ expect complaint("to,outcome\nUS,air\nfrom,to,outcome\n").starts_with("line 3: t
 expect complaint("note,outcome\n\u{feff}\"note\",\"outcome\"\n").starts_with("line 2: ")
 expect complaint("to,outcome,note\nto,outcome,\n") == "accepted"
 expect complaint("outcome,note\noutcome,\u{feff}note\n") == "accepted"
+
+const hidden_codes = """
+  00AD 200B 2060 2061 2062 2063 2064 FEFF
+  00A0 2000 2001 2002 2003 2004 2005 2006 2007 2008 2009 200A 202F 205F
+  """
+
+test "only a hidden character or a control character gets an outcome refused" {
+  hidden = Map.of(hidden_codes.words().list(), code => (code.parse_digits(16), code))
+  for number in 0..0x2_0000 {
+    c = Char.of(u32(number)) else continue
+    found = complaint("outcome\n\"a{c}{c}b\"\n")
+    if hidden.get(number) is some(code) {
+      expect found.starts_with("line 2: the outcome has U+{code},")
+    } else {
+      expect (found == "accepted") == not c.is_unsafe_to_print()
+    }
+  }
+}
