@@ -10,8 +10,6 @@
 - **May a zone's name have combining marks?** They're refused, which rules out many names in Hindi
   or Thai, such as `दिल्ली`. If they were allowed, names would have to be normalized, or two ways of
   typing `Zürich` would silently be two zones.
-- **Should an outcome's invisible characters count?** They do, so `air` with a zero-width space in it
-  contradicts `air`, and the report seems to say that air beats air. They could be refused or dropped.
 
 ## Rules that must always hold
 1. The first rule that matches a parcel decides its outcome.
@@ -22,6 +20,8 @@
 6. I can follow all of a report's advice, or any part of it, and still no outcome changes.
 7. No contradiction, dead rule or gap goes unreported.
 8. A header is never taken for a rule, wherever it is in the file.
+9. No outcome in a report has an invisible character or a space that passes for a plain one, as
+   README.md lists them.
 
 ## Other rules
 - Amounts run from 0 to 2^63 - 1. So a table that starts at 1g has a gap at 0g, unless `--weight`
@@ -34,6 +34,8 @@
   dash, or be `any` or `not`. Zones and outcomes are compared exactly, so `us` isn't `US`.
 - An unknown column, a blank outcome, an empty range, or a control character in a name or an outcome
   is refused. Reading stops at the first mistake. Blank rows are skipped, even above the header.
+- A row with nothing but white space and zero-width characters (U+200B to U+200D, U+2060, U+FEFF) is
+  blank. So it's skipped, and not refused for its outcome.
 - A file that's saved while it's being read is read again. A save is noticed by the file's size and
   time, so a file that its writer has only half written is taken as it stands.
 - Two rules are in conflict only if the earlier one really wins a parcel that both match.

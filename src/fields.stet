@@ -1,6 +1,7 @@
 // Reads what a person typed in a cell or an option, and words what's wrong with it.
 import unicode
 import ./amounts { Amount, AmountError, Measure }
+import ./outcomes { Outcome }
 import ./ranges { EmptyRange, Range }
 import ./zones { BadZoneName, ZoneSet }
 
@@ -32,14 +33,31 @@ pub fn zone_set(label: Str, text: Str) -> ZoneSet {
   }
 }
 
-// A name or an outcome, which reports print as it is.
-pub fn words(label: Str, text: Str) -> Text {
+// Reports print a rule's name and its outcome as they are.
+pub fn rule_name(text: Str) -> Text {
   trimmed = unicode.trim(text)
-  if trimmed.chars.any(c => c.is_unsafe_to_print() or c is '\n' | '\t') {
-    fail BadInput { message: "{label} has a line break or a control character" }
+  refuse_control_characters("the rule's name", trimmed)
+  trimmed
+}
+
+pub fn outcome(text: Str) -> Outcome {
+  trimmed = unicode.trim(text)
+  if outcomes.first_hidden(trimmed) is some(c) {
+    code = "U+" + Int(c).hex(4).upper_ascii()
+    fail BadInput {
+      message: "the outcome has {code}, which can't be seen or passes for a plain space",
+    }
   }
 
+  if trimmed.is_empty() { fail BadInput { message: "the outcome is blank" } }
+  refuse_control_characters("the outcome", trimmed)
   trimmed
+}
+
+fn refuse_control_characters(label: Str, text: Str) {
+  if text.chars.any(c => c.is_unsafe_to_print() or c is '\n' | '\t') {
+    fail BadInput { message: "{label} has a line break or a control character" }
+  }
 }
 
 fn zone_advice(error: BadZoneName) -> Text {

@@ -219,7 +219,7 @@ inline fn is_plain_name(bytes: [u8], cell: Cell) -> Bool {
 }
 
 fn checked_name(bytes: [u8], cell: Cell) -> Text {
-  fields.words("", text_of(bytes, cell)) catch fields.BadInput(_) { fail Unreadable {} }
+  fields.rule_name(text_of(bytes, cell)) catch fields.BadInput(_) { fail Unreadable {} }
 }
 
 // Any quotes within the cell stay doubled.
@@ -274,8 +274,7 @@ fn Parser.add_zones(edit self, axis: Int, text: Str) -> i32 {
 }
 
 fn Parser.add_outcome(edit self, text: Str) -> i32 {
-  outcome = fields.words("", text) catch fields.BadInput(_) { fail Unreadable {} }
-  if outcome.is_empty() { fail Unreadable {} }
+  outcome = fields.outcome(text) catch fields.BadInput(_) { fail Unreadable {} }
   @sheet.outcomes.push(outcome)
   i32(@sheet.outcomes.size - 1)
 }

@@ -46,7 +46,7 @@ fn plain(text: [u8]) -> List<Rule>? {
 }
 
 const long_zones = "100|101|102|103|104|105|106|107|108|109"
-const zero_widths = "\u{200b}".repeat(12)
+const joiners = "\u{200c}".repeat(12)  // This is a good outcome, and also passes for a blank cell.
 
 // Cells that differ only past their 16th or 32nd byte are among these.
 fn cells_for(column: Column) -> List<Text> {
@@ -70,7 +70,8 @@ fn cells_for(column: Column) -> List<Text> {
       "2\" box",
       "a,b",
       "the slowest and cheapest way that we have",
-      zero_widths,
+      joiners,
+      "\u{a0}air\u{2003}",
     ]
     :rule => ["", "a", " b", "c ", "é", "\"d\"", "x".repeat(32), "x".repeat(33), "e\u{a0}"]
     :note => [
@@ -92,7 +93,7 @@ fn written(edit rng: Rng, cell: Str) -> Text {
 fn pick(edit rng: Rng, texts: [Text]) -> Text { texts[rng.below(texts.size)] }
 
 fn draw_blanks(edit rng: Rng, count: Size) -> List<Text> {
-  blanks: List<Text> = ["", " ", "\u{a0}", "\u{feff}", "\n", zero_widths]
+  blanks: List<Text> = ["", " ", "\u{a0}", "\u{feff}", "\n", "\u{200b}".repeat(12), joiners]
   List.filled_by(count, _ => pick(edit rng, blanks))
 }
 
@@ -134,13 +135,18 @@ fn draw_text(edit rng: Rng) -> List<u8> {
 }
 
 const strays: List<u8> = ['"', ',', '\r', '\n', '\t', ' ', '|', '0', 0, 0x7f, 0xe9]
+const hidden_strays: List<Text> = ["\u{a0}", "\u{ad}", "\u{200b}", "\u{feff}"]
 
 fn damage(edit rng: Rng, edit text: List<u8>) {
   stray = strays[rng.below(strays.size)]
-  match rng.below(4) {
+  match rng.below(5) {
     0 => text.truncate(rng.below(text.size))
     1 => text.push(stray)
     2 => { _ = text.remove(rng.below(text.size)) }
+    3 => {
+      at = rng.below(text.size)
+      text = concat([text[..at], pick(edit rng, hidden_strays), text[at..]])
+    }
     else => text.insert(rng.below(text.size), stray)
   }
 }

@@ -114,9 +114,8 @@ fn parse_rule(columns: [Column], reader: csv.Reader) -> Rule {
     to: fields.zone_set("to", cell(columns, row, :to)),
   }
 
-  outcome = fields.words("the outcome", cell(columns, row, :outcome))
-  if outcome.is_empty() { fail BadInput { message: "the outcome is blank" } }
-  name = fields.words("the rule's name", cell(columns, row, :rule))
+  outcome = fields.outcome(cell(columns, row, :outcome))
+  name = fields.rule_name(cell(columns, row, :rule))
   Rule { name, line: reader.line, conditions, outcome }
 }
 

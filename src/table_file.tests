@@ -47,6 +47,13 @@ expect complaint("note,outcome\n\u{feff}\"note\",\"outcome\"\n").starts_with("li
 expect complaint("to,outcome,note\nto,outcome,\n") == "accepted"
 expect complaint("outcome,note\noutcome,\u{feff}note\n") == "accepted"
 
+// A space that's next to a hidden character isn't at an end.
+expect complaint("outcome\n\u{2003}air\u{a0}\u{200b}\n")
+  .starts_with("line 2: the outcome has U+00A0")
+
+// A row of nothing but zero-width spaces is a blank one.
+expect parse("to,outcome\n,\u{200b}\n\u{feff}\n") == []
+
 const hidden_codes = """
   00AD 200B 2060 2061 2062 2063 2064 FEFF
   00A0 2000 2001 2002 2003 2004 2005 2006 2007 2008 2009 200A 202F 205F
