@@ -174,7 +174,7 @@ test "a table that's saved while it's being read is taken as it was, or as it is
 }
 
 // Each command has to refuse the table with this message, from a file and from standard input.
-fn expect_refused(text: Str, message: Str) {
+fn expect_refused(text: [u8], message: Str) {
   write_file("refused.csv", text)
   for command in ["check", "cover", "route {parcel} --to US"] {
     expect run_command("{command} refused.csv") == refusal(message)
@@ -249,5 +249,12 @@ test "an outcome may have a joiner, or a space that's plainly wider" with scenar
     expect run_command("cover scripts.csv") == CommandResult {
       stdout: "line 2 -> {persian}\n  wins to IR\nline 3 -> {japanese}\n  wins to JP\n",
     }
+  })
+}
+
+test "a second header is named, even if the export below it isn't UTF-8" with scenarios {
+  with_tool(() => {
+    joined = concat(["to,outcome\nUS,air\nto,outcome\nFR,", [u8(0xe9)], "clair\n"])
+    expect_refused(joined, "line 3: {second_header}")
   })
 }
