@@ -1,4 +1,5 @@
 // These tests run the real main on a simulated machine.
+import csv
 import sim
 import server/scenarios { CommandResult, run_command, start_command, write_file }
 
@@ -256,5 +257,49 @@ test "a second header is named, even if the export below it isn't UTF-8" with sc
   with_tool(() => {
     joined = concat(["to,outcome\nUS,air\nto,outcome\nFR,", [u8(0xe9)], "clair\n"])
     expect_refused(joined, "line 3: {second_header}")
+  })
+}
+
+// Bad rows for the columns `to` and `outcome`, with what's said of each on line 3.
+data Mistake { row: List<u8>, message: Text }
+
+fn mistake(row: [u8], message: Str) -> Mistake { Mistake { row, message } }
+
+const disguises = [
+  mistake("outcome,from", "line 3: {second_header}"),
+  mistake("CA,air\u{2060}", hidden(3, "U+2060")),
+]
+
+const plain_mistakes = [
+  mistake("CA,", "line 3: the outcome is blank"),
+  mistake("CA,air,sea", "line 3: {csv.ErrorKind.wrong_cell_count.message()}"),
+]
+
+const not_utf8 = [
+  mistake(concat(["FR,", [u8(0xe9)]]), "the table isn't UTF-8"),
+  mistake(concat(["\"FR,\n", [u8(0xe9)], "\",air"]), "the table isn't UTF-8"),
+]
+
+fn table_with(mistakes: [Mistake]) -> List<u8> {
+  concat(["to,outcome\nUS,air\n", mistakes.map(each => each.row).join("\n")])
+}
+
+test "the earliest mistake is named, beside a second header or a hidden character" with scenarios {
+  all = disguises.list() + plain_mistakes.list() + not_utf8.list()
+  with_tool(() => {
+    for disguise in disguises {
+      for other in all {
+        expect_refused(table_with([disguise, other]), disguise.message)
+        expect_refused(table_with([other, disguise, not_utf8[0]]), other.message)
+      }
+    }
+  })
+}
+
+test "any other table that isn't UTF-8 is refused for that" with scenarios {
+  with_tool(() => {
+    for first in plain_mistakes {
+      for second in not_utf8 { expect_refused(table_with([first, second]), second.message) }
+    }
   })
 }
