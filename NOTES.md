@@ -34,6 +34,8 @@
   dash, or be `any` or `not`. Zones and outcomes are compared exactly, so `us` isn't `US`.
 - An unknown column, a blank outcome, an empty range, or a control character in a name or an outcome
   is refused. Reading stops at the first mistake. Blank rows are skipped, even above the header.
+- A table that isn't UTF-8 is refused for that, whatever else is wrong with it. But if there's a second
+  header or an outcome with a hidden character above its first bad byte, the earliest mistake is named.
 - A row with nothing but white space and zero-width characters (U+200B to U+200D, U+2060, U+FEFF) is
   blank. So it's skipped, and not refused for its outcome.
 - A file that's saved while it's being read is read again. A save is noticed by the file's size and

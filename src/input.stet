@@ -25,8 +25,23 @@ pub fn read_sheets(name: cli.FileOrDash) -> Sheets {
 
 fn unread(error: io.Error) -> BadInput { BadInput { message: "{error}" } }
 
+// Bad UTF-8 is named before other mistakes, unless there's a disguise above it. Then the earliest
+// mistake is.
 fn text_of(bytes: [u8]) -> Str {
-  bytes.utf8() else fail BadInput { message: "the table isn't UTF-8" }
+  bytes.utf8() else {
+    above = lines_above_bad_utf8(bytes)
+    if table_file.has_disguise(above) {
+      table_file.each_rule(above, (take _) => {})
+    }
+
+    fail BadInput { message: "the table isn't UTF-8" }
+  }
+}
+
+fn lines_above_bad_utf8(bytes: [u8]) -> Str {
+  valid = bytes[..bytes.find_invalid_utf8() else bytes.size]
+  lines = valid[..(valid.find_last('\n') else -1) + 1]
+  lines.utf8() else panic("whole lines of UTF-8 are UTF-8")
 }
 
 // A window fits a core's own cache, so the text is never all in memory.

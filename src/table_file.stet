@@ -1,7 +1,9 @@
 // Reads a decision table from CSV.
 import csv
+import unicode
 import ./evaluator { Conditions, Rule }
 import ./fields { BadInput }
+import ./outcomes
 
 // Any other column is refused, since a misspelled one would silently drop its conditions.
 pub type Column = rule | weight | size | value | from | to | outcome | note
@@ -55,6 +57,22 @@ pub fn has_only_blank_rows(text: Str) -> Bool {
   var reader = csv.reader(rows, ',')
   has_more = next_row(edit reader) catch _ { return false }
   not has_more
+}
+
+// A disguise is a second header, or an outcome with a hidden character. This looks for one as far
+// as the text can be cut into rows.
+pub fn has_disguise(text: Str) -> Bool {
+  var reader = csv.reader(text, ',')
+  columns = read_columns(edit reader) catch _ { return false }
+  while next_row(edit reader) catch _ { false } {
+    row = reader.row[..]
+    if is_header(row.size, at => row[at].bytes) { return true }
+    if row.size != columns.size { continue }
+    outcome = unicode.trim(cell(columns, row, :outcome))
+    if outcomes.first_hidden(outcome) is not none { return true }
+  }
+
+  false
 }
 
 // Returns the columns that the text's header names, in its order.
