@@ -66,12 +66,20 @@ expect_line 'gap: no rule matches weight >=20kg'
 "$PROGRAM" cover notes.csv > out
 expect_line 'line 99997 -> rate-19999'
 
+# Each command has to refuse the table, from a file and from a pipe.
 expect_refusal() {
-  code=0
-  "$PROGRAM" check "$1" > out 2> err || code=$?
-  test "$code" = 2
-  test ! -s out
-  test "$(cat err)" = "shipcheck: $2" || { cat err; exit 1; }
+  for command in check cover 'route --weight 1g --size 1m --value 1 --from A --to B'; do
+    for source in file pipe; do
+      code=0
+      case $source in
+        file) "$PROGRAM" $command "$1" > out 2> err || code=$? ;;
+        pipe) cat "$1" | "$PROGRAM" $command - > out 2> err || code=$? ;;
+      esac
+      test "$code" = 2
+      test ! -s out
+      test "$(cat err)" = "shipcheck: $2" || { cat err; exit 1; }
+    done
+  done
 }
 
 # Of two mistakes that different cores come to, the first is named. Bad UTF-8 comes before either.
@@ -79,3 +87,22 @@ sed -e '60000s/^[^,]*/0.5g/' -e '90000s/^[^,]*/5/' rates.csv > bad.csv
 expect_refusal bad.csv "line 60000: weight \"0.5g\": that isn't a whole number of grams"
 printf '1g,Z0,Z0,caf\351\n' >> bad.csv
 expect_refusal bad.csv "the table isn't UTF-8"
+
+# With no range column, only the test for a header can refuse one. Zones and services with the names
+# of columns come first, so that each of the header's cells has been seen in a rule.
+awk 'BEGIN {
+  print "from,to,outcome"
+  for (code = 0; code < 100000; code++) printf "to,%d,from\n%d,outcome,air\n", code, code
+}' > routes.csv
+header='to,outcome,from'
+hidden=$(printf 'A,B,air\342\200\213')
+is_header='this row is a second header, and a table can only have one'
+is_hidden="the outcome has U+200B, which can't be seen or passes for a plain space"
+
+sed -e "190000s/.*/$header/" routes.csv > bad.csv
+expect_refusal bad.csv "line 190000: $is_header"
+sed -e "120000s/.*/$hidden/" -e "190000s/.*/$header/" routes.csv > bad.csv
+expect_refusal bad.csv "line 120000: $is_hidden"
+sed -e "120000s/.*/$header/" -e "190000s/.*/$hidden/" routes.csv > bad.csv
+printf 'A,B,caf\351\n' >> bad.csv
+expect_refusal bad.csv "line 120000: $is_header"
