@@ -1,15 +1,7 @@
 # Notes
 
 ## Open questions
-- **Is size one number?** The spec gives a rule one range for size, so it's one length in
-  millimeters, measured as the carrier likes, such as the longest side. There are no separate
-  ranges for length, width and height.
-- **Which "sets of zones"?** A rule has two: where the parcel comes from, and where it goes.
-- **Is every overlap a contradiction?** A narrow rule above a wider one is how a first-match table
-  says "except". That's called an exception here, and isn't counted as a problem.
-- **May a zone's name have combining marks?** They're refused, which rules out many names in Hindi
-  or Thai, such as `दिल्ली`. If they were allowed, names would have to be normalized, or two ways of
-  typing `Zürich` would silently be two zones.
+None.
 
 ## Rules that must always hold
 1. The first rule that matches a parcel decides its outcome.
