@@ -10,10 +10,14 @@ None.
 4. If I delete a rule that's called removable, no parcel's outcome changes.
 5. If I make a merge that's called safe, no parcel's outcome changes.
 6. I can follow all of a report's advice, or any part of it, and still no outcome changes.
-7. No contradiction, dead rule or gap goes unreported.
+7. No contradiction, dead rule or gap goes unreported by `check`.
 8. A header is never taken for a rule, wherever it is in the file.
 9. No outcome in a report has an invisible character or a space that passes for a plain one, as
    README.md lists them.
+10. Among the parcels that I ask `diff` about, each one whose outcome differs is in exactly one
+    listed piece, and no other parcel is in any.
+11. Every parcel and sample that `diff` lists, run through both tables, goes just where its finding
+    says.
 
 ## Other rules
 - Amounts run from 0 to 2^63 - 1. So a table that starts at 1g has a gap at 0g, unless `--weight`
@@ -39,3 +43,8 @@ None.
 - Rules merge if they have one outcome and differ in one column, and merged groups can merge again.
   A merge that would only be safe further down the table isn't offered.
 - Gaps don't overlap. Neighbors are joined, but not always into the fewest possible.
+- The same goes for the pieces of one of `diff`'s findings.
+- `diff` lists zones in order of first use: in OLD, then NEW, then the options. Its samples don't call
+  an unnamed zone `other` if any of the three uses that name in that column.
+- `diff` names one mistake. It looks for `-` given twice, then in OLD, in NEW and in the options.
+- `diff`'s totals have commas in thousands, as `check`'s do.
