@@ -1,6 +1,7 @@
-// Writes the reports of the check and cover commands, a finding at a time.
+// Writes the reports of the check, cover and diff commands, a finding at a time.
 import io
 import parallel
+import ./changes
 import ./conflicts { Loss }
 import ./coverage { Coverage }
 import ../evaluator { Conditions, Parcel, Rule }
@@ -136,6 +137,42 @@ pub fn cover(rules: [Rule], print: fn([u8]) fails io.Error) {
       }
     },
   )
+}
+
+// Returns false if some parcel that meets `scope` has another outcome under the new rules.
+pub fn diff(
+  old_rules: [Rule],
+  new_rules: [Rule],
+  scope: Conditions,
+  print: fn([u8]) fails io.Error,
+) -> Bool {
+  var changed = 0, lost = 0, gained = 0
+  changes.each_change(old_rules, new_rules, scope, change => {
+    was = change.old_rule.map(rule => "old {wording.rule(old_rules[rule])}")
+    now = change.new_rule.map(rule => "new {wording.rule(new_rules[rule])}")
+    match (was, now) {
+      (some(old_rule), some(new_rule)) => {
+        changed += 1
+        print("changed: {old_rule}, {new_rule}\n")
+      }
+      (some(old_rule), none) => {
+        lost += 1
+        print("lost: {old_rule}\n")
+      }
+      (none, some(new_rule)) => {
+        gained += 1
+        print("gained: {new_rule}\n")
+      }
+      (none, none) => panic("a parcel that neither table matches hasn't changed")
+    }
+
+    for piece in change.pieces { print("  for {wording.conditions(piece)}\n") }
+    print(sample_line(change.sample))
+  })
+
+  print("{changed.with_commas()} changed, {lost.with_commas()} lost, ")
+  print("{gained.with_commas()} gained\n")
+  changed + lost + gained == 0
 }
 
 // One rule's answer can be as long as the table, so only this many are held at once.
