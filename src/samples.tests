@@ -7,6 +7,7 @@ import ./sheets
 import ./small_world
 import ./table_file
 import ./tables { Table }
+import ./versions { Versions }
 import ./zones { ZoneSet }
 
 // One table in both forms.
@@ -16,6 +17,21 @@ pub fn Sample.of(text: Str, scope: Conditions = any_parcel()) -> Sample {
   Sample {
     rules: table_file.parse(text),
     quick: Table.of(sheets.read_text(text, 1000, 256), scope),
+  }
+}
+
+// Two versions of a table in both forms.
+pub data Pair { old_rules: List<Rule>, new_rules: List<Rule>, quick: Versions }
+
+pub fn Pair.of(old_text: Str, new_text: Str, scope: Conditions = any_parcel()) -> Pair {
+  Pair {
+    old_rules: table_file.parse(old_text),
+    new_rules: table_file.parse(new_text),
+    quick: Versions.of(
+      sheets.read_text(old_text, 1000, 256),
+      sheets.read_text(new_text, 1000, 256),
+      scope,
+    ),
   }
 }
 

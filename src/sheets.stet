@@ -125,8 +125,14 @@ pub fn read_stretch<E>(
   Found { sheet: take parser.sheet, start, end: window.offset + at }
 }
 
-// A whole table's rows, in order.
-pub data Sheets { all: List<Sheet>, first_line: Size }
+// A whole table's rows, in order, and the line of its file that each sheet starts on.
+pub data Sheets { all: List<Sheet>, first_lines: List<Size> }
+
+// The rules that are added keep the lines of their own file.
+pub fn Sheets.append(edit self, take more: Sheets) {
+  @all.append(take more.all)
+  @first_lines.extend(more.first_lines)
+}
 
 // Fails unless each stretch took over just where the last one ended.
 pub fn joined(header: Header, take found: List<Found>) -> Sheets {
@@ -134,9 +140,14 @@ pub fn joined(header: Header, take found: List<Found>) -> Sheets {
     if found[at].start != found[at - 1].end { fail Unreadable {} }
   }
 
-  var all = List<Sheet>()
-  for each in take found { all.push(take each.sheet) }
-  Sheets { all, first_line: header.next_line }
+  var all = List<Sheet>(), first_lines = List<Size>(), line = header.next_line
+  for each in take found {
+    first_lines.push(line)
+    line += each.sheet.line_count
+    all.push(take each.sheet)
+  }
+
+  Sheets { all, first_lines }
 }
 
 // Copies from a text that's all in memory, as a `read_at` function does.

@@ -10,8 +10,8 @@ fn zone_set(listed: sheet.ListedZones, number: Int) -> ZoneSet {
 }
 
 fn rules_of(sheets: Sheets) -> List<Rule> {
-  var rules = List<Rule>(), first_line = sheets.first_line
-  for each in sheets.all {
+  var rules = List<Rule>()
+  for number, each in sheets.all {
     for at, row in each.rows {
       step = each.line_steps.last_where(step => step.rule <= at) else panic("a rule has a line")
       conditions = Conditions {
@@ -22,7 +22,7 @@ fn rules_of(sheets: Sheets) -> List<Rule> {
         to: zone_set(each.zones[1], row[4]),
       }
 
-      line = first_line + step.line + at - step.rule
+      line = sheets.first_lines[number] + step.line + at - step.rule
       rules.push(Rule {
         name: each.names.at(at).utf8_lossy(),
         line,
@@ -30,8 +30,6 @@ fn rules_of(sheets: Sheets) -> List<Rule> {
         outcome: each.outcomes[row[5]],
       })
     }
-
-    first_line += each.line_count
   }
 
   rules

@@ -167,24 +167,23 @@ type Passage { rule: Size, line: Size, sheet: Size, row: Size }
 pub type Labels { passages: List<Passage>, by_block: List<Size>, names: List<Strings> }
 
 fn Labels.of(take sheets: Sheets) -> Labels {
-  var passages = List<Passage>(), names = List<Strings>(), rule: Size = 0, line = sheets.first_line
+  var passages = List<Passage>(), names = List<Strings>(), rule: Size = 0
   for each in take sheets.all {
     for step in each.line_steps {
       passages.push(Passage {
         rule: rule + step.rule,
-        line: line + step.line,
+        line: sheets.first_lines[names.size] + step.line,
         sheet: names.size,
         row: step.rule,
       })
     }
 
     rule += each.rows.size
-    line += each.line_count
     names.push(take each.names)
   }
 
   // This one only marks the end.
-  passages.push(Passage { rule, line, sheet: names.size, row: 0 })
+  passages.push(Passage { rule, line: 0, sheet: names.size, row: 0 })
 
   var at: Size = 0
   by_block = List.filled_by(rule.ceil_div(64), block => {
