@@ -288,7 +288,7 @@ inline fn end_of_run(rules: [Shape], start: Size) -> Size {
   end
 }
 
-inline fn hull_of(run: [Shape]) -> Shape {
+pub inline fn hull_of(run: [Shape]) -> Shape {
   claim run.size > 0 and result.has_zones_of(run[0])
   claim every shape in run { result.extent().contains(shape.extent()) }
 

@@ -160,6 +160,10 @@ pub inline fn Solver.zones_overlap(edit self, a: Shape, b: Shape) -> Bool {
   @pools[0].overlaps(a.zones(0), b.zones(0)) and @pools[1].overlaps(a.zones(1), b.zones(1))
 }
 
+pub inline fn Solver.overlaps(edit self, a: Shape, b: Shape) -> Bool {
+  a.reach().overlaps(b) and @zones_overlap(a, b)
+}
+
 pub inline fn Solver.contains(edit self, outer: Shape, inner: Shape) -> Bool {
   spec sets = (old self).sets()
   claim have_grown(@pools, old @pools) and @sets() == sets

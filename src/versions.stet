@@ -34,6 +34,14 @@ pub data Version { start: Size, end: Size }
 pub inline fn Versions.old_rules(self) -> Version { Version { start: 0, end: @first_new } }
 pub inline fn Versions.new_rules(self) -> Version { Version { start: @first_new, end: @scope() } }
 
+pub inline fn Versions.own_version(self, rule: Size) -> Version {
+  if rule < @first_new { @old_rules() } else { @new_rules() }
+}
+
+pub inline fn Versions.other_version(self, rule: Size) -> Version {
+  if rule < @first_new { @new_rules() } else { @old_rules() }
+}
+
 // A sheet with just one rule, whose name, line and outcome are never shown.
 fn sheet_of(scope: Conditions) -> Sheet {
   ((from, from_number), (to, to_number)) = (listed(scope.from), listed(scope.to))

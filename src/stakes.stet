@@ -1,0 +1,86 @@
+// A first look at every rule of two versions, which notes roughly what each wins in its own. That
+// rules out nearly every pair of an old rule and a new one, without subtracting anything for it.
+import parallel
+import ./coverage { batch_weight, part_bits }
+import ./pairs { Finder, Index, hull_of }
+import ./shapes { Shape }
+import ./subtraction { Solver }
+import ./versions { Version, Versions }
+
+// `hull` has the rule's zones, and is around all that it wins of the scope. `backstop` is the first
+// rule of the other version that's around the hull, or else that version's end. None of those
+// parcels gets past it there.
+pub data Stake { hull: Shape, backstop: u32 }
+
+pub type Stakes {
+  pub readonly compared: read Versions,
+  pub readonly index: Index,
+  pub readonly by_rule: List<Stake?>,     // It's none if the rule wins nothing of the scope.
+  pub readonly batch_starts: List<Size>,  // The last is the number of rules in both versions.
+}
+
+pub fn Stakes.of(compared: Versions) -> Stakes {
+  index = Index.of(compared.source)
+  count = compared.scope()
+  bits = part_bits(count)
+  bounds = List.filled_by(count.ceil_div(1 << bits) + 1, part => min(part << bits, count))
+  var by_rule = List<Stake?>.filled(count, none)
+  batch_ends = parallel.map_parts(edit by_rule, bounds, (part, edit own) => {
+    survey(compared, index, bounds[part], edit own)
+  })
+
+  var batch_starts: List<Size> = [0]
+  for ends in batch_ends { batch_starts.extend(ends) }
+  Stakes { compared, index, by_rule, batch_starts }
+}
+
+// Sets the stakes of the rules from `first` on, and returns where their batches end.
+simd fn survey(compared: Versions, index: Index, first: Size, edit stakes: [Stake?]) -> List<Size> {
+  var surveyor = Surveyor.new(compared, index), batch_ends = List<Size>(), weight = 0
+  for at in 0..stakes.size {
+    stakes[at] = surveyor.stake(first + at, edit weight)
+    weight += 1
+    if weight >= batch_weight or at == stakes.size - 1 {
+      batch_ends.push(first + at + 1)
+      weight = 0
+    }
+  }
+
+  batch_ends
+}
+
+// One thread's room to work in.
+type Surveyor { compared: read Versions, finder: Finder, solver: Solver, near: List<u32> = [] }
+
+fn Surveyor.new(compared: Versions, index: Index) -> Surveyor {
+  source = compared.source
+  Surveyor { compared, finder: Finder.new(source, index), solver: Solver.new(source) }
+}
+
+// It adds to `weight` roughly how much there could be to report.
+inline fn Surveyor.stake(edit self, rule: Size, edit weight: Int) -> Stake? {
+  hull = try @hull(rule)
+  other = @compared.other_version(rule)
+  @finder.overlapping(hull, other.start, other.end, edit @solver, edit @near)
+  weight += @solver.pieces.size
+  for candidate in @near {
+    if @solver.contains(@compared.source.shapes[candidate], hull) {
+      return Stake { hull, backstop: candidate }
+    }
+
+    weight += 1
+  }
+
+  Stake { hull, backstop: u32(other.end) }
+}
+
+inline fn Surveyor.hull(edit self, rule: Size) -> Shape? {
+  shapes = @compared.source.shapes[..]
+  (shape, scope) = (shapes[rule], shapes[@compared.scope()])
+  if not @solver.overlaps(shape, scope) { return none }
+
+  @finder.overlapping(shape, @compared.own_version(rule).start, rule, edit @solver, edit @near)
+  @solver.find_remainder(@solver.intersection(shape, scope), edit @near)
+  if @solver.pieces.is_empty() { return none }
+  shape.within_ranges(hull_of(@solver.pieces))
+}

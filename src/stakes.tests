@@ -1,0 +1,48 @@
+import random
+import ./evaluator { Parcel }
+import ./samples { Pair }
+import ./small_world
+import ./tables { Table }
+
+fn is_in_ranges(source: Table, shape: Shape, parcel: Parcel) -> Bool {
+  for axis, amount in [parcel.weight, parcel.size, parcel.value] {
+    ranks = source.scales[axis].ranks[..]
+    if amount < ranks[shape.low(axis)].low or amount > ranks[shape.high(axis)].high { return false }
+  }
+
+  true
+}
+
+test "a rule's stake holds all that it wins, and none of that passes its backstop" (seed: u64) {
+  var rng = random.new(seed)
+  old_text = samples.draw_table(edit rng, :small)
+  new_text = samples.draw_table(edit rng, :small)
+  scope = each(evaluator.any_parcel(), small_world.draw_conditions(edit rng))
+  Pair { old_rules, new_rules, quick } = Pair.of(old_text, new_text, scope)
+  stakes = Stakes.of(quick)
+
+  var winners = Set<Int>()
+  for parcel in small_world.parcels().filter(parcel => scope.matches(parcel)) {
+    was = evaluator.winner(old_rules, parcel)
+    now = evaluator.winner(new_rules, parcel).map(rule => old_rules.size + rule)
+    for (winner, other) in [(was, now else quick.scope()), (now, was else quick.first_new)] {
+      rule = winner else continue
+      winners.add(rule)
+      expect stakes.by_rule[rule] is some(stake)
+        and is_in_ranges(quick.source, stake.hull, parcel)
+        and other <= stake.backstop
+    }
+  }
+
+  for rule, stake in stakes.by_rule { expect (stake is not none) == winners.has(rule) }
+}
+
+test "a backstop only has to be around what's left of the rule" {
+  pair = Pair.of(
+    "weight,outcome\n<=1kg,a\n<=2kg,b\n1kg,dead\n<=9kg,c\n",
+    "weight,outcome\n(1kg..2kg],b\n<=5kg,a\n",
+  )
+
+  backstops = Stakes.of(pair.quick).by_rule.map(stake => stake.map(found => Int(found.backstop)))
+  expect backstops == [5, 4, none, 6, 1, 3]
+}
