@@ -1,4 +1,4 @@
-// Reads the table that the command line names.
+// Reads the tables that the command line names.
 import cli
 import cores
 import io
@@ -21,6 +21,28 @@ fn read_whole(path: Path?) -> List<u8> {
 
 pub fn read_sheets(name: cli.FileOrDash) -> Sheets {
   read_any(name.path()) catch io.Error(error) { fail unread(error) }
+}
+
+pub fn read_versions(old_name: cli.FileOrDash, new_name: cli.FileOrDash) -> (Sheets, Sheets) {
+  if old_name.file() is none and new_name.file() is none {
+    fail BadInput { message: "only one of the tables can come from standard input" }
+  }
+
+  (read_version(old_name), read_version(new_name))
+}
+
+// There are two tables, so a message has to say which is at fault. An `io.Error` already does.
+fn read_version(name: cli.FileOrDash) -> Sheets {
+  read_any(name.path()) catch failure {
+    fail match failure {
+      io.Error(error) => unread(error)
+      BadInput(error) => BadInput { message: "\"{shown(name)}\": {error.message}" }
+    }
+  }
+}
+
+fn shown(name: cli.FileOrDash) -> Str {
+  if name.file() is none { "standard input" } else { name.text() }
 }
 
 fn unread(error: io.Error) -> BadInput { BadInput { message: "{error}" } }

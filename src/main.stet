@@ -4,10 +4,12 @@ import io
 import system
 import ./check
 import ./cover
+import ./diff
 import ./evaluator { Conditions, Parcel, Rule }
 import ./fields { BadInput }
 import ./input
 import ./tables { Table }
+import ./versions { Versions }
 import ./wording
 
 // Checks a table of shipping rules, in which the first match wins.
@@ -15,6 +17,8 @@ type Command =
   | check(table: cli.FileOrDash, CheckOptions)   // report problems, with a sample parcel for each
   | cover(table: cli.FileOrDash)                 // list the parcels that each rule really wins
   | route(table: cli.FileOrDash, ParcelOptions)  // show which rules match one parcel
+  // list the parcels whose outcome differs between two versions of a table
+  | diff(old_table: cli.FileOrDash, new_table: cli.FileOrDash, DiffOptions)
 
 Command is cli.Cli
 
@@ -36,15 +40,36 @@ CheckOptions is cli.Cli {
 }
 
 fn CheckOptions.settings(self) -> check.Settings {
-  gap_scope = Conditions {
-    weight: fields.range("--weight", :weight, @weight else "*"),
-    size: fields.range("--size", :size, @size else "*"),
-    value: fields.range("--value", :value, @value else "*"),
-    from: fields.zone_set("--from", @from else "*"),
-    to: fields.zone_set("--to", @to else "*"),
-  }
-
+  gap_scope = read_scope(@weight, @size, @value, @from, @to)
   check.Settings { lists_exceptions: @exceptions, gap_scope }
+}
+
+data DiffOptions {
+  weight: Text?,  // compare only parcels of these weights, such as 1g..30kg
+  size: Text?,    // and these sizes
+  value: Text?,   // and these values
+  from: Text?,    // and from these zones, such as US,CA
+  to: Text?,      // and to these zones
+}
+
+DiffOptions is cli.Cli {
+  weight as "--weight RANGE",
+  size as "--size RANGE",
+  value as "--value RANGE",
+  from as "--from ZONES",
+  to as "--to ZONES"
+}
+
+fn DiffOptions.scope(self) -> Conditions { read_scope(@weight, @size, @value, @from, @to) }
+
+fn read_scope(weight: Text?, size: Text?, value: Text?, from: Text?, to: Text?) -> Conditions {
+  Conditions {
+    weight: fields.range("--weight", :weight, weight else "*"),
+    size: fields.range("--size", :size, size else "*"),
+    value: fields.range("--value", :value, value else "*"),
+    from: fields.zone_set("--from", from else "*"),
+    to: fields.zone_set("--to", to else "*"),
+  }
 }
 
 data ParcelOptions {
@@ -97,7 +122,7 @@ fn print_now(text: [u8]) {
   }
 }
 
-// Returns false if it found a problem.
+// Returns false if it found a problem or a difference.
 fn run(command: Command, print: fn([u8]) fails io.Error) -> Bool {
   match command {
     :check(file, options) => {
@@ -108,6 +133,10 @@ fn run(command: Command, print: fn([u8]) fails io.Error) -> Bool {
     :cover(file) => {
       cover.report(Table.of(input.read_sheets(file), evaluator.any_parcel()), print_now)
       true
+    }
+    :diff(old_file, new_file, options) => {
+      (old_sheets, new_sheets) = input.read_versions(old_file, new_file)
+      diff.report(Versions.of(old_sheets, new_sheets, options.scope()), print_now)
     }
     :route(file, options) => route(input.read_rules(file), options.parcel(), print)
   }

@@ -154,11 +154,20 @@ const saves: List<Text> = [
 ]
 
 test "a table that's saved while it's being read is taken as it was, or as it is" with scenarios {
-  command = each("check", "cover", "route --weight 1g --size 1m --value 1 --from DE --to US")
+  command = each(
+    "check",
+    "cover",
+    "route --weight 1g --size 1m --value 1 --from DE --to US",
+    "diff rules.csv",
+  )
   saved = saves[each(0..saves.size)]
   with_tool(() => {
-    whole = [run_command("{command} -", input: unsaved), run_command("{command} -", input: saved)]
-    last = 12
+    whole = [unsaved, saved[..]].map(text => {
+      piped = run_command("{command} -", input: text)
+      CommandResult { ..piped, stderr: piped.stderr.replace("standard input", "edited.csv") }
+    })
+
+    last = 24
     for operation in 1..=last {
       write_file("edited.csv", unsaved)
       (result, save) = sim.pause_at_file_operation(
@@ -180,6 +189,12 @@ fn expect_refused(text: [u8], message: Str) {
   for command in ["check", "cover", "route {parcel} --to US"] {
     expect run_command("{command} refused.csv") == refusal(message)
     expect run_command("{command} -", input: text) == refusal(message)
+  }
+
+  for (name, shown) in [("refused.csv", "refused.csv"), ("-", "standard input")] {
+    named = refusal("\"{shown}\": {message}")
+    expect run_command("diff {name} rules.csv", input: text) == named
+    expect run_command("diff rules.csv {name}", input: text) == named
   }
 }
 
@@ -301,5 +316,181 @@ test "any other table that isn't UTF-8 is refused for that" with scenarios {
     for first in plain_mistakes {
       for second in not_utf8 { expect_refused(table_with([first, second]), second.message) }
     }
+  })
+}
+
+fn run_diff(old_text: [u8], new_text: [u8], options: Str = "") -> CommandResult {
+  write_file("march.csv", old_text)
+  write_file("april.csv", new_text)
+  run_command("diff march.csv april.csv{options}")
+}
+
+test "a rule that's moved up changes the parcels that it takes" with scenarios {
+  march = """
+    rule,weight,size,to,outcome
+    light,<=2kg,*,US,ground
+    medium,(2kg..10kg],*,US,ground
+    promo,1kg..5kg,<=60cm,US,express
+
+    """
+  april = """
+    rule,weight,size,to,outcome
+    promo,1kg..5kg,<=60cm,US,express
+    light,<=2kg,*,US,ground
+    medium,(2kg..10kg],*,US,ground
+
+    """
+  expected = """
+    changed: old line 2 (light) -> ground, new line 2 (promo) -> express
+      for weight 1kg..2kg, size <=600mm, to US
+      sample: --weight 1kg --size 1mm --value 0.01 --from other --to US
+    changed: old line 3 (medium) -> ground, new line 2 (promo) -> express
+      for weight 2.001kg..5kg, size <=600mm, to US
+      sample: --weight 2.001kg --size 1mm --value 0.01 --from other --to US
+    2 changed, 0 lost, 0 gained
+
+    """
+  with_tool(() => {
+    expect run_diff(march, april) == CommandResult { exit_code: 1, stdout: expected }
+  })
+}
+
+test "names, notes, units and the order of columns make no difference" with scenarios {
+  march = """
+    rule,weight,size,to,outcome
+    light,<=2kg,*,US,ground
+    medium,(2kg..10kg],*,US,ground
+    promo,1kg..5kg,<=60cm,US,express
+
+    """
+  april = "outcome,to,weight,note\nground,US,<10001g,merged\n"
+  with_tool(() => {
+    write_file("march.csv", march)
+    expect run_command("diff march.csv -", input: april)
+      == CommandResult { stdout: "0 changed, 0 lost, 0 gained\n" }
+  })
+}
+
+test "findings go by their old line, and then by their new line, with the gained last"
+    with scenarios {
+  march = "weight,outcome\n<=2kg,air\n(2kg..10kg],sea\n"
+  april = "weight,outcome\n(5kg..12kg],road\n\n<2kg,air\n(3kg..4kg],rail\n(4kg..5kg],sea\n"
+  expected = """
+    lost: old line 2 -> air
+      for weight 2kg
+      sample: --weight 2kg --size 1mm --value 0.01 --from other --to other
+    changed: old line 3 -> sea, new line 2 -> road
+      for weight 5.001kg..10kg
+      sample: --weight 5.001kg --size 1mm --value 0.01 --from other --to other
+    changed: old line 3 -> sea, new line 5 -> rail
+      for weight 3.001kg..4kg
+      sample: --weight 3.001kg --size 1mm --value 0.01 --from other --to other
+    lost: old line 3 -> sea
+      for weight 2.001kg..3kg
+      sample: --weight 2.001kg --size 1mm --value 0.01 --from other --to other
+    gained: new line 2 -> road
+      for weight 10.001kg..12kg
+      sample: --weight 10.001kg --size 1mm --value 0.01 --from other --to other
+    2 changed, 2 lost, 1 gained
+
+    """
+  with_tool(() => {
+    expect run_diff(march, april) == CommandResult { exit_code: 1, stdout: expected }
+  })
+}
+
+test "a sample's unnamed zone has a name that neither table uses" with scenarios {
+  march = "to,outcome\nUS,air\n*,sea\n"
+  april = "to,outcome\nother|US,air\nMX,sea\n"
+  expected = """
+    changed: old line 3 -> sea, new line 2 -> air
+      for to other
+      sample: --weight 1g --size 1mm --value 0.01 --from other --to other
+    lost: old line 3 -> sea
+      for to not US|other|MX
+      sample: --weight 1g --size 1mm --value 0.01 --from other --to other2
+    1 changed, 1 lost, 0 gained
+
+    """
+  with_tool(() => {
+    expect run_diff(march, april) == CommandResult { exit_code: 1, stdout: expected }
+  })
+}
+
+test "diff's options narrow the pieces, the samples and the totals" with scenarios {
+  march = "weight,to,outcome\n1kg..2kg,*,air\n<=5kg,not MX,sea\n>5kg,*,freight\n"
+  april = "weight,outcome\n1kg..2kg,air\n<=5kg,road\n"
+  expected = """
+    changed: old line 3 -> sea, new line 3 -> road
+      for weight 500g..999g, to US|CA
+      for weight 2.001kg..3kg, to US|CA
+      sample: --weight 500g --size 1mm --value 0.01 --from other --to US
+    1 changed, 0 lost, 0 gained
+
+    """
+  with_tool(() => {
+    expect run_diff(march, april, " --weight 500g..3kg --to US,CA")
+      == CommandResult { exit_code: 1, stdout: expected }
+  })
+}
+
+test "a table with no rules can be compared" with scenarios {
+  march = "outcome\n"
+  april = "rule,outcome\nall,ground\n"
+  expected = """
+    gained: new line 2 (all) -> ground
+      for any parcel
+      sample: --weight 1g --size 1mm --value 0.01 --from other --to other
+    0 changed, 0 lost, 1 gained
+
+    """
+  with_tool(() => {
+    write_file("april.csv", april)
+    expect run_command("diff - april.csv", input: march)
+      == CommandResult { exit_code: 1, stdout: expected }
+  })
+}
+
+test "diff lists zones as OLD, NEW and then the options first use them" with scenarios {
+  march = "weight,to,outcome\n1kg,C,air\n"
+  april = "weight,to,outcome\n1kg,B|C,air\n2kg,*,sea\n"
+  expected = """
+    gained: new line 3 -> sea
+      for weight 2kg, to C|B|A
+      sample: --weight 2kg --size 1mm --value 0.01 --from other --to C
+    0 changed, 0 lost, 1 gained
+
+    """
+  with_tool(() => {
+    expect run_diff(march, april, " --weight 2kg --to A,B,C")
+      == CommandResult { exit_code: 1, stdout: expected }
+    expect run_diff("outcome\n", "outcome\nair\n", " --to 'not other'").stdout.contains(
+      "  for to not other\n  sample: --weight 1g --size 1mm --value 0.01 --from other --to other2\n"
+    )
+  })
+}
+
+test "a change outside diff's options leaves the exit code at 0" with scenarios {
+  (march, april) = ("weight,outcome\n<=2kg,air\n", "weight,outcome\n<=20kg,air\n")
+  with_tool(() => {
+    expect run_diff(march, april, " --weight 0g..2kg")
+      == CommandResult { stdout: "0 changed, 0 lost, 0 gained\n" }
+    expect run_diff(march, april, " --weight 0g..2001g").exit_code == 1
+  })
+}
+
+test "diff names the table at fault, and OLD if both are" with scenarios {
+  (good, bad) = ("to,outcome\nUS,air\n", "to,outcome\nUS,sea\nto,outcome\nCA,sea\n")
+  with_tool(() => {
+    expect run_diff(good, bad) == refusal("\"april.csv\": line 3: {second_header}")
+    expect run_diff("", bad) == refusal("\"march.csv\": there's no outcome column")
+    expect run_command("diff march.csv x") == refusal("\"march.csv\": there's no outcome column")
+    expect run_command("diff x april.csv") == refusal("\"x\": no such file or folder")
+    expect run_command("diff rules.csv x") == refusal("\"x\": no such file or folder")
+    expect run_command("diff - -", input: good)
+      == refusal("only one of the tables can come from standard input")
+    expect run_diff(good, good, " --size 2m..1m")
+      == refusal("--size \"2m..1m\": no whole number of millimeters is in that range")
+    expect run_diff(good, good, " --to US --to CA") == refusal("--to was given twice (see --help)")
   })
 }
