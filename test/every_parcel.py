@@ -5,7 +5,7 @@ import sys
 from collections import Counter
 
 sys.dont_write_bytecode = True
-from oracle import TOP, Box, audit
+from oracle import TOP, Box, audit, audit_diff, edited
 
 # The second lot would be confused if they were cut to 32 bits, or made floats.
 ENDS = [[0, 1, 2, 3, 4, 5, TOP], [0, 999, 1000, 2**31, 2**32, 2**53, 2**53 + 1, TOP - 1, TOP]]
@@ -29,7 +29,7 @@ def draw_box(rng, ends, is_narrow):
                  for cell, share, anything in zip(drawn, shares, Box())))
 
 
-seen = Counter()
+seen, last_rules = Counter(), []
 for seed in range(600):
     rng = random.Random(seed)
     ends, is_narrow, rules = rng.choice(ENDS), rng.random() < 0.5, []
@@ -42,9 +42,12 @@ for seed in range(600):
 
     try:
         seen += audit(rules, rng, draw_box(rng, ends, False) if seed % 3 == 0 else Box())
+        scope = draw_box(rng, ends, False) if seed % 3 == 1 else Box()
+        seen += audit_diff(rules, edited(rules, rng, 4), scope) + audit_diff(last_rules, rules, scope)
     except Exception:
         print("with seed", seed)
         raise
+    last_rules = rules
 
-assert len(seen) == 6 and min(seen.values()) > 50, seen
+assert len(seen) == 9 and min(seen.values()) > 50, seen
 print(dict(seen))

@@ -1,4 +1,4 @@
-"""Checks all that `check` and `cover` print about a table, for every parcel that there is.
+"""Checks all that `check`, `cover` and `diff` print, for every parcel that there is.
 
 It shares nothing with the program or with its plain version, and doesn't care how a box was cut up.
 Parcels that no rule can tell apart make a cell of a grid. The grid has a layer for each kind of
@@ -132,10 +132,17 @@ class Grid:
         return parcels.get(layer, 0) & cell != 0
 
 
-def run(rules, *args):
+def csv_of(rules):
     lines = [[*COLUMNS, "outcome"]] + [[*cells_of(box), outcome] for box, outcome in rules]
-    text = "".join(",".join(line) + "\n" for line in lines)
-    done = subprocess.run([os.environ["PROGRAM"], *args], input=text, capture_output=True, text=True)
+    return "".join(",".join(line) + "\n" for line in lines)
+
+
+def options_for(scope):
+    return [f"--{column}={cell}" for column, cell in zip(COLUMNS, cells_of(scope))]
+
+
+def run(rules, *args):
+    done = subprocess.run([os.environ["PROGRAM"], *args], input=csv_of(rules), capture_output=True, text=True)
     assert done.stderr == "", done.stderr
     return done.returncode, done.stdout
 
@@ -223,8 +230,7 @@ def audit(rules, rng, scope=Box()):
     *won, unmatched = grid.first_matches(boxes)
     check_cover(grid, rules, won)
 
-    options = [f"--{column}={cell}" for column, cell in zip(COLUMNS, cells_of(scope))]
-    code, report = run(rules, "check", "-", "--exceptions", *options)
+    code, report = run(rules, "check", "-", "--exceptions", *options_for(scope))
     findings = re.findall(r"^([a-z]+): (.*)(?:\n  (.*))?", report, re.M)
     check_conflicts(grid, rules, won, findings)
     check_gaps(grid, unmatched, findings)
@@ -236,3 +242,60 @@ def audit(rules, rng, scope=Box()):
     assert list(map(int, summary)) == [len(rules)] + [counts[kind] for kind in kinds]
     assert code == any(counts[kind] for kind in kinds[:3])
     return counts
+
+
+def expected_changes(grid, old, new, scope):
+    """Returns each finding's first line and its cells, in order. A table's last position is no rule."""
+    was, now = (grid.first_matches([box for box, _ in rules] + [scope]) for rules in (old, new))
+    asked, heirs, changes = grid.spread(scope), defaultdict(list), defaultdict(dict)
+    for heir, won in enumerate(now):
+        for layer, cells in won.items():
+            heirs[layer].append((heir, cells & asked.get(layer, 0)))
+    outcomes = [[outcome for _, outcome in rules] + [None] for rules in (old, new)]
+    for rule, won in enumerate(was):
+        for layer, cells in won.items():
+            for heir, its in heirs[layer]:
+                if outcomes[0][rule] != outcomes[1][heir] and cells & its:
+                    changes[rule, heir][layer] = cells & its
+
+    def title(rule, heir):
+        before, after = f"old line {rule + 2} -> {outcomes[0][rule]}", f"new line {heir + 2} -> {outcomes[1][heir]}"
+        return f"gained: {after}" if rule == len(old) else f"lost: {before}" if heir == len(new) else f"changed: {before}, {after}"
+
+    return [(title(*pair), changes[pair]) for pair in sorted(changes)]
+
+
+def audit_diff(old, new, scope=Box()):
+    """Returns how many findings of each kind there were."""
+    grid = Grid([box for box, _ in old + new] + [scope])
+    with open("old.csv", "w") as file:
+        file.write(csv_of(old))
+    code, report = run(new, "diff", "old.csv", "-", *options_for(scope))
+    findings = re.findall(r"^([a-z]+: .*)\n((?:  for .*\n)+)  (sample: .*)\n", report, re.M)
+    expected = expected_changes(grid, old, new, scope)
+    assert [title for title, _, _ in findings] == [title for title, _ in expected]
+    for (title, body, sample), (_, cells) in zip(findings, expected):
+        pieces = [read_conditions(piece) for piece in re.findall(r"  for (.*)", body)]
+        assert grid.disjoint_union(pieces) == cells, title
+        assert grid.has_sample(grid.spread(pieces[0]), sample), title
+
+    counts = Counter(title.split(":")[0] for title, _ in expected)
+    summary = ", ".join(f"{counts[kind]:,} {kind}" for kind in ["changed", "lost", "gained"])
+    assert report == "".join(f"{title}\n{body}  {sample}\n" for title, body, sample in findings) + summary + "\n"
+    assert code == bool(expected)
+    return counts
+
+
+def edited(rules, rng, count):
+    """Deletes, moves and copies some rules, and gives others a new outcome or another's cell."""
+    rules = list(rules)
+    for _ in range(min(count, len(rules))):
+        other, _ = rng.choice(rules)
+        at = rng.randrange(len(rules))
+        box, outcome = rules.pop(at)
+        column = rng.choice(Box._fields)
+        mistyped = box._replace(**{column: getattr(other, column)})
+        added = rng.choice([[], [(box, outcome)] * 2, [(box, "edited")], [(mistyped, outcome)]])
+        for rule, place in zip(added, [at, rng.randrange(len(rules) + 1)]):
+            rules.insert(place, rule)
+    return rules

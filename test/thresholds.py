@@ -7,7 +7,7 @@ import random
 import sys
 
 sys.dont_write_bytecode = True
-from oracle import TOP, Box, audit, only
+from oracle import TOP, Box, audit, audit_diff, edited, only
 
 
 def service(rng):
@@ -129,4 +129,8 @@ TABLES = {
 for name, draw in TABLES.items():
     print(name, flush=True)
     rng = random.Random(1)
-    print(" ", dict(audit(draw(rng), rng)))
+    rules = draw(rng)
+    print(" ", dict(audit(rules, rng)))
+
+    # The last rule is the widest in most tables, so all that it wins is made to change as well.
+    print(" ", dict(audit_diff(rules, edited(rules[:-1], rng, 40) + [(rules[-1][0], "renamed")])))
