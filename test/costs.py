@@ -4,31 +4,32 @@ import itertools
 import os
 import random
 import subprocess
+import sys
 from collections import namedtuple
 
 Cost = namedtuple("Cost", "seconds megabytes")
 
 
-def write_table(header, rows):
+def write_table(header, rows, name="table.csv"):
     """Returns the number of rules."""
-    with open("table.csv", "w") as table:
+    with open(name, "w") as table:
         table.write(header + "\n")
         for count, row in enumerate(rows, 1):
             table.write(row + "\n")
     return count
 
 
-def cost_of(command):
+def cost_of(command, tables=("table.csv",)):
     """The seconds are those of all cores together, so other work on the machine doesn't count."""
     with open(f"{command}.txt", "w") as report:
-        child = subprocess.Popen([os.environ["PROGRAM"], command, "table.csv"], stdout=report)
+        child = subprocess.Popen([os.environ["PROGRAM"], command, *tables], stdout=report)
     _, status, usage = os.wait4(child.pid, 0)
     assert os.waitstatus_to_exitcode(status) in (0, 1), status
     return Cost(usage.ru_utime + usage.ru_stime, usage.ru_maxrss / 1024)
 
 
-def expect_summary(expected):
-    with open("check.txt") as report:
+def expect_summary(expected, command="check"):
+    with open(f"{command}.txt") as report:
         for line in report:
             pass
     assert line.startswith(expected), line
@@ -107,3 +108,34 @@ check_memory(
 check_memory(
     "400 regions of 100 codes, band by band", "weight,to,outcome",
     (f"{band}g,{region},rate-{band}" for band in range(250) for region in REGIONS))
+
+
+def check_diff(name, summary):
+    """It may take a few times as much as checking both tables."""
+    tables = ["old.csv", "new.csv"]
+    checks = [cost_of("check", [table]) for table in tables]
+    budget = Cost(1 + 4 * sum(each.seconds for each in checks), 2 * sum(each.megabytes for each in checks))
+    cost = cost_of("diff", tables)
+    print(f"{name}: {cost.seconds:.1f} s of {budget.seconds:.1f} s,",
+          f"{cost.megabytes:.0f} MB of {budget.megabytes:.0f} MB", flush=True)
+    expect_summary(summary, "diff")
+    assert cost.seconds <= budget.seconds and cost.megabytes <= budget.megabytes, name
+
+
+HERE = os.path.dirname(os.path.abspath(__file__))
+with open("old.csv", "w") as old:
+    subprocess.run([sys.executable, f"{HERE}/carrier_table.py"], stdout=old, check=True)
+with open("old.csv") as old, open("new.csv", "w") as new:
+    subprocess.run([sys.executable, f"{HERE}/edit_table.py"], stdin=old, stdout=new, check=True)
+check_diff("a carrier's table, with 300 edits", "28,070 changed, 39 lost, 69 gained")
+
+# Every old rule overlaps every new one.
+for table, order in {"old.csv": "rows", "new.csv": "columns"}.items():
+    bands = sorted(GRID, key=ORDERS[order])
+    write_table("weight,size,outcome", (f"<={w}kg,<={s}cm,rate-{w}-{s}" for w, s in bands), table)
+check_diff("a grid that's sorted anew", "0 changed, 0 lost, 0 gained")
+
+# Each wide rule meets every code.
+write_table("weight,to,outcome", ["2kg..3kg,*,promo", *for_each_code("<=5kg,{0},depot-{0}"), "*,*,post"], "old.csv")
+write_table("weight,to,outcome", [*for_each_code("<=5kg,{0},depot-{0}"), "*,*,post"], "new.csv")
+check_diff("codes that lose a rule above them", "100,001 changed, 0 lost, 0 gained")

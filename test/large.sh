@@ -43,6 +43,12 @@ expect_line '  wins weight 3.002kg..3.500kg, from Z40, to Z2'
 "$PROGRAM" route rates.csv --weight 20kg --size 1m --value 1 --from Z49 --to Z49 > out
 expect_line 'line 100001 -> rate-49-49-39'
 
+# A band of 500g that's typed with one digit too many takes the next nine.
+sed -e '70002s/500g]/5000g]/' rates.csv > mistyped.csv
+expect_summary '9 changed, 0 lost, 0 gained' diff rates.csv mistyped.csv
+expect_line 'changed: old line 70011 -> rate-35-0-9, new line 70002 -> rate-35-0-0'
+expect_line '  for weight 4.501kg..5kg, from Z35, to Z0'
+
 # A rule for each of 10,000 postal codes.
 awk 'BEGIN {
   print "to,outcome"
@@ -65,6 +71,9 @@ expect_summary \
 expect_line 'gap: no rule matches weight >=20kg'
 "$PROGRAM" cover notes.csv > out
 expect_line 'line 99997 -> rate-19999'
+echo outcome > empty.csv
+expect_summary '0 changed, 0 lost, 20,000 gained' diff empty.csv notes.csv
+expect_line 'gained: new line 99997 -> rate-19999'
 
 # Each command has to refuse the table, from a file and from a pipe.
 expect_refusal() {
@@ -80,6 +89,12 @@ expect_refusal() {
       test "$(cat err)" = "shipcheck: $2" || { cat err; exit 1; }
     done
   done
+
+  code=0
+  "$PROGRAM" diff rates.csv "$1" > out 2> err || code=$?
+  test "$code" = 2
+  test ! -s out
+  test "$(cat err)" = "shipcheck: \"$1\": $2" || { cat err; exit 1; }
 }
 
 # Of two mistakes that different cores come to, the first is named. Bad UTF-8 comes before either.
