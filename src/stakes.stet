@@ -3,6 +3,7 @@
 import parallel
 import ./coverage { batch_weight, part_bits }
 import ./pairs { Finder, Index, hull_of }
+import ./parcels { Point, holders, is_taken }
 import ./shapes { Shape }
 import ./subtraction { Solver }
 import ./versions { Version, Versions }
@@ -12,14 +13,35 @@ import ./versions { Version, Versions }
 // parcels gets past it there.
 pub data Stake { hull: Shape, backstop: u32 }
 
+pub spec fn is_stake_of(found: Stake?, compared: Versions, rule: Size) -> Bool {
+  other = compared.other_version(rule)
+  match found {
+    none => every point: Point { not compared.wins(rule, point) }
+    some(stake) => is_hull_of(stake.hull, compared, rule) and every point: Point {
+      if compared.wins(rule, point) { compared.winner(other, point) <= stake.backstop }
+    }
+  }
+}
+
+pub spec fn is_hull_of(hull: Shape, compared: Versions, rule: Size) -> Bool {
+  sets = compared.source.sets()
+  hull.is_known(sets) and every point: Point {
+    if compared.wins(rule, point) { hull.parcels(sets).has(point) }
+  }
+}
+
 pub type Stakes {
   pub readonly compared: read Versions,
   pub readonly index: Index,
   pub readonly by_rule: List<Stake?>,     // It's none if the rule wins nothing of the scope.
   pub readonly batch_starts: List<Size>,  // The last is the number of rules in both versions.
 }
+  claim @index.is_of(@compared.source) and @by_rule.size == @compared.scope()
+  claim every rule, stake in @by_rule { is_stake_of(stake, @compared, rule) }
 
 pub fn Stakes.of(compared: Versions) -> Stakes {
+  claim identical(result.compared, compared)
+
   index = Index.of(compared.source)
   count = compared.scope()
   bits = part_bits(count)
@@ -36,8 +58,14 @@ pub fn Stakes.of(compared: Versions) -> Stakes {
 
 // Sets the stakes of the rules from `first` on, and returns where their batches end.
 simd fn survey(compared: Versions, index: Index, first: Size, edit stakes: [Stake?]) -> List<Size> {
+  proved require index.is_of(compared.source), first + stakes.size <= compared.scope()
+  claim every at, stake in stakes { is_stake_of(stake, compared, first + at) }
+
   var surveyor = Surveyor.new(compared, index), batch_ends = List<Size>(), weight = 0
   for at in 0..stakes.size {
+    invariant identical(surveyor.compared, compared)
+    invariant every done in 0..at { is_stake_of(stakes[done], compared, first + done) }
+
     stakes[at] = surveyor.stake(first + at, edit weight)
     weight += 1
     if weight >= batch_weight or at == stakes.size - 1 {
@@ -51,14 +79,21 @@ simd fn survey(compared: Versions, index: Index, first: Size, edit stakes: [Stak
 
 // One thread's room to work in.
 type Surveyor { compared: read Versions, finder: Finder, solver: Solver, near: List<u32> = [] }
+  claim @solver.is_over(@compared.source) and identical(@finder.source, @compared.source)
 
 fn Surveyor.new(compared: Versions, index: Index) -> Surveyor {
+  proved require index.is_of(compared.source)
+  claim identical(result.compared, compared)
+
   source = compared.source
   Surveyor { compared, finder: Finder.new(source, index), solver: Solver.new(source) }
 }
 
 // It adds to `weight` roughly how much there could be to report.
 inline fn Surveyor.stake(edit self, rule: Size, edit weight: Int) -> Stake? {
+  proved require rule < @compared.scope()
+  claim is_stake_of(result, @compared, rule)
+
   hull = try @hull(rule)
   other = @compared.other_version(rule)
   @finder.overlapping(hull, other.start, other.end, edit @solver, edit @near)
@@ -75,12 +110,22 @@ inline fn Surveyor.stake(edit self, rule: Size, edit weight: Int) -> Stake? {
 }
 
 inline fn Surveyor.hull(edit self, rule: Size) -> Shape? {
+  proved require rule < @compared.scope()
+  claim match result {
+    some(hull) => is_hull_of(hull, @compared, rule)
+    none => every point: Point { not @compared.wins(rule, point) }
+  }
+
   shapes = @compared.source.shapes[..]
   (shape, scope) = (shapes[rule], shapes[@compared.scope()])
   if not @solver.overlaps(shape, scope) { return none }
 
   @finder.overlapping(shape, @compared.own_version(rule).start, rule, edit @solver, edit @near)
   @solver.find_remainder(@solver.intersection(shape, scope), edit @near)
+  prove every point: Point {
+    holders(@solver.found(), point) == Int(@compared.wins(rule, point))
+  }
+
   if @solver.pieces.is_empty() { return none }
   shape.within_ranges(hull_of(@solver.pieces))
 }

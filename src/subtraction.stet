@@ -161,6 +161,12 @@ pub inline fn Solver.zones_overlap(edit self, a: Shape, b: Shape) -> Bool {
 }
 
 pub inline fn Solver.overlaps(edit self, a: Shape, b: Shape) -> Bool {
+  spec sets = (old self).sets()
+  claim have_grown(@pools, old @pools) and @sets() == sets
+  claim if a.is_known(sets) and b.is_known(sets) {
+    result == a.parcels(sets).overlaps(b.parcels(sets))
+  }
+
   a.reach().overlaps(b) and @zones_overlap(a, b)
 }
 

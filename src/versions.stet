@@ -2,6 +2,8 @@
 // outcomes.
 import bitset { BitSet }
 import ./evaluator { Conditions }
+import ./first_match { matches }
+import ./parcels { Parcels, Point }
 import ./sheet { LineStep, ListedZones, Sheet }
 import ./sheets { Sheets }
 import ./strings { Strings }
@@ -40,6 +42,30 @@ pub inline fn Versions.own_version(self, rule: Size) -> Version {
 
 pub inline fn Versions.other_version(self, rule: Size) -> Version {
   if rule < @first_new { @new_rules() } else { @old_rules() }
+}
+
+pub spec fn Versions.is_asked(self, point: Point) -> Bool {
+  matches(@source.rules(), @source.shapes.size - 1, point)
+}
+
+// The first of the rules in `start..end` that matches the parcel, or else `end`.
+pub spec fn first_in(rules: [Parcels], start: Int, end: Int, point: Point) -> Int {
+  decreases end - start
+  claim min(start, end) <= result <= end and (result == end or matches(rules, result, point))
+  claim every rule in start..result { not matches(rules, rule, point) }
+
+  if start >= end { return end }
+  if matches(rules, start, point) { start } else { first_in(rules, start + 1, end, point) }
+}
+
+// The rule that wins the parcel in a version, or else that version's end.
+pub spec fn Versions.winner(self, version: Version, point: Point) -> Int {
+  first_in(@source.rules(), version.start, version.end, point)
+}
+
+// The parcel is asked about, and the rule wins it in its own version.
+pub spec fn Versions.wins(self, rule: Size, point: Point) -> Bool {
+  rule < @scope() and @is_asked(point) and @winner(@own_version(rule), point) == rule
 }
 
 // A sheet with just one rule, whose name, line and outcome are never shown.

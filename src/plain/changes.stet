@@ -29,7 +29,7 @@ pub fn each_change<E>(
       if old_outcome == new_outcome or not was.region.overlaps(now.region) { continue }
 
       both = was.region.intersection(now.region)
-      pieces = joining.tidy(subtraction.remainder(both, regions, was.holes + now.holes))
+      pieces = joining.tidy(subtraction.remainder(both, regions, copy was.holes + now.holes))
       first = pieces.first() else continue
       visit(Change {
         old_rule: was.rule,
