@@ -29,7 +29,8 @@ pub fn each_change<E>(
       if old_outcome == new_outcome or not was.region.overlaps(now.region) { continue }
 
       both = was.region.intersection(now.region)
-      pieces = joining.tidy(subtraction.remainder(both, regions, copy was.holes + now.holes))
+      holes = overlapping(was.holes, regions, both) + overlapping(now.holes, regions, both)
+      pieces = joining.tidy(subtraction.remainder(both, regions, holes))
       first = pieces.first() else continue
       visit(Change {
         old_rule: was.rule,
@@ -51,7 +52,7 @@ fn endings(regions: [Region], start: Size, end: Size, asked: Region) -> List<End
   for rule in start..end {
     if not regions[rule].overlaps(asked) { continue }
     region = regions[rule].intersection(asked)
-    holes = live.filter(other => regions[other].overlaps(region))
+    holes = overlapping(live, regions, region)
     if subtraction.any_piece(region, regions, holes) is none { continue }
     found.push(Ending { rule: rule - start, region, holes })
     live.push(rule)
@@ -59,4 +60,8 @@ fn endings(regions: [Region], start: Size, end: Size, asked: Region) -> List<End
 
   found.push(Ending { rule: none, region: asked, holes: live })
   found
+}
+
+fn overlapping(rules: [Size], regions: [Region], region: Region) -> List<Size> {
+  rules.filter(rule => regions[rule].overlaps(region))
 }
