@@ -17,9 +17,11 @@ pub spec fn is_stake_of(found: Stake?, compared: Versions, rule: Size) -> Bool {
   other = compared.other_version(rule)
   match found {
     none => every point: Point { not compared.wins(rule, point) }
-    some(stake) => is_hull_of(stake.hull, compared, rule) and every point: Point {
-      if compared.wins(rule, point) { compared.winner(other, point) <= stake.backstop }
-    }
+    some(stake) => is_hull_of(stake.hull, compared, rule)
+      and stake.backstop <= other.end
+      and every point: Point {
+        if compared.wins(rule, point) { compared.winner(other, point) <= stake.backstop }
+      }
   }
 }
 
