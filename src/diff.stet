@@ -1,11 +1,16 @@
 // The diff command, which lists the parcels whose outcome differs between two versions of a table.
 import ./batches { Batch, in_batches }
-import ./changes { Comparison, Winners }
+import ./changes { Comparison, Winners, differs, getters, reported_under }
+import ./parcels { Parcels, Point, holders }
 import ./phrases { Phrasebook, Vocabulary, Writer }
+import ./shapes { Shape, are_proper }
 import ./stakes { Stakes }
 import ./versions { Versions }
 
 data Totals { changed: Int = 0, lost: Int = 0, gained: Int = 0 }
+
+// `pieces` has the parcels of each `for` line that's been written.
+type Findings { totals: Totals = Totals {}, pieces: ProofOnly<List<Parcels>> = proof_only([]) }
 
 // Returns false if there's any finding.
 pub fn report<E>(compared: Versions, print: nonblocking fn([u8]) fails E) -> Bool {
@@ -19,7 +24,7 @@ pub fn report<E>(compared: Versions, print: nonblocking fn([u8]) fails E) -> Boo
     (start, end, take text) => {
       var writer = Writer.new(book, text)
       findings = write_rules(stakes, start, end, edit writer)
-      Batch { text: take writer.out, findings }
+      Batch { text: take writer.out, findings: findings.totals }
     },
     batch => {
       print(batch.text.text())
@@ -33,19 +38,72 @@ pub fn report<E>(compared: Versions, print: nonblocking fn([u8]) fails E) -> Boo
   totals == Totals {}
 }
 
-simd fn write_rules(stakes: Stakes, start: Size, end: Size, edit writer: Writer) -> Totals {
-  var comparison = Comparison.new(stakes), suspects = List<Winners>(), totals = Totals {}
+simd fn write_rules(stakes: Stakes, start: Size, end: Size, edit writer: Writer) -> Findings {
+  spec compared = stakes.compared
+
+  // Each parcel whose outcome differs is in just one piece, and no other parcel is in any.
+  claim every point: Point {
+    holders(result.pieces, point)
+      == Int(differs(compared, point) and start <= reported_under(compared, point) < end)
+  }
+
+  var comparison = Comparison.new(stakes), suspects = List<Winners>(), findings = Findings {}
   for rule in start..end {
+    invariant identical(comparison.stakes, stakes) and every point: Point {
+      holders(findings.pieces, point)
+        == Int(differs(compared, point) and start <= reported_under(compared, point) < rule)
+    }
+
     comparison.find_suspects(rule, edit suspects)
-    for winners in suspects {
+    spec earlier = findings.pieces
+    for at, winners in suspects {
+      invariant identical(comparison.stakes, stakes) and every point: Point {
+        holders(findings.pieces, point)
+          == holders(earlier, point) + getters(suspects[..at], compared, point)
+      }
+
       comparison.find_pieces(winners)
       if comparison.solver.pieces.is_empty() { continue }
-      write_title(winners, edit writer, edit totals)
-      write_pieces(comparison, edit writer)
+      write_finding(comparison, winners, edit writer, edit findings)
     }
   }
 
-  totals
+  findings
+}
+
+// Only pieces whose parcels all go where the title says can be written.
+inline fn write_finding(
+  comparison: Comparison,
+  winners: Winners,
+  edit writer: Writer,
+  edit findings: Findings,
+) {
+  spec compared = comparison.stakes.compared
+  spec found = comparison.solver.found()
+  proved require are_proper(comparison.solver.pieces, comparison.solver.sets())
+  proved require every point: Point { holders(found, point) == Int(winners.get(compared, point)) }
+  claim findings.pieces == old findings.pieces + found
+
+  write_title(winners, edit writer, edit findings.totals)
+  (pieces, pools) = (comparison.solver.pieces[..], comparison.solver.pools)
+  for piece in pieces {
+    writer.add("  for ")
+    writer.add_conditions(piece, pools)
+    writer.add("\n")
+  }
+
+  findings.pieces = proof_only(findings.pieces + found)
+  first = pieces[0]
+  (from, to) = (pools[0].lowest(first.zones(0)), pools[1].lowest(first.zones(1)))
+
+  // Whichever parcel is picked from the sample's ranges, it goes there too.
+  prove first.extent().is_proper() and every point: Point {
+    if first.extent().has(point) and point.zones == [from, to] {
+      found[0].has(point) and holders(found, point) > 0 and winners.get(compared, point)
+    }
+  }
+
+  writer.add_sample(first, from, to)
 }
 
 inline fn write_title(winners: Winners, edit writer: Writer, edit totals: Totals) {
@@ -71,18 +129,6 @@ inline fn write_title(winners: Winners, edit writer: Writer, edit totals: Totals
   }
 
   writer.add("\n")
-}
-
-inline fn write_pieces(comparison: Comparison, edit writer: Writer) {
-  (pieces, pools) = (comparison.solver.pieces[..], comparison.solver.pools)
-  for piece in pieces {
-    writer.add("  for ")
-    writer.add_conditions(piece, pools)
-    writer.add("\n")
-  }
-
-  first = pieces[0]
-  writer.add_sample(first, pools[0].lowest(first.zones(0)), pools[1].lowest(first.zones(1)))
 }
 
 fn summary(totals: Totals) -> Text {
