@@ -49,6 +49,7 @@ simd fn write_rules(stakes: Stakes, start: Size, end: Size, edit writer: Writer)
 
   var comparison = Comparison.new(stakes), suspects = List<Winners>(), findings = Findings {}
   for rule in start..end {
+    // The pieces so far hold just the changes that are reported under the rules before this one.
     invariant identical(comparison.stakes, stakes) and every point: Point {
       holders(findings.pieces, point)
         == Int(differs(compared, point) and start <= reported_under(compared, point) < rule)

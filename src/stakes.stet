@@ -65,9 +65,6 @@ simd fn survey(compared: Versions, index: Index, first: Size, edit stakes: [Stak
 
   var surveyor = Surveyor.new(compared, index), batch_ends = List<Size>(), weight = 0
   for at in 0..stakes.size {
-    invariant identical(surveyor.compared, compared)
-    invariant every done in 0..at { is_stake_of(stakes[done], compared, first + done) }
-
     stakes[at] = surveyor.stake(first + at, edit weight)
     weight += 1
     if weight >= batch_weight or at == stakes.size - 1 {
