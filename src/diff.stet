@@ -3,7 +3,7 @@ import ./batches { Batch, in_batches }
 import ./changes { Comparison, Winners, differs, getters, reported_under }
 import ./parcels { Parcels, Point, holders }
 import ./phrases { Phrasebook, Vocabulary, Writer }
-import ./shapes { Shape, are_proper }
+import ./shapes { are_proper }
 import ./stakes { Stakes }
 import ./versions { Versions }
 
