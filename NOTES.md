@@ -1,7 +1,10 @@
 # Notes
 
 ## Open questions
-None.
+- May a `--short` sample keep an option that its finding isn't about? The ticket says to leave those
+  out, but then `route` sometimes sends the parcel to another rule, against rules 2 and 11. Say that
+  line 2 takes all sizes up to 10cm, and lines 3 and 4 clash on weight alone. Without `--size 101mm`,
+  their sample goes to line 2. For now the rules win, and only such samples keep more.
 
 ## Rules that must always hold
 1. The first rule that matches a parcel decides its outcome.
@@ -18,6 +21,8 @@ None.
     listed piece, and no other parcel is in any.
 11. Every parcel and sample that `diff` lists, run through both tables, goes just where its finding
     says.
+12. `--short` changes nothing but the sample lines. Rules 2 and 11 hold for short samples too.
+13. Leaving an option out of `route` picks the same rules as giving the value that it assumed.
 
 ## Other rules
 - Amounts run from 0 to 2^63 - 1. So a table that starts at 1g has a gap at 0g, unless `--weight`
@@ -38,6 +43,10 @@ None.
   time, so a file that its writer has only half written is taken as it stands.
 - Two rules are in conflict only if the earlier one really wins a parcel that both match.
 - A sample is the smallest parcel of some piece of the problem, with 1 in place of 0 if it can.
+- A short sample that wouldn't show its finding gets back the fewest options that make it do so. If
+  there's a choice, they're the earliest of `--size`, `--value`, `--from` and `--to`.
+- `route` names the zones that it assumes column by column, from the table alone. So `--from other`
+  doesn't make it assume `--to other2`.
 - A rule that could go by itself isn't called removable if that's unsafe together with another
   removal. Of two equal rules, only the later is listed. After edits, a new check may find more.
 - Rules merge if they have one outcome and differ in one column, and merged groups can merge again.
