@@ -55,3 +55,10 @@ pub fn winner(rules: [Rule], parcel: Parcel) -> Int? {
 
   rules.find_where(rule => rule.conditions.matches(parcel))
 }
+
+// Returns a zone that no rule names in this column.
+pub fn unnamed_zone(rules: [Rule], column: fn(Conditions) -> read ZoneSet) -> Text {
+  var named = Set<Text>()
+  for rule in rules { named.add_all(column(rule.conditions).listed()) }
+  zones.unnamed(named)
+}

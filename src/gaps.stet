@@ -14,13 +14,8 @@ import ./zones { ZoneSet }
 // Returns the table's zones with those added that only the scope names, or none if there are none.
 pub fn widened_zones(source: Table, scope: Conditions) -> List<Zones>? {
   (from, to) = (source.zones[0], source.zones[1])
-  if from.names.has_all(listed(scope.from)) and to.names.has_all(listed(scope.to)) { return none }
-  [widened(from, listed(scope.from)), widened(to, listed(scope.to))]
-}
-
-fn listed(set: ZoneSet) -> read Set<Text> {
-  (:only(names) | :except(names)) = set
-  names
+  if from.names.has_all(scope.from.listed()) and to.names.has_all(scope.to.listed()) { return none }
+  [widened(from, scope.from.listed()), widened(to, scope.to.listed())]
 }
 
 // Each set keeps its id. Those that had the unnamed zones have the new ones too.
@@ -142,7 +137,7 @@ fn add_set(set: ZoneSet, column: Zones, edit pool: Pool) -> SetId {
   claim pool.extends(old pool) and pool.knows(result) and not pool.sets()[result].is_empty()
 
   var draft = Draft.new()
-  for name in listed(set) {
+  for name in set.listed() {
     draft.add(column.names.position(name) else panic("the zones are widened"))
   }
 

@@ -5,7 +5,7 @@ import system
 import ./check
 import ./cover
 import ./diff
-import ./evaluator { Conditions, Parcel, Rule }
+import ./evaluator { Conditions, Parcel, Rule, unnamed_zone }
 import ./fields { BadInput }
 import ./input
 import ./tables { Table }
@@ -74,10 +74,10 @@ fn read_scope(weight: Text?, size: Text?, value: Text?, from: Text?, to: Text?) 
 
 data ParcelOptions {
   weight: Text,  // such as 500g or 2.5kg
-  size: Text,    // such as 300mm, 30cm or 1.2m
-  value: Text,   // such as 19.99
-  from: Text,    // the zone that it leaves
-  to: Text,      // the zone that it goes to
+  size: Text?,   // such as 300mm, 30cm or 1.2m, or else 1mm
+  value: Text?,  // such as 19.99, or else 0.01
+  from: Text?,   // the zone that it leaves, or else one that the table doesn't name
+  to: Text?,     // the zone that it goes to, or else one that the table doesn't name
 }
 
 ParcelOptions is cli.Cli {
@@ -88,14 +88,24 @@ ParcelOptions is cli.Cli {
   to as "--to ZONE"
 }
 
-fn ParcelOptions.parcel(self) -> Parcel {
+// Adds each option that was left out to `assumed`. Its value is then read as if it had been given.
+fn ParcelOptions.parcel(self, rules: [Rule], edit assumed: List<Text>) -> Parcel {
+  size = @size else assume("--size", "1mm", edit assumed)
+  value = @value else assume("--value", "0.01", edit assumed)
+  from = @from else assume("--from", unnamed_zone(rules, each => each.from), edit assumed)
+  to = @to else assume("--to", unnamed_zone(rules, each => each.to), edit assumed)
   Parcel {
     weight: fields.amount("--weight", :weight, @weight),
-    size: fields.amount("--size", :size, @size),
-    value: fields.amount("--value", :value, @value),
-    from: fields.zone("--from", @from),
-    to: fields.zone("--to", @to),
+    size: fields.amount("--size", :size, size),
+    value: fields.amount("--value", :value, value),
+    from: fields.zone("--from", from),
+    to: fields.zone("--to", to),
   }
+}
+
+fn assume(option: Str, value: Str, edit assumed: List<Text>) -> Text {
+  assumed.push("{option} {value}")
+  value
 }
 
 // Returns false if no rule matches.
@@ -138,7 +148,13 @@ fn run(command: Command, print: fn([u8]) fails io.Error) -> Bool {
       (old_sheets, new_sheets) = input.read_versions(old_file, new_file)
       diff.report(Versions.of(old_sheets, new_sheets, options.scope()), print_now)
     }
-    :route(file, options) => route(input.read_rules(file), options.parcel(), print)
+    :route(file, options) => {
+      rules = input.read_rules(file)
+      var assumed = List<Text>()
+      is_matched = route(rules, options.parcel(rules, edit assumed), print)
+      if not assumed.is_empty() { print("  assumed: {assumed.join(" ")}\n") }
+      is_matched
+    }
   }
 }
 

@@ -6,6 +6,7 @@ import ./strings { Buffer, Short, Span, Strings, Tiny }
 import ./tables { Scale, Table, Zones }
 import ./zone_pool { Pool }
 import ./zone_sets { Bits, Draft, SetId }
+import ./zones { unnamed }
 
 // The lowest and highest amount of each rank. `lows` has one more item, which is the amount 1.
 type Amounts { lows: List<Short>, highs: List<Short> }
@@ -48,15 +49,9 @@ fn short_amount(measure: Measure, amount: Amount) -> Short {
 type ZoneNames { all: Strings, listed: List<Tiny> }
 
 fn ZoneNames.of(named: Set<Text>) -> ZoneNames {
-  var unnamed = "other", attempt = 1
-  while named.has(unnamed) {
-    attempt += 1
-    unnamed = "other{attempt}"
-  }
-
   var all = Strings.new()
   for name in named { all.push(name) }
-  all.push(unnamed)
+  all.push(unnamed(named))
   listed = named.filter_map(name => Tiny.of("{name}|"))
   ZoneNames { all, listed: if listed.size == named.size { listed } else { [] } }
 }

@@ -14,6 +14,23 @@ pub fn ZoneSet.has(self, zone: Str) -> Bool {
   }
 }
 
+// The zones that are written out, whether they're in the set or barred from it.
+pub fn ZoneSet.listed(self) -> read Set<Text> {
+  (:only(names) | :except(names)) = self
+  names
+}
+
+// What samples and `route` call a zone that isn't one of these.
+pub fn unnamed(named: Set<Text>) -> Text {
+  var name = "other", attempt = 1
+  while named.has(name) {
+    attempt += 1
+    name = "other{attempt}"
+  }
+
+  name
+}
+
 pub data BadZoneName { name: Text }
 
 // A name has no spaces, so that "US CA" is refused and not taken for one zone, and a sample parcel
