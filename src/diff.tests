@@ -15,7 +15,8 @@ fn printed(pair: Pair) -> (Text, Bool) {
 fn compare_with_plain(old_text: Str, new_text: Str, scope: Conditions) {
   pair = Pair.of(old_text, new_text, scope)
   var expected = List<u8>()
-  is_same = plain.diff(pair.old_rules, pair.new_rules, scope, bytes => expected.extend(bytes))
+  is_same =
+    plain.diff(pair.old_rules, pair.new_rules, scope, false, bytes => expected.extend(bytes))
   expect printed(pair) == (expected.utf8_lossy(), is_same)
 }
 

@@ -12,11 +12,14 @@ pub fn rule_name(shown: Rule) -> Text {
 }
 
 // The options that the route command takes for this parcel.
-pub fn parcel(shown: Parcel) -> Text {
-  weight = amounts.format(:weight, shown.weight)
-  size = amounts.format(:size, shown.size)
-  value = amounts.format(:value, shown.value)
-  "--weight {weight} --size {size} --value {value} --from {shown.from} --to {shown.to}"
+pub fn options(shown: Parcel) -> List<Text> {
+  [
+    "--weight {amounts.format(:weight, shown.weight)}",
+    "--size {amounts.format(:size, shown.size)}",
+    "--value {amounts.format(:value, shown.value)}",
+    "--from {shown.from}",
+    "--to {shown.to}",
+  ]
 }
 
 // Each column that has a condition, with the cell that a table would have there.

@@ -8,9 +8,10 @@ import ../evaluator { Conditions, Parcel, Rule }
 import ./gaps
 import ./merges
 import ./removals
+import ./shortening
 import ../wording
 
-pub data Settings { lists_exceptions: Bool, gap_scope: Conditions }
+pub data Settings { lists_exceptions: Bool, gap_scope: Conditions, is_short: Bool = false }
 
 type Counts {
   contradictions: Int = 0,
@@ -29,7 +30,9 @@ pub fn check(rules: [Rule], settings: Settings, print: fn([u8]) fails io.Error) 
   gaps.each_gap(rules, settings.gap_scope, gap => {
     counts.gaps += 1
     print("gap: no rule matches {wording.conditions(gap.conditions)}\n")
-    print(sample_line(gap.sample))
+    print(sample_line(gap.sample, settings.is_short, [gap.conditions], parcel => {
+      evaluator.winner(rules, parcel) is none
+    }))
   })
 
   print_advice(rules, coverage, edit counts, print)
@@ -54,24 +57,33 @@ fn print_conflicts(
         if loss.kind is :contradiction or (loss.kind is :exception and settings.lists_exceptions) {
           winner = wording.rule(rules[loss.winner])
           print("{loss.kind.name}: {winner} beats {wording.rule(rules[loser])}\n")
-          print(sample_line(coverage.space.parcel(loss.sample)))
+          print(loss_sample(rules, coverage, loser, [loss], settings))
         }
       }
 
       if coverage.is_dead(loser) {
         counts.dead += 1
-        print(dead_rule(rules, coverage, rules[loser], losses))
+        winners = losses.map(loss => wording.rule_name(rules[loss.winner])).join(", ")
+        print("dead: {wording.rule(rules[loser])} is hidden by {winners}\n")
+        print(loss_sample(rules, coverage, loser, losses, settings))
       }
     },
   )
 }
 
-// The sample goes to the first of the rules that are listed.
-fn dead_rule(rules: [Rule], coverage: Coverage, dead: Rule, losses: [Loss]) -> Text {
+// The sample for a finding that names the loser and these winners. It goes to the first of them.
+fn loss_sample(
+  rules: [Rule],
+  coverage: Coverage,
+  loser: Size,
+  losses: [Loss],
+  settings: Settings,
+) -> Text {
   first = losses.first() else panic("some rule wins a dead rule's parcels")
-  winners = losses.map(loss => wording.rule_name(rules[loss.winner])).join(", ")
-  "dead: {wording.rule(dead)} is hidden by {winners}\n"
-    + sample_line(coverage.space.parcel(first.sample))
+  about = losses.map(loss => rules[loss.winner].conditions) + [rules[loser].conditions]
+  sample_line(coverage.space.parcel(first.sample), settings.is_short, about, parcel => {
+    evaluator.winner(rules, parcel) == first.winner and rules[loser].conditions.matches(parcel)
+  })
 }
 
 fn print_advice(
@@ -102,7 +114,20 @@ fn print_advice(
   }
 }
 
-fn sample_line(sample: Parcel) -> Text { "  sample: {wording.parcel(sample)}\n" }
+fn sample_line(
+  sample: Parcel,
+  is_short: Bool,
+  about: [Conditions],
+  shows: fn(Parcel) -> Bool,
+) -> Text {
+  options = if is_short {
+    shortening.options(sample, about, shows)
+  } else {
+    wording.options(sample).join(" ")
+  }
+
+  "  sample: {options}\n"
+}
 
 fn summary(rule_count: Size, counts: Counts, settings: Settings) -> Text {
   parts = [
@@ -144,6 +169,7 @@ pub fn diff(
   old_rules: [Rule],
   new_rules: [Rule],
   scope: Conditions,
+  is_short: Bool,
   print: fn([u8]) fails io.Error,
 ) -> Bool {
   var changed = 0, lost = 0, gained = 0
@@ -167,7 +193,13 @@ pub fn diff(
     }
 
     for piece in change.pieces { print("  for {wording.conditions(piece)}\n") }
-    print(sample_line(change.sample))
+    var about: List<Conditions> = [scope]
+    if change.old_rule is some(rule) { about.push(old_rules[rule].conditions) }
+    if change.new_rule is some(rule) { about.push(new_rules[rule].conditions) }
+    print(sample_line(change.sample, is_short, about, parcel => {
+      evaluator.winner(old_rules, parcel) == change.old_rule
+        and evaluator.winner(new_rules, parcel) == change.new_rule
+    }))
   })
 
   print("{changed.with_commas()} changed, {lost.with_commas()} lost, ")
