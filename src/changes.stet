@@ -1,7 +1,7 @@
 // Finds the parcels that go from one rule of the old version to one of the new, or from or to none.
 import ./first_match { matches }
 import ./joining { Joiner }
-import ./pairs { Finder }
+import ./pairs { Finder, around_both }
 import ./parcels { Point, holders, is_taken }
 import ./shapes { Shape, are_proper }
 import ./stakes { Stakes, is_stake_of }
@@ -159,22 +159,4 @@ inline fn Comparison.add_holes(edit self, shape: Shape, version: Version, winner
   by_rule = @stakes.by_rule[..]
   @near.retain(rule => by_rule[rule] is not none)
   @holes.extend(@near)
-}
-
-// The index can only be asked about the table's own sets of zones, so this takes the smaller ones.
-inline fn around_both(source: Table, a: Shape, b: Shape) -> Shape {
-  spec sets = source.sets()
-  proved require a.is_known(sets), b.is_known(sets)
-  claim result.is_known(sets) and every point: Point {
-    if a.parcels(sets).has(point) and b.parcels(sets).has(point) { result.parcels(sets).has(point) }
-  }
-
-  a.within_ranges(b)
-    .with_zones(0, smaller_set(source, 0, a, b))
-    .with_zones(1, smaller_set(source, 1, a, b))
-}
-
-inline fn smaller_set(source: Table, axis: Int, a: Shape, b: Shape) -> i32 {
-  sets = source.zones[axis].sets
-  if sets.count(a.zones(axis)) <= sets.count(b.zones(axis)) { a.zones(axis) } else { b.zones(axis) }
 }

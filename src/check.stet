@@ -12,7 +12,7 @@ import ./removals
 import ./subtraction { Solver }
 import ./tables { Table }
 
-pub data Settings { lists_exceptions: Bool, gap_scope: Conditions }
+pub data Settings { lists_exceptions: Bool, gap_scope: Conditions, is_short: Bool = false }
 
 // All that's known once the conflicts have been printed.
 type Analysis {
@@ -40,8 +40,8 @@ pub fn report<E>(source: Table, settings: Settings, print: nonblocking fn([u8]) 
   )
 
   match widened {
-    some(zones) => found.report(Vocabulary.of(source, zones), print)
-    none => found.report(analysis.words, print)
+    some(zones) => found.report(Vocabulary.of(source, zones), settings.is_short, print)
+    none => found.report(analysis.words, settings.is_short, print)
   }
 
   print_advice(source, analysis, print)
@@ -62,8 +62,13 @@ fn print_conflicts<E>(
   coverage = Coverage.of(source)
   words = Vocabulary.of(source, source.zones)
   is_removable = removals.find(source, coverage)
-  known =
-    Conflicts.new(Phrasebook.new(source, words), coverage, is_removable, settings.lists_exceptions)
+  known = Conflicts.new(
+    Phrasebook.new(source, words),
+    coverage,
+    is_removable,
+    settings.lists_exceptions,
+    settings.is_short,
+  )
 
   var total = Findings {}
   total.highest_places.reserve_exact(source.shapes.size)

@@ -8,6 +8,7 @@ fn compare_with_plain(text: Str, settings: Settings) {
   plain_settings = plain.Settings {
     lists_exceptions: settings.lists_exceptions,
     gap_scope: settings.gap_scope,
+    is_short: settings.is_short,
   }
 
   var expected = List<u8>(), printed = List<u8>()
@@ -26,12 +27,19 @@ test "check prints what the plain version does" (seed: u64) {
     else => evaluator.any_parcel()
   }
 
-  compare_with_plain(text, Settings { lists_exceptions: rng.chance(0.5), gap_scope })
+  lists_exceptions = rng.chance(0.5)
+  for is_short in [false, true] {
+    compare_with_plain(text, Settings { lists_exceptions, gap_scope, is_short })
+  }
 }
 
 test "check prints what the plain version does on large tables" {
   set_time_limit(120s)
-  for text in samples.large_tables() {
-    compare_with_plain(text, Settings { lists_exceptions: true, gap_scope: evaluator.any_parcel() })
+  settings = Settings {
+    lists_exceptions: true,
+    gap_scope: evaluator.any_parcel(),
+    is_short: each(false, true),
   }
+
+  for text in samples.large_tables() { compare_with_plain(text, settings) }
 }

@@ -11,6 +11,7 @@ import ./merges
 import ./parcels { Parcels, Point, Sets, lists }
 import ./phrases { Phrasebook, Writer }
 import ./shapes { Shape }
+import ./shortening { ShortSample, Shortener }
 import ./strings { Buffer, Span }
 import ./tables { Table }
 import ./zone_pool { Pool, given_to, sets_of }
@@ -248,6 +249,7 @@ pub type Conflicts {
   footholds: Footholds,
   pub readonly is_removable: [Bool],
   lists_exceptions: Bool,
+  is_short: Bool,
 }
   claim @coverage.is_of(@book.source) and @footholds.is_of(@book.source)
   claim is_among(@coverage.is_dead, @is_removable)
@@ -258,13 +260,14 @@ pub fn Conflicts.new(
   coverage: Coverage,
   is_removable: [Bool],
   lists_exceptions: Bool,
+  is_short: Bool,
 ) -> Conflicts {
   proved require coverage.is_of(book.source)
   proved require is_among(coverage.is_dead, is_removable),
     is_removable.size == book.source.shapes.size
 
   footholds = Footholds.of(book.source, coverage)
-  Conflicts { book, coverage, footholds, is_removable, lists_exceptions }
+  Conflicts { book, coverage, footholds, is_removable, lists_exceptions, is_short }
 }
 
 // There's a highest place for each rule, which is the highest position that it can move up to
@@ -441,14 +444,18 @@ inline fn Conflicts.write_losses(
       writer.out.repeat(title)
     }
 
-    meetings.write_sample(sample, meeting, is_at_foothold, edit writer, proof_only(loser))
+    if @is_short {
+      writer.add_short_sample(sample.shortened([winner], loser, edit inquiry))
+    } else {
+      meetings.write_sample(sample, meeting, is_at_foothold, edit writer, proof_only(loser))
+    }
   }
 
   prove every other in next..loser { not takes_from(rules, other, loser) }
   proof no_losses(table, loser, next, loser)
   if is_dead {
     sample = first_sample else panic("some rule wins a dead rule's parcels")
-    write_dead(edit writer, loser, hiders, sample)
+    write_dead(edit inquiry, edit writer, loser, hiders, sample, @is_short)
   }
 
   after_last
@@ -481,7 +488,15 @@ inline fn Meetings.write_sample(
 }
 
 // The sample goes to the first of the rules that are listed.
-fn write_dead(edit writer: Writer, dead: Size, hiders: [u32], sample: Sample) {
+fn write_dead(
+  edit inquiry: Inquiry,
+  edit writer: Writer,
+  dead: Size,
+  hiders: [u32],
+  sample: Sample,
+  is_short: Bool,
+) {
+  from constants
   spec rules = (old writer.book).source.rules()
   proved require wins_nothing(rules, dead), are_hiders(hiders, rules, dead, dead)
   proved require hiders.size > 0, sample.shows(rules, hiders[0], dead)
@@ -491,5 +506,27 @@ fn write_dead(edit writer: Writer, dead: Size, hiders: [u32], sample: Sample) {
   writer.add(" is hidden by ")
   writer.add_names(hiders)
   writer.add("\n")
-  writer.add_sample(sample.ranges, sample.from, sample.to)
+  if is_short {
+    writer.add_short_sample(sample.shortened(hiders, dead, edit inquiry))
+  } else {
+    writer.add_sample(sample.ranges, sample.from, sample.to)
+  }
+}
+
+// The finding names these winners and the loser, and its sample goes to the first of them.
+simd fn Sample.shortened(self, winners: [u32], loser: Size, edit inquiry: Inquiry) -> ShortSample {
+  source = inquiry.source
+  shortener = Shortener { scales: source.scales, zones: source.zones }
+  var about = shortener.limited(source.shapes[loser], inquiry.solver.pools)
+  for winner in winners {
+    about |= shortener.limited(source.shapes[winner], inquiry.solver.pools)
+  }
+
+  shortener.shorten(
+    @ranges,
+    @from,
+    @to,
+    about,
+    parcel => inquiry.is_lost(parcel, winners[0], loser),
+  )
 }

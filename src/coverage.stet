@@ -6,7 +6,7 @@ import ./first_match {
 }
 import ./joining { Joiner }
 import ./members { too_few_leave_one }
-import ./pairs { Finder, Index }
+import ./pairs { Finder, Index, around_both }
 import ./parcels {
   Parcels, Point, are_overlapping, has_a_parcel, holders, is_in_order, is_reordered, is_taken,
   lists,
@@ -288,6 +288,18 @@ pub inline fn Inquiry.contains(edit self, outer: Size, inner: Size) -> Bool {
     and result == @source.rules()[outer].contains(@source.rules()[inner])
 
   @solver.contains(@source.shapes[outer], @source.shapes[inner])
+}
+
+// Says whether the parcel goes to the winner, though the loser matches it too.
+pub fn Inquiry.is_lost(edit self, parcel: Point, winner: Size, loser: Size) -> Bool {
+  shapes = @source.shapes[..]
+  if not @solver.has(shapes[winner], parcel) or not @solver.has(shapes[loser], parcel) {
+    return false
+  }
+
+  around = around_both(@source, shapes[winner], shapes[loser]).within_ranges(Shape.at(parcel))
+  @finder.overlapping(around, 0, winner, edit @solver, edit @holes)
+  not @holes.any(hole => @solver.has(shapes[hole], parcel))
 }
 
 // Returns some parcels of the rule's that none in `above` matches, if there are any.

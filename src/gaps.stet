@@ -5,6 +5,7 @@ import ./joining { Joiner }
 import ./parcels { Extent, Parcels, Point, Sets, holders, is_taken }
 import ./phrases { Phrasebook, Vocabulary, Writer }
 import ./shapes { Shape, are_proper, parcels_of }
+import ./shortening { Shortener }
 import ./subtraction { Solver }
 import ./tables { Table, Zones, check_set }
 import ./zone_pool { Pool }
@@ -152,18 +153,23 @@ pub fn Gaps.count(self) -> Size { @solver.pieces.size }
 const gaps_in_batch = 512
 
 // The words have the names of this search's zones.
-pub fn Gaps.report<E>(self, words: Vocabulary, print: nonblocking fn([u8]) fails E) {
+pub fn Gaps.report<E>(
+  self,
+  words: Vocabulary,
+  is_short: Bool,
+  print: nonblocking fn([u8]) fails E,
+) {
   proved require words.is_for(@source)
 
   var writer = Writer.new(Phrasebook.new(@source, words))
   for start in 0..@count() by gaps_in_batch {
-    @write_gaps(start, min(start + gaps_in_batch, @count()), edit writer)
+    @write_gaps(start, min(start + gaps_in_batch, @count()), is_short, edit writer)
     print(writer.out.text())
     writer.out.clear()
   }
 }
 
-fn Gaps.write_gaps(self, start: Size, end: Size, edit writer: Writer) {
+fn Gaps.write_gaps(self, start: Size, end: Size, is_short: Bool, edit writer: Writer) {
   claim identical(writer.book, old writer.book)
 
   proof unfold has_only_gaps(@solver)
@@ -172,7 +178,12 @@ fn Gaps.write_gaps(self, start: Size, end: Size, edit writer: Writer) {
     writer.add("gap: no rule matches ")
     writer.add_conditions(gap, pools)
     writer.add("\n")
-    @write_sample(gap, pools[0].lowest(gap.zones(0)), pools[1].lowest(gap.zones(1)), edit writer)
+    (from, to) = (pools[0].lowest(gap.zones(0)), pools[1].lowest(gap.zones(1)))
+    if is_short {
+      @write_short_sample(gap, from, to, edit writer)
+    } else {
+      @write_sample(gap, from, to, edit writer)
+    }
   }
 }
 
@@ -185,4 +196,11 @@ inline fn Gaps.write_sample(self, ranges: Shape, from: Int, to: Int, edit writer
   }
 
   writer.add_sample(ranges, from, to)
+}
+
+fn Gaps.write_short_sample(self, gap: Shape, from: Int, to: Int, edit writer: Writer) {
+  shortener = Shortener { scales: @source.scales, zones: @zones }
+  about = shortener.limited(gap, @solver.pools)
+  short = shortener.shorten(gap, from, to, about, parcel => @solver.has(gap, parcel))
+  writer.add_short_sample(short)
 }

@@ -24,6 +24,7 @@ Command is cli.Cli
 
 data CheckOptions {
   exceptions: Bool,  // also list each narrow rule that overrides a wider one
+  short: Bool,       // leave out of each sample the options that its finding isn't about
   weight: Text?,     // look for gaps only among these weights, such as 1g..30kg
   size: Text?,       // and these sizes
   value: Text?,      // and these values
@@ -41,7 +42,7 @@ CheckOptions is cli.Cli {
 
 fn CheckOptions.settings(self) -> check.Settings {
   gap_scope = read_scope(@weight, @size, @value, @from, @to)
-  check.Settings { lists_exceptions: @exceptions, gap_scope }
+  check.Settings { lists_exceptions: @exceptions, gap_scope, is_short: @short }
 }
 
 data DiffOptions {

@@ -6,7 +6,9 @@ import bitset { BitSet }
 import masks
 import parallel
 import ./members { Members }
-import ./parcels { Extent, Parcels, Ranks, Sets, are_overlapping, is_in_order, lists, set_at }
+import ./parcels {
+  Extent, Parcels, Point, Ranks, Sets, are_overlapping, is_in_order, lists, set_at,
+}
 import ./shapes { Reach, Shape, parcels_of }
 import ./subtraction { Solver }
 import ./tables { Table, Zones }
@@ -771,4 +773,22 @@ simd fn Finder.find_near(edit self, end: Size, edit solver: Solver) {
   prove every other in start..end { lists(near, other) }
   prove are_near(near, @near_ranges, @source, start, end)
   (@near, @run_end) = (near, end)
+}
+
+// The index can only be asked about the table's own sets of zones, so this takes the smaller ones.
+pub inline fn around_both(source: Table, a: Shape, b: Shape) -> Shape {
+  spec sets = source.sets()
+  proved require a.is_known(sets), b.is_known(sets)
+  claim result.is_known(sets) and every point: Point {
+    if a.parcels(sets).has(point) and b.parcels(sets).has(point) { result.parcels(sets).has(point) }
+  }
+
+  a.within_ranges(b)
+    .with_zones(0, smaller_set(source, 0, a, b))
+    .with_zones(1, smaller_set(source, 1, a, b))
+}
+
+inline fn smaller_set(source: Table, axis: Int, a: Shape, b: Shape) -> i32 {
+  sets = source.zones[axis].sets
+  if sets.count(a.zones(axis)) <= sets.count(b.zones(axis)) { a.zones(axis) } else { b.zones(axis) }
 }

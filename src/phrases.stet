@@ -2,6 +2,7 @@
 import ./amounts { Amount, Measure, is_word, max_amount, spells }
 import ./ranges { Range, forms_mean, means }
 import ./shapes { Shape }
+import ./shortening { ShortSample, from_column, size_column, to_column, value_column }
 import ./strings { Buffer, Short, Span, Strings, Tiny }
 import ./tables { Scale, Table, Zones }
 import ./zone_pool { Pool }
@@ -353,6 +354,34 @@ pub simd fn Writer.add_sample_zones(edit self, from: Int, to: Int) {
   @out.add_item(@book.words.zones[0].all, from)
   @add(" --to ")
   @out.add_item(@book.words.zones[1].all, to)
+  @add("\n")
+}
+
+pub simd fn Writer.add_short_sample(edit self, sample: ShortSample) {
+  ShortSample { parcel, kept } = sample
+  shape = Shape.at(parcel)
+  @add("  sample: --weight ")
+  @add_sample_amount(0, shape)
+  if (kept & size_column) != 0 {
+    @add(" --size ")
+    @add_sample_amount(1, shape)
+  }
+
+  if (kept & value_column) != 0 {
+    @add(" --value ")
+    @add_sample_amount(2, shape)
+  }
+
+  if (kept & from_column) != 0 {
+    @add(" --from ")
+    @out.add_item(@book.words.zones[0].all, parcel.zones[0])
+  }
+
+  if (kept & to_column) != 0 {
+    @add(" --to ")
+    @out.add_item(@book.words.zones[1].all, parcel.zones[1])
+  }
+
   @add("\n")
 }
 

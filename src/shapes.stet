@@ -12,6 +12,12 @@ pub inline fn Shape.low(self, axis: Int) -> i32 { @lanes[axis] }
 pub inline fn Shape.high(self, axis: Int) -> i32 { -@lanes[3 + axis] }
 pub inline fn Shape.zones(self, axis: Int) -> SetId { @lanes[6 + axis] }
 
+// A shape with just the parcel's three ranks. Its zones mean nothing.
+pub inline fn Shape.at(parcel: Point) -> Shape {
+  (weight, size, value) = (i32(parcel.ranks[0]), i32(parcel.ranks[1]), i32(parcel.ranks[2]))
+  Shape { lanes: [weight, size, value, -weight, -size, -value, 0, 0] }
+}
+
 pub spec fn Shape.extent(self) -> Extent {
   Extent {
     weight: Ranks { low: @lanes[0], high: -@lanes[3] },

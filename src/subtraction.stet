@@ -182,6 +182,12 @@ pub inline fn Solver.contains(edit self, outer: Shape, inner: Shape) -> Bool {
     and @pools[0].contains(outer.zones(0), inner.zones(0))
 }
 
+pub inline fn Solver.has(self, shape: Shape, parcel: Point) -> Bool {
+  shape.ranges_contain(Shape.at(parcel))
+    and @pools[0].bits(shape.zones(0)).has(parcel.zones[0])
+    and @pools[1].bits(shape.zones(1)).has(parcel.zones[1])
+}
+
 // The two overlap.
 pub inline fn Solver.intersection(edit self, a: Shape, b: Shape) -> Shape {
   spec sets = (old self).sets()
