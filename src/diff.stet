@@ -3,7 +3,8 @@ import ./batches { Batch, in_batches }
 import ./changes { Comparison, Winners, differs, getters, reported_under }
 import ./parcels { Parcels, Point, holders }
 import ./phrases { Phrasebook, Vocabulary, Writer }
-import ./shapes { are_proper }
+import ./shapes { Shape, are_proper }
+import ./shortening { ShortSample, Shortener }
 import ./stakes { Stakes }
 import ./versions { Versions }
 
@@ -13,7 +14,7 @@ data Totals { changed: Int = 0, lost: Int = 0, gained: Int = 0 }
 type Findings { totals: Totals = Totals {}, pieces: ProofOnly<List<Parcels>> = proof_only([]) }
 
 // Returns false if there's any finding.
-pub fn report<E>(compared: Versions, print: nonblocking fn([u8]) fails E) -> Bool {
+pub fn report<E>(compared: Versions, is_short: Bool, print: nonblocking fn([u8]) fails E) -> Bool {
   stakes = Stakes.of(compared)
   words = Vocabulary.of(compared.source, compared.source.zones)
   book = Phrasebook.new(compared.source, words)
@@ -23,7 +24,7 @@ pub fn report<E>(compared: Versions, print: nonblocking fn([u8]) fails E) -> Boo
     Totals {},
     (start, end, take text) => {
       var writer = Writer.new(book, text)
-      findings = write_rules(stakes, start, end, edit writer)
+      findings = write_rules(stakes, start, end, is_short, edit writer)
       Batch { text: take writer.out, findings: findings.totals }
     },
     batch => {
@@ -38,7 +39,13 @@ pub fn report<E>(compared: Versions, print: nonblocking fn([u8]) fails E) -> Boo
   totals == Totals {}
 }
 
-simd fn write_rules(stakes: Stakes, start: Size, end: Size, edit writer: Writer) -> Findings {
+simd fn write_rules(
+  stakes: Stakes,
+  start: Size,
+  end: Size,
+  is_short: Bool,
+  edit writer: Writer,
+) -> Findings {
   spec compared = stakes.compared
 
   // Each parcel whose outcome differs is in just one piece, and no other parcel is in any.
@@ -65,7 +72,7 @@ simd fn write_rules(stakes: Stakes, start: Size, end: Size, edit writer: Writer)
 
       comparison.find_pieces(winners)
       if comparison.solver.pieces.is_empty() { continue }
-      write_finding(comparison, winners, edit writer, edit findings)
+      write_finding(comparison, winners, is_short, edit writer, edit findings)
     }
   }
 
@@ -76,6 +83,7 @@ simd fn write_rules(stakes: Stakes, start: Size, end: Size, edit writer: Writer)
 inline fn write_finding(
   comparison: Comparison,
   winners: Winners,
+  is_short: Bool,
   edit writer: Writer,
   edit findings: Findings,
 ) {
@@ -104,7 +112,34 @@ inline fn write_finding(
     }
   }
 
-  writer.add_sample(first, from, to)
+  if is_short {
+    writer.add_short_sample(shortened(comparison, winners, first, from, to))
+  } else {
+    writer.add_sample(first, from, to)
+  }
+}
+
+// The solver has the finding's pieces, and the sample has to stay in one of them.
+simd fn shortened(
+  comparison: Comparison,
+  winners: Winners,
+  ranges: Shape,
+  from: Int,
+  to: Int,
+) -> ShortSample {
+  (compared, solver) = (comparison.stakes.compared, comparison.solver)
+  source = compared.source
+  shortener = Shortener { scales: source.scales, zones: source.zones }
+  var about = shortener.limited(source.shapes[compared.scope()], solver.pools)
+  for winner in [winners.old_rule, winners.new_rule] {
+    if winner is some(rule) {
+      about |= shortener.limited(source.shapes[rule], solver.pools)
+    }
+  }
+
+  shortener.shorten(ranges, from, to, about, parcel => {
+    solver.pieces.any(piece => solver.has(piece, parcel))
+  })
 }
 
 inline fn write_title(winners: Winners, edit writer: Writer, edit totals: Totals) {

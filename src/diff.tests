@@ -6,18 +6,20 @@ import ./samples { Pair, Sample, Style }
 import ./small_world
 import ./table_file
 
-fn printed(pair: Pair) -> (Text, Bool) {
+fn printed(pair: Pair, is_short: Bool = false) -> (Text, Bool) {
   var text = List<u8>()
-  is_same = report(pair.quick, bytes => text.extend(bytes))
+  is_same = report(pair.quick, is_short, bytes => text.extend(bytes))
   (text.utf8_lossy(), is_same)
 }
 
 fn compare_with_plain(old_text: Str, new_text: Str, scope: Conditions) {
   pair = Pair.of(old_text, new_text, scope)
-  var expected = List<u8>()
-  is_same =
-    plain.diff(pair.old_rules, pair.new_rules, scope, false, bytes => expected.extend(bytes))
-  expect printed(pair) == (expected.utf8_lossy(), is_same)
+  for is_short in [false, true] {
+    var expected = List<u8>()
+    is_same =
+      plain.diff(pair.old_rules, pair.new_rules, scope, is_short, bytes => expected.extend(bytes))
+    expect printed(pair, is_short) == (expected.utf8_lossy(), is_same)
+  }
 }
 
 // Deletes, moves, copies and changes some of the rules.

@@ -46,6 +46,7 @@ fn CheckOptions.settings(self) -> check.Settings {
 }
 
 data DiffOptions {
+  short: Bool,    // leave out of each sample the options that its finding isn't about
   weight: Text?,  // compare only parcels of these weights, such as 1g..30kg
   size: Text?,    // and these sizes
   value: Text?,   // and these values
@@ -147,7 +148,7 @@ fn run(command: Command, print: fn([u8]) fails io.Error) -> Bool {
     }
     :diff(old_file, new_file, options) => {
       (old_sheets, new_sheets) = input.read_versions(old_file, new_file)
-      diff.report(Versions.of(old_sheets, new_sheets, options.scope()), print_now)
+      diff.report(Versions.of(old_sheets, new_sheets, options.scope()), options.short, print_now)
     }
     :route(file, options) => {
       rules = input.read_rules(file)

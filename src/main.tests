@@ -566,6 +566,69 @@ test "diff's options narrow the pieces, the samples and the totals" with scenari
   })
 }
 
+test "diff --short keeps the columns in which either rule has a condition" with scenarios {
+  march = """
+    rule,weight,to,outcome
+    light,<=2kg,US,air
+    medium,(2kg..10kg],US,ground
+    canada,<=2kg,CA,post
+
+    """
+  april = """
+    rule,weight,size,to,outcome
+    light,<=2kg,*,US,air
+    promo,(2kg..5kg],<=60cm,US,express
+    medium,(2kg..12kg],*,US,ground
+
+    """
+  expected = """
+    changed: old line 3 (medium) -> ground, new line 3 (promo) -> express
+      for weight 2.001kg..5kg, size <=600mm, to US
+      sample: --weight 2.001kg --size 1mm --to US
+    lost: old line 4 (canada) -> post
+      for weight <=2kg, to CA
+      sample: --weight 1g --to CA
+    gained: new line 4 (medium) -> ground
+      for weight 10.001kg..12kg, to US
+      sample: --weight 10.001kg --to US
+    1 changed, 1 lost, 1 gained
+
+    """
+  with_tool(() => {
+    expect run_diff(march, april, " --short") == CommandResult { exit_code: 1, stdout: expected }
+  })
+}
+
+test "diff --short keeps the columns in which its options set a condition" with scenarios {
+  march = "weight,outcome\n<=2kg,air\n>2kg,ground\n"
+  april = "weight,outcome\n<=3kg,air\n>3kg,ground\n"
+  expected = """
+    changed: old line 3 -> ground, new line 2 -> air
+      for weight 2.001kg..3kg, from DE
+      sample: --weight 2.001kg --from DE
+    1 changed, 0 lost, 0 gained
+
+    """
+  with_tool(() => {
+    expect run_diff(march, april, " --short --from DE --size '>=0mm'")
+      == CommandResult { exit_code: 1, stdout: expected }
+  })
+}
+
+test "a lost parcel's short sample keeps what takes it past the new rules" with scenarios {
+  (march, april) = ("weight,outcome\n<=2kg,air\n", "size,outcome\n<=10cm,air\n")
+  with_tool(() => {
+    expect run_diff(march, april, " --short").stdout.starts_with("""
+      lost: old line 2 -> air
+        for weight <=2kg, size >=101mm
+        sample: --weight 1g --size 101mm
+      gained:
+      """)
+    expect run_command("route april.csv --weight 1g --size 101mm").exit_code == 1
+    expect run_command("route april.csv --weight 1g").exit_code == 0
+  })
+}
+
 test "a table with no rules can be compared" with scenarios {
   march = "outcome\n"
   april = "rule,outcome\nall,ground\n"
