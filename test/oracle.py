@@ -11,6 +11,7 @@ from bisect import bisect_right
 from collections import Counter, defaultdict, namedtuple
 from decimal import Decimal
 from functools import cache
+from itertools import combinations
 
 TOP = 2**63 - 1
 UNITS = {"weight": {"g": 1, "kg": 1000}, "size": {"mm": 1}, "value": {"": 100}}
@@ -132,6 +133,30 @@ class Grid:
         return parcels.get(layer, 0) & cell != 0
 
 
+# What `route` takes for an option that's left out. No table can name that zone.
+ASSUMED = {"size": "1mm", "value": "0.01", "from": "?", "to": "?"}
+
+
+def shortened(grid, sample, about, places):
+    """Returns the sample as --short has it. It's about some boxes, and has to stay in all of `places`."""
+    def line(options):
+        return "sample:" + "".join(f" --{c} {options[c]}" for c in COLUMNS if c in options)
+
+    given = dict(zip(COLUMNS, sample.split()[2::2]))
+    spare = [c for at, c in enumerate(COLUMNS) if c in ASSUMED and all(box[at] == Box()[at] for box in about)]
+    for count in range(len(spare) + 1):
+        for needed in combinations(spare, count):
+            kept = {c: given[c] for c in COLUMNS if c not in spare or c in needed}
+            if all(grid.has_sample(parcels, line(ASSUMED | kept)) for parcels in places):
+                return line(kept)
+    raise AssertionError(sample)
+
+
+def with_samples(report, samples):
+    remaining = iter(samples)
+    return re.sub(r"(?m)^  sample: .*", lambda _: "  " + next(remaining), report)
+
+
 def csv_of(rules):
     lines = [[*COLUMNS, "outcome"]] + [[*cells_of(box), outcome] for box, outcome in rules]
     return "".join(",".join(line) + "\n" for line in lines)
@@ -181,7 +206,8 @@ def expected_conflicts(grid, rules, won):
 
 
 def check_conflicts(grid, rules, won, findings):
-    reported, matched = [], cache(lambda rule: grid.spread(rules[rule][0]))
+    """Returns the short samples."""
+    reported, short, matched = [], [], cache(lambda rule: grid.spread(rules[rule][0]))
     for kind, text, sample in findings:
         if kind not in ("contradiction", "exception", "dead"):
             continue
@@ -190,15 +216,19 @@ def check_conflicts(grid, rules, won, findings):
         assert grid.has_sample(won[named[0]], sample), text
         assert grid.has_sample(matched(named[-1]), sample), text
         reported.append((kind, *named))
+        short.append(shortened(grid, sample, [rules[rule][0] for rule in named], [won[named[0]], matched(named[-1])]))
     assert reported == expected_conflicts(grid, rules, won)
+    return short
 
 
 def check_gaps(grid, unmatched, findings):
+    """Returns the short samples."""
     gaps = [(read_conditions(text.removeprefix("no rule matches ")), sample)
             for kind, text, sample in findings if kind == "gap"]
     assert grid.disjoint_union(box for box, _ in gaps) == unmatched
     for box, sample in gaps:
         assert grid.has_sample(grid.spread(box), sample), sample
+    return [shortened(grid, sample, [box], [unmatched]) for box, sample in gaps]
 
 
 def check_advice(grid, rules, findings, rng):
@@ -230,10 +260,11 @@ def audit(rules, rng, scope=Box()):
     *won, unmatched = grid.first_matches(boxes)
     check_cover(grid, rules, won)
 
-    code, report = run(rules, "check", "-", "--exceptions", *options_for(scope))
+    command = ["check", "-", "--exceptions", *options_for(scope)]
+    code, report = run(rules, *command)
     findings = re.findall(r"^([a-z]+): (.*)(?:\n  (.*))?", report, re.M)
-    check_conflicts(grid, rules, won, findings)
-    check_gaps(grid, unmatched, findings)
+    short = check_conflicts(grid, rules, won, findings) + check_gaps(grid, unmatched, findings)
+    assert run(rules, *command, "--short") == (code, with_samples(report, short))
     check_advice(grid, rules, findings, rng)
 
     counts = Counter(kind for kind, _, _ in findings)
@@ -270,7 +301,8 @@ def audit_diff(old, new, scope=Box()):
     grid = Grid([box for box, _ in old + new] + [scope])
     with open("old.csv", "w") as file:
         file.write(csv_of(old))
-    code, report = run(new, "diff", "old.csv", "-", *options_for(scope))
+    command, short = ["diff", "old.csv", "-", *options_for(scope)], []
+    code, report = run(new, *command)
     findings = re.findall(r"^([a-z]+: .*)\n((?:  for .*\n)+)  (sample: .*)\n", report, re.M)
     expected = expected_changes(grid, old, new, scope)
     assert [title for title, _, _ in findings] == [title for title, _ in expected]
@@ -278,6 +310,9 @@ def audit_diff(old, new, scope=Box()):
         pieces = [read_conditions(piece) for piece in re.findall(r"  for (.*)", body)]
         assert grid.disjoint_union(pieces) == cells, title
         assert grid.has_sample(grid.spread(pieces[0]), sample), title
+        about = [{"old": old, "new": new}[side][int(line) - 2][0] for side, line in re.findall(r"(old|new) line (\d+)", title)]
+        short.append(shortened(grid, sample, about + [scope], [cells]))
+    assert run(new, *command, "--short") == (code, with_samples(report, short))
 
     counts = Counter(title.split(":")[0] for title, _ in expected)
     summary = ", ".join(f"{counts[kind]:,} {kind}" for kind in ["changed", "lost", "gained"])
