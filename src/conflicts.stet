@@ -498,6 +498,7 @@ fn write_dead(
 ) {
   from constants
   spec rules = (old writer.book).source.rules()
+  proved require identical(writer.book.source, inquiry.source)
   proved require wins_nothing(rules, dead), are_hiders(hiders, rules, dead, dead)
   proved require hiders.size > 0, sample.shows(rules, hiders[0], dead)
 
@@ -515,6 +516,10 @@ fn write_dead(
 
 // The finding names these winners and the loser, and its sample goes to the first of them.
 simd fn Sample.shortened(self, winners: [u32], loser: Size, edit inquiry: Inquiry) -> ShortSample {
+  spec rules = (old inquiry.source).rules()
+  proved require winners.size > 0, @shows(rules, winners[0], loser)
+  claim shows_loss(rules, winners[0], loser, result.parcel)
+
   source = inquiry.source
   shortener = Shortener { scales: source.scales, zones: source.zones }
   var about = shortener.limited(source.shapes[loser], inquiry.solver.pools)

@@ -2,7 +2,7 @@
 import bitset { BitSet }
 import parallel
 import ./first_match {
-  are_dead, are_live_above, live_are_enough, overlaps_are_enough, wins, wins_nothing,
+  are_dead, are_live_above, live_are_enough, overlaps_are_enough, shows_loss, wins, wins_nothing,
 }
 import ./joining { Joiner }
 import ./members { too_few_leave_one }
@@ -292,6 +292,8 @@ pub inline fn Inquiry.contains(edit self, outer: Size, inner: Size) -> Bool {
 
 // Says whether the parcel goes to the winner, though the loser matches it too.
 pub fn Inquiry.is_lost(edit self, parcel: Point, winner: Size, loser: Size) -> Bool {
+  claim result == shows_loss(@source.rules(), winner, loser, parcel)
+
   shapes = @source.shapes[..]
   if not @solver.has(shapes[winner], parcel) or not @solver.has(shapes[loser], parcel) {
     return false

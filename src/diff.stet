@@ -127,6 +127,17 @@ simd fn shortened(
   from: Int,
   to: Int,
 ) -> ShortSample {
+  spec both = comparison.stakes.compared
+  proved require every point: Point {
+    holders(comparison.solver.found(), point) == Int(winners.get(both, point))
+  }
+
+  proved require ranges.extent().is_proper() and every point: Point {
+    if ranges.extent().has(point) and point.zones == [from, to] { winners.get(both, point) }
+  }
+
+  claim winners.get(both, result.parcel)
+
   (compared, solver) = (comparison.stakes.compared, comparison.solver)
   source = compared.source
   shortener = Shortener { scales: source.scales, zones: source.zones }

@@ -58,6 +58,8 @@ pub fn winner(rules: [Rule], parcel: Parcel) -> Int? {
 
 // Returns a zone that no rule names in this column.
 pub fn unnamed_zone(rules: [Rule], column: fn(Conditions) -> read ZoneSet) -> Text {
+  claim every rule in rules { not column(rule.conditions).listed().has(result) }
+
   var named = Set<Text>()
   for rule in rules { named.add_all(column(rule.conditions).listed()) }
   zones.unnamed(named)

@@ -5,7 +5,7 @@ import ./joining { Joiner }
 import ./parcels { Extent, Parcels, Point, Sets, holders, is_taken }
 import ./phrases { Phrasebook, Vocabulary, Writer }
 import ./shapes { Shape, are_proper, parcels_of }
-import ./shortening { Shortener }
+import ./shortening { ShortSample, Shortener }
 import ./subtraction { Solver }
 import ./tables { Table, Zones, check_set }
 import ./zone_pool { Pool }
@@ -180,7 +180,7 @@ fn Gaps.write_gaps(self, start: Size, end: Size, is_short: Bool, edit writer: Wr
     writer.add("\n")
     (from, to) = (pools[0].lowest(gap.zones(0)), pools[1].lowest(gap.zones(1)))
     if is_short {
-      @write_short_sample(gap, from, to, edit writer)
+      writer.add_short_sample(@shortened(gap, from, to))
     } else {
       @write_sample(gap, from, to, edit writer)
     }
@@ -198,9 +198,16 @@ inline fn Gaps.write_sample(self, ranges: Shape, from: Int, to: Int, edit writer
   writer.add_sample(ranges, from, to)
 }
 
-fn Gaps.write_short_sample(self, gap: Shape, from: Int, to: Int, edit writer: Writer) {
+fn Gaps.shortened(self, gap: Shape, from: Int, to: Int) -> ShortSample {
+  spec parcels = gap.parcels(@solver.sets())
+  proved require parcels.is_proper(), parcels.from.has(from), parcels.to.has(to)
+  proved require every point: Point {
+    if parcels.has(point) { not is_matched(@rules(), @rules().size, point) }
+  }
+
+  claim not is_matched(@rules(), @rules().size, result.parcel)
+
   shortener = Shortener { scales: @source.scales, zones: @zones }
   about = shortener.limited(gap, @solver.pools)
-  short = shortener.shorten(gap, from, to, about, parcel => @solver.has(gap, parcel))
-  writer.add_short_sample(short)
+  shortener.shorten(gap, from, to, about, parcel => @solver.has(gap, parcel))
 }

@@ -357,7 +357,25 @@ pub simd fn Writer.add_sample_zones(edit self, from: Int, to: Int) {
   @add("\n")
 }
 
+spec fn Phrasebook.short_sample(self, sample: ShortSample) -> [u8] {
+  ShortSample { parcel, kept } = sample
+  shape = Shape.at(parcel)
+  "  sample: --weight ".bytes
+    + @sample_amount(0, shape)
+    + option_if((kept & size_column) != 0, " --size ", @sample_amount(1, shape))
+    + option_if((kept & value_column) != 0, " --value ", @sample_amount(2, shape))
+    + option_if((kept & from_column) != 0, " --from ", @words.zones[0].all.item(parcel.zones[0]))
+    + option_if((kept & to_column) != 0, " --to ", @words.zones[1].all.item(parcel.zones[1]))
+    + "\n".bytes
+}
+
+spec fn option_if(is_kept: Bool, name: Str, value: [u8]) -> [u8] {
+  if is_kept { name.bytes + value } else { [] }
+}
+
 pub simd fn Writer.add_short_sample(edit self, sample: ShortSample) {
+  claim @has_added(old self, @book.short_sample(sample))
+
   ShortSample { parcel, kept } = sample
   shape = Shape.at(parcel)
   @add("  sample: --weight ")

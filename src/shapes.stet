@@ -14,6 +14,10 @@ pub inline fn Shape.zones(self, axis: Int) -> SetId { @lanes[6 + axis] }
 
 // A shape with just the parcel's three ranks. Its zones mean nothing.
 pub inline fn Shape.at(parcel: Point) -> Shape {
+  claim every axis in 0..3 {
+    result.extent().along(axis) == Ranks { low: parcel.ranks[axis], high: parcel.ranks[axis] }
+  }
+
   (weight, size, value) = (i32(parcel.ranks[0]), i32(parcel.ranks[1]), i32(parcel.ranks[2]))
   Shape { lanes: [weight, size, value, -weight, -size, -value, 0, 0] }
 }

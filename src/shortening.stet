@@ -22,6 +22,21 @@ pub data ShortSample { parcel: Point, kept: Columns }
 // The zones are the table's, widened if need be.
 pub data Shortener { scales: [Scale], zones: [Zones] }
 
+// Wherever an option is left out, the parcel has 1mm, a cent, or the zone after the named ones.
+spec fn Shortener.is_routed(self, sample: ShortSample) -> Bool {
+  ShortSample { parcel, kept } = sample
+  ((kept & size_column) != 0 or @holds_one(1, parcel.ranks[1]))
+    and ((kept & value_column) != 0 or @holds_one(2, parcel.ranks[2]))
+    and ((kept & from_column) != 0 or @zones.get(0)?.names.size == parcel.zones[0])
+    and ((kept & to_column) != 0 or @zones.get(1)?.names.size == parcel.zones[1])
+}
+
+spec fn Shortener.holds_one(self, axis: Int, rank: Int) -> Bool {
+  @scales.get(axis) is some(scale)
+    and scale.ranks.get(rank) is some(own)
+    and own.low <= 1 <= own.high
+}
+
 // The columns in which the shape doesn't match everything.
 pub inline fn Shortener.limited(self, shape: Shape, pools: [Pool; 2]) -> Columns {
   columns_where(
@@ -50,6 +65,8 @@ pub inline fn Shortener.shorten(
   about: Columns,
   shows: fn(Point) -> Bool,
 ) -> ShortSample {
+  claim (result.kept & about) == about and @is_routed(result)
+
   whole = Point {
     ranks: [@sample_rank(0, ranges), @sample_rank(1, ranges), @sample_rank(2, ranges)],
     zones: [from, to],

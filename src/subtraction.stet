@@ -183,6 +183,8 @@ pub inline fn Solver.contains(edit self, outer: Shape, inner: Shape) -> Bool {
 }
 
 pub inline fn Solver.has(self, shape: Shape, parcel: Point) -> Bool {
+  claim result == shape.parcels(@sets()).has(parcel)
+
   shape.ranges_contain(Shape.at(parcel))
     and @pools[0].bits(shape.zones(0)).has(parcel.zones[0])
     and @pools[1].bits(shape.zones(1)).has(parcel.zones[1])

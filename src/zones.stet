@@ -22,6 +22,8 @@ pub fn ZoneSet.listed(self) -> read Set<Text> {
 
 // What samples and `route` call a zone that isn't one of these.
 pub fn unnamed(named: Set<Text>) -> Text {
+  claim not named.has(result)
+
   var name = "other", attempt = 1
   while named.has(name) {
     attempt += 1
