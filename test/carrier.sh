@@ -38,6 +38,13 @@ grep '^[a-z]' undone.txt | sed -e 's/^changed: old \(.*\), new \(.*\)/changed: o
 test "$(wc -l < mirrored.txt)" -gt 1000
 grep '^[a-z]' diff.txt | sort | cmp - mirrored.txt
 
+# With --short, only the samples differ.
+for command in 'check carrier.csv' 'diff carrier.csv edited.csv'; do
+  "$PROGRAM" $command --short > short.txt || test $? = 1
+  sed 's/^  sample: --weight .*/sample/' "${command%% *}.txt" > expected.txt
+  sed 's/^  sample: --weight .*/sample/' short.txt | cmp - expected.txt
+done
+
 if [ -w /dev/full ]; then
   for command in check cover 'diff edited.csv'; do
     code=0

@@ -139,3 +139,13 @@ check_diff("a grid that's sorted anew", "0 changed, 0 lost, 0 gained")
 write_table("weight,to,outcome", ["2kg..3kg,*,promo", *for_each_code("<=5kg,{0},depot-{0}"), "*,*,post"], "old.csv")
 write_table("weight,to,outcome", [*for_each_code("<=5kg,{0},depot-{0}"), "*,*,post"], "new.csv")
 check_diff("codes that lose a rule above them", "100,001 changed, 0 lost, 0 gained")
+
+# No sample keeps its --from, so each is tried against the rules above its winner.
+write_table(
+    "weight,from,to,outcome",
+    ["9kg,DE,*,heavy", *for_each_code("<=5kg,*,a{0},depot-{0}"), "2kg..3kg,*,*,promo",
+     *for_each_code("<=5kg,*,b{0},depot-{0}")])
+budget, seconds = 2 + 4 * cost_of("check").seconds, cost_of("check", ["table.csv", "--short"]).seconds
+print(f"short samples for 200,000 codes: {seconds:.1f} s of {budget:.1f} s", flush=True)
+expect_summary("200,002 rules: 200,000 contradictions")
+assert seconds <= budget
