@@ -64,3 +64,81 @@ twice is refused. That does no harm.
   saved during the run.
 - About 25 kinds of large table, of up to a million rules: grids, tiers, matrices of routes, postal
   codes, repeated rows and `not` sets.
+
+## 2027-01-09, a second review, at 6cdb58b
+Two more bugs, one of memory and one of speed. No wrong answer and no panic was found. The code
+hasn't changed since the first review, so its bug and its questions still stand. The figures are from
+`stet build` on four cores, and a release was about the same on each bug's largest table.
+
+### Bug 1: a 4 MB table of local deliveries takes 7 to 14 GB of memory
+There's a rule for delivery within each postal code, and one for everything else.
+
+    awk 'BEGIN { print "from,to,outcome"; for (c = 0; c < 200000; c++) print "P" c ",P" c ",local"
+      print "*,*,post" }' > local.csv
+    tmp/main diff local.csv local.csv
+    tmp/main cover local.csv > report.txt
+
+**The right answer** is the same output in a few hundred MB, as `check` manages on this table. Each
+cell names one zone at most, `diff` prints one line, and `cover` prints 19 MB. README.md sets no limit
+on zones, and gives 170 to 280 MB for a million rules. It says that memory grows with the rules, the
+distinct sets of zones and the longest text for one rule, and none of those is large here.
+
+**What it did:** twice the codes take four times the memory.
+
+| Peak memory | 50,000 codes | 100,000 | 200,000 |
+|-|-|-|-|
+| `diff` of the table with itself | 0.9 GB | 3.4 GB | 14 GB (11 GB in a release) |
+| `cover` | 0.5 GB | 1.9 GB | 7.4 GB |
+| `check` | 0.06 GB | 0.1 GB | 0.2 GB |
+| `check`, without the last rule | not run | 1.9 GB | 7.4 GB |
+| `check`, with `P7,*,out` after `P7,P7,local`, and so on for each code | 0.4 GB | 1.5 GB | 5.1 GB |
+
+The last row's report is one line. At this rate, Canada's 800,000 codes would need over 100 GB for
+`cover` or `diff`. I didn't run that.
+
+### Bug 2: `diff` takes over a minute on a grid whose rows aren't in order
+It's a grid of 700 weights by 300 sizes with no zones, as an unsorted export would give it.
+
+    awk 'BEGIN { print "weight,size,outcome"; for (i = 0; i < 210000; i++) {
+      n = i * 7919 % 210000; w = n % 700 * 100; s = int(n / 700)
+      print "(" w "g.." w+100 "g],(" s "cm.." s+1 "cm],rate-" n } }' > grid.csv
+    time tmp/main diff grid.csv grid.csv
+
+**The right answer** is `0 changed, 0 lost, 0 gained` in a few seconds. The file is 9 MB, and no two of
+its rules overlap. README.md says that time grows with the pairs that overlap. It gives 8 s to check a
+million shuffled rules, and has `diff` at one and a half times the cost of checking both tables.
+
+**What it did:** it took 79 s, with all four cores busy. Twice the rules take five times as long.
+`check` slows in the same way, but less.
+
+| Rows | `diff` with itself | `check` |
+|-|-|-|
+| 210,000 in order (1 in place of 7919) | 0.3 s | 0.2 s |
+| 105,000 out of order | 15 s | 1 s |
+| 210,000 out of order | 79 s | 6 s |
+
+Comparing the sorted table with the unsorted one takes 37 s. A grid of weight, size and value is as slow.
+
+### For the owner to decide
+README.md allows each of these, but each could hurt a user.
+1. **A point between thousands is read as a decimal point.** In much of Europe, `2.000g` is 2kg. With
+   `<=2.000g,post` and `*,freight` under `weight,outcome`, `route --weight 500g` says `freight`, and
+   `check` exits with 0. A value of `<=1.000` is likewise 1.00. `2.500g` is refused, so only round
+   thousands slip by. Should more decimals than a unit has be refused, even if they're zeros?
+2. **Two ditto marks swallow a rule.** Under `to,outcome,note`, take the hand-typed rows `CA,air,"`,
+   `MX,road,"` and `*,sea,`. That's valid CSV, in which the rule for `MX` is part of a note. So
+   `route --weight 1kg --to MX` says `sea`, and `check` exits with 0.
+3. **Wide rules that cross below many postal codes are slow.** Take 100,000 codes up to 30kg, then 49
+   tiers of value and 70 bands of weight for all zones. `check` took 67 s. It isn't counted as a bug,
+   since there are 7.9 million contradictions to report, in 1 GB.
+
+### What was tried
+- About 15 more kinds of large table, nearly all through `diff` and `cover` as well as `check`, with
+  their peak memory.
+- 1,400 pairs of tables of up to 1,200 rules, through a release and test/oracle.py. They had 62 to 65,
+  127 or 128, 510 to 513 or 1,023 to 1,025 zones, or just 2. Sets held one zone, half, or nearly all,
+  and the options named up to 520 zones that the table didn't.
+- One, two and three cores, a release against a build, slow readers, and non-blocking pipes and sockets.
+  Reports of up to 38 MB were the same to the byte.
+- Closed standard streams, a named pipe, `/dev/stdin` beside `-`, and empty or malformed options.
+- Exports with bare CRs, semicolons or empty last columns, which are all refused with a message.
