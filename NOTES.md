@@ -1,10 +1,7 @@
 # Notes
 
 ## Open questions
-- May a `--short` sample keep an option that its finding isn't about? The ticket says to leave those
-  out, but then `route` sometimes sends the parcel to another rule, against rules 2 and 11. Say that
-  line 2 takes all sizes up to 10cm, and lines 3 and 4 clash on weight alone. Without `--size 101mm`,
-  their sample goes to line 2. For now the rules win, and only such samples keep more.
+None.
 
 ## Rules that must always hold
 1. The first rule that matches a parcel decides its outcome.
@@ -30,7 +27,8 @@
 - There are always zones that the table doesn't name. `*` and `not` match them, and a sample calls
   one `other`, or `other2` and so on if that name is taken.
 - `check`'s options narrow only the gaps. Everything else is judged on all parcels.
-- An option that's given twice is refused. Several zones go in one, as in `--to US,CA`.
+- An option that's given twice is refused, but `--short` and `--exceptions` may be. Several zones go
+  in one, as in `--to US,CA`.
 - A zone's name is one word of letters, digits, dashes, dots and underscores. It can't start with a
   dash, or be `any` or `not`. Zones and outcomes are compared exactly, so `us` isn't `US`.
 - An unknown column, a blank outcome, an empty range, or a control character in a name or an outcome

@@ -210,6 +210,15 @@ test "an option that's given twice is refused, and not half obeyed" with scenari
   })
 }
 
+test "--short and --exceptions may be given twice" with scenarios {
+  with_tool(() => {
+    expect run_command("check rules.csv --short --exceptions --short --exceptions")
+      == run_command("check rules.csv --short --exceptions")
+    expect run_command("diff - rules.csv --short --short", input: "outcome\n")
+      == run_command("diff - rules.csv --short", input: "outcome\n")
+  })
+}
+
 test "cover lists what's left of each rule" with scenarios {
   input = "weight,to,outcome\n1kg..2kg,US,air\n<=5kg,US|CA,ground\n2kg,CA,sea\n"
   expected = """
