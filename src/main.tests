@@ -698,3 +698,38 @@ test "diff names the table at fault, and OLD if both are" with scenarios {
     expect run_diff(good, good, " --to US --to CA") == refusal("--to was given twice (see --help)")
   })
 }
+
+fn expect_refusal(result: CommandResult, place: Str, word: Str) {
+  expect result.exit_code == 2 and result.stdout == ""
+  expect result.stderr.contains(place) and result.stderr.contains(word)
+}
+
+test "a point between thousands isn't taken for a decimal point" with scenarios {
+  with_tool(() => {
+    write_file("t.csv", "weight,outcome\n<=2.000g,post\n*,freight\n")
+    expect_refusal(run_command("route t.csv --weight 500g"), "line 2", "thousands")
+
+    write_file("old.csv", "value,outcome\n<=1000,post\n")
+    edited = "value,outcome\n(0.50..$1.500],post\n"
+    expect_refusal(run_command("diff old.csv -", input: edited), "line 2", "thousands")
+
+    write_file("t.csv", "outcome\npost\n")
+    expect_refusal(run_command("check t.csv --size '<=1.200cm'"), "--size", "thousands")
+  })
+}
+
+test "other points are accepted, in amounts and in zones" with scenarios {
+  input = """
+    weight,size,value,to,outcome
+    500.0g..2.000kg,<=1.200m,<=19.9900,St.Louis|10000-19999,post
+
+    """
+  expected = """
+    line 2 -> post
+      wins weight 500g..2kg, size <=1200mm, value <=19.99, to St.Louis|10000-19999
+
+    """
+  with_tool(() => {
+    expect run_command("cover -", input: input) == CommandResult { stdout: expected }
+  })
+}
