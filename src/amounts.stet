@@ -61,7 +61,9 @@ spec fn decimal_times(whole: [u8], fraction: [u8], steps: Int) -> Fraction {
   }
 }
 
-// Returns none unless the text is a decimal and then one of the measure's units.
+// Returns none unless the text is a decimal and then one of the measure's units, and can't be read
+// another way. Three digits after a point may be thousands, unless they're the grams of a kilogram
+// or the millimeters of a meter.
 pub spec fn written(measure: Measure, text: [u8]) -> Fraction? {
   opaque
 
@@ -72,7 +74,7 @@ pub spec fn written(measure: Measure, text: [u8]) -> Fraction? {
   steps = try steps_in(measure, unsigned[unit_start..].trim().lower_ascii())
   (whole, after_point) = unsigned[..unit_start].cut('.')
   fraction = after_point else "0"
-  if are_digits(whole) and are_digits(fraction) {
+  if are_digits(whole) and are_digits(fraction) and (fraction.size != 3 or steps == 1000) {
     decimal_times(whole, fraction, steps)
   } else {
     none

@@ -733,3 +733,60 @@ test "other points are accepted, in amounts and in zones" with scenarios {
     expect run_command("cover -", input: input) == CommandResult { stdout: expected }
   })
 }
+
+// Runs every command with this cell in a table's third line, and then in the column's option. Each
+// has to refuse it with this word, or to accept it if there's none.
+fn expect_verdict(column: Str, cell: Str, word: Str?) {
+  write_file("t.csv", "{column},outcome\n*,air\n\"{cell}\",sea\n")
+  option = "--{column} '{cell}'"
+  runs = [
+    ("check t.csv", "line 3"),
+    ("cover t.csv", "line 3"),
+    ("route t.csv --weight 1g", "line 3"),
+    ("diff t.csv rules.csv", "line 3"),
+    ("diff rules.csv t.csv", "line 3"),
+    ("check rules.csv {option}", "--{column}"),
+    ("diff rules.csv rules.csv {option}", "--{column}"),
+  ]
+
+  for (command, place) in runs { expect_judged(run_command(command), place, word) }
+}
+
+// The same, for one of a parcel's options.
+fn expect_parcel_verdict(column: Str, text: Str, word: Str?) {
+  weight = if column == "weight" { "" } else { " --weight 1g" }
+  expect_judged(run_command("route rules.csv --{column} '{text}'{weight}"), "--{column}", word)
+}
+
+fn expect_judged(result: CommandResult, place: Str, word: Str?) {
+  match word {
+    some(reason) => expect_refusal(result, place, reason)
+    none => expect result.exit_code < 2 and result.stderr == ""
+  }
+}
+
+// Each has an A where the amount goes, and a Z for an amount of 0.
+const range_forms: List<Text> = ["A", "<A", "<= A", ">A", ">=A", "Z..A", "(Z .. A)", "[A..A]"]
+
+test "no amount that could have a point between thousands is accepted anywhere" (seed: u64)
+    with scenarios {
+  var rng = random.new(seed)
+  (column, sign, unit) = each(
+    ("weight", "", "g"),
+    ("weight", "", " KG"),
+    ("size", "", "mm"),
+    ("size", "", "Cm"),
+    ("size", "", "m"),
+    ("value", "", ""),
+    ("value", "$", ""),
+  )
+
+  decimals = if rng.chance(0.5) { 3 } else { 1 + rng.below(6) }
+  amount = "{sign}{1 + rng.below(2000)}.{"0".repeat(decimals)}{unit}"
+  cell = range_forms[rng.below(range_forms.size)].replace("Z", "0{unit}").replace("A", amount)
+  word = if decimals == 3 and unit is not " KG" | "m" { some("thousands") } else { none }
+  with_tool(() => {
+    expect_verdict(column, cell, word)
+    expect_parcel_verdict(column, amount, word)
+  })
+}
