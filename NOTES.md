@@ -20,10 +20,12 @@ None.
     says.
 12. `--short` changes nothing but the sample lines. Rules 2 and 11 hold for short samples too.
 13. Leaving an option out of `route` picks the same rules as giving the value that it assumed.
+14. No amount is accepted with exactly three digits after its point, unless it's in `kg` or `m`.
 
 ## Other rules
 - Amounts run from 0 to 2^63 - 1. So a table that starts at 1g has a gap at 0g, unless `--weight`
   leaves it out.
+- An amount such as `2.500g` is refused for not being whole, and not for its three digits.
 - There are always zones that the table doesn't name. `*` and `not` match them, and a sample calls
   one `other`, or `other2` and so on if that name is taken.
 - `check`'s options narrow only the gaps. Everything else is judged on all parcels.

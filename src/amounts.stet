@@ -10,7 +10,7 @@ pub table Measure | step: Str     | example: Str {
   value           | "cents"       | "20 or $19.99"
 }
 
-pub type AmountError = malformed | not_whole | too_large
+pub type AmountError = malformed | not_whole | too_large | ambiguous
 
 // How many decimal places of a unit are still whole steps. Value has no unit to write.
 table places_of(measure: Measure, unit: Str) -> Int? {
@@ -108,7 +108,11 @@ pub fn parse(measure: Measure, text: Str) -> Amount {
   (whole, after_point) = unsigned[..unit_start].cut('.')
   fraction = after_point else "0"
   if not is_digits(whole) or not is_digits(fraction) { fail AmountError.malformed }
-  shifted(whole, fraction, places)
+  amount = shifted(whole, fraction, places)
+
+  // In much of Europe, 2.000g is 2kg.
+  if fraction.size == 3 and places != 3 { fail AmountError.ambiguous }
+  amount
 }
 
 // Moves the decimal point this many places to the right.
@@ -177,5 +181,7 @@ pub fn AmountError.message(self, measure: Measure) -> Text {
     :malformed => "expected an amount such as {measure.example}"
     :not_whole => "that isn't a whole number of {measure.step}"
     :too_large => "that's more than {max_amount.with_commas()} {measure.step}"
+    :ambiguous => "three digits after a point could be thousands. Leave out the point if they are, "
+      + "or the zeros at the end if they aren't"
   }
 }
