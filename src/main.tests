@@ -790,3 +790,17 @@ test "no amount that could have a point between thousands is accepted anywhere" 
     expect_parcel_verdict(column, amount, word)
   })
 }
+
+test "a range of postal codes isn't taken for one zone" with scenarios {
+  with_tool(() => {
+    write_file("t.csv", "to,outcome\n10000..19999,air\n*,sea\n")
+    expect_refusal(run_command("check t.csv"), "line 2", "range")
+    expect_refusal(run_command("check t.csv"), "line 2", "list the zones")
+
+    input = "from,outcome\nUS,air\nnot CA|K1A..K4Z,sea\n"
+    expect_refusal(run_command("cover -", input: input), "line 3", "range")
+
+    write_file("t.csv", "to,outcome\n15000,air\n*,sea\n")
+    expect_refusal(run_command("route t.csv --weight 1kg --to 10000..19999"), "--to", "range")
+  })
+}
