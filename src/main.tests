@@ -804,3 +804,19 @@ test "a range of postal codes isn't taken for one zone" with scenarios {
     expect_refusal(run_command("route t.csv --weight 1kg --to 10000..19999"), "--to", "range")
   })
 }
+
+// Each has a Z where the name goes.
+const set_forms: List<Text> = ["Z", " Z ", "US|Z", "Z; US", "US,Z,CA", "not Z", "NOT US | Z"]
+
+test "no zone with two dots in a row is accepted anywhere" (seed: u64) with scenarios {
+  var rng = random.new(seed)
+  column = each("from", "to")
+  words = List.filled_by(2 + rng.below(4), _ => ["", "1", "K1A", "é", "_-"][rng.below(5)])
+  name = words.join(".")
+  cell = set_forms[rng.below(set_forms.size)].replace("Z", name)
+  word = if words[1..words.size - 1].has("") { some("range") } else { none }
+  with_tool(() => {
+    expect_verdict(column, cell, word)
+    expect_parcel_verdict(column, name, word)
+  })
+}

@@ -38,6 +38,9 @@ pub data BadZoneName { name: Text }
 // A name has no spaces, so that "US CA" is refused and not taken for one zone, and a sample parcel
 // can be pasted into a shell.
 pub fn parse_name(text: Str) -> Text {
+  // Nothing that the other columns would read as a range's two ends is taken for one zone.
+  claim if succeeds { result == text and result.bytes.cut_bytes("..").1 is none }
+
   is_word = text.chars.all(c => unicode.is_letter(c) or c.is_digit() or c is '_' | '-' | '.')
   is_keyword = ranges.means_any(text) or text.equals_no_case_ascii("not")
   if not is_word or is_keyword or text.starts_with("-") { fail BadZoneName { name: text } }
