@@ -21,6 +21,7 @@ None.
 12. `--short` changes nothing but the sample lines. Rules 2 and 11 hold for short samples too.
 13. Leaving an option out of `route` picks the same rules as giving the value that it assumed.
 14. No amount is accepted with exactly three digits after its point, unless it's in `kg` or `m`.
+15. No zone is accepted with two dots in a row in its name.
 
 ## Other rules
 - Amounts run from 0 to 2^63 - 1. So a table that starts at 1g has a gap at 0g, unless `--weight`
@@ -32,7 +33,8 @@ None.
 - An option that's given twice is refused, but `--short` and `--exceptions` may be. Several zones go
   in one, as in `--to US,CA`.
 - A zone's name is one word of letters, digits, dashes, dots and underscores. It can't start with a
-  dash, or be `any` or `not`. Zones and outcomes are compared exactly, so `us` isn't `US`.
+  dash, have two dots in a row, or be `any` or `not`. Zones and outcomes are compared exactly, so
+  `us` isn't `US`.
 - An unknown column, a blank outcome, an empty range, or a control character in a name or an outcome
   is refused. Reading stops at the first mistake. Blank rows are skipped, even above the header.
 - A table that isn't UTF-8 is refused for that, whatever else is wrong with it. But if there's a second

@@ -61,7 +61,13 @@ fn refuse_control_characters(label: Str, text: Str) {
 }
 
 fn zone_advice(error: BadZoneName) -> Text {
-  "\"{error.name}\" can't name a zone. A name is one word of letters, digits, dashes, dots and underscores"
+  advice = if error.is_range {
+    "Two dots make a range, which only amounts can have. Instead, list the zones one by one"
+  } else {
+    "A name is one word of letters, digits, dashes, dots and underscores"
+  }
+
+  "\"{error.name}\" can't name a zone. {advice}"
 }
 
 fn bad(label: Str, text: Str, reason: Str) -> BadInput {

@@ -33,7 +33,7 @@ pub fn unnamed(named: Set<Text>) -> Text {
   name
 }
 
-pub data BadZoneName { name: Text }
+pub data BadZoneName { name: Text, is_range: Bool }
 
 // A name has no spaces, so that "US CA" is refused and not taken for one zone, and a sample parcel
 // can be pasted into a shell.
@@ -43,7 +43,11 @@ pub fn parse_name(text: Str) -> Text {
 
   is_word = text.chars.all(c => unicode.is_letter(c) or c.is_digit() or c is '_' | '-' | '.')
   is_keyword = ranges.means_any(text) or text.equals_no_case_ascii("not")
-  if not is_word or is_keyword or text.starts_with("-") { fail BadZoneName { name: text } }
+  is_range = text.contains("..")
+  if not is_word or is_keyword or is_range or text.starts_with("-") {
+    fail BadZoneName { name: text, is_range }
+  }
+
   text
 }
 
