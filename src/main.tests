@@ -355,6 +355,15 @@ test "two exports that were joined are refused at the second header" with scenar
   })
 }
 
+test "a second header is refused after an export that's only a byte-order mark" with scenarios {
+  with_tool(() => {
+    expect_refused(
+      "note,outcome\nx,a\n\u{feff}\u{feff}note,outcome\ny,b\n",
+      "line 3: {second_header}",
+    )
+  })
+}
+
 test "a zone or a service may have a column's name" with scenarios {
   with_tool(() => {
     write_file("names.csv", "from,to,outcome\nfrom,to,air\nA,to,outcome\n")
