@@ -208,7 +208,8 @@ fn draw_row(edit rng: Rng, columns: [Column]) -> (Text, Bool) {
   line = line_of(edit rng, cells)
   is_header = words.has("outcome") and not words.any(word => near_names.has(word))
   can_have_mark = not line.starts_with("\"") and (is_header or columns[0] is :rule | :note)
-  (if can_have_mark and rng.chance(0.3) { "\u{feff}{line}" } else { line }, is_header)
+  marks = if can_have_mark and rng.chance(0.4) { 1 + rng.below(20) } else { 0 }
+  ("\u{feff}".repeat(marks) + line, is_header)
 }
 
 // There are no range columns here, since those would refuse any name.
@@ -233,4 +234,22 @@ test "a row is refused if it's a header, and is otherwise a rule" (seed: u64) {
       expect found?.size == rule_count and found == plain(text)
     }
   }
+}
+
+// What a spreadsheet saves for an empty sheet.
+const empty_exports: List<Text> = ["", "\u{feff}", "\u{feff}", "\u{feff}\r\n", "\n"]
+
+test "two tables are never read as one, whatever empty exports are joined between them" (
+  seed: u64,
+) {
+  var rng = random.new(seed)
+  headers: List<Text> = ["note,outcome", "rule,outcome", "to,outcome", "\"note\",\"outcome\""]
+  exports = List.filled_by(2, _ => {
+    "{pick(edit rng, ["", "\u{feff}"])}{pick(edit rng, headers)}\n{"x,a\n".repeat(rng.below(3))}"
+  })
+
+  between = List.filled_by(rng.below(5), _ => pick(edit rng, empty_exports)).join("")
+  text = exports.join(between)
+  expect exports.all(each => plain(each) is not none)
+  expect plain(text) is none and quick(text, 1 + rng.below(200), 1 + rng.below(100)) is none
 }
