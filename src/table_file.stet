@@ -109,12 +109,13 @@ fn unknown_column(heading: Str) -> BadInput {
   BadInput { message: "unknown column \"{name}\". The columns are {known}" }
 }
 
-// Joining two files leaves the second one's header in the middle, along with any byte-order mark.
+// Joining two files leaves the second one's header in the middle, along with its byte-order mark
+// and those of any empty files between them.
 pub inline fn is_header(width: Size, cell_at: fn(Int) -> [u8]) -> Bool {
   var has_outcome = false
   for at in 0..width {
-    text = cell_at(at)
-    heading = if at == 0 { text.strip_prefix("\u{feff}") else text } else { text }
+    var heading = cell_at(at)
+    while at == 0 and heading.strip_prefix("\u{feff}") is some(rest) { heading = rest }
     column = column_named(heading) else return false
     if column is :outcome { has_outcome = true }
   }
