@@ -81,6 +81,10 @@ check_time(
     ["<=1kg,local,post", *for_each_code("<=1kg,{0},light-{0}"), *for_each_code("<=2kg,{0},heavy-{0}"),
      "<=1kg,*,post"],
     "200,002 rules: 0 contradictions, 0 dead rules, 2 gaps, 1 removable, 0 merges, 200,000 exceptions")
+check_time(
+    "two bands for each code", "weight,to,outcome",
+    (row for code in range(400_000) for row in [f"<=2kg,P{code},post", f"<=30kg,P{code},ground"]),
+    "800,000 rules: 0 contradictions, 0 dead rules, 2 gaps, 0 removable, 1 merge, 400,000 exceptions")
 
 
 def check_memory(name, header, rows):
