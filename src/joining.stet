@@ -4,6 +4,7 @@ part proofs/joining
 import ./buckets {
   all_dealt, are_dealt, buckets_adjoin, deal_one, keys_at, keys_below, none_is_lost, scattered,
 }
+import ./max_tree { MaxTree }
 import ./parcels { Parcels, Point, Sets, holders, set_at }
 import ./shapes { Shape, are_proper, parcels_of }
 import ./zone_pool { Pool, have_grown, sets_of }
@@ -36,6 +37,7 @@ pub type Joiner {
   line_of_part: List<u32> = [],
   slots: List<u32> = [],
   open: List<Part> = [],
+  older: MaxTree = MaxTree.new(),        // In a line of zones, the older open parts by `first`.
   added_zones: List<(Int, SetId)> = [],  // Each is for the open part at that position.
   pub readonly origins: ProofOnly<List<Origin>> = proof_only([]),
 }
@@ -50,6 +52,7 @@ pub simd fn Joiner.join_all(edit self, edit pools: [Pool; 2]) {
 
   @joins.clear()
   @open.clear()
+  @older.make_room(@parts.size)
   @origins = proof_only(origins_of(@parts, sets_of(pools)))
   proof joining_begins(@parts, sets_of(pools))
   var column = 0, quiet_passes = 0
@@ -235,7 +238,9 @@ inline fn Joiner.join_ranges(
       }
     }
 
-    if @place(part, proof_only(at), count, sets) is some(other) {
+    partner = @open.find_last_where(other => other.may_join(part))
+    @place(part, partner, proof_only(at), count, sets)
+    if partner is some(other) {
       spec before = @open
       @open[other].shape = @open[other].shape.around_ranges(part.shape)
       proof ranges_join(@open[other].shape, before[other].shape, part.shape, axis, sets)
@@ -269,10 +274,13 @@ fn Joiner.join_zones(
     part = @by_line[at]
     prove part.is_right(@origins, @joins, sets)
       and are_in_line(part.shape, @by_line[start].shape, range_columns + axis)
-    if @place(part, proof_only(at), count, proof_only(sets)) is some(other) {
-      @added_zones.push((other, part.shape.zones(axis)))
-    }
+    partner = @find_partner(part)
+    @update_older(part, partner)
+    @place(part, partner, proof_only(at), count, proof_only(sets))
+    if partner is some(other) { @added_zones.push((other, part.shape.zones(axis))) }
   }
+
+  for part in @open[..@older_count()] { @older.remove(part.first) }
 
   @added_zones.sort()
   var next: Size = 0, ids = List<SetId>()
@@ -321,19 +329,56 @@ fn Joiner.join_zones(
   @close_line()
 }
 
-// Joins the part to the last open one that it may, and returns which, for the caller to widen.
-// Otherwise it opens the part.
+// A line of zones can have an open part for each postal code. Only this many of the last are gone
+// through one by one, and the rest are in `older`.
+const recent_parts = 8
+
+inline fn Joiner.older_count(self) -> Size { max(@open.size - recent_parts, 0) }
+
+// Returns the last open part of a line of zones that this one may join.
+inline fn Joiner.find_partner(self, part: Part) -> Int? {
+  claim if result is some(at) { 0 <= at < @open.size and @open[at].may_join(part) }
+
+  older = @older_count()
+  if @open[older..].find_last_where(other => other.may_join(part)) is some(at) { return older + at }
+  if older == 0 { return none }
+
+  // Two parts may join if there's a place where both could stand, and no two open ones have any. So
+  // of those that stand below this part, only the nearest could come up to it.
+  var partner: Int? = none
+  for found in [@older.largest(part.highest, part.first), @older.next_after(part.first)] {
+    if found is some(at) and at > (partner else -1) and @open[at].may_join(part) { partner = at }
+  }
+
+  partner
+}
+
+// Makes `older` what it has to be once the part is placed.
+inline fn Joiner.update_older(edit self, part: Part, partner: Int?) {
+  older = @older_count()
+  if partner is some(at) and at < older and part.first < @open[at].first {
+    @older.remove(@open[at].first)
+    @older.put(part.first, at)
+  } else if partner is none and @open.size >= recent_parts {
+    @older.put(@open[older].first, older)
+  }
+}
+
+// Joins the part to its partner among the open ones, for the caller to widen. If it has none, this
+// opens the part.
 inline fn Joiner.place(
   edit self,
   part: Part,
+  partner: Int?,
   next: ProofOnly<Int>,
   count: ProofOnly<Int>,
   sets: ProofOnly<Sets>,
-) -> Int? {
+) {
   proved require @is_at(next, count, sets), next < count, part == @by_line[next]
+  proved require if partner is some(at) { 0 <= at < @open.size and @open[at].may_join(part) }
   claim @is_at(next + 1, count, sets)
-  claim if result is none { @open == old @open + [part] and @joins == old @joins }
-  claim if result is some(at) {
+  claim if partner is none { @open == old @open + [part] and @joins == old @joins }
+  claim if partner is some(at) {
     0 <= at < @open.size == old @open.size and every k, each in @open {
       each.shape == (old @open)[k].shape and every point: Point {
         gathers(@origins, @joins, each.first, point)
@@ -344,9 +389,9 @@ inline fn Joiner.place(
   }
 
   spec waiting = @by_line[next..count]
-  at = @open.find_last_where(other => other.may_join(part)) else {
+  at = partner else {
     @open.push(part)
-    return none
+    return
   }
 
   proof one_more_join(@parts, @open, waiting, @origins, @joins, sets, at)
@@ -354,7 +399,6 @@ inline fn Joiner.place(
   @joins.push(Join { upper: min(other.first, part.first), lower: max(other.first, part.first) })
   other.first = min(other.first, part.first)
   other.highest = max(other.highest, part.highest)
-  at
 }
 
 inline fn Joiner.close_line(edit self) {

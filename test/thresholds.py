@@ -77,6 +77,15 @@ def codes_and_defaults(rng):
     return [(box, service(rng)) for box in boxes] + [(Box(), service(rng))]
 
 
+def stacked_bands(rng):
+    """Most rules are held down by the band above them, so few of a service's can merge. [recent_parts]"""
+    boxes = [(Box(weight=(0, band), to=only(f"P{code}")), f"rate-{band}")
+             for code in range(600) for band in range(3) if rng.random() < 0.9]
+    for _ in range(100):
+        boxes.insert(rng.randrange(len(boxes)), boxes.pop(rng.randrange(len(boxes))))
+    return boxes
+
+
 def rate_cards(rng):
     """Long runs of the same zones, under special rules and over catch-alls.
     [max_run, rules_in_part, part_bits, min_marked, max_markings, window_size, max_slots]"""
@@ -121,6 +130,7 @@ TABLES = {
     "codes from": postal_codes("origin"),
     "codes to": postal_codes("to"),
     "codes and defaults": codes_and_defaults,
+    "stacked bands": stacked_bands,
     "rate cards": rate_cards,
     "nested zones": nested_zones,
     "a shuffled card": shuffled_card,
