@@ -253,8 +253,81 @@ simd fn Group.of(source: Table, hulls: [Shape]) -> Group {
   Group { blocks, block_hulls, from, to }
 }
 
+// The groups that may have each of a column's zones, so that a search for one postal code needn't
+// look into them all. Group g is bit g % 64. Those in `broad` are taken to have every zone.
+type ZoneGroups { by_zone: List<u64>, broad: u64 }
+
+spec fn ZoneGroups.lists(self, zone: Int, group: Int) -> Bool {
+  has_bit(@broad, group % 64)
+    or (@by_zone.get(zone) is some(groups) and has_bit(groups, group % 64))
+}
+
+spec fn ZoneGroups.covers(self, runs: ZoneRuns, group: Int) -> Bool {
+  every zone: Int {
+    every run in 0..runs_in_group {
+      if runs.lists(zone, run) { @lists(zone, group) }
+    }
+  }
+}
+
+fn ZoneGroups.new(column: Zones) -> ZoneGroups {
+  ZoneGroups { by_zone: List.filled(column.names.size + 1, u64(0)), broad: 0 }
+}
+
+fn ZoneGroups.add(edit self, runs: ZoneRuns, group: Size) {
+  claim @covers(runs, group)
+  claim every zone: Int {
+    every other: Int {
+      if (old self).lists(zone, other) { @lists(zone, other) }
+    }
+  }
+
+  bit = u64(1) << (group % 64)
+  if runs.broad.any(word => word != 0) { @broad |= bit }
+  for zone in runs.present.list() { @by_zone[zone] |= bit }
+}
+
+// It isn't worth going through more zones than this for every search.
+const few_zones = 16
+
+// Returns the groups that may have one of the set's zones.
+inline fn ZoneGroups.having(self, column: Zones, set: SetId) -> u64 {
+  spec wanted = set_at(column.sets.sets, set)
+  claim every zone: Int {
+    every group: Size {
+      if wanted.has(zone) and @lists(zone, group) { has_bit(result, group % 64) }
+    }
+  }
+
+  if column.sets.count(set) > few_zones { return u64.max_value() }
+  var found = @broad, zones = column.sets.bits(set).walk()
+  while zones.next() is some(zone) {
+    invariant every k in 0..64 {
+      if has_bit(@broad, k) { has_bit(found, k) }
+    }
+
+    invariant every other: Int {
+      every group: Size {
+        if wanted.has(other) and @lists(other, group) {
+          zones.has(other) or has_bit(found, group % 64)
+        }
+      }
+    }
+
+    found |= @by_zone[zone]
+  }
+
+  found
+}
+
 // Run r is the rules from `starts[r]` up to the next.
-pub type Index { starts: List<u32>, hulls: List<Shape>, groups: List<Group> }
+pub type Index {
+  starts: List<u32>,
+  hulls: List<Shape>,
+  groups: List<Group>,
+  from: ZoneGroups,
+  to: ZoneGroups,
+}
 
 spec fn is_hull(hull: Shape, rules: [Shape], start: Int, end: Int) -> Bool {
   0 <= start < end <= rules.size and every rule in start..end {
@@ -277,6 +350,7 @@ pub spec fn Index.is_of(self, source: Table) -> Bool {
     and every run, hull in @hulls {
       @groups[run / runs_in_group].has(run % runs_in_group, hull, source.sets())
     }
+    and every at, group in @groups { @from.covers(group.from, at) and @to.covers(group.to, at) }
 }
 
 inline fn end_of_run(rules: [Shape], start: Size) -> Size {
@@ -323,7 +397,25 @@ pub fn Index.of(source: Table) -> Index {
     at => Group.of(source, hulls[at * runs_in_group..].first_items(runs_in_group)),
   )
 
-  Index { starts, hulls, groups }
+  var from = ZoneGroups.new(source.zones[0]), to = ZoneGroups.new(source.zones[1])
+  for at, group in groups {
+    from.add(group.from, at)
+    to.add(group.to, at)
+  }
+
+  Index { starts, hulls, groups, from, to }
+}
+
+// Returns the groups that may have a run with some of the shape's zones.
+inline fn Index.groups_having(self, source: Table, shape: Shape) -> u64 {
+  proved require @is_of(source)
+  claim every run, hull in @hulls {
+    if hull.parcels(source.sets()).shares_zones(shape.parcels(source.sets())) {
+      has_bit(result, run / runs_in_group % 64)
+    }
+  }
+
+  @from.having(source.zones[0], shape.zones(0)) & @to.having(source.zones[1], shape.zones(1))
 }
 
 const rules_in_part = 8192
@@ -501,15 +593,21 @@ pub simd fn Finder.overlapping(
     if search.hits(run) { first_run <= run < end_run }
   }
 
+  groups = index.groups_having(@source, shape)
   proof pass_over(search, found, 0, first_block / lanes * runs_in_group)
   for at in first_block / lanes..end_block.ceil_div(lanes) {
     // `found` has just the overlapping rules of the groups before this one.
     invariant search.has_reached(found, at * runs_in_group)
 
+    spec first = at * runs_in_group
+    if ((groups >> (at % 64)) & 1) == 0 {
+      proof pass_over(search, found, first, first + runs_in_group)
+      continue
+    }
+
     group = index.groups[at]
     var blocks = lanes_between(at, first_block, end_block)
       & masks.bitmask_x64(k => group.block_hulls.overlaps(k, reach))
-    spec first = at * runs_in_group
     prove every run in first..first + runs_in_group {
       if search.hits(run) { has_bit(blocks, (run - first) / lanes) }
     }
