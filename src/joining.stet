@@ -52,7 +52,6 @@ pub simd fn Joiner.join_all(edit self, edit pools: [Pool; 2]) {
 
   @joins.clear()
   @open.clear()
-  @older.make_room(@parts.size)
   @origins = proof_only(origins_of(@parts, sets_of(pools)))
   proof joining_begins(@parts, sets_of(pools))
   var column = 0, quiet_passes = 0

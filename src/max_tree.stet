@@ -10,10 +10,19 @@ pub fn MaxTree.new() -> MaxTree { MaxTree {} }
 
 inline fn MaxTree.leaves(self) -> Int { @nodes.size / 2 }
 
-// Makes room for the positions below `count`, in a tree that's empty.
-pub fn MaxTree.make_room(edit self, count: Size) { @nodes.grow_to(2 << count.bit_width(), vacant) }
+pub fn MaxTree.put(edit self, position: Size, number: Size) {
+  if position >= @leaves() { @grow(1 << position.bit_width()) }
+  @set(position, i32(number))
+}
 
-pub fn MaxTree.put(edit self, position: Size, number: Size) { @set(position, i32(number)) }
+fn MaxTree.grow(edit self, leaves: Size) {
+  var nodes = List.filled(2 * leaves, vacant)
+  nodes[leaves..][..@leaves()].copy_from(@nodes[@leaves()..])
+  for node in reverse 1..leaves { nodes[node] = max(nodes[2 * node], nodes[2 * node + 1]) }
+  @nodes = nodes
+}
+
+// The position has a number.
 pub fn MaxTree.remove(edit self, position: Size) { @set(position, vacant) }
 
 fn MaxTree.set(edit self, position: Size, number: i32) {
@@ -27,7 +36,7 @@ fn MaxTree.set(edit self, position: Size, number: i32) {
 
 // The largest number at the positions in `start..end`.
 pub fn MaxTree.largest(self, start: Size, end: Size) -> Int? {
-  var low = @leaves() + start, high = @leaves() + end, found = vacant
+  var low = @leaves() + start, high = @leaves() + min(end, @leaves()), found = vacant
   while low < high {
     if low % 2 == 1 { found = max(found, @nodes[low]) }
     if high % 2 == 1 { found = max(found, @nodes[high - 1]) }
@@ -39,6 +48,7 @@ pub fn MaxTree.largest(self, start: Size, end: Size) -> Int? {
 
 // The number at the first position after this one that has any.
 pub fn MaxTree.next_after(self, position: Size) -> Int? {
+  if position >= @leaves() { return none }
   var node = @leaves() + position
   while node % 2 == 1 or @nodes[node + 1] == vacant {
     if node == 1 { return none }

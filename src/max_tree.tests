@@ -4,12 +4,15 @@ test "a tree's answers are a plain list's" (seed: u64) {
   var rng = random.new(seed), tree = MaxTree.new()
   count = 1 + rng.below(70)
   var plain = List<Int?>.filled(count, none)
-  tree.make_room(rng.below(count))
-  tree.make_room(count)
   for _ in 0..100 {
     (at, number) = (rng.below(count), rng.below(50))
-    plain[at] = if rng.chance(0.4) { number } else { none }
-    if plain[at] is none { tree.remove(at) } else { tree.put(at, number) }
+    if plain[at] is not none and rng.chance(0.7) {
+      plain[at] = none
+      tree.remove(at)
+    } else {
+      plain[at] = number
+      tree.put(at, number)
+    }
 
     start = rng.below(count)
     end = start + rng.below(count + 1 - start)

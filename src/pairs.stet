@@ -563,6 +563,9 @@ spec fn Index.search(self, source: Table, shape: Shape, start: Int, end: Int) ->
   }
 }
 
+// It's quicker to look into this many groups than to ask which of them have the zones.
+const few_groups = 4
+
 // Sets `found` to the rules in `start..end` that overlap the shape, in order. Its zones are a
 // rule's.
 pub simd fn Finder.overlapping(
@@ -593,7 +596,8 @@ pub simd fn Finder.overlapping(
     if search.hits(run) { first_run <= run < end_run }
   }
 
-  groups = index.groups_having(@source, shape)
+  is_long = end_block - first_block > few_groups * lanes
+  groups = if is_long { index.groups_having(@source, shape) } else { u64.max_value() }
   proof pass_over(search, found, 0, first_block / lanes * runs_in_group)
   for at in first_block / lanes..end_block.ceil_div(lanes) {
     // `found` has just the overlapping rules of the groups before this one.

@@ -86,6 +86,17 @@ def stacked_bands(rng):
     return boxes
 
 
+def long_list(rng):
+    """So many runs that a search first asks which groups have its zones. [few_groups, few_zones]"""
+    codes = [f"P{n}" for n in range(400)]
+    boxes = [Box(weight=(band, band), to=only(code))
+             for first in range(0, 400, 2) for band in range(55) for code in codes[first:first + 2]]
+    for _ in range(40):
+        boxes.insert(rng.randrange(len(boxes)), Box(weight=span(rng, 56, 2), to=some_of(rng, codes, 32)))
+    boxes.insert(5000, Box(weight=(2, 2), size=(0, 0)))
+    return [(box, f"rate-{rng.randrange(5000)}") for box in boxes]
+
+
 def rate_cards(rng):
     """Long runs of the same zones, under special rules and over catch-alls.
     [max_run, rules_in_part, part_bits, min_marked, max_markings, window_size, max_slots]"""
@@ -131,6 +142,7 @@ TABLES = {
     "codes to": postal_codes("to"),
     "codes and defaults": codes_and_defaults,
     "stacked bands": stacked_bands,
+    "a long list": long_list,
     "rate cards": rate_cards,
     "nested zones": nested_zones,
     "a shuffled card": shuffled_card,
