@@ -89,6 +89,21 @@ check_memory(
     (f"{band}g,{region},rate-{band}" for band in range(250) for region in REGIONS))
 
 
+def check_deliveries(name, rows, last_rows, commands):
+    """Each code's rows leave a set of all the other codes, which mustn't take a bit for each."""
+    each_code = (row.format(code) for code in range(100_000) for row in rows)
+    write_table("from,to,outcome", itertools.chain(each_code, last_rows))
+    for command in commands:
+        megabytes = cost_of(command, ["table.csv"] * (2 if command == "diff" else 1)).megabytes
+        print(f"{name}, {command}: {megabytes:.0f} MB of 400 MB", flush=True)
+        assert megabytes <= 400, name
+
+
+check_deliveries("local deliveries", ["P{0},P{0},local"], ["*,*,post"], ["cover", "diff"])
+check_deliveries("only local deliveries", ["P{0},P{0},local"], [], ["check"])
+check_deliveries("local and outward deliveries", ["P{0},P{0},local", "P{0},*,out"], ["*,*,post"], ["check"])
+
+
 def check_diff(name, summary):
     """It may take a few times as much as checking both tables."""
     tables = ["old.csv", "new.csv"]
