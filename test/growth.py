@@ -20,7 +20,7 @@ def rows_of(sections, count):
     """A section has its rows for one code, and then for the next. If it has no order, they're given once."""
     for order, *rows in sections:
         codes = order(count) if order else [0]
-        yield from (row.format(f"P{code}") for code in codes for row in rows)
+        yield from (row.format(f"P{code}", f"P{code * 7919 % count}") for code in codes for row in rows)
 
 
 POST, GROUND = "<=2kg,{0},post", "<=30kg,{0},ground"
@@ -42,3 +42,25 @@ for (name, sections), column in zip(BANDS.items(), itertools.cycle(["to", "from"
     budget = 1 + 20 * seconds[0]
     print(f"{name}: {seconds[1]:.1f} s of {budget:.1f} s", flush=True)
     assert seconds[1] <= budget, name
+
+# {1} is some other code.
+LOCAL, REST = "*,{0},{0},local", (None, "*,*,*,post")
+
+DELIVERIES = {
+    "local": [(in_order, LOCAL), REST],
+    "only local": [(in_order, LOCAL)],
+    "local and outward": [(in_order, LOCAL, "*,{0},*,out"), REST],
+    "local, and inward in another order": [(in_order, LOCAL), (scattered, "*,*,{0},in"), REST],
+    "all codes but one in a cell": [(in_order, "*,{0},not {0},out"), REST],
+    "two codes that are far apart": [(in_order, "*,{0},{0}|{1},near"), REST],
+    "light and local": [(in_order, "<=2kg,{0},{0},local"), REST],
+}
+
+# Four times the codes would take 16 times the memory if each had a set with a bit for all of them.
+for name, sections in DELIVERIES.items():
+    for count in 20_000, 80_000:
+        write_table("weight,from,to,outcome", rows_of(sections, count), f"{count}.csv")
+    for command, times in {"check": 1, "cover": 1, "diff": 2}.items():
+        small, large = (cost_of(command, [f"{count}.csv"] * times).megabytes for count in (20_000, 80_000))
+        print(f"{name}, {command}: {large:.0f} MB of {6 * small:.0f} MB", flush=True)
+        assert large <= 6 * small, name
