@@ -1,13 +1,26 @@
 // What a stored set of zones means, for proofs. None of this is compiled.
 
-// Zone 512 * b + 64 * w + k is bit k of word w of block b. The blocks start at number `first`.
-pub spec data Members { first: Int, blocks: List<[u64; 8]> }
+// Zone 512 * b + 64 * w + k is bit k of word w of block b. The blocks start at number `first`. If
+// there are `ends`, each block is repeated up to its own.
+pub spec data Members { first: Int, blocks: List<[u64; 8]>, ends: List<u32> = [] }
+
+pub spec fn Members.end(self) -> Int {
+  if @ends.size == 0 { @first + @blocks.size } else { @ends[@ends.size - 1] }
+}
 
 pub spec fn Members.word(self, block: Int, word: Int) -> u64 {
-  if 0 <= block - @first < @blocks.size and 0 <= word < 8 {
-    @blocks[block - @first][word]
+  at = if @ends.size == 0 { block - @first } else { @ends.find_where(end => end > block) else -1 }
+  if @first <= block < @end() and 0 <= at < @blocks.size and 0 <= word < 8 {
+    @blocks[at][word]
   } else {
     0
+  }
+}
+
+// The blocks from number `start` up to `end` are all this one.
+pub spec fn Members.repeats(self, block: [u64; 8], start: Int, end: Int) -> Bool {
+  every at in start..end {
+    every word in 0..8 { @word(at, word) == block[word] }
   }
 }
 
@@ -20,7 +33,7 @@ pub spec fn Members.has(self, zone: Int) -> Bool {
 }
 
 // Every member is below this.
-pub spec fn Members.limit(self) -> Int { 512 * (@first + @blocks.size) }
+pub spec fn Members.limit(self) -> Int { 512 * @end() }
 
 pub spec fn Members.is_empty(self) -> Bool {
   every zone: Int { not @has(zone) }
@@ -78,6 +91,8 @@ pub proof fn counts_decide(a: Members, b: Members) {
   claim (a.shared(b) == a.count()) == b.contains(a)
 }
 
+pub proof fn shared_either_way(a: Members, b: Members) { claim a.shared(b) == b.shared(a) }
+
 pub proof fn none_shared(a: Members, b: Members, start: Int, end: Int) {
   require start <= end, every zone in start..end { not (a.has(zone) and b.has(zone)) }
   decreases end - start
@@ -91,13 +106,61 @@ pub proof fn word_has(set: Members, block: Int, word: Int, bit: Int) {
   claim set.has(512 * block + 64 * word + bit) == has_bit(set.word(block, word), bit)
 }
 
-pub proof fn word_shared(a: Members, b: Members, block: Int, word: Int) {
+proof fn word_shared(a: Members, b: Members, block: Int, word: Int) {
   require 0 <= block, 0 <= word < 8
   claim shared_below(a, b, 512 * block + 64 * word + 64)
     == shared_below(a, b, 512 * block + 64 * word)
       + (a.word(block, word) & b.word(block, word)).count_ones()
 
   bits_shared(a, b, block, word, 64)
+}
+
+// How many zones the first `words` words of two blocks share.
+pub spec fn shared_in_words(a: [u64; 8], b: [u64; 8], words: Int) -> Int {
+  decreases words
+
+  if not 0 < words <= 8 { return 0 }
+  shared_in_words(a, b, words - 1) + (a[words - 1] & b[words - 1]).count_ones()
+}
+
+// Each repeat of two blocks shares as many zones.
+pub proof fn repeats_shared(
+  a: Members,
+  b: Members,
+  own: [u64; 8],
+  others: [u64; 8],
+  start: Int,
+  end: Int,
+) {
+  require 0 <= start <= end, a.repeats(own, start, end), b.repeats(others, start, end)
+  decreases end - start
+  claim shared_below(a, b, 512 * end)
+    == shared_below(a, b, 512 * start) + (end - start) * shared_in_words(own, others, 8)
+
+  if start < end {
+    repeats_shared(a, b, own, others, start, end - 1)
+    words_shared(a, b, own, others, end - 1, 8)
+  }
+}
+
+proof fn words_shared(
+  a: Members,
+  b: Members,
+  own: [u64; 8],
+  others: [u64; 8],
+  block: Int,
+  words: Int,
+) {
+  require 0 <= block, 0 <= words <= 8
+  require every k in 0..8 { a.word(block, k) == own[k] and b.word(block, k) == others[k] }
+  decreases words
+  claim shared_below(a, b, 512 * block + 64 * words)
+    == shared_below(a, b, 512 * block) + shared_in_words(own, others, words)
+
+  if words > 0 {
+    words_shared(a, b, own, others, block, words - 1)
+    word_shared(a, b, block, words - 1)
+  }
 }
 
 proof fn bits_shared(a: Members, b: Members, block: Int, word: Int, count: Int) {

@@ -4,7 +4,7 @@
 // meet again and again down a rate card, so it remembers its recent answers.
 import ./members { Members, counts_decide }
 import ./parcels { Sets }
-import ./zone_sets { Bits, Block, Draft, SetId, Store }
+import ./zone_sets { Bits, Block, Draft, Packer, SetId, Store }
 
 // What's known of two sets: how many zones of `set` are in `other`, and which they are and which
 // they aren't. Those last are `unknown` until they're asked for.
@@ -26,7 +26,7 @@ pub type Pool {
   given: read Store,
   made: Store,
   draft: Draft,
-  part_blocks: List<Block> = [],
+  packer: Packer = Packer.new(),
   answers: [Answer; answer_count],
   pub readonly era: Int = 0,  // When this changes, the ids of the sets that it made are void.
 }
@@ -218,30 +218,33 @@ simd fn Pool.part(edit self, set: SetId, other: SetId, flip: u64) -> SetId {
   claim @sets()[result].is_part(@sets()[set], @sets()[other], flip == 0)
 
   (whole, cutter) = (@made.bits_after(@given, set), @made.bits_after(@given, other))
-  @part_blocks.grow_to(whole.blocks.size, zone_sets.empty_block)
-  for at, own in whole.blocks {
-    invariant every done in 0..at {
+  @packer.start(whole.first)
+  var at: Int = whole.first
+  while at < whole.end() {
+    invariant @packer.is_open()
+      and @packer.members().end() == at
+      and whole.first <= at <= whole.end()
+    invariant every done: Int {
       every k in 0..8 {
-        @part_blocks[done][k]
-          == whole.blocks[done][k] & (cutter.members().word(whole.first + done, k) ^ flip)
+        @packer.members().word(done, k)
+          == if done < at {
+            whole.members().word(done, k) & (cutter.members().word(done, k) ^ flip)
+          } else {
+            0
+          }
       }
     }
 
-    edit block = @part_blocks[at]
-    if cutter.blocks.get(whole.first + at - cutter.first) is some(others) {
-      for k in 0..8 { block[k] = own[k] & (others[k] ^ flip) }
-    } else {
-      for k in 0..8 { block[k] = own[k] & flip }
-    }
+    ((own, own_end), (others, others_end)) = (whole.block(at), cutter.block(at))
+    var block: Block = [0; 8]
+    for k in 0..8 { block[k] = own[k] & (others[k] ^ flip) }
+    at = min(own_end, others_end)
+    @packer.add(block, at)
   }
 
-  (first, size) = (whole.first, whole.blocks.size)
-  prove Members { first, blocks: @part_blocks[..size] }.is_part(
-    whole.members(),
-    cutter.members(),
-    flip == 0,
-  )
-  @made.add_after(@given, zone_sets.trimmed(first, @part_blocks[..size]))
+  prove @packer.members().is_part(whole.members(), cutter.members(), flip == 0)
+  @packer.finish()
+  @made.add_after(@given, @packer.bits())
 }
 
 // Returns the lower half of the set's zones, and the upper, which has any odd one.
@@ -256,8 +259,8 @@ pub fn Pool.halves(edit self, set: SetId) -> (SetId, SetId) {
     not @sets()[result.0].is_empty() and not @sets()[result.1].is_empty()
   }
 
-  lower = Draft.of_lowest(@bits(set), @count(set) / 2)
-  half = @add(lower.bits())
+  var lower = Draft.of_lowest(@bits(set), @count(set) / 2)
+  half = @add(lower.packed().bits())
   (half, @outside(set, half))
 }
 
@@ -276,7 +279,7 @@ pub fn Pool.union(edit self, sets: [SetId]) -> SetId {
     @draft.add_all(@made.bits_after(@given, set))
   }
 
-  id = @made.add_after(@given, @draft.bits())
+  id = @made.add_after(@given, @draft.packed().bits())
   @draft.clear()
   id
 }

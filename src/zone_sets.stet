@@ -1,7 +1,9 @@
 // Sets of numbered zones. A large table repeats a few sets many times, so each is stored once and
 // known by its id. Two sets of one store are equal exactly when their ids are.
 import masks
-import ./members { Members, none_shared, shared_below, word_shared }
+import ./members {
+  Members, none_shared, repeats_shared, shared_below, shared_either_way, shared_in_words,
+}
 
 pub type SetId = i32
 
@@ -9,12 +11,20 @@ pub type SetId = i32
 pub type Block = [u64; 8]
 
 const block_zones = 512
-pub const empty_block: Block = [0; 8]
+const empty_block: Block = [0; 8]
 
 inline fn is_empty(block: Block) -> Bool {
   claim result == (block == empty_block)
 
   nonzero_words(block) == 0
+}
+
+inline fn are_equal(a: Block, b: Block) -> Bool {
+  claim result == (a == b)
+
+  var differences: u64 = 0
+  for k in 0..8 { differences |= a[k] ^ b[k] }
+  differences == 0
 }
 
 inline fn nonzero_words(block: Block) -> u64 {
@@ -29,33 +39,79 @@ inline fn nonzero_words(block: Block) -> u64 {
 }
 
 // A set's bits, from block number `first` on. Neither the first block nor the last is empty.
-pub data Bits { first: Size, blocks: [Block] }
+//
+// A set that's mostly repeats of a few blocks, such as all postal codes but one, is *packed*. Then
+// each block stands for all those up to its item of `ends`. Any other set has no `ends`.
+pub type Bits { pub readonly first: Size, blocks: [Block], ends: [u32] }
+  claim @ends.is_empty() or are_ends(@ends, @first, @blocks.size)
 
-pub inline fn Bits.end(self) -> Int { @first + @blocks.size }
+spec fn are_ends(ends: [u32], first: Int, count: Int) -> Bool {
+  ends.size == count and every later, end in ends {
+    first < end and every at in 0..later { ends[at] < end }
+  }
+}
 
-pub spec fn Bits.members(self) -> Members { Members { first: @first, blocks: @blocks } }
+// Each of the first `count` blocks stands for at least one.
+proof fn ends_rise(ends: [u32], first: Int, count: Int) {
+  require are_ends(ends, first, ends.size), 0 <= count <= ends.size
+  decreases count
+  claim every later in 0..count {
+    ends[later] > first + later and every at in 0..later { ends[later] - ends[at] >= later - at }
+  }
 
-pub fn Bits.has(self, zone: Size) -> Bool {
+  if count > 0 { ends_rise(ends, first, count - 1) }
+}
+
+inline fn Bits.is_packed(self) -> Bool { not @ends.is_empty() }
+
+pub inline fn Bits.end(self) -> Int {
+  claim result == @members().end()
+
+  if @ends.last() is some(end) { end } else { @first + @blocks.size }
+}
+
+pub spec fn Bits.members(self) -> Members {
+  Members { first: @first, blocks: @blocks, ends: @ends }
+}
+
+// Returns the block with this number, and the number up to which it's known to be repeated.
+pub inline fn Bits.block(self, number: Size) -> (Block, Int) {
+  claim number < result.1 and @members().repeats(result.0, number, result.1)
+  claim number >= @members().end() or result.1 <= @members().end()
+
+  if number < @first { return (empty_block, @first) }
+  if number >= @end() { return (empty_block, Int.max_value()) }
+  if not @is_packed() { return (@blocks[number - @first], number + 1) }
+  at = @ends.partition_point(end => end <= number)
+  (@blocks[at], @ends[at])
+}
+
+pub inline fn Bits.has(self, zone: Size) -> Bool {
   claim result == @members().has(zone)
 
-  @blocks.get(zone / block_zones - @first) is some(block)
-    and ((block[zone / 64 % 8] >> (zone % 64)) & 1) != 0
+  (block, _) = @block(zone / block_zones)
+  ((block[zone / 64 % 8] >> (zone % 64)) & 1) != 0
 }
 
 // Visits the zones in order.
 pub inline fn Bits.each(self, visit: fn(Int)) {
-  for at, block in @blocks {
-    each_bit(nonzero_words(block), word => {
-      start = (@first + at) * block_zones + word * 64
+  var at: Int = @first
+  while at < @end() {
+    (block, end) = @block(at)
+    words = nonzero_words(block)
+    each_bit(words, word => {
+      start = at * block_zones + word * 64
       each_bit(block[word], bit => visit(start + bit))
     })
+
+    at = if words == 0 { end } else { at + 1 }
   }
 }
 
 // Goes through a set's zones, for a loop whose proof has to know that it misses none. `rest` has
 // what's left of the word before `next_word`.
 pub type Walk { bits: Bits, next_word: Int, rest: u64 = 0 }
-  claim 8 * @bits.first <= @next_word <= 8 * (@bits.first + @bits.blocks.size)
+  claim 8 * @bits.first <= @next_word <= 8 * @bits.members().end()
   claim every k in 0..64 {
     if has_bit(@rest, k) { @bits.members().has(64 * (@next_word - 1) + k) }
   }
@@ -83,8 +139,13 @@ pub inline fn Walk.next(edit self) -> Int? {
 
   while @rest == 0 {
     if @next_word == 8 * @bits.end() { return none }
-    @rest = @bits.blocks[@next_word / 8 - @bits.first][@next_word % 8]
+    (block, end) = @bits.block(@next_word / 8)
+    if end > @next_word / 8 + 1 and is_empty(block) {
+      @next_word = 8 * end
+      continue
+    }
 
+    @rest = block[@next_word % 8]
     @next_word += 1
   }
 
@@ -106,17 +167,22 @@ pub inline fn Bits.first_shared(self, other: Bits) -> Int? {
   claim if result is some(zone) { @members().has(zone) and other.members().has(zone) }
   claim (result is none) == not @members().overlaps(other.members())
 
-  for at in max(@first, other.first)..min(@end(), other.end()) {
+  var at: Int = max(@first, other.first)
+  while at < min(@end(), other.end()) {
     invariant every zone in 0..512 * at { not (@members().has(zone) and other.members().has(zone)) }
 
-    (own, others) = (@blocks[at - @first], other.blocks[at - other.first])
+    ((own, own_end), (others, others_end)) = (@block(at), other.block(at))
     var words: u32 = 0
     for k in 0..8 {
       words |= if (own[k] & others[k]) != 0 { u32(1) << k } else { 0 }
     }
 
     prove words < 256 and every k in 0..8 { has_bit(words, k) == ((own[k] & others[k]) != 0) }
-    if words == 0 { continue }
+    if words == 0 {
+      at = min(own_end, others_end)
+      continue
+    }
+
     word = words.trailing_zeros()
     return at * block_zones + word * 64 + (own[word] & others[word]).trailing_zeros()
   }
@@ -128,20 +194,67 @@ pub inline fn Bits.count_shared(self, other: Bits) -> Int {
   claim result == @members().shared(other.members())
 
   spec (a, b) = (@members(), other.members())
+  if @is_packed() { return @count_repeats(other) }
+  proof shared_either_way(a, b)
+  if other.is_packed() { return other.count_repeats(self) }
+
   var count = 0
   for at in max(@first, other.first)..min(@end(), other.end()) {
     invariant count == shared_below(a, b, 512 * at)
 
     (own, others) = (@blocks[at - @first], other.blocks[at - other.first])
-    var in_block = 0
-    for k in 0..8 {
-      invariant count + in_block == shared_below(a, b, 512 * at + 64 * k)
+    proof repeats_shared(a, b, own, others, at, at + 1)
+    count += shared_in(own, others)
+  }
 
-      proof word_shared(a, b, at, k)
-      in_block += (own[k] & others[k]).count_ones()
+  count
+}
+
+// The same, for a packed set.
+simd fn Bits.count_repeats(self, other: Bits) -> Int {
+  claim result == @members().shared(other.members())
+
+  spec (a, b) = (@members(), other.members())
+  end = min(@end(), other.end())
+  var count = 0, at: Int = max(@first, other.first)
+  proof none_shared(a, b, 0, 512 * at)
+  while at < end {
+    invariant max(@first, other.first) <= at and count == shared_below(a, b, 512 * at)
+
+    (own, own_end) = @block(at)
+    if is_empty(own) {
+      proof none_shared(a, b, 512 * at, 512 * own_end)
+      at = own_end
+    } else if other.is_packed() {
+      (others, others_end) = other.block(at)
+      next = min(own_end, others_end)
+      proof repeats_shared(a, b, own, others, at, next)
+      (count, at) = (count + (next - at) * shared_in(own, others), next)
+    } else {
+      next = min(own_end, end)
+      for k, others in other.blocks[at - other.first..next - other.first] {
+        invariant count == shared_below(a, b, 512 * (at + k))
+
+        proof repeats_shared(a, b, own, others, at + k, at + k + 1)
+        count += shared_in(own, others)
+      }
+
+      at = next
     }
+  }
 
-    count += in_block
+  proof none_shared(a, b, min(512 * at, a.limit()), max(512 * at, a.limit()))
+  count
+}
+
+inline fn shared_in(a: Block, b: Block) -> Int {
+  claim result == shared_in_words(a, b, 8)
+
+  var count = 0
+  for k in 0..8 {
+    invariant count == shared_in_words(a, b, k)
+
+    count += (a[k] & b[k]).count_ones()
   }
 
   count
@@ -150,7 +263,10 @@ pub inline fn Bits.count_shared(self, other: Bits) -> Int {
 inline fn Bits.equals(self, other: Bits) -> Bool {
   claim result == (@members() == other.members())
 
-  if @first != other.first or @blocks.size != other.blocks.size { return false }
+  if @first != other.first or @blocks.size != other.blocks.size or @ends != other.ends {
+    return false
+  }
+
   var differences: u64 = 0
   for at, block in @blocks {
     invariant (differences == 0) == every done in 0..at { @blocks[done] == other.blocks[done] }
@@ -168,6 +284,7 @@ inline fn Bits.hash(self) -> u64 {
       +% mix(mix(block[4], block[5]), mix(block[7], block[6]) +% 1)
   }
 
+  for end in @ends { hash = mix(hash, end) }
   hash *% golden
 }
 
@@ -180,8 +297,117 @@ pub inline fn mix(a: u64, b: u64) -> u64 {
 // 2^64 over the golden ratio. The high bits of a product with it are well mixed.
 pub const golden: u64 = 0x9e37_79b9_7f4a_7c15
 
+// Takes a set's blocks in order, and gives it the one form that it's stored in.
+pub type Packer {
+  first: Size = 0,
+  blocks: List<Block> = [],
+  ends: List<u32> = [],
+  unpacked: List<Block> = [],
+}
+  claim @ends.is_empty() or are_ends(@ends, @first, @blocks.size)
+
+// It can be given more blocks.
+pub spec fn Packer.is_open(self) -> Bool { @ends.size == @blocks.size }
+
+pub spec fn Packer.members(self) -> Members {
+  Members { first: @first, blocks: @blocks, ends: @ends }
+}
+
+pub fn Packer.new() -> Packer { Packer {} }
+
+// Begins a set at this block.
+pub inline fn Packer.start(edit self, first: Size) {
+  claim @is_open() and @members() == Members { first, blocks: [] }
+
+  @first = first
+  @blocks.clear()
+  @ends.clear()
+}
+
+// Repeats the block from the set's end up to this one.
+pub inline fn Packer.add(edit self, block: Block, end: Size) {
+  spec earlier = (old self).members()
+  proved require @is_open(), @members().end() < end
+  claim @is_open() and @members().end() == end and every at: Int {
+    every k in 0..8 {
+      @members().word(at, k)
+        == if earlier.end() <= at < end { block[k] } else { earlier.word(at, k) }
+    }
+  }
+
+  if @blocks.is_empty() and is_empty(block) {
+    @first = end
+  } else if not @blocks.is_empty() and are_equal(@blocks[@blocks.size - 1], block) {
+    @ends[@ends.size - 1] = u32(end)
+  } else {
+    @blocks.push(block)
+    @ends.push(u32(end))
+  }
+}
+
+// A packed set's blocks have to be searched for, so it's only packed if that makes it this many
+// times smaller.
+const min_saving = 8
+
+// Equal sets have equal `bits` after this.
+pub inline fn Packer.finish(edit self) {
+  proved require @is_open()
+  claim @members().is_same((old self).members())
+
+  if @blocks.last() is some(last) and is_empty(last) {
+    @blocks.truncate(@blocks.size - 1)
+    @ends.truncate(@blocks.size)
+  }
+
+  end = @ends.last() else {
+    @first = 0
+    return
+  }
+
+  if end - @first < min_saving * @blocks.size { @unpack() }
+}
+
+inline fn Packer.unpack(edit self) {
+  spec packed = (old self).members()
+  proved require @is_open(), @ends.size > 0
+  claim @members().is_same(packed)
+
+  proof ends_rise(@ends, @first, @ends.size)
+  if @ends[@ends.size - 1] - @first > @blocks.size {
+    @unpacked.clear()
+    for at, block in @blocks {
+      invariant @unpacked.size == if at == 0 { 0 } else { @ends[at - 1] - @first }
+      invariant every done, own in @unpacked {
+        every k in 0..8 { own[k] == packed.word(@first + done, k) }
+      }
+
+      @unpacked.grow_to(@ends[at] - @first, block)
+    }
+
+    swap(edit @blocks, edit @unpacked)
+  } else {
+    prove every at, end in @ends { end == @first + at + 1 }
+  }
+
+  @ends.clear()
+  prove every at: Int {
+    every k in 0..8 { @members().word(at, k) == packed.word(at, k) }
+  }
+}
+
+pub inline fn Packer.bits(self) -> Bits {
+  claim result.members() == @members()
+
+  Bits { first: @first, blocks: @blocks, ends: @ends }
+}
+
 // A set that's being put together. Only the blocks from `start` up to `end` can have zones.
-pub type Draft { blocks: List<Block> = [], start: Size = 0, end: Size = 0 }
+pub type Draft {
+  blocks: List<Block> = [],
+  start: Size = 0,
+  end: Size = 0,
+  packer: Packer = Packer.new(),
+}
   claim @start <= @end <= @blocks.size
   claim every at in 0..@blocks.size { @start <= at < @end or @blocks[at] == empty_block }
 
@@ -217,19 +443,29 @@ pub fn Draft.add_all(edit self, bits: Bits) {
 
   @reach(bits.first, bits.end())
   spec before = @blocks
-  for at, block in bits.blocks {
-    invariant every b in 0..@blocks.size {
-      bits.first <= b < bits.first + at or @blocks[b] == before[b]
+  var start: Int = bits.first
+  while start < bits.end() {
+    invariant bits.first <= start <= bits.end()
+      and has_added(@blocks, before, bits.members(), start)
+
+    (block, end) = bits.block(start)
+    for at in start..end {
+      invariant has_added(@blocks, before, bits.members(), at)
+
+      edit own = @blocks[at]
+      for k in 0..8 { own[k] |= block[k] }
     }
 
-    invariant every b in bits.first..bits.first + at {
-      every k in 0..8 {
-        @blocks[b][k] == before[b][k] | bits.blocks[b - bits.first][k]
-      }
-    }
+    start = end
+  }
+}
 
-    edit own = @blocks[bits.first + at]
-    for k in 0..8 { own[k] |= block[k] }
+// The set's blocks have been added up to number `end`.
+spec fn has_added(blocks: [Block], before: [Block], set: Members, end: Int) -> Bool {
+  blocks.size == before.size and every at in 0..blocks.size {
+    every k in 0..8 {
+      blocks[at][k] == if at < end { before[at][k] | set.word(at, k) } else { before[at][k] }
+    }
   }
 }
 
@@ -248,12 +484,15 @@ pub fn Draft.of_lowest(bits: Bits, count: Size) -> Draft {
     any zone in 0..set.limit() { set.has(zone) and not result.has(zone) }
   }
 
-  var draft = Draft.new(), left = count
+  var draft = Draft.new(), left = count, block = empty_block
   proof none_shared(set, set, 0, 512 * bits.first)
   for word in 8 * bits.first..8 * bits.end() {
     invariant count - left == shared_below(set, set, 64 * word)
+    invariant word % 8 == 0 or every k in 0..8 { block[k] == set.word(word / 8, k) }
 
-    var rest = bits.blocks[word / 8 - bits.first][word % 8]
+    if word % 8 == 0 { block = bits.block(word / 8).0 }
+    var rest = block[word % 8]
+    prove rest == set.word(word / 8, word % 8)
     spec var from = 0
     while rest != 0 {
       invariant 0 <= from <= 64
@@ -288,10 +527,28 @@ pub fn Draft.complement(edit self, count: Size) {
   }
 }
 
-pub inline fn Draft.bits(self) -> Bits {
-  claim every zone: Int { result.members().has(zone) == @has(zone) }
+// The set as it's stored, which is what `bits` then returns.
+pub inline fn Draft.packed(edit self) -> edit Packer {
+  @pack()
+  @packer
+}
 
-  trimmed(@start, @blocks[@start..@end])
+inline fn Draft.pack(edit self) {
+  claim every zone: Int { @packer.members().has(zone) == @has(zone) }
+
+  @packer.start(@start)
+  for at in @start..@end {
+    invariant @packer.is_open() and @packer.members().end() == at
+    invariant every done: Int {
+      every k in 0..8 {
+        @packer.members().word(done, k) == if @start <= done < at { @blocks[done][k] } else { 0 }
+      }
+    }
+
+    @packer.add(@blocks[at], at + 1)
+  }
+
+  @packer.finish()
 }
 
 pub fn Draft.clear(edit self) {
@@ -301,46 +558,31 @@ pub fn Draft.clear(edit self) {
   (@start, @end) = (0, 0)
 }
 
-// The set that has these blocks, from number `first` on.
-pub inline fn trimmed(first: Size, blocks: [Block]) -> Bits {
-  claim every zone: Int {
-    result.members().has(zone) == Members { first, blocks }.has(zone)
-  }
-
-  var start: Size = 0, end = blocks.size
-  while end > 0 and is_empty(blocks[end - 1]) {
-    invariant every at in end..blocks.size { blocks[at] == empty_block }
-
-    end -= 1
-  }
-
-  while start < end and is_empty(blocks[start]) {
-    invariant every at in 0..start { blocks[at] == empty_block }
-
-    start += 1
-  }
-
-  Bits { first: if end == 0 { 0 } else { first + start }, blocks: blocks[start..end] }
-}
-
-// Where a set's blocks are in its store, and what's often asked about it.
-type Entry { at: Size, first: u32, size: u32, count: u32, lowest: u32, hash: u64 }
+// Where a set's blocks and any ends are in its store, and what's often asked about it.
+type Entry { at: Size, ends_at: u32?, first: u32, size: u32, count: u32, lowest: u32, hash: u64 }
 
 // `slots` is a hash table of ids, at most half full.
 pub type Store {
   entries: List<Entry> = [],
   blocks: List<Block> = [],
+  ends: List<u32> = [],
   slots: List<SetId> = [vacant],
   pub readonly sets: ProofOnly<List<Members>> = proof_only([]),  // By id.
 }
   claim @sets.size == @entries.size
   claim every id in 0..@sets.size { @sets[id].limit() <= Int.max_value() }
-  claim every id in 0..@entries.size { describes(@entries[id], @blocks, @sets[id]) }
+  claim every id in 0..@entries.size { describes(@entries[id], @blocks, @ends, @sets[id]) }
 
-spec fn describes(entry: Entry, blocks: [Block], set: Members) -> Bool {
+spec fn describes(entry: Entry, blocks: [Block], ends: [u32], set: Members) -> Bool {
   entry.at + entry.size <= blocks.size
     and set.first == entry.first
     and set.blocks == blocks[entry.at..entry.at + entry.size]
+    and match entry.ends_at {
+      some(at) => at + entry.size <= ends.size
+        and set.ends == ends[at..at + entry.size]
+        and are_ends(set.ends, set.first, entry.size)
+      none => set.ends.is_empty()
+    }
     and entry.count == set.count()
     and (entry.count == 0 or set.has(entry.lowest))
 }
@@ -364,7 +606,8 @@ pub inline fn Store.bits(self, id: Int) -> Bits {
   claim 0 <= id < @sets.size and result.members() == @sets[id]
 
   entry = @entries[id]
-  Bits { first: entry.first, blocks: @blocks[entry.at..][..entry.size] }
+  ends = if entry.ends_at is some(at) { @ends[at..][..entry.size] } else { @ends[..0] }
+  Bits { first: entry.first, blocks: @blocks[entry.at..][..entry.size], ends }
 }
 
 pub inline fn Store.count(self, id: Int) -> Int {
@@ -423,6 +666,7 @@ inline fn Store.add_hashed(edit self, bits: Bits, hash: u64) -> SetId {
   id = SetId(@entries.size)
   @entries.push(Entry {
     at: @blocks.size,
+    ends_at: if bits.is_packed() { u32(@ends.size) } else { none },
     first: u32(bits.first),
     size: u32(bits.blocks.size),
     count: u32(bits.count_shared(bits)),
@@ -431,6 +675,7 @@ inline fn Store.add_hashed(edit self, bits: Bits, hash: u64) -> SetId {
   })
 
   @blocks.extend(bits.blocks)
+  @ends.extend(bits.ends)
   @sets = proof_only(@sets + [bits.members()])
   if @entries.size * 2 <= @slots.size { @place(id) } else { @grow() }
   id
@@ -448,4 +693,4 @@ fn Store.grow(edit self) {
 }
 
 // Roughly how many bytes its sets take.
-pub fn Store.bytes(self) -> Int { @blocks.size * 64 + @entries.size * 40 }
+pub fn Store.bytes(self) -> Int { @blocks.size * 64 + @ends.size * 4 + @entries.size * 40 }

@@ -97,6 +97,17 @@ def long_list(rng):
     return [(box, f"rate-{rng.randrange(5000)}") for box in boxes]
 
 
+def far_codes(rng):
+    """So many codes that sets of nearly all of them, or of a few, are packed. [min_saving]"""
+    codes = [f"P{n}" for n in range(24_000)]
+    boxes = [Box(weight=(0, 0), origin=only("A"), to=only(*codes))]
+    for _ in range(80):
+        first = rng.randrange(len(codes))
+        names = rng.choice([rng.sample(codes, rng.choice([1, 2, 200])), codes[first:first + 15_000]])
+        boxes.append(Box(weight=span(rng, 12, 3), origin=some_of(rng, list("ABC"), 2), to=(tuple(names), rng.random() < 0.4)))
+    return [(box, service(rng)) for box in boxes] + [(Box(weight=(0, 9)), "rest")]
+
+
 def rate_cards(rng):
     """Long runs of the same zones, under special rules and over catch-alls.
     [max_run, rules_in_part, part_bits, min_marked, max_markings, window_size, max_slots]"""
@@ -143,6 +154,7 @@ TABLES = {
     "codes and defaults": codes_and_defaults,
     "stacked bands": stacked_bands,
     "a long list": long_list,
+    "far codes": far_codes,
     "rate cards": rate_cards,
     "nested zones": nested_zones,
     "a shuffled card": shuffled_card,
