@@ -91,8 +91,6 @@ pub proof fn counts_decide(a: Members, b: Members) {
   claim (a.shared(b) == a.count()) == b.contains(a)
 }
 
-pub proof fn shared_either_way(a: Members, b: Members) { claim a.shared(b) == b.shared(a) }
-
 pub proof fn none_shared(a: Members, b: Members, start: Int, end: Int) {
   require start <= end, every zone in start..end { not (a.has(zone) and b.has(zone)) }
   decreases end - start

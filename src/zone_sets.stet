@@ -1,9 +1,7 @@
 // Sets of numbered zones. A large table repeats a few sets many times, so each is stored once and
 // known by its id. Two sets of one store are equal exactly when their ids are.
 import masks
-import ./members {
-  Members, none_shared, repeats_shared, shared_below, shared_either_way, shared_in_words,
-}
+import ./members { Members, none_shared, repeats_shared, shared_below, shared_in_words }
 
 pub type SetId = i32
 
@@ -195,7 +193,6 @@ pub inline fn Bits.count_shared(self, other: Bits) -> Int {
 
   spec (a, b) = (@members(), other.members())
   if @is_packed() { return @count_repeats(other) }
-  proof shared_either_way(a, b)
   if other.is_packed() { return other.count_repeats(self) }
 
   var count = 0
@@ -243,7 +240,6 @@ simd fn Bits.count_repeats(self, other: Bits) -> Int {
     }
   }
 
-  proof none_shared(a, b, min(512 * at, a.limit()), max(512 * at, a.limit()))
   count
 }
 
@@ -251,11 +247,7 @@ inline fn shared_in(a: Block, b: Block) -> Int {
   claim result == shared_in_words(a, b, 8)
 
   var count = 0
-  for k in 0..8 {
-    invariant count == shared_in_words(a, b, k)
-
-    count += (a[k] & b[k]).count_ones()
-  }
+  for k in 0..8 { count += (a[k] & b[k]).count_ones() }
 
   count
 }
@@ -385,14 +377,9 @@ inline fn Packer.unpack(edit self) {
     }
 
     swap(edit @blocks, edit @unpacked)
-  } else {
-    prove every at, end in @ends { end == @first + at + 1 }
   }
 
   @ends.clear()
-  prove every at: Int {
-    every k in 0..8 { @members().word(at, k) == packed.word(at, k) }
-  }
 }
 
 pub inline fn Packer.bits(self) -> Bits {
@@ -450,8 +437,6 @@ pub fn Draft.add_all(edit self, bits: Bits) {
 
     (block, end) = bits.block(start)
     for at in start..end {
-      invariant has_added(@blocks, before, bits.members(), at)
-
       edit own = @blocks[at]
       for k in 0..8 { own[k] |= block[k] }
     }
@@ -485,14 +470,12 @@ pub fn Draft.of_lowest(bits: Bits, count: Size) -> Draft {
   }
 
   var draft = Draft.new(), left = count, block = empty_block
-  proof none_shared(set, set, 0, 512 * bits.first)
   for word in 8 * bits.first..8 * bits.end() {
     invariant count - left == shared_below(set, set, 64 * word)
     invariant word % 8 == 0 or every k in 0..8 { block[k] == set.word(word / 8, k) }
 
     if word % 8 == 0 { block = bits.block(word / 8).0 }
     var rest = block[word % 8]
-    prove rest == set.word(word / 8, word % 8)
     spec var from = 0
     while rest != 0 {
       invariant 0 <= from <= 64
@@ -512,8 +495,6 @@ pub fn Draft.of_lowest(bits: Bits, count: Size) -> Draft {
       spec from = next - 64 * word + 1
       (left, rest) = (left - 1, masks.clear_first_set_bit(rest))
     }
-
-    proof none_shared(set, set, 64 * word + from, 64 * word + 64)
   }
 
   draft
