@@ -22,6 +22,8 @@ None.
 13. Leaving an option out of `route` picks the same rules as giving the value that it assumed.
 14. No amount is accepted with exactly three digits after its point, unless it's in `kg` or `m`.
 15. No zone is accepted with two dots in a row in its name.
+16. With local deliveries or a few bands for each postal code, twice the codes take about twice the
+    memory. With the bands, `check` takes about twice the time.
 
 ## Other rules
 - Amounts run from 0 to 2^63 - 1. So a table that starts at 1g has a gap at 0g, unless `--weight`
