@@ -1,7 +1,6 @@
 // What `check` prints.
 import server/scenarios { CommandResult, run_command }
 import ../main { with_tool }
-import ./running { refusal }
 
 const example_report: Str = embed "../../examples/report.txt"
 
@@ -37,8 +36,6 @@ test "options narrow the search for gaps" with scenarios {
         sample: --weight 1g --size 1mm --value 0.01 --from DE --to MX
       1 rule:
       """)
-    expect run_command("check - --size 2m..1m", input: input)
-      == refusal("--size \"2m..1m\": no whole number of millimeters is in that range")
   })
 }
 

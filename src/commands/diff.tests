@@ -1,7 +1,12 @@
 // What `diff` prints.
 import server/scenarios { CommandResult, run_command, write_file }
 import ../main { with_tool }
-import ./running { run_diff }
+
+fn run_diff(old_text: [u8], new_text: [u8], options: Str = "") -> CommandResult {
+  write_file("march.csv", old_text)
+  write_file("april.csv", new_text)
+  run_command("diff march.csv april.csv{options}")
+}
 
 test "a rule that's moved up changes the parcels that it takes" with scenarios {
   march = """
