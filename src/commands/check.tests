@@ -23,6 +23,33 @@ test "an exception isn't a problem, and is listed on request" with scenarios {
   })
 }
 
+test "advice alone isn't a problem" with scenarios {
+  input = "weight,to,outcome\n<=1kg,US,air\n<=1kg,CA,air\n5kg,MX,sea\n*,*,sea\n"
+  expected = """
+    removable: line 4 -> sea, since later rules give the same outcome
+    merge: line 2, line 3
+      into line 2: weight <=1kg, to US|CA -> air
+    4 rules: 0 contradictions, 0 dead rules, 0 gaps, 1 removable, 1 merge, 2 exceptions (see --exceptions)
+
+    """
+  with_tool(() => {
+    expect run_command("check -", input: input) == CommandResult { stdout: expected }
+  })
+}
+
+test "a sample has 0 only where it can't have 1" with scenarios {
+  expected = """
+    gap: no rule matches weight 0g, size 0mm
+      sample: --weight 0g --size 0mm --value 0.01 --from other --to other
+    2 rules: 0 contradictions, 0 dead rules, 1 gap, 0 removable, 0 merges, 0 exceptions
+
+    """
+  with_tool(() => {
+    expect run_command("check -", input: "weight,size,outcome\n>=1g,*,air\n0g,>=1mm,post\n")
+      == CommandResult { exit_code: 1, stdout: expected }
+  })
+}
+
 test "options narrow the search for gaps" with scenarios {
   input = "weight,size,value,from,to,outcome\n<=2kg,<=1m,<=50,DE,US|CA,air\n"
   scope = "--weight 1g..2kg --size 1mm..1m --value 0..50 --from DE"
@@ -36,6 +63,19 @@ test "options narrow the search for gaps" with scenarios {
         sample: --weight 1g --size 1mm --value 0.01 --from DE --to MX
       1 rule:
       """)
+  })
+}
+
+test "a gap's unnamed zone has a name that the options don't use" with scenarios {
+  expected = """
+    gap: no rule matches to not US|other|CA
+      sample: --weight 1g --size 1mm --value 0.01 --from other --to other2
+    1 rule: 0 contradictions, 0 dead rules, 1 gap, 0 removable, 0 merges, 0 exceptions
+
+    """
+  with_tool(() => {
+    expect run_command("check - --to 'not other|CA'", input: "to,outcome\nUS,air\n")
+      == CommandResult { exit_code: 1, stdout: expected }
   })
 }
 
@@ -104,5 +144,43 @@ test "a short sample keeps an option if an earlier rule would take it otherwise"
       .contains("contradiction: line 3 -> air beats line 4 -> sea\n  sample: {options}\n")
     expect run_command("route - {options}", input: input).stdout
       .starts_with("line 3 -> air\n  also matches line 4 -> sea\n")
+  })
+}
+
+test "a short sample keeps what its rules are about, and what takes it past another"
+    with scenarios {
+  input = "weight,size,outcome\n*,<=10cm,post\n<=2kg,*,air\n1kg..5kg,*,sea\n"
+  expected = """
+    contradiction: line 2 -> post beats line 3 -> air
+      sample: --weight 1g --size 1mm
+    contradiction: line 2 -> post beats line 4 -> sea
+      sample: --weight 1kg --size 1mm
+    contradiction: line 3 -> air beats line 4 -> sea
+      sample: --weight 1kg --size 101mm
+    3 rules: 3 contradictions, 0 dead rules, 0 gaps, 0 removable, 0 merges, 0 exceptions
+
+    """
+  with_tool(() => {
+    expect run_command("check - --short --weight '<=5kg'", input: input)
+      == CommandResult { exit_code: 1, stdout: expected }
+  })
+}
+
+test "check's help says what its options narrow" with scenarios {
+  expected = """
+    usage: shipcheck check [options] TABLE
+    report problems, with a sample parcel for each
+      --exceptions    also list each narrow rule that overrides a wider one
+      --short         leave out of each sample the options that its finding isn't about
+      --weight RANGE  look for gaps only among these weights, such as 1g..30kg
+      --size RANGE    and these sizes
+      --value RANGE   and these values
+      --from ZONES    and parcels from these zones, such as US,CA
+      --to ZONES      and parcels to these zones
+      -h, --help
+
+    """
+  with_tool(() => {
+    expect run_command("check --help") == CommandResult { stdout: expected }
   })
 }

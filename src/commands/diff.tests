@@ -117,6 +117,21 @@ test "a sample's unnamed zone has a name that neither table uses" with scenarios
   })
 }
 
+test "nor do the options use that name" with scenarios {
+  (march, april) = ("to,outcome\nUS,air\n", "to,outcome\nUS,air\n*,sea\n")
+  expected = """
+    gained: new line 3 -> sea
+      for to not US|other|CA
+      sample: --weight 1g --size 1mm --value 0.01 --from other --to other2
+    0 changed, 0 lost, 1 gained
+
+    """
+  with_tool(() => {
+    expect run_diff(march, april, " --to 'not other|CA'")
+      == CommandResult { exit_code: 1, stdout: expected }
+  })
+}
+
 test "diff lists zones as OLD, NEW and then the options first use them" with scenarios {
   march = "weight,to,outcome\n1kg,C,air\n"
   april = "weight,to,outcome\n1kg,B|C,air\n2kg,*,sea\n"
@@ -213,14 +228,37 @@ test "diff --short keeps the columns in which its options set a condition" with 
 
 test "a lost parcel's short sample keeps what takes it past the new rules" with scenarios {
   (march, april) = ("weight,outcome\n<=2kg,air\n", "size,outcome\n<=10cm,air\n")
+  expected = """
+    lost: old line 2 -> air
+      for weight <=2kg, size >=101mm
+      sample: --weight 1g --size 101mm
+    gained: new line 2 -> air
+      for weight >=2.001kg, size <=100mm
+      sample: --weight 2.001kg --size 1mm
+    0 changed, 1 lost, 1 gained
+
+    """
   with_tool(() => {
-    expect run_diff(march, april, " --short").stdout.starts_with("""
-      lost: old line 2 -> air
-        for weight <=2kg, size >=101mm
-        sample: --weight 1g --size 101mm
-      gained:
-      """)
+    expect run_diff(march, april, " --short") == CommandResult { exit_code: 1, stdout: expected }
     expect run_command("route april.csv --weight 1g --size 101mm").exit_code == 1
     expect run_command("route april.csv --weight 1g").exit_code == 0
+  })
+}
+
+test "diff's help says what its options narrow" with scenarios {
+  expected = """
+    usage: shipcheck diff [options] OLD-TABLE NEW-TABLE
+    list the parcels whose outcome differs between two versions of a table
+      --short         leave out of each sample the options that its finding isn't about
+      --weight RANGE  compare only parcels of these weights, such as 1g..30kg
+      --size RANGE    and these sizes
+      --value RANGE   and these values
+      --from ZONES    and from these zones, such as US,CA
+      --to ZONES      and to these zones
+      -h, --help
+
+    """
+  with_tool(() => {
+    expect run_command("diff --help") == CommandResult { stdout: expected }
   })
 }

@@ -10,6 +10,24 @@ test "a blank row is skipped, however many cells it has, and even above the head
   })
 }
 
+test "a spreadsheet's export keeps its lines, past a note that takes two" with scenarios {
+  input = "\u{feff}rule,weight,outcome,note\r\nmid,1kg..2kg,air,\"two\r\nlines\"\r\n\r\n"
+    + "rest,<9223372036854775807g,sea,\r\nlate,2kg,rail,\r\n"
+  expected = """
+    line 2 (mid) -> air
+      wins weight 1kg..2kg
+    line 5 (rest) -> sea
+      wins weight <=999g
+      wins weight 2.001kg..9223372036854775.806kg
+    line 6 (late) -> rail
+      wins nothing
+
+    """
+  with_tool(() => {
+    expect run_command("cover -", input: input) == CommandResult { stdout: expected }
+  })
+}
+
 test "a zone or a service may have a column's name" with scenarios {
   with_tool(() => {
     write_file("names.csv", "from,to,outcome\nfrom,to,air\nA,to,outcome\n")

@@ -218,6 +218,14 @@ test "no zone with two dots in a row is accepted anywhere" (seed: u64) with scen
 
 // Which of several mistakes is named
 
+test "an amount that isn't whole is refused for that, before a second header below it"
+    with scenarios {
+  with_tool(() => {
+    expect table_complaint("weight,outcome\n2.500g,air\nweight,outcome\n")
+      == "line 2: weight \"2.500g\": that isn't a whole number of grams"
+  })
+}
+
 test "a second header is named, even if the export below it isn't UTF-8" with scenarios {
   with_tool(() => {
     joined = concat(["to,outcome\nUS,air\nto,outcome\nFR,", [u8(0xe9)], "clair\n"])
