@@ -1,10 +1,10 @@
 import random
 import ./plain/report as plain
-import ./samples { Sample, Style }
+import ./test_tables { Style, TestTable }
 import ./small_world
 
 fn compare_with_plain(text: Str, settings: Settings) {
-  sample = Sample.of(text, settings.gap_scope)
+  both = TestTable.of(text, settings.gap_scope)
   plain_settings = plain.Settings {
     lists_exceptions: settings.lists_exceptions,
     gap_scope: settings.gap_scope,
@@ -12,18 +12,18 @@ fn compare_with_plain(text: Str, settings: Settings) {
   }
 
   var expected = List<u8>(), printed = List<u8>()
-  is_fine = plain.check(sample.rules, plain_settings, bytes => expected.extend(bytes))
-  expect report(sample.quick, settings, bytes => printed.extend(bytes)) == is_fine
+  is_fine = plain.check(both.rules, plain_settings, bytes => expected.extend(bytes))
+  expect report(both.quick, settings, bytes => printed.extend(bytes)) == is_fine
   expect printed.utf8() == expected.utf8()
 }
 
 test "check prints what the plain version does" (seed: u64) {
   set_time_limit(120s)
   var rng = random.new(seed)
-  text = samples.draw_table(edit rng, each(Style.all))
+  text = test_tables.draw_table(edit rng, each(Style.all))
   gap_scope = match rng.below(4) {
     0 => small_world.draw_conditions(edit rng)
-    1 => samples.draw_wide(edit rng)
+    1 => test_tables.draw_wide(edit rng)
     else => evaluator.any_parcel()
   }
 
@@ -41,5 +41,5 @@ test "check prints what the plain version does on large tables" {
     is_short: each(false, true),
   }
 
-  for text in samples.large_tables() { compare_with_plain(text, settings) }
+  for text in test_tables.large_tables() { compare_with_plain(text, settings) }
 }

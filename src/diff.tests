@@ -2,23 +2,23 @@ import random { Rng }
 import ./cover
 import ./evaluator { Conditions, any_parcel }
 import ./plain/report as plain
-import ./samples { Pair, Sample, Style }
+import ./test_tables { Style, TestTable, TestVersions }
 import ./small_world
 import ./table_file
 
-fn printed(pair: Pair, is_short: Bool = false) -> (Text, Bool) {
+fn printed(both: TestVersions, is_short: Bool = false) -> (Text, Bool) {
   var text = List<u8>()
-  is_same = report(pair.quick, is_short, bytes => text.extend(bytes))
+  is_same = report(both.quick, is_short, bytes => text.extend(bytes))
   (text.utf8_lossy(), is_same)
 }
 
 fn compare_with_plain(old_text: Str, new_text: Str, scope: Conditions) {
-  pair = Pair.of(old_text, new_text, scope)
+  both = TestVersions.of(old_text, new_text, scope)
   for is_short in [false, true] {
     var expected = List<u8>()
     is_same =
-      plain.diff(pair.old_rules, pair.new_rules, scope, is_short, bytes => expected.extend(bytes))
-    expect printed(pair, is_short) == (expected.utf8_lossy(), is_same)
+      plain.diff(both.old_rules, both.new_rules, scope, is_short, bytes => expected.extend(bytes))
+    expect printed(both, is_short) == (expected.utf8_lossy(), is_same)
   }
 }
 
@@ -38,23 +38,23 @@ fn edited(edit rng: Rng, text: Str, edits: Int) -> Text {
     }
   }
 
-  samples.csv_of(rules)
+  test_tables.csv_of(rules)
 }
 
 test "diff prints what the plain version does" (seed: u64) {
   set_time_limit(120s)
   var rng = random.new(seed)
   style = each(Style.all)
-  old_text = samples.draw_table(edit rng, style)
+  old_text = test_tables.draw_table(edit rng, style)
   new_text = if rng.chance(0.3) {
-    samples.draw_table(edit rng, style)
+    test_tables.draw_table(edit rng, style)
   } else {
     edited(edit rng, old_text, rng.below(8))
   }
 
   scope = match rng.below(4) {
     0 => small_world.draw_conditions(edit rng)
-    1 => samples.draw_wide(edit rng)
+    1 => test_tables.draw_wide(edit rng)
     else => any_parcel()
   }
 
@@ -64,7 +64,7 @@ test "diff prints what the plain version does" (seed: u64) {
 test "diff prints what the plain version does on large tables" {
   set_time_limit(120s)
   var rng = random.new(1)
-  for text in samples.large_tables() {
+  for text in test_tables.large_tables() {
     compare_with_plain(text, edited(edit rng, text, 200), any_parcel())
   }
 }
@@ -75,11 +75,11 @@ fn pieces_in(text: Str, heading: Str) -> List<Text> {
 
 test "if all of a table's parcels change, the pieces are those that cover lists" (seed: u64) {
   var rng = random.new(seed)
-  text = samples.draw_table(edit rng, each(Style.small, :wide))
+  text = test_tables.draw_table(edit rng, each(Style.small, :wide))
   var covered = List<u8>()
-  cover.report(Sample.of(text).quick, bytes => covered.extend(bytes))
+  cover.report(TestTable.of(text).quick, bytes => covered.extend(bytes))
   won = pieces_in(covered.utf8_lossy(), "  wins ").filter(piece => piece != "nothing")
 
-  expect pieces_in(printed(Pair.of(text, "outcome\n")).0, "  for ") == won
-  expect pieces_in(printed(Pair.of("outcome\n", text)).0, "  for ") == won
+  expect pieces_in(printed(TestVersions.of(text, "outcome\n")).0, "  for ") == won
+  expect pieces_in(printed(TestVersions.of("outcome\n", text)).0, "  for ") == won
 }

@@ -1,7 +1,7 @@
 import random
 import ./plain/joining as plain
 import ./plain/space { Space }
-import ./samples { Sample }
+import ./test_tables { TestTable }
 import ./subtraction { Solver }
 
 // A part's `highest` and `first`, and the positions of the rules in it.
@@ -19,7 +19,7 @@ test "parts that can only rise so far are joined as the plain version joins them
   highests =
     List.filled_by(count, at => at - rng.below(1 + min(at, [0, 0, 2, 9, 300][rng.below(5)])))
 
-  Sample { rules, quick } = Sample.of(text)
+  TestTable { rules, quick } = TestTable.of(text)
   var joiner = Joiner.new(), solver = Solver.new(quick)
   for at, shape in quick.shapes {
     joiner.parts.push(Part { shape, first: u32(at), highest: u32(highests[at]) })

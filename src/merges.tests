@@ -6,12 +6,12 @@ import ./plain/coverage as plain_coverage
 import ./plain/merges as plain_merges
 import ./plain/removals as plain_removals
 import ./removals
-import ./samples { Sample, Style }
+import ./test_tables { Style, TestTable }
 
 test "the removals and merges are the plain version's" (seed: u64) {
   set_time_limit(120s)
   var rng = random.new(seed)
-  Sample { rules, quick } = Sample.of(samples.draw_table(edit rng, each(Style.all)))
+  TestTable { rules, quick } = TestTable.of(test_tables.draw_table(edit rng, each(Style.all)))
   plain = plain_coverage.Coverage.of(rules)
   covered = Coverage.of(quick)
   is_removable = removals.find(quick, covered)
@@ -30,8 +30,8 @@ test "the removals and merges are the plain version's" (seed: u64) {
 
 // Lines 2 and 4 give b. Line 2 is removable, and without it a merge of the others would take 3g.
 test "no merge relies on a removable rule" {
-  Sample { quick, .. } =
-    Sample.of("weight,to,outcome\n3g,US,b\n<=1g,US,a\n3g,US|CA,b\n2g..4g,US,a\n")
+  TestTable { quick, .. } =
+    TestTable.of("weight,to,outcome\n3g,US,b\n<=1g,US,a\n3g,US|CA,b\n2g..4g,US,a\n")
   var report = List<u8>()
   settings = check.Settings { lists_exceptions: false, gap_scope: evaluator.any_parcel() }
   _ = check.report(quick, settings, text => report.extend(text))

@@ -3,7 +3,7 @@ import ./evaluator { Conditions, Rule }
 import ./plain/regions { Region }
 import ./plain/space { Space }
 import ./ranges { Range }
-import ./samples { Sample, Style }
+import ./test_tables { Style, TestTable }
 import ./zones { ZoneSet }
 
 fn plain_overlapping(regions: [Region], rule: Size, start: Size, end: Size) -> List<u32> {
@@ -15,8 +15,8 @@ fn plain_overlapping(regions: [Region], rule: Size, start: Size, end: Size) -> L
   found
 }
 
-fn compare_with_plain(sample: Sample, asked: [Size]) {
-  Sample { rules, quick } = sample
+fn compare_with_plain(both: TestTable, asked: [Size]) {
+  TestTable { rules, quick } = both
   space = Space.of(rules.map(rule => rule.conditions))
   regions = rules.map(rule => space.region(rule.conditions))
   index = Index.of(quick)
@@ -40,11 +40,11 @@ fn compare_with_plain(sample: Sample, asked: [Size]) {
 test "the vector code finds what a plain loop does" (seed: u64) {
   set_time_limit(120s)
   var rng = random.new(seed)
-  sample = Sample.of(samples.draw_table(edit rng, each(Style.all)))
-  count = sample.rules.size
+  both = TestTable.of(test_tables.draw_table(edit rng, each(Style.all)))
+  count = both.rules.size
   first = rng.below(count + 1)
   in_order = List.filled_by(min(count - first, 70), at => Size(first + at))
-  compare_with_plain(sample, in_order + List.filled_by(min(count, 10), _ => Size(rng.below(count))))
+  compare_with_plain(both, in_order + List.filled_by(min(count, 10), _ => Size(rng.below(count))))
 }
 
 test "skipping blocks of an ordered table loses no neighbor" {
@@ -70,7 +70,7 @@ test "skipping blocks of an ordered table loses no neighbor" {
     Rule { name: "", line: 0, conditions, outcome: "a" }
   })
 
-  compare_with_plain(Sample.of(samples.csv_of(rules)), [
+  compare_with_plain(TestTable.of(test_tables.csv_of(rules)), [
     0,
     63,
     64,

@@ -1,10 +1,10 @@
-import ./samples { Sample }
+import ./test_tables { TestTable }
 import ./subtraction { Solver }
 
 test "a set's id isn't taken for an older set's, once its pool has dropped that" {
   axis = each(0..2)
   column = if axis == 0 { "from" } else { "to" }
-  source = Sample.of("{column},outcome\nA|B|C,air\nA,sea\nB,rail\n").quick
+  source = TestTable.of("{column},outcome\nA|B|C,air\nA,sea\nB,rail\n").quick
   words = Vocabulary.of(source, source.zones)
   var writer = Writer.new(Phrasebook.new(source, words)), solver = Solver.new(source)
   var ids = List<SetId>()

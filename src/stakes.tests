@@ -1,6 +1,6 @@
 import random
 import ./evaluator { Parcel }
-import ./samples { Pair }
+import ./test_tables { TestVersions }
 import ./small_world
 import ./tables { Table }
 
@@ -15,10 +15,10 @@ fn is_in_ranges(source: Table, shape: Shape, parcel: Parcel) -> Bool {
 
 test "a rule's stake holds all that it wins, and none of that passes its backstop" (seed: u64) {
   var rng = random.new(seed)
-  old_text = samples.draw_table(edit rng, :small)
-  new_text = samples.draw_table(edit rng, :small)
+  old_text = test_tables.draw_table(edit rng, :small)
+  new_text = test_tables.draw_table(edit rng, :small)
   scope = each(evaluator.any_parcel(), small_world.draw_conditions(edit rng))
-  Pair { old_rules, new_rules, quick } = Pair.of(old_text, new_text, scope)
+  TestVersions { old_rules, new_rules, quick } = TestVersions.of(old_text, new_text, scope)
   stakes = Stakes.of(quick)
 
   var winners = Set<Int>()
@@ -38,11 +38,11 @@ test "a rule's stake holds all that it wins, and none of that passes its backsto
 }
 
 test "a backstop only has to be around what's left of the rule" {
-  pair = Pair.of(
+  both = TestVersions.of(
     "weight,outcome\n<=1kg,a\n<=2kg,b\n1kg,dead\n<=9kg,c\n",
     "weight,outcome\n(1kg..2kg],b\n<=5kg,a\n",
   )
 
-  backstops = Stakes.of(pair.quick).by_rule.map(stake => stake.map(found => Int(found.backstop)))
+  backstops = Stakes.of(both.quick).by_rule.map(stake => stake.map(found => Int(found.backstop)))
   expect backstops == [5, 4, none, 6, 1, 3]
 }

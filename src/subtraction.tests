@@ -1,32 +1,17 @@
-import bitset { BitSet }
 import random
 import ./joining { Joiner }
 import ./plain/joining as plain_joining
 import ./plain/regions { Region }
 import ./plain/space { Space }
 import ./plain/subtraction as plain
-import ./ranges { Range }
-import ./samples { Sample, Style }
+import ./test_tables { Style, TestTable, region_in }
 
-fn Solver.region(self, shape: Shape) -> Region {
-  var region = Region { ranges: [ranges.everything; 3], zones: [BitSet.new(); 2] }
-  for axis, scale in @scales {
-    (low, high) = (scale.ranks[shape.low(axis)].low, scale.ranks[shape.high(axis)].high)
-    region.ranges[axis] = Range { low, high }
-  }
-
-  for axis, pool in @pools {
-    pool.bits(shape.zones(axis)).each(zone => { region.zones[axis].add(zone) })
-  }
-
-  region
-}
-
+fn Solver.region(self, shape: Shape) -> Region { region_in(shape, @scales, @pools) }
 fn Solver.regions(self) -> List<Region> { @pieces.map(piece => @region(piece)) }
 
 // The last rule of each table is for any parcel.
 fn compare_with_plain(text: Str, max_pool_bytes: Int, min_marked: Size, min_patched: Size) {
-  Sample { rules, quick } = Sample.of(text + ",,,,,,any\n")
+  TestTable { rules, quick } = TestTable.of(text + ",,,,,,any\n")
   space = Space.of(rules.map(rule => rule.conditions))
   regions = rules.map(rule => space.region(rule.conditions))
   var solver = Solver { ..Solver.new(quick), max_pool_bytes, min_marked, min_patched }
@@ -51,7 +36,7 @@ test "a remainder has the plain one's pieces, in the same order" (seed: u64) {
   set_time_limit(120s)
   var rng = random.new(seed)
   compare_with_plain(
-    samples.draw_table(edit rng, each(Style.all)),
+    test_tables.draw_table(edit rng, each(Style.all)),
     rng.below(2000),
     rng.below(20),
     if rng.chance(0.5) { 1 + rng.below(30) } else { 9999 },

@@ -2,7 +2,7 @@
 import random
 import server/scenarios { CommandResult, run_command, start_command, write_file }
 import ../main { with_tool }
-import ../samples
+import ../test_tables
 
 const parcel = "--weight 1kg --size 60cm --value 100 --from US"
 
@@ -59,7 +59,7 @@ test "route assumes a zone that its column doesn't name, even after `not`" with 
 test "leaving options out of route picks the same rules as giving what it assumed" (seed: u64)
     with scenarios {
   var rng = random.new(seed)
-  input = samples.draw_table(edit rng, :small)
+  input = test_tables.draw_table(edit rng, :small)
   given = [" --size 2mm", " --value 0", " --from A", " --to other"].filter(_ => rng.chance(0.5))
   command = "route - --weight {rng.below(5)}g{given.join("")}"
   with_tool(() => {

@@ -1,30 +1,38 @@
 // Tables for comparing the quick analysis with the plain one, in src/plain.
+import bitset { BitSet }
 import random { Rng }
 import ./amounts { max_amount }
 import ./evaluator { Conditions, Rule, any_parcel }
+import ./plain/regions { Region }
 import ./ranges { Range }
+import ./shapes { Shape }
 import ./sheets
 import ./small_world
 import ./table_file
-import ./tables { Table }
+import ./tables { Scale, Table }
 import ./versions { Versions }
+import ./zone_pool { Pool }
 import ./zones { ZoneSet }
 
 // One table in both forms.
-pub data Sample { rules: List<Rule>, quick: Table }
+pub data TestTable { rules: List<Rule>, quick: Table }
 
-pub fn Sample.of(text: Str, scope: Conditions = any_parcel()) -> Sample {
-  Sample {
+pub fn TestTable.of(text: Str, scope: Conditions = any_parcel()) -> TestTable {
+  TestTable {
     rules: table_file.parse(text),
     quick: Table.of(sheets.read_text(text, 1000, 256), scope),
   }
 }
 
 // Two versions of a table in both forms.
-pub data Pair { old_rules: List<Rule>, new_rules: List<Rule>, quick: Versions }
+pub data TestVersions { old_rules: List<Rule>, new_rules: List<Rule>, quick: Versions }
 
-pub fn Pair.of(old_text: Str, new_text: Str, scope: Conditions = any_parcel()) -> Pair {
-  Pair {
+pub fn TestVersions.of(
+  old_text: Str,
+  new_text: Str,
+  scope: Conditions = any_parcel(),
+) -> TestVersions {
+  TestVersions {
     old_rules: table_file.parse(old_text),
     new_rules: table_file.parse(new_text),
     quick: Versions.of(
@@ -33,6 +41,29 @@ pub fn Pair.of(old_text: Str, new_text: Str, scope: Conditions = any_parcel()) -
       scope,
     ),
   }
+}
+
+// A shape in the plain form. Its zones are known to the pools.
+pub fn region_in(shape: Shape, scales: [Scale], pools: [Pool; 2]) -> Region {
+  var region = Region { ranges: [ranges.everything; 3], zones: [BitSet.new(); 2] }
+  for axis, scale in scales {
+    (low, high) = (scale.ranks[shape.low(axis)].low, scale.ranks[shape.high(axis)].high)
+    region.ranges[axis] = Range { low, high }
+  }
+
+  for axis, pool in pools {
+    pool.bits(shape.zones(axis)).each(zone => { region.zones[axis].add(zone) })
+  }
+
+  region
+}
+
+// The same, for a shape whose zones are the table's own.
+pub fn region_of(shape: Shape, source: Table) -> Region {
+  region_in(shape, source.scales, [
+    Pool.over(source.zones[0].sets),
+    Pool.over(source.zones[1].sets),
+  ])
 }
 
 // Every third rule has a name, and every seventh has a blank line above it.
