@@ -7,12 +7,12 @@ import subprocess
 import sys
 
 sys.dont_write_bytecode = True
+from code_tables import write_bands, write_deliveries
 from measuring import Cost, cost_of, expect_summary, write_table
 
 
-def check_time(name, header, rows, summary):
+def check_time(name, summary):
     """`cover` also visits every pair that overlaps, so it's a yardstick for any machine."""
-    write_table(header, rows)
     budget, seconds = 2 + 20 * cost_of("cover").seconds, cost_of("check").seconds
     print(f"{name}: {seconds:.1f} s of {budget:.1f} s", flush=True)
     expect_summary(summary)
@@ -23,18 +23,20 @@ def check_time(name, header, rows, summary):
 GRID = [(weight, size) for weight in range(1, 71) for size in range(1, 71)]
 ORDERS = {"rows": None, "columns": lambda band: band[::-1], "price": sum}
 for order, key in ORDERS.items():
+    write_table(
+        "weight,size,outcome",
+        (f"<={weight}kg,<={size}cm,rate-{weight}-{size}" for weight, size in sorted(GRID, key=key)))
     check_time(
-        f"a grid by {order}", "weight,size,outcome",
-        (f"<={weight}kg,<={size}cm,rate-{weight}-{size}" for weight, size in sorted(GRID, key=key)),
+        f"a grid by {order}",
         "4,900 rules: 0 contradictions, 0 dead rules, 2 gaps, 0 removable, 0 merges, 6,170,325 exceptions")
 
 # Bands for each postal code, and then for everywhere else.
 BANDS = [(code, band) for code in range(10_000) for band in range(1, 11)]
 for order, key in {"code": None, "band": lambda rule: rule[::-1]}.items():
     rules = sorted(BANDS, key=key) + [("*", band) for band in range(1, 11)]
+    write_table("weight,to,outcome", (f"<={band}kg,{code},rate-{code}-{band}" for code, band in rules))
     check_time(
-        f"codes and defaults by {order}", "weight,to,outcome",
-        (f"<={band}kg,{code},rate-{code}-{band}" for code, band in rules),
+        f"codes and defaults by {order}",
         "100,010 rules: 0 contradictions, 0 dead rules, 1 gap, 0 removable, 0 merges, 1,000,045 exceptions")
 
 
@@ -43,22 +45,31 @@ def for_each_code(row):
 
 
 # One wide rule meets every code: in the search for samples, for removals and for merges.
+write_table(
+    "weight,to,outcome",
+    ["2kg..3kg,*,promo", *for_each_code("<=5kg,{0},depot-{0}"), "<=1kg,*,light", ">4kg,*,heavy"])
 check_time(
-    "codes that are cut in two", "weight,to,outcome",
-    ["2kg..3kg,*,promo", *for_each_code("<=5kg,{0},depot-{0}"), "<=1kg,*,light", ">4kg,*,heavy"],
+    "codes that are cut in two",
     "100,003 rules: 300,000 contradictions, 0 dead rules, 2 gaps, 0 removable, 0 merges, 0 exceptions")
+
+write_table(
+    "weight,to,outcome",
+    [*for_each_code("<=1kg,{0},new-{0}"), "<=2kg,*,post", *for_each_code("<=1kg,{0},old-{0}"), "*,*,post"])
 check_time(
-    "a removable rule over dead codes", "weight,to,outcome",
-    [*for_each_code("<=1kg,{0},new-{0}"), "<=2kg,*,post", *for_each_code("<=1kg,{0},old-{0}"), "*,*,post"],
+    "a removable rule over dead codes",
     "200,002 rules: 100,000 contradictions, 100,000 dead rules, 0 gaps, 100,001 removable, 0 merges")
-check_time(
-    "a rule that passes every heavy code", "weight,to,outcome",
+
+write_table(
+    "weight,to,outcome",
     ["<=1kg,local,post", *for_each_code("<=1kg,{0},light-{0}"), *for_each_code("<=2kg,{0},heavy-{0}"),
-     "<=1kg,*,post"],
-    "200,002 rules: 0 contradictions, 0 dead rules, 2 gaps, 1 removable, 0 merges, 200,000 exceptions")
+     "<=1kg,*,post"])
 check_time(
-    "two bands for each code", "weight,to,outcome",
-    (row for code in range(400_000) for row in [f"<=2kg,P{code},post", f"<=30kg,P{code},ground"]),
+    "a rule that passes every heavy code",
+    "200,002 rules: 0 contradictions, 0 dead rules, 2 gaps, 1 removable, 0 merges, 200,000 exceptions")
+
+write_bands("two bands", 400_000)
+check_time(
+    "two bands for each code",
     "800,000 rules: 0 contradictions, 0 dead rules, 2 gaps, 0 removable, 1 merge, 400,000 exceptions")
 
 
@@ -89,19 +100,18 @@ check_memory(
     (f"{band}g,{region},rate-{band}" for band in range(250) for region in REGIONS))
 
 
-def check_deliveries(name, rows, last_rows, commands):
+def check_deliveries(name, commands):
     """Each code's rows leave a set of all the other codes, which mustn't take a bit for each."""
-    each_code = (row.format(code) for code in range(100_000) for row in rows)
-    write_table("from,to,outcome", itertools.chain(each_code, last_rows))
+    write_deliveries(name, 100_000)
     for command in commands:
         megabytes = cost_of(command, ["table.csv"] * (2 if command == "diff" else 1)).megabytes
         print(f"{name}, {command}: {megabytes:.0f} MB of 400 MB", flush=True)
         assert megabytes <= 400, name
 
 
-check_deliveries("local deliveries", ["P{0},P{0},local"], ["*,*,post"], ["cover", "diff"])
-check_deliveries("only local deliveries", ["P{0},P{0},local"], [], ["check"])
-check_deliveries("local and outward deliveries", ["P{0},P{0},local", "P{0},*,out"], ["*,*,post"], ["check"])
+check_deliveries("local", ["cover", "diff"])
+check_deliveries("only local", ["check"])
+check_deliveries("local and outward", ["check"])
 
 
 def check_diff(name, summary):
@@ -139,7 +149,7 @@ write_table(
     "weight,from,to,outcome",
     ["9kg,DE,*,heavy", *for_each_code("<=5kg,*,a{0},depot-{0}"), "2kg..3kg,*,*,promo",
      *for_each_code("<=5kg,*,b{0},depot-{0}")])
-budget, seconds = 2 + 4 * cost_of("check").seconds, cost_of("check", ["table.csv", "--short"]).seconds
+budget, seconds = 2 + 4 * cost_of("check").seconds, cost_of("check", options=["--short"]).seconds
 print(f"short samples for 200,000 codes: {seconds:.1f} s of {budget:.1f} s", flush=True)
 expect_summary("200,002 rules: 200,000 contradictions")
 assert seconds <= budget

@@ -15,10 +15,10 @@ def write_table(header, rows, name="table.csv"):
     return count
 
 
-def cost_of(command, tables=("table.csv",)):
+def cost_of(command, tables=("table.csv",), options=()):
     """The seconds are those of all cores together, so other work on the machine doesn't count."""
     with open(f"{command}.txt", "w") as report:
-        child = subprocess.Popen([os.environ["PROGRAM"], command, *tables], stdout=report)
+        child = subprocess.Popen([os.environ["PROGRAM"], command, *tables, *options], stdout=report)
     _, status, usage = os.wait4(child.pid, 0)
     assert os.waitstatus_to_exitcode(status) in (0, 1), status
     return Cost(usage.ru_utime + usage.ru_stime, usage.ru_maxrss / 1024)
