@@ -40,15 +40,18 @@ pub fn rule_name(text: Str) -> Text {
   trimmed
 }
 
+// White space at the ends doesn't count, since it's dropped.
+pub fn hidden_in_outcome(text: Str) -> Char? { outcomes.first_hidden(unicode.trim(text)) }
+
 pub fn outcome(text: Str) -> Outcome {
-  trimmed = unicode.trim(text)
-  if outcomes.first_hidden(trimmed) is some(c) {
+  if hidden_in_outcome(text) is some(c) {
     code = "U+" + Int(c).hex(4).upper_ascii()
     fail BadInput {
       message: "the outcome has {code}, which can't be seen or passes for a plain space",
     }
   }
 
+  trimmed = unicode.trim(text)
   if trimmed.is_empty() { fail BadInput { message: "the outcome is blank" } }
   refuse_control_characters("the outcome", trimmed)
   trimmed

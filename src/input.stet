@@ -11,7 +11,7 @@ import ./table_file
 // Reads it with the plain reader.
 pub fn read_rules(name: cli.FileOrDash) -> List<Rule> {
   bytes = read_whole(name.path()) catch error { fail unread(error) }
-  table_file.parse(text_of(bytes))
+  table_file.read(bytes)
 }
 
 fn read_whole(path: Path?) -> List<u8> {
@@ -46,25 +46,6 @@ fn shown(name: cli.FileOrDash) -> Str {
 }
 
 fn unread(error: io.Error) -> BadInput { BadInput { message: "{error}" } }
-
-// Bad UTF-8 is named before other mistakes, unless there's a disguise above it. Then the earliest
-// mistake is.
-fn text_of(bytes: [u8]) -> Str {
-  bytes.utf8() else {
-    above = lines_above_bad_utf8(bytes)
-    if table_file.has_disguise(above) {
-      table_file.each_rule(above, (take _) => {})
-    }
-
-    fail BadInput { message: "the table isn't UTF-8" }
-  }
-}
-
-fn lines_above_bad_utf8(bytes: [u8]) -> Str {
-  valid = bytes[..bytes.find_invalid_utf8() else bytes.size]
-  lines = valid[..(valid.find_last('\n') else -1) + 1]
-  lines.utf8() else panic("whole lines of UTF-8 are UTF-8")
-}
 
 // A window fits a core's own cache, so the text is never all in memory.
 const window_size = 1 << 17
@@ -124,7 +105,6 @@ fn read_bytes(bytes: [u8]) -> Sheets {
     }
   }
 
-  // The plain reader says what's wrong.
-  table_file.each_rule(text_of(bytes), (take _) => {})
-  panic("the two readers accept the same tables")
+  // The two readers accept the same tables, but only the plain one can say what's wrong.
+  fail table_file.mistake_in(bytes)
 }

@@ -1,46 +1,99 @@
-// Reads a decision table from CSV.
+// Reads a decision table from CSV, and says what's wrong with a bad one.
 import csv
-import unicode
 import ./evaluator { Conditions, Rule }
 import ./fields { BadInput }
-import ./outcomes
 
 // Any other column is refused, since a misspelled one would silently drop its conditions.
 pub type Column = rule | weight | size | value | from | to | outcome | note
 
+pub fn read(bytes: [u8]) -> List<Rule> { parse(bytes.utf8() else fail mistake_in(bytes)) }
+
 pub fn parse(text: Str) -> List<Rule> {
-  var rules = List<Rule>()
-  each_rule(text, (take rule) => rules.push(rule))
+  var rules = List<Rule>(), rows = Rows.of(text)
+  while rows.next() { rules.push(rows.rule()) }
   rules
 }
 
-pub fn each_rule(text: Str, visit: fn(take Rule)) {
-  each_row(text, visit) catch csv.ParseError(error) {
-    fail BadInput { message: "line {error.line}: {error.kind.message()}" }
+// The one mistake that a bad table is refused for. That's the earliest, except that bad UTF-8 comes
+// before any other, unless there's a disguise above it.
+pub fn mistake_in(bytes: [u8]) -> BadInput {
+  if bytes.utf8() is some(text) { return earliest_mistake(text) }
+
+  above = lines_above_bad_utf8(bytes)
+  if has_disguise(above) {
+    earliest_mistake(above)
+  } else {
+    BadInput { message: "the table isn't UTF-8" }
   }
 }
 
-fn each_row(text: Str, visit: fn(take Rule)) {
+// It keeps no rules, since a large table's would take gigabytes.
+fn earliest_mistake(text: Str) -> BadInput {
+  {
+    var rows = Rows.of(text)
+    while rows.next() { _ = rows.rule() }
+  } catch mistake {
+    return mistake
+  }
+
+  panic("a table that's refused has a mistake")
+}
+
+// It looks as far as the text can be cut into rows.
+fn has_disguise(text: Str) -> Bool {
+  var rows = Rows.of(text) catch _ { return false }
+  while rows.next() catch _ { false } {
+    if rows.is_disguise() { return true }
+  }
+
+  false
+}
+
+fn lines_above_bad_utf8(bytes: [u8]) -> Str {
+  valid = bytes[..bytes.find_invalid_utf8() else bytes.size]
+  lines = valid[..(valid.find_last('\n') else -1) + 1]
+  lines.utf8() else panic("whole lines of UTF-8 are UTF-8")
+}
+
+// Goes through the rows below a table's header, apart from the blank ones.
+type Rows { reader: csv.Reader, columns: List<Column> }
+
+fn Rows.of(text: Str) -> Rows {
   var reader = csv.reader(text, ',')
-  columns = read_columns(edit reader)
-  while next_row(edit reader) {
-    if is_header(reader.row.size, at => reader.row[at].bytes) {
-      fail BadInput {
-        message: "line {reader.line}: this row is a second header, and a table can only have one",
-      }
-    }
-
-    if reader.row.size != columns.size {
-      fail csv.ParseError { line: reader.line, kind: :wrong_cell_count }
-    }
-
-    rule = parse_rule(columns, reader) catch BadInput(error) {
-      fail BadInput { message: "line {reader.line}: {error.message}" }
-    }
-
-    visit(rule)
-  }
+  columns = read_columns(edit reader) catch csv.ParseError(error) { fail malformed(error) }
+  Rows { reader, columns }
 }
+
+// Returns false if there are no more.
+fn Rows.next(edit self) -> Bool {
+  next_row(edit @reader) catch error { fail malformed(error) }
+}
+
+fn Rows.rule(self) -> Rule {
+  line = @reader.line
+  if @is_second_header() {
+    fail on_line(line, "this row is a second header, and a table can only have one")
+  }
+
+  if not @fits_header() {
+    fail malformed(csv.ParseError { line, kind: :wrong_cell_count })
+  }
+
+  parse_rule(@columns, @reader) catch error { fail on_line(line, error.message) }
+}
+
+// A disguise is a second header, or an outcome with a hidden character.
+fn Rows.is_disguise(self) -> Bool {
+  @is_second_header()
+    or (@fits_header()
+      and fields.hidden_in_outcome(cell(@columns, @reader.row, :outcome)) is not none)
+}
+
+fn Rows.is_second_header(self) -> Bool { is_header(@reader.row.size, at => @reader.row[at].bytes) }
+fn Rows.fits_header(self) -> Bool { @reader.row.size == @columns.size }
+
+fn malformed(error: csv.ParseError) -> BadInput { on_line(error.line, "{error.kind.message()}") }
+fn on_line(line: Size, message: Str) -> BadInput { BadInput { message: "line {line}: {message}" } }
 
 // Skips blank rows, of any width. Returns false if there's no other.
 fn next_row(edit reader: csv.Reader) -> Bool {
@@ -59,27 +112,8 @@ pub fn has_only_blank_rows(text: Str) -> Bool {
   not has_more
 }
 
-// A disguise is a second header, or an outcome with a hidden character. This looks for one as far
-// as the text can be cut into rows.
-pub fn has_disguise(text: Str) -> Bool {
-  var reader = csv.reader(text, ',')
-  columns = read_columns(edit reader) catch _ { return false }
-  while next_row(edit reader) catch _ { false } {
-    row = reader.row[..]
-    if is_header(row.size, at => row[at].bytes) { return true }
-    if row.size != columns.size { continue }
-    outcome = unicode.trim(cell(columns, row, :outcome))
-    if outcomes.first_hidden(outcome) is not none { return true }
-  }
-
-  false
-}
-
 // Returns the columns that the text's header names, in its order.
-pub fn header(text: Str) -> List<Column> {
-  var reader = csv.reader(text, ',')
-  read_columns(edit reader)
-}
+pub fn header(text: Str) -> List<Column> { Rows.of(text).columns }
 
 fn read_columns(edit reader: csv.Reader) -> List<Column> {
   var columns = List<Column>()
