@@ -1,8 +1,8 @@
 // The check command, which reports conflicts, dead rules and gaps, and then gives advice.
 import parallel
-import ./batches { Batch, in_batches }
+import ./batches { Batch, Weigher, batch_weight, in_batches }
 import ./conflicts { Conflicts, Findings }
-import ./coverage { Coverage, batch_weight }
+import ./coverage { Coverage }
 import ./evaluator { Conditions }
 import ./first_match { wins_nothing }
 import ./gaps { Gaps }
@@ -108,18 +108,13 @@ fn print_advice<E>(source: Table, analysis: Analysis, print: nonblocking fn([u8]
   proved require analysis.words.is_for(source)
 
   removals = analysis.removable.size
-  var starts: List<Size> = [0], weight = 0
-  for advice in 0..removals + analysis.merges.size() {
-    weight += if advice < removals { 1 } else { analysis.merges.members(advice - removals).size }
-    if weight >= 2 * batch_weight or advice == removals + analysis.merges.size() - 1 {
-      starts.push(advice + 1)
-      weight = 0
-    }
-  }
+  var weigher = Weigher.new(0, 2 * batch_weight)
+  for _ in 0..removals { weigher.add(1) }
+  for merge in 0..analysis.merges.size() { weigher.add(analysis.merges.members(merge).size) }
 
   book = Phrasebook.new(source, analysis.words)
   in_batches(
-    starts,
+    weigher.finish(),
     (),
     (start, end, take text) => {
       var solver = Solver.new(source), writer = Writer.new(book, text)

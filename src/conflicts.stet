@@ -2,7 +2,8 @@
 part proofs/conflicts
 
 import parallel
-import ./coverage { Coverage, Inquiry, part_bits }
+import ./batches { part_bits }
+import ./coverage { Coverage, Inquiry }
 import ./first_match {
   are_dead, are_live_above, can_rise, is_among, live_are_enough, overlaps_are_enough, shows_loss,
   takes_from, winner_among, wins, wins_nothing,

@@ -1,6 +1,6 @@
 // A first look at every rule, which finds the dead ones, and notes which need a closer look.
 import bitset { BitSet }
-import parallel
+import ./batches { Weigher, part_bits, survey_in_parts }
 import ./first_match {
   are_dead, are_live_above, live_are_enough, overlaps_are_enough, shows_loss, wins, wins_nothing,
 }
@@ -64,58 +64,50 @@ inline fn Overlaps.add(edit self, found: [u32]) {
 
 const overlaps_per_rule = 8
 
-// One rule's part of a report can be as long as the table. So the rules are reported in batches,
-// each with about this many rules and overlaps.
-pub const batch_weight = 2048
-
-// A job for all cores is cut into parts of 2^part_bits rules. So there are enough to go round, and
-// none is too small to be worth a thread.
-pub fn part_bits(count: Size) -> Int { max(count / 100, 64).bit_width() }
-
 pub fn Coverage.of(source: Table) -> Coverage {
   claim result.is_of(source)
 
   index = Index.of(source)
-  count = source.shapes.size
-  bits = part_bits(count)
-  bounds = List.filled_by(count.ceil_div(1 << bits) + 1, part => min(part << bits, count))
-  var is_dead = List.filled(count, false)
-  surveys = parallel.map_parts(edit is_dead, bounds, (part, edit own) => {
-    survey(source, index, bounds[part], edit own)
+  var is_dead = List.filled(source.shapes.size, false)
+  (surveys, batch_starts) = survey_in_parts(edit is_dead, (first, edit own, edit weigher) => {
+    survey(source, index, first, edit own, edit weigher)
   })
 
-  var batch_starts: List<Size> = [0]
   var rivals = BitSet.new()
   var echoed = BitSet.new()
   var above_counts = List<u32>(), overlaps = List<Overlaps>()
   prove every each in surveys { each.overlaps.is_right(source.rules()) }
   for each in take surveys {
-    batch_starts.extend(each.batch_ends)
     for rule in each.rivals { rivals.add(rule) }
     for rule in each.echoed { echoed.add(rule) }
     above_counts.extend(each.above_counts)
     overlaps.push(take each.overlaps)
   }
 
+  bits = part_bits(is_dead.size)
   Coverage { index, is_dead, rivals, echoed, batch_starts, above_counts, overlaps, part_bits: bits }
 }
 
 type Survey {
-  batch_ends: List<Size> = [],
   rivals: List<Size> = [],
   echoed: List<Size> = [],
   above_counts: List<u32> = [],
   overlaps: Overlaps,
 }
 
-simd fn survey(source: Table, index: Index, first: Size, edit is_dead: [Bool]) -> Survey {
+simd fn survey(
+  source: Table,
+  index: Index,
+  first: Size,
+  edit is_dead: [Bool],
+  edit weigher: Weigher,
+) -> Survey {
   proved require index.is_of(source)
   claim result.overlaps.is_right(source.rules())
   claim every at in 0..is_dead.size { is_dead[at] == wins_nothing(source.rules(), first + at) }
 
   var finder = Finder.new(source, index), solver = Solver.new(source), above = List<u32>()
   var found = Survey { overlaps: Overlaps { first } }
-  var weight = 0
   var room = overlaps_per_rule * is_dead.size
   end = first + is_dead.size
   var rivals = List.filled(end / 64 + 1, u64(0)), echoed = List.filled(end / 64 + 1, u64(0))
@@ -141,11 +133,7 @@ simd fn survey(source: Table, index: Index, first: Size, edit is_dead: [Bool]) -
       if ((word >> (other % 64)) & 1) == 0 { word |= u64(1) << (other % 64) }
     }
 
-    weight += 1 + above.size
-    if weight >= batch_weight or rule == end - 1 {
-      found.batch_ends.push(rule + 1)
-      weight = 0
-    }
+    weigher.add(1 + above.size)
   }
 
   (found.rivals, found.echoed) = (BitSet.of_words(rivals).list(), BitSet.of_words(echoed).list())

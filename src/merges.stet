@@ -6,10 +6,11 @@
 part proofs/merges
 
 import parallel
+import ./batches { part_bits }
 import ./buckets {
   all_dealt, are_dealt, bucket, buckets_adjoin, deal_one, has_buckets, keys_at, keys_below,
 }
-import ./coverage { Inquiry, part_bits }
+import ./coverage { Inquiry }
 import ./first_match {
   are_live_above, can_pass, can_rise, is_among, is_kept_from, is_matched, matches, outcome_from,
 }

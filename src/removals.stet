@@ -8,7 +8,8 @@ part proofs/removals
 
 import bitset { BitSet }
 import parallel
-import ./coverage { Coverage, Inquiry, part_bits }
+import ./batches { part_bits }
+import ./coverage { Coverage, Inquiry }
 import ./first_match { is_among, is_matched, matches, outcome_from, winner_among, wins }
 import ./parcels { Parcels, Point, is_taken, lists }
 import ./tables { Table }

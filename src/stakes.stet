@@ -1,7 +1,6 @@
 // A first look at every rule of two versions, which notes roughly what each wins in its own. That
 // rules out nearly every pair of an old rule and a new one, without subtracting anything for it.
-import parallel
-import ./coverage { batch_weight, part_bits }
+import ./batches { Weigher, survey_in_parts }
 import ./pairs { Finder, Index, hull_of }
 import ./parcels { Point, holders, is_taken }
 import ./shapes { Shape }
@@ -45,35 +44,31 @@ pub fn Stakes.of(compared: Versions) -> Stakes {
   claim identical(result.compared, compared)
 
   index = Index.of(compared.source)
-  count = compared.scope()
-  bits = part_bits(count)
-  bounds = List.filled_by(count.ceil_div(1 << bits) + 1, part => min(part << bits, count))
-  var by_rule = List<Stake?>.filled(count, none)
-  batch_ends = parallel.map_parts(edit by_rule, bounds, (part, edit own) => {
-    survey(compared, index, bounds[part], edit own)
+  var by_rule = List<Stake?>.filled(compared.scope(), none)
+  (_, batch_starts) = survey_in_parts(edit by_rule, (first, edit own, edit weigher) => {
+    survey(compared, index, first, edit own, edit weigher)
   })
 
-  var batch_starts: List<Size> = [0]
-  for ends in batch_ends { batch_starts.extend(ends) }
   Stakes { compared, index, by_rule, batch_starts }
 }
 
-// Sets the stakes of the rules from `first` on, and returns where their batches end.
-simd fn survey(compared: Versions, index: Index, first: Size, edit stakes: [Stake?]) -> List<Size> {
+// Sets the stakes of the rules from `first` on.
+simd fn survey(
+  compared: Versions,
+  index: Index,
+  first: Size,
+  edit stakes: [Stake?],
+  edit weigher: Weigher,
+) {
   proved require index.is_of(compared.source), first + stakes.size <= compared.scope()
   claim every at, stake in stakes { is_stake_of(stake, compared, first + at) }
 
-  var surveyor = Surveyor.new(compared, index), batch_ends = List<Size>(), weight = 0
+  var surveyor = Surveyor.new(compared, index)
   for at in 0..stakes.size {
+    var weight = 1
     stakes[at] = surveyor.stake(first + at, edit weight)
-    weight += 1
-    if weight >= batch_weight or at == stakes.size - 1 {
-      batch_ends.push(first + at + 1)
-      weight = 0
-    }
+    weigher.add(weight)
   }
-
-  batch_ends
 }
 
 // One thread's room to work in.
