@@ -354,7 +354,7 @@ pub simd fn Inquiry.shared_piece(edit self, a: Size, b: Size, count: Size) -> Sh
     }
   }
 
-  if count > search_cost + 8 * Int(@coverage.above_counts[a]) {
+  if count > search_cost + lookup_cost * Int(@coverage.above_counts[a]) {
     @find_holes_in(a, count)
   } else if @is_overlap_hidden(a, b, count) {
     return none
@@ -390,6 +390,10 @@ inline fn Inquiry.is_overlap_hidden(edit self, a: Size, b: Size, count: Size) ->
 
 // Searching the index takes about as long as going through this many rules.
 const search_cost = 256
+
+// Each rule that's found is then looked up in `above` by halving, which takes about this many
+// steps.
+const lookup_cost = 8
 
 // Sets `holes` to those of the first `count` in `above` that overlap the rule, in order.
 fn Inquiry.find_holes_in(edit self, rule: Size, count: Size) {

@@ -13,7 +13,7 @@ import ./parcels {
   is_without, pairs_decide, reordered_twice, set_at,
 }
 import ./shapes { Shape, are_proper, parcels_of }
-import ./subtraction { axis_to_halve, holes_to_compare, many }
+import ./subtraction { axis_to_halve, holes_to_compare, many_holes }
 import ./tables { Scale }
 import ./zone_pool { Pool, given_to, have_grown, sets_of }
 import ./zone_sets { SetId }
@@ -627,7 +627,7 @@ inline fn parts_without(
   proved require keys.can_cut(piece, hole), route.is_proper(sets), without.shares_zones(whole)
   claim have_grown(pools, old pools) and are_parts_of(result, piece, sets_of(pools))
   claim is_without(parcels_of_parts(result, sets_of(pools)), whole, without)
-    or (count >= many and is_partition(parcels_of_parts(result, sets_of(pools)), whole))
+    or (count >= many_holes and is_partition(parcels_of_parts(result, sets_of(pools)), whole))
 
   own = [route.from, route.to]
   if axis_to_halve(own, taken, count, edit pools) is some(axis) {

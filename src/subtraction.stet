@@ -692,7 +692,11 @@ inline fn within_reach(rules: [Shape], holes: [u32], reach: Reach) -> u64 {
   found
 }
 
-// The same, for just the holes that have a bit in `chosen`.
+// Picking a hole out by its bit costs more than testing it in a plain loop. So if more than about a
+// third of a group's 64 are wanted, they're all tested.
+const max_picked_holes = 24
+
+// The same as `within_reach`, for just the holes that have a bit in `chosen`.
 inline fn chosen_within_reach(rules: [Shape], holes: [u32], chosen: u64, reach: Reach) -> u64 {
   require holes.size <= 64
   claim every k in 0..64 {
@@ -703,7 +707,7 @@ inline fn chosen_within_reach(rules: [Shape], holes: [u32], chosen: u64, reach: 
         and reach.extent().overlaps(rules[holes[k]].extent()))
   }
 
-  if chosen.count_ones() > 24 { return chosen & within_reach(rules, holes, reach) }
+  if chosen.count_ones() > max_picked_holes { return chosen & within_reach(rules, holes, reach) }
   var found: u64 = 0, left = chosen
   while left != 0 {
     invariant every k in 0..64 { has_bit(chosen, k) or not has_bit(left, k) }
@@ -963,7 +967,11 @@ inline fn width(ranks: [Range], shape: Shape, axis: Int) -> F64 {
   F64(ranks[shape.high(axis)].high - ranks[shape.low(axis)].low) + 1.0
 }
 
-pub const many = 64
+// With fewer holes than this, it's cheap enough to take them out one by one.
+pub const many_holes = 64
+
+// A hole only nibbles at a piece that has more than this many zones for each one that it takes.
+const nibble_ratio = 64
 
 // With a rule for each of thousands of postal codes, taking the holes out one by one would go
 // through all the others each time. So such a piece is first cut into halves of its zones.
@@ -975,7 +983,7 @@ pub inline fn axis_to_halve(
 ) -> Int? {
   spec sets = sets_of(old pools)
   claim have_grown(pools, old pools) and sets_of(pools) == sets
-  claim if result is some(axis) { 0 <= axis < 2 and hole_count >= many }
+  claim if result is some(axis) { 0 <= axis < 2 and hole_count >= many_holes }
   claim if result is some(axis)
       and 0 <= axis < 2
       and (old pools)[axis].knows(own[axis])
@@ -984,13 +992,13 @@ pub inline fn axis_to_halve(
       or not sets.column(axis)[own[axis]].overlaps(sets.column(axis)[taken[axis]])
   }
 
-  if hole_count < many { return none }
+  if hole_count < many_holes { return none }
   for axis, edit pool in pools {
     proof if pool.knows(own[axis]) and pool.knows(taken[axis]) {
       counts_decide(pool.sets()[own[axis]], pool.sets()[taken[axis]])
     }
 
-    if pool.count(own[axis]) > many * pool.shared(own[axis], taken[axis]) { return axis }
+    if pool.count(own[axis]) > nibble_ratio * pool.shared(own[axis], taken[axis]) { return axis }
   }
 
   none
@@ -1111,6 +1119,14 @@ inline fn Solver.push_halves(edit self, whole: Shape, axis: Int, holes: [u32]) {
   }
 }
 
+// A marking saves work for each hole, but it has to clear a byte for each of the table's sets. This
+// many bytes take one vector store, which is about what one hole is worth.
+const max_sets_per_hole = 32
+
+// A solver's first marking in a column also lists every rule's set, and each batch has its own
+// solver. So only a piece that meets a fair share of the rules is worth that.
+const max_rules_per_hole = 64
+
 // Returns false if it isn't worth doing.
 fn Solver.mark(edit self, axis: Int, own: SetId, taken: SetId, holes: [u32]) -> Bool {
   require 0 <= axis < 2
@@ -1126,9 +1142,12 @@ fn Solver.mark(edit self, axis: Int, own: SetId, taken: SetId, holes: [u32]) -> 
   }
 
   edit pool = @pools[axis]
-  if @markings.size == max_markings or pool.given_count() > 32 * holes.size { return false }
+  if @markings.size == max_markings or pool.given_count() > max_sets_per_hole * holes.size {
+    return false
+  }
+
   if @rule_sets[axis].is_empty() {
-    if @rules.size > 64 * holes.size { return false }
+    if @rules.size > max_rules_per_hole * holes.size { return false }
     @rule_sets[axis] = @rules.map(rule => u32(rule.zones(axis)))
   }
 

@@ -1,4 +1,5 @@
-// How reports write rules, parcels and conditions.
+// Plain wording for rules, parcels and conditions, which `route` and the model in src/plain use.
+// The reports of check, cover and diff are written by `phrases`, and tested against this.
 import ./amounts
 import ./evaluator { Conditions, Parcel, Rule }
 import ./ranges

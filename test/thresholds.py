@@ -55,7 +55,8 @@ def many_sets(rng):
 
 
 def postal_codes(column):
-    """A rule for each code, with a few for many codes. [many, min_marked, is_broad, max_rows]"""
+    """A rule for each code, with a few for many codes.
+    [many_holes, nibble_ratio, min_marked, is_broad, max_rows]"""
     def rules(rng):
         codes = [f"P{n}" for n in range(1400)]
         boxes = [Box(weight=span(rng, 3, 4), **{column: only(code)}) for code in codes]

@@ -1,4 +1,5 @@
-// Box-shaped sets of parcels, with zones by number. This is the form that the analysis works on.
+// Box-shaped sets of parcels, with zones by number. Only the plain version, which is the tests'
+// model, works on these. The program's own are in src/shapes.stet.
 import bitset { BitSet }
 import ../amounts { Amount }
 import ../ranges { Range }

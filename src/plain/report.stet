@@ -1,4 +1,4 @@
-// Writes the reports of the check, cover and diff commands, a finding at a time.
+// Writes the reports that the tests expect of check, cover and diff, a finding at a time.
 import io
 import parallel
 import ./changes

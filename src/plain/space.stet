@@ -1,4 +1,4 @@
-// Numbers a table's zones, to convert between what people read and what the analysis works on.
+// Numbers a table's zones, to convert between what people read and the plain version's regions.
 import bitset { BitSet }
 import ../evaluator { Conditions, Parcel }
 import ./regions { Point, Region }

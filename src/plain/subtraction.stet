@@ -1,4 +1,5 @@
-// Subtracts many rules from a region. Every question about what a rule really covers comes here.
+// Subtracts many rules from a region, for the plain version. The tests hold src/subtraction.stet to
+// the same pieces, in the same order.
 import ./regions { Region }
 
 // Passes `visit` disjoint pieces that make up the region without the rules in `holes`, until it
@@ -62,14 +63,16 @@ fn choose_hole(piece: Region, rules: [Region], holes: [Size]) -> Size {
   best
 }
 
-const many = 64
+// These decide how a remainder is cut up, so src/subtraction.stet has the same, and explains them.
+const many_holes = 64
+const nibble_ratio = 64
 
 // With a rule for each of thousands of postal codes, taking the holes out one by one would go
 // through all the others each time. So such a piece is first cut into halves of its zones.
 fn axis_to_halve(piece: Region, hole: Region, hole_count: Size) -> Int? {
-  if hole_count < many { return none }
+  if hole_count < many_holes { return none }
   for axis, zones in piece.zones {
-    if zones.count() > many * zones.count_shared(hole.zones[axis]) { return axis }
+    if zones.count() > nibble_ratio * zones.count_shared(hole.zones[axis]) { return axis }
   }
 
   none

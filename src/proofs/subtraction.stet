@@ -225,7 +225,7 @@ spec fn Solver.has_pushed(self, earlier: Solver) -> Bool {
 
 // Only a piece with many holes may be cut in halves.
 spec fn divides(parts: [Parcels], whole: Parcels, hole: Parcels, hole_count: Int) -> Bool {
-  is_without(parts, whole, hole) or (hole_count >= many and is_partition(parts, whole))
+  is_without(parts, whole, hole) or (hole_count >= many_holes and is_partition(parts, whole))
 }
 
 spec fn has_new_marking(
