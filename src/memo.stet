@@ -1,6 +1,6 @@
 // Remembers a number for each of the texts that it has seen lately. A table's column repeats a few
 // cells many times, and this lets each be parsed once.
-import ./zone_sets { golden, mix }
+import ./hashing { golden, mix }
 
 // This many bytes can be read from the start of any text, even if it's shorter.
 pub const padding = 16

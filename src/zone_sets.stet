@@ -1,6 +1,7 @@
 // Sets of numbered zones. A large table repeats a few sets many times, so each is stored once and
 // known by its id. Two sets of one store are equal exactly when their ids are.
 import masks
+import ./hashing { golden, mix }
 import ./members { Members, none_shared, repeats_shared, shared_below, shared_in_words }
 
 pub type SetId = i32
@@ -279,15 +280,6 @@ inline fn Bits.hash(self) -> u64 {
   for end in @ends { hash = mix(hash, end) }
   hash *% golden
 }
-
-// Hashes two words into one.
-pub inline fn mix(a: u64, b: u64) -> u64 {
-  (x, y) = (a ^ golden, b ^ 0xd6e8_feb8_6659_fd93)
-  (x *% y) ^ x.mul_high(y)
-}
-
-// 2^64 over the golden ratio. The high bits of a product with it are well mixed.
-pub const golden: u64 = 0x9e37_79b9_7f4a_7c15
 
 // Takes a set's blocks in order, and gives it the one form that it's stored in.
 pub type Packer {
