@@ -29,7 +29,7 @@ fn widened(column: Zones, more: Set<Text>) -> Zones {
       for zone in column.names.size..=names.size { draft.add(zone) }
     }
 
-    _ = sets.add(draft.packed().bits())
+    _ = draft.with_bits(bits => sets.add(bits))
     draft.clear()
   }
 
@@ -143,7 +143,7 @@ fn add_set(set: ZoneSet, column: Zones, edit pool: Pool) -> SetId {
   }
 
   if set is :except(_) { draft.complement(column.names.size + 1) }
-  id = pool.add(draft.packed().bits())
+  id = draft.with_bits(bits => pool.add(bits))
   if pool.count(id) == 0 { panic("no set of zones is empty") }
   id
 }

@@ -263,7 +263,7 @@ inline fn Writer.add_zones(edit self, column: Str, names: ZoneNames, set: SetId,
     others.add_all(bits)
     others.complement(all)
     @add("not ")
-    @add_listed(names, others.packed().bits(), all - count)
+    others.with_bits(barred => @add_listed(names, barred, all - count))
   } else {
     @add_listed(names, bits, count)
   }

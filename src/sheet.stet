@@ -267,7 +267,7 @@ fn Parser.add_zones(edit self, axis: Int, text: Str) -> i32 {
     })
   })
 
-  number = listed.sets.add(@draft.packed().bits()) * 2 + i32(is_except)
+  number = @draft.with_bits(bits => listed.sets.add(bits)) * 2 + i32(is_except)
   @draft.clear()
   listed.in_rows.add(number)
   number

@@ -139,7 +139,7 @@ simd fn Zones.of(sheets: [Sheet], axis: Int) -> (Zones, List<List<SetId>>) {
     for number in listed.in_rows.iter() {
       listed.sets.bits(number / 2).each(zone => draft.add(numbers[at][zone]))
       if number % 2 == 1 { draft.complement(names.size + 1) }
-      ids[number] = sets.add(draft.packed().bits())
+      ids[number] = draft.with_bits(bits => sets.add(bits))
       draft.clear()
     }
 

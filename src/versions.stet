@@ -88,6 +88,6 @@ fn listed(set: ZoneSet) -> (ListedZones, i32) {
   (:only(names) | :except(names)) = set
   var sets = Store.new(), draft = Draft.new()
   for zone in 0..names.size { draft.add(zone) }
-  number = sets.add(draft.packed().bits()) * 2 + i32(set is :except(_))
+  number = draft.with_bits(bits => sets.add(bits)) * 2 + i32(set is :except(_))
   (ListedZones { names, sets, in_rows: BitSet.of([Size(number)]) }, number)
 }

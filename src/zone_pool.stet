@@ -4,7 +4,7 @@
 // meet again and again down a rate card, so it remembers its recent answers.
 import ./members { Members, counts_decide }
 import ./parcels { Sets }
-import ./zone_sets { Bits, Block, Draft, Packer, SetId, Store }
+import ./zone_sets { Bits, Block, Draft, Encoder, SetId, Store }
 
 // What's known of two sets: how many zones of `set` are in `other`, and which they are and which
 // they aren't. Those last are `unknown` until they're asked for.
@@ -26,7 +26,7 @@ pub type Pool {
   given: read Store,
   made: Store,
   draft: Draft,
-  packer: Packer = Packer.new(),
+  encoder: Encoder = Encoder.new(),
   answers: [Answer; answer_count],
   pub readonly era: Int = 0,  // When this changes, the ids of the sets that it made are void.
 }
@@ -218,15 +218,15 @@ simd fn Pool.part(edit self, set: SetId, other: SetId, flip: u64) -> SetId {
   claim @sets()[result].is_part(@sets()[set], @sets()[other], flip == 0)
 
   (whole, cutter) = (@made.bits_after(@given, set), @made.bits_after(@given, other))
-  @packer.start(whole.first)
+  @encoder.start(whole.first)
   var at: Int = whole.first
   while at < whole.end() {
-    invariant @packer.is_open()
-      and @packer.members().end() == at
+    invariant @encoder.is_open()
+      and @encoder.members().end() == at
       and whole.first <= at <= whole.end()
     invariant every done: Int {
       every k in 0..8 {
-        @packer.members().word(done, k)
+        @encoder.members().word(done, k)
           == if done < at {
             whole.members().word(done, k) & (cutter.members().word(done, k) ^ flip)
           } else {
@@ -239,12 +239,12 @@ simd fn Pool.part(edit self, set: SetId, other: SetId, flip: u64) -> SetId {
     var block: Block = [0; 8]
     for k in 0..8 { block[k] = own[k] & (others[k] ^ flip) }
     at = min(own_end, others_end)
-    @packer.add(block, at)
+    @encoder.add(block, at)
   }
 
-  prove @packer.members().is_part(whole.members(), cutter.members(), flip == 0)
-  @packer.finish()
-  @made.add_after(@given, @packer.bits())
+  prove @encoder.members().is_part(whole.members(), cutter.members(), flip == 0)
+  @encoder.finish()
+  @made.add_after(@given, @encoder.bits())
 }
 
 // Returns the lower half of the set's zones, and the upper, which has any odd one.
@@ -260,7 +260,7 @@ pub fn Pool.halves(edit self, set: SetId) -> (SetId, SetId) {
   }
 
   var lower = Draft.of_lowest(@bits(set), @count(set) / 2)
-  half = @add(lower.packed().bits())
+  half = lower.with_bits(bits => @add(bits))
   (half, @outside(set, half))
 }
 
@@ -279,7 +279,7 @@ pub fn Pool.union(edit self, sets: [SetId]) -> SetId {
     @draft.add_all(@made.bits_after(@given, set))
   }
 
-  id = @made.add_after(@given, @draft.packed().bits())
+  id = @draft.with_bits(bits => @made.add_after(@given, bits))
   @draft.clear()
   id
 }

@@ -33,9 +33,14 @@ fn draft_of(set: BitSet) -> Draft {
   draft
 }
 
-fn packed(set: BitSet) -> Packer {
+fn Pool.add_set(edit self, set: BitSet) -> SetId {
   var draft = draft_of(set)
-  draft.packed()
+  draft.with_bits(bits => @add(bits))
+}
+
+fn add_set(edit store: Store, set: BitSet) -> SetId {
+  var draft = draft_of(set)
+  draft.with_bits(bits => store.add(bits))
 }
 
 fn plain(bits: Bits) -> BitSet {
@@ -52,13 +57,13 @@ fn walked(bits: Bits) -> List<Size> {
 
 fn compare_with_plain(seed: u64, rounds: Size, draw: fn(edit Rng) -> BitSet) {
   var rng = random.new(seed), store = Store.new()
-  for _ in 0..rounds * 2 / 5 { _ = store.add(packed(draw(edit rng)).bits()) }
+  for _ in 0..rounds * 2 / 5 { _ = add_set(edit store, draw(edit rng)) }
 
   var pool = Pool.over(store)
   for _ in 0..rounds {
     (a, b) = (draw(edit rng), draw(edit rng))
-    first = pool.add(packed(a).bits())
-    second = pool.add(packed(b).bits())
+    first = pool.add_set(a)
+    second = pool.add_set(b)
     expect (first == second) == (a == b)
     expect pool.count(first) == a.count() and pool.lowest(first) == a.first_from(0)
     expect (zone_numbers.list() + far_numbers.list()).all(
@@ -73,12 +78,12 @@ fn compare_with_plain(seed: u64, rounds: Size, draw: fn(edit Rng) -> BitSet) {
     rest.remove_all(b)
     either.add_all(b)
     expect pool.bits(first).first_shared(pool.bits(second)) == both.first_from(0)
-    expect pool.union([first, second]) == pool.add(packed(either).bits())
+    expect pool.union([first, second]) == pool.add_set(either)
     if not a.has_any(b) { continue }
 
-    expect pool.inside(first, second) == pool.add(packed(both).bits())
+    expect pool.inside(first, second) == pool.add_set(both)
     if b.has_all(a) { continue }
-    expect pool.outside(first, second) == pool.add(packed(rest).bits())
+    expect pool.outside(first, second) == pool.add_set(rest)
   }
 }
 
@@ -95,7 +100,7 @@ test "a set of all zones but one takes the same room, however many there are" {
   sizes = [100_000, 1_000_000].map(count => {
     var store = Store.new(), draft = draft_of(BitSet.of([5000]))
     draft.complement(count)
-    expect store.count(store.add(draft.packed().bits())) == count - 1
+    expect store.count(draft.with_bits(bits => store.add(bits))) == count - 1
     store.bytes()
   })
 
@@ -108,11 +113,11 @@ test "halves and complements" (seed: u64) {
   count = each(2001, 2048, 2049, 30_000)
   var draft = draft_of(set)
   draft.complement(count)
-  expect plain(draft.packed().bits()) == set.complement(count)
+  expect draft.with_bits(plain) == set.complement(count)
 
   store = Store.new()
   var pool = Pool.over(store)
-  (lower, upper) = pool.halves(pool.add(draft.packed().bits()))
+  (lower, upper) = pool.halves(draft.with_bits(bits => pool.add(bits)))
   zones = set.complement(count).list()
   expect plain(pool.bits(lower)).list() == zones[..zones.size / 2]
   expect plain(pool.bits(upper)).list() == zones[zones.size / 2..]
@@ -120,11 +125,11 @@ test "halves and complements" (seed: u64) {
 
 test "a set that's kept has the same zones under its new id" {
   var store = Store.new()
-  given = store.add(packed(BitSet.of([1, 2, 3])).bits())
+  given = add_set(edit store, BitSet.of([1, 2, 3]))
   var pool = Pool.over(store)
-  _ = pool.shared(pool.add(packed(BitSet.of([9])).bits()), given)
+  _ = pool.shared(pool.add_set(BitSet.of([9])), given)
 
-  var ids = [given, pool.add(packed(BitSet.of([2, 3, 99])).bits())]
+  var ids = [given, pool.add_set(BitSet.of([2, 3, 99]))]
   pool.keep_only(edit ids)
   expect ids == [0, 1] and plain(pool.bits(ids[1])).list() == [2, 3, 99]
   expect pool.shared(ids[1], given) == 2

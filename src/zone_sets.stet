@@ -281,8 +281,8 @@ inline fn Bits.hash(self) -> u64 {
   hash *% golden
 }
 
-// Takes a set's blocks in order, and gives it the one form that it's stored in.
-pub type Packer {
+// Takes a set's blocks in order, and gives it the one form that it's stored in, packed or not.
+pub type Encoder {
   first: Size = 0,
   blocks: List<Block> = [],
   ends: List<u32> = [],
@@ -291,16 +291,16 @@ pub type Packer {
   claim @ends.is_empty() or are_ends(@ends, @first, @blocks.size)
 
 // It can be given more blocks.
-pub spec fn Packer.is_open(self) -> Bool { @ends.size == @blocks.size }
+pub spec fn Encoder.is_open(self) -> Bool { @ends.size == @blocks.size }
 
-pub spec fn Packer.members(self) -> Members {
+pub spec fn Encoder.members(self) -> Members {
   Members { first: @first, blocks: @blocks, ends: @ends }
 }
 
-pub fn Packer.new() -> Packer { Packer {} }
+pub fn Encoder.new() -> Encoder { Encoder {} }
 
 // Begins a set at this block.
-pub inline fn Packer.start(edit self, first: Size) {
+pub inline fn Encoder.start(edit self, first: Size) {
   claim @is_open() and @members() == Members { first, blocks: [] }
 
   @first = first
@@ -309,7 +309,7 @@ pub inline fn Packer.start(edit self, first: Size) {
 }
 
 // Repeats the block from the set's end up to this one.
-pub inline fn Packer.add(edit self, block: Block, end: Size) {
+pub inline fn Encoder.add(edit self, block: Block, end: Size) {
   spec earlier = (old self).members()
   proved require @is_open(), @members().end() < end
   claim @is_open() and @members().end() == end and every at: Int {
@@ -334,7 +334,7 @@ pub inline fn Packer.add(edit self, block: Block, end: Size) {
 const min_saving = 8
 
 // Equal sets have equal `bits` after this.
-pub inline fn Packer.finish(edit self) {
+pub inline fn Encoder.finish(edit self) {
   proved require @is_open()
   claim @members().is_same((old self).members())
 
@@ -351,7 +351,7 @@ pub inline fn Packer.finish(edit self) {
   if end - @first < min_saving * @blocks.size { @unpack() }
 }
 
-inline fn Packer.unpack(edit self) {
+inline fn Encoder.unpack(edit self) {
   spec packed = (old self).members()
   proved require @is_open(), @ends.size > 0
   claim @members().is_same(packed)
@@ -374,7 +374,7 @@ inline fn Packer.unpack(edit self) {
   @ends.clear()
 }
 
-pub inline fn Packer.bits(self) -> Bits {
+pub inline fn Encoder.bits(self) -> Bits {
   claim result.members() == @members()
 
   Bits { first: @first, blocks: @blocks, ends: @ends }
@@ -385,7 +385,7 @@ pub type Draft {
   blocks: List<Block> = [],
   start: Size = 0,
   end: Size = 0,
-  packer: Packer = Packer.new(),
+  encoder: Encoder = Encoder.new(),
 }
   claim @start <= @end <= @blocks.size
   claim every at in 0..@blocks.size { @start <= at < @end or @blocks[at] == empty_block }
@@ -500,28 +500,28 @@ pub fn Draft.complement(edit self, count: Size) {
   }
 }
 
-// The set as it's stored, which is what `bits` then returns.
-pub inline fn Draft.packed(edit self) -> edit Packer {
-  @pack()
-  @packer
+// Lends the set to `use`, in the form that it's stored in.
+pub inline fn Draft.with_bits<R: Owned>(edit self, use: fn(Bits) -> R) -> R {
+  @encode()
+  use(@encoder.bits())
 }
 
-inline fn Draft.pack(edit self) {
-  claim every zone: Int { @packer.members().has(zone) == @has(zone) }
+inline fn Draft.encode(edit self) {
+  claim every zone: Int { @encoder.members().has(zone) == @has(zone) }
 
-  @packer.start(@start)
+  @encoder.start(@start)
   for at in @start..@end {
-    invariant @packer.is_open() and @packer.members().end() == at
+    invariant @encoder.is_open() and @encoder.members().end() == at
     invariant every done: Int {
       every k in 0..8 {
-        @packer.members().word(done, k) == if @start <= done < at { @blocks[done][k] } else { 0 }
+        @encoder.members().word(done, k) == if @start <= done < at { @blocks[done][k] } else { 0 }
       }
     }
 
-    @packer.add(@blocks[at], at + 1)
+    @encoder.add(@blocks[at], at + 1)
   }
 
-  @packer.finish()
+  @encoder.finish()
 }
 
 pub fn Draft.clear(edit self) {
