@@ -1,7 +1,7 @@
 import random
 import ./plain/report as plain
-import ./test_tables { Style, TestTable }
 import ./small_world
+import ./test_tables { Style, TestTable }
 
 fn compare_with_plain(text: Str, settings: Settings) {
   both = TestTable.of(text, settings.gap_scope)

@@ -16,7 +16,7 @@ import ./shortening { ShortSample, Shortener }
 import ./strings { Buffer, Span }
 import ./tables { Table }
 import ./zone_pool { Pool, given_to, sets_of }
-import ./zone_sets { SetId, Store }
+import ./zone_store { SetId, Store }
 
 // Numbers some rules in order. `words` has a bit for each, and `counts` has how many are in the
 // words before each.

@@ -2,9 +2,9 @@ import random { Rng }
 import ./cover
 import ./evaluator { Conditions, any_parcel }
 import ./plain/report as plain
-import ./test_tables { Style, TestTable, TestVersions }
 import ./small_world
 import ./table_file
+import ./test_tables { Style, TestTable, TestVersions }
 
 fn printed(both: TestVersions, is_short: Bool = false) -> (Text, Bool) {
   var text = List<u8>()

@@ -8,8 +8,9 @@ import ./shapes { Shape, are_proper, parcels_of }
 import ./shortening { ShortSample, Shortener }
 import ./subtraction { Solver }
 import ./tables { Table, Zones, check_set }
+import ./zone_drafts { Draft }
 import ./zone_pool { Pool }
-import ./zone_sets { Draft, SetId, Store }
+import ./zone_store { SetId, Store }
 import ./zones { ZoneSet }
 
 // Returns the table's zones with those added that only the scope names, or none if there are none.

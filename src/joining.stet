@@ -1,15 +1,15 @@
 // Joins shapes that differ in just one column, and so make up a larger shape between them.
 part proofs/joining
 
-import ./hashing { golden }
 import ./buckets {
   all_dealt, are_dealt, buckets_adjoin, deal_one, keys_at, keys_below, none_is_lost, scattered,
 }
+import ./hashing { golden }
 import ./max_tree { MaxTree }
 import ./parcels { Parcels, Point, Sets, holders, set_at }
 import ./shapes { Shape, are_proper, parcels_of }
 import ./zone_pool { Pool, have_grown, sets_of }
-import ./zone_sets { SetId }
+import ./zone_store { SetId }
 
 // Rules that are joined stand where the `first` of them did, and could stand as high as `highest`.
 pub data Part { shape: Shape, first: u32 = 0, highest: u32 = 0 }

@@ -1,8 +1,8 @@
 import random
 import ./plain/joining as plain
 import ./plain/space { Space }
-import ./test_tables { TestTable }
 import ./subtraction { Solver }
+import ./test_tables { TestTable }
 
 // A part's `highest` and `first`, and the positions of the rules in it.
 type Tag { highest: Int, first: Int, members: List<Int> }

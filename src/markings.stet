@@ -3,7 +3,7 @@
 import masks
 import ./members { Members, counts_decide }
 import ./zone_pool { Pool }
-import ./zone_sets { SetId }
+import ./zone_store { SetId }
 
 pub const touches_inside: u8 = 1
 pub const touches_outside: u8 = 2

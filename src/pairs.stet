@@ -12,7 +12,7 @@ import ./parcels {
 import ./shapes { Reach, Shape, parcels_of }
 import ./subtraction { Solver }
 import ./tables { Table, Zones }
-import ./zone_sets { SetId }
+import ./zone_store { SetId }
 
 const lanes = 64
 const max_run = 64

@@ -16,7 +16,7 @@ import ./shapes { Shape, are_proper, parcels_of }
 import ./subtraction { axis_to_halve, holes_to_compare, many_holes }
 import ./tables { Scale }
 import ./zone_pool { Pool, given_to, have_grown, sets_of }
-import ./zone_sets { SetId }
+import ./zone_store { SetId }
 
 pub const max_holes = 1024
 const max_ranks = 256

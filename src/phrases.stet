@@ -5,8 +5,10 @@ import ./shapes { Shape }
 import ./shortening { ShortSample, from_column, size_column, to_column, value_column }
 import ./strings { Buffer, Short, Span, Strings, Tiny }
 import ./tables { Scale, Table, Zones }
+import ./zone_drafts { Draft }
 import ./zone_pool { Pool }
-import ./zone_sets { Bits, Draft, SetId }
+import ./zone_sets { Bits }
+import ./zone_store { SetId }
 import ./zones { unnamed }
 
 // The lowest and highest amount of each rank. `lows` has one more item, which is the amount 1.

@@ -1,5 +1,5 @@
-import ./test_tables { TestTable }
 import ./subtraction { Solver }
+import ./test_tables { TestTable }
 
 test "a set's id isn't taken for an older set's, once its pool has dropped that" {
   axis = each(0..2)

@@ -4,7 +4,7 @@
 // the highest, negated. So in all six, a smaller number makes a larger box. Lanes 6 and 7 are the
 // ids of its sets of zones, from and to. The comparisons here leave those out.
 import ./parcels { Extent, Parcels, Point, Ranks, Sets, holders, is_without, set_at }
-import ./zone_sets { SetId }
+import ./zone_store { SetId }
 
 pub data Shape { lanes: [i32; 8] }
 

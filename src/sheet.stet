@@ -10,7 +10,8 @@ import ./outcomes { Outcome }
 import ./ranges { Range }
 import ./strings { Strings }
 import ./table_file { Column }
-import ./zone_sets { Draft, Store }
+import ./zone_drafts { Draft }
+import ./zone_store { Store }
 import ./zones
 
 pub data Unreadable {}

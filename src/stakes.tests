@@ -1,8 +1,8 @@
 import random
 import ./evaluator { Parcel }
-import ./test_tables { TestVersions }
 import ./small_world
 import ./tables { Table }
+import ./test_tables { TestVersions }
 
 fn is_in_ranges(source: Table, shape: Shape, parcel: Parcel) -> Bool {
   for axis, amount in [parcel.weight, parcel.size, parcel.value] {

@@ -16,7 +16,7 @@ import ./ranges { Range }
 import ./shapes { Reach, Shape, are_outside, are_proper, outside_is_left, parcels_of, parcels_stay }
 import ./tables { Scale, Table }
 import ./zone_pool { Pool, given_to, have_grown, sets_of }
-import ./zone_sets { SetId, Store }
+import ./zone_store { SetId, Store }
 
 // How to tell which of a piece's candidates share zones with it.
 type Zoning =

@@ -9,7 +9,8 @@ import ./shapes { Shape, parcels_of }
 import ./sheet { Row, Sheet }
 import ./sheets { Sheets }
 import ./strings { Strings }
-import ./zone_sets { Draft, SetId, Store }
+import ./zone_drafts { Draft }
+import ./zone_store { SetId, Store }
 
 // Cuts a column's amounts wherever a range starts or stops. No rule can tell apart the amounts
 // between two cuts, so they share a rank. That keeps every comparison exact, and fits 32 bits

@@ -8,7 +8,8 @@ import ./sheet { LineStep, ListedZones, Sheet }
 import ./sheets { Sheets }
 import ./strings { Strings }
 import ./tables { Table }
-import ./zone_sets { Draft, Store }
+import ./zone_drafts { Draft }
+import ./zone_store { Store }
 import ./zones { ZoneSet }
 
 // `source` has the old rules, and then the new ones from `first_new` on. Its last rule is in

@@ -4,7 +4,9 @@
 // meet again and again down a rate card, so it remembers its recent answers.
 import ./members { Members, counts_decide }
 import ./parcels { Sets }
-import ./zone_sets { Bits, Block, Draft, Encoder, SetId, Store }
+import ./zone_drafts { Draft, Encoder }
+import ./zone_sets { Bits, Block }
+import ./zone_store { SetId, Store }
 
 // What's known of two sets: how many zones of `set` are in `other`, and which they are and which
 // they aren't. Those last are `unknown` until they're asked for.
