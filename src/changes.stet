@@ -16,14 +16,14 @@ pub data Winners { old_rule: Size?, new_rule: Size? }
 pub spec fn Winners.are_in(self, compared: Versions) -> Bool {
   (@old_rule is none or (@old_rule is some(rule) and rule < compared.first_new))
     and (@new_rule is none
-      or (@new_rule is some(rule) and compared.first_new <= rule < compared.scope()))
+      or (@new_rule is some(rule) and compared.first_new <= rule < compared.new_rules().end))
 }
 
 // The parcel is asked about, and goes just where these say.
 pub spec fn Winners.get(self, compared: Versions, point: Point) -> Bool {
   compared.is_asked(point)
-    and compared.winner(compared.old_rules(), point) == (@old_rule else compared.first_new)
-    and compared.winner(compared.new_rules(), point) == (@new_rule else compared.scope())
+    and compared.winner(compared.old_rules(), point) == (@old_rule else compared.old_rules().end)
+    and compared.winner(compared.new_rules(), point) == (@new_rule else compared.new_rules().end)
 }
 
 spec fn outcome_in(compared: Versions, version: Version, point: Point) -> u32? {
@@ -81,14 +81,14 @@ pub inline fn Comparison.find_suspects(edit self, rule: Size, edit found: List<W
   stake = @stakes.by_rule[rule] else return
   compared = @stakes.compared
   if rule >= compared.first_new {
-    if stake.backstop == compared.first_new {
+    if stake.backstop == compared.old_rules().end {
       found.push(Winners { old_rule: none, new_rule: rule })
     }
 
     return
   }
 
-  end = min(Int(stake.backstop) + 1, compared.scope())
+  end = min(Int(stake.backstop) + 1, compared.new_rules().end)
   @finder.overlapping(stake.hull, compared.first_new, end, edit @solver, edit @near)
   for at, heir in @near {
     invariant every winners in found { winners.are_in(compared) }
@@ -96,7 +96,8 @@ pub inline fn Comparison.find_suspects(edit self, rule: Size, edit found: List<W
       getters(found, compared, point) == Int(
         differs(compared, point)
           and compared.wins(rule, point)
-          and compared.winner(compared.new_rules(), point) < (@near.get(at) else compared.scope())
+          and compared.winner(compared.new_rules(), point)
+            < (@near.get(at) else compared.new_rules().end)
       )
     }
 
@@ -108,7 +109,9 @@ pub inline fn Comparison.find_suspects(edit self, rule: Size, edit found: List<W
     }
   }
 
-  if stake.backstop == compared.scope() { found.push(Winners { old_rule: rule, new_rule: none }) }
+  if stake.backstop == compared.new_rules().end {
+    found.push(Winners { old_rule: rule, new_rule: none })
+  }
 }
 
 // Sets the solver's pieces to the parcels of the scope that have these winners.
@@ -121,9 +124,9 @@ pub simd fn Comparison.find_pieces(edit self, winners: Winners) {
 
   compared = @stakes.compared
   shapes = compared.source.shapes[..]
-  scope = shapes[compared.scope()]
-  was = shapes[winners.old_rule else compared.scope()]
-  now = shapes[winners.new_rule else compared.scope()]
+  scope = compared.scope
+  was = if winners.old_rule is some(rule) { shapes[rule] } else { scope }
+  now = if winners.new_rule is some(rule) { shapes[rule] } else { scope }
 
   around = around_both(compared.source, around_both(compared.source, was, now), scope)
   @holes.clear()

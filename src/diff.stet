@@ -141,7 +141,7 @@ simd fn shortened(
   (compared, solver) = (comparison.stakes.compared, comparison.solver)
   source = compared.source
   shortener = Shortener { scales: source.scales, zones: source.zones }
-  var about = shortener.limited(source.shapes[compared.scope()], solver.pools)
+  var about = shortener.limited(compared.scope, solver.pools)
   for winner in [winners.old_rule, winners.new_rule] {
     if winner is some(rule) {
       about |= shortener.limited(source.shapes[rule], solver.pools)

@@ -2,7 +2,7 @@
 import ./evaluator { Conditions }
 import ./first_match { is_matched }
 import ./joining { Joiner }
-import ./parcels { Extent, Parcels, Point, Sets, holders, is_taken }
+import ./parcels { Parcels, Point, Sets, holders, is_taken }
 import ./phrases { Phrasebook, Vocabulary, Writer }
 import ./shapes { Shape, are_proper, parcels_of }
 import ./shortening { ShortSample, Shortener }
@@ -74,19 +74,12 @@ fn check_sets(sets: Store, original: Store) {
   for id in 0..original.size() { _ = check_set(sets, SetId(id)) }
 }
 
-// The ranks make up just the scope's three ranges.
-spec fn has_ranges(extent: Extent, source: Table, scope: Conditions) -> Bool {
-  source.scales[0].spans(extent.weight.low, extent.weight.high, scope.weight)
-    and source.scales[1].spans(extent.size.low, extent.size.high, scope.size)
-    and source.scales[2].spans(extent.value.low, extent.value.high, scope.value)
-}
-
 // Finds disjoint gaps, which hold every unmatched parcel that meets `scope`.
 pub fn Gaps.find(edit self, scope: Conditions) {
   spec rules = (old self).rules()
   proved require @source.can_express(scope)
   claim any asked: Parcels {
-    asked.is_proper() and has_ranges(asked.extent, @source, scope) and every point: Point {
+    asked.is_proper() and @source.has_ranges(asked.extent, scope) and every point: Point {
       holders(@solver.found(), point)
         == Int(asked.has(point) and not is_matched(rules, rules.size, point))
     }
@@ -98,15 +91,12 @@ pub fn Gaps.find(edit self, scope: Conditions) {
 
 fn Gaps.shape_of(edit self, scope: Conditions) -> Shape {
   proved require @source.can_express(scope)
-  claim result.is_proper(@solver.sets()) and has_ranges(result.extent(), @source, scope)
+  claim result.is_proper(@solver.sets()) and @source.has_ranges(result.extent(), scope)
   claim @rules() == (old self).rules()
 
-  weight = @source.scales[0].lanes(scope.weight)
-  size = @source.scales[1].lanes(scope.size)
-  value = @source.scales[2].lanes(scope.value)
   from = add_set(scope.from, @zones[0], edit @solver.pools[0])
   to = add_set(scope.to, @zones[1], edit @solver.pools[1])
-  Shape { lanes: [weight.0, size.0, value.0, weight.1, size.1, value.1, from, to] }
+  @source.shape_of(scope, from, to)
 }
 
 fn Gaps.find_within(edit self, whole: Shape) {
@@ -138,12 +128,7 @@ fn Gaps.find_within(edit self, whole: Shape) {
 fn add_set(set: ZoneSet, column: Zones, edit pool: Pool) -> SetId {
   claim pool.extends(old pool) and pool.knows(result) and not pool.sets()[result].is_empty()
 
-  var draft = Draft.new()
-  for name in set.listed() {
-    draft.add(column.names.position(name) else panic("the zones are widened"))
-  }
-
-  if set is :except(_) { draft.complement(column.names.size + 1) }
+  var draft = column.draft_of(set)
   id = draft.with_bits(bits => pool.add(bits))
   if pool.count(id) == 0 { panic("no set of zones is empty") }
   id

@@ -11,20 +11,49 @@ import ./ranges { Range }
 import ./strings { Strings }
 import ./table_file { Column }
 import ./zone_drafts { Draft }
+import ./zone_sets { Bits }
 import ./zone_store { Store }
 import ./zones
 
 pub data Unreadable {}
 
 // A rule's weight, size, value, from, to and outcome. Each is a number in its sheet's list of
-// those. For zones it's twice the id of the set that's listed, plus 1 if the rule is for all the
-// others.
+// those, or for zones, one that `ListedZones` gave.
 pub type Row = [i32; 6]
 
 const row_columns: [Column; 6] = [:weight, :size, :value, :from, :to, :outcome]
 
-// Zones are numbered in the order of their first mention. `in_rows` has the numbers that rows use.
-pub data ListedZones { names: Set<Text>, sets: Store, in_rows: BitSet }
+// One column's cells. Zones are numbered in the order of their first mention. A cell's number is
+// twice the id of the set that it lists, plus 1 if the rule is for all the others. `in_rows` has
+// the numbers that rows use.
+pub type ListedZones {
+  pub readonly names: Set<Text> = Set(),
+  pub readonly in_rows: BitSet = BitSet.new(),
+  sets: Store = Store.new(),
+}
+
+// Returns the cell's number.
+fn ListedZones.add(edit self, text: Str, edit draft: Draft) -> i32 {
+  is_except = zones.each_listed(text, name => {
+    draft.add(@names.position(name) else {
+      @names.add(zones.parse_name(name) catch _ { fail Unreadable {} })
+      @names.size - 1
+    })
+  })
+
+  number = draft.with_bits(bits => @sets.add(bits)) * 2 + i32(is_except)
+  draft.clear()
+  @in_rows.add(number)
+  number
+}
+
+// Returns the zones that a cell lists, and whether the rule is for all the others.
+pub inline fn ListedZones.cell(self, number: Int) -> (Bits, Bool) {
+  (@sets.bits(number / 2), number % 2 == 1)
+}
+
+// The cells' numbers are all below this.
+pub fn ListedZones.number_limit(self) -> Size { @sets.size() * 2 }
 
 // From this rule on, there's one on each line, starting with this line.
 pub data LineStep { rule: Size, line: Size }
@@ -36,7 +65,7 @@ pub data Sheet {
   line_steps: List<LineStep> = [],
   line_count: Size = 0,
   ranges: [List<Range>; 3] = [[], [], []],
-  zones: [ListedZones; 2],
+  zones: [ListedZones; 2] = [ListedZones {}; 2],
   outcomes: List<Outcome> = [],
 }
 
@@ -52,8 +81,7 @@ pub type Parser {
 }
 
 pub fn Parser.new(columns: [Column]) -> Parser {
-  listed = ListedZones { names: Set(), sets: Store.new(), in_rows: BitSet.new() }
-  Parser { columns, sheet: Sheet { zones: [listed, listed] }, memos: [Memo.new(); 6] }
+  Parser { columns, sheet: Sheet {}, memos: [Memo.new(); 6] }
 }
 
 // Where a cell is written, with any quotes. A column that's left out has an empty one.
@@ -244,7 +272,7 @@ fn Parser.parse_cell(edit self, k: Int, bytes: [u8], cells: [Cell; 8]) -> i32? {
   if could_be_blank_row and cells.all(each => text_of(bytes, each).is_blank()) { return none }
 
   number = match column {
-    :from | :to => @add_zones(k - 3, text)
+    :from | :to => @sheet.zones[k - 3].add(text, edit @draft)
     :outcome => @add_outcome(text)
     else => @add_range(k, text)
   }
@@ -257,21 +285,6 @@ fn Parser.add_range(edit self, axis: Int, text: Str) -> i32 {
   range = ranges.parse(Measure.all[axis], text) catch _ { fail Unreadable {} }
   @sheet.ranges[axis].push(range)
   i32(@sheet.ranges[axis].size - 1)
-}
-
-fn Parser.add_zones(edit self, axis: Int, text: Str) -> i32 {
-  edit listed = @sheet.zones[axis]
-  is_except = zones.each_listed(text, name => {
-    @draft.add(listed.names.position(name) else {
-      listed.names.add(zones.parse_name(name) catch _ { fail Unreadable {} })
-      listed.names.size - 1
-    })
-  })
-
-  number = @draft.with_bits(bits => listed.sets.add(bits)) * 2 + i32(is_except)
-  @draft.clear()
-  listed.in_rows.add(number)
-  number
 }
 
 fn Parser.add_outcome(edit self, text: Str) -> i32 {

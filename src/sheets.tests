@@ -5,8 +5,9 @@ import ./zones { ZoneSet }
 
 fn zone_set(listed: sheet.ListedZones, number: Int) -> ZoneSet {
   var names = Set<Text>()
-  listed.sets.bits(number / 2).each(zone => { names.add(listed.names.key_at(zone)) })
-  if number % 2 == 1 { :except(names) } else { :only(names) }
+  (named, is_except) = listed.cell(number)
+  named.each(zone => { names.add(listed.names.key_at(zone)) })
+  if is_except { :except(names) } else { :only(names) }
 }
 
 fn rules_of(sheets: Sheets) -> List<Rule> {

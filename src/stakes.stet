@@ -37,14 +37,14 @@ pub type Stakes {
   pub readonly by_rule: List<Stake?>,     // It's none if the rule wins nothing of the scope.
   pub readonly batch_starts: List<Size>,  // The last is the number of rules in both versions.
 }
-  claim @index.is_of(@compared.source) and @by_rule.size == @compared.scope()
+  claim @index.is_of(@compared.source) and @by_rule.size == @compared.rule_count()
   claim every rule, stake in @by_rule { is_stake_of(stake, @compared, rule) }
 
 pub fn Stakes.of(compared: Versions) -> Stakes {
   claim identical(result.compared, compared)
 
   index = Index.of(compared.source)
-  var by_rule = List<Stake?>.filled(compared.scope(), none)
+  var by_rule = List<Stake?>.filled(compared.rule_count(), none)
   (_, batch_starts) = survey_in_parts(edit by_rule, (first, edit own, edit weigher) => {
     survey(compared, index, first, edit own, edit weigher)
   })
@@ -60,7 +60,7 @@ simd fn survey(
   edit stakes: [Stake?],
   edit weigher: Weigher,
 ) {
-  proved require index.is_of(compared.source), first + stakes.size <= compared.scope()
+  proved require index.is_of(compared.source), first + stakes.size <= compared.rule_count()
   claim every at, stake in stakes { is_stake_of(stake, compared, first + at) }
 
   var surveyor = Surveyor.new(compared, index)
@@ -85,7 +85,7 @@ fn Surveyor.new(compared: Versions, index: Index) -> Surveyor {
 
 // It adds to `weight` roughly how much there could be to report.
 inline fn Surveyor.stake(edit self, rule: Size, edit weight: Int) -> Stake? {
-  proved require rule < @compared.scope()
+  proved require rule < @compared.rule_count()
   claim is_stake_of(result, @compared, rule)
 
   hull = try @hull(rule)
@@ -104,14 +104,13 @@ inline fn Surveyor.stake(edit self, rule: Size, edit weight: Int) -> Stake? {
 }
 
 inline fn Surveyor.hull(edit self, rule: Size) -> Shape? {
-  proved require rule < @compared.scope()
+  proved require rule < @compared.rule_count()
   claim match result {
     some(hull) => is_hull_of(hull, @compared, rule)
     none => every point: Point { not @compared.wins(rule, point) }
   }
 
-  shapes = @compared.source.shapes[..]
-  (shape, scope) = (shapes[rule], shapes[@compared.scope()])
+  (shape, scope) = (@compared.source.shapes[rule], @compared.scope)
   if not @solver.overlaps(shape, scope) { return none }
 
   @finder.overlapping(shape, @compared.own_version(rule).start, rule, edit @solver, edit @near)

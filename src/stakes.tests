@@ -25,7 +25,10 @@ test "a rule's stake holds all that it wins, and none of that passes its backsto
   for parcel in small_world.parcels().filter(parcel => scope.matches(parcel)) {
     was = evaluator.winner(old_rules, parcel)
     now = evaluator.winner(new_rules, parcel).map(rule => old_rules.size + rule)
-    for (winner, other) in [(was, now else quick.scope()), (now, was else quick.first_new)] {
+    for (winner, other) in [
+      (was, now else quick.new_rules().end),
+      (now, was else quick.old_rules().end),
+    ] {
       rule = winner else continue
       winners.add(rule)
       expect stakes.by_rule[rule] is some(stake)

@@ -3,7 +3,7 @@
 import parallel
 import ./amounts { Amount, max_amount }
 import ./evaluator { Conditions }
-import ./parcels { Parcels, Sets }
+import ./parcels { Extent, Parcels, Sets }
 import ./ranges { Range }
 import ./shapes { Shape, parcels_of }
 import ./sheet { Row, Sheet }
@@ -11,6 +11,7 @@ import ./sheets { Sheets }
 import ./strings { Strings }
 import ./zone_drafts { Draft }
 import ./zone_store { SetId, Store }
+import ./zones { ZoneSet }
 
 // Cuts a column's amounts wherever a range starts or stops. No rule can tell apart the amounts
 // between two cuts, so they share a rank. That keeps every comparison exact, and fits 32 bits
@@ -117,6 +118,26 @@ pub fn Scale.lanes(self, range: Range) -> (i32, i32) {
 // zones that none of them names, so those share the next number.
 pub data Zones { names: Set<Text>, sets: Store }
 
+// The column has to have all of the set's names.
+pub fn Zones.draft_of(self, set: ZoneSet) -> Draft {
+  var draft = Draft.new()
+  for name in set.listed() {
+    draft.add(@names.position(name) else panic("the column has the name"))
+  }
+
+  if set is :except(_) { draft.complement(@names.size + 1) }
+  draft
+}
+
+fn Zones.add(edit self, set: ZoneSet) -> SetId {
+  claim (old @sets).sets.is_prefix_of(@sets.sets)
+  claim 0 <= result < @sets.sets.size and not @sets.sets[result].is_empty()
+
+  var draft = @draft_of(set)
+  id = draft.with_bits(bits => @sets.add(bits))
+  check_set(@sets, id)
+}
+
 // The reader is only tested, so what the proofs need of it is checked here.
 pub inline fn check_set(sets: Store, id: SetId) -> SetId {
   claim result == id and 0 <= id < sets.sets.size and not sets.sets[id].is_empty()
@@ -126,20 +147,22 @@ pub inline fn check_set(sets: Store, id: SetId) -> SetId {
 }
 
 // Also returns, for each sheet, the ids of the sets that its rows' numbers stand for.
-simd fn Zones.of(sheets: [Sheet], axis: Int) -> (Zones, List<List<SetId>>) {
+simd fn Zones.of(sheets: [Sheet], axis: Int, more: Set<Text>) -> (Zones, List<List<SetId>>) {
   var names = Set<Text>(), sets = Store.new(), draft = Draft.new()
   numbers = sheets.map(each => each.zones[axis].names.map(name => names.position(name) else {
     names.add(name)
     names.size - 1
   }))
 
+  names.add_all(more)
   var all_ids = List<List<SetId>>()
   for at, each in sheets {
     listed = each.zones[axis]
-    var ids = List.filled(listed.sets.size() * 2, SetId(-1))
+    var ids = List.filled(listed.number_limit(), SetId(-1))
     for number in listed.in_rows.iter() {
-      listed.sets.bits(number / 2).each(zone => draft.add(numbers[at][zone]))
-      if number % 2 == 1 { draft.complement(names.size + 1) }
+      (named, is_except) = listed.cell(number)
+      named.each(zone => draft.add(numbers[at][zone]))
+      if is_except { draft.complement(names.size + 1) }
       ids[number] = draft.with_bits(bits => sets.add(bits))
       draft.clear()
     }
@@ -245,7 +268,44 @@ pub spec fn Table.can_express(self, scope: Conditions) -> Bool {
   @scales[0].fits(scope.weight) and @scales[1].fits(scope.size) and @scales[2].fits(scope.value)
 }
 
-pub fn Table.of(take sheets: Sheets, scope: Conditions) -> Table {
+// The ranks make up just the scope's three ranges.
+pub spec fn Table.has_ranges(self, extent: Extent, scope: Conditions) -> Bool {
+  @scales[0].spans(extent.weight.low, extent.weight.high, scope.weight)
+    and @scales[1].spans(extent.size.low, extent.size.high, scope.size)
+    and @scales[2].spans(extent.value.low, extent.value.high, scope.value)
+}
+
+// The scope's ranges, with these sets of zones.
+pub fn Table.shape_of(self, scope: Conditions, from: SetId, to: SetId) -> Shape {
+  proved require @can_express(scope)
+  claim result.extent().is_proper() and @has_ranges(result.extent(), scope)
+  claim result.zones(0) == from and result.zones(1) == to
+
+  weight = @scales[0].lanes(scope.weight)
+  size = @scales[1].lanes(scope.size)
+  value = @scales[2].lanes(scope.value)
+  Shape { lanes: [weight.0, size.0, value.0, weight.1, size.1, value.1, from, to] }
+}
+
+// Returns the scope's shape, and stores its sets among the rules' own. The table has to have the
+// names of its zones.
+pub fn Table.add_scope(edit self, scope: Conditions) -> Shape {
+  proved require @can_express(scope)
+  claim @shapes == old @shapes
+  claim result.is_proper(@sets()) and @has_ranges(result.extent(), scope)
+
+  from = @zones[0].add(scope.from)
+  to = @zones[1].add(scope.to)
+  @shape_of(scope, from, to)
+}
+
+// The ranks are cut for the scope's ranges too. `more_zones` has names to number after the rules'
+// own, for `from` and for `to`.
+pub fn Table.of(
+  take sheets: Sheets,
+  scope: Conditions,
+  more_zones: [Set<Text>; 2] = [Set(), Set()],
+) -> Table {
   claim result.can_express(scope)
   claim result.shapes.size == rows_before(sheets.all, sheets.all.size)
   claim every at, each in sheets.all {
@@ -257,9 +317,9 @@ pub fn Table.of(take sheets: Sheets, scope: Conditions) -> Table {
 
   all = sheets.all[..]
   ((to, to_ids), ((from, from_ids), scales, (outcome_names, outcome_ids))) = parallel.both_complete(
-    () => Zones.of(all, 1),
+    () => Zones.of(all, 1, more_zones[1]),
     () => (
-      Zones.of(all, 0),
+      Zones.of(all, 0, more_zones[0]),
       [Scale.of(all, 0, scope.weight), Scale.of(all, 1, scope.size), Scale.of(all, 2, scope.value)],
       number_outcomes(all),
     ),

@@ -14,13 +14,12 @@ test "both versions and the scope are numbered together, and rules keep their ow
   expect quick.old_rules() == Version { start: 0, end: old_rules.size }
   expect quick.new_rules() == Version { start: old_rules.size, end: rules.size }
 
-  all = rules.map(rule => rule.conditions) + [scope]
-  space = Space.of(all)
-  for at, conditions in all {
-    expect region_of(source.shapes[at], source) == space.region(conditions)
-  }
+  space = Space.of(rules.map(rule => rule.conditions) + [scope])
+  expect region_of(quick.scope, source) == space.region(scope)
 
   for at, rule in rules {
+    expect region_of(source.shapes[at], source) == space.region(rule.conditions)
+
     label = source.labels.of_rule(at)
     expect label.line == rule.line and label.names.at(label.row) == rule.name.bytes
     expect (source.outcomes[at] == source.outcomes[0]) == (rule.outcome == rules[0].outcome)
