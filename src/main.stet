@@ -14,47 +14,30 @@ import ./wording
 
 // Checks a table of shipping rules, in which the first match wins.
 type Command =
-  | check(table: cli.FileOrDash, CheckOptions)   // report problems, with a sample parcel for each
+  // report problems, with a sample parcel for each
+  | check(table: cli.FileOrDash, CheckOptions, FindingOptions)
   | cover(table: cli.FileOrDash)                 // list the parcels that each rule really wins
   | route(table: cli.FileOrDash, ParcelOptions)  // show which rules match one parcel
   // list the parcels whose outcome differs between two versions of a table
-  | diff(old_table: cli.FileOrDash, new_table: cli.FileOrDash, DiffOptions)
+  | diff(old_table: cli.FileOrDash, new_table: cli.FileOrDash, FindingOptions)
 
 Command is cli.Cli
 
 data CheckOptions {
   exceptions: Bool,  // also list each narrow rule that overrides a wider one
-  short: Bool,       // leave out of each sample the options that its finding isn't about
-  weight: Text?,     // look for gaps only among these weights, such as 1g..30kg
-  size: Text?,       // and these sizes
-  value: Text?,      // and these values
-  from: Text?,       // and parcels from these zones, such as US,CA
-  to: Text?,         // and parcels to these zones
 }
 
-CheckOptions is cli.Cli {
-  weight as "--weight RANGE",
-  size as "--size RANGE",
-  value as "--value RANGE",
-  from as "--from ZONES",
-  to as "--to ZONES"
-}
-
-fn CheckOptions.settings(self) -> check.Settings {
-  gap_scope = read_scope(@weight, @size, @value, @from, @to)
-  check.Settings { lists_exceptions: @exceptions, gap_scope, is_short: @short }
-}
-
-data DiffOptions {
+// `check` and `diff` both take these.
+data FindingOptions {
   short: Bool,    // leave out of each sample the options that its finding isn't about
-  weight: Text?,  // compare only parcels of these weights, such as 1g..30kg
+  weight: Text?,  // look for gaps only among these weights, such as 1g..30kg
   size: Text?,    // and these sizes
   value: Text?,   // and these values
-  from: Text?,    // and from these zones, such as US,CA
-  to: Text?,      // and to these zones
+  from: Text?,    // and parcels from these zones, such as US,CA
+  to: Text?,      // and parcels to these zones
 }
 
-DiffOptions is cli.Cli {
+FindingOptions is cli.Cli {
   weight as "--weight RANGE",
   size as "--size RANGE",
   value as "--value RANGE",
@@ -62,15 +45,21 @@ DiffOptions is cli.Cli {
   to as "--to ZONES"
 }
 
-fn DiffOptions.scope(self) -> Conditions { read_scope(@weight, @size, @value, @from, @to) }
+// A field has only one comment for its help, so those above are `check`'s. In `diff`'s help, the
+// second of each pair takes the place of the first.
+const diff_wording: List<(Text, Text)> = [
+  ("look for gaps only among these", "compare only parcels of these"),
+  ("and parcels from", "and from"),
+  ("and parcels to", "and to"),
+]
 
-fn read_scope(weight: Text?, size: Text?, value: Text?, from: Text?, to: Text?) -> Conditions {
+fn FindingOptions.scope(self) -> Conditions {
   Conditions {
-    weight: fields.range("--weight", :weight, weight else "*"),
-    size: fields.range("--size", :size, size else "*"),
-    value: fields.range("--value", :value, value else "*"),
-    from: fields.zone_set("--from", from else "*"),
-    to: fields.zone_set("--to", to else "*"),
+    weight: fields.range("--weight", :weight, @weight else "*"),
+    size: fields.range("--size", :size, @size else "*"),
+    value: fields.range("--value", :value, @value else "*"),
+    from: fields.zone_set("--from", @from else "*"),
+    to: fields.zone_set("--to", @to else "*"),
   }
 }
 
@@ -137,9 +126,14 @@ fn print_now(text: [u8]) {
 // Returns false if it found a problem or a difference.
 fn run(command: Command, print: fn([u8]) fails io.Error) -> Bool {
   match command {
-    :check(file, options) => {
+    :check(file, own, options) => {
       sheets = input.read_sheets(file)
-      settings = options.settings()
+      settings = check.Settings {
+        lists_exceptions: own.exceptions,
+        gap_scope: options.scope(),
+        is_short: options.short,
+      }
+
       check.report(Table.of(sheets, settings.gap_scope), settings, print_now)
     }
     :cover(file) => {
@@ -160,9 +154,21 @@ fn run(command: Command, print: fn([u8]) fails io.Error) -> Bool {
   }
 }
 
+// Prints the help or what's wrong with the command line, and returns the exit code.
+fn report_usage(error: cli.Error) -> u8 {
+  if error.reason is not :help or error.command != "diff" { return cli.report(error) }
+  for line in error.help {
+    var text = "{line}"
+    for (for_check, for_diff) in diff_wording { text = text.replace(for_check, for_diff) }
+    Console.print(text)
+  }
+
+  0
+}
+
 fn main() -> u8 {
-  command = cli.read<Command>("shipcheck", reject_repeats: true) catch error {
-    return cli.report(error)
+  command = cli.read<Command>("shipcheck", reject_repeats: true, prints_help: false) catch error {
+    return report_usage(error)
   }
 
   var is_fine = true
