@@ -9,6 +9,7 @@ import ./gaps { Gaps }
 import ./merges { Merges }
 import ./phrases { Phrasebook, Vocabulary, Writer }
 import ./removals
+import ./samples { Sampler }
 import ./subtraction { Solver }
 import ./tables { Table }
 
@@ -33,15 +34,17 @@ pub fn report<E>(source: Table, settings: Settings, print: nonblocking fn([u8]) 
 
   // The search for gaps can't be divided, so it has a core to itself while the rest is done.
   widened = gaps.widened_zones(source, settings.gap_scope)
-  var found = Gaps.new(source, if widened is some(zones) { zones[..] } else { source.zones[..] })
+  gap_zones = if widened is some(zones) { zones[..] } else { source.zones[..] }
+  var found = Gaps.new(source, gap_zones)
   (analysis, _) = parallel.both_complete(
     () => print_conflicts(source, settings, print),
     () => found.find(settings.gap_scope),
   )
 
+  sampler = Sampler.new(source, gap_zones, settings.is_short)
   match widened {
-    some(zones) => found.report(Vocabulary.of(source, zones), settings.is_short, print)
-    none => found.report(analysis.words, settings.is_short, print)
+    some(zones) => found.report(Vocabulary.of(source, zones), sampler, print)
+    none => found.report(analysis.words, sampler, print)
   }
 
   print_advice(source, analysis, print)
@@ -67,7 +70,7 @@ fn print_conflicts<E>(
     coverage,
     is_removable,
     settings.lists_exceptions,
-    settings.is_short,
+    Sampler.new(source, source.zones, settings.is_short),
   )
 
   var total = Findings {}

@@ -11,8 +11,8 @@ import ./first_match {
 import ./merges
 import ./parcels { Parcels, Point, Sets, lists }
 import ./phrases { Phrasebook, Writer }
+import ./samples { Sample, Sampler, every_column, smallest_in, smallest_parcel }
 import ./shapes { Shape }
-import ./shortening { ShortSample, Shortener }
 import ./strings { Buffer, Span }
 import ./tables { Table }
 import ./zone_pool { Pool, given_to, sets_of }
@@ -142,9 +142,9 @@ inline fn keep_set(given: Store, edit kept: Store, pool: Pool, id: SetId) -> Set
 }
 
 // A winner meets the same zones on row after row of a rate card, so this much is worked out once.
-// `foothold` has those zones in place of its own, and `from` and `to` are the first that are in
+// `foothold` has those zones in place of its own, and `zones` are the first two that are in
 // both. The texts are the winner's, and the end of a sample's line.
-type Meeting { foothold: Shape, winner: Int, zones: (Int, Int)?, title: Span, route: Span }
+type Meeting { foothold: Shape, winner: Int, zones: [Int; 2]?, title: Span, route: Span }
 
 const no_meeting = Meeting {
   foothold: Shape { lanes: [0; 8] },
@@ -188,8 +188,8 @@ simd fn Meetings.add(
   writer.add(" beats ")
   meeting.title = writer.out.move_to(start, edit @texts)
   if (from, to) is (some(origin), some(destination)) {
-    meeting.zones = (origin, destination)
-    writer.add_sample_zones(origin, destination)
+    meeting.zones = [origin, destination]
+    writer.add_sample_zones([origin, destination], every_column)
     meeting.route = writer.out.move_to(start, edit @texts)
   }
 }
@@ -211,36 +211,19 @@ inline fn FootholdPart.first_shared(
   @sets[axis].bits_after(given, foothold.zones(axis)).first_shared(given.bits(loser.zones(axis)))
 }
 
-// The smallest parcel in a shape's ranges and these two zones.
-type Sample { ranges: Shape, from: Int, to: Int }
-
-// Whichever parcel is picked from its ranges, the winner gets it, and the loser matches it.
-spec fn Sample.shows(self, rules: [Parcels], winner: Int, loser: Int) -> Bool {
-  @ranges.extent().is_proper() and every point: Point {
-    if @ranges.extent().has(point) and point.zones == [@from, @to] {
-      shows_loss(rules, winner, loser, point)
-    }
-  }
-}
-
 // Returns a parcel of the loser's that `inquiry.above[at]` really wins, if there is one.
-simd fn find_sample(edit inquiry: Inquiry, at: Size, loser: Size) -> Sample? {
+simd fn find_lost_parcel(edit inquiry: Inquiry, at: Size, loser: Size) -> Point? {
   spec rules = (old inquiry.source).rules()
   proved require are_live_above(inquiry.above, rules, inquiry.coverage.is_dead, loser),
     at < inquiry.above.size
   claim match result {
-    some(sample) => sample.shows(rules, inquiry.above[at], loser)
+    some(parcel) => shows_loss(rules, inquiry.above[at], loser, parcel)
     none => not takes_from(rules, inquiry.above[at], loser)
   }
 
   proof live_are_enough(inquiry.above, rules, inquiry.coverage.is_dead, loser, at)
   piece = try inquiry.shared_piece(inquiry.above[at], loser, at)
-  pools = inquiry.solver.pools
-  Sample {
-    ranges: piece,
-    from: pools[0].lowest(piece.zones(0)),
-    to: pools[1].lowest(piece.zones(1)),
-  }
+  smallest_in(piece, inquiry.solver.pools)
 }
 
 // What's known before any conflict is reported.
@@ -250,7 +233,7 @@ pub type Conflicts {
   footholds: Footholds,
   pub readonly is_removable: [Bool],
   lists_exceptions: Bool,
-  is_short: Bool,
+  sampler: Sampler,
 }
   claim @coverage.is_of(@book.source) and @footholds.is_of(@book.source)
   claim is_among(@coverage.is_dead, @is_removable)
@@ -261,14 +244,14 @@ pub fn Conflicts.new(
   coverage: Coverage,
   is_removable: [Bool],
   lists_exceptions: Bool,
-  is_short: Bool,
+  sampler: Sampler,
 ) -> Conflicts {
   proved require coverage.is_of(book.source)
   proved require is_among(coverage.is_dead, is_removable),
     is_removable.size == book.source.shapes.size
 
   footholds = Footholds.of(book.source, coverage)
-  Conflicts { book, coverage, footholds, is_removable, lists_exceptions, is_short }
+  Conflicts { book, coverage, footholds, is_removable, lists_exceptions, sampler }
 }
 
 // There's a highest place for each rule, which is the highest position that it can move up to
@@ -361,7 +344,7 @@ inline fn Conflicts.write_losses(
   source = inquiry.source
   (shape, is_dead) = (source.shapes[loser].loaded(), inquiry.coverage.is_dead[loser])
   (reach, outcome) = (shape.reach(), source.outcomes[loser])
-  var after_last: Size = 0, title = Span {}, hiders = List<u32>(), first_sample: Sample? = none
+  var after_last: Size = 0, title = Span {}, hiders = List<u32>(), first_parcel: Point? = none
   spec above = inquiry.above
   spec var next = 0
   for at in 0..inquiry.above.size {
@@ -374,8 +357,8 @@ inline fn Conflicts.write_losses(
     invariant findings.exceptions
       == old findings.exceptions + count_losses(table, loser, next, true)
     invariant not is_dead or are_hiders(hiders, rules, loser, next)
-    invariant match first_sample {
-      some(sample) => hiders.size > 0 and sample.shows(rules, hiders[0], loser)
+    invariant match first_parcel {
+      some(parcel) => hiders.size > 0 and shows_loss(rules, hiders[0], loser, parcel)
       none => hiders.is_empty()
     }
 
@@ -404,22 +387,16 @@ inline fn Conflicts.write_losses(
     prove meeting.is_right(table)
       and meeting.winner == winner
       and meeting.foothold.has_zones_of(shape)
-    is_at_foothold = meeting.zones is not none and reach.overlaps(meeting.foothold)
-    sample = match meeting.zones {
-      some((from, to)) if is_at_foothold => Sample {
-        ranges: meeting.foothold.within_ranges(shape),
-        from,
-        to,
-      }
-      else => find_sample(edit inquiry, at, loser) else continue
+    parcel = match meeting.zones {
+      some(zones) if reach.overlaps(meeting.foothold) =>
+        smallest_parcel(meeting.foothold.within_ranges(shape), zones)
+      else => find_lost_parcel(edit inquiry, at, loser) else continue
     }
 
-    // Wherever the sample came from, the winner gets it and the loser matches it.
-    prove sample.shows(rules, winner, loser)
-    proof sample_is_witness(sample, rules, winner, loser)
+    prove shows_loss(rules, winner, loser, parcel)
     if is_dead {
       hiders.push(winner)
-      first_sample = first_sample else sample
+      first_parcel = first_parcel else parcel
     }
 
     if agrees { continue }
@@ -445,94 +422,73 @@ inline fn Conflicts.write_losses(
       writer.out.repeat(title)
     }
 
-    if @is_short {
-      writer.add_short_sample(sample.shortened([winner], loser, edit inquiry))
-    } else {
-      meetings.write_sample(sample, meeting, is_at_foothold, edit writer, proof_only(loser))
-    }
+    sample = @sample(parcel, [winner], loser, edit inquiry)
+    meetings.write_sample(sample, meeting, edit writer, proof_only(loser))
   }
 
   prove every other in next..loser { not takes_from(rules, other, loser) }
   proof no_losses(table, loser, next, loser)
   if is_dead {
-    sample = first_sample else panic("some rule wins a dead rule's parcels")
-    write_dead(edit inquiry, edit writer, loser, hiders, sample, @is_short)
+    parcel = first_parcel else panic("some rule wins a dead rule's parcels")
+    write_dead(loser, hiders, @sample(parcel, hiders, loser, edit inquiry), edit writer)
   }
 
   after_last
 }
 
-// Only a sample that shows its conflict can be written. If it's at the foothold, the meeting has
-// the text for its zones.
+// The finding names these winners and the loser, and its sample goes to the first of them.
+inline fn Conflicts.sample(
+  self,
+  whole: Point,
+  winners: [u32],
+  loser: Size,
+  edit inquiry: Inquiry,
+) -> Sample {
+  spec rules = (old inquiry.source).rules()
+  proved require winners.size > 0, shows_loss(rules, winners[0], loser, whole)
+  claim shows_loss(rules, winners[0], loser, result.parcel)
+
+  shapes = inquiry.source.shapes[..]
+  var about = @sampler.columns_for(shapes[loser], inquiry.solver.pools)
+  for winner in winners {
+    about |= @sampler.columns_for(shapes[winner], inquiry.solver.pools)
+  }
+
+  @sampler.sample(whole, about, parcel => inquiry.is_lost(parcel, winners[0], loser))
+}
+
+// Only a sample that shows its conflict can be written. The meeting usually has the text for its
+// zones.
 inline fn Meetings.write_sample(
   self,
   sample: Sample,
   meeting: Meeting,
-  is_at_foothold: Bool,
   edit writer: Writer,
   loser: ProofOnly<Int>,
 ) {
-  proved require sample.shows(writer.book.source.rules(), meeting.winner, loser)
-  proved require @has_route(meeting, writer.book),
-    not is_at_foothold or meeting.zones == (sample.from, sample.to)
-  claim writer.has_added(
-    old writer,
-    writer.book.sample_amounts(sample.ranges) + writer.book.sample_zones(sample.from, sample.to),
-  )
+  proved require shows_loss(writer.book.source.rules(), meeting.winner, loser, sample.parcel)
+  proved require @has_route(meeting, writer.book)
+  claim writer.has_added(old writer, writer.book.sample_line(sample))
 
-  writer.add_sample_amounts(sample.ranges)
-  if is_at_foothold {
+  writer.add_sample_amounts(sample)
+  if sample.kept == every_column and meeting.zones == sample.parcel.zones {
     writer.out.add_span(@texts, meeting.route)
   } else {
-    writer.add_sample_zones(sample.from, sample.to)
+    writer.add_sample_zones(sample.parcel.zones, sample.kept)
   }
 }
 
 // The sample goes to the first of the rules that are listed.
-fn write_dead(
-  edit inquiry: Inquiry,
-  edit writer: Writer,
-  dead: Size,
-  hiders: [u32],
-  sample: Sample,
-  is_short: Bool,
-) {
+fn write_dead(dead: Size, hiders: [u32], sample: Sample, edit writer: Writer) {
   from constants
   spec rules = (old writer.book).source.rules()
-  proved require identical(writer.book.source, inquiry.source)
   proved require wins_nothing(rules, dead), are_hiders(hiders, rules, dead, dead)
-  proved require hiders.size > 0, sample.shows(rules, hiders[0], dead)
+  proved require hiders.size > 0, shows_loss(rules, hiders[0], dead, sample.parcel)
 
   writer.add("dead: ")
   writer.add_rule(dead)
   writer.add(" is hidden by ")
   writer.add_names(hiders)
   writer.add("\n")
-  if is_short {
-    writer.add_short_sample(sample.shortened(hiders, dead, edit inquiry))
-  } else {
-    writer.add_sample(sample.ranges, sample.from, sample.to)
-  }
-}
-
-// The finding names these winners and the loser, and its sample goes to the first of them.
-simd fn Sample.shortened(self, winners: [u32], loser: Size, edit inquiry: Inquiry) -> ShortSample {
-  spec rules = (old inquiry.source).rules()
-  proved require winners.size > 0, @shows(rules, winners[0], loser)
-  claim shows_loss(rules, winners[0], loser, result.parcel)
-
-  source = inquiry.source
-  shortener = Shortener { scales: source.scales, zones: source.zones }
-  var about = shortener.limited(source.shapes[loser], inquiry.solver.pools)
-  for winner in winners {
-    about |= shortener.limited(source.shapes[winner], inquiry.solver.pools)
-  }
-
-  shortener.shorten(
-    @ranges,
-    @from,
-    @to,
-    about,
-    parcel => inquiry.is_lost(parcel, winners[0], loser),
-  )
+  writer.add_sample(sample)
 }

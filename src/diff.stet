@@ -3,8 +3,8 @@ import ./batches { Batch, in_batches }
 import ./changes { Comparison, Winners, differs, getters, reported_under }
 import ./parcels { Parcels, Point, holders }
 import ./phrases { Phrasebook, Vocabulary, Writer }
-import ./shapes { Shape, are_proper }
-import ./shortening { ShortSample, Shortener }
+import ./samples { Sample, Sampler, smallest_in }
+import ./shapes { are_proper }
 import ./stakes { Stakes }
 import ./versions { Versions }
 
@@ -18,13 +18,14 @@ pub fn report<E>(compared: Versions, is_short: Bool, print: nonblocking fn([u8])
   stakes = Stakes.of(compared)
   words = Vocabulary.of(compared.source, compared.source.zones)
   book = Phrasebook.new(compared.source, words)
+  sampler = Sampler.new(compared.source, compared.source.zones, is_short)
   var totals = Totals {}
   in_batches(
     stakes.batch_starts,
     Totals {},
     (start, end, take text) => {
       var writer = Writer.new(book, text)
-      findings = write_rules(stakes, start, end, is_short, edit writer)
+      findings = write_rules(stakes, start, end, sampler, edit writer)
       Batch { text: take writer.out, findings: findings.totals }
     },
     batch => {
@@ -43,7 +44,7 @@ simd fn write_rules(
   stakes: Stakes,
   start: Size,
   end: Size,
-  is_short: Bool,
+  sampler: Sampler,
   edit writer: Writer,
 ) -> Findings {
   spec compared = stakes.compared
@@ -72,7 +73,7 @@ simd fn write_rules(
 
       comparison.find_pieces(winners)
       if comparison.solver.pieces.is_empty() { continue }
-      write_finding(comparison, winners, is_short, edit writer, edit findings)
+      write_finding(comparison, winners, sampler, edit writer, edit findings)
     }
   }
 
@@ -83,7 +84,7 @@ simd fn write_rules(
 inline fn write_finding(
   comparison: Comparison,
   winners: Winners,
-  is_short: Bool,
+  sampler: Sampler,
   edit writer: Writer,
   edit findings: Findings,
 ) {
@@ -102,55 +103,30 @@ inline fn write_finding(
   }
 
   findings.pieces = proof_only(findings.pieces + found)
-  first = pieces[0]
-  (from, to) = (pools[0].lowest(first.zones(0)), pools[1].lowest(first.zones(1)))
-
-  // Whichever parcel is picked from the sample's ranges, it goes there too.
-  prove first.extent().is_proper() and every point: Point {
-    if first.extent().has(point) and point.zones == [from, to] {
-      found[0].has(point) and holders(found, point) > 0 and winners.get(compared, point)
-    }
-  }
-
-  if is_short {
-    writer.add_short_sample(shortened(comparison, winners, first, from, to))
-  } else {
-    writer.add_sample(first, from, to)
-  }
+  writer.add_sample(sample_of(comparison, winners, sampler))
 }
 
-// The solver has the finding's pieces, and the sample has to stay in one of them.
-simd fn shortened(
-  comparison: Comparison,
-  winners: Winners,
-  ranges: Shape,
-  from: Int,
-  to: Int,
-) -> ShortSample {
+// The solver has the finding's pieces. The sample starts in the first, and has to stay in one.
+inline fn sample_of(comparison: Comparison, winners: Winners, sampler: Sampler) -> Sample {
   spec both = comparison.stakes.compared
+  proved require are_proper(comparison.solver.pieces, comparison.solver.sets())
   proved require every point: Point {
     holders(comparison.solver.found(), point) == Int(winners.get(both, point))
-  }
-
-  proved require ranges.extent().is_proper() and every point: Point {
-    if ranges.extent().has(point) and point.zones == [from, to] { winners.get(both, point) }
   }
 
   claim winners.get(both, result.parcel)
 
   (compared, solver) = (comparison.stakes.compared, comparison.solver)
-  source = compared.source
-  shortener = Shortener { scales: source.scales, zones: source.zones }
-  var about = shortener.limited(compared.scope, solver.pools)
+  var about = sampler.columns_for(compared.scope, solver.pools)
   for winner in [winners.old_rule, winners.new_rule] {
     if winner is some(rule) {
-      about |= shortener.limited(source.shapes[rule], solver.pools)
+      about |= sampler.columns_for(compared.source.shapes[rule], solver.pools)
     }
   }
 
-  shortener.shorten(ranges, from, to, about, parcel => {
-    solver.pieces.any(piece => solver.has(piece, parcel))
-  })
+  whole = smallest_in(solver.pieces[0], solver.pools)
+  prove solver.found()[0].has(whole) and holders(solver.found(), whole) > 0
+  sampler.sample(whole, about, parcel => solver.pieces.any(piece => solver.has(piece, parcel)))
 }
 
 inline fn write_title(winners: Winners, edit writer: Writer, edit totals: Totals) {

@@ -4,8 +4,8 @@ import ./first_match { is_matched }
 import ./joining { Joiner }
 import ./parcels { Parcels, Point, Sets, holders, is_taken }
 import ./phrases { Phrasebook, Vocabulary, Writer }
+import ./samples { Sample, Sampler, smallest_in }
 import ./shapes { Shape, are_proper, parcels_of }
-import ./shortening { ShortSample, Shortener }
 import ./subtraction { Solver }
 import ./tables { Table, Zones, check_set }
 import ./zone_drafts { Draft }
@@ -138,62 +138,43 @@ pub fn Gaps.count(self) -> Size { @solver.pieces.size }
 
 const gaps_in_batch = 512
 
-// The words have the names of this search's zones.
+// The words and the sampler have this search's zones.
 pub fn Gaps.report<E>(
   self,
   words: Vocabulary,
-  is_short: Bool,
+  sampler: Sampler,
   print: nonblocking fn([u8]) fails E,
 ) {
   proved require words.is_for(@source)
 
   var writer = Writer.new(Phrasebook.new(@source, words))
   for start in 0..@count() by gaps_in_batch {
-    @write_gaps(start, min(start + gaps_in_batch, @count()), is_short, edit writer)
+    @write_gaps(start, min(start + gaps_in_batch, @count()), sampler, edit writer)
     print(writer.out.text())
     writer.out.clear()
   }
 }
 
-fn Gaps.write_gaps(self, start: Size, end: Size, is_short: Bool, edit writer: Writer) {
+fn Gaps.write_gaps(self, start: Size, end: Size, sampler: Sampler, edit writer: Writer) {
   claim identical(writer.book, old writer.book)
 
   proof unfold has_only_gaps(@solver)
-  pools = @solver.pools
   for gap in @solver.pieces[start..end] {
     writer.add("gap: no rule matches ")
-    writer.add_conditions(gap, pools)
+    writer.add_conditions(gap, @solver.pools)
     writer.add("\n")
-    (from, to) = (pools[0].lowest(gap.zones(0)), pools[1].lowest(gap.zones(1)))
-    if is_short {
-      writer.add_short_sample(@shortened(gap, from, to))
-    } else {
-      @write_sample(gap, from, to, edit writer)
-    }
+    writer.add_sample(@sample(gap, sampler))
   }
 }
 
-// Only a sample that no rule matches can be written.
-inline fn Gaps.write_sample(self, ranges: Shape, from: Int, to: Int, edit writer: Writer) {
-  proved require ranges.extent().is_proper() and every point: Point {
-    if ranges.extent().has(point) and point.zones == [from, to] {
-      not is_matched(@rules(), @rules().size, point)
+inline fn Gaps.sample(self, gap: Shape, sampler: Sampler) -> Sample {
+  proved require gap.is_proper(@solver.sets()),
+    every point: Point {
+      if gap.parcels(@solver.sets()).has(point) { not is_matched(@rules(), @rules().size, point) }
     }
-  }
-
-  writer.add_sample(ranges, from, to)
-}
-
-fn Gaps.shortened(self, gap: Shape, from: Int, to: Int) -> ShortSample {
-  spec parcels = gap.parcels(@solver.sets())
-  proved require parcels.is_proper(), parcels.from.has(from), parcels.to.has(to)
-  proved require every point: Point {
-    if parcels.has(point) { not is_matched(@rules(), @rules().size, point) }
-  }
 
   claim not is_matched(@rules(), @rules().size, result.parcel)
 
-  shortener = Shortener { scales: @source.scales, zones: @zones }
-  about = shortener.limited(gap, @solver.pools)
-  shortener.shorten(gap, from, to, about, parcel => @solver.has(gap, parcel))
+  about = sampler.columns_for(gap, @solver.pools)
+  sampler.sample(smallest_in(gap, @solver.pools), about, parcel => @solver.has(gap, parcel))
 }

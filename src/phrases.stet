@@ -1,8 +1,8 @@
 // Writes a numbered table's rules and shapes for a report, in the same words as `wording`.
 import ./amounts { Amount, Measure, is_word, max_amount, spells }
 import ./ranges { Range, forms_mean, means }
+import ./samples { Columns, Sample, from_column, size_column, to_column, value_column }
 import ./shapes { Shape }
-import ./shortening { ShortSample, from_column, size_column, to_column, value_column }
 import ./strings { Buffer, Short, Span, Strings, Tiny }
 import ./tables { Scale, Table, Zones }
 import ./zone_drafts { Draft }
@@ -11,31 +11,24 @@ import ./zone_sets { Bits }
 import ./zone_store { SetId }
 import ./zones { unnamed }
 
-// The lowest and highest amount of each rank. `lows` has one more item, which is the amount 1.
+// The lowest and highest amount of each rank.
 type Amounts { lows: List<Short>, highs: List<Short> }
 
 spec fn Amounts.are_for(self, measure: Measure, scale: Scale) -> Bool {
   count = scale.ranks.size
-  @lows.size == count + 1
-    and @highs.size == count
-    and spells(measure, @lows[count].text(), 1)
-    and every rank, range in scale.ranks {
-      spells(measure, @lows[rank].text(), range.low)
-        and spells(measure, @highs[rank].text(), range.high)
-        and is_word(@lows[rank].text())
-        and is_word(@highs[rank].text())
-    }
+  @lows.size == count and @highs.size == count and every rank, range in scale.ranks {
+    spells(measure, @lows[rank].text(), range.low)
+      and spells(measure, @highs[rank].text(), range.high)
+      and is_word(@lows[rank].text())
+      and is_word(@highs[rank].text())
+  }
 }
 
 fn Amounts.of(measure: Measure, scale: Scale) -> Amounts {
   claim result.are_for(measure, scale)
 
-  count = scale.ranks.size
   Amounts {
-    lows: List.filled_by(
-      count + 1,
-      rank => short_amount(measure, if rank < count { scale.ranks[rank].low } else { 1 }),
-    ),
+    lows: scale.ranks.map(range => short_amount(measure, range.low)),
     highs: scale.ranks.map(range => short_amount(measure, range.high)),
   }
 }
@@ -291,129 +284,84 @@ pub spec fn measure_of(axis: Int) -> Measure {
   if axis == 0 { :weight } else if axis == 1 { :size } else { :value }
 }
 
-// The text for one of a sample's amounts. It spells an amount whose rank is one of the shape's.
-spec fn Phrasebook.sample_amount(self, axis: Int, shape: Shape) -> [u8] {
-  spec ranks = shape.extent().along(axis)
-
+// The text for one of a sample's amounts, which spells the lowest of its rank.
+spec fn Phrasebook.sample_amount(self, axis: Int, rank: Int) -> [u8] {
   require 0 <= axis < 3
-
-  claim if 0 <= ranks.low <= ranks.high < @source.scales[axis].ranks.size {
-    any amount in @source.scales[axis].ranks[ranks.low].low..=@source.scales[axis].ranks[ranks.high].high {
-      spells(measure_of(axis), result, amount)
-    }
+  claim if @source.scales[axis].ranks.get(rank) is some(range) {
+    spells(measure_of(axis), result, range.low)
   }
 
-  all = @source.scales[axis].ranks
-  own = shape.extent().along(axis)
-  takes_one = own.low == 0 and all.get(own.high) is some(last) and last.high > 0
-  if @words.amounts[axis].lows.get(if takes_one { all.size } else { own.low }) is some(short) {
-    short.text()
-  } else {
-    []
-  }
+  if @words.amounts[axis].lows.get(rank) is some(short) { short.text() } else { [] }
 }
 
-pub spec fn Phrasebook.sample_amounts(self, shape: Shape) -> [u8] {
+pub spec fn Phrasebook.sample_amounts(self, sample: Sample) -> [u8] {
+  Sample { parcel, kept } = sample
   "  sample: --weight ".bytes
-    + @sample_amount(0, shape)
-    + " --size ".bytes
-    + @sample_amount(1, shape)
-    + " --value ".bytes
-    + @sample_amount(2, shape)
+    + @sample_amount(0, parcel.ranks[0])
+    + option_if((kept & size_column) != 0, " --size ", @sample_amount(1, parcel.ranks[1]))
+    + option_if((kept & value_column) != 0, " --value ", @sample_amount(2, parcel.ranks[2]))
 }
 
-pub spec fn Phrasebook.sample_zones(self, from: Int, to: Int) -> [u8] {
-  " --from ".bytes
-    + @words.zones[0].all.item(from)
-    + " --to ".bytes
-    + @words.zones[1].all.item(to)
+pub spec fn Phrasebook.sample_zones(self, zones: [Int; 2], kept: Columns) -> [u8] {
+  option_if((kept & from_column) != 0, " --from ", @words.zones[0].all.item(zones[0]))
+    + option_if((kept & to_column) != 0, " --to ", @words.zones[1].all.item(zones[1]))
     + "\n".bytes
 }
 
-// The line for a shape's smallest parcel, which is in these two zones.
-pub simd fn Writer.add_sample(edit self, shape: Shape, from: Int, to: Int) {
-  claim @has_added(old self, @book.sample_amounts(shape) + @book.sample_zones(from, to))
-
-  @add_sample_amounts(shape)
-  @add_sample_zones(from, to)
-}
-
-pub inline fn Writer.add_sample_amounts(edit self, shape: Shape) {
-  claim @has_added(old self, @book.sample_amounts(shape))
-
-  @add("  sample: --weight ")
-  @add_sample_amount(0, shape)
-  @add(" --size ")
-  @add_sample_amount(1, shape)
-  @add(" --value ")
-  @add_sample_amount(2, shape)
-}
-
-pub simd fn Writer.add_sample_zones(edit self, from: Int, to: Int) {
-  claim @has_added(old self, @book.sample_zones(from, to))
-
-  @add(" --from ")
-  @out.add_item(@book.words.zones[0].all, from)
-  @add(" --to ")
-  @out.add_item(@book.words.zones[1].all, to)
-  @add("\n")
-}
-
-spec fn Phrasebook.short_sample(self, sample: ShortSample) -> [u8] {
-  ShortSample { parcel, kept } = sample
-  shape = Shape.at(parcel)
-  "  sample: --weight ".bytes
-    + @sample_amount(0, shape)
-    + option_if((kept & size_column) != 0, " --size ", @sample_amount(1, shape))
-    + option_if((kept & value_column) != 0, " --value ", @sample_amount(2, shape))
-    + option_if((kept & from_column) != 0, " --from ", @words.zones[0].all.item(parcel.zones[0]))
-    + option_if((kept & to_column) != 0, " --to ", @words.zones[1].all.item(parcel.zones[1]))
-    + "\n".bytes
+pub spec fn Phrasebook.sample_line(self, sample: Sample) -> [u8] {
+  @sample_amounts(sample) + @sample_zones(sample.parcel.zones, sample.kept)
 }
 
 spec fn option_if(is_kept: Bool, name: Str, value: [u8]) -> [u8] {
   if is_kept { name.bytes + value } else { [] }
 }
 
-pub simd fn Writer.add_short_sample(edit self, sample: ShortSample) {
-  claim @has_added(old self, @book.short_sample(sample))
+pub simd fn Writer.add_sample(edit self, sample: Sample) {
+  claim @has_added(old self, @book.sample_line(sample))
 
-  ShortSample { parcel, kept } = sample
-  shape = Shape.at(parcel)
+  @add_sample_amounts(sample)
+  @add_sample_zones(sample.parcel.zones, sample.kept)
+}
+
+// The start of a sample's line.
+pub inline fn Writer.add_sample_amounts(edit self, sample: Sample) {
+  claim @has_added(old self, @book.sample_amounts(sample))
+
+  Sample { parcel, kept } = sample
   @add("  sample: --weight ")
-  @add_sample_amount(0, shape)
+  @add_sample_amount(0, parcel.ranks[0])
   if (kept & size_column) != 0 {
     @add(" --size ")
-    @add_sample_amount(1, shape)
+    @add_sample_amount(1, parcel.ranks[1])
   }
 
   if (kept & value_column) != 0 {
     @add(" --value ")
-    @add_sample_amount(2, shape)
+    @add_sample_amount(2, parcel.ranks[2])
   }
+}
+
+// The rest of it.
+pub simd fn Writer.add_sample_zones(edit self, zones: [Int; 2], kept: Columns) {
+  claim @has_added(old self, @book.sample_zones(zones, kept))
 
   if (kept & from_column) != 0 {
     @add(" --from ")
-    @out.add_item(@book.words.zones[0].all, parcel.zones[0])
+    @out.add_item(@book.words.zones[0].all, zones[0])
   }
 
   if (kept & to_column) != 0 {
     @add(" --to ")
-    @out.add_item(@book.words.zones[1].all, parcel.zones[1])
+    @out.add_item(@book.words.zones[1].all, zones[1])
   }
 
   @add("\n")
 }
 
-// It isn't zero if there's a choice, since nobody ships those.
-inline fn Writer.add_sample_amount(edit self, axis: Int, shape: Shape) {
+inline fn Writer.add_sample_amount(edit self, axis: Int, rank: Int) {
   require 0 <= axis < 3
-  claim shape.extent().along(axis).high < @book.source.scales[axis].ranks.size
-  claim @has_added(old self, @book.sample_amount(axis, shape))
+  claim 0 <= rank < @book.source.scales[axis].ranks.size
+  claim @has_added(old self, @book.sample_amount(axis, rank))
 
-  ranks = @book.source.scales[axis].ranks[..]
-  takes_one = (shape.low(axis) == 0) & (ranks[shape.high(axis)].high > 0)
-  @out.add_short(
-    @book.words.amounts[axis].lows[if takes_one { ranks.size } else { shape.low(axis) }]
-  )
+  @out.add_short(@book.words.amounts[axis].lows[rank])
 }

@@ -15,14 +15,18 @@ import ./zones { ZoneSet }
 
 // Cuts a column's amounts wherever a range starts or stops. No rule can tell apart the amounts
 // between two cuts, so they share a rank. That keeps every comparison exact, and fits 32 bits
-// however large the amounts are.
+// however large the amounts are. There's always a cut at 1 too, for the samples.
 pub type Scale { pub readonly ranks: List<Range> }
   // Each amount has just one rank, and the ranks are in order.
-  claim @ranks.size > 0 and @ranks[0].low == 0 and @ranks[@ranks.size - 1].high == max_amount
+  claim @ranks.size > 1 and @ranks[0].low == 0 and @ranks[@ranks.size - 1].high == max_amount
   claim every rank in 1..@ranks.size { @ranks[rank].low == @ranks[rank - 1].high + 1 }
   claim every later in 0..@ranks.size {
     every rank in 0..later { @ranks[rank].high < @ranks[later].low }
   }
+
+  claim @ranks[rank_of_one].low == 1
+
+pub const rank_of_one = 1
 
 // The range starts and stops where ranks do.
 pub spec fn Scale.fits(self, range: Range) -> Bool {
@@ -57,10 +61,10 @@ fn Scale.of(sheets: [Sheet], axis: Int, also: Range) -> Scale {
     every range in each.ranges[axis] { result.fits(range) }
   }
 
-  var lows: List<Amount> = [0]
+  var lows: List<Amount> = [0, 1]
   add_cuts(edit lows, also)
   for at, each in sheets {
-    invariant lows.has(0) and has_cuts(lows, also)
+    invariant lows.has(0) and lows.has(1) and has_cuts(lows, also)
     invariant every done in sheets[..at] {
       every range in done.ranges[axis] { has_cuts(lows, range) }
     }
@@ -76,7 +80,7 @@ fn Scale.of(sheets: [Sheet], axis: Int, also: Range) -> Scale {
 }
 
 fn Scale.cut_at(take cuts: List<Amount>) -> Scale {
-  proved require cuts.has(0)
+  proved require cuts.has(0), cuts.has(1)
   claim every range: Range {
     if has_cuts(cuts, range) { result.fits(range) }
   }

@@ -49,12 +49,12 @@ spec fn FootholdPart.holds(self, source: Table, at: Int, rule: Int) -> Bool {
 }
 
 spec fn Meeting.is_right(self, source: Table) -> Bool {
-  (from, to) = @zones else return true
+  zones = @zones else return true
   @foothold.extent().is_proper()
-    and @foothold.parcels(source.sets()).from.has(from)
-    and @foothold.parcels(source.sets()).to.has(to)
+    and @foothold.parcels(source.sets()).from.has(zones[0])
+    and @foothold.parcels(source.sets()).to.has(zones[1])
     and every point: Point {
-      if @foothold.extent().has(point) and point.zones == [from, to] {
+      if @foothold.extent().has(point) and point.zones == zones {
         wins(source.rules(), @winner, point)
       }
     }
@@ -106,14 +106,6 @@ spec fn are_hiders(hiders: [u32], rules: [Parcels], dead: Int, count: Int) -> Bo
     }
 }
 
-proof fn sample_is_witness(sample: Sample, rules: [Parcels], winner: Int, loser: Int) {
-  require sample.shows(rules, winner, loser)
-  claim takes_from(rules, winner, loser)
-
-  ranks = [Int(sample.ranges.lanes[0]), Int(sample.ranges.lanes[1]), Int(sample.ranges.lanes[2])]
-  prove shows_loss(rules, winner, loser, Point { ranks, zones: [sample.from, sample.to] })
-}
-
 // If no live rule above is removable, a rule can rise as far as its last conflict.
 proof fn rises_past_agreement(
   source: Table,
@@ -147,8 +139,9 @@ proof fn rises_past_agreement(
 }
 
 spec fn Meetings.has_route(self, meeting: Meeting, book: Phrasebook) -> Bool {
-  if meeting.zones is some((from, to)) {
-    @texts.holds(meeting.route) and @texts.text_at(meeting.route) == book.sample_zones(from, to)
+  if meeting.zones is some(zones) {
+    @texts.holds(meeting.route)
+      and @texts.text_at(meeting.route) == book.sample_zones(zones, every_column)
   } else {
     true
   }
