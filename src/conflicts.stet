@@ -2,6 +2,7 @@
 part proofs/conflicts
 
 import parallel
+import cpu/simd512
 import ./batches { part_bits }
 import ./coverage { Coverage, Inquiry }
 import ./first_match {
@@ -12,7 +13,7 @@ import ./merges
 import ./parcels { Parcels, Point, Sets, lists }
 import ./phrases { Phrasebook, Writer }
 import ./samples { Sample, Sampler, every_column, smallest_in, smallest_parcel }
-import ./shapes { Shape }
+import ./shapes { Reach, Shape }
 import ./strings { Buffer, Span }
 import ./tables { Table }
 import ./zone_pool { Pool, given_to, sets_of }
@@ -157,6 +158,24 @@ const no_meeting = Meeting {
 // A batch's recent meetings, by their winners' low bits, and the texts that it repeats.
 type Meetings { recent: [Meeting; 256] = [no_meeting; 256], texts: Buffer = Buffer.new() }
 
+// Has `recent` hold the meeting of this winner with the loser's zones.
+inline fn Meetings.meet(
+  edit self,
+  source: Table,
+  footholds: Footholds,
+  winner: Size,
+  loser: Shape,
+  edit writer: Writer,
+) {
+  proved require footholds.is_of(source), @are_right(source), @have_routes(writer.book)
+  claim @have_routes(writer.book) and @are_right(source) and @has_met(winner, loser)
+
+  if @recent[winner % 256].winner != winner
+      or not @recent[winner % 256].foothold.has_same_zones(loser) {
+    @add(source, footholds, winner, loser, edit writer)
+  }
+}
+
 simd fn Meetings.add(
   edit self,
   source: Table,
@@ -166,10 +185,7 @@ simd fn Meetings.add(
   edit writer: Writer,
 ) {
   proved require footholds.is_of(source), @are_right(source), @have_routes(writer.book)
-  claim @have_routes(writer.book)
-  claim @are_right(source)
-    and @recent[winner % 256].winner == winner
-    and @recent[winner % 256].foothold.has_zones_of(loser)
+  claim @have_routes(writer.book) and @are_right(source) and @has_met(winner, loser)
 
   proof unfold footholds.is_of(source)
   number = footholds.rivals.of_rule(winner)
@@ -211,6 +227,14 @@ inline fn FootholdPart.first_shared(
   @sets[axis].bits_after(given, foothold.zones(axis)).first_shared(given.bits(loser.zones(axis)))
 }
 
+// Returns a parcel of the loser's in the winner's foothold, if there is one. There usually is, and
+// that saves a search.
+inline fn Meeting.parcel_in(self, loser: Shape, reach: Reach) -> Point? {
+  zones = try @zones
+  if not reach.overlaps(@foothold) { return none }
+  smallest_parcel(@foothold.within_ranges(loser), zones)
+}
+
 // Returns a parcel of the loser's that `inquiry.above[at]` really wins, if there is one.
 simd fn find_lost_parcel(edit inquiry: Inquiry, at: Size, loser: Size) -> Point? {
   spec rules = (old inquiry.source).rules()
@@ -224,6 +248,25 @@ simd fn find_lost_parcel(edit inquiry: Inquiry, at: Size, loser: Size) -> Point?
   proof live_are_enough(inquiry.above, rules, inquiry.coverage.is_dead, loser, at)
   piece = try inquiry.shared_piece(inquiry.above[at], loser, at)
   smallest_in(piece, inquiry.solver.pools)
+}
+
+type Kind = contradiction | exception
+
+// In an exception, the winner lies inside a wider rule that still wins other parcels.
+inline fn kind_of(winner: Size, loser: Size, is_dead: Bool, edit inquiry: Inquiry) -> Kind {
+  spec table = old inquiry.source
+  proved require winner < loser, is_dead == wins_nothing(table.rules(), loser)
+  claim (result is :exception) == is_exception(table, winner, loser)
+
+  if not is_dead and inquiry.contains(loser, winner) { :exception } else { :contradiction }
+}
+
+// The rules that take a dead rule's parcels, and a parcel that the first of them takes.
+type Hiders { rules: List<u32> = [], parcel: Point? = none }
+
+inline fn Hiders.add(edit self, rule: u32, parcel: Point) {
+  @rules.push(rule)
+  @parcel = @parcel else parcel
 }
 
 // What's known before any conflict is reported.
@@ -258,6 +301,13 @@ pub fn Conflicts.new(
 // without changing an outcome.
 pub data Findings { contradictions: Int = 0, exceptions: Int = 0, highest_places: List<u32> = [] }
 
+inline fn Findings.count(edit self, kind: Kind) {
+  match kind {
+    :contradiction => @contradictions += 1
+    :exception => @exceptions += 1
+  }
+}
+
 // Writes the conflicts that these rules lose.
 pub simd fn Conflicts.write_rules(self, start: Size, end: Size, edit writer: Writer) -> Findings {
   spec source = @book.source
@@ -279,6 +329,9 @@ pub simd fn Conflicts.write_rules(self, start: Size, end: Size, edit writer: Wri
         result.highest_places[rule - start],
       )
   }
+
+  // A block of zones fills a 512-bit vector, and each new meeting compares some.
+  simd512.enable()
 
   var inquiry = Inquiry.new(@book.source, @coverage), findings = Findings {}, meetings = Meetings {}
   findings.highest_places.reserve_exact(end - start)
@@ -318,7 +371,8 @@ pub simd fn Conflicts.write_rules(self, start: Size, end: Size, edit writer: Wri
   findings
 }
 
-// Two rules whose whole overlap goes to others aren't in conflict, since no parcel could show it.
+// Goes through the live rules above the loser, and reports those that take parcels from it. Two
+// rules whose whole overlap goes to others aren't in conflict, since no parcel could show it.
 // Returns the position after the last winner with another outcome, or 0.
 inline fn Conflicts.write_losses(
   self,
@@ -337,30 +391,20 @@ inline fn Conflicts.write_losses(
   claim meetings.have_routes(writer.book)
   claim meetings.are_right(table)
     and every other in result..loser { not is_conflict(table, other, loser) }
-  claim findings.contradictions
-    == old findings.contradictions + count_losses(table, loser, loser, false)
-  claim findings.exceptions == old findings.exceptions + count_losses(table, loser, loser, true)
+  claim findings.have_counted(old findings, table, loser, loser)
 
   source = inquiry.source
   (shape, is_dead) = (source.shapes[loser].loaded(), inquiry.coverage.is_dead[loser])
   (reach, outcome) = (shape.reach(), source.outcomes[loser])
-  var after_last: Size = 0, title = Span {}, hiders = List<u32>(), first_parcel: Point? = none
+  var after_last: Size = 0, hiders = Hiders {}, loser_text = Span {}
   spec above = inquiry.above
   spec var next = 0
   for at in 0..inquiry.above.size {
     invariant next == if at == 0 { 0 } else { above[at - 1] + 1 }
-    invariant meetings.have_routes(writer.book)
-    invariant meetings.are_right(table)
-      and every other in after_last..next { not is_conflict(table, other, loser) }
-    invariant findings.contradictions
-      == old findings.contradictions + count_losses(table, loser, next, false)
-    invariant findings.exceptions
-      == old findings.exceptions + count_losses(table, loser, next, true)
-    invariant not is_dead or are_hiders(hiders, rules, loser, next)
-    invariant match first_parcel {
-      some(parcel) => hiders.size > 0 and shows_loss(rules, hiders[0], loser, parcel)
-      none => hiders.is_empty()
-    }
+    invariant meetings.are_right(table) and meetings.have_routes(writer.book)
+    invariant every other in after_last..next { not is_conflict(table, other, loser) }
+    invariant findings.have_counted(old findings, table, loser, next)
+    invariant not is_dead or hiders.are_right(rules, loser, next)
 
     // A rule that's around a dead one leaves nothing for the rules below it to take.
     if is_dead and at > 0 and inquiry.contains(inquiry.above[at - 1], loser) {
@@ -378,61 +422,27 @@ inline fn Conflicts.write_losses(
     agrees = source.outcomes[winner] == outcome
     if agrees and not is_dead { continue }
 
-    if meetings.recent[winner % 256].winner != winner
-        or not meetings.recent[winner % 256].foothold.has_same_zones(shape) {
-      meetings.add(source, @footholds, winner, shape, edit writer)
-    }
-
+    meetings.meet(source, @footholds, winner, shape, edit writer)
     meeting = meetings.recent[winner % 256]
-    prove meeting.is_right(table)
-      and meeting.winner == winner
-      and meeting.foothold.has_zones_of(shape)
-    parcel = match meeting.zones {
-      some(zones) if reach.overlaps(meeting.foothold) =>
-        smallest_parcel(meeting.foothold.within_ranges(shape), zones)
-      else => find_lost_parcel(edit inquiry, at, loser) else continue
-    }
-
+    parcel =
+      meeting.parcel_in(shape, reach) else find_lost_parcel(edit inquiry, at, loser) else continue
     prove shows_loss(rules, winner, loser, parcel)
-    if is_dead {
-      hiders.push(winner)
-      first_parcel = first_parcel else parcel
-    }
-
+    if is_dead { hiders.add(winner, parcel) }
     if agrees { continue }
+
     after_last = winner + 1
-
-    // The winner lies inside a wider rule that still wins other parcels.
-    if not is_dead and inquiry.contains(loser, winner) {
-      findings.exceptions += 1
-      if not @lists_exceptions { continue }
-      writer.add("exception: ")
-    } else {
-      findings.contradictions += 1
-      writer.add("contradiction: ")
-    }
-
-    writer.out.add_span(meetings.texts, meeting.title)
-    if title.end == 0 {
-      start = writer.out.size
-      writer.add_rule(loser)
-      writer.add("\n")
-      title = Span { start, end: writer.out.size }
-    } else {
-      writer.out.repeat(title)
-    }
+    kind = kind_of(winner, loser, is_dead, edit inquiry)
+    findings.count(kind)
+    if kind is :exception and not @lists_exceptions { continue }
 
     sample = @sample(parcel, [winner], loser, edit inquiry)
+    meetings.write_title(kind, meeting, loser, edit loser_text, edit writer)
     meetings.write_sample(sample, meeting, edit writer, proof_only(loser))
   }
 
   prove every other in next..loser { not takes_from(rules, other, loser) }
   proof no_losses(table, loser, next, loser)
-  if is_dead {
-    parcel = first_parcel else panic("some rule wins a dead rule's parcels")
-    write_dead(loser, hiders, @sample(parcel, hiders, loser, edit inquiry), edit writer)
-  }
-
+  if is_dead { @write_dead(loser, hiders, edit inquiry, edit writer) }
   after_last
 }
 
@@ -457,6 +467,32 @@ inline fn Conflicts.sample(
   @sampler.sample(whole, about, parcel => inquiry.is_lost(parcel, winners[0], loser))
 }
 
+// A conflict's first line. Its end is the same for all of a loser's, so `loser_text` is where that
+// was first written, or is empty.
+inline fn Meetings.write_title(
+  self,
+  kind: Kind,
+  meeting: Meeting,
+  loser: Size,
+  edit loser_text: Span,
+  edit writer: Writer,
+) {
+  match kind {
+    :contradiction => writer.add("contradiction: ")
+    :exception => writer.add("exception: ")
+  }
+
+  writer.out.add_span(@texts, meeting.title)
+  if loser_text.end == 0 {
+    start = writer.out.size
+    writer.add_rule(loser)
+    writer.add("\n")
+    loser_text = Span { start, end: writer.out.size }
+  } else {
+    writer.out.repeat(loser_text)
+  }
+}
+
 // Only a sample that shows its conflict can be written. The meeting usually has the text for its
 // zones.
 inline fn Meetings.write_sample(
@@ -470,25 +506,32 @@ inline fn Meetings.write_sample(
   proved require @has_route(meeting, writer.book)
   claim writer.has_added(old writer, writer.book.sample_line(sample))
 
-  writer.add_sample_amounts(sample)
   if sample.kept == every_column and meeting.zones == sample.parcel.zones {
+    writer.add_sample_amounts(sample)
     writer.out.add_span(@texts, meeting.route)
   } else {
-    writer.add_sample_zones(sample.parcel.zones, sample.kept)
+    writer.add_sample(sample)
   }
 }
 
 // The sample goes to the first of the rules that are listed.
-fn write_dead(dead: Size, hiders: [u32], sample: Sample, edit writer: Writer) {
+simd fn Conflicts.write_dead(
+  self,
+  dead: Size,
+  hiders: Hiders,
+  edit inquiry: Inquiry,
+  edit writer: Writer,
+) {
   from constants
   spec rules = (old writer.book).source.rules()
-  proved require wins_nothing(rules, dead), are_hiders(hiders, rules, dead, dead)
-  proved require hiders.size > 0, shows_loss(rules, hiders[0], dead, sample.parcel)
+  proved require identical(writer.book.source, inquiry.source)
+  proved require wins_nothing(rules, dead), hiders.are_right(rules, dead, dead)
 
+  parcel = hiders.parcel else panic("some rule wins a dead rule's parcels")
   writer.add("dead: ")
   writer.add_rule(dead)
   writer.add(" is hidden by ")
-  writer.add_names(hiders)
+  writer.add_names(hiders.rules)
   writer.add("\n")
-  writer.add_sample(sample)
+  writer.add_sample(@sample(parcel, hiders.rules, dead, edit inquiry))
 }

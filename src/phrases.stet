@@ -342,7 +342,7 @@ pub inline fn Writer.add_sample_amounts(edit self, sample: Sample) {
 }
 
 // The rest of it.
-pub simd fn Writer.add_sample_zones(edit self, zones: [Int; 2], kept: Columns) {
+pub inline fn Writer.add_sample_zones(edit self, zones: [Int; 2], kept: Columns) {
   claim @has_added(old self, @book.sample_zones(zones, kept))
 
   if (kept & from_column) != 0 {

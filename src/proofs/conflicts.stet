@@ -64,6 +64,10 @@ spec fn Meetings.are_right(self, source: Table) -> Bool {
   every meeting in @recent { meeting.is_right(source) }
 }
 
+spec fn Meetings.has_met(self, winner: Size, loser: Shape) -> Bool {
+  @recent[winner % 256].winner == winner and @recent[winner % 256].foothold.has_zones_of(loser)
+}
+
 // Losses
 
 spec fn is_conflict(source: Table, winner: Int, loser: Int) -> Bool {
@@ -89,6 +93,18 @@ spec fn count_losses(source: Table, loser: Int, count: Int, are_exceptions: Bool
   )
 }
 
+// The loser's conflicts with the first `count` rules have been added, and that's all.
+spec fn Findings.have_counted(
+  self,
+  earlier: Findings,
+  source: Table,
+  loser: Int,
+  count: Int,
+) -> Bool {
+  @contradictions == earlier.contradictions + count_losses(source, loser, count, false)
+    and @exceptions == earlier.exceptions + count_losses(source, loser, count, true)
+}
+
 proof fn no_losses(source: Table, loser: Int, start: Int, end: Int) {
   require start <= end, every other in start..end { not takes_from(source.rules(), other, loser) }
   decreases end - start
@@ -104,6 +120,13 @@ spec fn are_hiders(hiders: [u32], rules: [Parcels], dead: Int, count: Int) -> Bo
     and every other in 0..count {
       if takes_from(rules, other, dead) { lists(hiders, other) }
     }
+}
+
+spec fn Hiders.are_right(self, rules: [Parcels], dead: Int, count: Int) -> Bool {
+  are_hiders(@rules, rules, dead, count) and match @parcel {
+    some(parcel) => @rules.size > 0 and shows_loss(rules, @rules[0], dead, parcel)
+    none => @rules.is_empty()
+  }
 }
 
 // If no live rule above is removable, a rule can rise as far as its last conflict.
