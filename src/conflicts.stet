@@ -400,8 +400,9 @@ inline fn Conflicts.write_losses(
   spec above = inquiry.above
   spec var next = 0
   for at in 0..inquiry.above.size {
-    invariant next == if at == 0 { 0 } else { above[at - 1] + 1 }
+    // The meetings stay right, and the rules before `next` have all been dealt with.
     invariant meetings.are_right(table) and meetings.have_routes(writer.book)
+    invariant next == if at == 0 { 0 } else { above[at - 1] + 1 }
     invariant every other in after_last..next { not is_conflict(table, other, loser) }
     invariant findings.have_counted(old findings, table, loser, next)
     invariant not is_dead or hiders.are_right(rules, loser, next)
@@ -441,7 +442,6 @@ inline fn Conflicts.write_losses(
   }
 
   prove every other in next..loser { not takes_from(rules, other, loser) }
-  proof no_losses(table, loser, next, loser)
   if is_dead { @write_dead(loser, hiders, edit inquiry, edit writer) }
   after_last
 }

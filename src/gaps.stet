@@ -158,7 +158,6 @@ pub fn Gaps.report<E>(
 fn Gaps.write_gaps(self, start: Size, end: Size, sampler: Sampler, edit writer: Writer) {
   claim identical(writer.book, old writer.book)
 
-  proof unfold has_only_gaps(@solver)
   for gap in @solver.pieces[start..end] {
     writer.add("gap: no rule matches ")
     writer.add_conditions(gap, @solver.pools)

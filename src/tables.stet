@@ -64,6 +64,7 @@ fn Scale.of(sheets: [Sheet], axis: Int, also: Range) -> Scale {
   var lows: List<Amount> = [0, 1]
   add_cuts(edit lows, also)
   for at, each in sheets {
+    // No cut is lost.
     invariant lows.has(0) and lows.has(1) and has_cuts(lows, also)
     invariant every done in sheets[..at] {
       every range in done.ranges[axis] { has_cuts(lows, range) }
