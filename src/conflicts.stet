@@ -198,15 +198,19 @@ simd fn Meetings.add(
 
   edit meeting = @recent[winner % 256]
   meeting.foothold.store(foothold.with_zones(0, loser.zones(0)).with_zones(1, loser.zones(1)))
-  (meeting.winner, meeting.zones) = (winner, none)
+  meeting.winner = winner
   start = writer.out.size
   writer.add_rule(winner)
   writer.add(" beats ")
   meeting.title = writer.out.move_to(start, edit @texts)
   if (from, to) is (some(origin), some(destination)) {
+    // The last meeting in this place often had the same zones, and then its text will do.
+    if meeting.zones == [origin, destination] { return }
     meeting.zones = [origin, destination]
     writer.add_sample_zones([origin, destination], every_column)
     meeting.route = writer.out.move_to(start, edit @texts)
+  } else {
+    meeting.zones = none
   }
 }
 
